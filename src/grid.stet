@@ -1,0 +1,101 @@
+// The form's whole screen, as cells that can be looked up by row and column.
+import unicode
+import extra/tui
+
+pub data Point { row: Size, column: Size }
+
+// The rows or columns from `start` up to, but not including, `end`.
+pub data Span { start: Size, end: Size }
+
+pub fn Span.has(self, at: Int) -> Bool { @start <= at < @end }
+
+// A wide character fills two cells, and both of them hold it.
+pub type Part = whole | left_half | right_half
+
+pub data Cell {
+  char: Char = ' ',
+  joined: Text = "",  // Accents, or the rest of an emoji.
+  part: Part = :whole,
+  style: tui.Style = tui.Style {},
+}
+
+pub fn Cell.is_digit(self) -> Bool { @char is '0'..='9' or unicode.is_digit(@char) }
+
+pub fn Cell.is_border(self) -> Bool { @char is '|' | '─'..='╿' }
+
+// Underscores don't count, since forms use them for the unfilled part of a field.
+pub fn Cell.is_text(self) -> Bool { @char is not ' ' | '_' and not @is_border() }
+
+pub data Grid { width: Size, rows: List<List<Cell>> }
+  where width >= 1, rows.size >= 1, rows.all(row => row.size == width)
+
+pub fn Grid.has(self, point: Point) -> Bool { point.row < @rows.size and point.column < @width }
+
+pub fn Grid.of(pane: tui.Pane) -> Grid {
+  rows = pane.frame(0).runs().map(runs => {
+    var row = runs.flat_map(run => cells_of(run.text, run.style))
+    row.grow_to(pane.columns, Cell {})
+    row.truncate(pane.columns)
+    row
+  })
+
+  Grid { width: pane.columns, rows }
+}
+
+// Returns none while the program hides its cursor.
+pub fn cursor_of(pane: tui.Pane) -> Point? {
+  (column, row) = try pane.frame(0).cursor
+  Point { row, column }
+}
+
+// Splits text into cells by the widths that a Pane gives its characters.
+pub fn cells_of(text: Str, style: tui.Style = tui.Style {}) -> List<Cell> {
+  var cells = List<Cell>()
+  for glyph in glyphs_of(text) {
+    (char, size) = glyph.bytes.decode_char(0) else panic("a glyph has a character")
+    cell = Cell { char, joined: glyph[size..], style }
+    if tui.display_width(glyph) > 1 {
+      cells.push(Cell { ..cell, part: :left_half })
+      cells.push(Cell { ..cell, part: :right_half })
+    } else {
+      cells.push(cell)
+    }
+  }
+
+  cells
+}
+
+// Returns each character that takes up room, together with those that are drawn as part of it.
+fn glyphs_of(text: Str) -> List<Text> {
+  var glyphs = List<Text>()
+  for cluster in unicode.graphemes(text) {
+    if cluster.size == 1 or is_emoji_sequence(cluster) {
+      glyphs.push(cluster)
+      continue
+    }
+
+    for char in cluster.chars {
+      if width_of(char) > 0 {
+        glyphs.push("{char}")
+      } else if glyphs.size > 0 {
+        glyphs[glyphs.size - 1].push_char(char)
+      }
+    }
+  }
+
+  glyphs
+}
+
+fn width_of(char: Char) -> Int { tui.display_width("{char}") }
+
+fn is_emoji_sequence(cluster: Str) -> Bool {
+  chars = cluster.char_list()
+  is_flag = chars.any(char => char is '\u{1f1e6}'..='\u{1f1ff}')
+  is_flag or chars.sum(width_of) != tui.display_width(cluster)
+}
+
+pub fn Cell.glyph(self) -> Text { "{@char}{@joined}" }
+
+pub fn text_of(cells: [Cell]) -> Text {
+  cells.filter(cell => cell.part is not :right_half).map(cell => cell.glyph()).join("")
+}
