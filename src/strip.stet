@@ -1,0 +1,73 @@
+// Cutting a row to fit the handheld. Only `Strip.of` makes a Strip, and all the form's text is
+// shown in Strips, so nothing can be cut without its marks.
+import ./grid { Cell }
+
+// What's past an edge: no text, some more text, or the rest of a number.
+pub type Mark = nothing | more | cut_number
+
+pub type Strip { pub readonly left: Mark, pub readonly cells: List<Cell>, pub readonly right: Mark }
+
+pub fn Strip.of(row: [Cell], start: Size, end: Size) -> Strip {
+  require start <= end <= row.size
+  claim result.is_cut_from(row, start, end)
+
+  Strip {
+    left: mark(cuts_number(row, start), row[..start]),
+    cells: copy row[start..end],
+    right: mark(cuts_number(row, end), row[end..]),
+  }
+}
+
+pub spec fn Strip.is_cut_from(self, row: [Cell], start: Int, end: Int) -> Bool {
+  0 <= start <= end <= row.size
+    and @cells == row[start..end]
+    and (if splits_number(row, start) { @left is :cut_number })
+    and (if splits_number(row, end) { @right is :cut_number })
+    // However a form writes its numbers, an edge with no mark has no text at all beyond it.
+    and (if @left is :nothing {
+      every at in 0..start { not row[at].is_text() }
+    })
+    and (if @right is :nothing {
+      every at in end..row.size { not row[at].is_text() }
+    })
+}
+
+// Whether the edge before `row[edge]` falls inside a word that has a digit, such as -12.5 or
+// 3,000kg, or beside the space in one such as 12 500.
+pub spec fn splits_number(row: [Cell], edge: Int) -> Bool {
+  0 < edge < row.size
+    and ((any digit in 0..row.size {
+      row[digit].is_digit()
+        and every at in min(digit, edge - 1)..=max(digit, edge) { row[at].char != ' ' }
+    })
+      or any space in max(edge - 1, 1)..min(edge + 1, row.size - 1) {
+        row[space - 1].is_digit() and row[space].char == ' ' and row[space + 1].is_digit()
+      })
+}
+
+fn mark(is_number_cut: Bool, hidden: [Cell]) -> Mark {
+  if is_number_cut {
+    :cut_number
+  } else if hidden.any(cell => cell.is_text()) {
+    :more
+  } else {
+    :nothing
+  }
+}
+
+pub fn cuts_number(row: [Cell], edge: Size) -> Bool {
+  claim if splits_number(row, edge) { result }
+
+  if not (0 < edge < row.size) { return false }
+  if row[edge - 1].char == ' ' { return is_between_digits(row, edge - 1) }
+  if row[edge].char == ' ' { return is_between_digits(row, edge) }
+
+  before = row[..edge].find_last_where(cell => cell.char == ' ' or cell.is_digit())
+  after = row[edge..].find_where(cell => cell.char == ' ' or cell.is_digit())
+  (before is some(left) and row[left].is_digit())
+    or (after is some(right) and row[edge + right].is_digit())
+}
+
+fn is_between_digits(row: [Cell], at: Size) -> Bool {
+  0 < at < row.size - 1 and row[at - 1].is_digit() and row[at + 1].is_digit()
+}
