@@ -1,0 +1,81 @@
+// Finding the field that the cursor is in, from the ways that forms usually draw one.
+import ./grid { Cell, Span }
+import ./phrases { phrases_in, run_around }
+
+// Returns the columns of the field around the cursor.
+pub fn field_at(row: [Cell], cursor: Size) -> Span {
+  require cursor < row.size
+
+  bracketed = brackets_in(row).first_where(span => span.start < cursor < span.end)
+  bracketed else shaded_field(row, cursor) else plain_field(row, cursor)
+}
+
+// Returns each [value] in the row. The brackets in "Weight [kg]:" are part of a label.
+pub fn brackets_in(row: [Cell]) -> List<Span> {
+  var spans = List<Span>(), opened: Size? = none
+  for at, cell in row {
+    if cell.char == '[' { opened = at }
+    if cell.char == ']' and opened.take() is some(start) {
+      if row.get(at + 1)?.char is not some(':' | '?') { spans.push(Span { start, end: at + 1 }) }
+    }
+  }
+
+  spans
+}
+
+// Whether two cells would look alike if they were empty.
+pub fn has_same_shading(a: Cell, b: Cell) -> Bool {
+  a.style.underline == b.style.underline
+    and a.style.reverse == b.style.reverse
+    and a.style.background == b.style.background
+}
+
+// Finds a field that's underlined, or has a background of its own.
+pub fn shaded_field(row: [Cell], cursor: Size) -> Span? {
+  if has_same_shading(row[cursor], Cell {}) { return none }
+  span = run_around(row, cursor, cell => has_same_shading(cell, row[cursor]))
+
+  // A dialog's panel or a highlighted line is shaded too, but has its label inside it.
+  has_own_label = any at in span.start..cursor { ends_prompt(row, at) }
+    and not row[..span.start].any(cell => cell.is_text())
+  is_panel = span.of(row).any(cell => cell.is_border()) or span.of(row).size == row.size
+  if has_own_label or is_panel { none } else { span }
+}
+
+// A plain field has no visible end, so it stops with the word at the cursor.
+fn plain_field(row: [Cell], cursor: Size) -> Span {
+  word = run_around(row, cursor, cell => cell.char != ' ' and not cell.is_border())
+  end = if row[cursor].char == ' ' { cursor + 1 } else { word.end }
+  start = value_start(row, cursor)
+
+  // With no prompt, as in "Weight ____", the words before the underscores are the label.
+  is_prompted =
+    phrases_in(row[..start]).last() is some(last) and ends_prompt(row[..start], last.end - 1)
+  if not is_prompted and word.of(row).any(cell => cell.char == '_') { return word }
+  Span { start, end }
+}
+
+// Goes back from the cursor to a prompt, a border or a gap.
+fn value_start(row: [Cell], cursor: Size) -> Size {
+  var start = cursor
+  for at in reverse 0..cursor {
+    if row[at].is_border() or ends_prompt(row[..cursor], at) or start - at > 2 { break }
+    if row[at].char != ' ' { start = at }
+  }
+
+  start
+}
+
+// Whether a label ends at this cell, as in "Name:", "Sealed?", "Code>" or "Name . . .".
+pub fn ends_prompt(row: [Cell], at: Size) -> Bool {
+  before = row[..at].last_items(2)
+  next = row.get(at + 1)?.char
+  match row[at].char {
+    // The colon in a time, such as 12:30, is part of the value.
+    ':' => next is some(' ' | '_') or not (before.last() is some(cell) and cell.is_digit())
+    '?' | '>' => next is none | some(' ' | '_')
+    '：' => true
+    '.' => before.any(cell => cell.char == '.') and before.all(cell => cell.char is '.' | ' ')
+    else => false
+  }
+}
