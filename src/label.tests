@@ -1,0 +1,58 @@
+import ./helpers { reversed, screen_of }
+
+// The cursor is at the @.
+fn label_in(output: Str) -> Text {
+  form = screen_of(output)
+  row = form.rows.find_where(cells => text_of(cells).contains("@")) else panic("no cursor")
+  column = form.rows[row].find_where(cell => cell.char == '@') else panic("no cursor")
+  text_of(Field.at(screen_of(output.replace("@", " ")), Point { row, column }).label)
+}
+
+test "a label to the left, however far" {
+  expect label_in("Gross weight:                       [12@  ]") == "Gross weight"
+  expect label_in("Gross weight ..................... 12@") == "Gross weight"
+  expect label_in("Gross weight . . . . . :   @") == "Gross weight"
+  expect label_in("│ Gross weight   │ 12@   │") == "Gross weight"
+  expect label_in("Weight [kg]: @") == "Weight [kg]"
+  expect label_in("Seal intact? @") == "Seal intact?"
+  expect label_in("重量： @") == "重量："
+}
+
+test "each field in a row has its own label" {
+  expect label_in("Crate [oak  ] Seal [@  ]") == "Seal"
+  expect label_in("Crate {reversed("oak  ")} Seal {reversed("@  ")}") == "Seal"
+  expect label_in("Width: 12 Height: @") == "Height"
+}
+
+test "a field in several parts has one label" {
+  expect label_in("Date [08]/[Jan]/[@   ]") == "Date"
+  expect label_in("Size [120] x [@  ]") == "Size"
+}
+
+test "a label above" {
+  expect label_in("Notes\n[dent   ]\n[@      ]") == "Notes"
+  expect label_in("Notes\n┌─────┐\n│@    │") == "Notes"
+  expect label_in("From       To\n[Paris ]   [@     ]") == "To"
+  expect label_in("From:      To:\nParis      @") == "To"
+}
+
+test "a table's cell is named by its row and its column" {
+  form = """
+            Damage    Depth
+    Lid     [dent ]   [3  ]
+    Base    [split]   [@  ]
+    """
+
+  expect label_in(form) == "Base / Depth"
+}
+
+test "neither a title nor the value above is a heading" {
+  expect label_in("        REPORT\nCrate   [@   ]") == "Crate"
+  expect label_in("Owner:  Tate\nCrate:  [@   ]") == "Crate"
+  expect label_in("REPORT\n\n@") == ""
+}
+
+test "any screen can be searched" (lines: List<Text>, row: u8, column: u8) {
+  cursor = Point { row: row % 12, column: column % 80 }
+  expect Field.at(screen_of(lines.join("\n")), cursor).columns.has(cursor.column)
+}
