@@ -1,0 +1,127 @@
+// Which of the form's rows and columns are on the handheld.
+import ./axis
+import ./grid { Cell, Grid, Point, Span }
+import ./label { Field }
+
+// The insertion point, and the field that it's in.
+pub data Focus { point: Point, field: Field }
+
+pub data Room { rows: Size, columns: Size } where rows >= 1, columns >= 1
+
+// Every row loses the same columns, so a value always stays under its heading.
+pub data View { rows: List<Size> = [], columns: List<Size> = [] }
+
+pub fn View.shows(self, point: Point) -> Bool {
+  @rows.has(point.row) and @columns.has(point.column)
+}
+
+pub spec fn View.fits(self, form: Grid, room: Room) -> Bool {
+  @rows.size <= room.rows
+    and @columns.size <= room.columns
+    and (every row in @rows { row < form.rows.size })
+    and (every column in @columns { column < form.width })
+}
+
+// Rows and columns are in order. A row that's squeezed out has no text, and a cell that's squeezed
+// out is no digit, and only repeats the two before it, so a gap stays a gap.
+pub spec fn View.hides_only_space(self, form: Grid) -> Bool {
+  (every at in 1..@rows.size {
+    @rows[at - 1] < @rows[at]
+      and every row in @rows[at - 1] + 1..@rows[at] { has_no_text(form.rows[row]) }
+  })
+    and every at in 1..@columns.size {
+      @columns[at - 1] < @columns[at] and every column in @columns[at - 1] + 1..@columns[at] {
+        every row in @rows { only_repeats(form.rows[row], column) }
+      }
+    }
+}
+
+pub spec fn has_no_text(row: [Cell]) -> Bool {
+  every cell in row { not cell.is_text() }
+}
+
+pub spec fn only_repeats(row: [Cell], column: Int) -> Bool {
+  row[column].char is not '0'..='9' | 'a'..='z' | 'A'..='Z'
+    and every at in max(column - 2, 0)..column { row[at].char == row[column].char }
+}
+
+// Pans, if that's needed to show the focus. On entering a field, it also makes room for the field's
+// label and value, as far as they fit.
+pub fn View.follow(self, form: Grid, room: Room, focus: Focus, is_entering: Bool) -> View {
+  require form.has(focus.point)
+  claim result.shows(focus.point) and result.fits(form, room) and result.hides_only_space(form)
+
+  (row_wishes, column_wishes) = if is_entering { wishes(focus) } else { ([], []) }
+  rows = axis.follow(@rows, needed_rows(form, focus), room.rows, focus.point.row, row_wishes)
+  needed = needed_columns(form, rows, focus)
+  View {
+    rows,
+    columns: axis.follow(@columns, needed, room.columns, focus.point.column, column_wishes),
+  }
+}
+
+pub fn View.pan(self, form: Grid, room: Room, focus: Focus, down: Int, right: Int) -> View {
+  claim result.fits(form, room) and result.hides_only_space(form)
+
+  rows = axis.pan(@rows, needed_rows(form, focus), room.rows, down)
+  View { rows, columns: axis.pan(@columns, needed_columns(form, rows, focus), room.columns, right) }
+}
+
+// How much of a long field to show past the cursor.
+const typing_room = 6
+
+// Returns the rows and the columns that it would be good to show, best first.
+fn wishes(focus: Focus) -> (List<Span>, List<Span>) {
+  Focus { point, field } = focus
+  label_start = min(field.label_start.column, field.columns.start)
+  near_end = min(point.column + typing_room, field.columns.end)
+  columns: List<Span> = [
+    Span { start: label_start, end: field.columns.end },
+    field.columns,
+    Span { start: label_start, end: near_end },
+    Span { start: field.columns.start, end: near_end },
+    Span { start: point.column, end: near_end },
+  ]
+
+  ([Span { start: field.label_start.row, end: point.row + 1 }], columns)
+}
+
+fn needed_rows(form: Grid, focus: Focus) -> List<Bool> {
+  claim result.size == form.rows.size
+  claim every row in 0..result.size {
+    result[row] or (row != focus.point.row and has_no_text(form.rows[row]))
+  }
+
+  List.filled_by(form.rows.size, row => row == focus.point.row or not is_empty(form.rows[row]))
+}
+
+// The sides of a box don't count, but an empty field that's underlined or reversed does.
+fn is_empty(row: [Cell]) -> Bool {
+  shaded = row.count(cell => cell.style.underline or cell.style.reverse)
+  row.all(cell => cell.char is ' ' | '|' | '│' | '┃' | '║') and (shaded == 0 or shaded == row.size)
+}
+
+fn needed_columns(form: Grid, rows: [Size], focus: Focus) -> List<Bool> {
+  require rows.all(row => row < form.rows.size)
+  claim result.size == form.width
+  claim every column in 0..result.size {
+    result[column]
+      or (column != focus.point.column
+        and every row in rows { only_repeats(form.rows[row], column) })
+  }
+
+  // The active field keeps its full width, so that typing doesn't push its neighbors along.
+  has_field = rows.has(focus.field.row)
+  List.filled_by(form.width, column => {
+    column == focus.point.column
+      or (has_field and focus.field.columns.has(column))
+      or not rows.all(row => is_padding(form.rows[row], column))
+  })
+}
+
+fn is_padding(row: [Cell], column: Size) -> Bool {
+  char = row[column].char
+  char is ' ' | '_' | '.' | '-' | '=' | '─' | '━' | '═'
+    and char == (row.get(column - 1)?.char else ' ')
+    and char == (row.get(column - 2)?.char else ' ')
+}
