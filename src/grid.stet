@@ -33,6 +33,20 @@ pub data Grid { width: Size, rows: List<List<Cell>> }
 
 pub fn Grid.has(self, point: Point) -> Bool { point.row < @rows.size and point.column < @width }
 
+pub fn Grid.text_count(self) -> Int { @rows.sum(row => row.count(cell => cell.is_text())) }
+
+// Whether most of the text wasn't there before.
+pub fn Grid.is_new_page_after(self, before: Grid) -> Bool {
+  var unchanged = 0
+  for row, cells in @rows {
+    for column, cell in cells {
+      if cell.is_text() and cell.char == before.rows[row][column].char { unchanged += 1 }
+    }
+  }
+
+  2 * unchanged < @text_count()
+}
+
 pub fn Grid.of(pane: tui.Pane) -> Grid {
   rows = pane.frame(0).runs().map(runs => {
     var row = runs.flat_map(run => cells_of(run.text, run.style))

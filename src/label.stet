@@ -28,6 +28,22 @@ pub fn Field.at(form: Grid, cursor: Point) -> Field {
   }
 }
 
+// Returns the field that's active now. It's still this one if the cursor hasn't left it, so that
+// typing something like "corner: dented" doesn't change its label.
+pub fn Field.after_move(self, before: Grid, form: Grid, cursor: Point) -> Field {
+  found = Field.at(form, cursor)
+  is_still_inside = cursor.row == @row
+    and @columns.start < found.columns.start <= cursor.column <= @columns.end
+    and not @label.is_empty()
+    and before.rows[@row][..@columns.start] == form.rows[@row][..@columns.start]
+
+  if is_still_inside { @stretched_to(found.columns.end) } else { found }
+}
+
+pub fn Field.stretched_to(self, end: Size) -> Field {
+  Field { ..self, columns: Span { start: @columns.start, end: max(@columns.end, end) } }
+}
+
 pub fn Field.is_same(self, other: Field) -> Bool {
   @row == other.row and @columns.start == other.columns.start and @label == other.label
 }

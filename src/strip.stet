@@ -1,4 +1,4 @@
-// Cutting a row to fit the handheld. Only `Strip.of` makes a Strip, and all the form's text is
+// Cutting a row to fit the handheld. Only this module makes a Strip, and all the form's text is
 // shown in Strips, so nothing can be cut without its marks.
 import ./grid { Cell }
 
@@ -9,7 +9,7 @@ pub type Strip { pub readonly left: Mark, pub readonly cells: List<Cell>, pub re
 
 pub fn Strip.of(row: [Cell], start: Size, end: Size) -> Strip {
   require start <= end <= row.size
-  claim result.is_cut_from(row, start, end)
+  claim result.cells == row[start..end] and result.has_marks_for(row, start, end)
 
   Strip {
     left: mark(cuts_number(row, start), row[..start]),
@@ -18,9 +18,24 @@ pub fn Strip.of(row: [Cell], start: Size, end: Size) -> Strip {
   }
 }
 
-pub spec fn Strip.is_cut_from(self, row: [Cell], start: Int, end: Int) -> Bool {
+// Like `Strip.of`, but shows only some of the cells between its edges.
+pub fn Strip.squeezed(row: [Cell], columns: [Size]) -> Strip {
+  require columns.size > 0, columns.all(column => column < row.size)
+  claim result.shows(row, columns)
+
+  whole = Strip.of(row, columns[0], columns[columns.size - 1] + 1)
+  Strip { ..whole, cells: columns.map(column => copy row[column]) }
+}
+
+pub spec fn Strip.shows(self, row: [Cell], columns: [Size]) -> Bool {
+  columns.size > 0
+    and @cells.size == columns.size
+    and (every at, column in columns { column < row.size and @cells[at] == row[column] })
+    and @has_marks_for(row, columns[0], columns[columns.size - 1] + 1)
+}
+
+pub spec fn Strip.has_marks_for(self, row: [Cell], start: Int, end: Int) -> Bool {
   0 <= start <= end <= row.size
-    and @cells == row[start..end]
     and (if splits_number(row, start) { @left is :cut_number })
     and (if splits_number(row, end) { @right is :cut_number })
     // However a form writes its numbers, an edge with no mark has no text at all beyond it.

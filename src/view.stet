@@ -15,6 +15,16 @@ pub fn View.shows(self, point: Point) -> Bool {
   @rows.has(point.row) and @columns.has(point.column)
 }
 
+pub fn View.position_of(self, point: Point) -> Point? {
+  Point { row: try @rows.find(point.row), column: try @columns.find(point.column) }
+}
+
+// A new page is squeezed afresh. If the view has to move, it starts from the page's top left.
+pub fn View.for_new_page(self, point: Point) -> View {
+  if not @shows(point) { return View {} }
+  View { rows: @rows.first_items(1), columns: @columns.first_items(1) }
+}
+
 pub spec fn View.fits(self, form: Grid, room: Room) -> Bool {
   @rows.size <= room.rows
     and @columns.size <= room.columns

@@ -1,0 +1,60 @@
+// What the handheld shows: a top line, the view of the form, and a bottom line. The first and last
+// columns are kept for marks, so that a mark never covers a digit or the cursor.
+import extra/tui
+import ./grid { Point }
+import ./strip { Mark, Strip }
+import ./view { Room }
+
+// One cell of the form, between two marks.
+pub const min_columns = 3
+
+pub data Handheld { columns: Size, rows: Size } where columns >= min_columns, rows >= 1
+
+// When rows are scarce, the form comes first, and then its messages.
+pub fn Handheld.top_lines(self) -> Size {
+  if @rows >= 3 { 1 } else { 0 }
+}
+
+pub fn Handheld.bottom_lines(self) -> Size {
+  if @rows >= 2 { 1 } else { 0 }
+}
+
+pub fn Handheld.room(self) -> Room {
+  Room { rows: @rows - @top_lines() - @bottom_lines(), columns: @columns - 2 }
+}
+
+pub data Picture {
+  handheld: Handheld,
+  top: Strip,
+  body: List<Strip>,
+  cursor: Point?,  // A strip of the body, and a cell in it.
+}
+
+pub fn Picture.frame(self) -> tui.Frame {
+  var frame = tui.Frame.new((@handheld.columns, @handheld.rows))
+  body_start = @handheld.top_lines()
+  if body_start > 0 { put_strip(edit frame, 0, @top) }
+  for row, line in @body { put_strip(edit frame, body_start + row, line) }
+  frame.cursor = @cursor.map(point => (1 + point.column, body_start + point.row))
+  frame
+}
+
+fn put_strip(edit frame: tui.Frame, row: Int, line: Strip) {
+  put_mark(edit frame, 0, row, line.left, "←")
+  for at, cell in line.cells {
+    // A wide character that an edge cuts in half is left out.
+    if cell.part is :whole or (cell.part is :left_half and at + 1 < line.cells.size) {
+      frame.put(1 + at, row, cell.glyph(), cell.style)
+    }
+  }
+
+  put_mark(edit frame, 1 + line.cells.size, row, line.right, "→")
+}
+
+fn put_mark(edit frame: tui.Frame, column: Int, row: Int, mark: Mark, arrow: Str) {
+  match mark {
+    :nothing => {}
+    :more => frame.put(column, row, arrow, tui.Style { dim: true })
+    :cut_number => frame.put(column, row, "…", tui.Style { bold: true, reverse: true })
+  }
+}

@@ -1,0 +1,117 @@
+// The courier's window on the form. It's told what the screen has and where the cursor has come to
+// rest, and never sees the cursor's travels in between.
+import extra/tui
+import ./grid { Cell, Grid, Point, Span }
+import ./label { Field }
+import ./picture { Handheld, Picture }
+import ./strip { Strip }
+import ./view { Focus, View }
+
+pub type Viewer {
+  pub readonly handheld: Handheld,
+  pub readonly form: Grid,
+  pub readonly focus: Focus,
+  pub readonly view: View,
+  pub readonly has_cursor: Bool = true,
+  pub readonly settled_form: Grid,  // The screen as it was when the last repaint ended.
+}
+  claim @form.has(@focus.point) and @view.shows(@focus.point)
+  claim @view.fits(@form, @handheld.room()) and @view.hides_only_space(@form)
+
+pub fn Viewer.new(handheld: Handheld, form: Grid) -> Viewer {
+  point = Point { row: 0, column: 0 }
+  focus = Focus { point, field: Field.at(form, point) }
+  view = View {}.follow(form, handheld.room(), focus, is_entering: true)
+  Viewer { handheld, form, focus, view, settled_form: form }
+}
+
+// Shows a screen that the form has finished painting.
+pub fn Viewer.settle(edit self, form: Grid, cursor: Point?) {
+  claim if cursor is some(point) { @focus.point == point and @has_cursor }
+
+  point = cursor else new_highlight(@settled_form, form) else @focus.point
+  field = @focus.field.after_move(@form, form, point)
+  is_entering = not field.is_same(@focus.field)
+  is_new_page = is_entering and form.is_new_page_after(@settled_form)
+  from = if is_new_page { @view.for_new_page(point) } else { copy @view }
+
+  @show(form, Focus { point, field }, from, is_entering)
+  @has_cursor = cursor is not none
+  @settled_form = form
+}
+
+// Shows the echo of a key, which has moved the insertion point along its row.
+pub fn Viewer.step(edit self, form: Grid, column: Size) {
+  claim @focus.point == Point { row: old @focus.point.row, column }
+
+  focus = Focus {
+    point: Point { ..@focus.point, column },
+    field: @focus.field.stretched_to(column + 1),
+  }
+
+  @show(form, focus, @view, is_entering: false)
+}
+
+// Shows a screen that the form is still painting.
+pub fn Viewer.refresh(edit self, form: Grid) {
+  claim @focus.point == old @focus.point
+
+  @show(form, @focus, @view, is_entering: false)
+}
+
+pub fn Viewer.resize(edit self, handheld: Handheld) {
+  // Panning by nothing takes up any room that has been gained.
+  from = @view.pan(@form, handheld.room(), @focus, 0, 0)
+  @view = from.follow(@form, handheld.room(), @focus, is_entering: true)
+  @handheld = handheld
+}
+
+fn Viewer.show(edit self, form: Grid, focus: Focus, from: View, is_entering: Bool) {
+  claim @focus == focus
+
+  @view = from.follow(form, @handheld.room(), focus, is_entering)
+  @form = form
+  @focus = focus
+}
+
+// A menu often hides the cursor, and shows its choice in reverse video instead.
+fn new_highlight(before: Grid, after: Grid) -> Point? {
+  for row, cells in after.rows {
+    for column, cell in cells {
+      if cell.style.reverse and not before.rows[row][column].style.reverse {
+        return Point { row, column }
+      }
+    }
+  }
+
+  none
+}
+
+pub fn Viewer.picture(self) -> Picture {
+  // Each line fits the handheld, and has the form's own cells and the marks that they call for.
+  claim result.handheld == @handheld and result.body.size == @view.rows.size
+  claim result.body.size <= @handheld.room().rows
+  claim every at, line in result.body {
+    line.cells.size <= @handheld.columns - 2
+      and line.shows(@form.rows[@view.rows[at]], @view.columns)
+  }
+
+  // The cursor is on the cell that has the insertion point.
+  claim if @has_cursor {
+    result.cursor is some(cursor)
+      and @view.rows.get(cursor.row) == @focus.point.row
+      and @view.columns.get(cursor.column) == @focus.point.column
+  }
+
+  Picture {
+    handheld: @handheld,
+    top: @top_line(),
+    body: @view.rows.map(row => Strip.squeezed(@form.rows[row], @view.columns)),
+    cursor: if @has_cursor { @view.position_of(@focus.point) } else { none },
+  }
+}
+
+fn Viewer.top_line(self) -> Strip {
+  cells = @focus.field.label.map(cell => Cell { ..cell, style: tui.Style { bold: true } })
+  Strip.of(cells, 0, min(cells.size, @handheld.room().columns))
+}
