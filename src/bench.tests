@@ -1,0 +1,55 @@
+// A relay with a clock of its own, for tests to play both the form and the courier.
+import ./helpers { at, crate_form }
+import ./picture { Handheld }
+import ./relay { Config, Relay }
+import ./view { View }
+
+pub data Bench {
+  relay: Relay,
+  now: MonotonicTime,
+  sent: List<u8> = [],     // What the form has been sent.
+  views: List<View> = [],  // The view after each time that the relay woke.
+}
+
+// Starts with the crate form on a handheld of 26 by 5, and the cursor in its first field.
+pub fn Bench.new(handheld: Handheld = Handheld { columns: 26, rows: 5 }) -> Bench {
+  now = Clock.monotonic()
+  config = Config { columns: 80, rows: 12, settle_time: 150ms }
+  var bench = Bench { relay: Relay.new(config, handheld, now), now }
+  bench.print("{crate_form()}{at(2, 35)}")
+  bench.wait(2s)
+  bench.views.clear()
+  bench
+}
+
+pub fn Bench.print(edit self, output: Str) { _ = @relay.read_output(output, @now) }
+
+pub fn Bench.press(edit self, keys: Str) { @sent.append(@relay.read_keys(keys, @now)) }
+
+// Presses keys, has the form answer them, and lets the screen settle.
+pub fn Bench.exchange(edit self, keys: Str, output: Str) {
+  @press(keys)
+  @print(output)
+  @wait(150ms)
+}
+
+pub fn Bench.wait(edit self, time: Duration) {
+  end = @now + time
+  while @relay.deadline() is some(deadline) and deadline <= end {
+    @now = max(@now, deadline)
+    @sent.append(@relay.advance(@now))
+    @views.push(@view())
+  }
+
+  @now = end
+}
+
+pub fn Bench.view(self) -> View { @relay.viewer.view }
+
+pub fn Bench.lines(self) -> List<Text> {
+  @relay.viewer.picture().frame().text().split('\n').map(line => copy line)
+}
+
+pub fn Bench.has_label(self, label: Str) -> Bool { @lines()[0].starts_with(" {label}") }
+
+pub fn Bench.shows(self, text: Str) -> Bool { @lines().any(line => line.contains(text)) }

@@ -1,0 +1,111 @@
+import ./bench { Bench }
+import ./helpers { at, crate_form }
+
+test "the view follows the cursor once it has rested" {
+  var bench = Bench.new()
+  bench.press("\t")
+  bench.print(at(4, 66))
+  bench.wait(149ms)
+  expect bench.has_label("Crate")
+  bench.wait(1ms)
+  expect bench.has_label("Insured value") and bench.relay.deadline() is none
+}
+
+test "a repaint never moves the view" (stops: List<(u8, u8, u8)>, follows_a_key: Bool) {
+  var bench = Bench.new()
+  before = bench.view()
+  if follows_a_key { bench.press("\r") }
+  for (row, column, pause) in stops {
+    bench.print("{crate_form()}{at(row % 12, column % 80)}")
+    bench.wait(Duration.from_ms(pause % 150))
+  }
+
+  bench.print(at(2, 35))
+  bench.wait(2s)
+  expect bench.views.all(view => view == before)
+}
+
+test "a repaint that stalls is waited for, if there's any sign of it" {
+  (key, start, end) = each(
+    ("\r", "\u{1b}[?25l", "\u{1b}[?25h"),
+    ("\r", "\u{1b}[?2026h", "\u{1b}[?2026l"),
+    ("\r", "\u{1b}[2J", ""),
+    ("\u{c}", "", ""),
+    ("", "", ""),
+  )
+
+  var bench = Bench.new()
+  before = bench.view()
+  bench.press(key)
+  bench.print("{start}{at(11, 70)}")
+  bench.wait(900ms)
+  bench.print("{crate_form()}{at(2, 35)}{end}")
+  bench.wait(2s)
+  expect bench.views.all(view => view == before)
+}
+
+test "a synchronized update that never ends is shown at last" {
+  var bench = Bench.new()
+  bench.print("\u{1b}[?2026h{at(8, 3)}")
+  bench.wait(5s)
+  expect bench.has_label("Notes")
+}
+
+test "typing is echoed without waiting for a rest" {
+  var bench = Bench.new()
+  bench.exchange("\t", at(8, 3))
+  for column in 4..70 {
+    bench.press("a")
+    bench.print("a")
+    bench.wait(10ms)
+    expect bench.relay.viewer.focus.point == Point { row: 8, column }
+  }
+}
+
+test "typing is followed in a form that repaints at every key" {
+  var bench = Bench.new()
+  bench.exchange("\t", at(8, 3))
+  for column in 4..40 {
+    bench.press("a")
+    bench.print("a{at(11, 70)}")
+    bench.wait(20ms)
+    bench.print(at(8, column))
+    bench.wait(20ms)
+    expect bench.relay.viewer.focus.point == Point { row: 8, column }
+  }
+}
+
+test "the view catches up with someone who tabs and types without a pause" {
+  var bench = Bench.new()
+  bench.press("\t")
+  bench.print(at(8, 3))
+  for _ in 0..4 {
+    bench.wait(50ms)
+    bench.press("a")
+    bench.print("a")
+  }
+
+  expect bench.has_label("Notes")
+}
+
+test "the view follows a form that's never quiet" {
+  var bench = Bench.new()
+  bench.press("\t")
+  for tick in 0..250 {
+    bench.print("{at(0, 60)}{tick}{at(8, 3)}")
+    bench.wait(5ms)
+  }
+
+  expect bench.has_label("Notes")
+}
+
+test "new text is shown even if the cursor never rests" {
+  var bench = Bench.new()
+  bench.print("{at(2, 31)}9999")
+  for column in 0..10 {
+    bench.print(at(11, column))
+    bench.wait(50ms)
+  }
+
+  expect bench.shows("[9999  ]") and bench.has_label("Crate")
+}

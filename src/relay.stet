@@ -1,0 +1,104 @@
+// Everything between the form and the handheld, with no input or output of its own.
+import extra/tui
+import ./grid { Grid, cursor_of }
+import ./pacer { Look, Pacer }
+import ./picture { Handheld }
+import ./viewer { Viewer }
+
+pub data Config { columns: tui.Dimension, rows: tui.Dimension, settle_time: Duration }
+
+// A longer paste is passed on in pieces.
+const max_paste_bytes = 64 << 10
+
+pub type Relay {
+  pane: tui.Pane,
+  pacer: Pacer,
+  keys: tui.InputParser,
+  keys_deadline: MonotonicTime? = none,  // When to stop waiting for the rest of a key.
+  pub readonly viewer: Viewer,
+}
+
+pub fn Relay.new(config: Config, handheld: Handheld, now: MonotonicTime) -> Relay {
+  pane = tui.Pane.new(config.columns, config.rows, 0)
+  Relay {
+    viewer: Viewer.new(handheld, Grid.of(pane)),
+    pane,
+    pacer: Pacer.new(config.settle_time, now),
+    keys: tui.InputParser.new(max_paste_bytes),
+  }
+}
+
+// Takes what the form has printed, and returns the answers to any queries in it.
+pub fn Relay.read_output(edit self, bytes: [u8], now: MonotonicTime) -> Text {
+  claim identical(@viewer, old @viewer)
+
+  @pacer.note_output(now)
+  @pane.push(bytes)
+}
+
+// Takes what the handheld has sent, and returns what to send to the form.
+pub fn Relay.read_keys(edit self, bytes: [u8], now: MonotonicTime) -> List<u8> {
+  @keys.push(bytes)
+  @route_keys(now)
+}
+
+pub fn Relay.resize(edit self, handheld: Handheld) { @viewer.resize(handheld) }
+
+// Returns when to call `advance`, or none if nothing is waiting.
+pub fn Relay.deadline(self) -> MonotonicTime? {
+  [@pacer.deadline(), @keys_deadline].filter_map(time => time).min()
+}
+
+// Does whatever is due, and returns what to send to the form.
+pub fn Relay.advance(edit self, now: MonotonicTime) -> List<u8> {
+  if is_due(@pacer.deadline(), now) { @look(now) }
+  if not is_due(@keys_deadline, now) { return [] }
+  @keys.flush()
+  @route_keys(now)
+}
+
+fn is_due(deadline: MonotonicTime?, now: MonotonicTime) -> Bool {
+  deadline is some(time) and time <= now
+}
+
+fn Relay.look(edit self, now: MonotonicTime) {
+  form = Grid.of(@pane)
+  look = Look {
+    cursor: cursor_of(@pane),
+    insertion_point: if @viewer.has_cursor { @viewer.focus.point } else { none },
+    is_updating: @pane.is_updating(),
+    is_wiped: 2 * form.text_count() < @viewer.settled_form.text_count(),
+  }
+
+  match @pacer.judge(look, now) {
+    :wait => {}
+    :refresh => @viewer.refresh(form)
+    :step(column) => @viewer.step(form, column)
+    :settle => @viewer.settle(form, look.cursor)
+  }
+}
+
+fn Relay.route_keys(edit self, now: MonotonicTime) -> List<u8> {
+  var for_form = List<u8>()
+  while @keys.next() is some(event) {
+    if echo_width(event) is some(columns) { @pacer.note_key(columns, now) }
+    for_form.append(@pane.encode_event(event, 0, 0))
+  }
+
+  @keys_deadline = @keys.next_timeout().map(timeout => now + timeout)
+  for_form
+}
+
+// Returns how far right an event's echo moves the cursor, or none if it shouldn't move the cursor
+// at all.
+fn echo_width(event: tui.Event) -> Int? {
+  match event {
+    :key(:char('l'), :ctrl) => none  // By custom, this only asks for a repaint.
+    :key(:char(char), :plain) => tui.display_width("{char}")
+    :key(:right, :plain) => 1
+    :key(:left | :backspace, :plain) | :key(:char('h'), :ctrl) => -1
+    :key(_, _) => 0
+    :paste(text) => tui.display_width(text)
+    else => none
+  }
+}
