@@ -49,6 +49,8 @@ pub fn Relay.deadline(self) -> MonotonicTime? {
   [@pacer.deadline(), @keys_deadline].filter_map(time => time).min()
 }
 
+pub fn Relay.is_due(self, now: MonotonicTime) -> Bool { is_due(@deadline(), now) }
+
 // Does whatever is due, and returns what to send to the form.
 pub fn Relay.advance(edit self, now: MonotonicTime) -> List<u8> {
   if is_due(@pacer.deadline(), now) { @look(now) }

@@ -18,13 +18,13 @@ test "keys arrive once and in order, however they're split" {
 }
 
 test "arrows and pastes are sent in the way that the form asked for" {
-  keys = "\u{1b}[A\u{1b}[200~a b\u{1b}[201~"
+  keys = "\u{1b}[A\u{1b}[200~a\tb\r\u{1b}[201~"
   var plain = Bench.new(), special = Bench.new()
   special.print("\u{1b}[?1h\u{1b}[?2004h")
   plain.press(keys)
   special.press(keys)
-  expect plain.sent == "\u{1b}[Aa b".bytes
-  expect special.sent == "\u{1b}OA\u{1b}[200~a b\u{1b}[201~".bytes
+  expect plain.sent == "\u{1b}[Aa\tb\r".bytes
+  expect special.sent == "\u{1b}OA\u{1b}[200~a\tb\r\u{1b}[201~".bytes
 }
 
 test "a form that measures its window finds the full size" {

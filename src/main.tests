@@ -1,0 +1,42 @@
+import exec { Script }
+import server/scenarios { HostProcess, becomes_true, run_command, start_command }
+import ./helpers { at, crate_form }
+
+fn shows(app: HostProcess, text: Str) -> Bool {
+  becomes_true(1s, () => {
+    var pane = tui.Pane.new(80, 24, 0)
+    _ = pane.push(app.terminal_output())
+    pane.frame(0).text().contains(text)
+  })
+}
+
+test "shows the form, sends it keys and exits as it does" with scenarios {
+  scenarios.run(main, autostart: false, () => {
+    Exec.register("form", Script {
+      code: 7,
+      steps: [
+        :stdout("{crate_form()}{at(4, 31)}"),
+        :read_until("12"),
+        :stdout("12"),
+        :read_until("q"),
+      ],
+    })
+
+    app = start_command("form --rows 3", has_terminal: true)
+    expect shows(app, "[4471  ]")
+    app.type_text("12")
+    expect shows(app, "[12    ]")
+    app.type_text("q")
+    expect app.wait_for_exit(1s) == 7
+    expect Exec.calls.last() == ["form", "--rows", "3"]
+  })
+}
+
+test "refuses to start without a terminal, a program or a sensible size" with scenarios {
+  scenarios.run(main, autostart: false, () => {
+    expect run_command("form").exit_code == 125
+    expect run_command("").exit_code == 2
+    expect run_command("--columns 0 form").exit_code == 2
+    expect run_command("--settle 0s form").exit_code == 2
+  })
+}

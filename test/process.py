@@ -1,0 +1,122 @@
+#!/usr/bin/env python3
+"""Runs the built relay on a real pseudo-terminal, and checks how it treats its child."""
+import fcntl
+import os
+import pty
+import select
+import signal
+import struct
+import subprocess
+import termios
+import time
+from pathlib import Path
+
+
+class Relay:
+    def __init__(self, *arguments, env={}):
+        self.master, self.slave = pty.openpty()
+        os.set_blocking(self.master, False)
+        self.resize(30, 8)
+        self.modes = termios.tcgetattr(self.slave)
+        self.output = self.unsent = b""
+        self.process = subprocess.Popen(
+            [os.environ["PROGRAM"], *arguments],
+            stdin=self.slave, stdout=self.slave, stderr=self.slave,
+            env={**os.environ, "TERM": "xterm", **env},
+            start_new_session=True,
+            preexec_fn=lambda: fcntl.ioctl(0, termios.TIOCSCTTY, 0),
+        )
+
+    def resize(self, columns, rows):
+        fcntl.ioctl(self.master, termios.TIOCSWINSZ, struct.pack("HHHH", rows, columns, 0, 0))
+
+    def pump(self):
+        writers = [self.master] if self.unsent else []
+        readable, writable, _ = select.select([self.master], writers, [], 0.05)
+        if readable:
+            self.output += os.read(self.master, 65536)
+        if writable:
+            self.unsent = self.unsent[os.write(self.master, self.unsent[:1024]):]
+        return bool(readable)
+
+    def until(self, condition):
+        deadline = time.monotonic() + 40
+        while not condition():
+            assert time.monotonic() < deadline, self.output[-1000:]
+            self.pump()
+
+    def see(self, text):
+        self.until(lambda: text.encode() in self.output)
+
+    def exit_code(self):
+        self.until(lambda: self.process.poll() is not None)
+        while self.pump():
+            pass
+        assert termios.tcgetattr(self.slave) == self.modes, "the terminal wasn't restored"
+        return self.process.returncode
+
+
+def test_the_form_keeps_its_full_size():
+    script = 'printf ready; read x; echo $(stty size) $TERM $COLUMNS >size; exit 3'
+    relay = Relay("--columns", "200", "sh", "-c", script, env={"COLUMNS": "30"})
+    relay.see("ready")
+    for size in [(1, 1), (3, 2), (20, 5)]:
+        relay.resize(*size)
+        relay.pump()
+    relay.unsent = b"\r"
+    assert relay.exit_code() == 3
+    assert Path("size").read_text() == "43 200 xterm-256color\n"
+
+
+def test_ctrl_c_interrupts_the_form():
+    relay = Relay("sh", "-c", "printf ready; exec sleep 60")
+    relay.see("ready")
+    relay.unsent = b"\x03"
+    assert relay.exit_code() == 128 + signal.SIGINT
+
+
+def test_a_missing_form_is_reported():
+    relay = Relay("no-such-form")
+    assert relay.exit_code() == 127 and b"not found" in relay.output
+
+
+def saving_form(file):
+    relay = Relay("sh", "-c", f"trap 'sleep 0.3; : >{file}; exit' HUP; printf ready; read x")
+    relay.see("ready")
+    return relay
+
+
+def test_the_form_can_save_when_the_relay_is_stopped():
+    relay = saving_form("stopped")
+    relay.process.terminate()
+    assert relay.exit_code() == 128 + signal.SIGTERM
+    assert Path("stopped").exists()
+
+
+def test_the_form_can_save_when_the_handheld_drops():
+    relay = saving_form("dropped")
+    os.close(relay.master)
+    relay.process.wait(20)
+    assert Path("dropped").exists()
+
+
+def test_no_key_is_lost_while_the_form_is_busy():
+    keys = b"".join(b"%d\t" % n for n in range(40_000))
+    relay = Relay("sh", "-c", f"stty raw -echo; printf ready; sleep 2; head -c {len(keys)} >keys")
+    relay.see("ready")
+    relay.unsent = keys
+    assert relay.exit_code() == 0
+    assert Path("keys").read_bytes() == keys
+
+
+def test_a_flood_on_a_large_screen():
+    relay = Relay("--columns", "500", "--rows", "200", "sh", "-c", "seq 200000; printf END; read x")
+    relay.see("END")
+    relay.unsent = b"\r"
+    assert relay.exit_code() == 0
+
+
+for name, test in list(globals().items()):
+    if name.startswith("test_"):
+        print(name, flush=True)
+        test()
