@@ -1,0 +1,110 @@
+// Comparing two screens, to find what the form has just said to the courier.
+import unicode
+import extra/tui
+import ./grid { Cell, Grid, Span, text_of }
+import ./label { Field }
+import ./phrases { phrases_in }
+
+pub data Phrase { row: Size, span: Span, text: Text, is_warning: Bool }
+
+pub data News {
+  on_screen: List<Phrase>,
+  fresh: List<Phrase>,  // Those that are worth telling the courier.
+  // What a popup has covered, if this change was large enough to be one.
+  covered: Set<Phrase>?,
+}
+
+// A change to this many rows may be a popup or a new page.
+const bulk_rows = 3
+
+// A form's messages usually go in this many rows at its foot.
+const status_rows = 2
+
+// `typed_in` has the fields where changes are the courier's own, and `covered` what a popup hid
+// earlier.
+pub fn compare(before: Grid, after: Grid, typed_in: [Field], covered: Set<Phrase>) -> News {
+  on_screen = phrases_on(after)
+  added = on_screen.filter(phrase => phrase.differs(before, after, typed_in))
+  removed = phrases_on(before).filter(phrase => phrase.differs(before, after, typed_in))
+  removed_texts = Set.of(removed.map(phrase => without_times(phrase.text)))
+
+  is_bulk = Set.of((added + removed).map(phrase => phrase.row)).size >= bulk_rows
+  is_new_page = is_bulk and after.is_new_page_after(before)
+  warning_rows = Set.of(added.filter(phrase => phrase.is_warning).map(phrase => phrase.row))
+
+  fresh = added.filter(phrase => {
+    if warning_rows.has(phrase.row) { return true }
+    if is_new_page and phrase.row < after.rows.size - status_rows { return false }
+    if is_bulk and covered.has(phrase) { return false }
+
+    // Text that has only scrolled isn't news, and nor is the tick of a clock.
+    has_content = phrase.text.chars.any(char => unicode.is_letter(char) or unicode.is_digit(char))
+    has_content and not removed_texts.has(without_times(phrase.text))
+  })
+
+  News { on_screen, fresh, covered: if is_bulk { Set.of(removed) } else { none } }
+}
+
+fn phrases_on(form: Grid) -> List<Phrase> {
+  // Red means nothing on a form that's mostly red.
+  red_count = form.rows.sum(row => row.count(cell => cell.is_text() and is_red(cell)))
+  is_red_rare = 2 * red_count < form.text_count()
+
+  var phrases = List<Phrase>()
+  for row, cells in form.rows {
+    for span in phrases_in(cells) {
+      text = text_of(span.of(cells))
+      is_warning = sounds_alarming(text) or (is_red_rare and span.of(cells).any(is_red))
+      phrases.push(Phrase { row, span, text, is_warning })
+    }
+  }
+
+  phrases
+}
+
+// The two cells after a phrase count too, since it may be the start of a longer one that was there.
+fn Phrase.differs(self, before: Grid, after: Grid, typed_in: [Field]) -> Bool {
+  for column in @span.start..min(@span.end + 2, after.width) {
+    if typed_in.any(field => field.row == @row and field.columns.has(column)) { continue }
+    was = before.rows[@row][column]
+    now = after.rows[@row][column]
+    if was.char != now.char or is_red(was) != is_red(now) { return true }
+  }
+
+  false
+}
+
+const alarm_words: List<Text> = [
+  "alarm", "alert", "cannot", "caution", "danger", "denied", "error", "exceeded", "exceeds",
+  "failed", "failure", "invalid", "mismatch", "must", "rejected", "required", "too", "warning",
+]
+
+fn sounds_alarming(text: Str) -> Bool {
+  lower = unicode.lower(text)
+  words = unicode.split_where(lower, char => not unicode.is_letter(char))
+  text.contains("!") or text.contains("⚠") or words.any(word => alarm_words.has(word))
+}
+
+fn is_red(cell: Cell) -> Bool {
+  is_red_color(cell.style.color) or is_red_color(cell.style.background)
+}
+
+fn is_red_color(color: tui.Color) -> Bool {
+  match color {
+    :red | :numbered(1 | 9 | 88 | 124 | 160 | 196 | 203) => true
+    :rgb(red, green, blue) => red >= 128 and green < red / 2 and blue < red / 2
+    else => false
+  }
+}
+
+// Leaves out each word such as 9:41 or 09:41:07.
+fn without_times(text: Str) -> Text { text.words().filter(word => not is_time(word)).join(" ") }
+
+fn is_time(word: Str) -> Bool {
+  any at in 1..word.size - 2 {
+    word[at] == ':'
+      and word[at - 1].is_digit()
+      and word[at + 1].is_digit()
+      and word[at + 2].is_digit()
+  }
+}

@@ -1,0 +1,46 @@
+import ./grid { Point }
+import ./helpers { at, crate_form, reversed, screen_of }
+
+// Returns the news when the crate form prints something, with a ! before each warning.
+fn news_of(output: Str) -> List<Text> {
+  before = screen_of(crate_form())
+  weight = Field.at(before, Point { row: 4, column: 31 })
+  compare(before, screen_of(crate_form() + output), [weight], Set()).fresh
+    .map(phrase => "{if phrase.is_warning { "!" } else { "" }}{phrase.text}")
+}
+
+test "new text is news" {
+  expect news_of("{at(9, 50)}Photo saved") == ["Photo saved"]
+  expect news_of("{at(4, 66)}2") == ["[2,250,000]"]
+}
+
+test "a warning is known by its words or its color" {
+  expect news_of("{at(9, 0)}Error:   no seal") == ["!Error:", "no seal"]
+  expect news_of("{at(9, 0)}\u{1b}[31mHumidity 71%") == ["!Humidity 71%"]
+  expect news_of("{at(7, 2)}\u{1b}[91mNotes") == ["!Notes"]
+  expect news_of("{at(9, 0)}Tool marks") == ["Tool marks"]
+}
+
+test "typing, a clock, a highlight, a repaint and scrolling aren't news" {
+  output = each(
+    "{at(4, 31)}error",
+    "{at(0, 77)}8",
+    "{at(7, 2)}{reversed("Notes")}",
+    "\u{1b}[2J{crate_form()}",
+    "\u{1b}[T",
+  )
+
+  expect news_of(output) == []
+}
+
+test "of a new page, only the warnings and the status rows are news" {
+  page = "\u{1b}[2J{at(1, 0)}SEALS{at(3, 0)}Lid{at(6, 50)}Seal broken!{at(11, 0)}Page 1 saved"
+  expect news_of(page) == ["!Seal broken!", "Page 1 saved"]
+}
+
+test "what a popup uncovers isn't news" {
+  form = screen_of(crate_form())
+  popup = screen_of("{crate_form()}{at(2, 0)}Choose one{at(4, 0)}Plywood   {at(7, 0)}Aluminium")
+  covered = compare(form, popup, [], Set()).covered else panic("it's a popup")
+  expect compare(popup, form, [], covered).fresh == []
+}
