@@ -24,7 +24,10 @@ pub fn Bench.new(handheld: Handheld = Handheld { columns: 26, rows: 5 }) -> Benc
 
 pub fn Bench.print(edit self, output: Str) { _ = @relay.read_output(output, @now) }
 
-pub fn Bench.press(edit self, keys: Str) { @sent.append(@relay.read_keys(keys, @now)) }
+pub fn Bench.press(edit self, keys: Str) {
+  @sent.append(@relay.read_keys(keys, @now))
+  @sent.append(@relay.advance(@now))
+}
 
 // Presses keys, has the form answer them, and lets the screen settle.
 pub fn Bench.exchange(edit self, keys: Str, output: Str) {
@@ -47,9 +50,16 @@ pub fn Bench.wait(edit self, time: Duration) {
 pub fn Bench.view(self) -> View { @relay.viewer.view }
 
 pub fn Bench.lines(self) -> List<Text> {
-  @relay.viewer.picture().frame().text().split('\n').map(line => copy line)
+  @relay.picture().frame().text().split('\n').map(line => copy line)
 }
 
 pub fn Bench.has_label(self, label: Str) -> Bool { @lines()[0].starts_with(" {label}") }
 
 pub fn Bench.shows(self, text: Str) -> Bool { @lines().any(line => line.contains(text)) }
+
+pub fn Bench.bottom_line(self) -> Text { @lines()[@relay.viewer.handheld.rows - 1] }
+
+// Has the form print a message, and put its cursor back.
+pub fn Bench.say(edit self, row: Int, column: Int, text: Str) {
+  @exchange("", "\u{1b}7{at(row, column)}{text}\u{1b}8")
+}

@@ -20,9 +20,9 @@ const bulk_rows = 3
 // A form's messages usually go in this many rows at its foot.
 const status_rows = 2
 
-// `typed_in` has the fields where changes are the courier's own, and `covered` what a popup hid
+// `typed_in` is the field where changes are the courier's own, and `covered` what a popup hid
 // earlier.
-pub fn compare(before: Grid, after: Grid, typed_in: [Field], covered: Set<Phrase>) -> News {
+pub fn compare(before: Grid, after: Grid, typed_in: Field, covered: Set<Phrase>) -> News {
   on_screen = phrases_on(after)
   added = on_screen.filter(phrase => phrase.differs(before, after, typed_in))
   removed = phrases_on(before).filter(phrase => phrase.differs(before, after, typed_in))
@@ -63,9 +63,9 @@ fn phrases_on(form: Grid) -> List<Phrase> {
 }
 
 // The two cells after a phrase count too, since it may be the start of a longer one that was there.
-fn Phrase.differs(self, before: Grid, after: Grid, typed_in: [Field]) -> Bool {
+fn Phrase.differs(self, before: Grid, after: Grid, typed_in: Field) -> Bool {
   for column in @span.start..min(@span.end + 2, after.width) {
-    if typed_in.any(field => field.row == @row and field.columns.has(column)) { continue }
+    if typed_in.row == @row and typed_in.columns.has(column) { continue }
     was = before.rows[@row][column]
     now = after.rows[@row][column]
     if was.char != now.char or is_red(was) != is_red(now) { return true }

@@ -5,7 +5,7 @@ import ./helpers { at, crate_form, reversed, screen_of }
 fn news_of(output: Str) -> List<Text> {
   before = screen_of(crate_form())
   weight = Field.at(before, Point { row: 4, column: 31 })
-  compare(before, screen_of(crate_form() + output), [weight], Set()).fresh
+  compare(before, screen_of(crate_form() + output), weight, Set()).fresh
     .map(phrase => "{if phrase.is_warning { "!" } else { "" }}{phrase.text}")
 }
 
@@ -41,6 +41,7 @@ test "of a new page, only the warnings and the status rows are news" {
 test "what a popup uncovers isn't news" {
   form = screen_of(crate_form())
   popup = screen_of("{crate_form()}{at(2, 0)}Choose one{at(4, 0)}Plywood   {at(7, 0)}Aluminium")
-  covered = compare(form, popup, [], Set()).covered else panic("it's a popup")
-  expect compare(popup, form, [], covered).fresh == []
+  notes = Field.at(form, Point { row: 8, column: 3 })
+  covered = compare(form, popup, notes, Set()).covered else panic("it's a popup")
+  expect compare(popup, form, notes, covered).fresh == []
 }

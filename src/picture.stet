@@ -27,6 +27,7 @@ pub data Picture {
   handheld: Handheld,
   top: Strip,
   body: List<Strip>,
+  bottom: Strip?,
   cursor: Point?,  // A strip of the body, and a cell in it.
 }
 
@@ -35,6 +36,10 @@ pub fn Picture.frame(self) -> tui.Frame {
   body_start = @handheld.top_lines()
   if body_start > 0 { put_strip(edit frame, 0, @top) }
   for row, line in @body { put_strip(edit frame, body_start + row, line) }
+  if @handheld.bottom_lines() > 0 and @bottom is some(line) {
+    put_strip(edit frame, @handheld.rows - 1, line)
+  }
+
   frame.cursor = @cursor.map(point => (1 + point.column, body_start + point.row))
   frame
 }

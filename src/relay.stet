@@ -1,8 +1,11 @@
 // Everything between the form and the handheld, with no input or output of its own.
 import extra/tui
-import ./grid { Grid, cursor_of }
+import ./grid { Grid, Point, cursor_of }
+import ./label { Field }
+import ./messages { Messages }
 import ./pacer { Look, Pacer }
-import ./picture { Handheld }
+import ./picture { Handheld, Picture }
+import ./view { Focus }
 import ./viewer { Viewer }
 
 pub data Config { columns: tui.Dimension, rows: tui.Dimension, settle_time: Duration }
@@ -15,6 +18,7 @@ pub type Relay {
   pacer: Pacer,
   keys: tui.InputParser,
   keys_deadline: MonotonicTime? = none,  // When to stop waiting for the rest of a key.
+  messages: Messages = Messages.new(),
   pub readonly viewer: Viewer,
 }
 
@@ -44,19 +48,28 @@ pub fn Relay.read_keys(edit self, bytes: [u8], now: MonotonicTime) -> List<u8> {
 
 pub fn Relay.resize(edit self, handheld: Handheld) { @viewer.resize(handheld) }
 
+pub fn Relay.picture(self) -> Picture {
+  @viewer.picture(@messages.line(@viewer.handheld.room().columns))
+}
+
 // Returns when to call `advance`, or none if nothing is waiting.
 pub fn Relay.deadline(self) -> MonotonicTime? {
-  [@pacer.deadline(), @keys_deadline].filter_map(time => time).min()
+  [@pacer.deadline(), @messages.deadline(), @keys_deadline].filter_map(time => time).min()
 }
 
 pub fn Relay.is_due(self, now: MonotonicTime) -> Bool { is_due(@deadline(), now) }
 
-// Does whatever is due, and returns what to send to the form.
+// Does whatever is due, and returns what to send to the form. Call it after keys or a resize too.
 pub fn Relay.advance(edit self, now: MonotonicTime) -> List<u8> {
+  var for_form = List<u8>()
+  if is_due(@keys_deadline, now) {
+    @keys.flush()
+    for_form = @route_keys(now)
+  }
+
   if is_due(@pacer.deadline(), now) { @look(now) }
-  if not is_due(@keys_deadline, now) { return [] }
-  @keys.flush()
-  @route_keys(now)
+  @messages.advance(@viewer.view, @viewer.handheld.room().columns, now)
+  for_form
 }
 
 fn is_due(deadline: MonotonicTime?, now: MonotonicTime) -> Bool {
@@ -72,12 +85,33 @@ fn Relay.look(edit self, now: MonotonicTime) {
     is_wiped: 2 * form.text_count() < @viewer.settled_form.text_count(),
   }
 
-  match @pacer.judge(look, now) {
+  verdict = @pacer.judge(look, now)
+  typed_in = @typed_in(form, look.cursor)
+  if verdict is :refresh | :step(_) {
+    @messages.notice_warnings(@viewer.settled_form, form, typed_in)
+  }
+
+  match verdict {
     :wait => {}
     :refresh => @viewer.refresh(form)
     :step(column) => @viewer.step(form, column)
-    :settle => @viewer.settle(form, look.cursor)
+    :settle => {
+      @messages.notice(@viewer.settled_form, form, typed_in)
+      @viewer.settle(form, look.cursor)
+      if not @viewer.focus.field.is_same(typed_in) { @messages.leave_field() }
+    }
   }
+}
+
+// Returns the active field, grown to hold whatever has been typed since it was last shown.
+fn Relay.typed_in(self, form: Grid, cursor: Point?) -> Field {
+  Focus { point, field } = @viewer.focus
+  if cursor is some(moved_to) {
+    found = Field.at(form, moved_to)
+    if found.is_same(field) { return field.stretched_to(found.columns.end) }
+  }
+
+  field.stretched_to(Field.at(form, point).columns.end)
 }
 
 fn Relay.route_keys(edit self, now: MonotonicTime) -> List<u8> {

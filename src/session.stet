@@ -113,7 +113,7 @@ fn Session.send_keys(edit self) {
 fn Session.draw(edit self, screen: terminal.Screen) {
   // With no room for the marks, it's safer to show nothing.
   is_too_narrow = screen.size().0 < min_columns
-  frame = if is_too_narrow { tui.Frame.new(screen.size()) } else { @relay.viewer.picture().frame() }
+  frame = if is_too_narrow { tui.Frame.new(screen.size()) } else { @relay.picture().frame() }
   io.write_stdout(@display.draw(frame))
 }
 

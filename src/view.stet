@@ -15,6 +15,13 @@ pub fn View.shows(self, point: Point) -> Bool {
   @rows.has(point.row) and @columns.has(point.column)
 }
 
+// Whether none of the span is past an edge.
+pub fn View.covers(self, row: Size, span: Span) -> Bool {
+  @rows.has(row)
+    and @columns.any(column => column <= span.start)
+    and @columns.any(column => column >= span.end - 1)
+}
+
 pub fn View.position_of(self, point: Point) -> Point? {
   Point { row: try @rows.find(point.row), column: try @columns.find(point.column) }
 }

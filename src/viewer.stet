@@ -87,7 +87,7 @@ fn new_highlight(before: Grid, after: Grid) -> Point? {
   none
 }
 
-pub fn Viewer.picture(self) -> Picture {
+pub fn Viewer.picture(self, bottom: Strip? = none) -> Picture {
   // Each line fits the handheld, and has the form's own cells and the marks that they call for.
   claim result.handheld == @handheld and result.body.size == @view.rows.size
   claim result.body.size <= @handheld.room().rows
@@ -107,6 +107,7 @@ pub fn Viewer.picture(self) -> Picture {
     handheld: @handheld,
     top: @top_line(),
     body: @view.rows.map(row => Strip.squeezed(@form.rows[row], @view.columns)),
+    bottom,
     cursor: if @has_cursor { @view.position_of(@focus.point) } else { none },
   }
 }

@@ -1,0 +1,106 @@
+import ./bench { Bench }
+import ./helpers { at, crate_form }
+
+fn Bench.bottom_lines(edit self, count: Size) -> List<Text> {
+  var lines = List<Text>()
+  for _ in 0..count {
+    lines.push(@bottom_line())
+    @wait(page_time)
+  }
+
+  lines
+}
+
+test "a warning outside the view is on the bottom line until the form erases it" {
+  var bench = Bench.new()
+  before = bench.view()
+  bench.say(11, 50, "Seal required")
+  expect bench.view() == before
+  expect bench.bottom_lines(2) == [" Seal required", " Seal required"]
+  bench.exchange("\t", at(4, 31))
+  expect bench.bottom_line() == " Seal required"
+  bench.say(11, 0, "\u{1b}[K")
+  expect bench.bottom_line() == ""
+}
+
+test "a warning in the view comes to the bottom line when the view leaves it" {
+  var bench = Bench.new()
+  bench.say(1, 10, "Wet!")
+  expect bench.shows("Wet!") and bench.bottom_line() == ""
+  bench.exchange("\t", at(8, 3))
+  expect bench.bottom_line() == " Wet!"
+}
+
+test "a long message is shown in pieces, which keep its numbers whole if they can" {
+  var bench = Bench.new()
+  bench.say(11, 0, "The value is over 1 250 000 on loan {"1234567890".repeat(3)}")
+  expect bench.bottom_lines(5) == [
+    " The value is over→",
+    "←1 250 000 on loan→",
+    "←123456789012345678901234…",
+    "…567890",
+    " The value is over→",
+  ]
+}
+
+test "a new warning goes first, and then messages take turns" {
+  var bench = Bench.new()
+  bench.say(9, 50, "Photo saved")
+  bench.say(10, 50, "Too humid")
+  bench.say(11, 50, "Synced")
+  expect bench.bottom_lines(4) == [" Too humid", " Synced", " Too humid", " Photo saved"]
+}
+
+test "a busy status line can't crowd out a warning" {
+  var bench = Bench.new(), times_shown = 0
+  bench.say(11, 50, "Too humid")
+  bench.wait(10s)
+  statuses = each(["Sent 1", "Sent 2"], ["Sending", "Waiting"])
+  for tick in 0..100 {
+    bench.say(10, 50, statuses[tick % 2])
+    if bench.bottom_line() == " Too humid" { times_shown += 1 }
+  }
+
+  expect times_shown >= 40
+}
+
+test "a warning that only flashes is still shown for a whole turn" {
+  var bench = Bench.new()
+  bench.say(11, 50, "Too humid")
+  bench.say(11, 0, "\u{1b}[K")
+  expect bench.bottom_lines(2) == [" Too humid", ""]
+}
+
+test "an ordinary message goes once it has been shown and the courier moves on" {
+  var bench = Bench.new()
+  bench.say(11, 50, "Photo saved")
+  bench.exchange("\t", at(4, 31))
+  expect bench.bottom_lines(2) == [" Photo saved", " Photo saved"]
+  bench.exchange("\t", at(8, 3))
+  expect bench.bottom_line() == ""
+}
+
+test "a number that changes comes with its label" {
+  var bench = Bench.new()
+  bench.say(4, 65, "900        ")
+  expect bench.bottom_line() == " Insured value  900"
+}
+
+test "what was typed just before a tab isn't a message" {
+  var bench = Bench.new()
+  bench.exchange("ab\t", "ab{at(8, 3)}")
+  expect bench.bottom_line() == ""
+}
+
+test "a warning is shown even if the cursor never rests, and outlasts a repaint" {
+  var bench = Bench.new()
+  bench.print("{at(11, 50)}Too humid")
+  for column in 0..100 {
+    bench.print(at(10, column % 2))
+    bench.wait(50ms)
+  }
+
+  expect bench.bottom_line() == " Too humid"
+  bench.exchange("", "\u{1b}[2J{crate_form()}{at(11, 50)}Too humid{at(2, 35)}")
+  expect bench.bottom_lines(2) == [" Too humid", " Too humid"]
+}
