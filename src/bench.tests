@@ -1,8 +1,11 @@
 // A relay with a clock of its own, for tests to play both the form and the courier.
+import ./controls { default_pan_key }
 import ./helpers { at, crate_form }
 import ./picture { Handheld }
 import ./relay { Config, Relay }
 import ./view { View }
+
+pub const pan_key = "\u{1d}"
 
 pub data Bench {
   relay: Relay,
@@ -14,7 +17,7 @@ pub data Bench {
 // Starts with the crate form on a handheld of 26 by 5, and the cursor in its first field.
 pub fn Bench.new(handheld: Handheld = Handheld { columns: 26, rows: 5 }) -> Bench {
   now = Clock.monotonic()
-  config = Config { columns: 80, rows: 12, settle_time: 150ms }
+  config = Config { columns: 80, rows: 12, settle_time: 150ms, pan_key: default_pan_key }
   var bench = Bench { relay: Relay.new(config, handheld, now), now }
   bench.print("{crate_form()}{at(2, 35)}")
   bench.wait(2s)

@@ -3,6 +3,7 @@ import exec
 import io
 import terminal
 import extra/tui
+import ./controls { default_pan_key }
 import ./relay { Config }
 import ./session { Ending, hangup_grace }
 
@@ -11,10 +12,11 @@ type SettleTime = Duration where 10ms <= it <= 1m, "must be from 10ms to 1m"
 // Runs a full-size terminal form, and shows the part that matters on a small screen.
 data Options {
   columns: tui.Dimension = 132,  // the width of the form's window
-  rows: tui.Dimension = 43,      // the height of the form's window
-  settle: SettleTime = 150ms,    // how long the cursor has to rest before the view follows it
-  program: cli.Setting,          // the form
-  arguments: cli.Rest,           // its own arguments
+  rows: tui.Dimension = 43,  // the height of the form's window
+  settle: SettleTime = 150ms,  // how long the cursor has to rest before the view follows it
+  pan_key: tui.Keystroke = default_pan_key,  // the key that starts and stops panning
+  program: cli.Setting,  // the form
+  arguments: cli.Rest,  // its own arguments
 }
 
 Options is cli.Cli { program as "PROGRAM", arguments as "ARGUMENT" }
@@ -27,7 +29,12 @@ const not_found = 127
 fn main() -> u8 {
   options = cli.read<Options>("bigform") catch e { return cli.report(e) }
   command = exec.any_program(options.program.setting(), options.arguments.texts())
-  config = Config { columns: options.columns, rows: options.rows, settle_time: options.settle }
+  config = Config {
+    columns: options.columns,
+    rows: options.rows,
+    settle_time: options.settle,
+    pan_key: options.pan_key,
+  }
 
   (ending, signal) = terminal.full_screen(
     hangup_grace + 2s,

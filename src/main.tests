@@ -32,6 +32,18 @@ test "shows the form, sends it keys and exits as it does" with scenarios {
   })
 }
 
+test "the pan key can be chosen" with scenarios {
+  scenarios.run(main, autostart: false, () => {
+    Exec.register("form", Script { steps: [:stdout("Crate: "), :read_until("\u{1d}")] })
+    app = start_command("--pan-key f2 form", has_terminal: true)
+    expect shows(app, "Crate")
+    app.type_text("\u{1b}OQ")
+    expect shows(app, "PAN")
+    app.type_text("\u{1d}")
+    expect app.wait_for_exit(1s) == 0
+  })
+}
+
 test "refuses to start without a terminal, a program or a sensible size" with scenarios {
   scenarios.run(main, autostart: false, () => {
     expect run_command("form").exit_code == 125

@@ -105,6 +105,12 @@ pub fn Messages.leave_field(edit self) {
   @queue.retain(message => message.is_warning() or not message.is_read)
 }
 
+// Drops the message that's showing.
+pub fn Messages.dismiss(edit self) {
+  turn = @turn.take() else return
+  @queue.retain(message => message.row != turn.row)
+}
+
 pub fn Messages.deadline(self) -> MonotonicTime? { @turn?.ends }
 
 // Chooses what to show. Call it after any change, and at the deadline.

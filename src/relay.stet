@@ -1,5 +1,6 @@
 // Everything between the form and the handheld, with no input or output of its own.
 import extra/tui
+import ./controls { action_for }
 import ./grid { Grid, Point, cursor_of }
 import ./label { Field }
 import ./messages { Messages }
@@ -8,7 +9,12 @@ import ./picture { Handheld, Picture }
 import ./view { Focus }
 import ./viewer { Viewer }
 
-pub data Config { columns: tui.Dimension, rows: tui.Dimension, settle_time: Duration }
+pub data Config {
+  columns: tui.Dimension,
+  rows: tui.Dimension,
+  settle_time: Duration,
+  pan_key: tui.Keystroke,
+}
 
 // A longer paste is passed on in pieces.
 const max_paste_bytes = 64 << 10
@@ -16,6 +22,7 @@ const max_paste_bytes = 64 << 10
 pub type Relay {
   pane: tui.Pane,
   pacer: Pacer,
+  pan_key: tui.Keystroke,
   keys: tui.InputParser,
   keys_deadline: MonotonicTime? = none,  // When to stop waiting for the rest of a key.
   messages: Messages = Messages.new(),
@@ -28,6 +35,7 @@ pub fn Relay.new(config: Config, handheld: Handheld, now: MonotonicTime) -> Rela
     viewer: Viewer.new(handheld, Grid.of(pane)),
     pane,
     pacer: Pacer.new(config.settle_time, now),
+    pan_key: config.pan_key,
     keys: tui.InputParser.new(max_paste_bytes),
   }
 }
@@ -77,6 +85,8 @@ fn is_due(deadline: MonotonicTime?, now: MonotonicTime) -> Bool {
 }
 
 fn Relay.look(edit self, now: MonotonicTime) {
+  claim @viewer.is_panning == old @viewer.is_panning
+
   form = Grid.of(@pane)
   look = Look {
     cursor: cursor_of(@pane),
@@ -117,8 +127,18 @@ fn Relay.typed_in(self, form: Grid, cursor: Point?) -> Field {
 fn Relay.route_keys(edit self, now: MonotonicTime) -> List<u8> {
   var for_form = List<u8>()
   while @keys.next() is some(event) {
-    if echo_width(event) is some(columns) { @pacer.note_key(columns, now) }
-    for_form.append(@pane.encode_event(event, 0, 0))
+    match action_for(event, @pan_key, @viewer.is_panning, @viewer.handheld.room()) {
+      :send => {
+        @viewer.stop_panning()  // Nobody should type where they can't see.
+        if echo_width(event) is some(columns) { @pacer.note_key(columns, now) }
+        for_form.append(@pane.encode_event(event, 0, 0))
+      }
+      :ignore => {}
+      :start_panning => @viewer.start_panning()
+      :stop_panning => @viewer.stop_panning()
+      :pan(down, right) => @viewer.pan(down, right)
+      :dismiss => @messages.dismiss()
+    }
   }
 
   @keys_deadline = @keys.next_timeout().map(timeout => now + timeout)

@@ -1,11 +1,11 @@
-import ./bench { Bench }
+import ./bench { Bench, pan_key }
 
-test "every ASCII key reaches the form as it was typed" {
+test "every ASCII key but the pan key reaches the form as it was typed" {
   key = "{Char(u8(each(0..128)))}"
   var bench = Bench.new()
   bench.press(key)
   bench.wait(100ms)
-  expect bench.sent == key.bytes
+  expect bench.sent == (if key == pan_key { "" } else { key }).bytes
 }
 
 test "keys arrive once and in order, however they're split" {

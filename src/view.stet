@@ -77,6 +77,14 @@ pub fn View.follow(self, form: Grid, room: Room, focus: Focus, is_entering: Bool
   }
 }
 
+// Stays where it is, wherever the focus has gone.
+pub fn View.hold(self, form: Grid, room: Room, focus: Focus) -> View {
+  claim result.fits(form, room) and result.hides_only_space(form)
+
+  rows = axis.hold(@rows, needed_rows(form, focus), room.rows)
+  View { rows, columns: axis.hold(@columns, needed_columns(form, rows, focus), room.columns) }
+}
+
 pub fn View.pan(self, form: Grid, room: Room, focus: Focus, down: Int, right: Int) -> View {
   claim result.fits(form, room) and result.hides_only_space(form)
 

@@ -1,7 +1,7 @@
 // The courier's window on the form. It's told what the screen has and where the cursor has come to
 // rest, and never sees the cursor's travels in between.
 import extra/tui
-import ./grid { Cell, Grid, Point, Span }
+import ./grid { Cell, Grid, Point, cells_of }
 import ./label { Field }
 import ./picture { Handheld, Picture }
 import ./strip { Strip }
@@ -13,9 +13,10 @@ pub type Viewer {
   pub readonly focus: Focus,
   pub readonly view: View,
   pub readonly has_cursor: Bool = true,
-  pub readonly settled_form: Grid,  // The screen as it was when the last repaint ended.
+  pub readonly is_panning: Bool = false,  // The courier has taken the view over.
+  pub readonly settled_form: Grid,        // The screen as it was when the last repaint ended.
 }
-  claim @form.has(@focus.point) and @view.shows(@focus.point)
+  claim @form.has(@focus.point) and (@is_panning or @view.shows(@focus.point))
   claim @view.fits(@form, @handheld.room()) and @view.hides_only_space(@form)
 
 pub fn Viewer.new(handheld: Handheld, form: Grid) -> Viewer {
@@ -62,14 +63,41 @@ pub fn Viewer.refresh(edit self, form: Grid) {
 pub fn Viewer.resize(edit self, handheld: Handheld) {
   // Panning by nothing takes up any room that has been gained.
   from = @view.pan(@form, handheld.room(), @focus, 0, 0)
-  @view = from.follow(@form, handheld.room(), @focus, is_entering: true)
+  @view = if @is_panning {
+    from
+  } else {
+    from.follow(@form, handheld.room(), @focus, is_entering: true)
+  }
+
   @handheld = handheld
+}
+
+pub fn Viewer.start_panning(edit self) { @is_panning = true }
+
+pub fn Viewer.pan(edit self, down: Int, right: Int) {
+  require @is_panning
+
+  @view = @view.pan(@form, @handheld.room(), @focus, down, right)
+}
+
+pub fn Viewer.stop_panning(edit self) {
+  claim not @is_panning
+
+  if not @is_panning { return }
+  @view = @view.follow(@form, @handheld.room(), @focus, is_entering: true)
+  @is_panning = false
 }
 
 fn Viewer.show(edit self, form: Grid, focus: Focus, from: View, is_entering: Bool) {
   claim @focus == focus
 
-  @view = from.follow(form, @handheld.room(), focus, is_entering)
+  room = @handheld.room()
+  @view = if @is_panning {
+    @view.hold(form, room, focus)
+  } else {
+    from.follow(form, room, focus, is_entering)
+  }
+
   @form = form
   @focus = focus
 }
@@ -97,7 +125,7 @@ pub fn Viewer.picture(self, bottom: Strip? = none) -> Picture {
   }
 
   // The cursor is on the cell that has the insertion point.
-  claim if @has_cursor {
+  claim if @has_cursor and not @is_panning {
     result.cursor is some(cursor)
       and @view.rows.get(cursor.row) == @focus.point.row
       and @view.columns.get(cursor.column) == @focus.point.column
@@ -113,6 +141,7 @@ pub fn Viewer.picture(self, bottom: Strip? = none) -> Picture {
 }
 
 fn Viewer.top_line(self) -> Strip {
-  cells = @focus.field.label.map(cell => Cell { ..cell, style: tui.Style { bold: true } })
+  title = if @is_panning { cells_of("PAN arrows, Esc") } else { @focus.field.label }
+  cells = title.map(cell => Cell { ..cell, style: tui.Style { bold: true } })
   Strip.of(cells, 0, min(cells.size, @handheld.room().columns))
 }

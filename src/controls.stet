@@ -1,0 +1,61 @@
+// Which keys are the relay's, and which are the form's.
+import extra/tui
+import ./view { Room }
+
+pub const default_pan_key = tui.Keystroke { key: :char(']'), mods: :ctrl }
+
+pub type Action =
+  | send
+  | ignore
+  | start_panning
+  | stop_panning
+  | pan(down: Int, right: Int)
+  | dismiss
+
+pub fn action_for(
+  event: tui.Event,
+  pan_key: tui.Keystroke,
+  is_panning: Bool,
+  room: Room,
+) -> Action {
+  // Only the pan key takes the view from the cursor, and until then every other key is the form's.
+  claim if not is_panning {
+    if tui.Keystroke.from_event(event) == pan_key {
+      result is :start_panning
+    } else {
+      result is :send
+    }
+  }
+
+  if tui.Keystroke.from_event(event) == pan_key {
+    return if is_panning { :stop_panning } else { :start_panning }
+  }
+
+  if not is_panning { return :send }
+  match event {
+    :key(key, :plain) => panning_action(key, room)
+    :key(:char('h'), :ctrl) => panning_action(:backspace, room)
+    :key(_, _) | :paste(_) => :send
+    else => :ignore
+  }
+}
+
+// No form is wider than this.
+const all_the_way = 0xffff
+
+fn panning_action(key: tui.Key, room: Room) -> Action {
+  stride = room.columns.ceil_div(3)
+  match key {
+    :up => :pan(-1, 0)
+    :down => :pan(1, 0)
+    :left => :pan(0, -stride)
+    :right => :pan(0, stride)
+    :page_up => :pan(-room.rows, 0)
+    :page_down => :pan(room.rows, 0)
+    :home => :pan(0, -all_the_way)
+    :end => :pan(0, all_the_way)
+    :backspace | :delete => :dismiss
+    :escape | :enter => :stop_panning
+    else => :send
+  }
+}
