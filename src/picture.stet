@@ -26,6 +26,7 @@ pub fn Handheld.room(self) -> Room {
 pub data Picture {
   handheld: Handheld,
   top: Strip,
+  map: List<tui.Run>,  // One for each column, at the right of the top line.
   body: List<Strip>,
   bottom: Strip?,
   cursor: Point?,  // A strip of the body, and a cell in it.
@@ -34,7 +35,11 @@ pub data Picture {
 pub fn Picture.frame(self) -> tui.Frame {
   var frame = tui.Frame.new((@handheld.columns, @handheld.rows))
   body_start = @handheld.top_lines()
-  if body_start > 0 { put_strip(edit frame, 0, @top) }
+  if body_start > 0 {
+    put_strip(edit frame, 0, @top)
+    frame.put_row(@handheld.columns - @map.size, 0, @map)
+  }
+
   for row, line in @body { put_strip(edit frame, body_start + row, line) }
   if @handheld.bottom_lines() > 0 and @bottom is some(line) {
     put_strip(edit frame, @handheld.rows - 1, line)

@@ -3,6 +3,7 @@
 import extra/tui
 import ./grid { Cell, Grid, Point, cells_of }
 import ./label { Field }
+import ./minimap
 import ./picture { Handheld, Picture }
 import ./strip { Strip }
 import ./view { Focus, View }
@@ -131,17 +132,19 @@ pub fn Viewer.picture(self, bottom: Strip? = none) -> Picture {
       and @view.columns.get(cursor.column) == @focus.point.column
   }
 
+  map = minimap.draw(@form, @view, @focus.point, @handheld.columns)
   Picture {
     handheld: @handheld,
-    top: @top_line(),
+    top: @top_line(@handheld.room().columns - map.size),
+    map,
     body: @view.rows.map(row => Strip.squeezed(@form.rows[row], @view.columns)),
     bottom,
     cursor: if @has_cursor { @view.position_of(@focus.point) } else { none },
   }
 }
 
-fn Viewer.top_line(self) -> Strip {
+fn Viewer.top_line(self, width: Size) -> Strip {
   title = if @is_panning { cells_of("PAN arrows, Esc") } else { @focus.field.label }
   cells = title.map(cell => Cell { ..cell, style: tui.Style { bold: true } })
-  Strip.of(cells, 0, min(cells.size, @handheld.room().columns))
+  Strip.of(cells, 0, min(cells.size, width))
 }
