@@ -68,7 +68,7 @@ pub fn View.follow(self, form: Grid, room: Room, focus: Focus, is_entering: Bool
   require form.has(focus.point)
   claim result.shows(focus.point) and result.fits(form, room) and result.hides_only_space(form)
 
-  (row_wishes, column_wishes) = if is_entering { wishes(focus) } else { ([], []) }
+  (row_wishes, column_wishes) = if is_entering { wishes(form, room, focus) } else { ([], []) }
   rows = axis.follow(@rows, needed_rows(form, focus), room.rows, focus.point.row, row_wishes)
   needed = needed_columns(form, rows, focus)
   View {
@@ -96,16 +96,22 @@ pub fn View.pan(self, form: Grid, room: Room, focus: Focus, down: Int, right: In
 const typing_room = 6
 
 // Returns the rows and the columns that it would be good to show, best first.
-fn wishes(focus: Focus) -> (List<Span>, List<Span>) {
+fn wishes(form: Grid, room: Room, focus: Focus) -> (List<Span>, List<Span>) {
   Focus { point, field } = focus
-  label_start = min(field.label_start.column, field.columns.start)
-  near_end = min(point.column + typing_room, field.columns.end)
+  Span { start, end } = field.columns
+  label_start = min(field.label_start.column, start)
+  near_start = max(point.column - room.columns / 2, start)
+  near_end = min(point.column + typing_room, end)
+  last_text =
+    form.rows[point.row][..end].find_last_where(cell => cell.is_text() and cell.char != ']')
+  value_end = if last_text is some(column) { max(column + 1, near_end) } else { near_end }
+
   columns: List<Span> = [
-    Span { start: label_start, end: field.columns.end },
-    field.columns,
+    Span { start: label_start, end },
+    Span { start: label_start, end: value_end },
+    Span { start, end: value_end },
     Span { start: label_start, end: near_end },
-    Span { start: field.columns.start, end: near_end },
-    Span { start: point.column, end: near_end },
+    Span { start: near_start, end: near_end },
   ]
 
   ([Span { start: field.label_start.row, end: point.row + 1 }], columns)
@@ -120,10 +126,10 @@ fn needed_rows(form: Grid, focus: Focus) -> List<Bool> {
   List.filled_by(form.rows.size, row => row == focus.point.row or not is_empty(form.rows[row]))
 }
 
-// The sides of a box don't count, but an empty field that's underlined or reversed does.
+// Borders don't count, but an empty field that's underlined or reversed does.
 fn is_empty(row: [Cell]) -> Bool {
   shaded = row.count(cell => cell.style.underline or cell.style.reverse)
-  row.all(cell => cell.char is ' ' | '|' | '│' | '┃' | '║') and (shaded == 0 or shaded == row.size)
+  row.all(cell => cell.char == ' ' or cell.is_border()) and (shaded == 0 or shaded == row.size)
 }
 
 fn needed_columns(form: Grid, rows: [Size], focus: Focus) -> List<Bool> {

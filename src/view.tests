@@ -41,6 +41,16 @@ test "entering a field brings its label along" {
     == ["Notes", "[   ]", "d"]
 }
 
+test "a label matters more than the empty end of its field, and text more than a border" {
+  form = "┌────────\n│Lender          [Tate            ]"
+  expect entered(form, 1, 22) == ["│Lender  [Tate"]
+}
+
+test "entering a long field shows what's before the cursor" {
+  expect entered("Notes [the lower left corner is crushed{" ".repeat(20)}]", 0, 39)
+    == ["ner is crushed"]
+}
+
 test "moving between fields that are in view moves nothing" {
   form = screen_of("W [     ] H [  ]\nD [     ]")
   first = View {}.follow(form, room, focus_at(form, 0, 3), true)
