@@ -5,6 +5,7 @@ import io
 import tasks
 import terminal
 import extra/tui
+import ./bell
 import ./picture { Handheld, min_columns }
 import ./relay { Config, Relay }
 
@@ -19,7 +20,14 @@ const form_id = 0
 
 pub type Ending = form_ended(exec.ExitStatus) | hung_up
 
-type Session { relay: Relay, form: Children<Int>, display: tui.Display, unsent_keys: List<u8> = [] }
+type Session {
+  relay: Relay,
+  form: Children<Int>,
+  display: tui.Display,
+  unsent_keys: List<u8> = [],
+  listener: bell.Listener = :in_text,
+  must_ring: Bool = false,
+}
 
 pub fn run(screen: terminal.Screen, command: Command, config: Config) -> Ending {
   var session = Session {
@@ -94,6 +102,7 @@ fn Session.read_form(edit self, now: MonotonicTime) -> exec.ExitStatus? {
   while @form.next() is some(event) {
     match event {
       :output(_, bytes) | :error(_, bytes) => {
+        if @listener.hears_bell(bytes) { @must_ring = true }
         answers = @relay.read_output(bytes, now)
         if not answers.is_empty() { _ = @form.send(form_id, answers) }
       }
@@ -114,7 +123,8 @@ fn Session.draw(edit self, screen: terminal.Screen) {
   // With no room for the marks, it's safer to show nothing.
   is_too_narrow = screen.size().0 < min_columns
   frame = if is_too_narrow { tui.Frame.new(screen.size()) } else { @relay.picture().frame() }
-  io.write_stdout(@display.draw(frame))
+  beep = if replace(edit @must_ring, false) { "\u{7}" } else { "" }
+  io.write_stdout(@display.draw(frame) + beep)
 }
 
 fn handheld_of(screen: terminal.Screen) -> Handheld {

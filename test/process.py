@@ -75,6 +75,13 @@ def test_ctrl_c_interrupts_the_form():
     assert relay.exit_code() == 128 + signal.SIGINT
 
 
+def test_the_forms_beep_is_heard():
+    relay = Relay("sh", "-c", r"printf '\a'; read x")
+    relay.see("\a")
+    relay.unsent = b"\r"
+    assert relay.exit_code() == 0
+
+
 def test_a_missing_form_is_reported():
     relay = Relay("no-such-form")
     assert relay.exit_code() == 127 and b"not found" in relay.output
