@@ -1,11 +1,10 @@
 import cli
 import exec
 import io
-import terminal
 import extra/tui
 import ./controls { default_pan_key }
 import ./relay { Config }
-import ./session { Ending, hangup_grace }
+import ./session
 
 type SettleTime = Duration where 10ms <= it <= 1m, "must be from 10ms to 1m"
 
@@ -36,19 +35,15 @@ fn main() -> u8 {
     pan_key: options.pan_key,
   }
 
-  (ending, signal) = terminal.full_screen(
-    hangup_grace + 2s,
-    screen => session.run(screen, command, config),
-  ) catch e {
-    return io.report(relay_failed, "bigform: {e}")
+  ending = session.run(command, config) catch e { return io.report(relay_failed, "bigform: {e}") }
+  match ending {
+    :form_ended(status) => exit_code(status, options.program.setting())
+    :signaled(signal) => signal.exit_code()
+    :hung_up => io.report(relay_failed, "bigform: lost the terminal")
   }
-
-  if signal is some(kind) { return kind.exit_code() }
-  exit_code(ending, options.program.setting())
 }
 
-fn exit_code(ending: Ending, program: Str) -> u8 {
-  :form_ended(status) = ending else return io.report(relay_failed, "bigform: lost the terminal")
+fn exit_code(status: exec.ExitStatus, program: Str) -> u8 {
   match status {
     :exited(code) => u8(code)
     :killed(signal) => u8(128 + signal)

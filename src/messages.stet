@@ -1,10 +1,10 @@
 // The bottom line, where messages from outside the view take turns.
 import extra/tui
-import ./grid { Cell, Grid, Span, cells_of }
+import ./grid { Cell, Grid, cells_of }
 import ./label { Field }
 import ./news { News, Phrase }
 import ./phrases { letters_of }
-import ./strip { Strip, cuts_number }
+import ./strip { Strip, page_at }
 import ./view { View }
 
 // How long each piece of a message is shown.
@@ -151,22 +151,4 @@ pub fn Messages.line(self, width: Size) -> Strip? {
   style = tui.Style { bold: true, reverse: message.is_warning() and not message.is_erased }
   page = page_at(message.cells, turn.start, width)
   Strip.of(message.cells.map(cell => Cell { ..cell, style }), page.start, page.end)
-}
-
-// Returns as much as fits, from `from` on, ending between words and between numbers if it can.
-fn page_at(cells: [Cell], from: Size, width: Size) -> Span {
-  claim result.start <= result.end <= cells.size and result.end - result.start <= width
-
-  // A message whose number has changed may have become shorter.
-  var start = if from < cells.size { from } else { 0 }
-  while start < cells.size and cells[start].char == ' ' { start += 1 }
-  if cells.size - start <= width { return Span { start, end: cells.size } }
-
-  limit = start + width
-  for end in reverse start + 1..limit + 1 {
-    if cells[end].char == ' ' and not cuts_number(cells, end) { return Span { start, end } }
-  }
-
-  splits_character = cells[limit].part is :right_half and width > 1
-  Span { start, end: if splits_character { limit - 1 } else { limit } }
 }

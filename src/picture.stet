@@ -1,8 +1,8 @@
 // What the handheld shows: a top line, the view of the form, and a bottom line. The first and last
 // columns are kept for marks, so that a mark never covers a digit or the cursor.
 import extra/tui
-import ./grid { Point }
-import ./strip { Mark, Strip }
+import ./grid { Point, cells_of }
+import ./strip { Mark, Strip, page_at }
 import ./view { Room }
 
 // One cell of the form, between two marks.
@@ -47,6 +47,21 @@ pub fn Picture.frame(self) -> tui.Frame {
 
   frame.cursor = @cursor.map(point => (1 + point.column, body_start + point.row))
   frame
+}
+
+// Lays out a line for printing, with the same marks wherever it has to be broken.
+pub fn Handheld.wrap(self, line: Str) -> Text {
+  cells = cells_of(line.trim())
+  var wrapped = "", start = 0
+  while start < cells.size {
+    page = page_at(cells, start, @room().columns)
+    var frame = tui.Frame.new((@columns, 1))
+    put_strip(edit frame, 0, Strip.of(cells, page.start, page.end))
+    wrapped.add("{frame.text().trim_end()}\n")
+    start = page.end
+  }
+
+  wrapped
 }
 
 fn put_strip(edit frame: tui.Frame, row: Int, line: Strip) {

@@ -60,6 +60,16 @@ pub fn Relay.picture(self) -> Picture {
   @viewer.picture(@messages.line(@viewer.handheld.room().columns))
 }
 
+// Returns what the form would leave behind on a terminal of its own, such as why it couldn't start.
+pub fn Relay.last_words(self) -> Text {
+  var text = ""
+  for row in 0..@pane.rows {
+    for run in @pane.row(@pane.lines_scrolled + row) { text.add(run.text) }
+  }
+
+  text.lines().map(line => @viewer.handheld.wrap(line)).join("")
+}
+
 // Returns when to call `advance`, or none if nothing is waiting.
 pub fn Relay.deadline(self) -> MonotonicTime? {
   [@pacer.deadline(), @messages.deadline(), @keys_deadline].filter_map(time => time).min()

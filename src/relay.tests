@@ -31,3 +31,9 @@ test "a form that measures its window finds the full size" {
   var bench = Bench.new()
   expect bench.relay.read_output("\u{1b}[999;999H\u{1b}[6n", bench.now) == "\u{1b}[12;80R"
 }
+
+test "the form's last words are wrapped to the handheld, with their marks" {
+  var bench = Bench.new(Handheld { columns: 10, rows: 5 })
+  bench.print("\u{1b}[2J\u{1b}[HSaved as 2027000123\r\n\r\nBye")
+  expect bench.relay.last_words() == " Saved as→\n←20270001…\n…23\n Bye\n"
+}

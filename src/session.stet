@@ -4,13 +4,14 @@ import exec
 import io
 import tasks
 import terminal
+import unix
 import extra/tui
 import ./bell
 import ./picture { Handheld, min_columns }
 import ./relay { Config, Relay }
 
 // How long the form gets to save its work after the handheld has gone.
-pub const hangup_grace = 3s
+const hangup_grace = 3s
 
 // Input for the form beyond this much is held back, and answers to its queries are dropped.
 const max_queued_bytes = 64 << 10
@@ -18,7 +19,7 @@ const max_queued_bytes = 64 << 10
 // The form is the only child.
 const form_id = 0
 
-pub type Ending = form_ended(exec.ExitStatus) | hung_up
+pub type Ending = form_ended(exec.ExitStatus) | signaled(unix.SignalKind) | hung_up
 
 type Session {
   relay: Relay,
@@ -29,15 +30,23 @@ type Session {
   must_ring: Bool = false,
 }
 
-pub fn run(screen: terminal.Screen, command: Command, config: Config) -> Ending {
-  var session = Session {
-    relay: Relay.new(config, handheld_of(screen), Clock.monotonic()),
-    form: start_form(command, config),
-    display: tui.Display.new(tui.Modes { palette: terminal.palette(:output) }),
-  }
+pub fn run(command: Command, config: Config) -> Ending {
+  var last_words = ""
+  (ending, signal) = terminal.full_screen(hangup_grace + 2s, screen => {
+    var session = Session {
+      relay: Relay.new(config, handheld_of(screen), Clock.monotonic()),
+      form: start_form(command, config),
+      display: tui.Display.new(tui.Modes { palette: terminal.palette(:output) }),
+    }
 
-  ending = session.serve(screen)
-  session.form.stop_all()
+    outcome = session.serve(screen)
+    session.form.stop_all()
+    last_words = session.relay.last_words()
+    outcome
+  })
+
+  if signal is some(kind) { return :signaled(kind) }
+  if ending is :form_ended(_) { io.write_stdout(last_words) }
   ending
 }
 

@@ -1,6 +1,6 @@
 // Cutting a row to fit the handheld. Only this module makes a Strip, and all the form's text is
 // shown in Strips, so nothing can be cut without its marks.
-import ./grid { Cell }
+import ./grid { Cell, Span }
 
 // What's past an edge: no text, some more text, or the rest of a number.
 pub type Mark = nothing | more | cut_number
@@ -85,4 +85,22 @@ pub fn cuts_number(row: [Cell], edge: Size) -> Bool {
 
 fn is_between_digits(row: [Cell], at: Size) -> Bool {
   0 < at < row.size - 1 and row[at - 1].is_digit() and row[at + 1].is_digit()
+}
+
+// Returns as much as fits, from `from` on, ending between words and between numbers if it can.
+pub fn page_at(cells: [Cell], from: Size, width: Size) -> Span {
+  claim result.start <= result.end <= cells.size and result.end - result.start <= width
+
+  // A message whose number has changed may have become shorter.
+  var start = if from < cells.size { from } else { 0 }
+  while start < cells.size and cells[start].char == ' ' { start += 1 }
+  if cells.size - start <= width { return Span { start, end: cells.size } }
+
+  limit = start + width
+  for end in reverse start + 1..limit + 1 {
+    if cells[end].char == ' ' and not cuts_number(cells, end) { return Span { start, end } }
+  }
+
+  splits_character = cells[limit].part is :right_half and width > 1
+  Span { start, end: if splits_character { limit - 1 } else { limit } }
 }

@@ -82,6 +82,12 @@ def test_the_forms_beep_is_heard():
     assert relay.exit_code() == 0
 
 
+def test_the_forms_last_words_outlast_the_screen():
+    relay = Relay("sh", "-c", "echo No database >&2; exit 1")
+    assert relay.exit_code() == 1
+    assert b"No database" in relay.output.split(b"\x1b[?1049l")[1]
+
+
 def test_a_missing_form_is_reported():
     relay = Relay("no-such-form")
     assert relay.exit_code() == 127 and b"not found" in relay.output
