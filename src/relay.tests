@@ -1,4 +1,6 @@
 import ./bench { Bench, pan_key }
+import ./grid { cells_of }
+import ./helpers { at }
 
 test "every ASCII key but the pan key reaches the form as it was typed" {
   key = "{Char(u8(each(0..128)))}"
@@ -36,4 +38,80 @@ test "the form's last words are wrapped to the handheld, with their marks" {
   var bench = Bench.new(Handheld { columns: 10, rows: 5 })
   bench.print("\u{1b}[2J\u{1b}[HSaved as 2027000123\r\n\r\nBye")
   expect bench.relay.last_words() == " Saved as→\n←20270001…\n…23\n Bye\n"
+}
+
+type Step = move(u8, u8) | print(Text) | sample(u8) | press(u8) | wait(u8) | resize(u8, u8)
+
+const samples: List<Text> = [
+  "1,250.75",
+  "12 500",
+  "箱１２",
+  "Name: ",
+  "W: 1 H: 2 ",
+  "[",
+  "]",
+  "____",
+  "....",
+  "│",
+  "Too wet!",
+  "\r\n",
+  "\u{1b}[2J",
+  "\u{1b}[K",
+  "\u{1b}[P",
+  "\u{1b}[7m",
+  "\u{1b}[31m",
+  "\u{1b}[m",
+  "\u{1b}[?25l",
+]
+
+const presses: List<Text> = [
+  pan_key,
+  "a",
+  "\t",
+  "\u{7f}",
+  "\u{1b}[A",
+  "\u{1b}[B",
+  "\u{1b}[C",
+  "\u{1b}[F",
+]
+
+// Reads the drawn frame, so that it also covers the code between the proofs and the terminal.
+fn Bench.check_edges(self) {
+  viewer = @relay.viewer
+  columns = viewer.view.columns
+  lines = @lines()
+  for index, row in viewer.view.rows {
+    drawn = cells_of(lines[viewer.handheld.top_lines() + index])
+    for (edge, gutter) in [(columns[0], 0), (columns[columns.size - 1] + 1, columns.size + 1)] {
+      cells = viewer.form.rows[row]
+      if 0 < edge < cells.size and cells[edge - 1].is_digit() and cells[edge].is_digit() {
+        expect drawn[gutter].char == '…'
+      }
+    }
+  }
+}
+
+test "whatever happens, cut numbers are marked and the cursor ends up in view" (steps: List<Step>) {
+  var bench = Bench.new()
+  for step in steps {
+    match step {
+      :move(row, column) => bench.print(at(row % 12, column % 80))
+      :print(text) => bench.print(text)
+      :sample(index) => bench.print(samples[index % samples.size])
+      :press(index) => bench.press(presses[index % presses.size])
+      :wait(time) => bench.wait(Duration.from_ms(10 * Int(time)))
+      :resize(columns, rows) =>
+        bench.relay.resize(Handheld { columns: 3 + columns % 90, rows: 1 + rows % 16 })
+    }
+
+    bench.check_edges()
+  }
+
+  // CAN ends any sequence that the generated text has begun.
+  bench.press("\t")
+  bench.print("\u{18}\u{1b}[?25h\u{8}@\u{8}")
+  bench.wait(5s)
+  bench.check_edges()
+  (column, row) = bench.relay.picture().frame().cursor else panic("no cursor")
+  expect cells_of(bench.lines()[row])[column].char == '@'
 }
