@@ -12,9 +12,9 @@ const longest_freeze = 400ms
 // How long the cursor has to rest if there are signs that a repaint has only stalled.
 const stall_time = 1s
 
-// The same, if the form has said that it's repainting. One that never says it's done isn't waited
-// for.
-const declared_stall_time = 5s
+// A cursor that has stayed put for this long is believed whatever the signs, or a form that's never
+// quiet, or never ends its update, would hide the insertion point for good.
+const longest_doubt = 5s
 
 // How long after a key the form may still be answering it.
 const answer_time = 1s
@@ -170,15 +170,25 @@ fn Pacer.echo(self, from: Point?, look: Look, now: MonotonicTime) -> Int? {
 }
 
 fn Pacer.settles_at(self, rest: Rest, look: Look) -> MonotonicTime {
-  if look.is_updating { return rest.since + max(declared_stall_time, @settle_time) }
-
-  // This also covers a form that's never quiet, but keeps putting its cursor back.
-  regardless = rest.since + max(stall_time, @settle_time)
   is_unprompted = @typing.is_answered and rest.since - @typing.at >= answer_time
-  has_strayed = look.cursor != look.insertion_point and (look.cursor is none or is_unprompted)
-  if look.is_wiped or has_strayed {
-    regardless
+  has_moved = look.cursor != look.insertion_point
+  has_strayed = has_moved and (look.cursor is none or is_unprompted)
+  is_parked = has_moved and look.cursor == Point { row: 0, column: 0 }
+
+  // It's enough for the form to be quiet for the first, or to keep putting its cursor back for the
+  // second.
+  (quiet_time, steady_time) = if look.is_updating {
+    (longest_doubt, longest_doubt)
+  } else if has_strayed or look.is_wiped {
+    (stall_time, longest_doubt)
+  } else if is_parked {
+    (@settle_time, longest_doubt)
   } else {
-    min(rest.quiet_since + @settle_time, regardless)
+    (@settle_time, stall_time)
   }
+
+  max(
+    min(rest.quiet_since + max(quiet_time, @settle_time), rest.since + steady_time),
+    rest.since + @settle_time,
+  )
 }

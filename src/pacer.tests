@@ -15,13 +15,34 @@ test "a repaint never moves the view" (stops: List<(u8, u8, u8)>, follows_a_key:
   var bench = Bench.new()
   before = bench.view()
   if follows_a_key { bench.press("\r") }
-  for (row, column, pause) in stops {
-    bench.print("{crate_form()}{at(row % 12, column % 80)}")
-    bench.wait(Duration.from_ms(pause % 150))
+  var place = "", arrived = bench.now
+  for (row, column, ms) in stops {
+    stop = at(row % 12, column % 80)
+    pause = Duration.from_ms(ms % 150)
+    if stop != place { arrived = bench.now }
+
+    // Past this, it's byte for byte a form that redraws all the time, and has its field there.
+    if bench.now + pause - arrived >= (if follows_a_key { 1s } else { 5s }) { break }
+    place = stop
+    bench.print("{crate_form()}{stop}")
+    bench.wait(pause)
   }
 
   bench.print(at(2, 35))
   bench.wait(2s)
+  expect bench.views.all(view => view == before)
+}
+
+test "a long repaint may send the cursor home between its pieces" {
+  var bench = Bench.new()
+  before = bench.view()
+  bench.press(each("", "\r"))
+  for _ in 0..each(34, 150) {
+    bench.print("{crate_form()}{at(0, 0)}")
+    bench.wait(30ms)
+  }
+
+  bench.exchange("", at(2, 35))
   expect bench.views.all(view => view == before)
 }
 
