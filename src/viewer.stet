@@ -90,6 +90,7 @@ pub fn Viewer.stop_panning(edit self) {
 }
 
 fn Viewer.show(edit self, form: Grid, focus: Focus, from: View, is_entering: Bool) {
+  require form.has(focus.point)
   claim @focus == focus
 
   room = @handheld.room()
