@@ -1,11 +1,18 @@
 import extra/tui
-import ./grid { Grid }
+import ./grid { Grid, Point }
+import ./label { Field }
+import ./view { Focus }
 
 // Returns the screen that a program's output leaves. Its lines may end in LF alone.
 pub fn screen_of(output: Str, columns: tui.Dimension = 80, rows: tui.Dimension = 12) -> Grid {
   var pane = tui.Pane.new(columns, rows, 0)
   _ = pane.push(output.replace("\n", "\r\n"))
   Grid.of(pane)
+}
+
+pub fn focus_at(form: Grid, row: Size, column: Size) -> Focus {
+  point = Point { row, column }
+  Focus { point, field: Field.at(form, point) }
 }
 
 // Moves the cursor. Rows and columns count from 0.

@@ -1,11 +1,10 @@
 // The bottom line, where messages from outside the view take turns.
 import extra/tui
 import ./grid { Cell, Grid, cells_of }
-import ./label { Field }
 import ./news { News, Phrase }
 import ./phrases { letters_of }
 import ./strip { Strip, page_at }
-import ./view { View }
+import ./view { Focus, View }
 
 // How long each piece of a message is shown.
 pub const page_time = 2500ms
@@ -40,8 +39,8 @@ pub type Messages {
 pub fn Messages.new() -> Messages { Messages {} }
 
 // Takes in a screen that has settled.
-pub fn Messages.notice(edit self, before: Grid, after: Grid, typed_in: Field) {
-  found = news.compare(before, after, typed_in, @covered)
+pub fn Messages.notice(edit self, before: Grid, after: Grid, typing: Focus) {
+  found = news.compare(before, after, typing, @covered)
   if found.covered is some(covered) { @covered = covered }
 
   // A warning that only flashes is kept until it has been shown.
@@ -54,8 +53,8 @@ pub fn Messages.notice(edit self, before: Grid, after: Grid, typed_in: Field) {
 }
 
 // Takes in a screen that may be half painted, where only a warning can be told from the rest.
-pub fn Messages.notice_warnings(edit self, before: Grid, after: Grid, typed_in: Field) {
-  found = news.compare(before, after, typed_in, @covered)
+pub fn Messages.notice_warnings(edit self, before: Grid, after: Grid, typing: Focus) {
+  found = news.compare(before, after, typing, @covered)
   rows = Set.of(found.fresh.filter(phrase => phrase.is_warning).map(phrase => phrase.row))
   for row in rows { @update_row(row, found) }
 }

@@ -92,6 +92,15 @@ test "what was typed just before a tab isn't a message" {
   expect bench.bottom_line() == ""
 }
 
+test "a warning that's drawn over the far end of the active field isn't taken for typing" {
+  var bench = Bench.new()
+  bench.exchange("\t", at(8, 3))
+  bench.exchange("too wet", "too wet")
+  expect bench.bottom_line() == ""
+  bench.say(8, 50, "Battery low!")
+  expect bench.bottom_line() == " Battery low!"
+}
+
 test "a warning is shown even if the cursor never rests, and outlasts a repaint" {
   var bench = Bench.new()
   bench.print("{at(11, 50)}Too humid")

@@ -2,8 +2,8 @@
 import unicode
 import extra/tui
 import ./grid { Cell, Grid, Span, text_of }
-import ./label { Field }
 import ./phrases { phrases_in }
+import ./view { Focus }
 
 pub data Phrase { row: Size, span: Span, text: Text, is_warning: Bool }
 
@@ -20,12 +20,11 @@ const bulk_rows = 3
 // A form's messages usually go in this many rows at its foot.
 const status_rows = 2
 
-// `typed_in` is the field where changes are the courier's own, and `covered` what a popup hid
-// earlier.
-pub fn compare(before: Grid, after: Grid, typed_in: Field, covered: Set<Phrase>) -> News {
+// `typing` is where the courier may have typed, and `covered` is what a popup hid earlier.
+pub fn compare(before: Grid, after: Grid, typing: Focus, covered: Set<Phrase>) -> News {
   on_screen = phrases_on(after)
-  added = on_screen.filter(phrase => phrase.differs(before, after, typed_in))
-  removed = phrases_on(before).filter(phrase => phrase.differs(before, after, typed_in))
+  added = on_screen.filter(phrase => phrase.differs(before, after, typing))
+  removed = phrases_on(before).filter(phrase => phrase.differs(before, after, typing))
   removed_texts = Set.of(removed.map(phrase => without_times(phrase.text)))
 
   is_bulk = Set.of((added + removed).map(phrase => phrase.row)).size >= bulk_rows
@@ -63,9 +62,11 @@ fn phrases_on(form: Grid) -> List<Phrase> {
 }
 
 // The two cells after a phrase count too, since it may be the start of a longer one that was there.
-fn Phrase.differs(self, before: Grid, after: Grid, typed_in: Field) -> Bool {
+fn Phrase.differs(self, before: Grid, after: Grid, typing: Focus) -> Bool {
+  // A phrase that starts past the cursor is the form's, even inside the field.
+  may_be_typed = typing.point.row == @row and @span.start <= typing.point.column + 1
   for column in @span.start..min(@span.end + 2, after.width) {
-    if typed_in.row == @row and typed_in.columns.has(column) { continue }
+    if may_be_typed and typing.field.columns.has(column) { continue }
     was = before.rows[@row][column]
     now = after.rows[@row][column]
     if was.char != now.char or is_red(was) != is_red(now) { return true }

@@ -1,10 +1,9 @@
-import ./grid { Point }
-import ./helpers { at, crate_form, reversed, screen_of }
+import ./helpers { at, crate_form, focus_at, reversed, screen_of }
 
 // Returns the news when the crate form prints something, with a ! before each warning.
 fn news_of(output: Str) -> List<Text> {
   before = screen_of(crate_form())
-  weight = Field.at(before, Point { row: 4, column: 31 })
+  weight = focus_at(before, 4, 31)
   compare(before, screen_of(crate_form() + output), weight, Set()).fresh
     .map(phrase => "{if phrase.is_warning { "!" } else { "" }}{phrase.text}")
 }
@@ -41,7 +40,7 @@ test "of a new page, only the warnings and the status rows are news" {
 test "what a popup uncovers isn't news" {
   form = screen_of(crate_form())
   popup = screen_of("{crate_form()}{at(2, 0)}Choose one{at(4, 0)}Plywood   {at(7, 0)}Aluminium")
-  notes = Field.at(form, Point { row: 8, column: 3 })
+  notes = focus_at(form, 8, 3)
   covered = compare(form, popup, notes, Set()).covered else panic("it's a popup")
   expect compare(popup, form, notes, covered).fresh == []
 }

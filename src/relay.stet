@@ -106,9 +106,9 @@ fn Relay.look(edit self, now: MonotonicTime) {
   }
 
   verdict = @pacer.judge(look, now)
-  typed_in = @typed_in(form, look.cursor)
+  typing = @typing(form, look.cursor)
   if verdict is :refresh | :step(_) {
-    @messages.notice_warnings(@viewer.settled_form, form, typed_in)
+    @messages.notice_warnings(@viewer.settled_form, form, typing)
   }
 
   match verdict {
@@ -116,22 +116,25 @@ fn Relay.look(edit self, now: MonotonicTime) {
     :refresh => @viewer.refresh(form)
     :step(column) => @viewer.step(form, column)
     :settle => {
-      @messages.notice(@viewer.settled_form, form, typed_in)
+      @messages.notice(@viewer.settled_form, form, typing)
       @viewer.settle(form, look.cursor)
-      if not @viewer.focus.field.is_same(typed_in) { @messages.leave_field() }
+      if not @viewer.focus.field.is_same(typing.field) { @messages.leave_field() }
     }
   }
 }
 
-// Returns the active field, grown to hold whatever has been typed since it was last shown.
-fn Relay.typed_in(self, form: Grid, cursor: Point?) -> Field {
+// Returns how far the courier may have typed in the active field since it was last shown.
+fn Relay.typing(self, form: Grid, cursor: Point?) -> Focus {
   Focus { point, field } = @viewer.focus
-  if cursor is some(moved_to) {
-    found = Field.at(form, moved_to)
-    if found.is_same(field) { return field.stretched_to(found.columns.end) }
+  furthest = if cursor is some(moved)
+      and moved.column > point.column
+      and Field.at(form, moved).is_same(field) {
+    moved
+  } else {
+    point
   }
 
-  field.stretched_to(Field.at(form, point).columns.end)
+  Focus { point: furthest, field: field.stretched_to(Field.at(form, furthest).columns.end) }
 }
 
 fn Relay.route_keys(edit self, now: MonotonicTime) -> List<u8> {

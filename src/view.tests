@@ -1,10 +1,5 @@
 import ./grid { text_of }
-import ./helpers { reversed, screen_of }
-
-fn focus_at(form: Grid, row: Size, column: Size) -> Focus {
-  point = Point { row, column }
-  Focus { point, field: Field.at(form, point) }
-}
+import ./helpers { focus_at, reversed, screen_of }
 
 fn View.lines(self, form: Grid) -> List<Text> {
   @rows.map(row => copy text_of(@columns.map(column => copy form.rows[row][column])).trim_end())
