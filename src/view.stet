@@ -93,7 +93,7 @@ pub fn View.pan(self, form: Grid, room: Room, focus: Focus, down: Int, right: In
 }
 
 // How much of a long field to show past the cursor.
-const typing_room = 6
+const typing_room = 3
 
 // Returns the rows and the columns that it would be good to show, best first.
 fn wishes(form: Grid, room: Room, focus: Focus) -> (List<Span>, List<Span>) {

@@ -43,7 +43,7 @@ test "a label matters more than the empty end of its field, and text more than a
 
 test "entering a long field shows what's before the cursor" {
   expect entered("Notes [the lower left corner is crushed{" ".repeat(20)}]", 0, 39)
-    == ["ner is crushed"]
+    == ["corner is crushed"]
 }
 
 test "moving between fields that are in view moves nothing" {
