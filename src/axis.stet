@@ -48,7 +48,6 @@ pub fn hold(shown: [Size], needed: [Bool], room: Size) -> List<Size> {
 
   var lines = List<Size>(), passed = 0
   for line in start_of(shown)..needed.size {
-    invariant passed <= shown.size
     invariant if is_faithful(shown, needed) {
       lines.starts_with(shown[..passed])
         and if passed < shown.size {

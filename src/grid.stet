@@ -28,6 +28,12 @@ pub fn Cell.is_border(self) -> Bool { @char is '|' | '─'..='╿' }
 // Underscores don't count, since forms use them for the unfilled part of a field.
 pub fn Cell.is_text(self) -> Bool { @char is not ' ' | '_' and not @is_border() }
 
+// The claims about marks and squeezing rest on these two tests.
+claim every cell: Cell {
+  (if cell.char is '0'..='9' { cell.is_digit() })
+    and if cell.char is '!'..='~' and cell.char is not '_' | '|' { cell.is_text() }
+}
+
 pub data Grid { width: Size, rows: List<List<Cell>> }
   where width >= 1, rows.size >= 1, rows.all(row => row.size == width)
 

@@ -136,6 +136,12 @@ pub fn Pacer.judge(edit self, look: Look, now: MonotonicTime) -> Verdict {
 }
 
 fn Pacer.rest_after(self, look: Look, now: MonotonicTime) -> Rest {
+  // Any move that isn't an echo starts the wait again.
+  claim result.since == (@burst?.last else now)
+    or (@rest is some(earlier)
+      and result.since == earlier.since
+      and (look.cursor == earlier.cursor or @echo(earlier.cursor, look, now) is not none))
+
   last_output = @burst?.last else now
   fresh = Rest { cursor: look.cursor, since: last_output, quiet_since: last_output }
   rest = @rest else return fresh

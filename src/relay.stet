@@ -96,6 +96,8 @@ fn is_due(deadline: MonotonicTime?, now: MonotonicTime) -> Bool {
 
 fn Relay.look(edit self, now: MonotonicTime) {
   claim @viewer.is_panning == old @viewer.is_panning
+  claim before Viewer.settle(_, _, _) { Pacer.judge returned :settle }
+  claim before Viewer.step(_, _, _) { Pacer.judge returned :step(_) }
 
   form = Grid.of(@pane)
   look = Look {
