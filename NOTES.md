@@ -5,6 +5,16 @@
   gets an xterm of 132 by 43 unless options say otherwise, and the handheld is taken to know UTF-8.
 - A terminal program doesn't say what's a field, a label, a message or a repaint. They're worked out
   from how the screen looks and when it changes, and haven't been tried on the couriers' own program.
+- "Never jerk the view" and "the insertion point stays visible" conflict when a repaint stalls, since
+  that looks just like a form waiting for a key. The cursor is believed once the form has been quiet
+  for the first time below, or has kept the cursor in one place for the second. A repaint that stalls
+  for longer does move the view. Are these right for the couriers' links?
+
+  | When | Quiet | In one place |
+  |-|-|-|
+  | after a key | `--settle` | 1 s, or 5 s at the top left corner |
+  | with no key or only Ctrl-L, with the cursor newly hidden, or with most text gone | 1 s | 5 s |
+  | in a synchronized update | 5 s | 5 s |
 
 ## Rules that must always hold
 1. I can see where I'm typing, unless I've panned away on purpose.
@@ -14,3 +24,26 @@
 5. Squeezing only takes out empty space. It never hides a digit or runs two values together.
 6. I can see my field's label, and any new warning.
 7. What I type reaches the form, once and in order, and the keys that I pan with don't.
+
+## Other rules
+- A field is what's around the cursor: [brackets], a shaded or underlined run, underscores, or the text
+  after a prompt. Its label is the nearest text to its left, or else above. In a table it's both.
+- On entering a field, the view also pans to show its label and value if they fit. Within a field it
+  pans only to keep the cursor in view. A label that's too long for the top line is cut, with a mark.
+- While the form hides its cursor, the view follows newly reversed text, as in a menu.
+- Rows with only borders are left out. Gaps and leaders shrink to two columns, but only where all the
+  rows in view are empty, so columns stay lined up. An open gap closes only when the view moves anyway.
+- During a repaint the last picture stays. After 400 ms its text is brought up to date.
+- New text is a message, unless it was typed, has scrolled, was under a popup or differs only in a time
+  of day. On a new page, only warnings and the last two rows count.
+- A warning is a message that's red, has a ! or a ⚠, or has one of the English words in src/news.stet.
+- Messages take turns, at 2.5 s for each piece. A new warning goes first, and warnings get at least
+  every other turn. A message that's wholly in view isn't repeated on the bottom line.
+- A message stays until it's erased, written over or dismissed. An ordinary one also goes once it has
+  been shown and the courier changes field. A warning that's erased early still gets its turn.
+- A handheld of two rows loses the top line, and one of one row the bottom line too. Under 14 columns
+  there's no map, and under 3 nothing is shown. Resizing it never resizes the form.
+- The form's beep is passed on. The mouse, window titles and key sequences that xterm doesn't have
+  aren't, and a paste loses control characters other than tabs and line ends.
+- If the relay is stopped or the handheld drops, the form gets SIGHUP and 3 s to save.
+- What the form leaves on its screen when it ends is printed, wrapped to the handheld.
