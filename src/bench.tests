@@ -1,5 +1,7 @@
 // A relay with a clock of its own, for tests to play both the form and the courier.
+import extra/tui
 import ./controls { default_pan_key }
+import ./grid { text_of }
 import ./helpers { at, crate_form }
 import ./picture { Handheld }
 import ./relay { Config, Relay }
@@ -16,10 +18,19 @@ pub data Bench {
 
 // Starts with the crate form on a handheld of 26 by 5, and the cursor in its first field.
 pub fn Bench.new(handheld: Handheld = Handheld { columns: 26, rows: 5 }) -> Bench {
+  Bench.showing("{crate_form()}{at(2, 35)}", handheld)
+}
+
+pub fn Bench.showing(
+  page: Str,
+  handheld: Handheld = Handheld { columns: 26, rows: 4 },
+  columns: tui.Dimension = 80,
+  rows: tui.Dimension = 12,
+) -> Bench {
   now = Clock.monotonic()
-  config = Config { columns: 80, rows: 12, settle_time: 150ms, pan_key: default_pan_key }
+  config = Config { columns, rows, settle_time: 150ms, pan_key: default_pan_key }
   var bench = Bench { relay: Relay.new(config, handheld, now), now }
-  bench.print("{crate_form()}{at(2, 35)}")
+  bench.print(page)
   bench.wait(2s)
   bench.views.clear()
   bench
@@ -55,6 +66,8 @@ pub fn Bench.view(self) -> View { @relay.viewer.view }
 pub fn Bench.lines(self) -> List<Text> {
   @relay.picture().frame().text().split('\n').map(line => copy line)
 }
+
+pub fn Bench.label(self) -> Text { text_of(@relay.picture().top.cells) }
 
 pub fn Bench.has_label(self, label: Str) -> Bool { @lines()[0].starts_with(" {label}") }
 

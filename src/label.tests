@@ -1,4 +1,6 @@
-import ./helpers { reversed, screen_of }
+import ./bench { Bench }
+import ./helpers { at, reversed, screen_of }
+import ./picture { Handheld }
 
 // The cursor is at the @.
 fn label_in(output: Str) -> Text {
@@ -55,4 +57,34 @@ test "neither a title nor the value above is a heading" {
 test "any screen can be searched" (lines: List<Text>, row: u8, column: u8) {
   cursor = Point { row: row % 12, column: column % 80 }
   expect Field.at(screen_of(lines.join("\n")), cursor).columns.has(cursor.column)
+}
+
+// Tabs to each place in turn, and returns what the top line says there.
+fn labels_at(page: Str, places: [(Int, Int)]) -> List<Text> {
+  var bench = Bench.showing(page, Handheld { columns: 40, rows: 8 }, 132, 43), labels = List<Text>()
+  for (row, column) in places {
+    bench.exchange("\t", at(row, column))
+    labels.push(bench.label())
+  }
+
+  labels
+}
+
+fn labels_along(line: Str, columns: [Int]) -> List<Text> {
+  labels_at("{at(2, 0)}{line}", columns.map(column => (2, column)))
+}
+
+test "a tick box is named by its own words, and then its question" {
+  expect labels_along("[ ] Dented    [ ] Wet    [X] Seal broken", [1, 15, 26])
+    == ["Dented", "Wet", "Seal broken"]
+  expect labels_along("State: ( ) Good  (*) Fair  ( ) Poor", [8, 18, 28])
+    == ["Good / State", "Fair / State", "Poor / State"]
+  expect labels_at("{at(1, 2)}Damage:{at(2, 2)}[ ] Dented{at(3, 2)}[ ] Wet", [(2, 3), (3, 3)])
+    == ["Dented / Damage", "Wet / Damage"]
+}
+
+test "a row whose last box has no words has its labels on the left" {
+  expect labels_along("Dented [ ]   Wet [ ]", [8, 18]) == ["Dented", "Wet"]
+  expect labels_along("Dented [ ] Wet [ ]", [8, 16]) == ["Dented", "Wet"]
+  expect labels_along("Sealed? [ ] Wet? [ ]", [9, 18]) == ["Sealed?", "Wet?"]
 }
