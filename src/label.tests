@@ -88,3 +88,75 @@ test "a row whose last box has no words has its labels on the left" {
   expect labels_along("Dented [ ] Wet [ ]", [8, 16]) == ["Dented", "Wet"]
   expect labels_along("Sealed? [ ] Wet? [ ]", [9, 18]) == ["Sealed?", "Wet?"]
 }
+
+table Choice | words: Str {
+  dented     | "Dented"
+  broken     | "Seal broken"
+  straps     | "2 straps (cut)"
+  digits     | "10"
+  wide       | "破損"
+}
+
+table Tick | mark: Str {
+  empty    | " "
+  small    | "x"
+  large    | "X"
+  star     | "*"
+}
+
+table Gap       | text: Str {
+  one           | " "
+  two           | "  "
+  far           | "     "
+  border        | "│"
+  spaced_border | " | "
+}
+
+type Asked = nowhere | beside | above
+
+data DrawnBox { choice: Choice, is_round: Bool, tick: Tick, gap: Gap, starts_row: Bool }
+type DrawnBoxes = List<DrawnBox> where 1 <= it.size <= 4
+
+test "any box has its own words, however it's reached or ticked" (
+  boxes: DrawnBoxes,
+  asked: Asked,
+  uses_arrows: Bool,
+  tick: Tick,
+) {
+  var page = match asked {
+    :nowhere => ""
+    :beside => "{at(1, 0)}State:"
+    :above => "{at(0, 7)}State:"
+  }
+
+  var places = List<Point>(), next = Point { row: 1, column: 7 }
+  for index, box in boxes {
+    if box.starts_row and index > 0 { next = Point { row: next.row + 1, column: 7 } }
+    drawn = if box.is_round { "({box.tick.mark})" } else { "[{box.tick.mark}]" }
+    text = "{drawn} {box.choice.words}{box.gap.text}"
+    page.add("{at(next.row, next.column)}{text}")
+    places.push(Point { ..next, column: next.column + 1 })
+    next.column += cells_of(text).size
+  }
+
+  var bench = Bench.showing("{page}{at(1, 8)}", Handheld { columns: 40, rows: 8 }, 100, 6)
+  for index, place in places {
+    from = bench.relay.viewer.focus.point
+    if uses_arrows and from.row == place.row {
+      for _ in from.column..place.column {
+        bench.press("\u{1b}[C")
+        bench.print("\u{1b}[C")
+        bench.wait(10ms)
+      }
+
+      bench.wait(150ms)
+    } else {
+      bench.exchange("\t", at(place.row, place.column))
+    }
+
+    label = boxes[index].choice.words + (if asked is :nowhere { "" } else { " / State" })
+    expect bench.label() == label
+    bench.exchange(tick.mark, tick.mark)
+    expect bench.label() == label
+  }
+}
