@@ -24,6 +24,7 @@
 5. Squeezing only takes out empty space. It never hides a digit or runs two values together.
 6. I can see my field's label, and any new warning.
 7. What I type reaches the form, once and in order, and the keys that I pan with don't.
+8. A tick box with words of its own is never named after its neighbor.
 
 ## Other rules
 - A field is what's around the cursor: [brackets], a shaded or underlined run, underscores, or the text

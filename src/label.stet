@@ -2,18 +2,22 @@
 import ./field { brackets_in, ends_prompt, field_at, has_same_shading, shaded_field }
 import ./grid { Cell, Grid, Point, Span, cells_of, text_of }
 import ./phrases { blank_out, letters_of, phrases_in }
+import ./tick_box { TickBox, tick_box_at, without_tick_boxes }
 
 pub data Field {
   row: Size,
   columns: Span,
   label: List<Cell>,  // This is empty if no label was found.
   label_start: Point,
+  words: Span? = none,  // The words to the right of a tick box.
 }
 
 pub fn Field.at(form: Grid, cursor: Point) -> Field {
   require form.has(cursor)
 
   row = form.rows[cursor.row]
+  if tick_box_at(row, cursor.column) is some(box) { return Field.of_box(form, cursor.row, box) }
+
   columns = field_at(row, cursor.column)
   shading = shaded_field(row, cursor.column).map(_ => copy row[cursor.column])
   beside = label_beside(without_values(row, shading)[..columns.start], cursor.row)
@@ -28,11 +32,26 @@ pub fn Field.at(form: Grid, cursor: Point) -> Field {
   }
 }
 
+fn Field.of_box(form: Grid, row: Size, box: TickBox) -> Field {
+  words = text_of(box.words.of(form.rows[row]))
+  question = label_beside(without_answers(form.rows[row])[..box.columns.start], row)
+    else question_above(form, row, box)
+
+  Field {
+    row,
+    columns: box.columns,
+    label: cells_of(if question is some(asked) { "{words} / {asked.text}" } else { words }),
+    label_start: question?.start else Point { row, column: box.columns.start },
+    words: box.words,
+  }
+}
+
 // Returns the field that's active now. It's still this one if the cursor hasn't left it, so that
 // typing something like "corner: dented" doesn't change its label.
 pub fn Field.after_move(self, before: Grid, form: Grid, cursor: Point) -> Field {
   found = Field.at(form, cursor)
   is_still_inside = cursor.row == @row
+    and found.words is none
     and @columns.start < found.columns.start <= cursor.column <= @columns.end
     and not @label.is_empty()
     and before.rows[@row][..@columns.start] == form.rows[@row][..@columns.start]
@@ -77,9 +96,13 @@ fn without_values(row: [Cell], shading: Cell?) -> List<Cell> {
   rest
 }
 
+fn without_answers(row: [Cell]) -> List<Cell> { without_values(without_tick_boxes(row), none) }
+
+// The x in "Size [  ] x [  ]" isn't a label.
+fn may_be_label(phrase: [Cell]) -> Bool { letters_of(phrase) is not "" | "x" }
+
 fn label_beside(before: [Cell], row: Size) -> Label? {
-  // The x in "Size [  ] x [  ]" isn't a label.
-  phrase = try phrases_in(before).last_where(span => letters_of(span.of(before)) is not "" | "x")
+  phrase = try phrases_in(before).last_where(span => may_be_label(span.of(before)))
   read_label(before, row, after_other_fields(before, phrase))
 }
 
@@ -119,13 +142,32 @@ fn label_above(form: Grid, field_row: Size, columns: Span, shading: Cell?) -> La
       }
     }
 
-    if form.rows[row].all(cell => cell == form.rows[row][0]) and form.rows[row][0].char == ' ' {
-      break
-    }
+    if is_empty(form.rows[row]) { break }
   }
 
   none
 }
+
+// Finds the nearest text, as far up as an empty row. It may be off to the left, since boxes share
+// a question. Text over just the box's words comes last, as it may be the rest of another box's.
+fn question_above(form: Grid, box_row: Size, box: TickBox) -> Label? {
+  var ranked = List<((Bool, Int), Label)>()
+  for row in reverse 0..box_row {
+    if is_empty(form.rows[row]) { break }
+    cells = without_answers(form.rows[row])
+    for phrase in phrases_in(cells) {
+      if phrase.start >= box.words.end or not may_be_label(phrase.of(cells)) { continue }
+
+      // A cell is about twice as tall as it's wide.
+      distance = 2 * (box_row - row) + max(box.columns.start + 1 - phrase.end, 0)
+      ranked.push(((phrase.start >= box.columns.end, distance), read_label(cells, row, phrase)))
+    }
+  }
+
+  ranked.min_by(((rank, _)) => rank).map(((_, label)) => copy label)
+}
+
+fn is_empty(row: [Cell]) -> Bool { row.all(cell => cell == row[0]) and row[0].char == ' ' }
 
 fn read_label(cells: [Cell], row: Size, phrase: Span) -> Label {
   Label {

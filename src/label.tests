@@ -89,6 +89,23 @@ test "a row whose last box has no words has its labels on the left" {
   expect labels_along("Sealed? [ ] Wet? [ ]", [9, 18]) == ["Sealed?", "Wet?"]
 }
 
+test "where a box's words begin and end" {
+  expect label_in("Lid [@]  Wet") == "Lid"
+  expect label_in("Lid [@] - wet") == "Lid"
+  expect label_in("Lid [@] Weight: {each("", "____", "[    ]", "[12  ]", "[1234]")}") == "Lid"
+  expect label_in("[ ] Wet  [@] Other {each("____", "[    ]")}") == "Other"
+  expect label_in("[ ] Wet  [@] Glass [front]") == "Glass [front]"
+  expect label_in("Notes [see (@) marks]") == "Notes"
+}
+
+test "a box's question is the nearest text to its left, or else above" {
+  expect label_in("Damage:\nLid  [@] Wet") == "Wet / Lid"
+  expect label_in("Damage:     Seals:\n[ ] Wet     [ ] Lid\n[x] Cut     [@] Base") == "Base / Seals"
+  expect label_in("Courier: Jan Smit\nState: (x) Good\n       (@) Fair") == "Fair / State"
+  expect label_in("Damage:\n[ ] Dented on the\n    lid\n[@] Wet") == "Wet / Damage"
+  expect label_in("REPORT\n\n[@] Wet") == "Wet"
+}
+
 table Choice | words: Str {
   dented     | "Dented"
   broken     | "Seal broken"

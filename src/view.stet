@@ -106,7 +106,12 @@ fn wishes(form: Grid, room: Room, focus: Focus) -> (List<Span>, List<Span>) {
     form.rows[point.row][..end].find_last_where(cell => cell.is_text() and cell.char != ']')
   value_end = if last_text is some(column) { max(column + 1, near_end) } else { near_end }
 
-  columns: List<Span> = [
+  with_words: List<Span> = match field.words {
+    some(words) => [Span { ..words, start: label_start }, Span { ..words, start }]
+    none => []
+  }
+
+  columns = with_words + [
     Span { start: label_start, end },
     Span { start: label_start, end: value_end },
     Span { start, end: value_end },

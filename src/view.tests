@@ -41,6 +41,11 @@ test "a label matters more than the empty end of its field, and text more than a
   expect entered(form, 1, 22) == ["│Lender  [Tate"]
 }
 
+test "entering a tick box shows its words, and its question if there's room" {
+  expect entered("Damage:  [ ] Wet", 0, 10) == ["Damage:  [ ] Wet"]
+  expect entered("Damage seen:  [ ] Seal broken", 0, 15) == ["en:  [ ] Seal broken"]
+}
+
 test "entering a long field shows what's before the cursor" {
   expect entered("Notes [the lower left corner is crushed{" ".repeat(20)}]", 0, 39)
     == ["corner is crushed"]
