@@ -1,4 +1,4 @@
-import ./bench { Bench }
+import ./bench { Bench, pan_key }
 import ./helpers { at, crate_form }
 
 fn Bench.bottom_lines(edit self, count: Size) -> List<Text> {
@@ -112,4 +112,43 @@ test "a warning is shown even if the cursor never rests, and outlasts a repaint"
   expect bench.bottom_line() == " Too humid"
   bench.exchange("", "\u{1b}[2J{crate_form()}{at(11, 50)}Too humid{at(2, 35)}")
   expect bench.bottom_lines(2) == [" Too humid", " Too humid"]
+}
+
+const title = "CRATE CONDITION REPORT, to be filled in by the courier at every handover of a loan"
+
+// The cursor is in Seal.
+fn seal_form(heading: Str = title) -> Bench {
+  fields = "{at(2, 2)}Seal: [        ]{at(4, 2)}Weight: [        ]"
+  Bench.showing("{at(0, 2)}{heading}{fields}{at(2, 9)}", columns: 132, rows: 43)
+}
+
+const seal_rows: List<Text> = [
+  "WARNING: seal differs",
+  "from the list. Do not",
+  "sign for this crate",
+]
+
+const seal_pieces: List<Text> = [
+  " WARNING: seal differs→",
+  "←from the list. Do not→",
+  "←sign for this crate",
+]
+
+fn block(row: Int, column: Int, lines: [Text]) -> Text {
+  List.filled_by(lines.size, index => "{at(row + index, column)}{lines[index]}").join("")
+}
+
+test "a warning of several rows is shown whole and in order" {
+  var bench = seal_form(each(title, ""))
+  bench.exchange("\r", "{block(36, 50, seal_rows)}{at(2, 9)}")
+  expect bench.bottom_lines(6) == seal_pieces + seal_pieces
+}
+
+test "a warning of several rows is dismissed as one" {
+  var bench = seal_form()
+  bench.exchange("\r", "{block(36, 50, seal_rows)}{at(2, 9)}")
+  bench.press("{pan_key}\u{7f}\r")
+  expect bench.bottom_lines(2) == ["", ""]
+  bench.exchange("1", "1")
+  expect bench.bottom_lines(2) == ["", ""]
 }
