@@ -152,3 +152,66 @@ test "a warning of several rows is dismissed as one" {
   bench.exchange("1", "1")
   expect bench.bottom_lines(2) == ["", ""]
 }
+
+// Reads the bottom line for as long as it has an arrow to say that there's more.
+fn Bench.read_message(edit self) -> Text {
+  var pieces = List<Text>()
+  loop {
+    line = @bottom_line()
+    @wait(page_time)
+    pieces.push(line.replace("←", "").replace("→", "").trim())
+    if not line.ends_with("→") { return pieces.join(" ") }
+  }
+}
+
+table Line | text: Str {
+  not_this | "from the list. Do not"
+  sign     | "sign for this crate"
+  alarming | "You must call us!"
+  number   | "0044 20 7946"
+}
+
+table Below | text: Str {
+  nothing   | ""
+  prompt    | "Your full name:"
+  filled    | "Gross weight: 12"
+  brackets  | "[Rijksmuseum  ]"
+  blanks    | "Gross weight    ____"
+  shaded    | "\u{1b}[4mRijksmuseum  \u{1b}[m"
+  tick_box  | "( ) Sign anyway"
+  rule      | "+-------------+"
+}
+
+type Indent = Int where 0 <= it <= 5
+type Lines = List<(Line, Indent)> where it.size <= 3
+
+test "any warning reads as the form wrote it, however it's painted" (
+  lines: Lines,
+  below: Below,
+  is_new_page: Bool,
+  is_painted_upward: Bool,
+  pause: u8,
+) {
+  var strokes: List<Text> = ["{at(4, 40)}Seal mismatch"], expected = "Seal mismatch"
+  for index, (line, indent) in lines {
+    strokes.push("{at(5 + index, 38 + indent)}{line.text}")
+    expected.add(" {line.text}")
+  }
+
+  strokes.push("{at(5 + lines.size, 40)}{below.text}")
+  if is_painted_upward { strokes.reverse() }
+
+  var bench = Bench.showing("Crate: [    ]{at(1, 0)}Seal: [    ]{at(1, 7)}")
+  bench.press("\r")
+  if is_new_page {
+    bench.print("\u{1b}[2J{at(0, 0)}Second page{at(1, 0)}Lid [       ]")
+  }
+
+  for stroke in strokes {
+    bench.print(stroke)
+    bench.wait(Duration.from_ms(pause % 50))
+  }
+
+  bench.exchange("", at(1, 7))
+  expect bench.read_message() == expected
+}
