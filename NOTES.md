@@ -22,7 +22,7 @@
 3. A number that's cut by the edge always has a mark.
 4. The view stays where it is until it has to move.
 5. Squeezing only takes out empty space. It never hides a digit or runs two values together.
-6. I can see my field's label, and any new warning.
+6. I can see my field's label, and I get every new warning, whole and in reading order.
 7. What I type reaches the form, once and in order, and the keys that I pan with don't.
 8. A tick box with words of its own is never named after its neighbor.
 

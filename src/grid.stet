@@ -9,6 +9,8 @@ pub data Span { start: Size, end: Size }
 
 pub fn Span.has(self, at: Int) -> Bool { @start <= at < @end }
 
+pub fn Span.overlaps(self, other: Span) -> Bool { @start < other.end and other.start < @end }
+
 pub fn Span.of(self, row: [Cell]) -> [Cell] { row[@start..@end] }
 
 // A wide character fills two cells, and both of them hold it.

@@ -125,8 +125,7 @@ fn label_above(form: Grid, field_row: Size, columns: Span, shading: Cell?) -> La
   for row in reverse 0..field_row {
     cells = without_values(form.rows[row], shading)
     phrases = phrases_in(cells)
-    if phrases.first_where(span => span.start < columns.end and columns.start < span.end)
-        is some(phrase) {
+    if phrases.first_where(span => span.overlaps(columns)) is some(phrase) {
       if letters_of(phrase.of(cells)).is_empty() { continue }
 
       // After a prompt, this would be the value of the field above.

@@ -1,5 +1,6 @@
 import ./bench { Bench, pan_key }
 import ./helpers { at, crate_form }
+import ./picture { Handheld }
 
 fn Bench.bottom_lines(edit self, count: Size) -> List<Text> {
   var lines = List<Text>()
@@ -153,15 +154,89 @@ test "a warning of several rows is dismissed as one" {
   expect bench.bottom_lines(2) == ["", ""]
 }
 
-// Reads the bottom line for as long as it has an arrow to say that there's more.
-fn Bench.read_message(edit self) -> Text {
-  var pieces = List<Text>()
-  loop {
-    line = @bottom_line()
-    @wait(page_time)
-    pieces.push(line.replace("←", "").replace("→", "").trim())
-    if not line.ends_with("→") { return pieces.join(" ") }
+test "a warning of several rows is on the bottom line unless all of it is in view" {
+  var bench = seal_form("")
+  bench.relay.resize(Handheld { columns: 30, rows: 7 })
+  bench.exchange("\r", "{block(5, 2, seal_rows)}{at(2, 9)}")
+  expect bench.shows("sign for this crate") and bench.bottom_line() == ""
+  bench.relay.resize(Handheld { columns: 26, rows: 6 })
+  bench.press("")
+  expect bench.shows("from the list. Do not") and bench.bottom_lines(3) == seal_pieces
+}
+
+test "a warning of several rows stays whole when it moves, or a popup uncovers it" {
+  var bench = seal_form()
+  bench.say(0, 0, block(36, 50, seal_rows))
+  bench.wait(10s)
+  erase = "{at(30, 0)}\u{1b}[J"
+  (has_popup, row) = each((true, 36), (false, 35), (false, 31))
+  if has_popup {
+    bench.say(0, 0, erase + block(36, 50, ["Oak", "Ply", "Steel"]))
   }
+
+  bench.say(0, 0, erase + block(row, 50, seal_rows))
+  expect bench.bottom_lines(3) == seal_pieces
+}
+
+test "a warning is shown whole again when one of its rows is reworded" {
+  var bench = seal_form(), rows = copy seal_rows
+  bench.say(0, 0, block(36, 50, rows))
+  changed = each(0..3)
+  rows[changed].add(" now")
+  bench.say(36 + changed, 50, rows[changed])
+  bench.expect_message(rows.join(" "))
+}
+
+test "a warning takes only the text that came with it, directly below it" {
+  var bench = Bench.new()
+  output = each("{at(7, 50)}Saved", "{at(6, 59)}Saved", "{at(6, 45)}Saved", "")
+  if output.is_empty() { bench.say(6, 50, "Saved") }
+  bench.say(5, 50, "Too humid{output}")
+  expect bench.bottom_lines(2) == [" Too humid", " Saved"]
+}
+
+test "text that comes later isn't part of a warning" {
+  var bench = Bench.new()
+  bench.say(5, 50, "Too humid")
+  bench.say(6, 50, "Saved")
+  expect bench.bottom_lines(2) == [" Too humid", " Saved"]
+}
+
+test "borders, wide spaces and punctuation don't break a warning up" {
+  (rows, expected) = each(
+    ("│Wet!  │/│Do not│/│sign  │", "Wet! Do not sign"),
+    ("Wet!/It leaks.  Do not/sign", "Wet! It leaks.  Do not sign"),
+    ("Error:    do not/          sign", "Error:  do not sign"),
+    ("Wet!/Wait.../RH > 55", "Wet! Wait... RH > 55"),
+    ("Wet!/Press [F2] now", "Wet! Press [F2] now"),
+    ("\u{1b}[7mWet!  /Do not/sign  \u{1b}[m", "Wet! Do not sign"),
+    ("Wet!/NB: do not/sign", "Wet! NB: do not sign"),
+    ("Too wet    Too hot/lid        top", "Too wet lid Too hot top"),
+  )
+
+  var bench = Bench.new()
+  bench.say(0, 0, block(9, 50, rows.split('/').map(row => copy row)))
+  bench.expect_message(expected)
+}
+
+test "warnings are in reading order, and stay dismissed, even if the cursor never rests" {
+  var bench = Bench.new()
+  bench.print("{at(9, 50)}Too humid{at(11, 50)}Too hot")
+  for expected in [" Too humid", " Too hot", ""] {
+    for column in 0..10 {
+      bench.print(at(10, column))
+      bench.wait(50ms)
+    }
+
+    expect bench.bottom_line() == expected
+    bench.press("{pan_key}\u{7f}\r")
+  }
+}
+
+// Expects the bottom line to go through all of a text, from its first piece.
+fn Bench.expect_message(edit self, text: Str) {
+  pieces = @relay.viewer.handheld.wrap(text).lines().map(line => copy line)
+  expect @bottom_lines(pieces.size) == pieces
 }
 
 table Line | text: Str {
@@ -213,5 +288,5 @@ test "any warning reads as the form wrote it, however it's painted" (
   }
 
   bench.exchange("", at(1, 7))
-  expect bench.read_message() == expected
+  bench.expect_message(expected)
 }

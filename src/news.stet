@@ -9,7 +9,10 @@ pub data Phrase { row: Size, span: Span, text: Text, is_warning: Bool }
 
 pub data News {
   on_screen: List<Phrase>,
-  fresh: List<Phrase>,  // Those that are worth telling the courier.
+  added: Set<Phrase>,     // Those that weren't there before, and weren't typed.
+  new_text: Set<Phrase>,  // Those that say something, and haven't only scrolled or been uncovered.
+  fresh: List<Phrase>,    // Those that are worth telling the courier.
+  is_new_page: Bool,
   // What a popup has covered, if this change was large enough to be one.
   covered: Set<Phrase>?,
 }
@@ -31,17 +34,27 @@ pub fn compare(before: Grid, after: Grid, typing: Focus, covered: Set<Phrase>) -
   is_new_page = is_bulk and after.is_new_page_after(before)
   warning_rows = Set.of(added.filter(phrase => phrase.is_warning).map(phrase => phrase.row))
 
-  fresh = added.filter(phrase => {
-    if warning_rows.has(phrase.row) { return true }
-    if is_new_page and phrase.row < after.rows.size - status_rows { return false }
+  new_text = Set.of(added.filter(phrase => {
     if is_bulk and covered.has(phrase) { return false }
 
     // Text that has only scrolled isn't news, and nor is the tick of a clock.
     has_content = phrase.text.chars.any(char => unicode.is_letter(char) or unicode.is_digit(char))
     has_content and not removed_texts.has(without_times(phrase.text))
-  })
+  }))
 
-  News { on_screen, fresh, covered: if is_bulk { Set.of(removed) } else { none } }
+  fresh = added.filter(
+    phrase => warning_rows.has(phrase.row)
+      or (new_text.has(phrase) and (not is_new_page or phrase.row >= after.rows.size - status_rows))
+  )
+
+  News {
+    on_screen,
+    added: Set.of(added),
+    new_text,
+    fresh,
+    is_new_page,
+    covered: if is_bulk { Set.of(removed) } else { none },
+  }
 }
 
 fn phrases_on(form: Grid) -> List<Phrase> {

@@ -109,8 +109,8 @@ fn Relay.look(edit self, now: MonotonicTime) {
 
   verdict = @pacer.judge(look, now)
   typing = @typing(form, look.cursor)
-  if verdict is :refresh | :step(_) {
-    @messages.notice_warnings(@viewer.settled_form, form, typing)
+  if verdict is not :wait {
+    @messages.notice(@viewer.settled_form, form, typing, is_settled: verdict is :settle)
   }
 
   match verdict {
@@ -118,7 +118,6 @@ fn Relay.look(edit self, now: MonotonicTime) {
     :refresh => @viewer.refresh(form)
     :step(column) => @viewer.step(form, column)
     :settle => {
-      @messages.notice(@viewer.settled_form, form, typing)
       @viewer.settle(form, look.cursor)
       if not @viewer.focus.field.is_same(typing.field) { @messages.leave_field() }
     }

@@ -1,0 +1,165 @@
+// Putting phrases together as messages, and a warning together with the rows that continue it.
+import ./field { brackets_in, ends_prompt, has_same_shading, shaded_field }
+import ./grid { Cell, Grid, Span, cells_of, text_of }
+import ./news { News, Phrase }
+import ./phrases { letters_of }
+import ./tick_box { boxes_in }
+
+// What one message says. Its phrases are in reading order, and `row` is where it begins.
+pub data Story { row: Size, phrases: List<Phrase>, text: Text }
+
+pub fn Story.is_warning(self) -> Bool { @phrases.any(phrase => phrase.is_warning) }
+
+// Returns the messages on the screen, from the top down. `leads` are the phrases that may begin
+// one, and `known` are the stories found before, whose rows stay together.
+pub fn gather(
+  before: Grid,
+  after: Grid,
+  found: News,
+  leads: [Phrase],
+  known: [Story],
+) -> List<Story> {
+  var rows = List.filled(after.rows.size, List<Phrase>())
+  for phrase in found.on_screen { rows[phrase.row].push(phrase) }
+
+  var reader = Reader { before, after, found, known, rows }, stories = List<Story>()
+  for in_row in leads.chunks_by(phrase => phrase.row) {
+    row = in_row[0].row
+    var phrases = List<Phrase>()
+    for line in lines_in(in_row.filter(phrase => not reader.taken.has(phrase)), after) {
+      phrases.extend(line)
+      if line.any(phrase => phrase.is_warning) { phrases.append(reader.take_rest(line)) }
+    }
+
+    if phrases.size > 0 {
+      stories.push(Story { row, phrases, text: wording(phrases, rows[row]) })
+    }
+  }
+
+  stories
+}
+
+data Reader {
+  before: read Grid,
+  after: read Grid,
+  found: read News,
+  known: [Story],
+  rows: [List<Phrase>],
+  taken: Set<Phrase> = Set(),  // Those that continue a warning.
+}
+
+// Returns the phrases that continue a warning, on the rows below its first line.
+fn Reader.take_rest(edit self, first: [Phrase]) -> List<Phrase> {
+  is_added = first.any(phrase => @found.added.has(phrase))
+  var rest = List<Phrase>(), above = copy first
+  for in_row in @rows[first[0].row + 1..] {
+    candidates = in_row.filter(phrase => {
+      came_with_it = is_added and @found.new_text.has(phrase)
+      not @taken.has(phrase)
+        and (came_with_it or @known.any(story => story.goes_on_with(phrase, above[0], @found)))
+    })
+
+    line =
+      lines_in(candidates, @after).filter(each => span_of(each).overlaps(span_of(above))).join([])
+    is_form = line.any(phrase => @is_prompt(phrase) or @is_field(phrase, above[0]))
+    if line.is_empty() or is_form { break }
+    rest.extend(line)
+    above = line
+  }
+
+  @taken.extend(rest)
+  rest
+}
+
+// Whether a phrase is one of the lower rows of this story, which may have moved or been reworded.
+fn Story.goes_on_with(self, phrase: Phrase, above: Phrase, found: News) -> Bool {
+  @phrases.any(own => {
+    if own.row == @row { return false }
+    if own.text == phrase.text { return own == phrase or found.added.has(phrase) }
+    own.row == phrase.row and found.new_text.has(phrase) and @phrases.has(above)
+  })
+}
+
+// Groups a row's phrases into those that read as one line. Two spaces may only end a sentence, and
+// a lone word such as "Error:" goes with whatever follows it.
+fn lines_in(phrases: [Phrase], form: Grid) -> List<List<Phrase>> {
+  var lines = List<List<Phrase>>()
+  for at, phrase in phrases {
+    is_joined = phrases.get(at - 1) is some(left)
+      and form.rows[left.row][left.span.end..phrase.span.start].all(cell => cell.char == ' ')
+      and (phrase.span.start - left.span.end <= 2 or (left.is_warning and not left.text.has(' ')))
+    if is_joined { lines[lines.size - 1].push(phrase) } else { lines.push([phrase]) }
+  }
+
+  lines
+}
+
+fn span_of(line: [Phrase]) -> Span {
+  Span { start: line[0].span.start, end: line[line.size - 1].span.end }
+}
+
+// Whether a phrase is a prompt, with or without its value.
+fn Reader.is_prompt(self, phrase: Phrase) -> Bool {
+  cells = phrase.span.of(@after.rows[phrase.row])
+  has_leader = phrase.text.contains("....") or phrase.text.contains(". .")
+  for at in reverse 0..cells.size {
+    // Neither "wait..." nor "humidity > 55" asks for anything.
+    is_prose = match cells[at].char {
+      '.' => not has_leader
+      '>' => phrase.text.contains(" > ")
+      else => false
+    }
+
+    if is_prose or not ends_prompt(cells, at) { continue }
+
+    // "Reason: the tape is cut" is likelier to be a field on a new page than on an old one.
+    words_after = text_of(cells[at + 1..]).words().count()
+    return words_after == 0 or (not phrase.is_warning and (words_after == 1 or @found.is_new_page))
+  }
+
+  false
+}
+
+// Whether a phrase is in a field, or is the label of one that appeared with it.
+fn Reader.is_field(self, phrase: Phrase, above: Phrase) -> Bool {
+  row = @after.rows[phrase.row]
+  Span { start, end } = phrase.span
+  gap = row[end..].find_where(cell => cell.char != ' ' or not has_same_shading(cell, row[start]))
+  last = if gap is some(size) and row[end + size] != @before.rows[phrase.row][end + size] {
+    end + size
+  } else {
+    end - 1
+  }
+
+  reach = Span { start, end: last + 1 }
+
+  // Brackets in the middle of a sentence aren't a field, and nor is the warning's own shading, or
+  // the page's.
+  values = brackets_in(row).filter(span => span.start <= start or end <= span.end)
+  is_shaded = [start, last].any(
+    at => shaded_field(row, at) is some(span)
+      and span.end < row.size
+      and not above.span.of(@after.rows[above.row]).any(cell => has_same_shading(cell, row[at]))
+  )
+
+  is_shaded or row[last].char == '_' or (values + boxes_in(row)).any(span => span.overlaps(reach))
+}
+
+fn wording(phrases: [Phrase], in_row: [Phrase]) -> Text {
+  // A bare number means little, so it gets the words before it.
+  first = phrases[0]
+  label = in_row.last_where(
+    phrase => phrase.span.start <= first.span.start and letters_of(cells_of(phrase.text)) != ""
+  )
+
+  var text = if label is some(phrase) and phrase != first { "{phrase.text}  " } else { "" }
+  for at, phrase in phrases {
+    if at > 0 {
+      text.add(if phrases[at - 1].row == phrase.row { "  " } else { " " })
+    }
+
+    text.add(phrase.text)
+  }
+
+  text
+}
