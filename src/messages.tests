@@ -290,3 +290,18 @@ test "any warning reads as the form wrote it, however it's painted" (
   bench.exchange("", at(1, 7))
   bench.expect_message(expected)
 }
+
+test "a warning that a quick typist's next key erases gets a whole turn" {
+  var bench = seal_form()
+  bench.press("\t")
+  bench.print("{at(40, 60)}ERROR bad seal{at(4, 11)}")
+  bench.wait(100ms)
+  bench.press("3")
+  bench.print("3{at(40, 0)}\u{1b}[K{at(4, 12)}")
+  bench.wait(50ms)
+  expect bench.bottom_line() == " ERROR bad seal"
+  bench.wait(2499ms)
+  expect bench.bottom_line() == " ERROR bad seal"
+  bench.wait(1ms)
+  expect bench.bottom_lines(2) == ["", ""]
+}
