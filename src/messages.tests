@@ -305,3 +305,62 @@ test "a warning that a quick typist's next key erases gets a whole turn" {
   bench.wait(1ms)
   expect bench.bottom_lines(2) == ["", ""]
 }
+
+// What the bottom line has shown, and for how long at a stretch.
+data Stretch { line: Text, time: Duration }
+
+fn Bench.watch(edit self, time: Duration, edit seen: List<Stretch>) {
+  end = @now + time
+  while @now < end {
+    line = @bottom_line()
+    step = min(@relay.deadline() else end, end) - @now
+    if seen.last()?.line != line { seen.push(Stretch { line, time: 0s }) }
+    seen[seen.size - 1].time += step
+    @wait(step)
+  }
+}
+
+table Spot | row: Int | column: Int {
+  foot     | 11       | 50
+  far      | 8        | 30
+  in_view  | 1        | 2
+  same_row | 2        | 50
+}
+
+type Cursor = put_back | left_there | hidden | in_next_field | in_update
+type Ending = erased | written_over | replaced_by_next
+type Pause = Int where 20 <= it <= 600
+data Flash { spot: Spot, cursor: Cursor, pause: Pause, ending: Ending }
+type Flashes = List<Flash> where 1 <= it.size <= 6
+
+test "every warning that's there for a pause gets a whole turn" (flashes: Flashes) {
+  page = "{at(0, 0)}Report of a crate{at(2, 0)}Seal: [     ]{at(5, 0)}Weight: [     ]{at(2, 7)}"
+  var bench = Bench.showing(page, Handheld { columns: 26, rows: 6 }), seen = List<Stretch>()
+  for index, flash in flashes {
+    spot = at(flash.spot.row, flash.spot.column)
+    bench.press("\r")
+    bench.print("{spot}ERROR seal {index}")
+    bench.print(match flash.cursor {
+      :put_back => at(2, 7)
+      :left_there => ""
+      :hidden => "\u{1b}[?25l"
+      :in_next_field => at(5, 9)
+      :in_update => "\u{1b}[?2026h"
+    })
+
+    bench.watch(Duration.from_ms(flash.pause), edit seen)
+
+    bench.print("{spot}\u{1b}[K{if flash.ending is :written_over { "Ready" } else { "" }}")
+    bench.print("\u{1b}[?25h\u{1b}[?2026l{at(2, 7)}")
+    if flash.ending is not :replaced_by_next {
+      bench.watch(Duration.from_ms(flash.pause), edit seen)
+    }
+  }
+
+  bench.watch(20s, edit seen)
+  for index in 0..flashes.size {
+    expect seen.any(each => each.line == " ERROR seal {index}" and each.time >= 2500ms)
+  }
+
+  expect bench.bottom_lines(4).all(line => line is "" | " Ready")
+}
