@@ -16,6 +16,11 @@
   | with no key or only Ctrl-L, with the cursor newly hidden, or with most text gone | 1 s | 5 s |
   | in a synchronized update | 5 s | 5 s |
 
+- Every brief warning gets 2.5 s, so a form that flashes many different ones builds up a backlog, with
+  no limit. A warning that's still on the form is put behind at most four. Should old ones expire?
+- Is each value of "Logout in 59 s!" a warning that needs its own turn? They're taken to be one counter,
+  or the bottom line would fall minutes behind.
+
 ## Rules that must always hold
 1. I can see where I'm typing, unless I've panned away on purpose.
 2. The view doesn't jerk about while the form repaints.
@@ -41,7 +46,7 @@
 - Messages take turns, at 2.5 s for each piece. A new warning goes first, and warnings get at least
   every other turn. A message that's wholly in view isn't repeated on the bottom line.
 - A message stays until it's erased, written over or dismissed. An ordinary one also goes once it has
-  been shown and the courier changes field. A warning that's erased early still gets its turn.
+  been shown and the courier changes field.
 - A handheld of two rows loses the top line, and one of one row the bottom line too. Under 14 columns
   there's no map, and under 3 nothing is shown. Resizing it never resizes the form.
 - The form's beep is passed on. The mouse, window titles and key sequences that xterm doesn't have

@@ -1,51 +1,94 @@
 // Following each of the form's messages from one screen to the next, until it's erased.
+import unicode
 import ./grid { Grid, cells_of }
-import ./news { Phrase }
+import ./news { Phrase, without_times }
 import ./phrases { letters_of }
 import ./story { Story, gather }
 import ./view { Focus }
 
-pub data Posting { id: Size, story: Story, is_dismissed: Bool = false, is_erased: Bool = false }
+pub data Posting {
+  id: Size,
+  story: Story,
+  numbers: Numbers = :steady,
+  has_paused: Bool = false,   // The form's output has paused while it was there.
+  is_in_field: Bool = false,  // It's where the courier types, so it may only be a value.
+  is_dismissed: Bool = false,
+  is_erased: Bool = false,
+}
+
+// A warning whose numbers change with no key in between is a counter from then on.
+pub type Numbers = steady | after_key | counting
 
 pub type Board {
   postings: List<Posting> = [],
-  erased: List<Posting> = [],  // The warnings that have gone since the last report.
+  settled: List<Posting> = [],  // Those on the last screen that settled.
+  erased: List<Posting> = [],   // The warnings that have gone since the last report.
   // What the last popup covered, and the messages that there were then.
   covered: Set<Phrase> = Set(),
   covered_stories: List<Story> = [],
+  typed: Set<Char> = Set(),  // What has been typed in the active field, in lower case.
   last_id: Size = 0,
 }
 
 pub fn Board.new() -> Board { Board {} }
 
+// The screen now, and the last one that settled.
+pub data Change {
+  before: read Grid,
+  after: read Grid,
+  typing: read Focus,
+  is_settled: Bool,
+  is_pause: Bool,
+}
+
 // Takes in a screen. One that hasn't settled may be half painted, so only a warning can be told
 // from the rest, and what's missing may come back.
-pub fn Board.read(edit self, before: Grid, after: Grid, typing: Focus, is_settled: Bool) {
-  found = news.compare(before, after, typing, @covered)
-  wanted = Set.of(found.fresh + @postings.flat_map(posting => posting.leads()))
+pub fn Board.read(edit self, change: Change) {
+  var found = news.compare(change.before, change.after, change.typing, @covered)
+  in_field = found.on_screen.filter(
+    phrase => @is_printed_at_cursor(phrase, change) and not found.added.has(phrase)
+  )
+  found.added.extend(in_field)
+
+  // Part of an old warning isn't a new one.
+  fresh = found.fresh.filter(
+    phrase => change.is_settled or not phrase.is_warning or not phrase.is_within(found.removed)
+  )
+  wanted = Set.of(fresh + in_field + @settled.flat_map(posting => posting.leads()))
   leads = found.on_screen.filter(phrase => wanted.has(phrase))
-  known = @postings.map(posting => copy posting.story)
+  known = @settled.map(posting => copy posting.story)
 
-  var postings = List<Posting>()
-  for story in gather(before, after, found, leads, known + @covered_stories) {
-    if is_settled or story.is_warning() { postings.push(@identify(story)) }
-  }
-
-  for earlier in @postings {
-    if postings.any(posting => posting.id == earlier.id) { continue }
-    is_replaced = postings.any(posting => posting.story.row == earlier.story.row)
-    is_there = earlier.story.phrases.all(phrase => found.on_screen.has(phrase))
-    if (earlier.is_dismissed and is_there) or not (is_settled or is_replaced) {
-      postings.push(earlier)
-    } else if earlier.story.is_warning() and not is_there {
-      @erased.push(Posting { ..earlier, is_erased: true })
+  var postings = Map<Size, Posting>()
+  for story in gather(change.before, change.after, found, leads, known + @covered_stories) {
+    if not (change.is_settled or story.is_warning()) { continue }
+    var posting = @identify(story, change.is_settled)
+    if change.is_pause { posting.has_paused = true }
+    if story.warning.first() is some(head) and found.added.has(head) {
+      posting.is_in_field = in_field.has(head)
     }
+
+    postings[posting.id] = posting
   }
 
-  @postings = postings
-  if is_settled and found.covered is some(covered) {
+  @replace_postings(postings.values(), found.on_screen, change.is_settled)
+  if not change.is_settled { return }
+  @settled = @postings
+  if found.covered is some(covered) {
     @covered = covered
     @covered_stories = known
+  }
+}
+
+// Whether a phrase is a warning on the cursor's row, with a letter that the courier didn't type.
+fn Board.is_printed_at_cursor(self, phrase: Phrase, change: Change) -> Bool {
+  if not phrase.is_warning or phrase.row != change.typing.point.row { return false }
+  was = change.before.rows[phrase.row]
+  any column in phrase.span.start..phrase.span.end {
+    char = change.after.rows[phrase.row][column].char
+    unicode.is_letter(char)
+      and char != was[column].char
+      and not @typed.has(unicode.lower_char(char))
+      and not change.typing.field.columns.of(was).any(cell => cell.char == char)
   }
 }
 
@@ -56,30 +99,99 @@ fn Posting.leads(self) -> List<Phrase> {
   @story.phrases.filter(phrase => phrase.row == @story.row or phrase.is_warning)
 }
 
-// A counter or a spinner stays the same message, or nothing else would get a turn.
-fn Board.identify(edit self, story: Story) -> Posting {
-  for posting in @postings {
-    if posting.story.row == story.row
-        and posting.story.is_warning() == story.is_warning()
-        and letters_of(cells_of(posting.story.text)) == letters_of(cells_of(story.text))
-        and (posting.story == story or not posting.is_dismissed) {
-      return Posting { ..posting, story }
+// Returns the posting that a story already has, or else a new one.
+fn Board.identify(edit self, story: Story, is_settled: Bool) -> Posting {
+  if @postings.first_where(posting => posting.accounts_for(story, is_settled)) is some(same) {
+    return same
+  }
+
+  if @settled.first_where(posting => posting.accounts_for(story, is_settled)) is some(same) {
+    return same
+  }
+
+  var numbers = Numbers.steady
+  if @postings.first_where(posting => posting.has_letters_of(story)) is some(earlier) {
+    // A counter or a spinner stays the same message, or nothing else would get a turn.
+    if earlier.numbers is :counting or numbers_in(earlier.story) == numbers_in(story) {
+      return Posting { ..earlier, story }
     }
+
+    has_grown = earlier.story.warning.all(phrase => phrase.is_within(story.phrases))
+    if earlier.numbers is :steady and not has_grown { numbers = :counting }
   }
 
   @last_id += 1
-  Posting { id: @last_id, story }
+  Posting { id: @last_id, story, numbers }
 }
 
-pub fn Board.dismiss(edit self, id: Size) {
+// Whether a story is this one, or as much of it as has been painted.
+fn Posting.accounts_for(self, story: Story, is_settled: Bool) -> Bool {
+  if is_settled { return @story == story }
+  story.phrases.all(phrase => phrase.is_within(@story.phrases))
+}
+
+fn Posting.has_letters_of(self, story: Story) -> Bool {
+  not @is_dismissed
+    and @story.row == story.row
+    and @story.is_warning() == story.is_warning()
+    and letters_of(cells_of(@story.text)) == letters_of(cells_of(story.text))
+}
+
+// Returns the digits of a warning, other than the time of day.
+fn numbers_in(story: Story) -> List<Char> {
+  story.warning.flat_map(phrase => without_times(phrase.text).char_list().filter(unicode.is_digit))
+}
+
+fn Board.replace_postings(
+  edit self,
+  take postings: List<Posting>,
+  on_screen: [Phrase],
+  is_settled: Bool,
+) {
+  ids = Set.of(postings.map(posting => posting.id))
+  rows = Set.of(postings.map(posting => posting.story.row))
+  for earlier in replace(edit @postings, postings) {
+    if ids.has(earlier.id) { continue }
+    may_come_back = not is_settled
+      and not rows.has(earlier.story.row)
+      and @settled.any(posting => posting.id == earlier.id)
+
+    if may_come_back {
+      @postings.push(earlier)
+    } else if not earlier.story.warning.all(phrase => phrase.is_within(on_screen)) {
+      @erased.push(Posting { ..earlier, is_erased: true })
+    } else if earlier.is_dismissed and earlier.story.is_warning() {
+      @postings.push(earlier)
+    }
+  }
+}
+
+// `text` is what the key types, if anything.
+pub fn Board.note_key(edit self, text: Str) {
+  for char in text.chars { @typed.add(unicode.lower_char(char)) }
   for edit posting in @postings {
+    if posting.numbers is :steady { posting.numbers = :after_key }
+  }
+}
+
+pub fn Board.leave_field(edit self) { @typed.clear() }
+
+pub fn Board.dismiss(edit self, id: Size) {
+  mark_dismissed(edit @postings, id)
+  mark_dismissed(edit @settled, id)
+  mark_dismissed(edit @erased, id)
+}
+
+fn mark_dismissed(edit postings: [Posting], id: Size) {
+  for edit posting in postings {
     if posting.id == id { posting.is_dismissed = true }
   }
 }
 
 // Returns the messages on the form, and the warnings erased since the last call, from the top down.
 pub fn Board.report(edit self) -> List<Posting> {
-  (replace(edit @erased, []) + @postings)
+  latest = Map.of(replace(edit @erased, []) + @postings, posting => (posting.id, copy posting))
+  latest.values()
     .filter(posting => not posting.is_dismissed)
     .sorted_by(posting => posting.story.row)
 }

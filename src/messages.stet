@@ -1,16 +1,21 @@
 // The bottom line, where messages from outside the view take turns.
 import extra/tui
-import ./board { Board, Posting }
-import ./grid { Grid, cells_of }
+import ./board { Board, Change, Posting }
+import ./grid { cells_of, text_of }
 import ./strip { Strip, page_at }
-import ./view { Focus, View }
+import ./view { View }
+import ./viewer { Viewer }
 
 // How long each piece of a message is shown.
 pub const page_time = 2500ms
 
+// A warning that's still on the form is put behind no more than this many others.
+const longest_wait = 4
+
 data Message {
   posting: Posting,
   is_read: Bool = false,  // All of it has been shown.
+  in_view_since: MonotonicTime? = none,
 }
 
 fn Message.is_warning(self) -> Bool { @posting.story.is_warning() }
@@ -22,8 +27,22 @@ fn Message.is_in(self, view: View) -> Bool {
 
 fn Message.is_urgent(self) -> Bool { @is_warning() and not @is_read }
 
-// A warning that only flashes is kept until it has been shown.
-fn Message.is_over(self) -> Bool { @posting.is_erased and @is_read }
+// A warning has to be in view for as long as a turn would take, since it may be erased sooner.
+fn Message.watch(edit self, viewer: Viewer, now: MonotonicTime) {
+  if not @is_warning() {
+    @is_read = @is_in(viewer.view)
+    return
+  }
+
+  phrases = @posting.story.phrases
+  if @in_view_since is some(since) {
+    @is_read = now - since >= page_time * Set.of(phrases.map(phrase => phrase.row)).size
+  }
+
+  is_visible = @is_in(viewer.view)
+    and phrases.all(phrase => text_of(phrase.span.of(viewer.form.rows[phrase.row])) == phrase.text)
+  @in_view_since = if is_visible { @in_view_since else now } else { none }
+}
 
 // The piece of a message that's showing, which begins at its cell `start`.
 data Turn { id: Size, start: Size, ends: MonotonicTime }
@@ -37,13 +56,13 @@ pub type Messages {
 
 pub fn Messages.new() -> Messages { Messages {} }
 
-pub fn Messages.notice(edit self, before: Grid, after: Grid, typing: Focus, is_settled: Bool) {
-  @board.read(before, after, typing, is_settled)
-  @catch_up()
-}
+// The bottom line doesn't change until `catch_up`, so that it can stay still during a repaint.
+pub fn Messages.notice(edit self, change: Change) { @board.read(change) }
+
+pub fn Messages.note_key(edit self, text: Str) { @board.note_key(text) }
 
 // Brings the queue up to date with what has been noticed.
-fn Messages.catch_up(edit self) {
+pub fn Messages.catch_up(edit self) {
   postings = @board.report()
   var arrivals = Map.of(postings, posting => (posting.id, copy posting))
   var busy_rows = Set<Size>()
@@ -60,36 +79,51 @@ fn Messages.catch_up(edit self) {
   for posting in postings {
     if not arrivals.has(posting.id) or @merge_repeat(posting) { continue }
 
-    // There's at most one for each row, so a flood can't pile up.
+    // A flood that never pauses leaves at most one for each row, so it can't pile up.
     row = posting.story.row
-    @queue.retain(message => message.posting.story.row != row)
+    @queue.retain(message => message.posting.story.row != row or message.posting.has_paused)
 
     // A row whose warning keeps changing waits behind the other new warnings.
     if busy_rows.has(row) {
-      @queue.push(Message { posting })
+      unread = @queue.count(message => not message.is_read)
+      position = if posting.is_erased { unread } else { min(unread, longest_wait) }
+      @queue.insert(position, Message { posting })
     } else {
       front.push(Message { posting })
     }
+
+    busy_rows.add(row)
   }
 
   @queue = front + @queue
 }
 
-// A warning that has blinked or moved before its turn is over keeps that turn.
+// A warning that blinks or moves before its turn is over needs only that turn. One that has come
+// and gone again during its turn needs another.
 fn Messages.merge_repeat(edit self, posting: Posting) -> Bool {
-  edit twin = @queue.first_where(
-    message => message.posting.story.text == posting.story.text
-      and message.posting.is_erased
-      and message.is_urgent()
+  at = @queue.find_where(
+    message => message.is_urgent()
+      and message.posting.story.text == posting.story.text
+      and message.posting.has_paused == posting.has_paused
+      and if posting.is_erased {
+        message.posting.id != @turn?.id
+      } else {
+        message.posting.is_erased
+      }
   ) else return false
 
-  if edit @turn is some(turn) and turn.id == twin.posting.id { turn.id = posting.id }
-  twin.posting = posting
+  if not posting.is_erased {
+    id = @queue[at].posting.id
+    if edit @turn is some(turn) and turn.id == id { turn.id = posting.id }
+    @queue[at].posting = posting
+  }
+
   true
 }
 
 // An ordinary message that has been shown goes when the courier moves on. A warning stays.
 pub fn Messages.leave_field(edit self) {
+  @board.leave_field()
   for message in @queue.filter(each => each.is_read and not each.is_warning()) {
     @drop(message.posting.id)
   }
@@ -108,23 +142,36 @@ fn Messages.drop(edit self, id: Size) {
 pub fn Messages.deadline(self) -> MonotonicTime? { @turn?.ends }
 
 // Chooses what to show. Call it after any change, and at the deadline.
-pub fn Messages.advance(edit self, view: View, width: Size, now: MonotonicTime) {
-  if @turn is some(turn) and turn.ends <= now { @end_turn(turn, width, now) }
-  for edit message in @queue {
-    if message.is_in(view) { message.is_read = true }
+pub fn Messages.advance(edit self, viewer: Viewer, now: MonotonicTime) {
+  if @turn is some(turn) and turn.ends <= now {
+    @end_turn(turn, viewer.handheld.room().columns, now)
   }
 
-  @queue.retain(message => not message.is_over())
-  @queue.sort_by(message => message.is_read)
-  waiting = @queue.filter(message => not message.is_in(view))
-  next = waiting.first_where(message => message.is_urgent())
-    else waiting.first_where(message => message.posting.id == @turn?.id)
-    else waiting.first_where(message => message.is_warning() and @is_warning_next)
-    else waiting.first()
+  for edit message in @queue {
+    if not message.is_read { message.watch(viewer, now) }
+  }
 
-  if next?.posting.id == @turn?.id { return }
-  @turn = next.map(message => Turn { id: message.posting.id, start: 0, ends: now + page_time })
+  // A warning that's erased, or in the courier's own field, gets just the one turn.
+  @queue.retain(message => not (message.is_read and message.posting.is_erased))
+  for message in @queue.filter(each => each.is_read and each.posting.is_in_field) {
+    @drop(message.posting.id)
+  }
+
+  @queue.sort_by(message => message.is_read)
+  view = viewer.view
+  next = @first_waiting(view, message => message.is_urgent())
+    else @first_waiting(view, message => message.posting.id == @turn?.id)
+    else @first_waiting(view, message => message.is_warning() and @is_warning_next)
+    else @first_waiting(view, _ => true)
+
+  id = next?.posting.id
+  if id == @turn?.id { return }
   @is_warning_next = next is some(message) and not message.is_warning()
+  @turn = id.map(chosen => Turn { id: chosen, start: 0, ends: now + page_time })
+}
+
+fn Messages.first_waiting(self, view: View, is_wanted: fn(Message) -> Bool) -> read Message? {
+  @queue.first_where(message => is_wanted(message) and not message.is_in(view))
 }
 
 fn Messages.end_turn(edit self, turn: Turn, width: Size, now: MonotonicTime) {

@@ -306,6 +306,125 @@ test "a warning that a quick typist's next key erases gets a whole turn" {
   expect bench.bottom_lines(2) == ["", ""]
 }
 
+test "a brief warning that's printed at the cursor isn't taken for typing" {
+  var bench = Bench.showing("Report of a crate{at(2, 0)}Seal: ")
+  bench.exchange("ab", "ab")
+  bench.press("\r")
+  bench.print(" INVALID")
+  bench.wait(each(20ms, 1s))
+  bench.exchange("\r", "{at(2, 8)}\u{1b}[K")
+  expect bench.bottom_lines(2) == [" Seal: ab INVALID", ""]
+}
+
+test "a warning that has been in view for a whole turn doesn't get another" {
+  var bench = Bench.new()
+  bench.say(1, 10, "Wet!")
+  bench.wait(page_time)
+  bench.say(1, 10, "    ")
+  expect bench.bottom_line() == ""
+}
+
+test "a warning is noticed in the pause just after a long burst" {
+  var bench = Bench.new()
+  for _ in 0..each(17..22) {
+    bench.print(at(0, 0))
+    bench.wait(5ms)
+  }
+
+  bench.print("{at(11, 50)}Too humid")
+  bench.wait(20ms)
+  bench.exchange("", "\u{1b}[2K{at(2, 35)}")
+  expect bench.bottom_lines(2) == [" Too humid", ""]
+}
+
+test "a warning that's painted and erased in pieces gets one turn, as a whole" {
+  var bench = Bench.new()
+  bench.press("\r")
+  for stroke in [
+    "{at(9, 50)}WARNING: se",
+    block(9, 50, seal_rows),
+    "\u{1b}[2K",
+    "{at(9, 0)}\u{1b}[J",
+  ] {
+    bench.print(stroke)
+    bench.wait(30ms)
+  }
+
+  bench.exchange("", at(2, 35))
+  expect bench.bottom_lines(4) == seal_pieces + [""]
+}
+
+test "half-painted text isn't a warning, and nor is typing" {
+  var bench = Bench.showing("Required fields{at(1, 0)}Tool marks: ")
+  bench.press("too wet")
+  for stroke in [
+    "\u{1b}[2J{at(0, 0)}Required fi",
+    "elds{at(1, 0)}Too",
+    "l marks: too wet{at(9, 0)}",
+  ] {
+    bench.print(stroke)
+    bench.wait(30ms)
+  }
+
+  bench.exchange("", at(1, 19))
+  bench.exchange("\u{7f}", "\u{8} \u{8}")
+  expect bench.bottom_line() == ""
+}
+
+test "a lasting warning outlasts a brief one that covered it" {
+  var bench = Bench.new()
+  bench.say(11, 50, "Too humid")
+  bench.wait(page_time)
+  bench.print("{at(11, 50)}Bad key! ")
+  bench.wait(30ms)
+  bench.exchange("", "{at(11, 50)}Too humid{at(2, 35)}")
+  expect bench.bottom_lines(3) == [" Bad key!", " Too humid", " Too humid"]
+}
+
+test "a warning that counts down, or blinks, doesn't pile up" {
+  var bench = Bench.new()
+  blinks = each(false, true)
+  for tick in reverse 10..60 {
+    bench.say(
+      11,
+      50,
+      if not blinks {
+        "Alert: {tick} s"
+      } else if tick % 2 == 0 {
+        "Alert: 10 s"
+      } else {
+        "\u{1b}[K"
+      },
+    )
+  }
+
+  expect bench.bottom_lines(3) == [" Alert: 10 s", " Alert: 10 s", " Alert: 10 s"]
+}
+
+test "a warning that stays isn't held up for long by a run of brief ones" {
+  var bench = Bench.new()
+  for number in 10..40 {
+    bench.press("\r")
+    bench.print("{at(11, 50)}Error {number}")
+    bench.wait(30ms)
+  }
+
+  bench.exchange("", "{at(11, 50)}Too humid{at(2, 35)}")
+  lines = bench.bottom_lines(31)
+  expect lines[..6].has(" Too humid") and Set.of(lines).size == 31
+}
+
+test "a flood of warnings with no pause doesn't pile up" {
+  var bench = Bench.new()
+  for tick in 0..600 {
+    bench.print("{at(11, 50)}Error {tick.hex(3)}")
+    bench.wait(5ms)
+  }
+
+  bench.exchange("", "{at(11, 50)}Too humid{at(2, 35)}")
+  expect bench.bottom_lines(2) == [" Too humid", " Too humid"]
+}
+
 // What the bottom line has shown, and for how long at a stretch.
 data Stretch { line: Text, time: Duration }
 

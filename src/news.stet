@@ -7,8 +7,20 @@ import ./view { Focus }
 
 pub data Phrase { row: Size, span: Span, text: Text, is_warning: Bool }
 
+// Whether it's one of the phrases, or what's left of one that's half painted or half erased.
+pub fn Phrase.is_within(self, phrases: [Phrase]) -> Bool {
+  phrases.any(
+    whole => whole.row == @row
+      and whole.span.start <= @span.start
+      and @span.end <= whole.span.end
+      and whole.text.contains(@text)
+      and (whole.span != @span or whole.is_warning or not @is_warning)
+  )
+}
+
 pub data News {
   on_screen: List<Phrase>,
+  removed: List<Phrase>,
   added: Set<Phrase>,     // Those that weren't there before, and weren't typed.
   new_text: Set<Phrase>,  // Those that say something, and haven't only scrolled or been uncovered.
   fresh: List<Phrase>,    // Those that are worth telling the courier.
@@ -49,6 +61,7 @@ pub fn compare(before: Grid, after: Grid, typing: Focus, covered: Set<Phrase>) -
 
   News {
     on_screen,
+    removed,
     added: Set.of(added),
     new_text,
     fresh,
@@ -112,7 +125,7 @@ fn is_red_color(color: tui.Color) -> Bool {
 }
 
 // Leaves out each word such as 9:41 or 09:41:07.
-fn without_times(text: Str) -> Text { text.words().filter(word => not is_time(word)).join(" ") }
+pub fn without_times(text: Str) -> Text { text.words().filter(word => not is_time(word)).join(" ") }
 
 fn is_time(word: Str) -> Bool {
   any at in 1..word.size - 2 {

@@ -30,7 +30,7 @@ pub data Look {
 // a column, and `settle` moves it to the cursor.
 pub type Verdict = wait | refresh | step(Size) | settle
 
-// Output that hasn't been looked at.
+// Output that hasn't been looked at in a pause.
 data Burst { first: MonotonicTime, last: MonotonicTime }
 
 // Where the cursor has been at every look since `since`. The echo of typing carries a rest along.
@@ -78,6 +78,11 @@ pub fn Pacer.deadline(self) -> MonotonicTime? {
   min(burst.last + output_pause, burst.first + longest_burst)
 }
 
+pub fn Pacer.is_output_paused(self, now: MonotonicTime) -> Bool {
+  burst = @burst else return true
+  now >= burst.last + output_pause
+}
+
 pub fn Pacer.judge(edit self, look: Look, now: MonotonicTime) -> Verdict {
   // The cursor is followed only after it has rested, or as far as the keys just typed would take
   // it.
@@ -117,7 +122,13 @@ pub fn Pacer.judge(edit self, look: Look, now: MonotonicTime) -> Verdict {
     :wait
   }
 
-  @burst = none
+  // If the burst ends just after this look, its pause still needs one.
+  @burst = if @is_output_paused(now) {
+    none
+  } else {
+    @burst.map(burst => Burst { ..burst, first: now })
+  }
+
   if verdict is not :wait { @frozen_since = none }
   if verdict is :settle {
     @typing.is_answered = true

@@ -1,5 +1,6 @@
 // Everything between the form and the handheld, with no input or output of its own.
 import extra/tui
+import ./board { Change }
 import ./controls { action_for }
 import ./grid { Grid, Point, cursor_of }
 import ./label { Field }
@@ -86,7 +87,7 @@ pub fn Relay.advance(edit self, now: MonotonicTime) -> List<u8> {
   }
 
   if is_due(@pacer.deadline(), now) { @look(now) }
-  @messages.advance(@viewer.view, @viewer.handheld.room().columns, now)
+  @messages.advance(@viewer, now)
   for_form
 }
 
@@ -107,12 +108,21 @@ fn Relay.look(edit self, now: MonotonicTime) {
     is_wiped: 2 * form.text_count() < @viewer.settled_form.text_count(),
   }
 
+  is_pause = @pacer.is_output_paused(now)
   verdict = @pacer.judge(look, now)
   typing = @typing(form, look.cursor)
-  if verdict is not :wait {
-    @messages.notice(@viewer.settled_form, form, typing, is_settled: verdict is :settle)
+  if is_pause or verdict is not :wait {
+    is_settled = verdict is :settle
+    @messages.notice(Change {
+      before: @viewer.settled_form,
+      after: form,
+      typing,
+      is_settled,
+      is_pause,
+    })
   }
 
+  if verdict is not :wait { @messages.catch_up() }
   match verdict {
     :wait => {}
     :refresh => @viewer.refresh(form)
@@ -145,6 +155,7 @@ fn Relay.route_keys(edit self, now: MonotonicTime) -> List<u8> {
       :send => {
         @viewer.stop_panning()  // Nobody should type where they can't see.
         if echo_width(event) is some(columns) { @pacer.note_key(columns, now) }
+        @messages.note_key(text_typed(event))
         for_form.append(@pane.encode_event(event, 0, 0))
       }
       :ignore => {}
@@ -157,6 +168,14 @@ fn Relay.route_keys(edit self, now: MonotonicTime) -> List<u8> {
 
   @keys_deadline = @keys.next_timeout().map(timeout => now + timeout)
   for_form
+}
+
+fn text_typed(event: tui.Event) -> Text {
+  match event {
+    :key(:char(char), :plain) => "{char}"
+    :paste(text) => text
+    else => ""
+  }
 }
 
 // Returns how far right an event's echo moves the cursor, or none if it shouldn't move the cursor

@@ -6,9 +6,14 @@ import ./phrases { letters_of }
 import ./tick_box { boxes_in }
 
 // What one message says. Its phrases are in reading order, and `row` is where it begins.
-pub data Story { row: Size, phrases: List<Phrase>, text: Text }
+pub data Story {
+  row: Size,
+  phrases: List<Phrase>,
+  warning: List<Phrase>,  // The phrases of its warning, without others that share the row.
+  text: Text,
+}
 
-pub fn Story.is_warning(self) -> Bool { @phrases.any(phrase => phrase.is_warning) }
+pub fn Story.is_warning(self) -> Bool { not @warning.is_empty() }
 
 // Returns the messages on the screen, from the top down. `leads` are the phrases that may begin
 // one, and `known` are the stories found before, whose rows stay together.
@@ -25,14 +30,18 @@ pub fn gather(
   var reader = Reader { before, after, found, known, rows }, stories = List<Story>()
   for in_row in leads.chunks_by(phrase => phrase.row) {
     row = in_row[0].row
-    var phrases = List<Phrase>()
+    var phrases = List<Phrase>(), warning = List<Phrase>()
     for line in lines_in(in_row.filter(phrase => not reader.taken.has(phrase)), after) {
       phrases.extend(line)
-      if line.any(phrase => phrase.is_warning) { phrases.append(reader.take_rest(line)) }
+      if line.any(phrase => phrase.is_warning) {
+        rest = reader.take_rest(line)
+        phrases.extend(rest)
+        warning.append(line + rest)
+      }
     }
 
     if phrases.size > 0 {
-      stories.push(Story { row, phrases, text: wording(phrases, rows[row]) })
+      stories.push(Story { row, phrases, warning, text: wording(phrases, rows[row]) })
     }
   }
 
@@ -80,18 +89,22 @@ fn Story.goes_on_with(self, phrase: Phrase, above: Phrase, found: News) -> Bool 
   })
 }
 
-// Groups a row's phrases into those that read as one line. Two spaces may only end a sentence, and
-// a lone word such as "Error:" goes with whatever follows it.
+// Groups a row's phrases into those that read as one line. Two spaces may only end a sentence.
 fn lines_in(phrases: [Phrase], form: Grid) -> List<List<Phrase>> {
   var lines = List<List<Phrase>>()
   for at, phrase in phrases {
     is_joined = phrases.get(at - 1) is some(left)
       and form.rows[left.row][left.span.end..phrase.span.start].all(cell => cell.char == ' ')
-      and (phrase.span.start - left.span.end <= 2 or (left.is_warning and not left.text.has(' ')))
+      and (phrase.span.start - left.span.end <= 2 or introduces_warning(left))
     if is_joined { lines[lines.size - 1].push(phrase) } else { lines.push([phrase]) }
   }
 
   lines
+}
+
+// "ERROR" or "Input error:" goes with whatever follows it, however far.
+fn introduces_warning(phrase: Phrase) -> Bool {
+  phrase.is_warning and (phrase.text.ends_with(":") or not phrase.text.has(' '))
 }
 
 fn span_of(line: [Phrase]) -> Span {

@@ -93,6 +93,17 @@ def test_a_missing_form_is_reported():
     assert relay.exit_code() == 127 and b"not found" in relay.output
 
 
+def test_a_brief_warning_is_shown():
+    script = r"stty -echo; printf ready; read x; printf '\33[?25l\33[41;61HERROR'; sleep 0.5; "
+    script += r"printf '\33[2K\33[1;6H\33[?25h'; read x"
+    relay = Relay("sh", "-c", script)
+    relay.see("ready")
+    relay.unsent = b"\r"
+    relay.see("ERROR")
+    relay.unsent = b"\r"
+    assert relay.exit_code() == 0
+
+
 def saving_form(file):
     relay = Relay("sh", "-c", f"trap 'sleep 0.3; : >{file}; exit' HUP; printf ready; read x")
     relay.see("ready")
