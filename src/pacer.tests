@@ -130,3 +130,33 @@ test "new text is shown even if the cursor never rests" {
 
   expect bench.shows("[9999  ]") and bench.has_label("Crate")
 }
+
+const backspace = "\u{7f}"
+
+// Presses a key that the form ignores.
+fn Bench.hold(edit self, key: Str, times: Int) {
+  for _ in 0..times {
+    @press(key)
+    @wait(30ms)
+  }
+}
+
+test "after refused keys, a repaint moves neither the view nor the cursor" {
+  row = "Damage: [lower left corner crushed]  Seal: [        ]"
+  (key, column, split, shown) = each(
+    (backspace, 46, 15, "←ushed]  Seal: [        ]"),
+    ("s", 36, 50, "←wer left corner crushed]→"),
+  )
+
+  var bench = Bench.showing("{at(4, 2)}{row}{at(4, column)}", columns: 132, rows: 43)
+  cursor = bench.relay.picture().cursor
+  bench.hold(key, 30)
+  for (output, pause) in [
+    ("{at(4, 2)}{row[..split]}", 30ms),
+    ("{row[split..]}{at(4, column)}", 2s),
+  ] {
+    bench.print(output)
+    bench.wait(pause)
+    expect bench.lines()[1] == shown and bench.relay.picture().cursor == cursor
+  }
+}
