@@ -1,5 +1,6 @@
 import ./bench { Bench }
-import ./helpers { at, crate_form }
+import ./grid { text_of }
+import ./helpers { at, crate_form, screen_of }
 
 test "the view follows the cursor once it has rested" {
   var bench = Bench.new()
@@ -159,4 +160,55 @@ test "after refused keys, a repaint moves neither the view nor the cursor" {
     bench.wait(pause)
     expect bench.lines()[1] == shown and bench.relay.picture().cursor == cursor
   }
+}
+
+// The cursor is at the @, in a field that's empty or full.
+table Layout | empty: Str                   | full: Str {
+  brackets   | "[@       ]"                 | "[as is ss@]"
+  padded     | "[       @]"                 | "[as is s@s]"
+  shaded     | "\u{1b}[4m@        \u{1b}[m" | "\u{1b}[4mas is ss\u{1b}[m@"
+  blanks     | "@________"                  | "as is s@s"
+  plain      | "@"                          | "as is ss@"
+}
+
+table Refused | key: Str   | is_field_full: Bool {
+  erase       | "\u{7f}"   | false
+  left        | "\u{1b}[D" | true
+  right       | "\u{1b}[C" | false
+  letter      | "s"        | true
+  space       | " "        | true
+}
+
+type Stroke = reprint | clear_first | only_move
+type Times = Int where 1 <= it <= 40
+type ShortPause = Int where 8 <= it < 150
+
+test "no keys that the form ignores let a repaint move anything" (
+  times: Times,
+  stroke: Stroke,
+  stride: Times,
+  pause: ShortPause,
+) {
+  (layout, refused) = (each(Layout.all), each(Refused.all))
+  field = if refused.is_field_full { layout.full } else { layout.empty }
+  marked = "Damage: [glass loss]  Seal: {field}    Mass: [ss   ]"
+  column = text_of(screen_of(marked).rows[0]).find('@') else panic("no cursor")
+  row = marked.replace("@", "")
+
+  var bench = Bench.showing("{row}{at(0, column)}", rows: 1)
+  before = (bench.view(), bench.relay.picture().cursor)
+  bench.hold(refused.key, times)
+  bench.print(if stroke is :clear_first { "\r\u{1b}[K" } else { "\r" })
+
+  // Past 400 ms, a half-painted row is shown, and squeezed as it stands.
+  size = if stroke is :clear_first { max(stride, row.size.ceil_div(399 / pause)) } else { stride }
+  for start in 0..row.size by size {
+    end = min(start + size, row.size)
+    bench.print(if stroke is :only_move { at(0, end) } else { copy row[start..end] })
+    bench.wait(Duration.from_ms(pause))
+    expect (bench.view(), bench.relay.picture().cursor) == before
+  }
+
+  bench.exchange("", at(0, column))
+  expect (bench.view(), bench.relay.picture().cursor) == before
 }
