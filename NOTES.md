@@ -23,7 +23,7 @@
 
 ## Rules that must always hold
 1. I can see where I'm typing, unless I've panned away on purpose.
-2. The view doesn't jerk about while the form repaints.
+2. The view doesn't jerk about while the form repaints, whatever keys I've just pressed.
 3. A number that's cut by the edge always has a mark.
 4. The view stays where it is until it has to move.
 5. Squeezing only takes out empty space. It never hides a digit or runs two values together.

@@ -1,6 +1,9 @@
 // Telling the insertion point from a cursor that's only passing through. A repaint moves the cursor
 // all over the screen, so it's only believed once it has come to rest.
-import ./grid { Point }
+import ./echo { Key, Move, shows }
+import ./field { field_at }
+import ./grid { Grid, Point, Span }
+import ./pen { Pen }
 
 // The screen is looked at when output pauses, and now and then if it never does.
 const output_pause = 8ms
@@ -20,6 +23,9 @@ const longest_doubt = 5s
 const answer_time = 1s
 
 pub data Look {
+  form: read Grid,
+  shown: read Grid,  // The screen as the handheld has it.
+  field: Span,       // The columns of the active field.
   cursor: Point?,
   insertion_point: Point?,    // Where the handheld has its cursor now.
   is_updating: Bool = false,  // The form is in a synchronized update.
@@ -34,14 +40,19 @@ pub type Verdict = wait | refresh | step(Size) | settle
 data Burst { first: MonotonicTime, last: MonotonicTime }
 
 // Where the cursor has been at every look since `since`. The echo of typing carries a rest along.
-data Rest { cursor: Point?, since: MonotonicTime, quiet_since: MonotonicTime }
+data Rest { cursor: Point?, since: MonotonicTime, quiet_since: MonotonicTime, cause: Cause }
 
-// The latest keys, and how many columns their echo may still move the cursor.
-data Typing { at: MonotonicTime, left: Size = 0, right: Size = 0, is_answered: Bool = false }
+// Why the cursor is there. `keys` means that it's just where that many would take it, though
+// there's no echo to see, as with an arrow.
+type Cause = unknown | echo | keys(Size)
+
+// The latest keys that the form hasn't been seen to echo.
+data Typing { at: MonotonicTime, keys: List<Key> = [], is_answered: Bool = false }
 
 pub type Pacer {
   settle_time: Duration,
   typing: Typing,
+  pen: Pen = Pen.new(),
   burst: Burst? = none,
   rest: Rest? = none,
   frozen_since: MonotonicTime? = none,
@@ -52,24 +63,23 @@ pub fn Pacer.new(settle_time: Duration, now: MonotonicTime) -> Pacer {
   Pacer { settle_time, typing: Typing { at: now } }
 }
 
-pub fn Pacer.note_output(edit self, now: MonotonicTime) {
+pub fn Pacer.note_output(edit self, output: [u8], now: MonotonicTime) {
+  @pen.follow(output)
   @burst = Burst { first: @burst?.first else now, last: now }
   @frozen_since = @frozen_since else now
 }
 
-// `columns` is how far right the key's echo should move the cursor. It's 0 for a key such as Tab.
-pub fn Pacer.note_key(edit self, columns: Int, now: MonotonicTime) {
-  earlier = if columns != 0 and now - @typing.at < answer_time {
-    @typing
-  } else {
-    Typing { at: now }
+// `keys` is empty for a key such as Tab, which may send the cursor anywhere.
+pub fn Pacer.note_keys(edit self, keys: [Key], now: MonotonicTime) {
+  is_new_arrow = keys is [:left | :right] and keys.last() != @typing.keys.last()
+  if keys.is_empty() or is_new_arrow or now - @typing.at >= answer_time {
+    @typing.keys.clear()
+    if edit @rest is some(rest) and rest.cause is :keys(_) { rest.cause = :unknown }
   }
 
-  @typing = Typing {
-    at: now,
-    left: earlier.left + max(-columns, 0),
-    right: earlier.right + max(columns, 0),
-  }
+  @typing.keys.extend(keys)
+  @typing.at = now
+  @typing.is_answered = false
 }
 
 // Returns when to call `judge`, or none if the screen has settled.
@@ -84,8 +94,7 @@ pub fn Pacer.is_output_paused(self, now: MonotonicTime) -> Bool {
 }
 
 pub fn Pacer.judge(edit self, look: Look, now: MonotonicTime) -> Verdict {
-  // The cursor is followed only after it has rested, or as far as the keys just typed would take
-  // it.
+  // The cursor is followed only after it has rested, or as far as keys have been echoed.
   claim if result is :settle {
     now >= (old self).rest_after(look, now).since + old @settle_time
   }
@@ -105,8 +114,9 @@ pub fn Pacer.judge(edit self, look: Look, now: MonotonicTime) -> Verdict {
 
   rest = @rest_after(look, now)
   step = @echo(look.insertion_point, look, now)
-  if (step else @echo(@rest?.cursor, look, now)) is some(columns) {
-    if columns > 0 { @typing.right -= columns } else { @typing.left += columns }
+  if (step else @echo(@rest?.cursor, look, now)) is some(count) {
+    @typing.keys.remove_range(0, count)
+    @pen.lift()
   }
 
   settles_at = @settles_at(rest, look)
@@ -131,6 +141,8 @@ pub fn Pacer.judge(edit self, look: Look, now: MonotonicTime) -> Verdict {
 
   if verdict is not :wait { @frozen_since = none }
   if verdict is :settle {
+    if rest.cause is :keys(count) { @typing.keys.remove_range(0, count) }
+    @pen.lift()
     @typing.is_answered = true
     @rest = none
     @next_look = none
@@ -147,43 +159,83 @@ pub fn Pacer.judge(edit self, look: Look, now: MonotonicTime) -> Verdict {
 }
 
 fn Pacer.rest_after(self, look: Look, now: MonotonicTime) -> Rest {
-  // Any move that isn't an echo starts the wait again.
+  // A move starts the wait again, unless it's an echo or has kept in step with the keys.
   claim result.since == (@burst?.last else now)
     or (@rest is some(earlier)
       and result.since == earlier.since
-      and (look.cursor == earlier.cursor or @echo(earlier.cursor, look, now) is not none))
+      and (look.cursor == earlier.cursor
+        or @echo(earlier.cursor, look, now) is not none
+        or (earlier.cause is :keys(_) and @is_where_keys_lead(look, now))))
 
   last_output = @burst?.last else now
-  fresh = Rest { cursor: look.cursor, since: last_output, quiet_since: last_output }
-  rest = @rest else return fresh
-  if @echo(rest.cursor, look, now) is not none { return Rest { ..rest, cursor: look.cursor } }
-  if look.cursor != rest.cursor { return fresh }
-  if @burst is none {
-    rest
+  is_echo = @echo(@rest?.cursor, look, now) is not none
+  cause: Cause = if is_echo or @echo(look.insertion_point, look, now) is not none {
+    :echo
+  } else if @is_where_keys_lead(look, now) {
+    :keys(@typing.keys.size)
   } else {
-    Rest { ..rest, quiet_since: max(rest.quiet_since, last_output) }
+    :unknown
+  }
+
+  fresh = Rest { cursor: look.cursor, since: last_output, quiet_since: last_output, cause }
+  rest = @rest else return fresh
+  if look.cursor != rest.cursor {
+    is_carried = is_echo or (rest.cause, cause) is (:keys(_), :keys(_))
+    return if is_carried { Rest { ..rest, cursor: look.cursor, cause } } else { fresh }
+  }
+
+  Rest {
+    ..rest,
+    quiet_since: if @burst is none { rest.quiet_since } else { max(rest.quiet_since, last_output) },
+    cause: if cause is :unknown { rest.cause } else { cause },
   }
 }
 
-// Returns how far right the cursor has moved, if the keys just typed account for that.
-fn Pacer.echo(self, from: Point?, look: Look, now: MonotonicTime) -> Int? {
-  claim if result is some(columns) {
+fn Pacer.may_answer(self, look: Look, now: MonotonicTime) -> Bool {
+  now - @typing.at < answer_time and not look.is_updating
+}
+
+fn Pacer.is_where_keys_lead(self, look: Look, now: MonotonicTime) -> Bool {
+  (some(start), some(end)) = (look.insertion_point, look.cursor) else return false
+  @may_answer(look, now)
+    and end != start
+    and end.row == start.row
+    and end.column - start.column == @typing.keys.sum(key => key.columns())
+}
+
+// Returns how many keys the form has dealt with, if the cursor's move is their echo.
+fn Pacer.echo(self, from: Point?, look: Look, now: MonotonicTime) -> Size? {
+  claim if result is not none {
     from is some(start)
       and look.cursor is some(end)
       and end.row == start.row
-      and end.column == start.column + columns
-      and -@typing.left <= columns <= @typing.right
+      and end.column - start.column <= @typing.keys.count(key => key is :text(_))
+      and start.column - end.column <= @typing.keys.count(key => key is :erase)
+      and (if from == look.insertion_point and end.column < start.column {
+        look.field.start <= end.column
+      })
+      and every column in start.column..end.column {
+        @typing.keys.any(key => shows(look.form.rows[end.row][column], key))
+      }
   }
 
   start = try from
   end = try look.cursor
-  columns = end.column - start.column
-  is_expected = now - @typing.at < answer_time and -@typing.left <= columns <= @typing.right
-  if is_expected and columns != 0 and end.row == start.row and not look.is_updating {
-    columns
-  } else {
-    none
+  if end.row != start.row or not @may_answer(look, now) { return none }
+
+  was = look.shown.rows[start.row]
+  is_accepted = from == look.insertion_point
+  move = Move {
+    start: start.column,
+    end: end.column,
+    was,
+    now: look.form.rows[start.row],
+    field: if is_accepted { look.field } else { field_at(was, start.column) },
+    run: @pen.run,
+    is_from_typing: is_accepted or @rest?.cause is some(:echo),
   }
+
+  move.keys_echoed(@typing.keys)
 }
 
 fn Pacer.settles_at(self, rest: Rest, look: Look) -> MonotonicTime {

@@ -212,3 +212,86 @@ test "no keys that the form ignores let a repaint move anything" (
   bench.exchange("", at(0, column))
   expect (bench.view(), bench.relay.picture().cursor) == before
 }
+
+type Echo = as_typed | addressed | changes_only | value | whole_row
+
+// Returns what a form prints to change the value in "Notes: [   ]".
+fn Echo.output(self, was: Str, now: Str) -> Text {
+  edge = min(was.size, now.size)
+  is_erased = now.size < was.size
+  cursor = at(1, 8 + now.size)
+  change = if is_erased { "\u{8} \u{8}" } else { now[edge..] }
+  match self {
+    :as_typed => change
+    :addressed => "{at(1, 8 + was.size)}\u{1b}[1m{change}\u{1b}[m"
+    :changes_only => if was.trim_end() == now.trim_end() { cursor } else { change }
+    :value => "{at(1, 8)}{now}{if is_erased { " \u{8}" } else { "" }}"
+    :whole_row => "\r\u{1b}[KNotes: [{now.pad_end(40)}]{cursor}"
+  }
+}
+
+table Press | key: Str {
+  letter    | "a"
+  digit     | "7"
+  space     | " "
+  erase     | "\u{7f}"
+}
+
+type Presses = List<Press> where it.size <= 30
+
+test "every echo is followed at once, however the form draws it" (presses: Presses) {
+  style = each(Echo.all)
+  var value = "Lid"
+  var bench = Bench.showing("{at(1, 0)}{Echo.whole_row.output("", value)}", rows: 2)
+  for press in presses {
+    was = copy value
+    if press is not :erase {
+      value.add(press.key)
+    } else if value.size > 1 {
+      _ = value.pop()
+    } else {
+      continue
+    }
+
+    bench.press(press.key)
+    bench.print(style.output(was, value))
+    bench.wait(8ms)
+    expect bench.column() == 8 + value.size
+    bench.wait(22ms)
+  }
+}
+
+fn Bench.column(self) -> Size { @relay.viewer.focus.point.column }
+
+test "an echo is followed at once when it's late, masked, in capitals or after refused keys" {
+  (keys, echoes) = each(
+    ("a b", "a/ /b"),
+    ("ab{backspace}{backspace}", "ab/\u{8} \u{8}/\u{8}\u{1b}[K"),
+    ("abc", "*/*/*"),
+    ("é箱", "É/箱"),
+    ("\u{1b}[200~a lid\u{1b}[201~", "a l/id"),
+    ("{backspace.repeat(30)}xy1 ", "1/ "),
+  )
+
+  var bench = Bench.showing("Seal: "), printed = "Seal: "
+  bench.press(keys)
+  for output in echoes.split('/') {
+    bench.print(output)
+    bench.wait(8ms)
+    printed.add(output)
+    expect screen_of("{printed}@").rows[0][bench.column()].char == '@'
+  }
+}
+
+test "an arrow waits for a rest, but the view keeps up with one that's held" {
+  var bench = Bench.new()
+  bench.exchange("\t", at(8, 40))
+  (arrow, direction) = each(("\u{1b}[C", 1), ("\u{1b}[D", -1))
+  for presses in 1..=30 {
+    bench.press(arrow)
+    bench.print(arrow)
+    bench.wait(30ms)
+    moved = (bench.column() - 40) * direction
+    expect moved == presses - presses % 5
+  }
+}

@@ -2,7 +2,8 @@
 import extra/tui
 import ./board { Change }
 import ./controls { action_for }
-import ./grid { Grid, Point, cursor_of }
+import ./echo { Key }
+import ./grid { Grid, Point, cells_of, cursor_of }
 import ./label { Field }
 import ./messages { Messages }
 import ./pacer { Look, Pacer }
@@ -45,7 +46,7 @@ pub fn Relay.new(config: Config, handheld: Handheld, now: MonotonicTime) -> Rela
 pub fn Relay.read_output(edit self, bytes: [u8], now: MonotonicTime) -> Text {
   claim identical(@viewer, old @viewer)
 
-  @pacer.note_output(now)
+  @pacer.note_output(bytes, now)
   @pane.push(bytes)
 }
 
@@ -102,6 +103,9 @@ fn Relay.look(edit self, now: MonotonicTime) {
 
   form = Grid.of(@pane)
   look = Look {
+    form,
+    shown: @viewer.form,
+    field: @viewer.focus.field.columns,
     cursor: cursor_of(@pane),
     insertion_point: if @viewer.has_cursor { @viewer.focus.point } else { none },
     is_updating: @pane.is_updating(),
@@ -154,7 +158,7 @@ fn Relay.route_keys(edit self, now: MonotonicTime) -> List<u8> {
     match action_for(event, @pan_key, @viewer.is_panning, @viewer.handheld.room()) {
       :send => {
         @viewer.stop_panning()  // Nobody should type where they can't see.
-        if echo_width(event) is some(columns) { @pacer.note_key(columns, now) }
+        if keys_to_echo(event) is some(keys) { @pacer.note_keys(keys, now) }
         @messages.note_key(text_typed(event))
         for_form.append(@pane.encode_event(event, 0, 0))
       }
@@ -178,16 +182,14 @@ fn text_typed(event: tui.Event) -> Text {
   }
 }
 
-// Returns how far right an event's echo moves the cursor, or none if it shouldn't move the cursor
-// at all.
-fn echo_width(event: tui.Event) -> Int? {
+// Returns what an event's echo should do, or none if it shouldn't move the cursor at all.
+fn keys_to_echo(event: tui.Event) -> List<Key>? {
   match event {
     :key(:char('l'), :ctrl) => none  // By custom, this only asks for a repaint.
-    :key(:char(char), :plain) => tui.display_width("{char}")
-    :key(:right, :plain) => 1
-    :key(:left | :backspace, :plain) | :key(:char('h'), :ctrl) => -1
-    :key(_, _) => 0
-    :paste(text) => tui.display_width(text)
+    :key(:right, :plain) => [Key.right]
+    :key(:left, :plain) => [Key.left]
+    :key(:backspace, :plain) | :key(:char('h'), :ctrl) => [Key.erase]
+    :key(_, _) | :paste(_) => cells_of(text_typed(event)).map(cell => Key.text(cell.char))
     else => none
   }
 }
