@@ -36,8 +36,8 @@ pub data Look {
 // a column, and `settle` moves it to the cursor.
 pub type Verdict = wait | refresh | step(Size) | settle
 
-// Output that hasn't been looked at in a pause.
-data Burst { first: MonotonicTime, last: MonotonicTime }
+// Output that hasn't been looked at in a pause. `first` is when it first came after the last look.
+data Burst { first: MonotonicTime?, last: MonotonicTime }
 
 // Where the cursor has been at every look since `since`. The echo of typing carries a rest along.
 data Rest { cursor: Point?, since: MonotonicTime, quiet_since: MonotonicTime, cause: Cause }
@@ -85,7 +85,7 @@ pub fn Pacer.note_keys(edit self, keys: [Key], now: MonotonicTime) {
 // Returns when to call `judge`, or none if the screen has settled.
 pub fn Pacer.deadline(self) -> MonotonicTime? {
   burst = @burst else return @next_look
-  min(burst.last + output_pause, burst.first + longest_burst)
+  min(burst.last + output_pause, (burst.first else burst.last) + longest_burst)
 }
 
 pub fn Pacer.is_output_paused(self, now: MonotonicTime) -> Bool {
@@ -136,7 +136,7 @@ pub fn Pacer.judge(edit self, look: Look, now: MonotonicTime) -> Verdict {
   @burst = if @is_output_paused(now) {
     none
   } else {
-    @burst.map(burst => Burst { ..burst, first: now })
+    @burst.map(burst => Burst { ..burst, first: none })
   }
 
   if verdict is not :wait { @frozen_since = none }
