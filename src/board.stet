@@ -142,12 +142,7 @@ fn numbers_in(story: Story) -> List<Char> {
   story.warning.flat_map(phrase => without_times(phrase.text).char_list().filter(unicode.is_digit))
 }
 
-fn Board.replace_postings(
-  edit self,
-  take postings: List<Posting>,
-  on_screen: [Phrase],
-  is_settled: Bool,
-) {
+fn Board.replace_postings(edit self, postings: [Posting], on_screen: [Phrase], is_settled: Bool) {
   ids = Set.of(postings.map(posting => posting.id))
   rows = Set.of(postings.map(posting => posting.story.row))
   for earlier in replace(edit @postings, postings) {
@@ -156,9 +151,13 @@ fn Board.replace_postings(
       and not rows.has(earlier.story.row)
       and @settled.any(posting => posting.id == earlier.id)
 
+    // One that has only grown isn't lost, even if it scrolled to make room.
+    is_lost = not earlier.story.warning.all(phrase => phrase.is_within(on_screen))
+      and not postings.any(posting => posting.story.adds_to(earlier.story))
+
     if may_come_back {
       @postings.push(earlier)
-    } else if not earlier.story.warning.all(phrase => phrase.is_within(on_screen)) {
+    } else if is_lost {
       @erased.push(Posting { ..earlier, is_erased: true })
     } else if earlier.is_dismissed and earlier.story.is_warning() {
       @postings.push(earlier)

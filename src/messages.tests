@@ -425,6 +425,30 @@ test "a flood of warnings with no pause doesn't pile up" {
   expect bench.bottom_lines(2) == [" Too humid", " Too humid"]
 }
 
+// The cursor is at the top, and a log scrolls in the rows below.
+fn Bench.log(edit self, line: Str, pause: Duration) {
+  @press("\r")
+  @print("\u{1b}7\u{1b}[4;12r{at(11, 50)}\n{line}\u{1b}8")
+  @wait(pause)
+}
+
+fn log_form() -> Bench {
+  Bench.showing("{title[..70]}{at(11, 50)}Started{at(1, 0)}Seal: ")
+}
+
+test "a warning that scrolls as its rows arrive is shown once, as a whole" {
+  var bench = log_form()
+  for line in seal_rows { bench.log(line, 30ms) }
+  bench.wait(120ms)
+  expect bench.bottom_lines(6) == seal_pieces + seal_pieces
+}
+
+test "a warning in a scrolling log doesn't gather the lines that come later" {
+  var bench = log_form()
+  for line in ["Too humid", "Saved"] { bench.log(line, 150ms) }
+  expect bench.bottom_lines(2) == [" Too humid", " Saved"]
+}
+
 // What the bottom line has shown, and for how long at a stretch.
 data Stretch { line: Text, time: Duration }
 

@@ -15,6 +15,12 @@ pub data Story {
 
 pub fn Story.is_warning(self) -> Bool { not @warning.is_empty() }
 
+// Whether its warning says all that the other's does, and then more.
+pub fn Story.adds_to(self, other: Story) -> Bool {
+  @warning.size > other.warning.size
+    and every at, phrase in other.warning { @warning[at].text == phrase.text }
+}
+
 // Returns the messages on the screen, from the top down. `leads` are the phrases that may begin
 // one, and `known` are the stories found before, whose rows stay together.
 pub fn gather(
@@ -59,7 +65,7 @@ data Reader {
 
 // Returns the phrases that continue a warning, on the rows below its first line.
 fn Reader.take_rest(edit self, first: [Phrase]) -> List<Phrase> {
-  is_added = first.any(phrase => @found.added.has(phrase))
+  is_added = first.any(phrase => @found.added.has(phrase) and not @has_scrolled(phrase))
   var rest = List<Phrase>(), above = copy first
   for in_row in @rows[first[0].row + 1..] {
     candidates = in_row.filter(phrase => {
@@ -78,6 +84,15 @@ fn Reader.take_rest(edit self, first: [Phrase]) -> List<Phrase> {
 
   @taken.extend(rest)
   rest
+}
+
+// Whether a phrase has moved up together with the words above it, as in a log.
+fn Reader.has_scrolled(self, phrase: Phrase) -> Bool {
+  above = @after.rows.get(phrase.row - 1) else return false
+  letters_of(above) != ""
+    and @found.removed.any(
+      was => was.row > phrase.row and was.text == phrase.text and @before.rows[was.row - 1] == above
+    )
 }
 
 // Whether a phrase is one of the lower rows of this story, which may have moved or been reworded.
