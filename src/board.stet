@@ -1,6 +1,6 @@
 // Following each of the form's messages from one screen to the next, until it's erased.
 import unicode
-import ./grid { Grid, cells_of }
+import ./grid { Grid, Span, cells_of }
 import ./news { Phrase, without_times }
 import ./phrases { letters_of }
 import ./story { Story, gather }
@@ -79,17 +79,19 @@ pub fn Board.read(edit self, change: Change) {
   }
 }
 
-// Whether a phrase is a warning on the cursor's row, with a letter that the courier didn't type.
+// Whether a phrase is a warning on the cursor's row, and has gained a letter or a digit that the
+// courier didn't type.
 fn Board.is_printed_at_cursor(self, phrase: Phrase, change: Change) -> Bool {
   if not phrase.is_warning or phrase.row != change.typing.point.row { return false }
-  was = change.before.rows[phrase.row]
-  any column in phrase.span.start..phrase.span.end {
-    char = change.after.rows[phrase.row][column].char
-    unicode.is_letter(char)
-      and char != was[column].char
-      and not @typed.has(unicode.lower_char(char))
-      and not change.typing.field.columns.of(was).any(cell => cell.char == char)
-  }
+  field = change.typing.field.columns
+  around = Span { start: min(field.start, phrase.span.start), end: max(field.end, phrase.span.end) }
+  was = around.of(change.before.rows[phrase.row])
+  now = phrase.span.of(change.after.rows[phrase.row])
+  now.any(
+    cell => (unicode.is_letter(cell.char) or cell.is_digit())
+      and not @typed.has(unicode.lower_char(cell.char))
+      and now.count(each => each.char == cell.char) > was.count(each => each.char == cell.char)
+  )
 }
 
 // Returns the phrases that go on being a message for as long as they're on the screen. Without its

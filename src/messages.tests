@@ -316,6 +316,16 @@ test "a brief warning that's printed at the cursor isn't taken for typing" {
   expect bench.bottom_lines(2) == [" Seal: ab INVALID", ""]
 }
 
+test "a warning that replaces one where the cursor has rested isn't taken for typing" {
+  var bench = Bench.new()
+  bench.exchange("\r", "{at(10, 30)}ERROR seal 10")
+  bench.press("\r")
+  bench.print("{at(10, 30)}ERROR seal 11")
+  bench.wait(20ms)
+  bench.exchange("", "\u{1b}[2K{at(2, 35)}")
+  expect bench.bottom_lines(3) == [" ERROR seal 10", " ERROR seal 11", ""]
+}
+
 test "a warning that has been in view for a whole turn doesn't get another" {
   var bench = Bench.new()
   bench.say(1, 10, "Wet!")
