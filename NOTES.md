@@ -16,6 +16,8 @@
   | with no key or only Ctrl-L, with the cursor newly hidden, or with most text gone | 1 s | 5 s |
   | in a synchronized update | 5 s | 5 s |
 
+- Curses may echo a space by only moving the cursor, which a repaint could do too. It's followed at once
+  in a field with room for it, as ordinary typing, while an arrow waits for a rest. Is that the right line?
 - Every brief warning gets 2.5 s, so a form that flashes many different ones builds up a backlog, with
   no limit. A warning that's still on the form is put behind at most four. Should old ones expire?
 - Is each value of "Logout in 59 s!" a warning that needs its own turn? They're taken to be one counter,
