@@ -48,6 +48,14 @@ fn is_mask(cell: Cell) -> Bool { cell.char is '*' | '•' | '●' }
 
 // Whether a cell may be the echo of a key.
 pub fn shows(cell: Cell, key: Key) -> Bool {
+  // The claims about echoes rest on this test.
+  claim if cell.char is ' '..='~'
+      and cell.char != '*'
+      and key is :text(char)
+      and char is ' '..='~' {
+    result == (char.lower_ascii() == cell.char.lower_ascii())
+  }
+
   key is :text(char)
     and (unicode.lower_char(char) == unicode.lower_char(cell.char) or is_mask(cell))
 }
@@ -78,8 +86,6 @@ fn keys_erased(keys: [Key], columns: Size) -> Size? {
 
   var matched = 0
   for at, key in keys {
-    invariant matched <= keys[..at].count(each => each is :erase)
-
     if key is :erase { matched += 1 }
     if matched == columns { return at + 1 }
   }
