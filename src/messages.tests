@@ -517,3 +517,107 @@ test "every warning that's there for a pause gets a whole turn" (flashes: Flashe
 
   expect bench.bottom_lines(4).all(line => line is "" | " Ready")
 }
+
+// Has the form clear a row, print a warning on it and put its cursor back.
+fn warn(text: Str, row: Int = 41) -> Text { "\u{1b}7{at(row, 40)}\u{1b}[2K{text}\u{1b}8" }
+
+// Each step has the courier's keys, the form's answer, and the milliseconds until the next step.
+// Returns what the bottom line shows, and for how many milliseconds.
+fn Bench.play(edit self, steps: List<(Text, Text, Int)>) -> List<(Text, Int)> {
+  var seen = List<Stretch>()
+  for (keys, output, time) in steps {
+    @press(keys)
+    if not output.is_empty() { @print(output) }
+    @watch(Duration.from_ms(time), edit seen)
+  }
+
+  seen.map(stretch => (copy stretch.line, stretch.time.ms()))
+}
+
+const unlisted = "ERROR: the seal number is not on the lender's list for this crate"
+
+test "a new warning interrupts an error that has been corrected, which then starts again" {
+  var bench = seal_form()
+  seen = bench.play([
+    ("\r", warn(unlisted), 1000),
+    ("4", "4{warn("")}", 500),
+    ("\r", warn("WARNING: crate is wet"), 20_150),
+  ])
+
+  expect seen == [
+    ("", 150),
+    (" ERROR: the seal number→", 1500),
+    (" WARNING: crate is wet", 2500),
+    (" ERROR: the seal number→", 2500),
+    ("←is not on the lender's→", 2500),
+    ("←list for this crate", 2500),
+    (" WARNING: crate is wet", 10_000),
+  ]
+}
+
+test "an interrupted error follows as soon as the new warning is dismissed" {
+  var bench = seal_form()
+  seen = bench.play([
+    ("\r", warn(unlisted), 1000),
+    ("4", "4{warn("")}", 500),
+    ("\r", warn("WARNING: crate is wet"), 1000),
+    ("{pan_key}\u{7f}\r", "", 17_500),
+  ])
+
+  expect seen == [
+    ("", 150),
+    (" ERROR: the seal number→", 1500),
+    (" WARNING: crate is wet", 850),
+    (" ERROR: the seal number→", 2500),
+    ("←is not on the lender's→", 2500),
+    ("←list for this crate", 2500),
+    ("", 10_000),
+  ]
+}
+
+fn three_crates() -> List<(Text, Text, Int)> {
+  List.filled_by(3, index => (copy "\r", warn("ERROR no crate {4471 + index}"), 500))
+}
+
+test "warnings that have gone come oldest first, with the one on the form in between" {
+  var bench = seal_form()
+  expect bench.play(three_crates() + [("", "", 19_650)]) == [
+    ("", 150),
+    (" ERROR no crate 4471", 500),
+    (" ERROR no crate 4472", 500),
+    (" ERROR no crate 4473", 2500),
+    (" ERROR no crate 4471", 2500),
+    (" ERROR no crate 4473", 2500),
+    (" ERROR no crate 4472", 2500),
+    (" ERROR no crate 4473", 10_000),
+  ]
+}
+
+test "a warning that goes during its turn finishes it, ahead of older ones" {
+  var bench = seal_form()
+  expect bench.play(three_crates() + [("\r", warn(""), 17_150)]) == [
+    ("", 150),
+    (" ERROR no crate 4471", 500),
+    (" ERROR no crate 4472", 500),
+    (" ERROR no crate 4473", 2500),
+    (" ERROR no crate 4471", 2500),
+    (" ERROR no crate 4472", 2500),
+    ("", 10_000),
+  ]
+}
+
+test "a brief warning doesn't cut short a new one that's on the form" {
+  var bench = seal_form()
+  seen = bench.play([
+    ("\r", warn("WARNING: crate is wet", 39), 1000),
+    ("\r", warn("ERROR bad seal"), 50),
+    ("", warn(""), 14_100),
+  ])
+
+  expect seen == [
+    ("", 150),
+    (" WARNING: crate is wet", 2500),
+    (" ERROR bad seal", 2500),
+    (" WARNING: crate is wet", 10_000),
+  ]
+}
