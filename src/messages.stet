@@ -27,6 +27,10 @@ fn Message.is_in(self, view: View) -> Bool {
 
 fn Message.is_urgent(self) -> Bool { @is_warning() and not @is_read }
 
+spec fn Message.is_pressing(self, view: View) -> Bool {
+  @is_warning() and not @is_read and not @posting.is_erased and not @is_in(view)
+}
+
 // A warning has to be in view for as long as a turn would take, since it may be erased sooner.
 fn Message.watch(edit self, viewer: Viewer, now: MonotonicTime) {
   if not @is_warning() {
@@ -143,6 +147,11 @@ pub fn Messages.deadline(self) -> MonotonicTime? { @turn?.ends }
 
 // Chooses what to show. Call it after any change, and at the deadline.
 pub fn Messages.advance(edit self, viewer: Viewer, now: MonotonicTime) {
+  // While a new warning is on the form and outside the view, the line belongs to such a warning.
+  claim if @queue.any(message => message.is_pressing(viewer.view)) {
+    @queue.any(message => message.is_pressing(viewer.view) and message.posting.id == @turn?.id)
+  }
+
   if @turn is some(turn) and turn.ends <= now {
     @end_turn(turn, viewer.handheld.room().columns, now)
   }

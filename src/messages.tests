@@ -621,3 +621,90 @@ test "a brief warning doesn't cut short a new one that's on the form" {
     (" WARNING: crate is wet", 10_000),
   ]
 }
+
+// A warning as the form and the courier know it.
+data Tracked { row: Int, pieces: List<Text>, is_on_form: Bool, is_whole: Bool = false }
+
+// Reads the bottom line, and checks it against what the form has done.
+data Witness {
+  warnings: List<Tracked> = [],  // Oldest first.
+  seen: List<Stretch> = [],
+  is_after_gone: Bool = false,  // None on the form has been shown since a gone one's turn ended.
+}
+
+fn Witness.watch(edit self, edit bench: Bench, time: Duration) {
+  end = bench.now + time
+  while bench.now < end {
+    @check(bench.bottom_line())
+    bench.watch(min(bench.relay.deadline() else end, end) - bench.now, edit @seen)
+    for edit warning in @warnings {
+      latest = @seen.last_items(warning.pieces.size).filter(each => each.time >= 2500ms)
+      if not warning.is_whole and latest.map(each => copy each.line) == warning.pieces {
+        warning.is_whole = true
+        @is_after_gone = not warning.is_on_form
+      }
+    }
+  }
+}
+
+fn Witness.check(edit self, line: Text) {
+  unread = @warnings.filter(each => not each.is_whole)
+  if unread.any(each => each.is_on_form) {
+    expect unread.any(each => each.is_on_form and each.pieces.has(line))
+  }
+
+  showing = @warnings.first_where(each => each.pieces.has(line)) else {
+    expect unread.is_empty()
+    return
+  }
+
+  if showing.is_on_form {
+    @is_after_gone = false
+  } else if line == showing.pieces[0] and line != @seen.last()?.line {
+    expect showing == unread[0]
+    expect not (@is_after_gone and @warnings.any(each => each.is_on_form))
+  }
+}
+
+type Deed = prints | flashes | erases
+type Slot = Int where 0 <= it <= 2
+type Tenths = Int where 0 <= it <= 60
+data Answer { deed: Deed, slot: Slot, is_long: Bool, pause: Tenths }
+type Answers = List<Answer> where it.size <= 10
+
+test "a warning on the form never waits for a gone one, and none is lost" (answers: Answers) {
+  var bench = seal_form(), witness = Witness {}
+  for index, answer in answers {
+    row = 37 + 2 * answer.slot
+    name = Char(u8(65 + index))
+    text = if answer.is_long {
+      "ERROR {name} is written all over crate {name}"
+    } else {
+      "ERROR {name}"
+    }
+
+    bench.press("\r")
+    if answer.deed is :flashes {
+      bench.print(warn(text, row))
+      witness.watch(edit bench, 50ms)
+    }
+
+    bench.print(warn(if answer.deed is :prints { text } else { "" }, row))
+    witness.watch(edit bench, 150ms)
+
+    // The picture has now been brought up to date.
+    for edit warning in witness.warnings {
+      if warning.row == row { warning.is_on_form = false }
+    }
+
+    if answer.deed is not :erases {
+      pieces = bench.relay.viewer.handheld.wrap(text).lines().map(line => copy line)
+      witness.warnings.push(Tracked { row, pieces, is_on_form: answer.deed is :prints })
+    }
+
+    witness.watch(edit bench, 100ms * answer.pause)
+  }
+
+  witness.watch(edit bench, 10s * (answers.size + 1))
+  expect witness.warnings.all(warning => warning.is_whole)
+}
