@@ -18,8 +18,6 @@
 
 - Curses may echo a space by only moving the cursor, which a repaint could do too. It's followed at once
   in a field with room for it, as ordinary typing, while an arrow waits for a rest. Is that the right line?
-- Every brief warning gets 2.5 s, so a form that flashes many different ones builds up a backlog, with
-  no limit. A warning that's still on the form is put behind at most four. Should old ones expire?
 - Is each value of "Logout in 59 s!" a warning that needs its own turn? They're taken to be one counter,
   or the bottom line would fall minutes behind.
 
@@ -32,6 +30,7 @@
 6. I can see my field's label, and I get every new warning, whole and in reading order.
 7. What I type reaches the form, once and in order, and the keys that I pan with don't.
 8. A tick box with words of its own is never named after its neighbor.
+9. A new warning that's on the form never waits for one that has gone.
 
 ## Other rules
 - A field is what's around the cursor: [brackets], a shaded or underlined run, underscores, or the text
@@ -47,6 +46,8 @@
 - A warning is a message that's red, has a ! or a ⚠, or has one of the English words in src/news.stet.
 - Messages take turns, at 2.5 s for each piece. A new warning goes first, and warnings get at least
   every other turn. A message that's wholly in view isn't repeated on the bottom line.
+- A new warning on a row whose last one hadn't been shown whole goes behind the other new messages on
+  the form, but at most four, so that a row that keeps changing can't crowd them out.
 - A message stays until it's erased, written over or dismissed. An ordinary one also goes once it has
   been shown and the courier changes field.
 - A handheld of two rows loses the top line, and one of one row the bottom line too. Under 14 columns

@@ -13,8 +13,13 @@ pub data Posting {
   has_paused: Bool = false,   // The form's output has paused while it was there.
   is_in_field: Bool = false,  // It's where the courier types, so it may only be a value.
   is_dismissed: Bool = false,
-  is_erased: Bool = false,
+  presence: Presence = :on_form,
 }
+
+// One that's missing has gone from a screen that hasn't settled, so a repaint may put it back.
+pub type Presence = on_form | missing | erased
+
+pub fn Posting.is_erased(self) -> Bool { @presence is :erased }
 
 // A warning whose numbers change with no key in between is a counter from then on.
 pub type Numbers = steady | after_key | counting
@@ -62,6 +67,7 @@ pub fn Board.read(edit self, change: Change) {
   for story in gather(change.before, change.after, found, leads, known + @covered_stories) {
     if not (change.is_settled or story.is_warning()) { continue }
     var posting = @identify(story, change.is_settled)
+    posting.presence = :on_form
     if change.is_pause { posting.has_paused = true }
     if story.warning.first() is some(head) and found.added.has(head) {
       posting.is_in_field = in_field.has(head)
@@ -158,9 +164,9 @@ fn Board.replace_postings(edit self, postings: [Posting], on_screen: [Phrase], i
       and not postings.any(posting => posting.story.adds_to(earlier.story))
 
     if may_come_back {
-      @postings.push(earlier)
+      @postings.push(Posting { ..earlier, presence: :missing })
     } else if is_lost {
-      @erased.push(Posting { ..earlier, is_erased: true })
+      @erased.push(Posting { ..earlier, presence: :erased })
     } else if earlier.is_dismissed and earlier.story.is_warning() {
       @postings.push(earlier)
     }

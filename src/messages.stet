@@ -9,26 +9,33 @@ import ./viewer { Viewer }
 // How long each piece of a message is shown.
 pub const page_time = 2500ms
 
-// A warning that's still on the form is put behind no more than this many others.
+// A new warning is put behind no more than this many others that are on the form.
 const longest_wait = 4
 
 data Message {
   posting: Posting,
+  appeared: Size,         // Its place in the order in which messages first appeared.
   is_read: Bool = false,  // All of it has been shown.
   in_view_since: MonotonicTime? = none,
 }
 
+fn Message.new(posting: Posting) -> Message { Message { posting, appeared: posting.id } }
+
 fn Message.is_warning(self) -> Bool { @posting.story.is_warning() }
 
 fn Message.is_in(self, view: View) -> Bool {
-  not @posting.is_erased
+  not @posting.is_erased()
     and @posting.story.phrases.all(phrase => view.covers(phrase.row, phrase.span))
 }
 
 fn Message.is_urgent(self) -> Bool { @is_warning() and not @is_read }
 
+fn Message.has_gone(self) -> Bool { @posting.presence is not :on_form }
+
+fn Message.is_in_backlog(self) -> Bool { @is_urgent() and @has_gone() }
+
 spec fn Message.is_pressing(self, view: View) -> Bool {
-  @is_warning() and not @is_read and not @posting.is_erased and not @is_in(view)
+  @is_warning() and not @is_read and @posting.presence is :on_form and not @is_in(view)
 }
 
 // A warning has to be in view for as long as a turn would take, since it may be erased sooner.
@@ -56,6 +63,7 @@ pub type Messages {
   queue: List<Message> = [],
   turn: Turn? = none,
   is_warning_next: Bool = false,  // Warnings get at least every other turn.
+  is_after_gone: Bool = false,    // The last warning to end its turn had gone.
 }
 
 pub fn Messages.new() -> Messages { Messages {} }
@@ -74,11 +82,12 @@ pub fn Messages.catch_up(edit self) {
     if message.is_urgent() { busy_rows.add(message.posting.story.row) }
     if arrivals.swap_remove(message.posting.id) is some(posting) {
       @queue.push(Message { ..message, posting })
-    } else if message.posting.is_erased {
+    } else if message.posting.is_erased() {
       @queue.push(message)
     }
   }
 
+  sort_queue(edit @queue)
   var front = List<Message>()
   for posting in postings {
     if not arrivals.has(posting.id) or @merge_repeat(posting) { continue }
@@ -89,17 +98,21 @@ pub fn Messages.catch_up(edit self) {
 
     // A row whose warning keeps changing waits behind the other new warnings.
     if busy_rows.has(row) {
-      unread = @queue.count(message => not message.is_read)
-      position = if posting.is_erased { unread } else { min(unread, longest_wait) }
-      @queue.insert(position, Message { posting })
+      unread = @queue.count(message => not message.is_read and not message.posting.is_erased())
+      @queue.insert(min(unread, longest_wait), Message(posting))
     } else {
-      front.push(Message { posting })
+      front.push(Message(posting))
     }
 
     busy_rows.add(row)
   }
 
   @queue = front + @queue
+}
+
+// Of the messages that haven't been read, those that are still on the form come first.
+fn sort_queue(edit queue: [Message]) {
+  queue.sort_by(message => (message.is_read, message.posting.is_erased()))
 }
 
 // A warning that blinks or moves before its turn is over needs only that turn. One that has come
@@ -109,14 +122,14 @@ fn Messages.merge_repeat(edit self, posting: Posting) -> Bool {
     message => message.is_urgent()
       and message.posting.story.text == posting.story.text
       and message.posting.has_paused == posting.has_paused
-      and if posting.is_erased {
+      and if posting.is_erased() {
         message.posting.id != @turn?.id
       } else {
-        message.posting.is_erased
+        message.posting.is_erased()
       }
   ) else return false
 
-  if not posting.is_erased {
+  if not posting.is_erased() {
     id = @queue[at].posting.id
     if edit @turn is some(turn) and turn.id == id { turn.id = posting.id }
     @queue[at].posting = posting
@@ -135,7 +148,12 @@ pub fn Messages.leave_field(edit self) {
 
 // Drops the message that's showing.
 pub fn Messages.dismiss(edit self) {
-  if @turn.take() is some(turn) { @drop(turn.id) }
+  turn = @turn.take() else return
+  if @queue.first_where(message => message.posting.id == turn.id) is some(message) {
+    @note_turn_over(message)
+  }
+
+  @drop(turn.id)
 }
 
 fn Messages.drop(edit self, id: Size) {
@@ -160,23 +178,53 @@ pub fn Messages.advance(edit self, viewer: Viewer, now: MonotonicTime) {
     if not message.is_read { message.watch(viewer, now) }
   }
 
-  // A warning that's erased, or in the courier's own field, gets just the one turn.
-  @queue.retain(message => not (message.is_read and message.posting.is_erased))
+  // A warning that's erased, or in the courier's own field, gets just the one turn. But one that's
+  // having a turn between two that have gone finishes it.
+  is_between = @is_after_gone and @queue.any(message => message.is_in_backlog())
+  finishing = if is_between { @turn?.id } else { none }
+  @queue.retain(
+    message => not (message.is_read and message.posting.is_erased())
+      or message.posting.id == finishing
+  )
   for message in @queue.filter(each => each.is_read and each.posting.is_in_field) {
     @drop(message.posting.id)
   }
 
-  @queue.sort_by(message => message.is_read)
-  view = viewer.view
-  next = @first_waiting(view, message => message.is_urgent())
-    else @first_waiting(view, message => message.posting.id == @turn?.id)
-    else @first_waiting(view, message => message.is_warning() and @is_warning_next)
-    else @first_waiting(view, _ => true)
-
+  sort_queue(edit @queue)
+  next = @choose(viewer.view)
   id = next?.posting.id
   if id == @turn?.id { return }
   @is_warning_next = next is some(message) and not message.is_warning()
   @turn = id.map(chosen => Turn { id: chosen, start: 0, ends: now + page_time })
+}
+
+fn Messages.choose(self, view: View) -> read Message? {
+  showing = @first_waiting(view, message => message.posting.id == @turn?.id)
+  @first_waiting(view, message => message.is_urgent() and not message.has_gone())
+    else @choose_during_backlog(view, showing)
+    else showing
+    else @first_waiting(view, message => message.is_warning() and @is_warning_next)
+    else @first_waiting(view, _ => true)
+}
+
+// Warnings that have gone come oldest first, with one that's still on the form between them.
+fn Messages.choose_during_backlog(self, view: View, showing: read Message?) -> read Message? {
+  oldest = try @queue
+    .filter_map(message => if message.is_in_backlog() and not message.is_in(view) {
+      message.appeared
+    } else {
+      none
+    })
+    .min()
+
+  if showing is some(message) and message.is_warning() and (@is_after_gone or not message.is_read) {
+    return message
+  }
+
+  @first_waiting(
+    view,
+    message => @is_after_gone and message.is_warning() and not message.has_gone(),
+  ) else @first_waiting(view, message => message.is_in_backlog() and message.appeared == oldest)
 }
 
 fn Messages.first_waiting(self, view: View, is_wanted: fn(Message) -> Bool) -> read Message? {
@@ -194,13 +242,22 @@ fn Messages.end_turn(edit self, turn: Turn, width: Size, now: MonotonicTime) {
   }
 
   message = @queue.remove(at)
+  @note_turn_over(message)
   @queue.push(Message { ..message, is_read: true })
+}
+
+fn Messages.note_turn_over(edit self, message: Message) {
+  if message.is_warning() { @is_after_gone = message.has_gone() }
 }
 
 pub fn Messages.line(self, width: Size) -> Strip? {
   turn = try @turn
   message = try @queue.first_where(each => each.posting.id == turn.id)
-  style = tui.Style { bold: true, reverse: message.is_warning() and not message.posting.is_erased }
+  style = tui.Style {
+    bold: true,
+    reverse: message.is_warning() and not message.posting.is_erased(),
+  }
+
   cells = cells_of(message.posting.story.text, style)
   page = page_at(cells, turn.start, width)
   Strip.of(cells, page.start, page.end)

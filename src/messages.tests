@@ -411,7 +411,7 @@ test "a warning that counts down, or blinks, doesn't pile up" {
   expect bench.bottom_lines(3) == [" Alert: 10 s", " Alert: 10 s", " Alert: 10 s"]
 }
 
-test "a warning that stays isn't held up for long by a run of brief ones" {
+test "a warning that stays isn't held up by a run of brief ones" {
   var bench = Bench.new()
   for number in 10..40 {
     bench.press("\r")
@@ -420,8 +420,9 @@ test "a warning that stays isn't held up for long by a run of brief ones" {
   }
 
   bench.exchange("", "{at(11, 50)}Too humid{at(2, 35)}")
-  lines = bench.bottom_lines(31)
-  expect lines[..6].has(" Too humid") and Set.of(lines).size == 31
+  for number in 10..40 {
+    expect bench.bottom_lines(2) == [" Too humid", " Error {number}"]
+  }
 }
 
 test "a flood of warnings with no pause doesn't pile up" {
@@ -707,4 +708,45 @@ test "a warning on the form never waits for a gone one, and none is lost" (answe
 
   witness.watch(edit bench, 10s * (answers.size + 1))
   expect witness.warnings.all(warning => warning.is_whole)
+}
+
+test "a warning that's erased while the courier types quickly doesn't hold the line" {
+  var bench = seal_form()
+  bench.exchange("\r", warn("WARNING: crate is wet", 39))
+  bench.exchange("\r", warn("ERROR bad seal"))
+  seen = bench.play([("1", "1{warn("")}", 100), ("2", "2", 100), ("3", "3", 100)])
+  expect seen == [(" ERROR bad seal", 8), (" WARNING: crate is wet", 292)]
+}
+
+test "a turn between two warnings that have gone is a whole one" {
+  var bench = seal_form()
+  _ = bench.play(three_crates() + [("", "", 5000)])
+  bench.exchange("\r", warn(each("ERROR no crate 4473", "")))
+  seen = bench.play([("\r", warn("ERROR bad seal", 39), 50), ("", warn("", 39), 4450)])
+  expect seen == [(" ERROR no crate 4473", 2000), (" ERROR no crate 4472", 2500)]
+}
+
+test "dismissing a warning ends its turn, whether or not it has gone" {
+  var bench = seal_form()
+  bench.exchange("\r", warn("Too wet", 37) + warn("Too hot", 39))
+  bench.wait(5s)
+  _ = bench.play(three_crates() + [("\r", warn(""), 500)])
+  for expected in ["ERROR no crate 4473", "Too wet", "ERROR no crate 4471", "Too hot"] {
+    expect bench.bottom_line() == " {expected}"
+    bench.press("{pan_key}\u{7f}\r")
+  }
+
+  expect bench.bottom_lines(2) == [" ERROR no crate 4472", ""]
+}
+
+test "a row whose warning keeps changing doesn't keep another from being shown whole" {
+  var bench = seal_form()
+  _ = bench.play(three_crates() + three_crates())
+  bench.exchange("\r", warn(unlisted, 39))
+  seen = bench.play(List.filled_by(15, index => (copy "\r", warn("ERROR lid {index}"), 500)))
+  expect seen == [
+    (" ERROR: the seal number→", 2500),
+    ("←is not on the lender's→", 2500),
+    ("←list for this crate", 2500),
+  ]
 }
