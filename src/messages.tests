@@ -750,3 +750,54 @@ test "a row whose warning keeps changing doesn't keep another from being shown w
     ("←list for this crate", 2500),
   ]
 }
+
+// The form checks each key, and erases its warning with the last.
+fn typing_a_seal() -> List<(Text, Text, Int)> {
+  List.filled_by(8, index => {
+    key = "44710093"[index..index + 1]
+    (copy key, key + warn(if index < 7 { "Seal too short: {index + 1} of 8" } else { "" }), 300)
+  })
+}
+
+fn first_six_counts() -> List<(Text, Int)> {
+  [("", 8)] + List.filled_by(6, index => (" Seal too short: {index + 1} of 8", 300))
+}
+
+test "a warning whose numbers have been typed over never comes back" {
+  var bench = seal_form()
+  seen = bench.play(typing_a_seal() + [("", "", 21_908)])
+  expect seen == first_six_counts() + [(" Seal too short: 7 of 8", 2500), ("", 20_000)]
+}
+
+test "only the last of a warning's values follows a new warning" {
+  var bench = seal_form()
+  seen = bench.play(typing_a_seal() + [("\r", warn("WARNING: do not sign"), 25_150)])
+  rest: List<(Text, Int)> = [
+    (" Seal too short: 7 of 8", 742),
+    (" WARNING: do not sign", 2500),
+    (" Seal too short: 7 of 8", 2500),
+    (" WARNING: do not sign", 20_000),
+  ]
+
+  expect seen == first_six_counts() + rest
+}
+
+fn humidity(percent: Int) -> Text {
+  warn("WARNING: humidity {percent}% is over the lender's limit of 55%")
+}
+
+test "a warning that was erased loses its turn to one with the corrected value" {
+  var bench = seal_form()
+  rub_out = "\u{8} \u{8}"
+  _ = bench.play([
+    ("8", "8", 300),
+    ("8", "8{humidity(88)}", 300),
+    ("\u{7f}", rub_out + warn(""), 300),
+    ("\u{7f}", rub_out, 300),
+    ("7", "7", 300),
+    ("1", "1{humidity(71)}", 8),
+  ])
+
+  pieces: List<Text> = [" WARNING: humidity 71% is→", "←over the lender's limit→", "←of 55%"]
+  expect bench.bottom_lines(9) == pieces + pieces + pieces
+}

@@ -8,9 +8,12 @@ form="$(cd "$(dirname "$0")/.." && pwd)/examples/crate_form.py"
 handheld() { tmux -u -S ./socket -f /dev/null "$@"; }
 trap 'handheld kill-server' EXIT
 
+# Waits for the first pattern, and fails if the second shows before it does.
 see() {
   for _ in $(seq 200); do
-    if handheld capture-pane -p | grep -q -- "$1"; then return; fi
+    screen=$(handheld capture-pane -p)
+    if [ -n "$2" ] && echo "$screen" | grep -q -- "$2"; then break; fi
+    if echo "$screen" | grep -q -- "$1"; then return; fi
     sleep 0.05
   done
   echo "never saw: $1"
@@ -26,10 +29,15 @@ see '^ Crate number .*\]$'
 handheld send-keys 4471 Tab Tab Tab
 see '^ Insured value .*\]$'
 see ' EUR 12,500,000.00'
-handheld send-keys Tab 71
+handheld send-keys Tab
+see '^ Humidity % .*\]$'
+handheld send-keys 88
+see '^ WARNING: humidity 88% is over→'
+for key in BSpace BSpace 7 1; do sleep 0.3; handheld send-keys $key; done
 see 'Humidity %: *71'
 see '^ WARNING: humidity 71% is over→'
-see "^←the lender's limit of 55%"
+see "^←the lender's limit of 55%" 88%
+see '^ WARNING: humidity 71% is over→' 88%
 
 handheld send-keys C-] End
 see '^ PAN'
