@@ -801,3 +801,76 @@ test "a warning that was erased loses its turn to one with the corrected value" 
   pieces: List<Text> = [" WARNING: humidity 71% is→", "←over the lender's limit→", "←of 55%"]
   expect bench.bottom_lines(9) == pieces + pieces + pieces
 }
+
+// The keys that pan don't reach the form, so they don't count.
+table Press     | keys: Str                    | is_typing: Bool {
+  digit         | "4"                          | true
+  capital       | "É"                          | true
+  space         | " "                          | true
+  backspace     | "\u{7f}"                     | true
+  ctrl_h        | "\u{8}"                      | true
+  paste         | "\u{1b}[200~4 b\u{1b}[201~"  | true
+  after_panning | "\u{1d}\u{1b}[C\r4"          | true
+  enter         | "\r"                         | false
+  tab           | "\t"                         | false
+  arrow         | "\u{1b}[D"                   | false
+  delete        | "\u{1b}[3~"                  | false
+  alt_letter    | "\u{1b}x"                    | false
+  scan          | "44\r4"                      | false
+  pasted_lines  | "\u{1b}[200~4\r4\u{1b}[201~" | false
+}
+
+table Wording | text: Str {
+  under       | "Error: RH < #%"
+  over        | "Error: RH > #%"
+  excess      | "# kg too many"
+}
+
+const values: List<Text> = ["1", "20", "3.5", "-4", "5,000", "6 500", "77", "8.25", "9", "0"]
+
+type Reply = says(Wording) | erases | nothing
+type Gap = Int where 20 <= it <= 400
+data Keying { press: Press, reply: Reply, is_on_last_row: Bool, gap: Gap }
+type Keyings = List<Keying> where it.size <= 10
+
+// Whether the warning that the first of them brought loses its turn, by the ticket's rule.
+fn is_typed_over(keyings: [Keying]) -> Bool {
+  for later in keyings[1..] {
+    if not later.press.is_typing { return false }
+    if (later.reply, later.is_on_last_row) == (keyings[0].reply, keyings[0].is_on_last_row) {
+      return true
+    }
+  }
+
+  false
+}
+
+test "a warning loses its turn if typing replaces its numbers, and only then" (keyings: Keyings) {
+  var bench = seal_form(), seen = List<Stretch>(), texts = Map<Size, Text>()
+  for index, keying in keyings {
+    row = if keying.is_on_last_row { 42 } else { 40 }
+    bench.press(keying.press.keys)
+    match keying.reply {
+      :says(wording) => {
+        text = wording.text.replace("#", values[index])
+        bench.print(warn(text, row))
+        texts[index] = " {text}"
+      }
+      :erases => bench.print(warn("", row))
+      :nothing => {}
+    }
+
+    bench.watch(Duration.from_ms(keying.gap), edit seen)
+  }
+
+  bench.watch(150ms, edit seen)
+  last = seen.size - 1
+  bench.watch(60s, edit seen)
+  for index, text in texts {
+    if is_typed_over(keyings[index..]) {
+      expect not seen[last..].any(each => each.line == text)
+    } else {
+      expect seen.any(each => each.line == text and each.time >= 2500ms)
+    }
+  }
+}
