@@ -27,7 +27,8 @@
 3. A number that's cut by the edge always has a mark.
 4. The view stays where it is until it has to move.
 5. Squeezing only takes out empty space. It never hides a digit or runs two values together.
-6. I can see my field's label, and I get every new warning, whole and in reading order.
+6. I can see my field's label, and I get every new warning, whole and in reading order, unless my own
+   typing has replaced its numbers. A number that changes with no key in between is one counter.
 7. What I type reaches the form, once and in order, and the keys that I pan with don't.
 8. A tick box with words of its own is never named after its neighbor.
 9. A new warning that's on the form never waits for one that has gone.

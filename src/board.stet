@@ -9,6 +9,8 @@ import ./view { Focus }
 pub data Posting {
   id: Size,
   story: Story,
+  appeared: Size = 0,      // Its place in the order in which messages have come or come back.
+  last_command: Size = 0,  // The board's, when it appeared.
   numbers: Numbers = :steady,
   has_paused: Bool = false,   // The form's output has paused while it was there.
   is_in_field: Bool = false,  // It's where the courier types, so it may only be a value.
@@ -33,6 +35,10 @@ pub type Board {
   covered_stories: List<Story> = [],
   typed: Set<Char> = Set(),  // What has been typed in the active field, in lower case.
   last_id: Size = 0,
+  appearances: Size = 0,
+  // How many there had been at the last command, which is any key but a character or Backspace.
+  last_command: Size = 0,
+  is_command_ahead: Bool = false,  // It came after output that hasn't been read yet.
 }
 
 pub fn Board.new() -> Board { Board {} }
@@ -68,6 +74,12 @@ pub fn Board.read(edit self, change: Change) {
     if not (change.is_settled or story.is_warning()) { continue }
     var posting = @identify(story, change.is_settled)
     posting.presence = :on_form
+    if not @postings.any(earlier => earlier.id == posting.id) {
+      @appearances += 1
+      posting.appeared = @appearances
+      posting.last_command = @last_command
+    }
+
     if change.is_pause { posting.has_paused = true }
     if story.warning.first() is some(head) and found.added.has(head) {
       posting.is_in_field = in_field.has(head)
@@ -75,6 +87,9 @@ pub fn Board.read(edit self, change: Change) {
 
     postings[posting.id] = posting
   }
+
+  // What has just been found may have been on the form before that command.
+  if @is_command_ahead { @note_command(is_ahead: false) }
 
   @replace_postings(postings.values(), found.on_screen, change.is_settled)
   if not change.is_settled { return }
@@ -125,7 +140,8 @@ fn Board.identify(edit self, story: Story, is_settled: Bool) -> Posting {
     }
 
     has_grown = earlier.story.warning.all(phrase => phrase.is_within(story.phrases))
-    if earlier.numbers is :steady and not has_grown { numbers = :counting }
+    is_unprompted = earlier.numbers is :steady and @last_command < earlier.appeared
+    if is_unprompted and not has_grown { numbers = :counting }
   }
 
   @last_id += 1
@@ -155,17 +171,19 @@ fn Board.replace_postings(edit self, postings: [Posting], on_screen: [Phrase], i
   rows = Set.of(postings.map(posting => posting.story.row))
   for earlier in replace(edit @postings, postings) {
     if ids.has(earlier.id) { continue }
-    may_come_back = not is_settled
-      and not rows.has(earlier.story.row)
-      and @settled.any(posting => posting.id == earlier.id)
+    had_settled = @settled.any(posting => posting.id == earlier.id)
+    may_come_back = had_settled and not is_settled and not rows.has(earlier.story.row)
 
     // One that has only grown isn't lost, even if it scrolled to make room.
     is_lost = not earlier.story.warning.all(phrase => phrase.is_within(on_screen))
       and not postings.any(posting => posting.story.adds_to(earlier.story))
 
+    // But a finished number that gains a digit is another number.
+    is_renumbered = had_settled and postings.any(posting => posting.story.renumbers(earlier.story))
+
     if may_come_back {
       @postings.push(Posting { ..earlier, presence: :missing })
-    } else if is_lost {
+    } else if is_lost or is_renumbered {
       @erased.push(Posting { ..earlier, presence: :erased })
     } else if earlier.is_dismissed and earlier.story.is_warning() {
       @postings.push(earlier)
@@ -179,6 +197,12 @@ pub fn Board.note_key(edit self, text: Str) {
   for edit posting in @postings {
     if posting.numbers is :steady { posting.numbers = :after_key }
   }
+}
+
+// `is_ahead` means that the form has printed something since the last screen that was read.
+pub fn Board.note_command(edit self, is_ahead: Bool) {
+  @last_command = @appearances
+  @is_command_ahead = is_ahead
 }
 
 pub fn Board.leave_field(edit self) { @typed.clear() }

@@ -14,12 +14,12 @@ const longest_wait = 4
 
 data Message {
   posting: Posting,
-  appeared: Size,         // Its place in the order in which messages first appeared.
+  appeared: Size,         // When it first did, since its posting may have come back.
   is_read: Bool = false,  // All of it has been shown.
   in_view_since: MonotonicTime? = none,
 }
 
-fn Message.new(posting: Posting) -> Message { Message { posting, appeared: posting.id } }
+fn Message.new(posting: Posting) -> Message { Message { posting, appeared: posting.appeared } }
 
 fn Message.is_warning(self) -> Bool { @posting.story.is_warning() }
 
@@ -33,6 +33,16 @@ fn Message.is_urgent(self) -> Bool { @is_warning() and not @is_read }
 fn Message.has_gone(self) -> Bool { @posting.presence is not :on_form }
 
 fn Message.is_in_backlog(self) -> Bool { @is_urgent() and @has_gone() }
+
+// Whether a later warning has replaced its numbers. After a command, it may be about another crate.
+fn Message.is_outdated(self, postings: [Posting]) -> Bool {
+  @posting.is_erased()
+    and postings.any(
+      later => later.appeared > @posting.appeared
+        and later.last_command < @appeared
+        and later.story.renumbers(@posting.story)
+    )
+}
 
 spec fn Message.is_pressing(self, view: View) -> Bool {
   @is_warning() and not @is_read and @posting.presence is :on_form and not @is_in(view)
@@ -73,6 +83,8 @@ pub fn Messages.notice(edit self, change: Change) { @board.read(change) }
 
 pub fn Messages.note_key(edit self, text: Str) { @board.note_key(text) }
 
+pub fn Messages.note_command(edit self, is_ahead: Bool) { @board.note_command(is_ahead) }
+
 // Brings the queue up to date with what has been noticed.
 pub fn Messages.catch_up(edit self) {
   postings = @board.report()
@@ -87,10 +99,13 @@ pub fn Messages.catch_up(edit self) {
     }
   }
 
+  @queue.retain(message => not message.is_outdated(postings))
   sort_queue(edit @queue)
   var front = List<Message>()
   for posting in postings {
-    if not arrivals.has(posting.id) or @merge_repeat(posting) { continue }
+    if not arrivals.has(posting.id) { continue }
+    arrival = Message(posting)
+    if arrival.is_outdated(postings) or @merge_repeat(posting) { continue }
 
     // A flood that never pauses leaves at most one for each row, so it can't pile up.
     row = posting.story.row
@@ -99,9 +114,9 @@ pub fn Messages.catch_up(edit self) {
     // A row whose warning keeps changing waits behind the other new warnings.
     if busy_rows.has(row) {
       unread = @queue.count(message => not message.is_read and not message.posting.is_erased())
-      @queue.insert(min(unread, longest_wait), Message(posting))
+      @queue.insert(min(unread, longest_wait), arrival)
     } else {
-      front.push(Message(posting))
+      front.push(arrival)
     }
 
     busy_rows.add(row)

@@ -874,3 +874,48 @@ test "a warning loses its turn if typing replaces its numbers, and only then" (k
     }
   }
 }
+
+test "after Enter, a warning keeps its turn even if the next only adds a digit" {
+  var bench = seal_form()
+  bench.exchange("\r", warn("ERROR no crate 447"))
+  bench.exchange("\r", warn("ERROR no crate 4471"))
+  expect bench.bottom_lines(2) == [" ERROR no crate 4471", " ERROR no crate 447"]
+}
+
+test "an Enter that comes just as a warning appears keeps its turn for it" {
+  var bench = seal_form()
+  bench.press("\r")
+  for crate in 4471..4474 {
+    bench.print(warn("ERROR no crate {crate}"))
+    bench.wait(2ms)
+    bench.press("\r")
+    bench.wait(50ms)
+  }
+
+  bench.exchange("", warn(""))
+  expect bench.bottom_lines(4)
+    == List.filled_by(3, index => " ERROR no crate {4471 + index}") + [""]
+}
+
+test "a value that comes back replaces the one in between, however quickly" {
+  var bench = seal_form()
+  bench.exchange("4", warn("Seal too short: 1 of 8"))
+  key = each("\u{7f}", "\r")
+  _ = bench.play([
+    ("4", warn("Seal too short: 2 of 8"), 30),
+    (key, warn("Seal too short: 1 of 8"), 30),
+  ])
+  bench.exchange("\u{7f}", warn(""))
+  second = if key == "\r" { " Seal too short: 2 of 8" } else { "" }
+  expect bench.bottom_lines(3) == [" Seal too short: 1 of 8", second, ""]
+}
+
+test "a counter never goes back to an old value" {
+  var bench = seal_form()
+  for left in reverse 50..60 {
+    bench.exchange(if left == 55 { each("", "4", "\t") } else { "" }, warn("Logout in {left} s!"))
+    expect bench.bottom_line() == " Logout in {left} s!"
+    bench.wait(850ms)
+    expect bench.bottom_line() == " Logout in {left} s!"
+  }
+}

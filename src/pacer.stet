@@ -88,6 +88,9 @@ pub fn Pacer.deadline(self) -> MonotonicTime? {
   min(burst.last + output_pause, (burst.first else burst.last) + longest_burst)
 }
 
+// Whether there's output that hasn't been looked at in a pause.
+pub fn Pacer.is_in_burst(self) -> Bool { @burst is not none }
+
 pub fn Pacer.is_output_paused(self, now: MonotonicTime) -> Bool {
   burst = @burst else return true
   now >= burst.last + output_pause

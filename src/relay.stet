@@ -160,7 +160,12 @@ fn Relay.route_keys(edit self, now: MonotonicTime) -> List<u8> {
         @viewer.stop_panning()  // Nobody should type where they can't see.
         if keys_to_echo(event) is some(keys) { @pacer.note_keys(keys, now) }
         @messages.note_key(text_typed(event))
-        for_form.append(@pane.encode_event(event, 0, 0))
+        bytes = @pane.encode_event(event, 0, 0)
+        if is_command(event) and not bytes.is_empty() {
+          @messages.note_command(@pacer.is_in_burst())
+        }
+
+        for_form.append(bytes)
       }
       :ignore => {}
       :start_panning => @viewer.start_panning()
@@ -179,6 +184,15 @@ fn text_typed(event: tui.Event) -> Text {
     :key(:char(char), :plain) => "{char}"
     :paste(text) => text
     else => ""
+  }
+}
+
+// Whether an event is anything but characters or Backspace.
+fn is_command(event: tui.Event) -> Bool {
+  match event {
+    :key(:char(_) | :backspace, :plain) | :key(:char('h'), :ctrl) => false
+    :paste(text) => text.chars.any(char => char is '\t' | '\r' | '\n')
+    else => true
   }
 }
 

@@ -1,4 +1,5 @@
 // Putting phrases together as messages, and a warning together with the rows that continue it.
+import unicode
 import ./field { brackets_in, ends_prompt, has_same_shading, shaded_field }
 import ./grid { Cell, Grid, Span, cells_of, text_of }
 import ./news { News, Phrase }
@@ -19,6 +20,30 @@ pub fn Story.is_warning(self) -> Bool { not @warning.is_empty() }
 pub fn Story.adds_to(self, other: Story) -> Bool {
   @warning.size > other.warning.size
     and every at, phrase in other.warning { @warning[at].text == phrase.text }
+}
+
+// Whether both are warnings on the same row, which differ only in their numbers.
+pub fn Story.renumbers(self, other: Story) -> Bool {
+  @row == other.row
+    and @is_warning()
+    and other.is_warning()
+    and @text != other.text
+    and with_numbers_zeroed(@text) == with_numbers_zeroed(other.text)
+}
+
+// Puts a 0 in place of each number, together with its sign, separators and padding.
+fn with_numbers_zeroed(text: Str) -> Text {
+  var zeroed = ""
+  for run in text.char_list()
+      .chunks_by(char => unicode.is_digit(char) or char is ' ' | '.' | ',' | '+' | '-') {
+    if run.any(unicode.is_digit) {
+      zeroed.add("0")
+    } else {
+      for char in run { zeroed.push_char(char) }
+    }
+  }
+
+  zeroed
 }
 
 // Returns the messages on the screen, from the top down. `leads` are the phrases that may begin
