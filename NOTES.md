@@ -1,25 +1,7 @@
 # Notes
 
 ## Open questions
-- The spec doesn't say how large a window the form demands, or what the handhelds can draw. The form
-  gets an xterm of 132 by 43 unless options say otherwise, and the handheld is taken to know UTF-8.
-- A terminal program doesn't say what's a field, a label, a message or a repaint. They're worked out
-  from how the screen looks and when it changes, and haven't been tried on the couriers' own program.
-- "Never jerk the view" and "the insertion point stays visible" conflict when a repaint stalls, since
-  that looks just like a form waiting for a key. The cursor is believed once the form has been quiet
-  for the first time below, or has kept the cursor in one place for the second. A repaint that stalls
-  for longer does move the view. Are these right for the couriers' links?
-
-  | When | Quiet | In one place |
-  |-|-|-|
-  | after a key | `--settle` | 1 s, or 5 s at the top left corner |
-  | with no key or only Ctrl-L, with the cursor newly hidden, or with most text gone | 1 s | 5 s |
-  | in a synchronized update | 5 s | 5 s |
-
-- Curses may echo a space by only moving the cursor, which a repaint could do too. It's followed at once
-  in a field with room for it, as ordinary typing, while an arrow waits for a rest. Is that the right line?
-- Is each value of "Logout in 59 s!" a warning that needs its own turn? They're taken to be one counter,
-  or the bottom line would fall minutes behind.
+None.
 
 ## Rules that must always hold
 1. I can see where I'm typing, unless I've panned away on purpose.
@@ -34,6 +16,16 @@
 9. A new warning that's on the form never waits for one that has gone.
 
 ## Other rules
+- The form gets an xterm, and the handheld is taken to know UTF-8.
+- The cursor is believed once the form has been quiet for the first time below, or has kept the cursor
+  in one place for the second. A repaint that stalls for longer does move the view.
+
+  | When | Quiet | In one place |
+  |-|-|-|
+  | after a key | `--settle` | 1 s, or 5 s at the top left corner |
+  | with no key or only Ctrl-L, with the cursor newly hidden, or with most text gone | 1 s | 5 s |
+  | in a synchronized update | 5 s | 5 s |
+
 - A field is what's around the cursor: [brackets], a shaded or underlined run, underscores, or the text
   after a prompt. Its label is the nearest text to its left, or else above. In a table it's both.
 - On entering a field, the view also pans to show its label and value if they fit. Within a field it
