@@ -833,7 +833,7 @@ type Gap = Int where 20 <= it <= 400
 data Keying { press: Press, reply: Reply, is_on_last_row: Bool, gap: Gap }
 type Keyings = List<Keying> where it.size <= 10
 
-// Whether the warning that the first of them brought loses its turn, by the ticket's rule.
+// Whether the warning that the first of them brought should lose its turn.
 fn is_typed_over(keyings: [Keying]) -> Bool {
   for later in keyings[1..] {
     if not later.press.is_typing { return false }
