@@ -1,7 +1,7 @@
 // A relay with a clock of its own, for tests to play both the form and the courier.
 import extra/tui
 import ./controls { default_pan_key }
-import ./grid { text_of }
+import ./grid { Grid, text_of }
 import ./helpers { at, crate_form }
 import ./picture { Handheld }
 import ./relay { Config, Relay }
@@ -66,6 +66,16 @@ pub fn Bench.view(self) -> View { @relay.viewer.view }
 pub fn Bench.lines(self) -> List<Text> {
   @relay.picture().frame().text().split('\n').map(line => copy line)
 }
+
+// Returns a terminal of the handheld's size that has been sent the picture.
+pub fn Bench.terminal(self) -> tui.Pane {
+  Handheld { columns, rows } = @relay.viewer.handheld
+  var pane = tui.Pane.new(columns, rows, 0), display = tui.Display.new(tui.Modes {})
+  _ = pane.push(display.draw(@relay.picture().frame()))
+  pane
+}
+
+pub fn Bench.screen(self) -> Grid { Grid.of(@terminal()) }
 
 pub fn Bench.label(self) -> Text { text_of(@relay.picture().top.cells) }
 

@@ -1,6 +1,7 @@
 import ./bench { Bench, pan_key }
-import ./grid { cells_of }
+import ./grid { Cell, cells_of }
 import ./helpers { at }
+import ./strip { Strip }
 
 test "every ASCII key but the pan key reaches the form as it was typed" {
   key = "{Char(u8(each(0..128)))}"
@@ -54,6 +55,8 @@ const samples: List<Text> = [
   "....",
   "│",
   "Too wet!",
+  "Error 123456789012345678901234567890",
+  "Seal on 2027-000123-000456: ",
   "\r\n",
   "\u{1b}[2J",
   "\u{1b}[K",
@@ -75,19 +78,43 @@ const presses: List<Text> = [
   "\u{1b}[F",
 ]
 
-// Reads the drawn frame, so that it also covers the code between the proofs and the terminal.
+// Reads the terminal, so that it also covers the code between the proofs and the courier.
 fn Bench.check_edges(self) {
   viewer = @relay.viewer
   columns = viewer.view.columns
-  lines = @lines()
+  picture = @relay.picture()
+  lines = @screen().rows
+  if lines.size >= 3 { expect_drawn(picture.top, lines[0]) }
+  if lines.size >= 2 and picture.bottom is some(strip) {
+    expect_drawn(strip, lines[lines.size - 1])
+  }
+
   for index, row in viewer.view.rows {
-    drawn = cells_of(lines[viewer.handheld.top_lines() + index])
+    drawn = lines[viewer.handheld.top_lines() + index]
+    expect_drawn(picture.body[index], drawn)
     for (edge, gutter) in [(columns[0], 0), (columns[columns.size - 1] + 1, columns.size + 1)] {
       cells = viewer.form.rows[row]
       if 0 < edge < cells.size and cells[edge - 1].is_digit() and cells[edge].is_digit() {
         expect drawn[gutter].char == '…'
       }
     }
+  }
+}
+
+fn expect_drawn(strip: Strip, drawn: [Cell]) {
+  size = strip.cells.size
+  for (mark, cell, arrow) in [(strip.left, drawn[0], '←'), (strip.right, drawn[size + 1], '→')] {
+    match mark {
+      :nothing => expect cell.char == ' '
+      :more => expect cell.char == arrow
+      :cut_number => expect cell.char == '…' and cell.style.reverse
+    }
+  }
+
+  for index, cell in strip.cells {
+    is_halved =
+      (index == 0 and cell.part is :right_half) or (index == size - 1 and cell.part is :left_half)
+    expect drawn[1 + index].char == if is_halved { ' ' } else { cell.char }
   }
 }
 
