@@ -33,6 +33,17 @@ pub data Picture {
 }
 
 pub fn Picture.frame(self) -> tui.Frame {
+  // Every line that the handheld has room for gets its marks.
+  claim if @handheld.rows >= 3 { has_put_marks(0, @top) }
+  claim every row, line in @body { has_put_marks(@handheld.top_lines() + row, line) }
+  claim if @handheld.rows >= 2 and @bottom is some(line) { has_put_marks(@handheld.rows - 1, line) }
+
+  claim if @cursor is some(point) {
+    result.cursor is some((column, row))
+      and column == 1 + point.column
+      and row == @handheld.top_lines() + point.row
+  }
+
   var frame = tui.Frame.new((@handheld.columns, @handheld.rows))
   body_start = @handheld.top_lines()
   if body_start > 0 {
@@ -47,6 +58,18 @@ pub fn Picture.frame(self) -> tui.Frame {
 
   frame.cursor = @cursor.map(point => (1 + point.column, body_start + point.row))
   frame
+}
+
+// Whether a … has been put on the frame beside each end of the line that cuts a number.
+spec fn has_put_marks(row: Int, line: Strip) -> Bool {
+  (if line.left is :cut_number { has_put_ellipsis(0, row) })
+    and if line.right is :cut_number { has_put_ellipsis(1 + line.cells.size, row) }
+}
+
+spec fn has_put_ellipsis(column: Int, row: Int) -> Bool {
+  any tui.Frame.put(_, across, down, text, style) returned _ {
+    across == column and down == row and text == "…" and style.reverse
+  }
 }
 
 // Lays out a line for printing, with the same marks wherever it has to be broken.
@@ -65,6 +88,16 @@ pub fn Handheld.wrap(self, line: Str) -> Text {
 }
 
 fn put_strip(edit frame: tui.Frame, row: Int, line: Strip) {
+  // Only the line's own cells go between the marks, and none of them is put where a mark is.
+  claim before tui.Frame.put(_, column, down, text, _) {
+    down == row
+      and if 1 <= column <= line.cells.size {
+        text == line.cells[column - 1].glyph()
+      } else {
+        text is "…" | "←" | "→"
+      }
+  }
+
   put_mark(edit frame, 0, row, line.left, "←")
   for at, cell in line.cells {
     // A wide character that an edge cuts in half is left out.
