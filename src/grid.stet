@@ -36,6 +36,10 @@ claim every cell: Cell {
     and if cell.char is '!'..='~' and cell.char is not '_' | '|' { cell.is_text() }
 }
 
+pub spec fn Cell.reads_as(self, other: Cell) -> Bool {
+  @char == other.char and @joined == other.joined and @part == other.part
+}
+
 pub data Grid { width: Size, rows: List<List<Cell>> }
   where width >= 1, rows.size >= 1, rows.all(row => row.size == width)
 

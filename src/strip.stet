@@ -1,5 +1,6 @@
 // Cutting a row to fit the handheld. Only this module makes a Strip, and all the form's text is
 // shown in Strips, so nothing can be cut without its marks.
+import extra/tui
 import ./grid { Cell, Span }
 
 // What's past an edge: no text, some more text, or the rest of a number.
@@ -25,6 +26,21 @@ pub fn Strip.squeezed(row: [Cell], columns: [Size]) -> Strip {
 
   whole = Strip.of(row, columns[0], columns[columns.size - 1] + 1)
   Strip { ..whole, cells: columns.map(column => copy row[column]) }
+}
+
+// Like `Strip.of`, but all in one style.
+pub fn Strip.styled(row: [Cell], start: Size, end: Size, style: tui.Style) -> Strip {
+  require start <= end <= row.size
+  claim result.cells.size == end - start and result.reads(row, start)
+
+  plain = Strip.of(row, start, end)
+  Strip { ..plain, cells: plain.cells.map(cell => Cell { ..cell, style }) }
+}
+
+// Whether it has the row's text from `start` on, for as far as it goes, and the marks for that.
+pub spec fn Strip.reads(self, row: [Cell], start: Int) -> Bool {
+  @has_marks_for(row, start, start + @cells.size)
+    and every at, cell in @cells { cell.reads_as(row[start + at]) }
 }
 
 pub spec fn Strip.shows(self, row: [Cell], columns: [Size]) -> Bool {

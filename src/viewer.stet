@@ -126,6 +126,16 @@ pub fn Viewer.picture(self, bottom: Strip? = none) -> Picture {
       and line.shows(@form.rows[@view.rows[at]], @view.columns)
   }
 
+  // The top line has the field's label. If that's cut, it still gets about half of the line.
+  claim if not @is_panning {
+    result.top.reads(@focus.field.label, 0)
+      and result.top.cells.size >= min(@focus.field.label.size, @handheld.columns / 2)
+  }
+
+  // The map doesn't cover the label's mark, and the bottom line is the one that was given.
+  claim result.top.cells.size + 2 + result.map.size <= @handheld.columns
+  claim identical(result.bottom, bottom)
+
   // The cursor is on the cell that has the insertion point.
   claim if @has_cursor and not @is_panning {
     result.cursor is some(cursor)
@@ -146,6 +156,5 @@ pub fn Viewer.picture(self, bottom: Strip? = none) -> Picture {
 
 fn Viewer.top_line(self, width: Size) -> Strip {
   title = if @is_panning { cells_of("PAN arrows, Esc") } else { @focus.field.label }
-  cells = title.map(cell => Cell { ..cell, style: tui.Style { bold: true } })
-  Strip.of(cells, 0, min(cells.size, width))
+  Strip.styled(title, 0, min(title.size, width), tui.Style { bold: true })
 }
