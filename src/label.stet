@@ -1,13 +1,15 @@
 // Working out which label belongs to a field.
+import extra/tui
 import ./field { brackets_in, ends_prompt, field_at, has_same_shading, shaded_field }
-import ./grid { Cell, Grid, Point, Span, cells_of, text_of }
+import ./grid { Cell, Grid, Point, Span }
 import ./phrases { blank_out, letters_of, phrases_in }
 import ./tick_box { TickBox, tick_box_at, without_tick_boxes }
 
 pub data Field {
   row: Size,
   columns: Span,
-  label: List<Cell>,  // This is empty if no label was found.
+  label: List<Cell>,     // This is empty if no label was found.
+  sources: List<Label>,  // The text on the form that the label was put together from.
   label_start: Point,
   words: Span? = none,  // The words to the right of a tick box.
 }
@@ -27,23 +29,38 @@ pub fn Field.at(form: Grid, cursor: Point) -> Field {
   Field {
     row: cursor.row,
     columns,
-    label: cells_of(labels.map(label => label.text).join(" / ")),
+    label: joined(labels),
+    sources: labels,
     label_start: labels.first()?.start else Point { row: cursor.row, column: columns.start },
   }
 }
 
 fn Field.of_box(form: Grid, row: Size, box: TickBox) -> Field {
-  words = text_of(box.words.of(form.rows[row]))
+  cells = unstyled(box.words.of(form.rows[row]))
+  start = Point { row, column: box.words.start }
+  var labels: List<Label> = [Label { start, cells, text: cells, is_prompt: false }]
   question = label_beside(without_answers(form.rows[row])[..box.columns.start], row)
     else question_above(form, row, box)
+  if question is some(asked) { labels.push(asked) }
 
   Field {
     row,
     columns: box.columns,
-    label: cells_of(if question is some(asked) { "{words} / {asked.text}" } else { words }),
+    label: joined(labels),
+    sources: labels,
     label_start: question?.start else Point { row, column: box.columns.start },
     words: box.words,
   }
+}
+
+fn joined(labels: [Label]) -> List<Cell> {
+  var cells = List<Cell>()
+  for at, label in labels {
+    if at > 0 { cells.extend([Cell {}, Cell { char: '/' }, Cell {}]) }
+    cells.extend(label.text)
+  }
+
+  cells
 }
 
 // Returns the field that's active now. It's still this one if the cursor hasn't left it, so that
@@ -54,6 +71,7 @@ pub fn Field.after_move(self, before: Grid, form: Grid, cursor: Point) -> Field 
     and found.words is none
     and @columns.start < found.columns.start <= cursor.column <= @columns.end
     and not @label.is_empty()
+    and @sources.all(source => source.is_on(form))
     and before.rows[@row][..@columns.start] == form.rows[@row][..@columns.start]
 
   if is_still_inside { @stretched_to(found.columns.end) } else { found }
@@ -67,7 +85,18 @@ pub fn Field.is_same(self, other: Field) -> Bool {
   @row == other.row and @columns.start == other.columns.start and @label == other.label
 }
 
-data Label { text: Text, start: Point, is_prompt: Bool }
+pub data Label {
+  start: Point,
+  cells: List<Cell>,  // The whole phrase, with a space in place of any value in it.
+  text: List<Cell>,   // The same without its colon or leader.
+  is_prompt: Bool,
+}
+
+fn Label.is_on(self, form: Grid) -> Bool {
+  every at, cell in @cells {
+    cell.char == ' ' or cell.char == form.rows[@start.row][@start.column + at].char
+  }
+}
 
 // `is_heading` means that it's one of several, over a column of fields.
 data LabelAbove { label: Label, is_adjacent: Bool, is_heading: Bool }
@@ -169,9 +198,22 @@ fn question_above(form: Grid, box_row: Size, box: TickBox) -> Label? {
 fn is_empty(row: [Cell]) -> Bool { row.all(cell => cell == row[0]) and row[0].char == ' ' }
 
 fn read_label(cells: [Cell], row: Size, phrase: Span) -> Label {
+  whole = unstyled(phrase.of(cells))
   Label {
-    text: text_of(phrase.of(cells)).trim_chars(ascii_set(" .:>")),
     start: Point { row, column: phrase.start },
+    cells: whole,
+    text: trimmed(whole),
     is_prompt: ends_prompt(cells[..phrase.end], phrase.end - 1),
   }
 }
+
+fn trimmed(cells: [Cell]) -> [Cell] {
+  start = cells.find_where(cell => not is_leader(cell)) else return cells[..0]
+  last = cells.find_last_where(cell => not is_leader(cell)) else start
+  cells[start..last + 1]
+}
+
+fn is_leader(cell: Cell) -> Bool { cell.char is ' ' | '.' | ':' | '>' }
+
+// A label that's highlighted is still the same label.
+fn unstyled(cells: [Cell]) -> List<Cell> { cells.map(cell => Cell { ..cell, style: tui.Style {} }) }

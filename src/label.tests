@@ -1,4 +1,5 @@
 import ./bench { Bench }
+import ./grid { cells_of, text_of }
 import ./helpers { at, reversed, screen_of }
 import ./picture { Handheld }
 
@@ -57,6 +58,20 @@ test "neither a title nor the value above is a heading" {
 test "any screen can be searched" (lines: List<Text>, row: u8, column: u8) {
   cursor = Point { row: row % 12, column: column % 80 }
   expect Field.at(screen_of(lines.join("\n")), cursor).columns.has(cursor.column)
+}
+
+test "a field that takes another's place doesn't keep its label" {
+  (first, second) = each(
+    ("Notes{at(1, 0)}the corner is dented", "{at(1, 0)}Gross weight: "),
+    ("Notes: the corner is dented", "Gross weight: "),
+    ("Gross: the corner is dented", "Gross weight: "),
+  )
+
+  var bench = Bench.showing(first)
+  bench.press(each("", "\r"))
+  bench.print("\u{1b}[2J{at(0, 0)}{second}")
+  bench.wait(2s)
+  expect bench.label() == "Gross weight"
 }
 
 // Tabs to each place in turn, and returns what the top line says there.
