@@ -140,13 +140,21 @@ fn after_other_fields(row: [Cell], phrase: Span) -> Span {
   var start = phrase.start, is_in_value = false
   for at in phrase.start..phrase.end - 1 {
     if row[at].char == ':' { is_in_value = true }
-    if is_in_value and row[at].is_digit() and row[at + 1].char == ' ' {
+    if is_in_value
+        and row[at].is_digit()
+        and row[at + 1].char == ' '
+        and not starts_with_thousands(row[at + 2..]) {
       start = at + 2
       is_in_value = false
     }
   }
 
   Span { start, end: phrase.end }
+}
+
+// Whether this may be the rest of a number such as 1 250 000.
+fn starts_with_thousands(cells: [Cell]) -> Bool {
+  cells.size >= 3 and cells[..3].all(cell => cell.is_digit())
 }
 
 // Looks upward, past rules and other fields, as far as an empty row.
@@ -210,7 +218,8 @@ fn read_label(cells: [Cell], row: Size, phrase: Span) -> Label {
 fn trimmed(cells: [Cell]) -> [Cell] {
   start = cells.find_where(cell => not is_leader(cell)) else return cells[..0]
   last = cells.find_last_where(cell => not is_leader(cell)) else start
-  cells[start..last + 1]
+  has_point = start > 0 and cells[start - 1].char == '.' and cells[start].is_digit()
+  cells[(if has_point { start - 1 } else { start })..last + 1]
 }
 
 fn is_leader(cell: Cell) -> Bool { cell.char is ' ' | '.' | ':' | '>' }

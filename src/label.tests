@@ -74,6 +74,12 @@ test "a field that takes another's place doesn't keep its label" {
   expect bench.label() == "Gross weight"
 }
 
+test "a label doesn't begin in the middle of a number" {
+  expect label_in("Value: 1 250 000 Height: @") == "Height"
+  expect label_in("Width: 12 2nd seal: @") == "2nd seal"
+  expect label_in(".5 mm cracks: @") == ".5 mm cracks"
+}
+
 // Tabs to each place in turn, and returns what the top line says there.
 fn labels_at(page: Str, places: [(Int, Int)]) -> List<Text> {
   var bench = Bench.showing(page, Handheld { columns: 40, rows: 8 }, 132, 43), labels = List<Text>()
