@@ -5,6 +5,7 @@ import ./phrases { phrases_in, run_around }
 // Returns the columns of the field around the cursor.
 pub fn field_at(row: [Cell], cursor: Size) -> Span {
   require cursor < row.size
+  claim result.has(cursor) and result.end <= row.size
 
   bracketed = brackets_in(row).first_where(span => span.start < cursor < span.end)
   bracketed else shaded_field(row, cursor) else plain_field(row, cursor)
@@ -12,8 +13,24 @@ pub fn field_at(row: [Cell], cursor: Size) -> Span {
 
 // Returns each [value] in the row. The brackets in "Weight [kg]:" are part of a label.
 pub fn brackets_in(row: [Cell]) -> List<Span> {
+  claim every span in result {
+    span.start < span.end <= row.size
+      and every at in span.start..span.end { is_in_brackets(row, at) }
+  }
+
   var spans = List<Span>(), opened: Size? = none
   for at, cell in row {
+    invariant every span in spans {
+      span.start < span.end <= row.size
+        and every column in span.start..span.end { is_in_brackets(row, column) }
+    }
+
+    invariant if opened is some(start) {
+      start < at
+        and row[start].char == '['
+        and every column in start..at { row[column].char != ']' }
+    }
+
     if cell.char == '[' { opened = at }
     if cell.char == ']' and opened.take() is some(start) {
       if row.get(at + 1)?.char is not some(':' | '?') { spans.push(Span { start, end: at + 1 }) }
@@ -21,6 +38,12 @@ pub fn brackets_in(row: [Cell]) -> List<Span> {
   }
 
   spans
+}
+
+pub spec fn is_in_brackets(row: [Cell], column: Int) -> Bool {
+  column < row.size and any start in 0..=column {
+    row[start].char == '[' and every at in start..column { row[at].char != ']' }
+  }
 }
 
 // Whether two cells would look alike if they were empty.

@@ -1,9 +1,13 @@
 // Working out which label belongs to a field.
+part label_spec
+
 import extra/tui
-import ./field { brackets_in, ends_prompt, field_at, has_same_shading, shaded_field }
+import ./field {
+  brackets_in, ends_prompt, field_at, has_same_shading, is_in_brackets, shaded_field,
+}
 import ./grid { Cell, Grid, Point, Span }
 import ./phrases { blank_out, letters_of, phrases_in }
-import ./tick_box { TickBox, tick_box_at, without_tick_boxes }
+import ./tick_box { TickBox, are_words_of, is_box_at, tick_box_at, without_tick_boxes }
 
 pub data Field {
   row: Size,
@@ -16,6 +20,48 @@ pub data Field {
 
 pub fn Field.at(form: Grid, cursor: Point) -> Field {
   require form.has(cursor)
+  claim result.has(cursor) and result.is_labelled_by_sources()
+  claim every source in result.sources { source.is_copied_from(form) }
+
+  // A tick box's label begins with its own words.
+  claim if result.words is some(words) {
+    is_box_at(form.rows[cursor.row], result.columns.start)
+      and result.columns.end == result.columns.start + 3
+      and are_words_of(form.rows[cursor.row], result.columns, words)
+      and result.sources.first() is some(first)
+      and first.start.row == cursor.row
+      and first.start.column == words.start
+      and first.end() == words.end
+  }
+
+  // Any other label is over its field, or to the left of it with none of its first words missing.
+  claim if result.words is none {
+    every source in result.sources {
+      if source.start.row == cursor.row {
+        source.end() <= result.columns.start and not source.follows_word(form.rows[cursor.row])
+      } else {
+        source.is_over(form, cursor.row, result.columns)
+      }
+    }
+  }
+
+  // No word lies between a label and its field. A word on the left is passed over only for a prompt
+  // directly above, and never if its own colon leads to the field.
+  claim if result.words is none {
+    every at in 0..result.columns.start {
+      if is_plain_letter(form.rows[cursor.row], at) {
+        result.sources.first() is some(first)
+          and if first.start.row == cursor.row {
+            at < first.end()
+              and (at < first.start.column or first.cells[at - first.start.column].char != ' ')
+          } else {
+            first.start.row == cursor.row - 1
+              and first.is_prompt
+              and not is_colon_before(form.rows[cursor.row], at + 1, result.columns.start)
+          }
+      }
+    }
+  }
 
   row = form.rows[cursor.row]
   if tick_box_at(row, cursor.column) is some(box) { return Field.of_box(form, cursor.row, box) }
@@ -36,6 +82,8 @@ pub fn Field.at(form: Grid, cursor: Point) -> Field {
 }
 
 fn Field.of_box(form: Grid, row: Size, box: TickBox) -> Field {
+  claim every source in result.sources { source.is_copied_from(form) }
+
   cells = unstyled(box.words.of(form.rows[row]))
   start = Point { row, column: box.words.start }
   var labels: List<Label> = [Label { start, cells, text: cells, is_prompt: false }]
@@ -66,6 +114,14 @@ fn joined(labels: [Label]) -> List<Cell> {
 // Returns the field that's active now. It's still this one if the cursor hasn't left it, so that
 // typing something like "corner: dented" doesn't change its label.
 pub fn Field.after_move(self, before: Grid, form: Grid, cursor: Point) -> Field {
+  claim result.has(cursor)
+  claim result == Field.at(form, cursor)
+    or (result.is_same(self)
+      and result.sources == @sources
+      and cursor.column <= @columns.end
+      and (every source in @sources { source.is_on(form) })
+      and before.rows[@row][..@columns.start] == form.rows[@row][..@columns.start])
+
   found = Field.at(form, cursor)
   is_still_inside = cursor.row == @row
     and found.words is none
@@ -92,7 +148,7 @@ pub data Label {
   is_prompt: Bool,
 }
 
-fn Label.is_on(self, form: Grid) -> Bool {
+pub fn Label.is_on(self, form: Grid) -> Bool {
   every at, cell in @cells {
     cell.char == ' ' or cell.char == form.rows[@start.row][@start.column + at].char
   }
@@ -115,6 +171,14 @@ fn choose(beside: Label?, above: LabelAbove?) -> List<Label> {
 
 // Blanks out other fields, so that what's typed in one isn't taken for a label.
 fn without_values(row: [Cell], shading: Cell?) -> List<Cell> {
+  claim result.size == row.size
+  claim every at, cell in result {
+    cell == row[at]
+      or (cell.char == ' '
+        and (is_in_brackets(row, at)
+          or (shading is some(like) and has_same_shading(row[at], like))))
+  }
+
   var rest = row.map(cell => if shading is some(like) and has_same_shading(cell, like) {
     Cell {}
   } else {
@@ -125,18 +189,46 @@ fn without_values(row: [Cell], shading: Cell?) -> List<Cell> {
   rest
 }
 
-fn without_answers(row: [Cell]) -> List<Cell> { without_values(without_tick_boxes(row), none) }
+fn without_answers(row: [Cell]) -> List<Cell> {
+  claim result.size == row.size and every at, cell in result { cell == row[at] or cell.char == ' ' }
+
+  without_values(without_tick_boxes(row), none)
+}
 
 // The x in "Size [  ] x [  ]" isn't a label.
 fn may_be_label(phrase: [Cell]) -> Bool { letters_of(phrase) is not "" | "x" }
 
 fn label_beside(before: [Cell], row: Size) -> Label? {
+  claim if result is some(label) {
+    label.start.row == row
+      and label.has_all_its_text()
+      and label.end() <= before.size
+      and (every at, cell in label.cells { cell.reads_as(before[label.start.column + at]) })
+      and every at in max(label.start.column - 2, 0)..label.start.column {
+        if is_wordy(before[at]) { before[label.start.column - 1].is_border() }
+      }
+  }
+
+  claim every at, cell in before {
+    if is_wordy(cell) {
+      result is some(label)
+        and at < label.end()
+        and if is_colon_before(before, at + 1, before.size) { label.is_prompt }
+    }
+  }
+
   phrase = try phrases_in(before).last_where(span => may_be_label(span.of(before)))
   read_label(before, row, after_other_fields(before, phrase))
 }
 
 // Returns the "Height:" of "Width: 12 Height:".
 fn after_other_fields(row: [Cell], phrase: Span) -> Span {
+  claim result.end == phrase.end
+  claim result.start == phrase.start
+    or (phrase.start + 2 <= result.start <= phrase.end
+      and row[result.start - 2].is_digit()
+      and row[result.start - 1].char == ' ')
+
   var start = phrase.start, is_in_value = false
   for at in phrase.start..phrase.end - 1 {
     if row[at].char == ':' { is_in_value = true }
@@ -159,6 +251,13 @@ fn starts_with_thousands(cells: [Cell]) -> Bool {
 
 // Looks upward, past rules and other fields, as far as an empty row.
 fn label_above(form: Grid, field_row: Size, columns: Span, shading: Cell?) -> LabelAbove? {
+  require field_row < form.rows.size
+  claim if result is some(above) {
+    above.label.is_over(form, field_row, columns)
+      and above.label.is_copied_from(form)
+      and above.is_adjacent == (above.label.start.row == field_row - 1)
+  }
+
   for row in reverse 0..field_row {
     cells = without_values(form.rows[row], shading)
     phrases = phrases_in(cells)
@@ -187,11 +286,17 @@ fn label_above(form: Grid, field_row: Size, columns: Span, shading: Cell?) -> La
 // Finds the nearest text, as far up as an empty row. It may be off to the left, since boxes share
 // a question. Text over just the box's words comes last, as it may be the rest of another box's.
 fn question_above(form: Grid, box_row: Size, box: TickBox) -> Label? {
+  claim if result is some(label) { label.is_copied_from(form) }
+
   var ranked = List<((Bool, Int), Label)>()
   for row in reverse 0..box_row {
+    invariant every found in ranked { found.1.is_copied_from(form) }
+
     if is_empty(form.rows[row]) { break }
     cells = without_answers(form.rows[row])
     for phrase in phrases_in(cells) {
+      invariant every found in ranked { found.1.is_copied_from(form) }
+
       if phrase.start >= box.words.end or not may_be_label(phrase.of(cells)) { continue }
 
       // A cell is about twice as tall as it's wide.
@@ -206,6 +311,17 @@ fn question_above(form: Grid, box_row: Size, box: TickBox) -> Label? {
 fn is_empty(row: [Cell]) -> Bool { row.all(cell => cell == row[0]) and row[0].char == ' ' }
 
 fn read_label(cells: [Cell], row: Size, phrase: Span) -> Label {
+  claim result.start.row == row
+    and result.start.column == phrase.start
+    and result.end() == phrase.end
+  claim result.has_all_its_text()
+    and every at, cell in result.cells { cell.reads_as(cells[phrase.start + at]) }
+  claim if phrase.end >= 2
+      and cells[phrase.end - 1].char == ':'
+      and not cells[phrase.end - 2].is_digit() {
+    result.is_prompt
+  }
+
   whole = unstyled(phrase.of(cells))
   Label {
     start: Point { row, column: phrase.start },

@@ -106,6 +106,10 @@ pub fn Pacer.judge(edit self, look: Look, now: MonotonicTime) -> Verdict {
     look.cursor?.column == column and (old self).echo(look.insertion_point, look, now) is not none
   }
 
+  claim if result is :step(column) {
+    look.insertion_point is some(from) and min(from.column, look.field.start) <= column
+  }
+
   // A cursor that has just jumped to another row is never followed.
   claim if old @burst is some(burst)
       and now < burst.last + old @settle_time

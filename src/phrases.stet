@@ -4,8 +4,26 @@ import ./grid { Cell, Span }
 
 // Returns the runs of words in a row. A border or two spaces end one.
 pub fn phrases_in(row: [Cell]) -> List<Span> {
+  claim every span in result { is_phrase(row, span) }
+  claim every later in 0..result.size {
+    every earlier in 0..later { result[earlier].end < result[later].start }
+  }
+
+  claim every at, cell in row {
+    if cell.is_text() { result.any(span => span.has(at)) }
+  }
+
   var phrases = List<Span>()
   for at, cell in row {
+    invariant every span in phrases { is_phrase(row[..at], span) }
+    invariant every later in 0..phrases.size {
+      every earlier in 0..later { phrases[earlier].end < phrases[later].start }
+    }
+
+    invariant every column in 0..at {
+      if row[column].is_text() { phrases.any(span => span.has(column)) }
+    }
+
     if not cell.is_text() { continue }
     if phrases.last() is some(last) and at - last.end <= 1 and not row[at - 1].is_border() {
       phrases[phrases.size - 1].end = at + 1
@@ -17,7 +35,32 @@ pub fn phrases_in(row: [Cell]) -> List<Span> {
   phrases
 }
 
+// Whether a span begins and ends with text, has no gap or border, and can't be made any longer.
+pub spec fn is_phrase(row: [Cell], span: Span) -> Bool {
+  span.start < span.end <= row.size
+    and row[span.start].is_text()
+    and row[span.end - 1].is_text()
+    and (every at in span.start + 1..span.end { is_joined(row, at) })
+    and not is_joined(row, span.start - 1)
+    and not is_joined(row, span.end)
+}
+
+// Whether a cell is text, or the one space between two words.
+pub spec fn is_joined(row: [Cell], at: Int) -> Bool {
+  0 <= at < row.size
+    and (row[at].is_text()
+      or (0 < at < row.size - 1
+        and not row[at].is_border()
+        and row[at - 1].is_text()
+        and row[at + 1].is_text()))
+}
+
 pub fn letters_of(cells: [Cell]) -> Text {
+  claim result.is_empty() == not cells.any(cell => unicode.is_letter(cell.char))
+  claim every cell in cells {
+    if cell.char is 'a'..='z' | 'A'..='Z' { result.bytes.has(u8(Int(cell.char))) }
+  }
+
   var letters = ""
   for cell in cells {
     if unicode.is_letter(cell.char) { letters.push_char(cell.char) }

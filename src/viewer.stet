@@ -18,6 +18,7 @@ pub type Viewer {
   pub readonly settled_form: Grid,        // The screen as it was when the last repaint ended.
 }
   claim @form.has(@focus.point) and (@is_panning or @view.shows(@focus.point))
+  claim @focus.field.has(@focus.point)
   claim @view.fits(@form, @handheld.room()) and @view.hides_only_space(@form)
 
 pub fn Viewer.new(handheld: Handheld, form: Grid) -> Viewer {
@@ -30,6 +31,11 @@ pub fn Viewer.new(handheld: Handheld, form: Grid) -> Viewer {
 // Shows a screen that the form has finished painting.
 pub fn Viewer.settle(edit self, form: Grid, cursor: Point?) {
   claim if cursor is some(point) { @focus.point == point and @has_cursor }
+
+  // The label is found afresh, unless the cursor is still in a field whose label is still there.
+  claim @focus.field == Field.at(form, @focus.point)
+    or (@focus.field.is_same(old @focus.field)
+      and every source in old @focus.field.sources { source.is_on(form) })
 
   point = cursor else new_highlight(@settled_form, form) else @focus.point
   field = @focus.field.after_move(@form, form, point)
@@ -44,7 +50,9 @@ pub fn Viewer.settle(edit self, form: Grid, cursor: Point?) {
 
 // Shows the echo of a key, which has moved the insertion point along its row.
 pub fn Viewer.step(edit self, form: Grid, column: Size) {
+  proved require @focus.field.columns.start <= column
   claim @focus.point == Point { row: old @focus.point.row, column }
+  claim @focus.field.is_same(old @focus.field)
 
   focus = Focus {
     point: Point { ..@focus.point, column },
@@ -56,7 +64,7 @@ pub fn Viewer.step(edit self, form: Grid, column: Size) {
 
 // Shows a screen that the form is still painting.
 pub fn Viewer.refresh(edit self, form: Grid) {
-  claim @focus.point == old @focus.point
+  claim @focus == old @focus
 
   @show(form, @focus, @view, is_entering: false)
 }
@@ -91,6 +99,7 @@ pub fn Viewer.stop_panning(edit self) {
 
 fn Viewer.show(edit self, form: Grid, focus: Focus, from: View, is_entering: Bool) {
   require form.has(focus.point)
+  proved require focus.field.has(focus.point)
   claim @focus == focus
 
   room = @handheld.room()
