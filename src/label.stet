@@ -316,18 +316,15 @@ fn read_label(cells: [Cell], row: Size, phrase: Span) -> Label {
     and result.end() == phrase.end
   claim result.has_all_its_text()
     and every at, cell in result.cells { cell.reads_as(cells[phrase.start + at]) }
-  claim if phrase.end >= 2
-      and cells[phrase.end - 1].char == ':'
-      and not cells[phrase.end - 2].is_digit() {
-    result.is_prompt
-  }
+  claim if cells[phrase.end - 1].char == ':' { result.is_prompt }
 
   whole = unstyled(phrase.of(cells))
   Label {
     start: Point { row, column: phrase.start },
     cells: whole,
     text: trimmed(whole),
-    is_prompt: ends_prompt(cells[..phrase.end], phrase.end - 1),
+    is_prompt: cells[phrase.end - 1].char == ':'
+      or ends_prompt(cells[..phrase.end], phrase.end - 1),
   }
 }
 

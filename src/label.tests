@@ -39,6 +39,11 @@ test "a label above" {
   expect label_in("From:      To:\nParis      @") == "To"
 }
 
+test "a label that ends in a digit and a colon is a prompt like any other" {
+  expect label_in("Stop 1:    Stop 2:\nParis      @") == "Stop 2"
+  expect label_in("Name of owner:\nSeal 2: @") == "Seal 2"
+}
+
 test "a table's cell is named by its row and its column" {
   form = """
             Damage    Depth
@@ -198,3 +203,56 @@ test "any box has its own words, however it's reached or ticked" (
     expect bench.label() == label
   }
 }
+
+table Drawn   | empty: Str            | indent: Int {
+  brackets    | "[          ]"        | 1
+  underlined  | "\u{1b}[4m          " | 0
+  highlighted | "\u{1b}[7m          " | 0
+  blanks      | "__________"          | 0
+  plain       | ""                    | 0
+}
+
+table Value | text: Str {
+  nothing   | ""
+  number    | "12 500"
+  words     | "old oak"
+  prompt    | "lid: wet"
+}
+
+const names: List<Text> = ["Gross weight", "Seal", "重量", "Lender 2"]
+
+type Layout = in_rows | side_by_side | headed
+type Visits = List<(u8, Value)> where it.size <= 6
+
+test "each field has its own label on the top line, whatever has been typed" (
+  drawn: Drawn,
+  layout: Layout,
+  visits: Visits,
+) {
+  var page = "", places = List<Text>()
+  for index, name in names {
+    (row, column, down, right) = match layout {
+      :in_rows => (index, 0, 0, 15)
+      :side_by_side => (index / 2, 40 * (index % 2), 0, 15)
+      :headed => (3 * (index / 2), 40 * (index % 2), 1, 0)
+    }
+
+    page.add("\u{1b}[m{at(row, column)}{name}:{at(row + down, column + right)}{drawn.empty}")
+    places.push(at(row + down, column + right + drawn.indent))
+  }
+
+  var bench = Bench.showing(page, rows: 6), filled = Set<Int>()
+  for (choice, value) in visits {
+    index = choice % names.size
+    bench.exchange("\t", places[index])
+    expect bench.drawn_label() == names[index]
+    if filled.has(index) { continue }
+    filled.add(index)
+    for char in value.text.chars {
+      bench.exchange("{char}", "{char}")
+      expect bench.drawn_label() == names[index]
+    }
+  }
+}
+
+fn Bench.drawn_label(self) -> Text { text_of(@screen().rows[0]).cut('[').0.trim() }
