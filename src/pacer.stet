@@ -58,12 +58,41 @@ pub type Pacer {
   frozen_since: MonotonicTime? = none,
   next_look: MonotonicTime? = none,
 }
+  // A cursor that's resting is looked at again by the time that it has to be believed.
+  claim if @rest is some(rest) {
+    rest.since <= rest.quiet_since and @next_look is some(time) and time <= rest.since + @patience()
+  }
+
+// How long a cursor may stay in one place before it has to be believed.
+pub spec fn Pacer.patience(self) -> Duration { max(5s, @settle_time) }
+
+// When the form last printed something, or none if the screen has settled since.
+pub spec fn Pacer.last_output(self) -> MonotonicTime? {
+  burst = @burst else return @rest?.quiet_since
+  max(burst.last, @rest?.quiet_since else burst.last)
+}
+
+// Whether the cursor is still to be looked at, or its rest is being timed.
+pub spec fn Pacer.is_watching(self, cursor: Point?) -> Bool {
+  @burst is not none or (@rest is some(rest) and rest.cursor == cursor)
+}
+
+// Whether a key has been pressed, and there's no sign of a repaint that has stalled.
+spec fn Pacer.is_plain_answer(self, look: Look) -> Bool {
+  not @typing.is_answered and look.cursor is not none and not look.is_updating and not look.is_wiped
+}
 
 pub fn Pacer.new(settle_time: Duration, now: MonotonicTime) -> Pacer {
   Pacer { settle_time, typing: Typing { at: now } }
 }
 
 pub fn Pacer.note_output(edit self, output: [u8], now: MonotonicTime) {
+  claim @burst?.last == now and @rest == old @rest and @typing == old @typing
+
+  // Output that never pauses can't put the next look off.
+  claim @deadline() is some(time) and time <= ((old @burst)?.first else now) + 100ms
+  claim @burst?.first == ((old @burst)?.first else now)
+
   @pen.follow(output)
   @burst = Burst { first: @burst?.first else now, last: now }
   @frozen_since = @frozen_since else now
@@ -71,6 +100,11 @@ pub fn Pacer.note_output(edit self, output: [u8], now: MonotonicTime) {
 
 // `keys` is empty for a key such as Tab, which may send the cursor anywhere.
 pub fn Pacer.note_keys(edit self, keys: [Key], now: MonotonicTime) {
+  claim not @typing.is_answered and @last_output() == (old self).last_output()
+  claim @burst == old @burst
+    and @rest?.since == (old @rest)?.since
+    and @rest?.cursor == (old @rest)?.cursor
+
   is_new_arrow = keys is [:left | :right] and keys.last() != @typing.keys.last()
   if keys.is_empty() or is_new_arrow or now - @typing.at >= answer_time {
     @typing.keys.clear()
@@ -84,6 +118,8 @@ pub fn Pacer.note_keys(edit self, keys: [Key], now: MonotonicTime) {
 
 // Returns when to call `judge`, or none if the screen has settled.
 pub fn Pacer.deadline(self) -> MonotonicTime? {
+  claim if @last_output() is some(last) { result is some(time) and time <= last + @patience() }
+
   burst = @burst else return @next_look
   min(burst.last + output_pause, (burst.first else burst.last) + longest_burst)
 }
@@ -117,6 +153,29 @@ pub fn Pacer.judge(edit self, look: Look, now: MonotonicTime) -> Verdict {
       and cursor.row != look.insertion_point?.row
       and cursor.row != (old @rest)?.cursor?.row {
     result is :wait | :refresh
+  }
+
+  // After a key, it's believed once the form has been quiet for the settle time. Whatever the
+  // signs, it's believed once the form has been quiet, or has left it in one place, for 5 s.
+  claim if (old self).is_watching(look.cursor) and (old self).last_output() is some(last) {
+    wait = if (old self).is_plain_answer(look) { old @settle_time } else { (old self).patience() }
+    result is :settle or (now < last + wait and @next_look is some(time) and time <= last + wait)
+  }
+
+  claim if old @rest is some(rest) and rest.cursor == look.cursor {
+    result is :settle or (now < rest.since + (old self).patience() and @rest?.since == rest.since)
+  }
+
+  // Until then it isn't forgotten, and the wait doesn't start again.
+  claim result is :settle
+    or (@is_watching(look.cursor) and @typing.is_answered == old @typing.is_answered)
+  claim if (old self).is_watching(look.cursor) and @last_output() is some(last) {
+    (old self).last_output() is some(earlier) and last <= earlier
+  }
+
+  // An echo is followed at once.
+  claim if (old self).echo(look.insertion_point, look, now) is not none {
+    result is :step(_) | :settle
   }
 
   rest = @rest_after(look, now)
@@ -224,6 +283,22 @@ fn Pacer.echo(self, from: Point?, look: Look, now: MonotonicTime) -> Size? {
       and every column in start.column..end.column {
         @typing.keys.any(key => shows(look.form.rows[end.row][column], key))
       }
+  }
+
+  // It's always an echo if the one character that's awaited has appeared where the cursor was.
+  claim if from is some(start)
+      and look.cursor is some(end)
+      and look.form.has(start)
+      and look.shown.has(start)
+      and end.row == start.row
+      and end.column == start.column + 1
+      and @typing.keys is [:text(char)]
+      and char != ' '
+      and char == look.form.rows[start.row][start.column].char
+      and char != look.shown.rows[start.row][start.column].char
+      and now - @typing.at < 1s
+      and not look.is_updating {
+    result is not none
   }
 
   start = try from

@@ -30,6 +30,12 @@ pub type Relay {
   messages: Messages = Messages.new(),
   pub readonly viewer: Viewer,
 }
+  // Wherever the form has put its cursor, it has been accepted or is on its way to that.
+  claim if cursor_of(@pane) is some(cursor) { @has_accepted(cursor) or @pacer.is_watching(cursor) }
+
+spec fn Relay.has_accepted(self, cursor: Point) -> Bool {
+  @viewer.has_cursor and @viewer.focus.point == cursor
+}
 
 pub fn Relay.new(config: Config, handheld: Handheld, now: MonotonicTime) -> Relay {
   pane = tui.Pane.new(config.columns, config.rows, 0)
@@ -74,6 +80,9 @@ pub fn Relay.last_words(self) -> Text {
 
 // Returns when to call `advance`, or none if nothing is waiting.
 pub fn Relay.deadline(self) -> MonotonicTime? {
+  claim if @pacer.deadline() is some(look) { result is some(time) and time <= look }
+  claim if @messages.deadline() is some(turn) { result is some(time) and time <= turn }
+
   [@pacer.deadline(), @messages.deadline(), @keys_deadline].filter_map(time => time).min()
 }
 
@@ -81,6 +90,12 @@ pub fn Relay.is_due(self, now: MonotonicTime) -> Bool { is_due(@deadline(), now)
 
 // Does whatever is due, and returns what to send to the form. Call it after keys or a resize too.
 pub fn Relay.advance(edit self, now: MonotonicTime) -> List<u8> {
+  // Once the form has been quiet for long enough, its real cursor is the insertion point.
+  claim if cursor_of(@pane) is some(cursor) {
+    @has_accepted(cursor)
+      or ((old @pacer).last_output() is some(last) and now < last + (old @pacer).patience())
+  }
+
   var for_form = List<u8>()
   if is_due(@keys_deadline, now) {
     @keys.flush()
@@ -112,9 +127,9 @@ fn Relay.look(edit self, now: MonotonicTime) {
     is_wiped: 2 * form.text_count() < @viewer.settled_form.text_count(),
   }
 
+  typing = @typing(form, look.cursor)
   is_pause = @pacer.is_output_paused(now)
   verdict = @pacer.judge(look, now)
-  typing = @typing(form, look.cursor)
   if is_pause or verdict is not :wait {
     is_settled = verdict is :settle
     @messages.notice(Change {
@@ -153,6 +168,9 @@ fn Relay.typing(self, form: Grid, cursor: Point?) -> Focus {
 }
 
 fn Relay.route_keys(edit self, now: MonotonicTime) -> List<u8> {
+  claim @pacer.last_output() == (old @pacer).last_output()
+  claim @pacer.patience() == (old @pacer).patience()
+
   var for_form = List<u8>()
   while @keys.next() is some(event) {
     match action_for(event, @pan_key, @viewer.is_panning, @viewer.handheld.room()) {
