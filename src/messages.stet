@@ -133,6 +133,7 @@ fn sort_queue(edit queue: [Message]) {
 // A warning that blinks or moves before its turn is over needs only that turn. One that has come
 // and gone again during its turn needs another.
 fn Messages.merge_repeat(edit self, posting: Posting) -> Bool {
+  if not posting.story.is_warning() { return false }
   at = @queue.find_where(
     message => message.is_urgent()
       and message.posting.story.text == posting.story.text

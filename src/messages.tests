@@ -919,3 +919,15 @@ test "a counter never goes back to an old value" {
     expect bench.bottom_line() == " Logout in {left} s!"
   }
 }
+
+test "a red warning keeps its turn if its words come back as an ordinary message" {
+  var bench = seal_form()
+  seen = bench.play([
+    ("\r", warn("\u{1b}[31mSeal open\u{1b}[m"), 300),
+    ("\r", warn(""), 300),
+    ("\r", warn("Seal open"), 300),
+    ("\r", warn(""), 2750),
+  ])
+
+  expect seen == [("", 150), (" Seal open", 2500), ("", 1000)]
+}
