@@ -1,7 +1,7 @@
 // The bottom line, where messages from outside the view take turns.
 import extra/tui
 import ./board { Board, Change, Posting }
-import ./grid { cells_of, text_of }
+import ./grid { Cell, cells_of, text_of }
 import ./strip { Strip, page_at }
 import ./view { View }
 import ./viewer { Viewer }
@@ -66,7 +66,21 @@ fn Message.watch(edit self, viewer: Viewer, now: MonotonicTime) {
 }
 
 // The piece of a message that's showing, which begins at its cell `start`.
-data Turn { id: Size, start: Size, ends: MonotonicTime }
+data Turn {
+  id: Size,
+  start: Size,
+  width: Size,
+  cells_left: Size,  // How many came after the piece when it began.
+  ends: MonotonicTime,
+}
+
+fn Message.cells(self) -> List<Cell> { cells_of(@posting.story.text) }
+
+fn Message.turn_from(self, start: Size, width: Size, now: MonotonicTime) -> Turn {
+  cells = @cells()
+  cells_left = cells.size - page_at(cells, start, width).end
+  Turn { id: @posting.id, start, width, cells_left, ends: now + page_time }
+}
 
 pub type Messages {
   board: Board = Board.new(),
@@ -186,9 +200,8 @@ pub fn Messages.advance(edit self, viewer: Viewer, now: MonotonicTime) {
     @queue.any(message => message.is_pressing(viewer.view) and message.posting.id == @turn?.id)
   }
 
-  if @turn is some(turn) and turn.ends <= now {
-    @end_turn(turn, viewer.handheld.room().columns, now)
-  }
+  width = viewer.handheld.room().columns
+  if @turn is some(turn) { @continue_turn(turn, width, now) }
 
   for edit message in @queue {
     if not message.is_read { message.watch(viewer, now) }
@@ -208,10 +221,10 @@ pub fn Messages.advance(edit self, viewer: Viewer, now: MonotonicTime) {
 
   sort_queue(edit @queue)
   next = @choose(viewer.view)
-  id = next?.posting.id
-  if id == @turn?.id { return }
+  if next?.posting.id == @turn?.id { return }
+  turn = next.map(message => message.turn_from(0, width, now))
   @is_warning_next = next is some(message) and not message.is_warning()
-  @turn = id.map(chosen => Turn { id: chosen, start: 0, ends: now + page_time })
+  @turn = turn
 }
 
 fn Messages.choose(self, view: View) -> read Message? {
@@ -247,16 +260,24 @@ fn Messages.first_waiting(self, view: View, is_wanted: fn(Message) -> Bool) -> r
   @queue.first_where(message => is_wanted(message) and not message.is_in(view))
 }
 
-fn Messages.end_turn(edit self, turn: Turn, width: Size, now: MonotonicTime) {
-  @turn = none
+fn Messages.continue_turn(edit self, turn: Turn, width: Size, now: MonotonicTime) {
   at = @queue.find_where(message => message.posting.id == turn.id) else return
-  cells = cells_of(@queue[at].posting.story.text)
+  cells = @queue[at].cells()
   end = page_at(cells, turn.start, width).end
-  if end < cells.size {
-    @turn = Turn { ..turn, start: end, ends: now + page_time }
+
+  // Words that have only just come to fit on the line need their time too.
+  if width != turn.width or cells.size - end < turn.cells_left {
+    @turn = @queue[at].turn_from(turn.start, width, now)
     return
   }
 
+  if now < turn.ends { return }
+  if end < cells.size {
+    @turn = @queue[at].turn_from(end, width, now)
+    return
+  }
+
+  @turn = none
   message = @queue.remove(at)
   @note_turn_over(message)
   @queue.push(Message { ..message, is_read: true })
@@ -274,7 +295,7 @@ pub fn Messages.line(self, width: Size) -> Strip? {
     reverse: message.is_warning() and not message.posting.is_erased(),
   }
 
-  cells = cells_of(message.posting.story.text, style)
+  cells = message.cells()
   page = page_at(cells, turn.start, width)
-  Strip.of(cells, page.start, page.end)
+  Strip.styled(cells, page.start, page.end, style)
 }

@@ -931,3 +931,25 @@ test "a red warning keeps its turn if its words come back as an ordinary message
 
   expect seen == [("", 150), (" Seal open", 2500), ("", 1000)]
 }
+
+test "a handheld that widens just as a piece ends still shows every word" {
+  var bench = seal_form()
+  bench.exchange("\r", warn(unlisted))
+  bench.exchange("\r", warn(""))
+  bench.wait(2349ms)
+  bench.relay.resize(Handheld { columns: 50, rows: 4 })
+  expect bench.play([("", "", 6000)]) == [
+    (" ERROR: the seal number is not on the lender's→", 2500),
+    ("←list for this crate", 2500),
+    ("", 1000),
+  ]
+}
+
+test "a word that a counter makes room for, just as a piece ends, is still shown" {
+  var bench = seal_form()
+  for left in [1001, 1000] { bench.exchange("", warn("Warning in {left} s, do not open")) }
+  bench.wait(2349ms)
+  expect bench.bottom_line() == " Warning in 1000 s, do→"
+  bench.exchange("", warn("Warning in 999 s, do not open"))
+  expect bench.play([("", "", 5000)]) == [(" Warning in 999 s, do not→", 2500), ("←open", 2500)]
+}
