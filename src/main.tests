@@ -44,6 +44,33 @@ test "the pan key can be chosen" with scenarios {
   })
 }
 
+test "a warning waits while the handheld is too narrow to show it" with scenarios {
+  scenarios.run(main, autostart: false, () => {
+    Exec.register("form", Script {
+      steps: [
+        :stdout("Crate: "),
+        :read_until("1"),
+        :stdout("{at(9, 120)}Hot!{at(0, 7)}"),
+        :read_until("2"),
+        :stdout("{at(9, 120)}    {at(0, 7)}"),
+        :read_until("q"),
+      ],
+    })
+
+    app = start_command("form", has_terminal: true)
+    expect shows(app, "Crate")
+    app.resize(2, 24)
+    for key in ["1", "2"] {
+      app.type_text(key)
+      scenarios.wait(30s)
+    }
+
+    expect not shows(app, "Hot!")
+    app.resize(80, 24)
+    expect shows(app, "Hot!")
+  })
+}
+
 test "refuses to start without a terminal, a program or a sensible size" with scenarios {
   scenarios.run(main, autostart: false, () => {
     expect run_command("form").exit_code == 125

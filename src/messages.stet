@@ -196,7 +196,7 @@ pub fn Messages.deadline(self) -> MonotonicTime? { @turn?.ends }
 // Chooses what to show. Call it after any change, and at the deadline.
 pub fn Messages.advance(edit self, viewer: Viewer, now: MonotonicTime) {
   // While a new warning is on the form and outside the view, the line belongs to such a warning.
-  claim if @queue.any(message => message.is_pressing(viewer.view)) {
+  claim if viewer.handheld.rows >= 2 and @queue.any(message => message.is_pressing(viewer.view)) {
     @queue.any(message => message.is_pressing(viewer.view) and message.posting.id == @turn?.id)
   }
 
@@ -220,7 +220,7 @@ pub fn Messages.advance(edit self, viewer: Viewer, now: MonotonicTime) {
   }
 
   sort_queue(edit @queue)
-  next = @choose(viewer.view)
+  next = if viewer.handheld.bottom_lines() > 0 { @choose(viewer.view) } else { none }
   if next?.posting.id == @turn?.id { return }
   turn = next.map(message => message.turn_from(0, width, now))
   @is_warning_next = next is some(message) and not message.is_warning()

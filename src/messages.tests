@@ -953,3 +953,15 @@ test "a word that a counter makes room for, just as a piece ends, is still shown
   bench.exchange("", warn("Warning in 999 s, do not open"))
   expect bench.play([("", "", 5000)]) == [(" Warning in 999 s, do not→", 2500), ("←open", 2500)]
 }
+
+test "a warning waits while the handheld has no bottom line" {
+  var bench = seal_form()
+  bench.relay.resize(Handheld { columns: 26, rows: 1 })
+  _ = bench.play([
+    ("\r", warn("Too wet"), 500),
+    ("\r", warn(""), 10_000),
+    ("{pan_key}\u{7f}\r", "", 100),
+  ])
+  bench.relay.resize(Handheld { columns: 26, rows: 4 })
+  expect bench.play([("", "", 3000)]) == [(" Too wet", 2500), ("", 500)]
+}

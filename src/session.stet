@@ -138,5 +138,8 @@ fn Session.draw(edit self, screen: terminal.Screen) {
 
 fn handheld_of(screen: terminal.Screen) -> Handheld {
   (columns, rows) = screen.size()
-  Handheld { columns: max(columns, min_columns), rows: max(rows, 1) }
+
+  // Nothing is drawn on one that's too narrow, so its messages wait for a bottom line.
+  if columns < min_columns { return Handheld { columns: min_columns, rows: 1 } }
+  Handheld { columns, rows: max(rows, 1) }
 }
