@@ -161,9 +161,19 @@ fn Posting.has_letters_of(self, story: Story) -> Bool {
     and letters_of(cells_of(@story.text)) == letters_of(cells_of(story.text))
 }
 
-// Returns the digits of a warning, other than the time of day.
+// Returns the digits of a warning with their signs and separators, other than the time of day.
 fn numbers_in(story: Story) -> List<Char> {
-  story.warning.flat_map(phrase => without_times(phrase.text).char_list().filter(unicode.is_digit))
+  var numbers = List<Char>()
+  for phrase in story.warning {
+    chars = without_times(phrase.text).char_list()
+    for at, char in chars {
+      if not unicode.is_digit(char) { continue }
+      if at > 0 and chars[at - 1] is ' ' | '.' | ',' | '+' | '-' { numbers.push(chars[at - 1]) }
+      numbers.push(char)
+    }
+  }
+
+  numbers
 }
 
 fn Board.replace_postings(edit self, postings: [Posting], on_screen: [Phrase], is_settled: Bool) {

@@ -965,3 +965,19 @@ test "a warning waits while the handheld has no bottom line" {
   bench.relay.resize(Handheld { columns: 26, rows: 4 })
   expect bench.play([("", "", 3000)]) == [(" Too wet", 2500), ("", 500)]
 }
+
+test "a warning with the same digits in another number is a new one" {
+  (first, second) = each(("1.5", "15"), ("4", "-4"), ("12.5", "1.25"), ("1 x 23", "12 x 3"))
+  var bench = seal_form()
+  _ = bench.play([("\r", warn("Too low: {first}"), 3000), ("\r", warn("Too low: {second}"), 50)])
+  bench.exchange("", warn(""))
+  expect bench.bottom_lines(2) == [" Too low: {second}", ""]
+}
+
+test "a warning with a spinner or a clock stays the same one" {
+  endings = each(["|", "/", "-"], [".", "..", "..."], [" 9:41", " 9:42", " 9:43"])
+  var bench = seal_form()
+  for tick in 0..20 { bench.exchange("\r", warn("Error 5{endings[tick % 3]}")) }
+  bench.exchange("", warn(""))
+  expect bench.bottom_line() == ""
+}
