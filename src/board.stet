@@ -231,6 +231,8 @@ fn mark_dismissed(edit postings: [Posting], id: Size) {
 
 // Returns the messages on the form, and the warnings erased since the last call, from the top down.
 pub fn Board.report(edit self) -> List<Posting> {
+  claim result.all_distinct(posting => posting.id)
+
   latest = Map.of(replace(edit @erased, []) + @postings, posting => (posting.id, copy posting))
   latest.values()
     .filter(posting => not posting.is_dismissed)

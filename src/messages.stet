@@ -1,4 +1,6 @@
 // The bottom line, where messages from outside the view take turns.
+part messages_spec
+
 import extra/tui
 import ./board { Board, Change, Posting }
 import ./grid { Cell, cells_of, text_of }
@@ -44,12 +46,11 @@ fn Message.is_outdated(self, postings: [Posting]) -> Bool {
     )
 }
 
-spec fn Message.is_pressing(self, view: View) -> Bool {
-  @is_warning() and not @is_read and @posting.presence is :on_form and not @is_in(view)
-}
-
 // A warning has to be in view for as long as a turn would take, since it may be erased sooner.
 fn Message.watch(edit self, viewer: Viewer, now: MonotonicTime) {
+  proved require not @is_read
+  claim @is_watched(old self, viewer.view, now)
+
   if not @is_warning() {
     @is_read = @is_in(viewer.view)
     return
@@ -77,6 +78,8 @@ data Turn {
 fn Message.cells(self) -> List<Cell> { cells_of(@posting.story.text) }
 
 fn Message.turn_from(self, start: Size, width: Size, now: MonotonicTime) -> Turn {
+  claim result.cells_left + page_at(@cells(), start, width).end == @cells().size
+
   cells = @cells()
   cells_left = cells.size - page_at(cells, start, width).end
   Turn { id: @posting.id, start, width, cells_left, ends: now + page_time }
@@ -89,6 +92,7 @@ pub type Messages {
   is_warning_next: Bool = false,  // Warnings get at least every other turn.
   is_after_gone: Bool = false,    // The last warning to end its turn had gone.
 }
+  claim @queue.all_distinct(message => message.posting.id)
 
 pub fn Messages.new() -> Messages { Messages {} }
 
@@ -102,22 +106,30 @@ pub fn Messages.note_command(edit self, is_ahead: Bool) { @board.note_command(is
 // Brings the queue up to date with what has been noticed.
 pub fn Messages.catch_up(edit self) {
   postings = @board.report()
-  var arrivals = Map.of(postings, posting => (posting.id, copy posting))
+  @take_in(postings)
+}
+
+fn Messages.take_in(edit self, postings: [Posting]) {
+  proved require postings.all_distinct(posting => posting.id)
+
+  known = Set.of(@queue.map(message => message.posting.id))
   var busy_rows = Set<Size>()
-  for message in replace(edit @queue, []) {
+  for message in @queue {
     if message.is_urgent() { busy_rows.add(message.posting.story.row) }
-    if arrivals.swap_remove(message.posting.id) is some(posting) {
-      @queue.push(Message { ..message, posting })
-    } else if message.posting.is_erased() {
-      @queue.push(message)
-    }
   }
 
-  @queue.retain(message => not message.is_outdated(postings))
-  sort_queue(edit @queue)
+  @update_queue(postings)
   var front = List<Message>()
-  for posting in postings {
-    if not arrivals.has(posting.id) { continue }
+  for at, posting in postings {
+    invariant @queue.all_distinct(message => message.posting.id)
+    invariant front.all_distinct(message => message.posting.id)
+    invariant every message in front { not @has_id(message.posting.id) }
+    invariant every later in postings[at..] {
+      known.has(later.id)
+        or not (@has_id(later.id) or front.any(message => message.posting.id == later.id))
+    }
+
+    if known.has(posting.id) { continue }
     arrival = Message(posting)
     if arrival.is_outdated(postings) or @merge_repeat(posting) { continue }
 
@@ -139,6 +151,19 @@ pub fn Messages.catch_up(edit self) {
   @queue = front + @queue
 }
 
+fn Messages.update_queue(edit self, postings: [Posting]) {
+  claim every message in @queue { (old self).has_id(message.posting.id) }
+
+  latest = Map.of(postings, posting => (posting.id, copy posting))
+  @queue.retain(message => message.posting.is_erased() or latest.has(message.posting.id))
+  for edit message in @queue {
+    if latest.get(message.posting.id) is some(posting) { message.posting = posting }
+  }
+
+  @queue.retain(message => not message.is_outdated(postings))
+  sort_queue(edit @queue)
+}
+
 // Of the messages that haven't been read, those that are still on the form come first.
 fn sort_queue(edit queue: [Message]) {
   queue.sort_by(message => (message.is_read, message.posting.is_erased()))
@@ -147,6 +172,11 @@ fn sort_queue(edit queue: [Message]) {
 // A warning that blinks or moves before its turn is over needs only that turn. One that has come
 // and gone again during its turn needs another.
 fn Messages.merge_repeat(edit self, posting: Posting) -> Bool {
+  proved require not @has_id(posting.id)
+  claim every message in @queue {
+    (result and message.posting.id == posting.id) or (old self).has_id(message.posting.id)
+  }
+
   if not posting.story.is_warning() { return false }
   at = @queue.find_where(
     message => message.is_urgent()
@@ -200,15 +230,90 @@ pub fn Messages.advance(edit self, viewer: Viewer, now: MonotonicTime) {
     @queue.any(message => message.is_pressing(viewer.view) and message.posting.id == @turn?.id)
   }
 
+  // The line is never idle, or given to an ordinary message, while any warning is waiting for it.
+  claim if viewer.handheld.rows >= 2
+      and @queue.any(message => message.is_owed() and not message.is_in(viewer.view)) {
+    @queue.any(
+      message => message.posting.story.warning.size > 0 and message.posting.id == @turn?.id
+    )
+  }
+
+  // A warning is owed until its last piece has had its time, or it has been in view for as long.
+  spec columns = viewer.handheld.columns - 2
+  claim every message in old @queue {
+    if message.is_owed() {
+      @queue.any(kept => kept.is_owed() and kept.posting == message.posting)
+        or (old @turn is some(turn)
+          and turn.is_over(message, columns, now)
+          and page_at(message.cells(), turn.start, columns).end == message.cells().size)
+        or message.has_been_in_view(now)
+    }
+  }
+
+  // Each piece gets 2.5 s. A turn begins with the first, and goes on from where the last one ended.
+  claim if @turn is some(turn) {
+    viewer.handheld.rows >= 2
+      and turn.width == columns
+      and (turn == old @turn or turn.ends == now + 2500ms)
+  }
+
+  claim if @turn is some(turn) and turn.start > 0 {
+    old @turn is some(last)
+      and last.id == turn.id
+      and (turn.start == last.start or any message in old @queue {
+        last.is_over(message, columns, now)
+          and turn.start == page_at(message.cells(), last.start, columns).end
+      })
+  }
+
+  // A piece that hasn't changed gets no more than that, and the last one finishes the warning.
+  claim every message in old @queue {
+    if old @turn is some(last) and last.id == message.posting.id and last.width == columns {
+      end = page_at(message.cells(), last.start, columns).end
+      if message.cells().size - end >= last.cells_left {
+        if now < last.ends {
+          @turn == last or @turn?.id != last.id
+        } else if end < message.cells().size {
+          @turn?.start == end or @turn?.id != last.id
+        } else {
+          not @queue.any(kept => kept.is_owed() and kept.posting.id == last.id)
+        }
+      }
+    }
+  }
+
+  // Time in view is counted only from when a warning came into it, and only while it stays.
+  claim every message in @queue {
+    if message.is_owed() and message.in_view_since is some(since) {
+      message.is_in(viewer.view)
+        and (since == now
+          or (old @queue).any(was => was.posting == message.posting and was.in_view_since == since))
+    }
+  }
+
   width = viewer.handheld.room().columns
   if @turn is some(turn) { @continue_turn(turn, width, now) }
+
+  @watch_view(viewer, now)
+  @drop_finished()
+  @give_turn(viewer, now)
+}
+
+fn Messages.watch_view(edit self, viewer: Viewer, now: MonotonicTime) {
+  claim @queue.size == old @queue.size
+  claim every at, message in @queue { message.is_watched((old @queue)[at], viewer.view, now) }
 
   for edit message in @queue {
     if not message.is_read { message.watch(viewer, now) }
   }
+}
 
-  // A warning that's erased, or in the courier's own field, gets just the one turn. But one that's
-  // having a turn between two that have gone finishes it.
+// A warning that's erased, or in the courier's own field, gets just the one turn. But one that's
+// having a turn between two that have gone finishes it.
+fn Messages.drop_finished(edit self) {
+  claim @keeps_warnings_of(old self)
+  claim every message in @queue { (old @queue).has(message) }
+
   is_between = @is_after_gone and @queue.any(message => message.is_in_backlog())
   finishing = if is_between { @turn?.id } else { none }
   @queue.retain(
@@ -216,13 +321,21 @@ pub fn Messages.advance(edit self, viewer: Viewer, now: MonotonicTime) {
       or message.posting.id == finishing
   )
   for message in @queue.filter(each => each.is_read and each.posting.is_in_field) {
+    invariant @keeps_warnings_of(old self)
+    invariant every kept in @queue { (old @queue).has(kept) }
+
     @drop(message.posting.id)
   }
 
   sort_queue(edit @queue)
+}
+
+fn Messages.give_turn(edit self, viewer: Viewer, now: MonotonicTime) {
+  claim @turn == old @turn or @turn?.id != (old @turn)?.id
+
   next = if viewer.handheld.bottom_lines() > 0 { @choose(viewer.view) } else { none }
   if next?.posting.id == @turn?.id { return }
-  turn = next.map(message => message.turn_from(0, width, now))
+  turn = next.map(message => message.turn_from(0, viewer.handheld.room().columns, now))
   @is_warning_next = next is some(message) and not message.is_warning()
   @turn = turn
 }
@@ -261,6 +374,20 @@ fn Messages.first_waiting(self, view: View, is_wanted: fn(Message) -> Bool) -> r
 }
 
 fn Messages.continue_turn(edit self, turn: Turn, width: Size, now: MonotonicTime) {
+  claim every message in old @queue {
+    @queue.has(message)
+      or (turn.is_over(message, width, now)
+        and page_at(message.cells(), turn.start, width).end == message.cells().size)
+  }
+
+  claim every message in @queue { message.is_read or (old @queue).has(message) }
+  claim every message in old @queue {
+    if turn.id == message.posting.id and turn.width == width and now < turn.ends {
+      @turn == old @turn
+        or message.cells().size - page_at(message.cells(), turn.start, width).end < turn.cells_left
+    }
+  }
+
   at = @queue.find_where(message => message.posting.id == turn.id) else return
   cells = @queue[at].cells()
   end = page_at(cells, turn.start, width).end
@@ -288,6 +415,16 @@ fn Messages.note_turn_over(edit self, message: Message) {
 }
 
 pub fn Messages.line(self, width: Size) -> Strip? {
+  // It has the piece whose turn it is, and that piece's marks.
+  claim every message in @queue {
+    if @turn is some(turn) and turn.id == message.posting.id {
+      piece = page_at(message.cells(), turn.start, width)
+      result is some(strip)
+        and strip.cells.size == piece.end - piece.start
+        and strip.reads(message.cells(), piece.start)
+    }
+  }
+
   turn = try @turn
   message = try @queue.first_where(each => each.posting.id == turn.id)
   style = tui.Style {

@@ -12,7 +12,7 @@ pub data Story {
   phrases: List<Phrase>,
   warning: List<Phrase>,  // The phrases of its warning, without others that share the row.
   text: Text,
-}
+} where not phrases.is_empty()
 
 pub fn Story.is_warning(self) -> Bool { not @warning.is_empty() }
 

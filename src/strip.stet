@@ -107,6 +107,13 @@ fn is_between_digits(row: [Cell], at: Size) -> Bool {
 pub fn page_at(cells: [Cell], from: Size, width: Size) -> Span {
   claim result.start <= result.end <= cells.size and result.end - result.start <= width
 
+  // It skips only spaces and always gets further, so the pages add up to the whole text.
+  claim if from < cells.size {
+    from <= result.start
+      and (every at in from..result.start { cells[at].char == ' ' })
+      and (width == 0 or from < result.end)
+  }
+
   // A message whose number has changed may have become shorter.
   var start = if from < cells.size { from } else { 0 }
   while start < cells.size and cells[start].char == ' ' { start += 1 }

@@ -1,0 +1,36 @@
+// The terms that the claims about the bottom line use.
+part of messages
+
+// Whether it's a warning that the courier is still to be shown.
+spec fn Message.is_owed(self) -> Bool { @posting.story.warning.size > 0 and not @is_read }
+
+spec fn Message.is_pressing(self, view: View) -> Bool {
+  @is_owed() and @posting.presence is :on_form and not @is_in(view)
+}
+
+// Whether this piece of a message has had its time on a line of this width.
+spec fn Turn.is_over(self, message: Message, width: Int, now: MonotonicTime) -> Bool {
+  @id == message.posting.id and @width == width and @ends <= now
+}
+
+spec fn Message.has_been_in_view(self, now: MonotonicTime) -> Bool {
+  @in_view_since is some(since) and now - since >= 2500ms
+}
+
+// Whether this is what a look at the view may make of a message.
+spec fn Message.is_watched(self, was: Message, view: View, now: MonotonicTime) -> Bool {
+  @posting == was.posting
+    and (if was.is_read { @is_read })
+    and (if was.is_owed() { @is_owed() or was.has_been_in_view(now) })
+    and if @is_owed() and @in_view_since is some(since) {
+      @is_in(view) and (since == now or since == was.in_view_since)
+    }
+}
+
+spec fn Messages.keeps_warnings_of(self, was: Messages) -> Bool {
+  every message in was.queue {
+    if message.is_owed() { @queue.has(message) }
+  }
+}
+
+spec fn Messages.has_id(self, id: Int) -> Bool { @queue.any(message => message.posting.id == id) }
