@@ -93,6 +93,18 @@ pub type Messages {
   is_after_gone: Bool = false,    // The last warning to end its turn had gone.
 }
   claim @queue.all_distinct(message => message.posting.id)
+  // Those that are left out have claims of their own, which say when a warning may go.
+  claim every method except [
+    catch_up,
+    take_in,
+    update_queue,
+    merge_repeat,
+    dismiss,
+    drop,
+    advance,
+    continue_turn,
+    watch_view,
+  ] { @keeps_warnings_of(old self) }
 
 pub fn Messages.new() -> Messages { Messages {} }
 
@@ -105,12 +117,33 @@ pub fn Messages.note_command(edit self, is_ahead: Bool) { @board.note_command(is
 
 // Brings the queue up to date with what has been noticed.
 pub fn Messages.catch_up(edit self) {
+  claim Board.report called
+    and after Board.report returned postings { Messages.take_in(postings: postings) called }
+
   postings = @board.report()
   @take_in(postings)
 }
 
 fn Messages.take_in(edit self, postings: [Posting]) {
   proved require postings.all_distinct(posting => posting.id)
+
+  // Every new warning that has been there for a pause is owed, unless its numbers were replaced.
+  claim every posting in postings {
+    (old self).has_id(posting.id)
+      or @accounts_for(Message { posting, appeared: posting.appeared }, postings)
+  }
+
+  // One that was owed still is, as the board now has it, or as it was when it was erased.
+  claim every message in old @queue {
+    if postings.first_where(posting => posting.id == message.posting.id) is some(posting) {
+      @accounts_for(Message { ..message, posting }, postings)
+    } else if message.posting.presence is :erased {
+      @accounts_for(message, postings)
+    }
+  }
+
+  // A turn is never moved on, or cut short.
+  claim @turn?.start == (old @turn)?.start and @turn?.ends == (old @turn)?.ends
 
   known = Set.of(@queue.map(message => message.posting.id))
   var busy_rows = Set<Size>()
@@ -119,8 +152,21 @@ fn Messages.take_in(edit self, postings: [Posting]) {
   }
 
   @update_queue(postings)
+  spec updated = @queue
   var front = List<Message>()
   for at, posting in postings {
+    invariant every message in updated {
+      if message.is_owed() and message.posting.has_paused {
+        owes(@queue, message.posting.story.text)
+      }
+    }
+
+    invariant every earlier in postings[..at] {
+      known.has(earlier.id)
+        or owes(front, earlier.story.text)
+        or @accounts_for(Message { posting: earlier, appeared: earlier.appeared }, postings)
+    }
+
     invariant @queue.all_distinct(message => message.posting.id)
     invariant front.all_distinct(message => message.posting.id)
     invariant every message in front { not @has_id(message.posting.id) }
@@ -152,7 +198,16 @@ fn Messages.take_in(edit self, postings: [Posting]) {
 }
 
 fn Messages.update_queue(edit self, postings: [Posting]) {
+  proved require postings.all_distinct(posting => posting.id)
   claim every message in @queue { (old self).has_id(message.posting.id) }
+  claim every message in old @queue {
+    if postings.first_where(posting => posting.id == message.posting.id) is some(posting) {
+      @queue.has(Message { ..message, posting })
+        or Message { ..message, posting }.is_replaced(postings)
+    } else if message.posting.presence is :erased {
+      @queue.has(message) or message.is_replaced(postings)
+    }
+  }
 
   latest = Map.of(postings, posting => (posting.id, copy posting))
   @queue.retain(message => message.posting.is_erased() or latest.has(message.posting.id))
@@ -173,6 +228,16 @@ fn sort_queue(edit queue: [Message]) {
 // and gone again during its turn needs another.
 fn Messages.merge_repeat(edit self, posting: Posting) -> Bool {
   proved require not @has_id(posting.id)
+  claim @turn == old @turn
+    or (@turn?.id == posting.id and any message in old @queue {
+      message.posting.id == (old @turn)?.id and message.posting.story.text == posting.story.text
+    })
+
+  claim if result and posting.has_paused { owes(@queue, posting.story.text) }
+  claim every message in old @queue {
+    if message.is_owed() and message.posting.has_paused { owes(@queue, message.posting.story.text) }
+  }
+
   claim every message in @queue {
     (result and message.posting.id == posting.id) or (old self).has_id(message.posting.id)
   }
@@ -200,14 +265,20 @@ fn Messages.merge_repeat(edit self, posting: Posting) -> Bool {
 
 // An ordinary message that has been shown goes when the courier moves on. A warning stays.
 pub fn Messages.leave_field(edit self) {
+  claim @keeps_warnings_of(old self)
+
   @board.leave_field()
   for message in @queue.filter(each => each.is_read and not each.is_warning()) {
+    invariant @keeps_warnings_of(old self)
+
     @drop(message.posting.id)
   }
 }
 
 // Drops the message that's showing.
 pub fn Messages.dismiss(edit self) {
+  claim every message in old @queue { @queue.has(message) or message.posting.id == (old @turn)?.id }
+
   turn = @turn.take() else return
   if @queue.first_where(message => message.posting.id == turn.id) is some(message) {
     @note_turn_over(message)

@@ -34,3 +34,29 @@ spec fn Messages.keeps_warnings_of(self, was: Messages) -> Bool {
 }
 
 spec fn Messages.has_id(self, id: Int) -> Bool { @queue.any(message => message.posting.id == id) }
+
+// Whether it has been erased, and another differs only in its numbers, with no command in between.
+spec fn Message.is_replaced(self, postings: [Posting]) -> Bool {
+  @posting.presence is :erased and any later in postings {
+    later.appeared > @posting.appeared
+      and later.last_command < @appeared
+      and later.story.row == @posting.story.row
+      and later.story.renumbers(@posting.story)
+  }
+}
+
+spec fn owes(queue: [Message], text: Str) -> Bool {
+  queue.any(
+    message => message.is_owed()
+      and message.posting.has_paused
+      and message.posting.story.text == text
+  )
+}
+
+// Whether the courier is still to be shown a message's words, if it's a warning that calls for
+// that.
+spec fn Messages.accounts_for(self, message: Message, postings: [Posting]) -> Bool {
+  if message.is_owed() and message.posting.has_paused {
+    owes(@queue, message.posting.story.text) or message.is_replaced(postings)
+  }
+}
