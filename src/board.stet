@@ -52,9 +52,27 @@ pub data Change {
   is_pause: Bool,
 }
 
+// Whether each warning is still followed, or is to be reported as erased. The exceptions are one
+// whose words are all still in their place, and one that has become the start of a longer one.
+spec fn Board.follows_on_from(self, was: Board, on_screen: [Phrase]) -> Bool {
+  was.erased.is_prefix_of(@erased)
+    and every earlier in was.postings { @follows(earlier, on_screen) }
+}
+
+spec fn Board.follows(self, earlier: Posting, on_screen: [Phrase]) -> Bool {
+  @postings.any(posting => posting.id == earlier.id or posting.story.adds_to(earlier.story))
+    or @erased.has(Posting { ..earlier, presence: :erased })
+    or earlier.story.warning.all(phrase => phrase.is_within(on_screen))
+}
+
 // Takes in a screen. One that hasn't settled may be half painted, so only a warning can be told
 // from the rest, and what's missing may come back.
 pub fn Board.read(edit self, change: Change) {
+  claim @follows_on_from(
+    old self,
+    news.compare(change.before, change.after, change.typing, old @covered).on_screen,
+  )
+
   var found = news.compare(change.before, change.after, change.typing, @covered)
   in_field = found.on_screen.filter(
     phrase => @is_printed_at_cursor(phrase, change) and not found.added.has(phrase)
@@ -177,9 +195,14 @@ fn numbers_in(story: Story) -> List<Char> {
 }
 
 fn Board.replace_postings(edit self, postings: [Posting], on_screen: [Phrase], is_settled: Bool) {
+  claim @follows_on_from(old self, on_screen)
+
   ids = Set.of(postings.map(posting => posting.id))
   rows = Set.of(postings.map(posting => posting.story.row))
-  for earlier in replace(edit @postings, postings) {
+  for at, earlier in replace(edit @postings, postings) {
+    invariant postings.is_prefix_of(@postings) and (old @erased).is_prefix_of(@erased)
+    invariant every done in (old @postings)[..at] { @follows(done, on_screen) }
+
     if ids.has(earlier.id) { continue }
     had_settled = @settled.any(posting => posting.id == earlier.id)
     may_come_back = had_settled and not is_settled and not rows.has(earlier.story.row)
@@ -224,6 +247,8 @@ pub fn Board.dismiss(edit self, id: Size) {
 }
 
 fn mark_dismissed(edit postings: [Posting], id: Size) {
+  claim every at, posting in postings { posting.id == id or posting == (old postings)[at] }
+
   for edit posting in postings {
     if posting.id == id { posting.is_dismissed = true }
   }
@@ -232,6 +257,14 @@ fn mark_dismissed(edit postings: [Posting], id: Size) {
 // Returns the messages on the form, and the warnings erased since the last call, from the top down.
 pub fn Board.report(edit self) -> List<Posting> {
   claim result.all_distinct(posting => posting.id)
+
+  // Only one that has been dismissed is left out.
+  spec known = old @erased + old @postings
+  claim every posting in result { known.has(posting) }
+  claim every posting in known {
+    result.any(each => each.id == posting.id)
+      or known.any(each => each.id == posting.id and each.is_dismissed)
+  }
 
   latest = Map.of(replace(edit @erased, []) + @postings, posting => (posting.id, copy posting))
   latest.values()

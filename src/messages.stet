@@ -296,18 +296,7 @@ pub fn Messages.deadline(self) -> MonotonicTime? { @turn?.ends }
 
 // Chooses what to show. Call it after any change, and at the deadline.
 pub fn Messages.advance(edit self, viewer: Viewer, now: MonotonicTime) {
-  // While a new warning is on the form and outside the view, the line belongs to such a warning.
-  claim if viewer.handheld.rows >= 2 and @queue.any(message => message.is_pressing(viewer.view)) {
-    @queue.any(message => message.is_pressing(viewer.view) and message.posting.id == @turn?.id)
-  }
-
-  // The line is never idle, or given to an ordinary message, while any warning is waiting for it.
-  claim if viewer.handheld.rows >= 2
-      and @queue.any(message => message.is_owed() and not message.is_in(viewer.view)) {
-    @queue.any(
-      message => message.posting.story.warning.size > 0 and message.posting.id == @turn?.id
-    )
-  }
+  claim @gives_warnings_the_line(viewer)
 
   // A warning is owed until its last piece has had its time, or it has been in view for as long.
   spec columns = viewer.handheld.columns - 2
@@ -403,6 +392,7 @@ fn Messages.drop_finished(edit self) {
 
 fn Messages.give_turn(edit self, viewer: Viewer, now: MonotonicTime) {
   claim @turn == old @turn or @turn?.id != (old @turn)?.id
+  claim if @turn is some(turn) { @has_id(turn.id) }
 
   next = if viewer.handheld.bottom_lines() > 0 { @choose(viewer.view) } else { none }
   if next?.posting.id == @turn?.id { return }
@@ -451,7 +441,10 @@ fn Messages.continue_turn(edit self, turn: Turn, width: Size, now: MonotonicTime
         and page_at(message.cells(), turn.start, width).end == message.cells().size)
   }
 
-  claim every message in @queue { message.is_read or (old @queue).has(message) }
+  claim every message in @queue {
+    (old @queue).has(message) or (message.is_read and (old self).has_id(message.posting.id))
+  }
+
   claim every message in old @queue {
     if turn.id == message.posting.id and turn.width == width and now < turn.ends {
       @turn == old @turn

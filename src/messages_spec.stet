@@ -60,3 +60,17 @@ spec fn Messages.accounts_for(self, message: Message, postings: [Posting]) -> Bo
     owes(@queue, message.posting.story.text) or message.is_replaced(postings)
   }
 }
+
+// While any warning is owed and outside the view, the line belongs to a warning. While such a one
+// is on the form, it belongs to such a one.
+pub spec fn Messages.gives_warnings_the_line(self, viewer: Viewer) -> Bool {
+  if viewer.handheld.rows < 2 { return @turn is none }
+  (if @queue.any(message => message.is_owed() and not message.is_in(viewer.view)) {
+    @queue.any(
+      message => message.posting.story.warning.size > 0 and message.posting.id == @turn?.id
+    )
+  })
+    and if @queue.any(message => message.is_pressing(viewer.view)) {
+      @queue.any(message => message.is_pressing(viewer.view) and message.posting.id == @turn?.id)
+    }
+}

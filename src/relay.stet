@@ -50,7 +50,7 @@ pub fn Relay.new(config: Config, handheld: Handheld, now: MonotonicTime) -> Rela
 
 // Takes what the form has printed, and returns the answers to any queries in it.
 pub fn Relay.read_output(edit self, bytes: [u8], now: MonotonicTime) -> Text {
-  claim identical(@viewer, old @viewer)
+  claim identical(@viewer, old @viewer) and identical(@messages, old @messages)
 
   @pacer.note_output(bytes, now)
   @pane.push(bytes)
@@ -65,6 +65,9 @@ pub fn Relay.read_keys(edit self, bytes: [u8], now: MonotonicTime) -> List<u8> {
 pub fn Relay.resize(edit self, handheld: Handheld) { @viewer.resize(handheld) }
 
 pub fn Relay.picture(self) -> Picture {
+  // The bottom line is cut to the width that its turns are counted by.
+  claim identical(result.bottom, @messages.line(@viewer.handheld.columns - 2))
+
   @viewer.picture(@messages.line(@viewer.handheld.room().columns))
 }
 
@@ -96,6 +99,10 @@ pub fn Relay.advance(edit self, now: MonotonicTime) -> List<u8> {
       or ((old @pacer).last_output() is some(last) and now < last + (old @pacer).patience())
   }
 
+  // The bottom line is chosen for the view as it ends up, and only a key dismisses a message.
+  claim @messages.gives_warnings_the_line(@viewer)
+  claim before Messages.dismiss(_) { last action_for returned :dismiss }
+
   var for_form = List<u8>()
   if is_due(@keys_deadline, now) {
     @keys.flush()
@@ -115,6 +122,14 @@ fn Relay.look(edit self, now: MonotonicTime) {
   claim @viewer.is_panning == old @viewer.is_panning
   claim before Viewer.settle(_, _, _) { Pacer.judge returned :settle }
   claim before Viewer.step(_, _, _) { Pacer.judge returned :step(_) }
+
+  // Warnings are looked for at every pause, and queued whenever the picture is brought up to date.
+  claim if (old @pacer).is_output_paused(now) {
+    any Messages.notice(_, change) returned _ { change.is_pause }
+  }
+
+  claim Pacer.judge returned :wait or Messages.catch_up called
+  claim before Messages.catch_up(_) { Messages.notice called }
 
   form = Grid.of(@pane)
   look = Look {
