@@ -23,6 +23,9 @@ pub fn follow(
 ) -> List<Size> {
   require room >= 1, focus < needed.size, needed[focus]
   claim result.has(focus) and result.size <= room and is_faithful(result, needed)
+  claim if wishes.is_empty() and hold(shown, needed, room).has(focus) {
+    result == hold(shown, needed, room)
+  }
 
   // `at` and `wish` are positions in `kept`, and not lines of the form.
   kept = kept_lines(needed)
@@ -45,6 +48,9 @@ pub fn follow(
 pub fn hold(shown: [Size], needed: [Bool], room: Size) -> List<Size> {
   claim result.size <= room and is_faithful(result, needed)
   claim if is_faithful(shown, needed) and shown.size <= room { result.starts_with(shown) }
+  claim if room > 0 and shown.first() is some(first) and first < needed.size {
+    result.first() == first
+  }
 
   var lines = List<Size>(), passed = 0
   for line in start_of(shown)..needed.size {

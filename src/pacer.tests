@@ -84,6 +84,16 @@ test "typing is echoed without waiting for a rest" {
   }
 }
 
+test "erasing doesn't move the view while the cursor is in it" {
+  var bench = Bench.new()
+  bench.exchange("\t", "{at(8, 3)}{"a".repeat(60)}")
+  before = bench.view()
+  for _ in 0..15 {
+    bench.exchange(backspace, "\u{8} \u{8}")
+    expect bench.view() == before
+  }
+}
+
 test "typing is followed in a form that repaints at every key" {
   var bench = Bench.new()
   bench.exchange("\t", at(8, 3))

@@ -67,6 +67,9 @@ pub spec fn only_repeats(row: [Cell], column: Int) -> Bool {
 pub fn View.follow(self, form: Grid, room: Room, focus: Focus, is_entering: Bool) -> View {
   require form.has(focus.point)
   claim result.shows(focus.point) and result.fits(form, room) and result.hides_only_space(form)
+  claim is_entering
+    or result == @hold(form, room, focus)
+    or not @hold(form, room, focus).shows(focus.point)
 
   (row_wishes, column_wishes) = if is_entering { wishes(form, room, focus) } else { ([], []) }
   rows = axis.follow(@rows, needed_rows(form, focus), room.rows, focus.point.row, row_wishes)
@@ -80,6 +83,10 @@ pub fn View.follow(self, form: Grid, room: Room, focus: Focus, is_entering: Bool
 // Stays where it is, wherever the focus has gone.
 pub fn View.hold(self, form: Grid, room: Room, focus: Focus) -> View {
   claim result.fits(form, room) and result.hides_only_space(form)
+  claim if @fits(form, room) {
+    result.rows.starts_with(@rows.first_items(1))
+      and result.columns.starts_with(@columns.first_items(1))
+  }
 
   rows = axis.hold(@rows, needed_rows(form, focus), room.rows)
   View { rows, columns: axis.hold(@columns, needed_columns(form, rows, focus), room.columns) }

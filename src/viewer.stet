@@ -21,6 +21,12 @@ pub type Viewer {
   claim @focus.field.has(@focus.point)
   claim @view.fits(@form, @handheld.room()) and @view.hides_only_space(@form)
 
+spec fn Viewer.has_held(self, was: View) -> Bool {
+  if was.hold(@form, @handheld.room(), @focus) returns held {
+    @view == held or not held.shows(@focus.point)
+  }
+}
+
 pub fn Viewer.new(handheld: Handheld, form: Grid) -> Viewer {
   point = Point { row: 0, column: 0 }
   focus = Focus { point, field: Field.at(form, point) }
@@ -37,6 +43,9 @@ pub fn Viewer.settle(edit self, form: Grid, cursor: Point?) {
     or (@focus.field.is_same(old @focus.field)
       and every source in old @focus.field.sources { source.is_on(form) })
 
+  // Within a field, the view is held still unless that would lose the insertion point.
+  claim if @focus.field.is_same(old @focus.field) { @has_held(old @view) }
+
   point = cursor else new_highlight(@settled_form, form) else @focus.point
   field = @focus.field.after_move(@form, form, point)
   is_entering = not field.is_same(@focus.field)
@@ -52,7 +61,7 @@ pub fn Viewer.settle(edit self, form: Grid, cursor: Point?) {
 pub fn Viewer.step(edit self, form: Grid, column: Size) {
   proved require @focus.field.columns.start <= column
   claim @focus.point == Point { row: old @focus.point.row, column }
-  claim @focus.field.is_same(old @focus.field)
+  claim @focus.field.is_same(old @focus.field) and @has_held(old @view)
 
   focus = Focus {
     point: Point { ..@focus.point, column },
@@ -64,7 +73,7 @@ pub fn Viewer.step(edit self, form: Grid, column: Size) {
 
 // Shows a screen that the form is still painting.
 pub fn Viewer.refresh(edit self, form: Grid) {
-  claim @focus == old @focus
+  claim @focus == old @focus and @has_held(old @view)
 
   @show(form, @focus, @view, is_entering: false)
 }
