@@ -27,6 +27,15 @@ pub fn action_for(
     }
   }
 
+  // While panning, the form gets every key and paste but those that the relay uses.
+  claim if is_panning and event is :key(_, _) | :paste(_) {
+    (result is not :send)
+      == (tui.Keystroke.from_event(event) == pan_key
+        or event
+          is :key(:up | :down | :left | :right | :page_up | :page_down | :home | :end, :plain)
+        or event is :key(:backspace | :delete | :escape | :enter, :plain) | :key(:char('h'), :ctrl))
+  }
+
   if tui.Keystroke.from_event(event) == pan_key {
     return if is_panning { :stop_panning } else { :start_panning }
   }

@@ -39,3 +39,49 @@ test "a message can be dismissed" {
   bench.exchange("1", "1")
   expect bench.bottom_line() == "" and bench.sent == "1".bytes
 }
+
+type WhilePanning = is_kept | ends_panning | is_sent
+
+table Press  | keys: Str                   | while_panning: WhilePanning {
+  pan        | "\u{1d}"                    | :ends_panning
+  enter      | "\r"                        | :ends_panning
+  up         | "\u{1b}[A"                  | :is_kept
+  down       | "\u{1b}[B"                  | :is_kept
+  right      | "\u{1b}[C"                  | :is_kept
+  left       | "\u{1b}[D"                  | :is_kept
+  page_up    | "\u{1b}[5~"                 | :is_kept
+  page_down  | "\u{1b}[6~"                 | :is_kept
+  home       | "\u{1b}[H"                  | :is_kept
+  end        | "\u{1b}[F"                  | :is_kept
+  backspace  | "\u{7f}"                    | :is_kept
+  delete     | "\u{1b}[3~"                 | :is_kept
+  letter     | "é"                         | :is_sent
+  tab        | "\t"                        | :is_sent
+  function   | "\u{1b}[21~"                | :is_sent
+  ctrl_right | "\u{1b}[1;5C"               | :is_sent
+  paste      | "\u{1b}[200~a b\u{1b}[201~" | :is_sent
+}
+
+type ReadSize = Int where 1 <= it <= 40
+
+test "the form gets just the keys that aren't for panning, in order" (
+  presses: List<Press>,
+  size: ReadSize,
+) {
+  var is_panning = each(false, true), keys = "", expected = "", bench = Bench.new()
+  bench.print("\u{1b}[?2004h")
+  if is_panning { bench.press(pan_key) }
+  for press in presses {
+    keys.add(press.keys)
+    is_sent = if is_panning { press.while_panning is :is_sent } else { press is not :pan }
+    if is_sent { expected.add(press.keys) }
+    is_panning = if is_panning { press.while_panning is :is_kept } else { press is :pan }
+  }
+
+  for chunk in keys.bytes.chunks(size) {
+    bench.sent.append(bench.relay.read_keys(chunk, bench.now))
+  }
+
+  expect bench.sent == expected.bytes
+  expect bench.relay.viewer.is_panning == is_panning
+}
