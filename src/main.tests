@@ -65,7 +65,7 @@ test "a warning waits while the handheld is too narrow to show it" with scenario
       scenarios.wait(30s)
     }
 
-    expect not shows(app, "Hot!")
+    expect not shows(app, "Hot!") and not shows(app, "←")
     app.resize(80, 24)
     expect shows(app, "Hot!")
   })

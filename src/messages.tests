@@ -334,6 +334,38 @@ test "a warning that has been in view for a whole turn doesn't get another" {
   expect bench.bottom_line() == ""
 }
 
+test "a warning of two rows has to be in view for two turns" {
+  (time, expected) = each((4849ms, " Wet! Stop"), (4850ms, ""))
+  var bench = Bench.showing("Report of a crate{at(1, 0)}Seal: ", Handheld { columns: 26, rows: 6 })
+  bench.say(2, 0, "Wet!{at(3, 0)}Stop")
+  bench.wait(time)
+  bench.say(2, 0, "\u{1b}[J")
+  expect bench.bottom_line() == expected
+}
+
+test "a warning isn't in view while a stalled repaint has wiped it" {
+  var bench = Bench.new()
+  bench.say(1, 10, "Wet!")
+  expect bench.bottom_line() == ""
+  bench.print("{at(1, 10)}    ")
+  for tick in 0..60 {
+    bench.print(at(10, tick % 2))
+    bench.wait(50ms)
+  }
+
+  bench.exchange("\r", at(2, 35))
+  expect bench.bottom_line().contains("Wet!")
+}
+
+test "a warning is in reverse video for as long as it's on the form" {
+  var bench = Bench.new()
+  for (text, is_reversed) in [("Too humid", true), ("\u{1b}[K", false)] {
+    bench.say(11, 50, text)
+    expect bench.bottom_line() == " Too humid"
+    expect bench.screen().rows[4][1].style.reverse == is_reversed
+  }
+}
+
 test "a warning is noticed in the pause just after a long burst" {
   var bench = Bench.new()
   for _ in 0..each(17..22) {

@@ -16,6 +16,7 @@ test "new text is news" {
 test "a warning is known by its words or its color" {
   expect news_of("{at(9, 0)}Error:   no seal") == ["!Error:", "no seal"]
   expect news_of("{at(9, 0)}\u{1b}[31mHumidity 71%") == ["!Humidity 71%"]
+  expect news_of("{at(9, 0)}\u{1b}[{each("41", "38;5;196", "48;2;200;0;0")}mWet") == ["!Wet"]
   expect news_of("{at(7, 2)}\u{1b}[91mNotes") == ["!Notes"]
   expect news_of("{at(9, 0)}Tool marks") == ["Tool marks"]
 }

@@ -62,6 +62,27 @@ pub spec fn only_repeats(row: [Cell], column: Int) -> Bool {
     and every at in max(column - 2, 0)..column { row[at].char == row[column].char }
 }
 
+// What's left off the bottom line for being in view really is, but for what's squeezed out of a
+// gap.
+pub proof fn covered_text_is_shown(
+  view: View,
+  form: Grid,
+  room: Room,
+  row: Size,
+  span: Span,
+  column: Size,
+) {
+  require view.fits(form, room),
+    view.hides_only_space(form),
+    view.covers(row, span),
+    span.has(column)
+  claim view.rows.has(row) and (view.columns.has(column) or only_repeats(form.rows[row], column))
+
+  next = view.columns.find_where(each => each >= column) else return
+  prove every at in 0..view.columns.size { view.columns[0] <= view.columns[at] }
+  prove view.columns[next] == column or (next > 0 and view.columns[next - 1] < column)
+}
+
 // Pans, if that's needed to show the focus. On entering a field, it also makes room for the field's
 // label and value, as far as they fit.
 pub fn View.follow(self, form: Grid, room: Room, focus: Focus, is_entering: Bool) -> View {
