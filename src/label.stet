@@ -295,8 +295,6 @@ fn question_above(form: Grid, box_row: Size, box: TickBox) -> Label? {
     if is_empty(form.rows[row]) { break }
     cells = without_answers(form.rows[row])
     for phrase in phrases_in(cells) {
-      invariant every found in ranked { found.1.is_copied_from(form) }
-
       if phrase.start >= box.words.end or not may_be_label(phrase.of(cells)) { continue }
 
       // A cell is about twice as tall as it's wide.

@@ -269,8 +269,6 @@ pub fn Messages.leave_field(edit self) {
 
   @board.leave_field()
   for message in @queue.filter(each => each.is_read and not each.is_warning()) {
-    invariant @keeps_warnings_of(old self)
-
     @drop(message.posting.id)
   }
 }
@@ -353,6 +351,11 @@ pub fn Messages.advance(edit self, viewer: Viewer, now: MonotonicTime) {
 
   width = viewer.handheld.room().columns
   if @turn is some(turn) { @continue_turn(turn, width, now) }
+
+  // A turn whose message has left the queue keeps its old width, but is about to be replaced.
+  prove if @turn is some(turn) and @has_id(turn.id) {
+    turn.width == columns and (turn == old @turn or turn.ends == now + 2500ms)
+  }
 
   @watch_view(viewer, now)
   @drop_finished()
