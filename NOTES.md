@@ -45,6 +45,8 @@ None.
   been shown and the courier changes field.
 - A handheld of two rows loses the top line, and one of one row the bottom line too. Under 14 columns
   there's no map, and under 3 nothing is shown. Resizing it never resizes the form.
+- Messages wait while there's no bottom line. A piece's 2.5 s start again if the handheld's width changes,
+  or a counter shrinks so that less is left after the piece.
 - The form's beep is passed on. The mouse, window titles and key sequences that xterm doesn't have
   aren't, and a paste loses control characters other than tabs and line ends.
 - If the relay is stopped or the handheld drops, the form gets SIGHUP and 3 s to save.
