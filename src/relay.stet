@@ -66,7 +66,7 @@ pub fn Relay.resize(edit self, handheld: Handheld) { @viewer.resize(handheld) }
 
 pub fn Relay.picture(self) -> Picture {
   // The bottom line is cut to the width that its turns are counted by.
-  claim identical(result.bottom, @messages.line(@viewer.handheld.columns - 2))
+  claim identical(result, @viewer.picture(@messages.line(@viewer.handheld.columns - 2)))
 
   @viewer.picture(@messages.line(@viewer.handheld.room().columns))
 }
