@@ -1013,3 +1013,13 @@ test "a warning with a spinner or a clock stays the same one" {
   bench.exchange("", warn(""))
   expect bench.bottom_line() == ""
 }
+
+const dismiss_keys = "{pan_key}\u{7f}\r"
+
+test "a new warning is whole even if it shares words with one that was dismissed" {
+  var bench = seal_form()
+  bench.exchange("\r", warn("WARNING: do not", 40) + warn("open this crate"))
+  bench.press(dismiss_keys)
+  bench.exchange("\r", warn("WARNING: do not", 40) + warn("sign for this crate"))
+  bench.expect_message("WARNING: do not sign for this crate")
+}
