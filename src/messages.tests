@@ -1023,3 +1023,37 @@ test "a new warning is whole even if it shares words with one that was dismissed
   bench.exchange("\r", warn("WARNING: do not", 40) + warn("sign for this crate"))
   bench.expect_message("WARNING: do not sign for this crate")
 }
+
+table Opening | text: Str {
+  notice      | "Note:"
+  error       | "ERROR"
+  wet         | "Wet !"
+  red         | "\u{1b}[31mNote:\u{1b}[m"
+}
+
+type Fate = left_up | dismissed | tabbed_past
+data Rewording { opening: Opening, is_about_signing: Bool, fate: Fate }
+type Rewordings = List<Rewording> where it.size <= 5
+
+test "any warning is shown whole, whatever it's written over" (rewordings: Rewordings) {
+  (gap, joint) = each(("  ", "  "), ("\u{1b}[42;41H", " "))
+  var bench = seal_form(), on_form = ""
+  for Rewording { opening, is_about_signing, fate } in rewordings {
+    // A notice's second row is a message of its own, and a warning takes only rows that are new.
+    if opening is :notice and gap != joint { continue }
+    rest = if is_about_signing { "do not sign" } else { "do not open" }
+    output = warn("{opening.text}{gap}{rest}", 40)
+    bench.exchange("\r", output)
+    if replace(edit on_form, output) != output and opening is not :notice {
+      words = if opening is :red { Opening.notice.text } else { opening.text }
+      expect bench.bottom_line() == " {words}{joint}{rest}"
+    }
+
+    bench.wait(5s)
+    match fate {
+      :left_up => {}
+      :dismissed => bench.press(dismiss_keys)
+      :tabbed_past => for place in [at(4, 11), at(2, 9)] { bench.exchange("\t", place) }
+    }
+  }
+}
