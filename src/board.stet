@@ -1,7 +1,7 @@
 // Following each of the form's messages from one screen to the next, until it's erased.
 import unicode
 import ./grid { Grid, Span, cells_of }
-import ./news { Phrase, without_times }
+import ./news { News, Phrase, without_times }
 import ./phrases { letters_of }
 import ./story { Story, gather }
 import ./view { Focus }
@@ -83,7 +83,7 @@ pub fn Board.read(edit self, change: Change) {
   fresh = found.fresh.filter(
     phrase => change.is_settled or not phrase.is_warning or not phrase.is_within(found.removed)
   )
-  wanted = Set.of(fresh + in_field + @settled.flat_map(posting => posting.leads()))
+  wanted = Set.of(fresh + in_field + @settled.flat_map(posting => posting.leads(found)))
   leads = found.on_screen.filter(phrase => wanted.has(phrase))
   known = @settled.map(posting => copy posting.story)
 
@@ -135,9 +135,17 @@ fn Board.is_printed_at_cursor(self, phrase: Phrase, change: Change) -> Bool {
 
 // Returns the phrases that go on being a message for as long as they're on the screen. Without its
 // first row, the rest of a warning could say the opposite.
-fn Posting.leads(self) -> List<Phrase> {
-  if @is_dismissed { return [] }
+fn Posting.leads(self, found: News) -> List<Phrase> {
+  if @is_dismissed and not @is_reworded(found) { return [] }
   @story.phrases.filter(phrase => phrase.row == @story.row or phrase.is_warning)
+}
+
+// Whether a new warning has been written over part of it, and so shares the rest.
+fn Posting.is_reworded(self, found: News) -> Bool {
+  @story.warning.any(own => found.new_text.any(phrase => phrase.overlaps(own)))
+    or @story.phrases.any(
+      own => found.added.any(phrase => phrase.is_warning and phrase.overlaps(own))
+    )
 }
 
 // Returns the posting that a story already has, or else a new one.
@@ -218,7 +226,9 @@ fn Board.replace_postings(edit self, postings: [Posting], on_screen: [Phrase], i
       @postings.push(Posting { ..earlier, presence: :missing })
     } else if is_lost or is_renumbered {
       @erased.push(Posting { ..earlier, presence: :erased })
-    } else if earlier.is_dismissed and earlier.story.is_warning() {
+    } else if earlier.is_dismissed
+        and (earlier.story.is_warning()
+          or earlier.story.phrases.all(phrase => on_screen.has(phrase))) {
       @postings.push(earlier)
     }
   }

@@ -18,6 +18,10 @@ pub fn Phrase.is_within(self, phrases: [Phrase]) -> Bool {
   )
 }
 
+pub fn Phrase.overlaps(self, other: Phrase) -> Bool {
+  @row == other.row and @span.overlaps(other.span)
+}
+
 pub data News {
   on_screen: List<Phrase>,
   removed: List<Phrase>,
