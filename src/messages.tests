@@ -1057,3 +1057,14 @@ test "any warning is shown whole, whatever it's written over" (rewordings: Rewor
     }
   }
 }
+
+test "a status that keeps changing on a warning's row doesn't keep starting it again" {
+  var bench = seal_form()
+  bench.exchange("\r", warn(seal_rows.join(" ")))
+  seen = bench.play(List.filled_by(5, tick => {
+    status = if tick % 2 == 0 { "Sending" } else { "Waiting" }
+    (copy "", "{at(41, 120)}{status}{at(2, 9)}", 1500)
+  }))
+
+  expect seen == seal_pieces.map(piece => (copy piece, 2500))
+}
