@@ -1068,3 +1068,31 @@ test "a status that keeps changing on a warning's row doesn't keep starting it a
 
   expect seen == seal_pieces.map(piece => (copy piece, 2500))
 }
+
+table Neighbor | first: Str | second: Str {
+  status       | "Sending"  | "Waiting"
+  blinking     | "Online"   | "      "
+  errors       | "Bad key!" | "No link!"
+}
+
+type Beat = Int where 200 <= it <= 2400
+
+test "a warning is shown whole, whatever goes on beside it" (
+  neighbor: Neighbor,
+  is_on_left: Bool,
+  came_together: Bool,
+  beat: Beat,
+) {
+  place = at(41, if is_on_left { 0 } else { 120 })
+  var bench = seal_form()
+  bench.press("\r")
+  bench.print(warn(seal_rows.join(" ")))
+  bench.exchange("", if came_together { "{place}{neighbor.second}{at(2, 9)}" } else { "" })
+  seen = bench.play(List.filled_by((12_000).ceil_div(beat), tick => {
+    text = if tick % 2 == 0 { neighbor.first } else { neighbor.second }
+    (copy "", "{place}{text}{at(2, 9)}", Int(beat))
+  }))
+
+  whole = seal_pieces.map(piece => (copy piece, 2500))
+  expect any start in 0..seen.size { seen[start..].starts_with(whole) }
+}
