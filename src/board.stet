@@ -1,9 +1,8 @@
 // Following each of the form's messages from one screen to the next, until it's erased.
 import unicode
-import ./grid { Grid, Span, cells_of }
+import ./grid { Grid, Span }
 import ./news { News, Phrase, without_times }
-import ./phrases { letters_of }
-import ./story { Story, gather }
+import ./story { Story, gather, letters_in }
 import ./view { Focus }
 
 pub data Posting {
@@ -184,7 +183,8 @@ fn Posting.has_letters_of(self, story: Story) -> Bool {
   not @is_dismissed
     and @story.row == story.row
     and @story.is_warning() == story.is_warning()
-    and letters_of(cells_of(@story.text)) == letters_of(cells_of(story.text))
+    and @story.overlaps(story)
+    and letters_in(@story.text) == letters_in(story.text)
 }
 
 // Returns the digits of a warning with their signs and separators, other than the time of day.
@@ -206,14 +206,16 @@ fn Board.replace_postings(edit self, postings: [Posting], on_screen: [Phrase], i
   claim @follows_on_from(old self, on_screen)
 
   ids = Set.of(postings.map(posting => posting.id))
-  rows = Set.of(postings.map(posting => posting.story.row))
+  settled_ids = Set.of(@settled.map(posting => posting.id))
+  arrivals = postings.filter(posting => not settled_ids.has(posting.id))
+  rewritten_rows = Set.of(arrivals.map(posting => posting.story.row))
   for at, earlier in replace(edit @postings, postings) {
     invariant postings.is_prefix_of(@postings) and (old @erased).is_prefix_of(@erased)
     invariant every done in (old @postings)[..at] { @follows(done, on_screen) }
 
     if ids.has(earlier.id) { continue }
-    had_settled = @settled.any(posting => posting.id == earlier.id)
-    may_come_back = had_settled and not is_settled and not rows.has(earlier.story.row)
+    had_settled = settled_ids.has(earlier.id)
+    may_come_back = had_settled and not is_settled and not rewritten_rows.has(earlier.story.row)
 
     // One that has only grown isn't lost, even if it scrolled to make room.
     is_lost = not earlier.story.warning.all(phrase => phrase.is_within(on_screen))

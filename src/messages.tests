@@ -1093,6 +1093,16 @@ test "a warning is shown whole, whatever goes on beside it" (
     (copy "", "{place}{text}{at(2, 9)}", Int(beat))
   }))
 
-  whole = seal_pieces.map(piece => (copy piece, 2500))
+  // One that came with it shares its message until the first change has settled.
+  var whole = seal_pieces.map(piece => (copy piece, 2500))
+  if came_together and not is_on_left and not neighbor.second.is_blank() { whole[0].1 += 150 }
   expect any start in 0..seen.size { seen[start..].starts_with(whole) }
+}
+
+test "the same warning beside a second field of a row is a new one" {
+  var bench = seal_form()
+  bench.say(41, 40, "Too short")
+  bench.wait(5s)
+  _ = bench.play([("\t", "{at(41, 90)}Too short{at(2, 9)}", 500), ("\t", warn(""), 500)])
+  expect bench.bottom_lines(2) == [" Too short", ""]
 }

@@ -16,6 +16,10 @@ pub data Story {
 
 pub fn Story.is_warning(self) -> Bool { not @warning.is_empty() }
 
+pub fn Story.overlaps(self, other: Story) -> Bool {
+  @phrases.any(own => other.phrases.any(phrase => phrase.overlaps(own)))
+}
+
 // Whether its warning says all that the other's does, and then more.
 pub fn Story.adds_to(self, other: Story) -> Bool {
   @warning.size > other.warning.size
@@ -60,24 +64,28 @@ pub fn gather(
 
   var reader = Reader { before, after, found, known, rows }, stories = List<Story>()
   for in_row in leads.chunks_by(phrase => phrase.row) {
-    row = in_row[0].row
-    var phrases = List<Phrase>(), warning = List<Phrase>()
-    for line in lines_in(in_row.filter(phrase => not reader.taken.has(phrase)), after) {
-      phrases.extend(line)
-      if line.any(phrase => phrase.is_warning) {
-        rest = reader.take_rest(line)
-        phrases.extend(rest)
-        warning.append(line + rest)
-      }
-    }
+    lines = lines_in(in_row.filter(phrase => not reader.taken.has(phrase)), after)
 
-    if phrases.size > 0 {
-      stories.push(Story { row, phrases, warning, text: wording(phrases, rows[row]) })
+    // What comes beside a warning later is another message, or it would start the warning again.
+    standing = known.filter(
+      story => story.is_warning() and in_row.any(phrase => phrase.is_warning and story.has(phrase))
+    )
+    for _, together in lines.group_by(
+      line => standing.find_where(story => line.any(phrase => story.has(phrase)))
+    ) {
+      stories.push(reader.take_story(together))
     }
   }
 
   stories
 }
+
+// Whether a phrase is one of its own, though its numbers may have changed.
+fn Story.has(self, phrase: Phrase) -> Bool {
+  @phrases.any(own => own.overlaps(phrase) and letters_in(own.text) == letters_in(phrase.text))
+}
+
+pub fn letters_in(text: Str) -> Text { letters_of(cells_of(text)) }
 
 data Reader {
   before: read Grid,
@@ -86,6 +94,22 @@ data Reader {
   known: [Story],
   rows: [List<Phrase>],
   taken: Set<Phrase> = Set(),  // Those that continue a warning.
+}
+
+// Puts some of a row's lines together, each with the rows that continue it.
+fn Reader.take_story(edit self, lines: [List<Phrase>]) -> Story {
+  var phrases = List<Phrase>(), warning = List<Phrase>()
+  for line in lines {
+    phrases.extend(line)
+    if line.any(phrase => phrase.is_warning) {
+      rest = @take_rest(line)
+      phrases.extend(rest)
+      warning.append(line + rest)
+    }
+  }
+
+  row = phrases[0].row
+  Story { row, phrases, warning, text: wording(phrases, @rows[row]) }
 }
 
 // Returns the phrases that continue a warning, on the rows below its first line.
@@ -202,7 +226,7 @@ fn wording(phrases: [Phrase], in_row: [Phrase]) -> Text {
   // A bare number means little, so it gets the words before it.
   first = phrases[0]
   label = in_row.last_where(
-    phrase => phrase.span.start <= first.span.start and letters_of(cells_of(phrase.text)) != ""
+    phrase => phrase.span.start <= first.span.start and letters_in(phrase.text) != ""
   )
 
   var text = if label is some(phrase) and phrase != first { "{phrase.text}  " } else { "" }
