@@ -71,6 +71,26 @@ test "a warning waits while the handheld is too narrow to show it" with scenario
   })
 }
 
+test "a warning that the form takes away as it ends is printed" with scenarios {
+  scenarios.run(main, autostart: false, () => {
+    Exec.register("form", Script {
+      steps: [
+        :stdout(
+          "\u{1b}[?1049h{at(9, 100)}ERROR: report not saved{at(0, 0)}{"Crate ".repeat(15)}\r"
+        ),
+        :read_until("q"),
+        :stdout("\u{1b}[?1049l"),
+      ],
+    })
+
+    app = start_command("form", has_terminal: true)
+    expect shows(app, "not saved")
+    app.type_text("q")
+    expect app.wait_for_exit(1s) == 0
+    expect shows(app, "ERROR: report not saved")
+  })
+}
+
 test "refuses to start without a terminal, a program or a sensible size" with scenarios {
   scenarios.run(main, autostart: false, () => {
     expect run_command("form").exit_code == 125
