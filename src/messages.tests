@@ -1106,3 +1106,30 @@ test "the same warning beside a second field of a row is a new one" {
   _ = bench.play([("\t", "{at(41, 90)}Too short{at(2, 9)}", 500), ("\t", warn(""), 500)])
   expect bench.bottom_lines(2) == [" Too short", ""]
 }
+
+test "whenever the form ends, each warning has been shown whole or is printed once" (
+  answers: Answers,
+  is_cleared: Bool,
+) {
+  var bench = seal_form(), seen = List<Stretch>(), lines = List<Text>(), left_up = Map<Int, Text>()
+  for index, answer in answers {
+    text = if answer.deed is :erases { "" } else { "ERROR seal {index}" }
+    row = 37 + 2 * answer.slot
+    if answer.deed is not :erases { lines.push(" {text}") }
+    left_up[row] = if answer.deed is :prints and not is_cleared { " {text}" } else { "" }
+
+    bench.press("\r")
+    bench.print(warn(text, row))
+    bench.watch(20ms, edit seen)
+    if answer.deed is :flashes { bench.print(warn("", row)) }
+    bench.watch(100ms * answer.pause, edit seen)
+  }
+
+  if is_cleared { bench.print("\u{1b}[2J") }
+  printed = bench.relay.last_words()
+  for line in lines {
+    was_shown = seen.any(each => each.line == line and each.time >= 2500ms)
+    times = if was_shown and not left_up.values().has(line) { 0 } else { 1 }
+    expect printed.lines().count(each => each == line) == times
+  }
+}
