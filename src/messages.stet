@@ -290,6 +290,20 @@ fn Messages.drop(edit self, id: Size) {
   @queue.retain(message => message.posting.id != id)
 }
 
+// Returns the warnings that have gone without being shown whole, oldest first.
+pub fn Messages.backlog(self) -> List<Text> {
+  claim every message in @queue {
+    if message.is_owed() and message.posting.presence is not :on_form {
+      result.has(message.posting.story.text)
+    }
+  }
+
+  @queue
+    .filter(message => message.is_in_backlog())
+    .sorted_by(message => message.appeared)
+    .map(message => copy message.posting.story.text)
+}
+
 pub fn Messages.deadline(self) -> MonotonicTime? { @turn?.ends }
 
 // Chooses what to show. Call it after any change, and at the deadline.

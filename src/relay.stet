@@ -71,9 +71,23 @@ pub fn Relay.picture(self) -> Picture {
   @viewer.picture(@messages.line(@viewer.handheld.room().columns))
 }
 
-// Returns what the form would leave behind on a terminal of its own, such as why it couldn't start.
-pub fn Relay.last_words(self) -> Text {
-  var text = ""
+// Call this once the form has ended. Returns the warnings that it's now too late to give a turn,
+// and then what the form would leave behind on a terminal of its own, such as why it couldn't
+// start.
+pub fn Relay.last_words(edit self) -> Text {
+  form = Grid.of(@pane)
+  typing = @typing(form, cursor_of(@pane))
+  @messages.notice(Change {
+    before: @viewer.settled_form,
+    after: form,
+    typing,
+    is_settled: true,
+    is_pause: true,
+  })
+
+  @messages.catch_up()
+
+  var text = @messages.backlog().map(warning => "{warning}\n").join("")
   for row in 0..@pane.rows {
     for run in @pane.row(@pane.lines_scrolled + row) { text.add(run.text) }
   }
