@@ -1133,3 +1133,14 @@ test "whenever the form ends, each warning has been shown whole or is printed on
     expect printed.lines().count(each => each == line) == times
   }
 }
+
+fn expect_both_turns(first: Str, second: Str) {
+  var bench = seal_form()
+  seen = bench.play([("\r", warn(first), 2650), ("\r", warn(second), 500), ("\r", warn(""), 3150)])
+  expect seen == [("", 150), (" {first}", 2650), (" {second}", 2500), ("", 1000)]
+}
+
+test "another symbol or loan number isn't taken for a spinner or a clock" {
+  (first, second) = each(("RH < 5", "RH > 5"), ("loan 2027:0012", "loan 2027:0013"))
+  expect_both_turns("Error: {first}", "Error: {second}")
+}
