@@ -1144,3 +1144,38 @@ test "another symbol or loan number isn't taken for a spinner or a clock" {
   (first, second) = each(("RH < 5", "RH > 5"), ("loan 2027:0012", "loan 2027:0013"))
   expect_both_turns("Error: {first}", "Error: {second}")
 }
+
+const details: List<Text> = [
+  "< 5",
+  "> 5",
+  "= 5",
+  "≤ 5",
+  "≥ 5",
+  "5",
+  "−5",
+  "±5",
+  "€5",
+  "$5",
+  "5%",
+  "5°",
+  "5'",
+  "5\"",
+  "(5)",
+  "✓",
+  "✗",
+  "e\u{301}",
+  "e\u{300}",
+  "1:100",
+  "1:200",
+  "12:75",
+  "12:76",
+  "127:15",
+  "127:16",
+  "9:41#1",
+  "9:41#2",
+]
+
+test "any detail that a courier could act on makes a warning a new one" (first: u8, second: u8) {
+  (was, now) = (details[first % details.size], details[second % details.size])
+  if was != now { expect_both_turns("Error: {was} here", "Error: {now} here") }
+}
