@@ -22,7 +22,7 @@ pub type Presence = on_form | missing | erased
 
 pub fn Posting.is_erased(self) -> Bool { @presence is :erased }
 
-// A warning whose numbers change with no key in between is a counter from then on.
+// A warning whose numbers or symbols change with no key in between is a counter from then on.
 pub type Numbers = steady | after_key | counting
 
 pub type Board {
@@ -160,7 +160,7 @@ fn Board.identify(edit self, story: Story, is_settled: Bool) -> Posting {
   var numbers = Numbers.steady
   if @postings.first_where(posting => posting.has_letters_of(story)) is some(earlier) {
     // A counter or a spinner stays the same message, or nothing else would get a turn.
-    if earlier.numbers is :counting or numbers_in(earlier.story) == numbers_in(story) {
+    if earlier.numbers is :counting or substance_of(earlier.story) == substance_of(story) {
       return Posting { ..earlier, story }
     }
 
@@ -187,19 +187,24 @@ fn Posting.has_letters_of(self, story: Story) -> Bool {
     and letters_in(@story.text) == letters_in(story.text)
 }
 
-// Returns the digits of a warning with their signs and separators, other than the time of day.
-fn numbers_in(story: Story) -> List<Char> {
-  var numbers = List<Char>()
+// Returns what a warning says, without its spacing, any spinner or the time of day.
+fn substance_of(story: Story) -> Text {
+  var substance = ""
   for phrase in story.warning {
     chars = without_times(phrase.text).char_list()
     for at, char in chars {
-      if not unicode.is_digit(char) { continue }
-      if at > 0 and chars[at - 1] is ' ' | '.' | ',' | '+' | '-' { numbers.push(chars[at - 1]) }
-      numbers.push(char)
+      is_in_number =
+        char is ' ' | '.' | '-' and chars.get(at + 1) is some(next) and unicode.is_digit(next)
+      if is_in_number or not (char == ' ' or may_be_spinner(char)) { substance.push_char(char) }
     }
   }
 
-  numbers
+  substance
+}
+
+// The ranges are blocks and braille.
+fn may_be_spinner(char: Char) -> Bool {
+  char is '|' | '/' | '-' | '\\' | '.' | '*' | '…' | '▀'..='▟' | '\u{2800}'..='\u{28ff}'
 }
 
 fn Board.replace_postings(edit self, postings: [Posting], on_screen: [Phrase], is_settled: Bool) {

@@ -1007,7 +1007,14 @@ test "a warning with the same digits in another number is a new one" {
 }
 
 test "a warning with a spinner or a clock stays the same one" {
-  endings = each(["|", "/", "-"], [".", "..", "..."], [" 9:41", " 9:42", " 9:43"])
+  endings = each(
+    ["|", "/", "-"],
+    [".", "..", "..."],
+    [" 9:41", " 9:42", " 9:43"],
+    [" ⠋", " ⠙", " ⠹"],
+    [" (9:59am)", " (10:00am)", " (10:01am)"],
+    [" at:09:41:07.5.", " at:09:41:07.6.", " at:09:41:07.7."],
+  )
   var bench = seal_form()
   for tick in 0..20 { bench.exchange("\r", warn("Error 5{endings[tick % 3]}")) }
   bench.exchange("", warn(""))

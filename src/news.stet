@@ -128,14 +128,20 @@ fn is_red_color(color: tui.Color) -> Bool {
   }
 }
 
-// Leaves out each word such as 9:41 or 09:41:07.
-pub fn without_times(text: Str) -> Text { text.words().filter(word => not is_time(word)).join(" ") }
-
-fn is_time(word: Str) -> Bool {
-  any at in 1..word.size - 2 {
-    word[at] == ':'
-      and word[at - 1].is_digit()
-      and word[at + 1].is_digit()
-      and word[at + 2].is_digit()
+// Leaves out each time, such as 9:41, 09:41:07 or 09:41:07.5.
+pub fn without_times(text: Str) -> Text {
+  var rest = ""
+  for run in text.char_list().chunks_by(char => char is '0'..='9' | ':' | '.') {
+    piece = Text.from_chars(run)
+    if not is_time(piece.trim_chars(time_punctuation)) { rest.add(piece) }
   }
+
+  rest.words().list().join(" ")
+}
+
+const time_punctuation = ascii_set(":.")
+
+fn is_time(text: Str) -> Bool {
+  (hours, some(rest)) = text.cut('.').0.cut(':') else return false
+  hours.size <= 2 and rest.split(':').all(part => part.size == 2 and part < "60")
 }
