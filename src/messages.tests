@@ -1186,3 +1186,11 @@ test "any detail that a courier could act on makes a warning a new one" (first: 
   (was, now) = (details[first % details.size], details[second % details.size])
   if was != now { expect_both_turns("Error: {was} here", "Error: {now} here") }
 }
+
+test "a message doesn't vanish when its clock ticks" {
+  var bench = seal_form()
+  for time in ["4:59", "4:58"] {
+    bench.exchange("", warn("The van leaves in {time}"))
+    expect bench.bottom_line() == " The van leaves in {time}"
+  }
+}
