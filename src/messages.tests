@@ -1194,3 +1194,23 @@ test "a message doesn't vanish when its clock ticks" {
     expect bench.bottom_line() == " The van leaves in {time}"
   }
 }
+
+test "no part of a message is lost when a clock in it ticks, and one that's dismissed stays so" {
+  (layout, expected) = each(
+    ("Go by #", "Go by #"),
+    ("Van:  go by #", "Van:  go by #"),
+    ("Go by #  now", "Go by #  now"),
+    ("Late!  Go by #", "Late!  Go by #"),
+    ("Late!/Go by #", "Late! Go by #"),
+    ("Late!/Go by #/now", "Late! Go by # now"),
+    ("Late! Go by/#", "Late! Go by #"),
+  )
+
+  var bench = seal_form()
+  for seconds in 50..56 {
+    if seconds == 53 { bench.press(dismiss_keys) }
+    time = "9:41:{seconds}"
+    bench.say(0, 0, block(36, 50, layout.replace("#", time).split('/').map(row => copy row)))
+    expect bench.bottom_line() == if seconds < 53 { " {expected.replace("#", time)}" } else { "" }
+  }
+}
