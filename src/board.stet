@@ -136,7 +136,11 @@ fn Board.is_printed_at_cursor(self, phrase: Phrase, change: Change) -> Bool {
 // first row, the rest of a warning could say the opposite.
 fn Posting.leads(self, found: News) -> List<Phrase> {
   if @is_dismissed and not @is_reworded(found) { return [] }
-  @story.phrases.filter(phrase => phrase.row == @story.row or phrase.is_warning)
+  leads = @story.phrases.filter(phrase => phrase.row == @story.row or phrase.is_warning)
+
+  // A clock by itself isn't a message.
+  timed = leads.filter(lead => @story.warning.has(lead) or without_times(lead.text) != "")
+  leads + found.on_screen.filter(phrase => timed.any(lead => phrase.is_tick_of(lead)))
 }
 
 // Whether a new warning has been written over part of it, and so shares the rest.

@@ -1214,3 +1214,9 @@ test "no part of a message is lost when a clock in it ticks, and one that's dism
     expect bench.bottom_line() == if seconds < 53 { " {expected.replace("#", time)}" } else { "" }
   }
 }
+
+test "a clock by itself leaves the bottom line when it ticks" {
+  var bench = seal_form()
+  for time in ["9:41", "9:42"] { bench.exchange("", warn(time)) }
+  expect bench.bottom_line() == ""
+}

@@ -22,6 +22,11 @@ pub fn Phrase.overlaps(self, other: Phrase) -> Bool {
   @row == other.row and @span.overlaps(other.span)
 }
 
+// Whether it's the other phrase, but for the time of day.
+pub fn Phrase.is_tick_of(self, other: Phrase) -> Bool {
+  @overlaps(other) and @text != other.text and without_times(@text) == without_times(other.text)
+}
+
 pub data News {
   on_screen: List<Phrase>,
   removed: List<Phrase>,

@@ -149,6 +149,7 @@ fn Story.goes_on_with(self, phrase: Phrase, above: Phrase, found: News) -> Bool 
   @phrases.any(own => {
     if own.row == @row { return false }
     if own.text == phrase.text { return own == phrase or found.added.has(phrase) }
+    if phrase.is_tick_of(own) { return true }
     own.row == phrase.row and found.new_text.has(phrase) and @phrases.has(above)
   })
 }
