@@ -1220,3 +1220,17 @@ test "a clock by itself leaves the bottom line when it ticks" {
   for time in ["9:41", "9:42"] { bench.exchange("", warn(time)) }
   expect bench.bottom_line() == ""
 }
+
+test "a counter that gets shorter doesn't take words off a later piece" {
+  var bench = seal_form()
+  for left in ["1,001", "1,000"] {
+    bench.exchange("", warn("Warning: for {left} s, do not open"))
+  }
+
+  bench.wait(2349ms)
+  bench.exchange("", warn("Warning: for 999 s, do not open"))
+  bench.wait(1ms)
+  expect bench.bottom_line() == "←not open"
+  bench.exchange("", warn("Warning: for 9 s, do not open"))
+  expect bench.bottom_line() == "←not open"
+}
