@@ -1234,3 +1234,34 @@ test "a counter that gets shorter doesn't take words off a later piece" {
   bench.exchange("", warn("Warning: for 9 s, do not open"))
   expect bench.bottom_line() == "←not open"
 }
+
+type Reading = Int where 0 <= it < 10
+type Readings = List<(Reading, Reading)> where it.size <= 12
+
+test "no word of a warning is cut or skipped, however its counters grow and shrink" (
+  readings: Readings,
+) {
+  (start, middle, end) = ("Warning:", "g at the lid so do not lift it until", "s have gone by")
+  words = "{start} {middle} {end}".words().map(word => copy word)
+  var bench = seal_form(), reached = 0
+  for value in ["2", "100,000"] {
+    bench.exchange("", warn("{start} {value} {middle} {value} {end}"))
+  }
+
+  steps = readings.map(
+    ((first, second)) => (
+      copy "",
+      warn("{start} {values[first]} {middle} {values[second]} {end}"),
+      1175,
+    )
+  )
+  for (line, _) in bench.play(steps + [("", warn(""), 20_000)]) {
+    text = line.replace("←", "").replace("→", "")
+    for word in text.words().filter(each => not each.bytes.any(byte => byte.is_digit())) {
+      expect words.first_items(reached + 1).has(word)
+      if words.get(reached) == word { reached += 1 }
+    }
+  }
+
+  expect reached == words.size
+}
