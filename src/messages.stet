@@ -4,6 +4,7 @@ part messages_spec
 import extra/tui
 import ./board { Board, Change, Posting }
 import ./grid { Cell, cells_of, text_of }
+import ./phrases { same_place }
 import ./strip { Strip, page_at }
 import ./view { View }
 import ./viewer { Viewer }
@@ -120,8 +121,19 @@ pub fn Messages.catch_up(edit self) {
   claim Board.report called
     and after Board.report returned postings { Messages.take_in(postings: postings) called }
 
+  was = @cells_showing()
   postings = @board.report()
   @take_in(postings)
+
+  // A counter that changes its length moves the words after it.
+  now = @cells_showing()
+  if edit @turn is some(turn) and now != was { turn.start = same_place(was, turn.start, now) }
+}
+
+// Returns all of the message whose turn it is, or nothing if that has left the queue.
+fn Messages.cells_showing(self) -> List<Cell> {
+  message = @queue.first_where(each => each.posting.id == @turn?.id) else return []
+  message.cells()
 }
 
 fn Messages.take_in(edit self, postings: [Posting]) {

@@ -69,6 +69,28 @@ pub fn letters_of(cells: [Cell]) -> Text {
   letters
 }
 
+// Returns where a place in a text has gone, now that what's between its letters has changed. If a
+// number beside it has got shorter, it goes back by as much, so that it passes nothing.
+pub fn same_place(was: [Cell], place: Size, now: [Cell]) -> Size {
+  letters = was.first_items(place).count(cell => unicode.is_letter(cell.char))
+  from = gap_after(was, letters)
+  to = gap_after(now, letters)
+  max(to.start, min(to.start + (place - from.start), to.end - (from.end - place)))
+}
+
+// Returns the cells between this many letters and the next.
+fn gap_after(cells: [Cell], letters: Size) -> Span {
+  var start = 0, passed = 0
+  for at, cell in cells {
+    if not unicode.is_letter(cell.char) { continue }
+    if passed == letters { return Span { start, end: at } }
+    passed += 1
+    start = at + 1
+  }
+
+  Span { start, end: cells.size }
+}
+
 // Returns the column, together with the cells on each side of it that pass the test.
 pub fn run_around(row: [Cell], column: Size, belongs: fn(Cell) -> Bool) -> Span {
   var start = column, end = column + 1
