@@ -305,3 +305,14 @@ test "an arrow waits for a rest, but the view keeps up with one that's held" {
     expect moved == presses - presses % 5
   }
 }
+
+test "a slow repaint doesn't open a squeezed leader" {
+  row = "Gross weight {".".repeat(50)} [12    ]"
+  var bench = Bench.showing("{row}{at(0, 67)}")
+  bench.press("\u{c}")
+  for output in ["\u{1b}[2J\r{row[..40]}", "{row[40..]}{at(0, 67)}"] {
+    bench.print(output)
+    bench.wait(500ms)
+    expect bench.lines()[1] == " Gross weight .. [12    ]"
+  }
+}
