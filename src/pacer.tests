@@ -1,6 +1,7 @@
 import ./bench { Bench }
 import ./grid { text_of }
-import ./helpers { at, crate_form, screen_of }
+import ./helpers { at, crate_form, reversed, screen_of }
+import ./picture { Handheld }
 
 test "the view follows the cursor once it has rested" {
   var bench = Bench.new()
@@ -314,5 +315,43 @@ test "a slow repaint doesn't open a squeezed leader" {
     bench.print(output)
     bench.wait(500ms)
     expect bench.lines()[1] == " Gross weight .. [12    ]"
+  }
+}
+
+table Filler | text: Str {
+  spaces     | " "
+  dots       | "."
+  blanks     | "_"
+  dashes     | "-"
+  line       | "─"
+}
+
+type Drawing = field(Filler) | rule(Filler) | bar
+type Drawings = List<Drawing> where it.size <= 3
+
+fn Drawing.row(self) -> Text {
+  match self {
+    :field(filler) => "Weight {filler.text.repeat(24)} [12  ] "
+    :rule(filler) => filler.text.repeat(40)
+    :bar => reversed(" ".repeat(40))
+  }
+}
+
+test "however slowly a screen is repainted, nothing in the view moves" (
+  above: Drawings,
+  filler: Filler,
+  stride: Times,
+  pause: ShortPause,
+) {
+  rows = above.map(drawing => drawing.row()) + [Drawing.field(filler).row()]
+  page = "{at(0, 0)}Report\r\n{rows.join("\r\n")}{at(rows.size, 35)}"
+  var bench = Bench.showing(page, Handheld { columns: 26, rows: 7 }, columns: 40, rows: 5)
+  before = (bench.view(), bench.relay.picture().cursor)
+  bench.press("\u{c}")
+  bench.print("\u{1b}[2J")
+  for chunk in page.char_list().chunks(stride) {
+    bench.print(Text.from_chars(chunk))
+    bench.wait(Duration.from_ms(pause))
+    expect (bench.view(), bench.relay.picture().cursor) == before
   }
 }
