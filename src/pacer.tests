@@ -211,10 +211,8 @@ test "no keys that the form ignores let a repaint move anything" (
   bench.hold(refused.key, times)
   bench.print(if stroke is :clear_first { "\r\u{1b}[K" } else { "\r" })
 
-  // Past 400 ms, a half-painted row is shown, and squeezed as it stands.
-  size = if stroke is :clear_first { max(stride, row.size.ceil_div(399 / pause)) } else { stride }
-  for start in 0..row.size by size {
-    end = min(start + size, row.size)
+  for start in 0..row.size by stride {
+    end = min(start + stride, row.size)
     bench.print(if stroke is :only_move { at(0, end) } else { copy row[start..end] })
     bench.wait(Duration.from_ms(pause))
     expect (bench.view(), bench.relay.picture().cursor) == before
@@ -353,5 +351,15 @@ test "however slowly a screen is repainted, nothing in the view moves" (
     bench.print(Text.from_chars(chunk))
     bench.wait(Duration.from_ms(pause))
     expect (bench.view(), bench.relay.picture().cursor) == before
+  }
+}
+
+test "a slow repaint that puts back a refused letter isn't its echo" {
+  var bench = Bench.showing("Seal: as is{at(0, 10)}")
+  bench.press("s")
+  for output in ["\r\u{1b}[K", "Se", "al", ": ", "as", " is"] {
+    bench.print(output)
+    bench.wait(100ms)
+    expect bench.column() == 10
   }
 }

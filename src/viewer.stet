@@ -68,14 +68,35 @@ pub fn Viewer.step(edit self, form: Grid, column: Size) {
     field: @focus.field.stretched_to(column + 1),
   }
 
-  @show(form, focus, @view, is_entering: false)
+  @show(@steadied(form, is_echo: true), focus, @view, is_entering: false)
 }
 
 // Shows a screen that the form is still painting.
 pub fn Viewer.refresh(edit self, form: Grid) {
   claim @focus == old @focus and @has_held(old @view)
 
-  @show(form, @focus, @view, is_entering: false)
+  @show(@steadied(form, is_echo: false), @focus, @view, is_entering: false)
+}
+
+// Until the cursor rests, a row that would only jolt the view stays as it was. So does the
+// courier's own if it has only lost text, or putting that back would look like an echo.
+fn Viewer.steadied(self, form: Grid, is_echo: Bool) -> Grid {
+  rows = List.filled_by(form.rows.size, row => {
+    was = @form.rows[row]
+    now = form.rows[row]
+    if row == @focus.point.row {
+      if is_echo { return copy now }
+      if has_only_lost_text(was, now) { return copy was }
+    }
+
+    if @view.is_jolted_by(row, now) { copy was } else { copy now }
+  })
+
+  Grid { width: form.width, rows }
+}
+
+fn has_only_lost_text(was: [Cell], now: [Cell]) -> Bool {
+  every at, cell in now { cell == was[at] or cell.char == ' ' }
 }
 
 pub fn Viewer.resize(edit self, handheld: Handheld) {
