@@ -2,7 +2,7 @@
 import unicode
 import ./grid { Grid, Span }
 import ./news { News, Phrase, without_times }
-import ./story { Story, gather, letters_in }
+import ./story { Story, gather, letters_in, new_warning_lines }
 import ./view { Focus }
 
 pub data Posting {
@@ -82,7 +82,9 @@ pub fn Board.read(edit self, change: Change) {
   fresh = found.fresh.filter(
     phrase => change.is_settled or not phrase.is_warning or not phrase.is_within(found.removed)
   )
-  wanted = Set.of(fresh + in_field + @settled.flat_map(posting => posting.leads(found)))
+  warning_lines = new_warning_lines(found, change.after)
+  wanted =
+    Set.of(fresh + in_field + @settled.flat_map(posting => posting.leads(found, warning_lines)))
   leads = found.on_screen.filter(phrase => wanted.has(phrase))
   known = @settled.map(posting => copy posting.story)
 
@@ -134,8 +136,8 @@ fn Board.is_printed_at_cursor(self, phrase: Phrase, change: Change) -> Bool {
 
 // Returns the phrases that go on being a message for as long as they're on the screen. Without its
 // first row, the rest of a warning could say the opposite.
-fn Posting.leads(self, found: News) -> List<Phrase> {
-  if @is_dismissed and not @is_reworded(found) { return [] }
+fn Posting.leads(self, found: News, warning_lines: [Phrase]) -> List<Phrase> {
+  if @is_dismissed and not @is_reworded(found, warning_lines) { return [] }
   leads = @story.phrases.filter(phrase => phrase.row == @story.row or phrase.is_warning)
 
   // A clock by itself isn't a message.
@@ -143,12 +145,10 @@ fn Posting.leads(self, found: News) -> List<Phrase> {
   leads + found.on_screen.filter(phrase => timed.any(lead => phrase.is_tick_of(lead)))
 }
 
-// Whether a new warning has been written over part of it, and so shares the rest.
-fn Posting.is_reworded(self, found: News) -> Bool {
+// Whether a new warning has taken over part of it, and so shares the rest.
+fn Posting.is_reworded(self, found: News, warning_lines: [Phrase]) -> Bool {
   @story.warning.any(own => found.new_text.any(phrase => phrase.overlaps(own)))
-    or @story.phrases.any(
-      own => found.added.any(phrase => phrase.is_warning and phrase.overlaps(own))
-    )
+    or @story.phrases.any(own => warning_lines.any(phrase => phrase.overlaps(own)))
 }
 
 // Returns the posting that a story already has, or else a new one.
@@ -239,7 +239,7 @@ fn Board.replace_postings(edit self, postings: [Posting], on_screen: [Phrase], i
       @erased.push(Posting { ..earlier, presence: :erased })
     } else if earlier.is_dismissed
         and (earlier.story.is_warning()
-          or earlier.story.phrases.all(phrase => on_screen.has(phrase))) {
+          or earlier.story.phrases.any(phrase => on_screen.has(phrase))) {
       @postings.push(earlier)
     }
   }

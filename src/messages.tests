@@ -1265,3 +1265,18 @@ test "no word of a warning is cut or skipped, however its counters grow and shri
 
   expect reached == words.size
 }
+
+test "a new warning has all of its line, even if the rest came as another message" {
+  var bench = seal_form()
+  for text in ["Note:  do not sign", "Note:  do not open"] {
+    bench.exchange("\r", warn(text))
+    bench.press(dismiss_keys)
+  }
+
+  bench.exchange("\r", warn("ERROR  do not open"))
+  expect bench.bottom_line() == " ERROR  do not open"
+}
+
+test "an accent alone makes a new warning" {
+  expect_both_turns("Error: e\u{301}", "Error: e\u{300}")
+}

@@ -104,7 +104,9 @@ fn Phrase.differs(self, before: Grid, after: Grid, typing: Focus) -> Bool {
     if may_be_typed and typing.field.columns.has(column) { continue }
     was = before.rows[@row][column]
     now = after.rows[@row][column]
-    if was.char != now.char or is_red(was) != is_red(now) { return true }
+    if was.char != now.char or was.joined != now.joined or is_red(was) != is_red(now) {
+      return true
+    }
   }
 
   false

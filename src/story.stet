@@ -154,6 +154,21 @@ fn Story.goes_on_with(self, phrase: Phrase, above: Phrase, found: News) -> Bool 
   })
 }
 
+// Returns all the phrases of each line that has a warning, and says something new.
+pub fn new_warning_lines(found: News, form: Grid) -> List<Phrase> {
+  var phrases = List<Phrase>()
+  for in_row in found.on_screen.chunks_by(phrase => phrase.row) {
+    for line in lines_in(in_row, form) {
+      is_new = line.any(
+        phrase => found.new_text.has(phrase) or (phrase.is_warning and found.added.has(phrase))
+      )
+      if is_new and line.any(phrase => phrase.is_warning) { phrases.extend(line) }
+    }
+  }
+
+  phrases
+}
+
 // Groups a row's phrases into those that read as one line. Two spaces may only end a sentence.
 fn lines_in(phrases: [Phrase], form: Grid) -> List<List<Phrase>> {
   var lines = List<List<Phrase>>()
