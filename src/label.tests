@@ -256,3 +256,10 @@ test "each field has its own label on the top line, whatever has been typed" (
 }
 
 fn Bench.drawn_label(self) -> Text { text_of(@screen().rows[0]).cut('[').0.trim() }
+
+test "a new prompt where I was typing has its own label, even if the old one is still there" {
+  var bench = Bench.showing("Notes{at(1, 0)}")
+  bench.exchange("the corner is dented", "the corner is dented")
+  bench.exchange("\r", "\r\u{1b}[KGross weight: ")
+  expect bench.label() == "Gross weight"
+}
