@@ -263,3 +263,22 @@ test "a new prompt where I was typing has its own label, even if the old one is 
   bench.exchange("\r", "\r\u{1b}[KGross weight: ")
   expect bench.label() == "Gross weight"
 }
+
+type Delay = Int where 0 <= it <= 2000
+
+test "a prompt changes the label if the form wrote it, and never if I did" (delay: Delay) {
+  (prompt, label) = each(("Weight: ", "Weight"), ("Sure? ", "Sure?"), ("Seal 2> ", "Seal 2"))
+  var bench = Bench.showing("Notes on the crate{at(1, 0)}{each("", "_".repeat(40))}\r", rows: 2)
+  for char in "the corner is {prompt}".chars {
+    bench.press("{char}")
+    bench.wait(Duration.from_ms(delay))
+    bench.exchange("", "{char}")
+    expect bench.label() == "Notes on the crate"
+  }
+
+  bench.press(each("", "\r", "."))
+  bench.wait(Duration.from_ms(delay))
+  bench.print("\r\u{1b}[KBox {prompt}")
+  bench.wait(1s)
+  expect bench.label() == "Box {label}"
+}
