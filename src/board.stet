@@ -1,6 +1,6 @@
 // Following each of the form's messages from one screen to the next, until it's erased.
 import unicode
-import ./grid { Grid, Span }
+import ./grid { Cell, Grid, Span }
 import ./news { News, Phrase, without_times }
 import ./story { Story, gather, letters_in, new_warning_lines }
 import ./view { Focus }
@@ -127,8 +127,13 @@ fn Board.is_printed_at_cursor(self, phrase: Phrase, change: Change) -> Bool {
   around = Span { start: min(field.start, phrase.span.start), end: max(field.end, phrase.span.end) }
   was = around.of(change.before.rows[phrase.row])
   now = phrase.span.of(change.after.rows[phrase.row])
-  now.any(
-    cell => (unicode.is_letter(cell.char) or cell.is_digit())
+  @untyped(was, now).any(cell => cell.is_alphanumeric())
+}
+
+// Returns the text that some cells have gained, other than what was typed in the active field.
+pub fn Board.untyped(self, was: [Cell], now: [Cell]) -> List<Cell> {
+  now.filter(
+    cell => cell.is_text()
       and not @typed.has(unicode.lower_char(cell.char))
       and now.count(each => each.char == cell.char) > was.count(each => each.char == cell.char)
   )

@@ -25,6 +25,8 @@ pub data Cell {
 
 pub fn Cell.is_digit(self) -> Bool { @char is '0'..='9' or unicode.is_digit(@char) }
 
+pub fn Cell.is_alphanumeric(self) -> Bool { unicode.is_letter(@char) or @is_digit() }
+
 pub fn Cell.is_border(self) -> Bool { @char is '|' | '─'..='╿' }
 
 // Underscores don't count, since forms use them for the unfilled part of a field.

@@ -282,3 +282,11 @@ test "a prompt changes the label if the form wrote it, and never if I did" (dela
   bench.wait(1s)
   expect bench.label() == "Box {label}"
 }
+
+test "a colon that I typed ahead, or that the form adds to a time, isn't a new prompt" {
+  (keys, echo) = each(("lid: wet", "lid: wet"), ("12", "12:"))
+  var bench = Bench.showing("Notes{at(1, 0)}{"_".repeat(20)}{at(3, 0)}Seal: ")
+  bench.exchange("\t{keys}", at(1, 0))
+  bench.exchange("", echo)
+  expect bench.label() == "Notes"
+}

@@ -116,6 +116,8 @@ pub fn Messages.note_key(edit self, text: Str) { @board.note_key(text) }
 
 pub fn Messages.note_command(edit self, is_ahead: Bool) { @board.note_command(is_ahead) }
 
+pub fn Messages.untyped(self, was: [Cell], now: [Cell]) -> List<Cell> { @board.untyped(was, now) }
+
 // Brings the queue up to date with what has been noticed.
 pub fn Messages.catch_up(edit self) {
   claim Board.report called

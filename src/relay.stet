@@ -3,10 +3,11 @@ import extra/tui
 import ./board { Change }
 import ./controls { action_for }
 import ./echo { Key }
-import ./grid { Grid, Point, cells_of, cursor_of }
+import ./grid { Grid, Point, Span, cells_of, cursor_of }
 import ./label { Field }
 import ./messages { Messages }
 import ./pacer { Look, Pacer }
+import ./phrases { letters_of }
 import ./picture { Handheld, Picture }
 import ./view { Focus }
 import ./viewer { Viewer }
@@ -134,7 +135,7 @@ fn is_due(deadline: MonotonicTime?, now: MonotonicTime) -> Bool {
 
 fn Relay.look(edit self, now: MonotonicTime) {
   claim @viewer.is_panning == old @viewer.is_panning
-  claim before Viewer.settle(_, _, _) { Pacer.judge returned :settle }
+  claim before Viewer.settle(_, _, _, _) { Pacer.judge returned :settle }
   claim before Viewer.step(_, _, _) { Pacer.judge returned :step(_) }
 
   // Warnings are looked for at every pause, and queued whenever the picture is brought up to date.
@@ -176,7 +177,8 @@ fn Relay.look(edit self, now: MonotonicTime) {
     :refresh => @viewer.refresh(form)
     :step(column) => @viewer.step(form, column)
     :settle => {
-      @viewer.settle(form, look.cursor)
+      has_new_prompt = look.cursor is some(cursor) and @has_new_prompt(form, cursor)
+      @viewer.settle(form, look.cursor, has_new_prompt)
       if not @viewer.focus.field.is_same(typing.field) { @messages.leave_field() }
     }
   }
@@ -194,6 +196,20 @@ fn Relay.typing(self, form: Grid, cursor: Point?) -> Focus {
   }
 
   Focus { point: furthest, field: field.stretched_to(Field.at(form, furthest).columns.end) }
+}
+
+// Whether the active field has a prompt in it that the courier didn't type.
+fn Relay.has_new_prompt(self, form: Grid, cursor: Point) -> Bool {
+  Focus { point, field } = @viewer.focus
+  prompt = Span { start: field.columns.start, end: Field.at(form, cursor).columns.start }
+  if cursor.row != field.row or prompt.end <= prompt.start { return false }
+
+  row = form.rows[field.row]
+  was_echoed = cursor == point and row == @viewer.form.rows[field.row]
+  was = field.columns.of(@viewer.settled_form.rows[field.row])
+  not was_echoed
+    and letters_of(prompt.of(row)) != ""
+    and not @messages.untyped(was, prompt.of(row)).is_empty()
 }
 
 fn Relay.route_keys(edit self, now: MonotonicTime) -> List<u8> {

@@ -1,5 +1,4 @@
 // Which of the form's rows and columns are on the handheld.
-import unicode
 import ./axis
 import ./grid { Cell, Grid, Point, Span }
 import ./label { Field }
@@ -125,7 +124,7 @@ pub fn View.pan(self, form: Grid, room: Room, focus: Focus, down: Int, right: In
 // while it's half painted.
 pub fn View.is_jolted_by(self, row: Size, cells: [Cell]) -> Bool {
   if is_squeezed_out(row, @rows) {
-    return not is_empty(cells) and not cells.any(is_alphanumeric)
+    return not is_empty(cells) and not cells.any(cell => cell.is_alphanumeric())
   }
 
   if not @rows.has(row) { return false }
@@ -133,7 +132,7 @@ pub fn View.is_jolted_by(self, row: Size, cells: [Cell]) -> Bool {
   var opens_gap = false
   for column in 0..cells.size {
     if is_padding(cells, column) or not is_squeezed_out(column, @columns) { continue }
-    if cells[..column + 1].last_items(3).any(is_alphanumeric) { return false }
+    if cells[..column + 1].last_items(3).any(cell => cell.is_alphanumeric()) { return false }
     opens_gap = true
   }
 
@@ -143,8 +142,6 @@ pub fn View.is_jolted_by(self, row: Size, cells: [Cell]) -> Bool {
 fn is_squeezed_out(line: Size, shown: [Size]) -> Bool {
   shown.any(each => each < line) and shown.any(each => each > line) and not shown.has(line)
 }
-
-fn is_alphanumeric(cell: Cell) -> Bool { unicode.is_letter(cell.char) or cell.is_digit() }
 
 // How much of a long field to show past the cursor.
 const typing_room = 3

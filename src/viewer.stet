@@ -34,20 +34,28 @@ pub fn Viewer.new(handheld: Handheld, form: Grid) -> Viewer {
   Viewer { handheld, form, focus, view, settled_form: form }
 }
 
-// Shows a screen that the form has finished painting.
-pub fn Viewer.settle(edit self, form: Grid, cursor: Point?) {
+// Shows a screen that the form has finished painting. `has_new_prompt` means that it has put one
+// where the courier was typing.
+pub fn Viewer.settle(edit self, form: Grid, cursor: Point?, has_new_prompt: Bool = false) {
+  claim identical(@form, form)
   claim if cursor is some(point) { @focus.point == point and @has_cursor }
 
   // The label is found afresh, unless the cursor is still in a field whose label is still there.
   claim @focus.field == Field.at(form, @focus.point)
-    or (@focus.field.is_same(old @focus.field)
+    or (not has_new_prompt
+      and @focus.field.is_same(old @focus.field)
       and every source in old @focus.field.sources { source.is_on(form) })
 
   // Within a field, the view is held still unless that would lose the insertion point.
   claim if @focus.field.is_same(old @focus.field) { @has_held(old @view) }
 
   point = cursor else new_highlight(@settled_form, form) else @focus.point
-  field = @focus.field.after_move(@form, form, point)
+  field = if has_new_prompt {
+    Field.at(form, point)
+  } else {
+    @focus.field.after_move(@form, form, point)
+  }
+
   is_entering = not field.is_same(@focus.field)
   is_new_page = is_entering and form.is_new_page_after(@settled_form)
   from = if is_new_page { @view.for_new_page(point) } else { copy @view }
@@ -130,7 +138,7 @@ pub fn Viewer.stop_panning(edit self) {
 fn Viewer.show(edit self, form: Grid, focus: Focus, from: View, is_entering: Bool) {
   require form.has(focus.point)
   proved require focus.field.has(focus.point)
-  claim @focus == focus
+  claim @focus == focus and identical(@form, form)
 
   room = @handheld.room()
   @view = if @is_panning {
