@@ -1,5 +1,5 @@
 import ./bench { Bench, pan_key }
-import ./helpers { at, crate_form }
+import ./helpers { at, crate_form, reversed }
 import ./picture { Handheld }
 
 fn Bench.bottom_lines(edit self, count: Size) -> List<Text> {
@@ -1279,4 +1279,11 @@ test "a new warning has all of its line, even if the rest came as another messag
 
 test "an accent alone makes a new warning" {
   expect_both_turns("Error: e\u{301}", "Error: e\u{300}")
+}
+
+test "a warning in reverse video doesn't take the view from a cursor that the form draws" {
+  var bench =
+    Bench.showing("\u{1b}[?25l{at(1, 0)}Crate{at(2, 0)}Lender{at(8, 0)}Seal: {reversed(" ")}")
+  bench.exchange("1", "{at(8, 6)}1{reversed(" ")}{at(0, 50)}{reversed("Seal too short")}")
+  expect bench.shows("Seal: 1") and bench.bottom_line() == " Seal too short"
 }
