@@ -50,3 +50,21 @@ test "a wider handheld shows more of the form" {
   viewer.resize(Handheld { columns: 82, rows: 14 })
   expect viewer.lines()[1].starts_with(" CONDITION REPORT")
 }
+
+type MenuRow = Int where 0 <= it < 10
+
+test "a reversed warning never takes the focus from a menu's choice" (
+  from: MenuRow,
+  to: MenuRow,
+  warning_row: MenuRow,
+) {
+  (item, column) = (each("Lid", "Alarm log", " "), each(0, 60))
+  page = List.filled_by(10, row => "{at(row, 30)}{item}").join("")
+  warning = "{at(warning_row, column)}{reversed(" Too wet ")}{at(warning_row + 1, column)}{reversed(each("", " to sign "))}"
+
+  var viewer = viewer_at(page, 0, 0)
+  for (row, message) in [(from, ""), (to, warning), (to, "")] {
+    viewer.settle(screen_of("{page}{at(row, 30)}{reversed(item)}{message}"), none)
+    expect viewer.focus.point == Point { row, column: 30 }
+  }
+}
