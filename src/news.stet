@@ -79,7 +79,7 @@ pub fn compare(before: Grid, after: Grid, typing: Focus, covered: Set<Phrase>) -
   }
 }
 
-fn phrases_on(form: Grid) -> List<Phrase> {
+pub fn phrases_on(form: Grid) -> List<Phrase> {
   // Red means nothing on a form that's mostly red.
   red_count = form.rows.sum(row => row.count(cell => cell.is_text() and is_red(cell)))
   is_red_rare = 2 * red_count < form.text_count()

@@ -2,6 +2,7 @@
 // rest, and never sees the cursor's travels in between.
 import extra/tui
 import ./grid { Cell, Grid, Point, cells_of }
+import ./highlight { new_highlight }
 import ./label { Field }
 import ./minimap
 import ./picture { Handheld, Picture }
@@ -49,7 +50,7 @@ pub fn Viewer.settle(edit self, form: Grid, cursor: Point?, has_new_prompt: Bool
   // Within a field, the view is held still unless that would lose the insertion point.
   claim if @focus.field.is_same(old @focus.field) { @has_held(old @view) }
 
-  point = cursor else new_highlight(@settled_form, form) else @focus.point
+  point = cursor else new_highlight(@settled_form, form, @focus.point) else @focus.point
   field = if has_new_prompt {
     Field.at(form, point)
   } else {
@@ -149,19 +150,6 @@ fn Viewer.show(edit self, form: Grid, focus: Focus, from: View, is_entering: Boo
 
   @form = form
   @focus = focus
-}
-
-// A menu often hides the cursor, and shows its choice in reverse video instead.
-fn new_highlight(before: Grid, after: Grid) -> Point? {
-  for row, cells in after.rows {
-    for column, cell in cells {
-      if cell.style.reverse and not before.rows[row][column].style.reverse {
-        return Point { row, column }
-      }
-    }
-  }
-
-  none
 }
 
 pub fn Viewer.picture(self, bottom: Strip? = none) -> Picture {
