@@ -158,6 +158,7 @@ fn Relay.look(edit self, now: MonotonicTime) {
   }
 
   typing = @typing(form, look.cursor)
+  has_new_prompt = look.cursor is some(cursor) and @has_new_prompt(form, cursor)
   is_pause = @pacer.is_output_paused(now)
   verdict = @pacer.judge(look, now)
   if is_pause or verdict is not :wait {
@@ -177,7 +178,6 @@ fn Relay.look(edit self, now: MonotonicTime) {
     :refresh => @viewer.refresh(form)
     :step(column) => @viewer.step(form, column)
     :settle => {
-      has_new_prompt = look.cursor is some(cursor) and @has_new_prompt(form, cursor)
       @viewer.settle(form, look.cursor, has_new_prompt)
       if not @viewer.focus.field.is_same(typing.field) { @messages.leave_field() }
     }
