@@ -123,6 +123,10 @@ pub fn Messages.catch_up(edit self) {
   claim Board.report called
     and after Board.report returned postings { Messages.take_in(postings: postings) called }
 
+  // A piece keeps its time, and begins at another cell only if its message's text has changed.
+  claim @turn?.ends == (old @turn)?.ends
+  claim @turn?.start == (old @turn)?.start or @cells_showing() != (old self).cells_showing()
+
   was = @cells_showing()
   postings = @board.report()
   @take_in(postings)

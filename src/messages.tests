@@ -1287,3 +1287,11 @@ test "a warning in reverse video doesn't take the view from a cursor that the fo
   bench.exchange("1", "{at(8, 6)}1{reversed(" ")}{at(0, 50)}{reversed("Seal too short")}")
   expect bench.shows("Seal: 1") and bench.bottom_line() == " Seal too short"
 }
+
+test "typing doesn't cut short the turn of a message beside a warning" {
+  var bench = seal_form()
+  bench.say(41, 40, "Too wet")
+  bench.say(41, 90, "Photo saved")
+  bench.wait(2350ms)
+  expect bench.play([("1", "1", 100), ("2", "2", 2400)]) == [(" Photo saved", 2500)]
+}
