@@ -85,3 +85,12 @@ test "the form gets just the keys that aren't for panning, in order" (
   expect bench.sent == expected.bytes
   expect bench.relay.viewer.is_panning == is_panning
 }
+
+test "dismissing a message doesn't move the view" {
+  var bench = Bench.showing("Notes: [{"a".repeat(60)}    ]{at(0, 68)}")
+  for _ in 0..18 { bench.exchange("\u{7f}", "\u{8} \u{8}") }
+  bench.say(11, 0, "Too humid")
+  before = bench.view()
+  bench.press("{pan_key}\u{7f}\r")
+  expect bench.view() == before
+}
