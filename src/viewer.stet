@@ -130,6 +130,7 @@ pub fn Viewer.pan(edit self, down: Int, right: Int) {
 
 pub fn Viewer.stop_panning(edit self) {
   claim not @is_panning
+  claim if (old @view).shows(@focus.point) { @view == old @view }
 
   if not @is_panning { return }
   @view = @view.follow(@form, @handheld.room(), @focus, is_entering: true)
