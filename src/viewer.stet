@@ -132,8 +132,10 @@ pub fn Viewer.stop_panning(edit self) {
   claim not @is_panning
   claim if (old @view).shows(@focus.point) { @view == old @view }
 
-  if not @is_panning { return }
-  @view = @view.follow(@form, @handheld.room(), @focus, is_entering: true)
+  if not @view.shows(@focus.point) {
+    @view = @view.follow(@form, @handheld.room(), @focus, is_entering: true)
+  }
+
   @is_panning = false
 }
 
