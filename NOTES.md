@@ -1,7 +1,25 @@
 # Notes
 
 ## Open questions
-None.
+1. Should a warning take in the new rows above its alarming one? Today it takes only those below, so
+   "Do not sign for / this crate!" is two messages, with "this crate!" first. Taking them in would also
+   join a popup's title, or a page's heading, to the warning.
+2. Does the couriers' form ever let a message run past its own right edge? The rest is then another row,
+   so 1250000 can show as "125" and "0000" with no mark. Such rows could be joined with nothing between.
+3. Do warnings quote times that couriers enter? "25:00 is late" and then "14:30 is late" share one turn,
+   as a clock. If a key in between made them two, a warning with a real clock would start again as you type.
+4. Should a dismissed warning come back if Enter draws the same one again? Today it does only if the
+   cursor rested while it was erased. Otherwise it would return at every Enter while it's on the form.
+5. Does the form hide its cursor while couriers type? Then only reverse video is followed, and typing in
+   a long reversed field runs out of view. The alternative is to follow the text that changes.
+6. Do couriers scan GS1 barcodes? Their separator is Ctrl-], which starts panning and doesn't reach the
+   form. `--pan-key` avoids that, and the default could be another key.
+7. Does the form use Alt keys? If a slow link delivers the Esc that ends panning together with the next
+   key, the form gets both, as Alt and that key. Reading them apart would lose Alt keys while panning.
+8. Is any handheld three columns wide? It shows no wide character, since the marks take two columns. It
+   could show one only by dropping a mark.
+9. Should an ordinary message keep its turn if it scrolls first? Today only a warning does. Keeping them
+   would play a whole log through the bottom line.
 
 ## Rules that must always hold
 1. I can see where I'm typing, unless I've panned away on purpose.
@@ -30,10 +48,13 @@ None.
   after a prompt. Its label is the nearest text to its left, or else above. In a table it's both.
 - On entering a field, the view also pans to show its label and value if they fit. Within a field it
   pans only to keep the cursor in view. A label that's too long for the top line is cut, with a mark.
-- While the form hides its cursor, the view follows newly reversed text, as in a menu.
+- While the form hides its cursor, the view follows newly reversed text, as in a menu. It passes over
+  a new warning, unless that's the only highlight.
+- When panning ends, the view moves only if the cursor is out of it.
 - Rows with only borders are left out. Gaps and leaders shrink to two columns, but only where all the
   rows in view are empty, so columns stay lined up. An open gap closes only when the view moves anyway.
-- During a repaint the last picture stays. After 400 ms its text is brought up to date.
+- During a repaint the last picture stays. After 400 ms its text is brought up to date, but for a row
+  whose leader or rule would open a gap, and the cursor's row if it has only lost text.
 - New text is a message, unless it was typed, has scrolled, was under a popup or differs only in a time
   of day. On a new page, only warnings and the last two rows count.
 - A warning is a message that's red, has a ! or a ⚠, or has one of the English words in src/news.stet.
@@ -42,7 +63,10 @@ None.
 - A new warning on a row whose last one hadn't been shown whole goes behind the other new messages on
   the form, but at most four, so that a row that keeps changing can't crowd them out.
 - A message stays until it's erased, written over or dismissed. An ordinary one also goes once it has
-  been shown and the courier changes field.
+  been shown and the courier changes field. A clock that ticks doesn't write over it.
+- Messages that come together on one row are one. What comes beside a warning later is another, unless
+  they read as one line. A new warning includes dismissed words that are still part of it.
+- A dismissed warning comes back if its alarming words change at all, even by a clock or a counter.
 - A handheld of two rows loses the top line, and one of one row the bottom line too. Under 14 columns
   there's no map, and under 3 nothing is shown. Resizing it never resizes the form.
 - Messages wait while there's no bottom line. A piece's 2.5 s start again if the handheld's width changes,
