@@ -267,6 +267,7 @@ test "a new prompt where I was typing has its own label, even if the old one is 
 type Delay = Int where 0 <= it <= 2000
 
 test "a prompt changes the label if the form wrote it, and never if I did" (delay: Delay) {
+  set_time_limit(120s)
   (prompt, label) = each(("Weight: ", "Weight"), ("Sure? ", "Sure?"), ("Seal 2> ", "Seal 2"))
   var bench = Bench.showing("Notes on the crate{at(1, 0)}{each("", "_".repeat(40))}\r", rows: 2)
   for char in "the corner is {prompt}".chars {

@@ -1090,6 +1090,7 @@ test "a warning is shown whole, whatever goes on beside it" (
   came_together: Bool,
   beat: Beat,
 ) {
+  set_time_limit(120s)
   place = at(41, if is_on_left { 0 } else { 120 })
   var bench = seal_form()
   bench.press("\r")

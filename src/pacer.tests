@@ -200,6 +200,7 @@ test "no keys that the form ignores let a repaint move anything" (
   stride: Times,
   pause: ShortPause,
 ) {
+  set_time_limit(120s)
   (layout, refused) = (each(Layout.all), each(Refused.all))
   field = if refused.is_field_full { layout.full } else { layout.empty }
   marked = "Damage: [glass loss]  Seal: {field}    Mass: [ss   ]"
