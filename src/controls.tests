@@ -94,3 +94,19 @@ test "dismissing a message doesn't move the view" {
   bench.press("{pan_key}\u{7f}\r")
   expect bench.view() == before
 }
+
+const gs1_label = "10LOT7\u{1d}21445"
+
+test "a scanned GS1 label reaches the form with its separator" {
+  var bench = Bench.new()
+  bench.press("{gs1_label}\r")
+  expect bench.sent == "{gs1_label}\r".bytes and not bench.relay.viewer.is_panning
+}
+
+test "a pasted GS1 label keeps its separator" {
+  var bench = Bench.new()
+  bench.press(pasted(gs1_label))
+  expect bench.sent == gs1_label.bytes
+}
+
+fn pasted(text: Str) -> Text { "\u{1b}[200~{text}\u{1b}[201~" }
