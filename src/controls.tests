@@ -110,3 +110,22 @@ test "a pasted GS1 label keeps its separator" {
 }
 
 fn pasted(text: Str) -> Text { "\u{1b}[200~{text}\u{1b}[201~" }
+
+type Printable = u8 where 32 <= it < 127
+
+test "any barcode reaches the form as it was scanned" (
+  values: List<List<Printable>>,
+  size: ReadSize,
+) {
+  (is_paste, wants_pastes, is_panning) = (each(false, true), each(false, true), each(false, true))
+  code = values.map(value => Text.from_chars(value.map(byte => Char(byte)))).join("\u{1d}")
+  scan = if is_paste { pasted(code) } else { copy code }
+
+  var bench = Bench.showing(if wants_pastes { "\u{1b}[?2004h" } else { "" }, rows: 1)
+  if is_panning { bench.press(pan_key) }
+  for chunk in scan.bytes.chunks(size) {
+    bench.sent.append(bench.relay.read_keys(chunk, bench.now))
+  }
+
+  expect bench.sent == (if wants_pastes { scan } else { code }).bytes
+}
