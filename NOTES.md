@@ -12,8 +12,6 @@
    cursor rested while it was erased. Otherwise it would return at every Enter while it's on the form.
 5. Does the form hide its cursor while couriers type? Then only reverse video is followed, and typing in
    a long reversed field runs out of view. The alternative is to follow the text that changes.
-6. Do couriers scan GS1 barcodes? Their separator is Ctrl-], which starts panning and doesn't reach the
-   form. `--pan-key` avoids that, and the default could be another key.
 7. Does the form use Alt keys? If a slow link delivers the Esc that ends panning together with the next
    key, the form gets both, as Alt and that key. Reading them apart would lose Alt keys while panning.
 8. Is any handheld three columns wide? It shows no wide character, since the marks take two columns. It
@@ -72,6 +70,6 @@
 - Messages wait while there's no bottom line. A piece's 2.5 s start again if the handheld's width changes,
   or a counter shrinks so that less is left after the piece.
 - The form's beep is passed on. The mouse, window titles and key sequences that xterm doesn't have
-  aren't, and a paste loses control characters other than tabs and line ends.
+  aren't, and a paste loses control characters other than tabs, line ends and the GS1 separator.
 - If the relay is stopped or the handheld drops, the form gets SIGHUP and 3 s to save.
 - What the form leaves on its screen when it ends is printed, wrapped to the handheld.

@@ -7,7 +7,7 @@ import ./picture { Handheld }
 import ./relay { Config, Relay }
 import ./view { View }
 
-pub const pan_key = "\u{1d}"
+pub const pan_key = "\u{7}"
 
 pub data Bench {
   relay: Relay,

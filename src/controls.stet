@@ -2,7 +2,8 @@
 import extra/tui
 import ./view { Room }
 
-pub const default_pan_key = tui.Keystroke { key: :char(']'), mods: :ctrl }
+// No GS1 barcode has this in it.
+pub const default_pan_key = tui.Keystroke { key: :char('g'), mods: :ctrl }
 
 pub type Action =
   | send

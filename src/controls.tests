@@ -43,7 +43,7 @@ test "a message can be dismissed" {
 type WhilePanning = is_kept | ends_panning | is_sent
 
 table Press  | keys: Str                   | while_panning: WhilePanning {
-  pan        | "\u{1d}"                    | :ends_panning
+  pan        | "\u{7}"                     | :ends_panning
   enter      | "\r"                        | :ends_panning
   up         | "\u{1b}[A"                  | :is_kept
   down       | "\u{1b}[B"                  | :is_kept
@@ -57,6 +57,7 @@ table Press  | keys: Str                   | while_panning: WhilePanning {
   delete     | "\u{1b}[3~"                 | :is_kept
   letter     | "é"                         | :is_sent
   tab        | "\t"                        | :is_sent
+  separator  | "\u{1d}"                    | :is_sent
   function   | "\u{1b}[21~"                | :is_sent
   ctrl_right | "\u{1b}[1;5C"               | :is_sent
   paste      | "\u{1b}[200~a b\u{1b}[201~" | :is_sent

@@ -44,6 +44,18 @@ test "the pan key can be chosen" with scenarios {
   })
 }
 
+test "Ctrl-] can be the pan key, and is still sent in a paste" with scenarios {
+  scenarios.run(main, autostart: false, () => {
+    Exec.register("form", Script { steps: [:stdout("Crate: "), :read_until("10LOT7\u{1d}21445")] })
+    app = start_command("--pan-key ctrl+] form", has_terminal: true)
+    expect shows(app, "Crate")
+    app.type_text("\u{1d}")
+    expect shows(app, "PAN")
+    app.type_text("\u{1b}[200~10LOT7\u{1d}21445\u{1b}[201~")
+    expect app.wait_for_exit(1s) == 0
+  })
+}
+
 test "a warning waits while the handheld is too narrow to show it" with scenarios {
   scenarios.run(main, autostart: false, () => {
     Exec.register("form", Script {

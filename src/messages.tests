@@ -842,7 +842,7 @@ table Press     | keys: Str                    | is_typing: Bool {
   backspace     | "\u{7f}"                     | true
   ctrl_h        | "\u{8}"                      | true
   paste         | "\u{1b}[200~4 b\u{1b}[201~"  | true
-  after_panning | "\u{1d}\u{1b}[C\r4"          | true
+  after_panning | "\u{7}\u{1b}[C\r4"           | true
   enter         | "\r"                         | false
   tab           | "\t"                         | false
   arrow         | "\u{1b}[D"                   | false

@@ -223,7 +223,7 @@ fn Relay.route_keys(edit self, now: MonotonicTime) -> List<u8> {
         @viewer.stop_panning()  // Nobody should type where they can't see.
         if keys_to_echo(event) is some(keys) { @pacer.note_keys(keys, now) }
         @messages.note_key(text_typed(event))
-        bytes = @pane.encode_event(event, 0, 0)
+        bytes = encode(event, @pane)
         if is_command(event) and not bytes.is_empty() {
           @messages.note_command(@pacer.is_in_burst())
         }
@@ -240,6 +240,24 @@ fn Relay.route_keys(edit self, now: MonotonicTime) -> List<u8> {
 
   @keys_deadline = @keys.next_timeout().map(timeout => now + timeout)
   for_form
+}
+
+// This comes between the values in a GS1 barcode.
+const separator = '\u{1d}'
+
+// Returns what the form is sent for an event. A Pane would take the separators out of a paste.
+fn encode(event: tui.Event, pane: tui.Pane) -> List<u8> {
+  :paste(text) = event else return pane.encode_event(event, 0, 0)
+
+  // If the form has asked for them, two markers of the same size go around a paste.
+  markers = pane.encode_event(:paste(""), 0, 0)
+  size = markers.size / 2
+  values = text.split(separator).map(value => {
+    bytes = pane.encode_event(:paste(value), 0, 0)
+    copy bytes[size..bytes.size - size]
+  })
+
+  concat([markers[..size], values.join([separator]), markers[size..]])
 }
 
 fn text_typed(event: tui.Event) -> Text {

@@ -39,7 +39,7 @@ see '^ WARNING: humidity 71% is over→'
 see "^←the lender's limit of 55%" 88%
 see '^ WARNING: humidity 71% is over→' 88%
 
-handheld send-keys C-] End
+handheld send-keys C-g End
 see '^ PAN'
 handheld send-keys Enter BTab
 see '^ Insured value .*\]$'
