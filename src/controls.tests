@@ -130,3 +130,12 @@ test "any barcode reaches the form as it was scanned" (
 
   expect bench.sent == (if wants_pastes { scan } else { code }).bytes
 }
+
+test "the Esc that ends panning isn't sent with the next key" {
+  var bench = Bench.new()
+  bench.press("{pan_key}\u{1b}[C")
+  bench.press("\u{1b}4")
+  expect bench.sent == "4".bytes and not bench.relay.viewer.is_panning
+  bench.press("\u{1b}4")
+  expect bench.sent == "4\u{1b}4".bytes
+}
