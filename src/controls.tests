@@ -139,3 +139,30 @@ test "the Esc that ends panning isn't sent with the next key" {
   bench.press("\u{1b}4")
   expect bench.sent == "4\u{1b}4".bytes
 }
+
+// Expects the keys to do the same after the Esc that ends panning as they do by themselves.
+fn expect_ordinary_after_escape(keys: Str, size: ReadSize) {
+  var plain = Bench.showing("", rows: 1), panned = Bench.showing("", rows: 1)
+  plain.press(keys)
+  for chunk in "{pan_key}\u{1b}{keys}".bytes.chunks(size) {
+    panned.sent.append(panned.relay.read_keys(chunk, panned.now))
+  }
+
+  plain.wait(50ms)
+  panned.wait(50ms)
+  expect panned.sent == plain.sent
+  expect panned.relay.viewer.is_panning == plain.relay.viewer.is_panning
+}
+
+test "any character is an ordinary key after the Esc that ends panning" {
+  (first, rest) = (Char(u8(each(0..128))), each("", "123\r", "G"))
+  may_be_sequence = first is '[' | 'O' and rest != ""
+  if not may_be_sequence { expect_ordinary_after_escape("{first}{rest}", each(1, 40)) }
+}
+
+test "any keys are ordinary after the Esc that ends panning" (
+  presses: List<Press>,
+  size: ReadSize,
+) {
+  expect_ordinary_after_escape(presses.map(press => press.keys).join(""), size)
+}
