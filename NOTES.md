@@ -12,8 +12,6 @@
    cursor rested while it was erased. Otherwise it would return at every Enter while it's on the form.
 5. Does the form hide its cursor while couriers type? Then only reverse video is followed, and typing in
    a long reversed field runs out of view. The alternative is to follow the text that changes.
-7. Does the form use Alt keys? If a slow link delivers the Esc that ends panning together with the next
-   key, the form gets both, as Alt and that key. Reading them apart would lose Alt keys while panning.
 8. Is any handheld three columns wide? It shows no wide character, since the marks take two columns. It
    could show one only by dropping a mark.
 9. Should an ordinary message keep its turn if it scrolls first? Today only a warning does. Keeping them

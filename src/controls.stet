@@ -50,6 +50,11 @@ pub fn action_for(
   }
 }
 
+// Esc and then [ or O is read as an Alt key if no sequence comes of it.
+pub fn without_escape(event: tui.Event) -> tui.Event {
+  if event is :key(:char(char), :alt) { :key(:char(char), :plain) } else { event }
+}
+
 // No form is wider than this.
 const all_the_way = 0xffff
 

@@ -1,5 +1,7 @@
 import ./bench { Bench, pan_key }
 import ./helpers { at }
+import ./picture { Handheld }
+import ./relay { Config, Relay }
 
 const down = "\u{1b}[B"
 const end = "\u{1b}[F"
@@ -165,4 +167,18 @@ test "any keys are ordinary after the Esc that ends panning" (
   size: ReadSize,
 ) {
   expect_ordinary_after_escape(presses.map(press => press.keys).join(""), size)
+}
+
+test "an Alt key that's the pan key still ends panning, and isn't sent" {
+  (name, keys) =
+    each(("alt+p", "\u{1b}p"), ("alt+shift+p", "\u{1b}P"), ("ctrl+alt+g", "\u{1b}\u{7}"))
+  key = tui.Keystroke.read(name) else panic("it's a key")
+  config = Config { columns: 80, rows: 1, settle_time: 150ms, pan_key: key }
+  now = Clock.monotonic()
+  var bench = Bench { relay: Relay.new(config, Handheld { columns: 26, rows: 4 }, now), now }
+  for is_panning in [true, false] {
+    bench.press(keys)
+    bench.wait(50ms)
+    expect bench.relay.viewer.is_panning == is_panning and bench.sent == []
+  }
 }

@@ -1,7 +1,7 @@
 // Everything between the form and the handheld, with no input or output of its own.
 import extra/tui
 import ./board { Change }
-import ./controls { action_for }
+import ./controls { action_for, without_escape }
 import ./echo { Key }
 import ./grid { Grid, Point, Span, cells_of, cursor_of }
 import ./label { Field }
@@ -22,12 +22,15 @@ pub data Config {
 // A longer paste is passed on in pieces.
 const max_paste_bytes = 64 << 10
 
+const escape = 0x1b
+
 pub type Relay {
   pane: tui.Pane,
   pacer: Pacer,
   pan_key: tui.Keystroke,
   keys: tui.InputParser,
   keys_deadline: MonotonicTime? = none,  // When to stop waiting for the rest of a key.
+  is_after_escape: Bool = false,         // The last byte from the handheld was Esc.
   messages: Messages = Messages.new(),
   pub readonly viewer: Viewer,
 }
@@ -59,8 +62,25 @@ pub fn Relay.read_output(edit self, bytes: [u8], now: MonotonicTime) -> Text {
 
 // Takes what the handheld has sent, and returns what to send to the form.
 pub fn Relay.read_keys(edit self, bytes: [u8], now: MonotonicTime) -> List<u8> {
-  @keys.push(bytes)
-  @route_keys(now)
+  var for_form = List<u8>()
+  for byte in bytes {
+    // The Esc that ends panning is a key of its own, however soon the next one follows it.
+    if @is_after_escape and @viewer.is_panning and not @may_continue_key(byte) {
+      @keys.flush()
+      for_form.append(@route_keys(now))
+    }
+
+    @is_after_escape = byte == escape
+    @keys.push([byte])
+    for_form.append(@route_keys(now))
+  }
+
+  for_form
+}
+
+// Whether Esc and this byte may begin a key's sequence, or a pan key such as Alt-P.
+fn Relay.may_continue_key(self, byte: u8) -> Bool {
+  byte is '[' | 'O' or encode(:key(@pan_key.key, @pan_key.mods), @pane).starts_with([escape, byte])
 }
 
 pub fn Relay.resize(edit self, handheld: Handheld) { @viewer.resize(handheld) }
@@ -217,9 +237,10 @@ fn Relay.route_keys(edit self, now: MonotonicTime) -> List<u8> {
   claim @pacer.patience() == (old @pacer).patience()
 
   var for_form = List<u8>()
-  while @keys.next() is some(event) {
-    match action_for(event, @pan_key, @viewer.is_panning, @viewer.handheld.room()) {
+  while @keys.next() is some(pressed) {
+    match action_for(pressed, @pan_key, @viewer.is_panning, @viewer.handheld.room()) {
       :send => {
+        event = if @viewer.is_panning { without_escape(pressed) } else { pressed }
         @viewer.stop_panning()  // Nobody should type where they can't see.
         if keys_to_echo(event) is some(keys) { @pacer.note_keys(keys, now) }
         @messages.note_key(text_typed(event))
