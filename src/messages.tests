@@ -1296,3 +1296,14 @@ test "typing doesn't cut short the turn of a message beside a warning" {
   bench.wait(2350ms)
   expect bench.play([("1", "1", 100), ("2", "2", 2400)]) == [(" Photo saved", 2500)]
 }
+
+test "a dismissed error comes back when the form refuses my entry again" {
+  (answer, expected) =
+    each((warn("ERROR bad seal"), " ERROR bad seal"), (copy "", " ERROR bad seal"), (at(4, 11), ""))
+
+  var bench = seal_form()
+  _ = bench.play([("\r", warn("ERROR bad seal"), 3000)])
+  seen = bench.play([(dismiss_keys, "", 1000), ("4", "4", 1000), ("\r", answer, 150)])
+  expect seen == [("", 2150)]
+  expect bench.bottom_lines(2) == [expected, expected]
+}
