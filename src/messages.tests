@@ -1307,3 +1307,73 @@ test "a dismissed error comes back when the form refuses my entry again" {
   expect seen == [("", 2150)]
   expect bench.bottom_lines(2) == [expected, expected]
 }
+
+table Notice | row: Int | text: Str          | is_warning: Bool {
+  bad_seal   | 34       | "ERROR bad seal"   | true
+  two_rows   | 37       | "Wet!/Do not sign" | true
+  saved      | 41       | "Photo saved"      | false
+}
+
+fn Notice.output(self) -> Text {
+  "\u{1b}7{block(@row, 50, @text.split('/').map(row => copy row))}\u{1b}8"
+}
+
+fn Notice.line(self) -> Text { " {@text.replace("/", " ")}" }
+
+type Outcome = silence | repaint | next_field | notice(Notice) | erasure(Notice)
+type Doing = dismissal | digit | tab | enter(Outcome)
+type Doings = List<Doing> where it.size <= 10
+
+test "a message on the form is left off the bottom line only for as long as it's dismissed" (
+  doings: Doings,
+) {
+  var bench = seal_form(), is_in_seal = true, is_dismissed = Map<Notice, Bool>()
+  for notice in Notice.all {
+    bench.exchange("", notice.output())
+    is_dismissed[notice] = false
+  }
+
+  var dismissed_here = Set<Notice>()
+  for doing in [Doing.dismissal] + doings {
+    match doing {
+      :dismissal => {
+        for notice in Notice.all.filter(each => each.line() == bench.bottom_line()) {
+          is_dismissed[notice] = true
+          if notice.is_warning { dismissed_here.add(notice) }
+        }
+
+        bench.press(dismiss_keys)
+      }
+      :digit => bench.exchange("4", "4\u{8}")
+      :tab | :enter(:next_field) => {
+        is_in_seal = not is_in_seal
+        key = if doing is :tab { "\t" } else { "\r" }
+        bench.exchange(key, if is_in_seal { at(2, 9) } else { at(4, 11) })
+        dismissed_here.clear()
+        if is_dismissed.has(:saved) { is_dismissed[:saved] = true }
+      }
+      :enter(:silence) => _ = bench.play([("\r", "", 150)])
+      :enter(:repaint) => {
+        _ = bench.play([("\r", "\u{1b}7{at(30, 0)}\u{1b}[J\u{1b}8", 100)])
+        bench.exchange("", is_dismissed.keys().map(notice => notice.output()).join(""))
+      }
+      :enter(:notice(notice)) => {
+        bench.exchange("\r", notice.output())
+        if not is_dismissed.has(notice) { is_dismissed[notice] = false }
+      }
+      :enter(:erasure(notice)) => {
+        bench.exchange("\r", warn("", notice.row) + warn("", notice.row + 1))
+        _ = is_dismissed.swap_remove(notice)
+        _ = dismissed_here.swap_remove(notice)
+      }
+    }
+
+    if doing is :enter(_) {
+      for notice in replace(edit dismissed_here, Set()) { is_dismissed[notice] = false }
+    }
+
+    expected = Notice.all.filter(notice => is_dismissed.get(notice) == false)
+    expect Set.of(bench.bottom_lines(4).filter(line => line != ""))
+      == Set.of(expected.map(notice => notice.line()))
+  }
+}
