@@ -8,8 +8,6 @@
    so 1250000 can show as "125" and "0000" with no mark. Such rows could be joined with nothing between.
 3. Do warnings quote times that couriers enter? "25:00 is late" and then "14:30 is late" share one turn,
    as a clock. If a key in between made them two, a warning with a real clock would start again as you type.
-4. Should a dismissed warning come back if Enter draws the same one again? Today it does only if the
-   cursor rested while it was erased. Otherwise it would return at every Enter while it's on the form.
 5. Does the form hide its cursor while couriers type? Then only reverse video is followed, and typing in
    a long reversed field runs out of view. The alternative is to follow the text that changes.
 8. Is any handheld three columns wide? It shows no wide character, since the marks take two columns. It

@@ -272,6 +272,16 @@ pub fn Board.dismiss(edit self, id: Size) {
   mark_dismissed(edit @erased, id)
 }
 
+// Undoes a warning's dismissal, if it's still on the form. The next screen that's read finds it
+// again, as it is by then.
+pub fn Board.recall(edit self, posting: Posting, form: Grid) {
+  on_screen = news.phrases_on(form)
+  if not posting.story.warning.any(phrase => phrase.is_warning and on_screen.has(phrase)) { return }
+  @postings.retain(each => each.id != posting.id)
+  @settled.retain(each => each.id != posting.id)
+  @settled.push(posting)
+}
+
 fn mark_dismissed(edit postings: [Posting], id: Size) {
   claim every at, posting in postings { posting.id == id or posting == (old postings)[at] }
 

@@ -3,7 +3,7 @@ part messages_spec
 
 import extra/tui
 import ./board { Board, Change, Posting }
-import ./grid { Cell, cells_of, text_of }
+import ./grid { Cell, Grid, cells_of, text_of }
 import ./phrases { same_place }
 import ./strip { Strip, page_at }
 import ./view { View }
@@ -92,6 +92,9 @@ pub type Messages {
   turn: Turn? = none,
   is_warning_next: Bool = false,  // Warnings get at least every other turn.
   is_after_gone: Bool = false,    // The last warning to end its turn had gone.
+  // The warnings that were dismissed in the active field, since its last Enter and before it.
+  dismissed: List<Message> = [],
+  to_recall: List<Message> = [],
 }
   claim @queue.all_distinct(message => message.posting.id)
   // Those that are left out have claims of their own, which say when a warning may go.
@@ -286,6 +289,8 @@ pub fn Messages.leave_field(edit self) {
   claim @keeps_warnings_of(old self)
 
   @board.leave_field()
+  @dismissed.clear()
+  @to_recall.clear()
   for message in @queue.filter(each => each.is_read and not each.is_warning()) {
     @drop(message.posting.id)
   }
@@ -297,10 +302,27 @@ pub fn Messages.dismiss(edit self) {
 
   turn = @turn.take() else return
   if @queue.first_where(message => message.posting.id == turn.id) is some(message) {
+    if message.is_warning() and not message.posting.is_erased() { @dismissed.push(message) }
     @note_turn_over(message)
   }
 
   @drop(turn.id)
+}
+
+// Returns whether there are warnings to recall, should the cursor now rest in the same field.
+pub fn Messages.note_enter(edit self) -> Bool {
+  @to_recall.append(replace(edit @dismissed, []))
+  not @to_recall.is_empty()
+}
+
+// Puts back the warnings that were dismissed before Enter. Then notice the screen and catch up,
+// which keeps only those that are still on it.
+pub fn Messages.recall(edit self, form: Grid) {
+  for message in replace(edit @to_recall, []) {
+    if @queue.any(each => each.posting.id == message.posting.id) { continue }
+    @board.recall(message.posting, form)
+    @queue.push(message)
+  }
 }
 
 fn Messages.drop(edit self, id: Size) {

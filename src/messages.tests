@@ -1377,3 +1377,55 @@ test "a message on the form is left off the bottom line only for as long as it's
       == Set.of(expected.map(notice => notice.line()))
   }
 }
+
+test "a dismissed warning waits for the form to finish answering Enter" {
+  (column, expected) = each((9, " ERROR bad seal"), (40, ""))
+  var bench = seal_form()
+  bench.exchange("\r", warn("ERROR bad seal"))
+  enter = each("\r", "\n", "\u{1b}[200~4\r\u{1b}[201~")
+  seen = bench.play([
+    (dismiss_keys + enter, "", 100),
+    ("", at(20, 0), 100),
+    ("", at(30, 0), 100),
+    ("", at(2, column), 150),
+  ])
+
+  expect seen == [("", 450)] and bench.bottom_line() == expected
+}
+
+test "a warning that has come back is owed a turn only if it never had one" {
+  (time, expected) = each((1000, " ERROR bad seal"), (3000, ""))
+  var bench = seal_form()
+  _ = bench.play([
+    ("\r", warn("ERROR bad seal"), time),
+    ("{dismiss_keys}\r", "", 500),
+    ("4", "4{warn("")}", 150),
+  ])
+
+  expect bench.bottom_lines(2) == [expected, ""]
+}
+
+test "a dismissed warning comes back as the form now has it" {
+  (first, later, expected) = each(
+    ("Late!/Go by 9:41", "Late!/Go by 9:42", " Late! Go by 9:42"),
+    ("Wet!/Press F1", "Wet!/        ", " Wet!"),
+    ("Wet!    Sent", "Wet!        ", " Wet!"),
+    ("Wet!    Sent", "        Sent", ""),
+  )
+
+  var bench = seal_form()
+  for (keys, rows) in [("\r", first), (dismiss_keys, later)] {
+    bench.exchange(keys, block(36, 50, rows.split('/').map(row => copy row)) + at(2, 9))
+  }
+
+  expect bench.play([("\r", "", 150)]) == [("", 150)]
+  expect bench.bottom_lines(3) == [expected, expected, expected]
+}
+
+test "a dismissed warning comes back on a form that's never quiet" {
+  var bench = seal_form()
+  bench.exchange("\r", warn("ERROR bad seal"))
+  bench.press("{dismiss_keys}\r")
+  _ = bench.play(List.filled(250, (copy "", at(2, 9), 5)))
+  expect bench.bottom_line() == " ERROR bad seal"
+}

@@ -50,7 +50,7 @@ type Cause = unknown | echo | keys(Size)
 data Typing { at: MonotonicTime, keys: List<Key> = [], is_answered: Bool = false }
 
 pub type Pacer {
-  settle_time: Duration,
+  pub readonly settle_time: Duration,
   typing: Typing,
   pen: Pen = Pen.new(),
   burst: Burst? = none,
@@ -126,6 +126,9 @@ pub fn Pacer.deadline(self) -> MonotonicTime? {
 
 // Whether there's output that hasn't been looked at in a pause.
 pub fn Pacer.is_in_burst(self) -> Bool { @burst is not none }
+
+// Whether the form has printed nothing since the screen last settled.
+pub fn Pacer.has_settled(self) -> Bool { @rest is none and @burst?.first is none }
 
 pub fn Pacer.is_output_paused(self, now: MonotonicTime) -> Bool {
   burst = @burst else return true

@@ -31,6 +31,7 @@ pub type Relay {
   keys: tui.InputParser,
   keys_deadline: MonotonicTime? = none,  // When to stop waiting for the rest of a key.
   is_after_escape: Bool = false,         // The last byte from the handheld was Esc.
+  recall_time: MonotonicTime? = none,    // When a cursor that Enter didn't move will have rested.
   messages: Messages = Messages.new(),
   pub readonly viewer: Viewer,
 }
@@ -121,7 +122,14 @@ pub fn Relay.deadline(self) -> MonotonicTime? {
   claim if @pacer.deadline() is some(look) { result is some(time) and time <= look }
   claim if @messages.deadline() is some(turn) { result is some(time) and time <= turn }
 
-  [@pacer.deadline(), @messages.deadline(), @keys_deadline].filter_map(time => time).min()
+  [@pacer.deadline(), @messages.deadline(), @keys_deadline, @recall_deadline()]
+    .filter_map(time => time)
+    .min()
+}
+
+// If the form answers an Enter, it has to finish before it's known where the cursor rests.
+fn Relay.recall_deadline(self) -> MonotonicTime? {
+  if @pacer.has_settled() { @recall_time } else { none }
 }
 
 pub fn Relay.is_due(self, now: MonotonicTime) -> Bool { is_due(@deadline(), now) }
@@ -145,6 +153,7 @@ pub fn Relay.advance(edit self, now: MonotonicTime) -> List<u8> {
   }
 
   if is_due(@pacer.deadline(), now) { @look(now) }
+  if is_due(@recall_deadline(), now) { @recall_warnings() }
   @messages.advance(@viewer, now)
   for_form
 }
@@ -204,6 +213,21 @@ fn Relay.look(edit self, now: MonotonicTime) {
   }
 }
 
+fn Relay.recall_warnings(edit self) {
+  form = @viewer.settled_form
+  @recall_time = none
+  @messages.recall(form)
+  @messages.notice(Change {
+    before: form,
+    after: form,
+    typing: @viewer.focus,
+    is_settled: true,
+    is_pause: true,
+  })
+
+  @messages.catch_up()
+}
+
 // Returns how far the courier may have typed in the active field since it was last shown.
 fn Relay.typing(self, form: Grid, cursor: Point?) -> Focus {
   Focus { point, field } = @viewer.focus
@@ -249,6 +273,7 @@ fn Relay.route_keys(edit self, now: MonotonicTime) -> List<u8> {
           @messages.note_command(@pacer.is_in_burst())
         }
 
+        if has_enter(event) and @messages.note_enter() { @recall_time = now + @pacer.settle_time }
         for_form.append(bytes)
       }
       :ignore => {}
@@ -287,6 +312,12 @@ fn text_typed(event: tui.Event) -> Text {
     :paste(text) => text
     else => ""
   }
+}
+
+// A scanner may end its value with a line feed, or paste the line's end.
+fn has_enter(event: tui.Event) -> Bool {
+  event is :key(:enter, :plain) | :key(:char('j'), :ctrl)
+    or text_typed(event).chars.any(char => char is '\r' | '\n')
 }
 
 // Whether an event is anything but characters or Backspace.
