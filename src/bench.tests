@@ -3,11 +3,13 @@ import extra/tui
 import ./controls { default_pan_key }
 import ./grid { Grid, text_of }
 import ./helpers { at, crate_form }
+import ./messages { page_time }
 import ./picture { Handheld }
 import ./relay { Config, Relay }
 import ./view { View }
 
 pub const pan_key = "\u{7}"
+pub const dismiss_keys = "{pan_key}\u{7f}\r"
 
 pub data Bench {
   relay: Relay,
@@ -34,6 +36,15 @@ pub fn Bench.showing(
   bench.wait(2s)
   bench.views.clear()
   bench
+}
+
+pub const title =
+  "CRATE CONDITION REPORT, to be filled in by the courier at every handover of a loan"
+
+// The cursor is in Seal.
+pub fn seal_form(heading: Str = title) -> Bench {
+  fields = "{at(2, 2)}Seal: [        ]{at(4, 2)}Weight: [        ]"
+  Bench.showing("{at(0, 2)}{heading}{fields}{at(2, 9)}", columns: 132, rows: 43)
 }
 
 pub fn Bench.print(edit self, output: Str) { _ = @relay.read_output(output, @now) }
@@ -88,4 +99,20 @@ pub fn Bench.bottom_line(self) -> Text { @lines()[@relay.viewer.handheld.rows - 
 // Has the form print a message, and put its cursor back.
 pub fn Bench.say(edit self, row: Int, column: Int, text: Str) {
   @exchange("", "\u{1b}7{at(row, column)}{text}\u{1b}8")
+}
+
+pub fn Bench.bottom_lines(edit self, count: Size) -> List<Text> {
+  var lines = List<Text>()
+  for _ in 0..count {
+    lines.push(@bottom_line())
+    @wait(page_time)
+  }
+
+  lines
+}
+
+// Expects the bottom line to go through all of a text, from its first piece.
+pub fn Bench.expect_message(edit self, text: Str) {
+  pieces = @relay.viewer.handheld.wrap(text).lines().map(line => copy line)
+  expect @bottom_lines(pieces.size) == pieces
 }

@@ -1,16 +1,6 @@
-import ./bench { Bench, pan_key }
+import ./bench { Bench, dismiss_keys, pan_key, seal_form, title }
 import ./helpers { at, crate_form, reversed }
 import ./picture { Handheld }
-
-fn Bench.bottom_lines(edit self, count: Size) -> List<Text> {
-  var lines = List<Text>()
-  for _ in 0..count {
-    lines.push(@bottom_line())
-    @wait(page_time)
-  }
-
-  lines
-}
 
 test "a warning outside the view is on the bottom line until the form erases it" {
   var bench = Bench.new()
@@ -113,14 +103,6 @@ test "a warning is shown even if the cursor never rests, and outlasts a repaint"
   expect bench.bottom_line() == " Too humid"
   bench.exchange("", "\u{1b}[2J{crate_form()}{at(11, 50)}Too humid{at(2, 35)}")
   expect bench.bottom_lines(2) == [" Too humid", " Too humid"]
-}
-
-const title = "CRATE CONDITION REPORT, to be filled in by the courier at every handover of a loan"
-
-// The cursor is in Seal.
-fn seal_form(heading: Str = title) -> Bench {
-  fields = "{at(2, 2)}Seal: [        ]{at(4, 2)}Weight: [        ]"
-  Bench.showing("{at(0, 2)}{heading}{fields}{at(2, 9)}", columns: 132, rows: 43)
 }
 
 const seal_rows: List<Text> = [
@@ -231,12 +213,6 @@ test "warnings are in reading order, and stay dismissed, even if the cursor neve
     expect bench.bottom_line() == expected
     bench.press("{pan_key}\u{7f}\r")
   }
-}
-
-// Expects the bottom line to go through all of a text, from its first piece.
-fn Bench.expect_message(edit self, text: Str) {
-  pieces = @relay.viewer.handheld.wrap(text).lines().map(line => copy line)
-  expect @bottom_lines(pieces.size) == pieces
 }
 
 table Line | text: Str {
@@ -1020,8 +996,6 @@ test "a warning with a spinner or a clock stays the same one" {
   bench.exchange("", warn(""))
   expect bench.bottom_line() == ""
 }
-
-const dismiss_keys = "{pan_key}\u{7f}\r"
 
 test "a new warning is whole even if it shares words with one that was dismissed" {
   var bench = seal_form()
