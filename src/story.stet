@@ -1,10 +1,9 @@
 // Putting phrases together as messages, and a warning together with the rows that continue it.
 import unicode
-import ./field { brackets_in, ends_prompt, has_same_shading, shaded_field }
-import ./grid { Cell, Grid, Span, cells_of, text_of }
+import ./grid { Grid, Span, cells_of }
 import ./news { News, Phrase }
 import ./phrases { letters_of }
-import ./tick_box { boxes_in }
+import ./prompts { is_field, is_prompt }
 
 // What one message says. Its phrases are in reading order, and `row` is where it begins.
 pub data Story {
@@ -125,7 +124,9 @@ fn Reader.take_rest(edit self, first: [Phrase]) -> List<Phrase> {
 
     line =
       lines_in(candidates, @after).filter(each => span_of(each).overlaps(span_of(above))).join([])
-    is_form = line.any(phrase => @is_prompt(phrase) or @is_field(phrase, above[0]))
+    is_form = line.any(
+      phrase => is_prompt(phrase, @found.is_new_page) or is_field(phrase, above[0], @before, @after)
+    )
     if line.is_empty() or is_form { break }
     rest.extend(line)
     above = line
@@ -189,53 +190,6 @@ fn introduces_warning(phrase: Phrase) -> Bool {
 
 fn span_of(line: [Phrase]) -> Span {
   Span { start: line[0].span.start, end: line[line.size - 1].span.end }
-}
-
-// Whether a phrase is a prompt, with or without its value.
-fn Reader.is_prompt(self, phrase: Phrase) -> Bool {
-  cells = phrase.span.of(@after.rows[phrase.row])
-  has_leader = phrase.text.contains("....") or phrase.text.contains(". .")
-  for at in reverse 0..cells.size {
-    // Neither "wait..." nor "humidity > 55" asks for anything.
-    is_prose = match cells[at].char {
-      '.' => not has_leader
-      '>' => phrase.text.contains(" > ")
-      else => false
-    }
-
-    if is_prose or not ends_prompt(cells, at) { continue }
-
-    // "Reason: the tape is cut" is likelier to be a field on a new page than on an old one.
-    words_after = text_of(cells[at + 1..]).words().count()
-    return words_after == 0 or (not phrase.is_warning and (words_after == 1 or @found.is_new_page))
-  }
-
-  false
-}
-
-// Whether a phrase is in a field, or is the label of one that appeared with it.
-fn Reader.is_field(self, phrase: Phrase, above: Phrase) -> Bool {
-  row = @after.rows[phrase.row]
-  Span { start, end } = phrase.span
-  gap = row[end..].find_where(cell => cell.char != ' ' or not has_same_shading(cell, row[start]))
-  last = if gap is some(size) and row[end + size] != @before.rows[phrase.row][end + size] {
-    end + size
-  } else {
-    end - 1
-  }
-
-  reach = Span { start, end: last + 1 }
-
-  // Brackets in the middle of a sentence aren't a field, and nor is the warning's own shading, or
-  // the page's.
-  values = brackets_in(row).filter(span => span.start <= start or end <= span.end)
-  is_shaded = [start, last].any(
-    at => shaded_field(row, at) is some(span)
-      and span.end < row.size
-      and not above.span.of(@after.rows[above.row]).any(cell => has_same_shading(cell, row[at]))
-  )
-
-  is_shaded or row[last].char == '_' or (values + boxes_in(row)).any(span => span.overlaps(reach))
 }
 
 fn wording(phrases: [Phrase], in_row: [Phrase]) -> Text {
