@@ -4,8 +4,6 @@
 1. Should a warning take in the new rows above its alarming one? Today it takes only those below, so
    "Do not sign for / this crate!" is two messages, with "this crate!" first. Taking them in would also
    join a popup's title, or a page's heading, to the warning.
-2. Does the couriers' form ever let a message run past its own right edge? The rest is then another row,
-   so 1250000 can show as "125" and "0000" with no mark. Such rows could be joined with nothing between.
 3. Do warnings quote times that couriers enter? "25:00 is late" and then "14:30 is late" share one turn,
    as a clock. If a key in between made them two, a warning with a real clock would start again as you type.
 5. Does the form hide its cursor while couriers type? Then only reverse video is followed, and typing in

@@ -4,6 +4,7 @@ import ./grid { Cell, Grid, Span }
 import ./news { News, Phrase, without_times }
 import ./story { Story, gather, letters_in, new_warning_lines }
 import ./view { Focus }
+import ./wrap { Wraps }
 
 pub data Posting {
   id: Size,
@@ -29,6 +30,7 @@ pub type Board {
   postings: List<Posting> = [],
   settled: List<Posting> = [],  // Those on the last screen that settled.
   erased: List<Posting> = [],   // The warnings that have gone since the last report.
+  wraps: Wraps = Wraps {},      // Those on the last screen that settled.
   // What the last popup covered, and the messages that there were then.
   covered: Set<Phrase> = Set(),
   covered_stories: List<Story> = [],
@@ -69,10 +71,10 @@ spec fn Board.follows(self, earlier: Posting, on_screen: [Phrase]) -> Bool {
 pub fn Board.read(edit self, change: Change) {
   claim @follows_on_from(
     old self,
-    news.compare(change.before, change.after, change.typing, old @covered).on_screen,
+    news.compare(change.before, change.after, change.typing, old @covered, old @wraps).on_screen,
   )
 
-  var found = news.compare(change.before, change.after, change.typing, @covered)
+  var found = news.compare(change.before, change.after, change.typing, @covered, @wraps)
   in_field = found.on_screen.filter(
     phrase => @is_printed_at_cursor(phrase, change) and not found.added.has(phrase)
   )
@@ -113,6 +115,7 @@ pub fn Board.read(edit self, change: Change) {
   @replace_postings(postings.values(), found.on_screen, change.is_settled)
   if not change.is_settled { return }
   @settled = @postings
+  @wraps = found.wraps
   if found.covered is some(covered) {
     @covered = covered
     @covered_stories = known
@@ -122,11 +125,13 @@ pub fn Board.read(edit self, change: Change) {
 // Whether a phrase is a warning on the cursor's row, and has gained a letter or a digit that the
 // courier didn't type.
 fn Board.is_printed_at_cursor(self, phrase: Phrase, change: Change) -> Bool {
-  if not phrase.is_warning or phrase.row != change.typing.point.row { return false }
+  if not phrase.is_warning { return false }
+  row = change.typing.point.row
+  span = phrase.span_on(row) else return false
   field = change.typing.field.columns
-  around = Span { start: min(field.start, phrase.span.start), end: max(field.end, phrase.span.end) }
-  was = around.of(change.before.rows[phrase.row])
-  now = phrase.span.of(change.after.rows[phrase.row])
+  around = Span { start: min(field.start, span.start), end: max(field.end, span.end) }
+  was = around.of(change.before.rows[row])
+  now = span.of(change.after.rows[row])
   @untyped(was, now).any(cell => cell.is_alphanumeric())
 }
 
@@ -143,7 +148,8 @@ pub fn Board.untyped(self, was: [Cell], now: [Cell]) -> List<Cell> {
 // first row, the rest of a warning could say the opposite.
 fn Posting.leads(self, found: News, warning_lines: [Phrase]) -> List<Phrase> {
   if @is_dismissed and not @is_reworded(found, warning_lines) { return [] }
-  leads = @story.phrases.filter(phrase => phrase.row == @story.row or phrase.is_warning)
+  last_row = @story.end_of_first_row()
+  leads = @story.phrases.filter(phrase => phrase.row <= last_row or phrase.is_warning)
 
   // A clock by itself isn't a message.
   timed = leads.filter(lead => @story.warning.has(lead) or without_times(lead.text) != "")
@@ -275,7 +281,7 @@ pub fn Board.dismiss(edit self, id: Size) {
 // Undoes a warning's dismissal, if it's still on the form. The next screen that's read finds it
 // again, as it is by then.
 pub fn Board.recall(edit self, posting: Posting, form: Grid) {
-  on_screen = news.phrases_on(form)
+  on_screen = @wraps.join(news.phrases_on(form), form)
   if not posting.story.warning.any(phrase => phrase.is_warning and on_screen.has(phrase)) { return }
   @postings.retain(each => each.id != posting.id)
   @settled.retain(each => each.id != posting.id)

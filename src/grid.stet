@@ -42,8 +42,11 @@ pub spec fn Cell.reads_as(self, other: Cell) -> Bool {
   @char == other.char and @joined == other.joined and @part == other.part
 }
 
-pub data Grid { width: Size, rows: List<List<Cell>> }
-  where width >= 1, rows.size >= 1, rows.all(row => row.size == width)
+pub data Grid {
+  width: Size,
+  rows: List<List<Cell>>,
+  wrapped_rows: List<Size> = [],  // Those whose text the form has printed on past their end.
+} where width >= 1, rows.size >= 1, rows.all(row => row.size == width)
 
 pub fn Grid.has(self, point: Point) -> Bool { point.row < @rows.size and point.column < @width }
 
@@ -69,7 +72,15 @@ pub fn Grid.of(pane: tui.Pane) -> Grid {
     row
   })
 
-  Grid { width: pane.columns, rows }
+  var wrapped_rows = List<Size>()
+  for row, cells in rows {
+    if not cells.last_items(2).any(cell => cell.is_text()) { continue }
+    if not pane.row(pane.lines_scrolled + row).any(run => run.text.ends_with("\n")) {
+      wrapped_rows.push(row)
+    }
+  }
+
+  Grid { width: pane.columns, rows, wrapped_rows }
 }
 
 // Returns none while the program hides its cursor.

@@ -3,7 +3,7 @@ part messages_spec
 
 import extra/tui
 import ./board { Board, Change, Posting }
-import ./grid { Cell, Grid, cells_of, text_of }
+import ./grid { Cell, Grid, cells_of }
 import ./phrases { same_place }
 import ./strip { Strip, page_at }
 import ./view { View }
@@ -28,7 +28,9 @@ fn Message.is_warning(self) -> Bool { @posting.story.is_warning() }
 
 fn Message.is_in(self, view: View) -> Bool {
   not @posting.is_erased()
-    and @posting.story.phrases.all(phrase => view.covers(phrase.row, phrase.span))
+    and not @posting.story.phrases.any(
+      phrase => phrase.any_part((row, span) => not view.covers(row, span))
+    )
 }
 
 fn Message.is_urgent(self) -> Bool { @is_warning() and not @is_read }
@@ -59,11 +61,10 @@ fn Message.watch(edit self, viewer: Viewer, now: MonotonicTime) {
 
   phrases = @posting.story.phrases
   if @in_view_since is some(since) {
-    @is_read = now - since >= page_time * Set.of(phrases.map(phrase => phrase.row)).size
+    @is_read = now - since >= page_time * Set.of(phrases.flat_map(phrase => phrase.rows())).size
   }
 
-  is_visible = @is_in(viewer.view)
-    and phrases.all(phrase => text_of(phrase.span.of(viewer.form.rows[phrase.row])) == phrase.text)
+  is_visible = @is_in(viewer.view) and phrases.all(phrase => phrase.is_on(viewer.form))
   @in_view_since = if is_visible { @in_view_since else now } else { none }
 }
 

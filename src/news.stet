@@ -4,22 +4,50 @@ import extra/tui
 import ./grid { Cell, Grid, Span, text_of }
 import ./phrases { phrases_in }
 import ./view { Focus }
+import ./wrap { Wraps }
 
-pub data Phrase { row: Size, span: Span, text: Text, is_warning: Bool }
+pub data Phrase {
+  row: Size,
+  span: Span,
+  text: Text,
+  is_warning: Bool,
+  rest: List<Span> = [],  // Its columns on the rows below, if it wraps at the form's edge.
+}
+
+pub fn Phrase.last_row(self) -> Size { @row + @rest.size }
+
+pub fn Phrase.last_span(self) -> Span { @rest.last() else @span }
+
+pub fn Phrase.rows(self) -> List<Size> { List.filled_by(@rest.size + 1, at => @row + at) }
+
+pub fn Phrase.span_on(self, row: Size) -> Span? {
+  if row == @row { @span } else { @rest.get(row - @row - 1) }
+}
+
+// Whether the test passes for any of its rows, and its columns there.
+pub fn Phrase.any_part(self, passes: fn(Size, Span) -> Bool) -> Bool {
+  passes(@row, @span) or any at, span in @rest { passes(@row + 1 + at, span) }
+}
+
+// Whether the form has its text in its place.
+pub fn Phrase.is_on(self, form: Grid) -> Bool {
+  long_row = form.rows[@row..@last_row() + 1].join([])
+  text_of(long_row[@span.start..form.width * @rest.size + @last_span().end]) == @text
+}
 
 // Whether it's one of the phrases, or what's left of one that's half painted or half erased.
 pub fn Phrase.is_within(self, phrases: [Phrase]) -> Bool {
   phrases.any(
-    whole => whole.row == @row
-      and whole.span.start <= @span.start
-      and @span.end <= whole.span.end
+    whole => whole.span_on(@row) is some(span)
+      and span.start <= @span.start
+      and @span.end <= span.end
       and whole.text.contains(@text)
       and (whole.span != @span or whole.is_warning or not @is_warning)
   )
 }
 
 pub fn Phrase.overlaps(self, other: Phrase) -> Bool {
-  @row == other.row and @span.overlaps(other.span)
+  @any_part((row, span) => other.span_on(row) is some(others) and span.overlaps(others))
 }
 
 // Whether it's the other phrase, but for the time of day.
@@ -34,6 +62,7 @@ pub data News {
   new_text: Set<Phrase>,  // Those that say something, and haven't only scrolled or been uncovered.
   fresh: List<Phrase>,    // Those that are worth telling the courier.
   is_new_page: Bool,
+  wraps: Wraps,
   // What a popup has covered, if this change was large enough to be one.
   covered: Set<Phrase>?,
 }
@@ -44,16 +73,39 @@ const bulk_rows = 3
 // A form's messages usually go in this many rows at its foot.
 const status_rows = 2
 
-// `typing` is where the courier may have typed, and `covered` is what a popup hid earlier.
-pub fn compare(before: Grid, after: Grid, typing: Focus, covered: Set<Phrase>) -> News {
-  on_screen = phrases_on(after)
-  added = on_screen.filter(phrase => phrase.differs(before, after, typing))
-  removed = phrases_on(before).filter(phrase => phrase.differs(before, after, typing))
+// `typing` is where the courier may have typed, `covered` is what a popup hid earlier, and
+// `old_wraps` are those of the screen before.
+pub fn compare(
+  before: Grid,
+  after: Grid,
+  typing: Focus,
+  covered: Set<Phrase>,
+  old_wraps: Wraps = Wraps {},
+) -> News {
+  removed = old_wraps.join(phrases_on(before), before)
+    .filter(phrase => phrase.differs(before, after, typing))
   removed_texts = Set.of(removed.map(phrase => without_times(phrase.text)))
 
-  is_bulk = Set.of((added + removed).map(phrase => phrase.row)).size >= bulk_rows
-  is_new_page = is_bulk and after.is_new_page_after(before)
-  warning_rows = Set.of(added.filter(phrase => phrase.is_warning).map(phrase => phrase.row))
+  parts = phrases_on(after)
+  wraps = old_wraps.after(before, after, typing, parts, part => {
+    if not part.differs(before, after, typing) { return :unchanged }
+    if covered.has(part) or removed_texts.has(without_times(part.text)) { :moved } else { :new }
+  })
+
+  on_screen = wraps.join(parts, after)
+
+  // One that no longer wraps has changed too, by getting shorter.
+  added = on_screen.filter(
+    phrase => phrase.differs(before, after, typing)
+      or (old_wraps.rows.has(phrase.last_row()) and phrase.last_span().end >= after.width - 1)
+  )
+
+  changed = added + removed
+  is_new_page = Set.of(changed.flat_map(phrase => phrase.rows())).size >= bulk_rows
+    and after.is_new_page_after(before)
+  is_bulk = is_new_page or Set.of(changed.map(phrase => phrase.row)).size >= bulk_rows
+  warning_rows =
+    Set.of(added.filter(phrase => phrase.is_warning).map(phrase => wraps.first_row(phrase.row)))
 
   new_text = Set.of(added.filter(phrase => {
     if is_bulk and covered.has(phrase) { return false }
@@ -64,8 +116,9 @@ pub fn compare(before: Grid, after: Grid, typing: Focus, covered: Set<Phrase>) -
   }))
 
   fresh = added.filter(
-    phrase => warning_rows.has(phrase.row)
-      or (new_text.has(phrase) and (not is_new_page or phrase.row >= after.rows.size - status_rows))
+    phrase => warning_rows.has(wraps.first_row(phrase.row))
+      or (new_text.has(phrase)
+        and (not is_new_page or phrase.last_row() >= after.rows.size - status_rows))
   )
 
   News {
@@ -75,10 +128,12 @@ pub fn compare(before: Grid, after: Grid, typing: Focus, covered: Set<Phrase>) -
     new_text,
     fresh,
     is_new_page,
+    wraps: if is_new_page { wraps.on_new_page(after, fresh) } else { wraps },
     covered: if is_bulk { Set.of(removed) } else { none },
   }
 }
 
+// Each row is read by itself.
 pub fn phrases_on(form: Grid) -> List<Phrase> {
   // Red means nothing on a form that's mostly red.
   red_count = form.rows.sum(row => row.count(cell => cell.is_text() and is_red(cell)))
@@ -98,18 +153,20 @@ pub fn phrases_on(form: Grid) -> List<Phrase> {
 
 // The two cells after a phrase count too, since it may be the start of a longer one that was there.
 fn Phrase.differs(self, before: Grid, after: Grid, typing: Focus) -> Bool {
-  // A phrase that starts past the cursor is the form's, even inside the field.
-  may_be_typed = typing.point.row == @row and @span.start <= typing.point.column + 1
-  for column in @span.start..min(@span.end + 2, after.width) {
-    if may_be_typed and typing.field.columns.has(column) { continue }
-    was = before.rows[@row][column]
-    now = after.rows[@row][column]
-    if was.char != now.char or was.joined != now.joined or is_red(was) != is_red(now) {
-      return true
+  @any_part((row, span) => {
+    // A phrase that starts past the cursor is the form's, even inside the field.
+    may_be_typed = typing.point.row == row and span.start <= typing.point.column + 1
+    for column in span.start..min(span.end + 2, after.width) {
+      if may_be_typed and typing.field.columns.has(column) { continue }
+      was = before.rows[row][column]
+      now = after.rows[row][column]
+      if was.char != now.char or was.joined != now.joined or is_red(was) != is_red(now) {
+        return true
+      }
     }
-  }
 
-  false
+    false
+  })
 }
 
 const alarm_words: List<Text> = [
@@ -117,7 +174,7 @@ const alarm_words: List<Text> = [
   "failed", "failure", "invalid", "mismatch", "must", "rejected", "required", "too", "warning",
 ]
 
-fn sounds_alarming(text: Str) -> Bool {
+pub fn sounds_alarming(text: Str) -> Bool {
   lower = unicode.lower(text)
   words = unicode.split_where(lower, char => not unicode.is_letter(char))
   text.contains("!") or text.contains("⚠") or words.any(word => alarm_words.has(word))

@@ -15,6 +15,16 @@ pub data Story {
 
 pub fn Story.is_warning(self) -> Bool { not @warning.is_empty() }
 
+// Returns the row that its first one has wrapped on to, or else that one.
+pub fn Story.end_of_first_row(self) -> Size {
+  var last = @row
+  for phrase in @phrases {
+    if phrase.row <= last { last = max(last, phrase.last_row()) }
+  }
+
+  last
+}
+
 pub fn Story.overlaps(self, other: Story) -> Bool {
   @phrases.any(own => other.phrases.any(phrase => phrase.overlaps(own)))
 }
@@ -62,7 +72,7 @@ pub fn gather(
   for phrase in found.on_screen { rows[phrase.row].push(phrase) }
 
   var reader = Reader { before, after, found, known, rows }, stories = List<Story>()
-  for in_row in leads.chunks_by(phrase => phrase.row) {
+  for in_row in long_rows(leads) {
     lines = lines_in(in_row.filter(phrase => not reader.taken.has(phrase)), after)
 
     // What comes beside a warning later is another message, or it would start the warning again.
@@ -72,11 +82,23 @@ pub fn gather(
     for _, together in lines.group_by(
       line => standing.find_where(story => line.any(phrase => story.has(phrase)))
     ) {
-      stories.push(reader.take_story(together))
+      if reader.take_story(together) is some(story) { stories.push(story) }
     }
   }
 
   stories
+}
+
+// Splits phrases by their rows, other than where one wraps on to the next.
+fn long_rows(phrases: [Phrase]) -> List<[Phrase]> {
+  var rows = List<[Phrase]>(), start = 0
+  for at, phrase in phrases {
+    if phrases.get(at + 1)?.row == phrase.last_row() { continue }
+    rows.push(phrases[start..at + 1])
+    start = at + 1
+  }
+
+  rows
 }
 
 // Whether a phrase is one of its own, though its numbers may have changed.
@@ -96,9 +118,11 @@ data Reader {
 }
 
 // Puts some of a row's lines together, each with the rows that continue it.
-fn Reader.take_story(edit self, lines: [List<Phrase>]) -> Story {
+fn Reader.take_story(edit self, lines: [List<Phrase>]) -> Story? {
   var phrases = List<Phrase>(), warning = List<Phrase>()
-  for line in lines {
+  for whole in lines {
+    // After a wrap, a line may be under an earlier one, and have been taken to continue it.
+    line = whole.filter(phrase => not @taken.has(phrase))
     phrases.extend(line)
     if line.any(phrase => phrase.is_warning) {
       rest = @take_rest(line)
@@ -107,31 +131,36 @@ fn Reader.take_story(edit self, lines: [List<Phrase>]) -> Story {
     }
   }
 
-  row = phrases[0].row
+  row = (try phrases.first()).row
   Story { row, phrases, warning, text: wording(phrases, @rows[row]) }
 }
 
 // Returns the phrases that continue a warning, on the rows below its first line.
 fn Reader.take_rest(edit self, first: [Phrase]) -> List<Phrase> {
   is_added = first.any(phrase => @found.added.has(phrase) and not @has_scrolled(phrase))
-  var rest = List<Phrase>(), above = copy first
-  for in_row in @rows[first[0].row + 1..] {
-    candidates = in_row.filter(phrase => {
+  var warning = copy first, above = first.filter(phrase => phrase.row == first[0].row)
+  for row in first[0].row + 1..@rows.size {
+    wrapped = warning.filter(phrase => phrase.span_on(row) is not none)
+    candidates = @rows[row].filter(phrase => {
       came_with_it = is_added and @found.new_text.has(phrase)
-      not @taken.has(phrase)
+      not (@taken.has(phrase) or wrapped.has(phrase))
         and (came_with_it or @known.any(story => story.goes_on_with(phrase, above[0], @found)))
     })
 
-    line =
-      lines_in(candidates, @after).filter(each => span_of(each).overlaps(span_of(above))).join([])
-    is_form = line.any(
+    var line = lines_in(wrapped + candidates, @after)
+      .filter(each => wrapped.has(each[0]) or span_of(each, row).overlaps(span_of(above, row - 1)))
+      .join([])
+    is_form = line[wrapped.size..].any(
       phrase => is_prompt(phrase, @found.is_new_page) or is_field(phrase, above[0], @before, @after)
     )
-    if line.is_empty() or is_form { break }
-    rest.extend(line)
+
+    if is_form { line.truncate(wrapped.size) }
+    if line.is_empty() { break }
+    warning.extend(line[wrapped.size..])
     above = line
   }
 
+  rest = warning.split_off(first.size)
   @taken.extend(rest)
   rest
 }
@@ -158,7 +187,7 @@ fn Story.goes_on_with(self, phrase: Phrase, above: Phrase, found: News) -> Bool 
 // Returns all the phrases of each line that has a warning, and says something new.
 pub fn new_warning_lines(found: News, form: Grid) -> List<Phrase> {
   var phrases = List<Phrase>()
-  for in_row in found.on_screen.chunks_by(phrase => phrase.row) {
+  for in_row in long_rows(found.on_screen) {
     for line in lines_in(in_row, form) {
       is_new = line.any(
         phrase => found.new_text.has(phrase) or (phrase.is_warning and found.added.has(phrase))
@@ -175,8 +204,11 @@ fn lines_in(phrases: [Phrase], form: Grid) -> List<List<Phrase>> {
   var lines = List<List<Phrase>>()
   for at, phrase in phrases {
     is_joined = phrases.get(at - 1) is some(left)
-      and form.rows[left.row][left.span.end..phrase.span.start].all(cell => cell.char == ' ')
-      and (phrase.span.start - left.span.end <= 2 or introduces_warning(left))
+      and left.last_row() == phrase.row
+      and form.rows[phrase.row][left.last_span().end..phrase.span.start].all(
+        cell => cell.char == ' '
+      )
+      and (phrase.span.start - left.last_span().end <= 2 or introduces_warning(left))
     if is_joined { lines[lines.size - 1].push(phrase) } else { lines.push([phrase]) }
   }
 
@@ -188,8 +220,10 @@ fn introduces_warning(phrase: Phrase) -> Bool {
   phrase.is_warning and (phrase.text.ends_with(":") or not phrase.text.has(' '))
 }
 
-fn span_of(line: [Phrase]) -> Span {
-  Span { start: line[0].span.start, end: line[line.size - 1].span.end }
+// Returns a line's columns on a row that all its phrases are on.
+fn span_of(line: [Phrase], row: Size) -> Span {
+  spans = line.filter_map(phrase => phrase.span_on(row))
+  Span { start: spans[0].start, end: spans[spans.size - 1].end }
 }
 
 fn wording(phrases: [Phrase], in_row: [Phrase]) -> Text {
@@ -202,7 +236,7 @@ fn wording(phrases: [Phrase], in_row: [Phrase]) -> Text {
   var text = if label is some(phrase) and phrase != first { "{phrase.text}  " } else { "" }
   for at, phrase in phrases {
     if at > 0 {
-      text.add(if phrases[at - 1].row == phrase.row { "  " } else { " " })
+      text.add(if phrases[at - 1].last_row() == phrase.row { "  " } else { " " })
     }
 
     text.add(phrase.text)

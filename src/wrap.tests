@@ -92,3 +92,98 @@ test "any message reads the same as on a form that's wide enough for it" (
     }
   }
 }
+
+test "a border, a field or a prompt is never joined on" {
+  below = each(
+    "│Saved",
+    "──────",
+    "+----+",
+    "_ Saved",
+    "[4471  ]",
+    "[ ] Sign",
+    "\u{1b}[4m4471  \u{1b}[m",
+    "Weight    ____",
+    "Weight: 12",
+    "WEIGHT: ",
+    " Sure? ",
+    "name: ",
+  )
+
+  var bench = seal_form()
+  bench.say(38, 122, "Seal: wet!{at(39, 0)}{below}")
+  expect bench.bottom_line() == " Seal: wet!"
+}
+
+test "a warning isn't joined to a border, a field or a clock at the end of the row above" {
+  (earlier, above) = each(
+    ("", "       │"),
+    ("", "-- 2 ---"),
+    ("", "[4471  ]"),
+    ("", "\u{1b}[4m    Lid\u{1b}[m"),
+    ("09:41:06", "09:41:07"),
+  )
+
+  var bench = seal_form()
+  bench.say(38, 124, earlier)
+  bench.say(38, 124, "{above}{at(39, 0)}Too wet")
+  expect bench.bottom_line() == " Too wet"
+}
+
+test "text that was already there isn't joined on" {
+  (first, second) = each(
+    ("{at(39, 0)}Ready", "{at(38, 125)}Too wet"),
+    ("{at(38, 127)}Ready", "{at(39, 0)}Too wet"),
+    ("\u{1b}[2J{at(30, 0)}Lids{at(38, 126)}Page 2{at(39, 0)}Ready", "{at(39, 0)}Too wet"),
+  )
+
+  var bench = seal_form()
+  bench.say(0, 0, first)
+  bench.wait(5s)
+  bench.say(0, 0, second)
+  expect bench.bottom_line() == " Too wet"
+}
+
+test "a warning is whole again if the form only cleared its first row" {
+  var bench = seal_form()
+  bench.say(40, 120, "Too dear: 1250000")
+  bench.wait(5s)
+  bench.say(40, 0, "\u{1b}[K")
+  expect bench.bottom_line() == ""
+  bench.say(40, 120, "Too dear: 1350000")
+  expect bench.bottom_lines(2) == [" Too dear: 1350000", " Too dear: 1350000"]
+}
+
+test "any row of a warning of several may wrap" {
+  (rows, expected) = each(
+    ("Wet! It is leaking/Do not/sign", "Wet! It is leaking  Do not sign"),
+    ("Wet!/It is now leaking.  Do/not sign", "Wet! It is now leaking.  Do  not sign"),
+    ("Wet!/Do not/sign for this crate", "Wet! Do not sign for this crate"),
+  )
+
+  var bench = seal_form(), output = ""
+  for index, row in rows.split('/').list() { output.add("{at(36 + index, 120)}{row}") }
+  bench.say(0, 0, output)
+  bench.expect_message(expected)
+  bench.exchange("4", "4")
+  bench.expect_message(expected)
+  bench.exchange("{dismiss_keys}4", "4")
+  expect bench.bottom_line() == ""
+  bench.exchange("\r", "")
+  bench.expect_message(expected)
+}
+
+test "a wrapped warning is shown once, however it's painted, and leaves its row's others alone" {
+  (head, tail) = ("{at(40, 118)}Cover is now 1", "{at(41, 0)}250000!")
+  var bench = seal_form()
+  bench.say(40, 40, "Too wet")
+  bench.press(dismiss_keys)
+  for stroke in each([head, tail], [tail, head]) {
+    bench.print(stroke)
+    bench.wait(30ms)
+  }
+
+  bench.exchange("", at(2, 9))
+  bench.exchange("4", "4")
+  bench.say(40, 118, "\u{1b}[J")
+  expect bench.bottom_lines(2) == [" Cover is now 1250000!", ""]
+}

@@ -1,0 +1,141 @@
+// Reading text that wraps at the form's right edge as if it were on one long row.
+import unicode
+import ./field { brackets_in, has_same_shading, shaded_field }
+import ./grid { Cell, Grid }
+import ./news { Phrase, sounds_alarming }
+import ./prompts { is_field, is_prompt }
+import ./view { Focus }
+
+// The rows whose text goes on in the next.
+pub data Wraps { rows: Set<Size> = Set() }
+
+// Puts the parts of each wrapped phrase together.
+pub fn Wraps.join(self, take parts: List<Phrase>, form: Grid) -> List<Phrase> {
+  var phrases = List<Phrase>()
+  for part in take parts {
+    if edit phrases.last() is some(head)
+        and head.last_row() < part.row
+        and @rows.has(head.last_row()) {
+      head.text.add(" ".repeat(gap_between(head, part, form)) + part.text)
+      head.is_warning = head.is_warning or part.is_warning
+      head.rest.push(part.span)
+    } else {
+      phrases.push(part)
+    }
+  }
+
+  // An alarming word may be split by a break.
+  for edit phrase in phrases {
+    if not phrase.rest.is_empty() and sounds_alarming(phrase.text) { phrase.is_warning = true }
+  }
+
+  phrases
+}
+
+// Returns the first of the rows that read as one with this one.
+pub fn Wraps.first_row(self, row: Size) -> Size {
+  var first = row
+  while first > 0 and @rows.has(first - 1) { first -= 1 }
+  first
+}
+
+// What has happened to a phrase since the last screen. One that has moved may only have scrolled,
+// ticked or been uncovered.
+pub type Age = unchanged | moved | new
+
+// Returns the wraps on the next screen, whose phrases are `parts`.
+pub fn Wraps.after(
+  self,
+  before: Grid,
+  after: Grid,
+  typing: Focus,
+  parts: [Phrase],
+  age_of: fn(Phrase) -> Age,
+) -> Wraps {
+  var rows = Set<Size>()
+  for at in 1..parts.size {
+    head = parts[at - 1]
+    tail = parts[at]
+    if tail.row != head.row + 1 or gap_between(head, tail, after) > 1 { continue }
+
+    // A message that's printed again may only have changed on one side of the break.
+    was_printed_across = after.wrapped_rows.has(head.row)
+      and not before.wrapped_rows.has(head.row)
+      and not (is_in_active_field(head, typing) or is_in_active_field(tail, typing))
+
+    is_joined = match (age_of(head), age_of(tail)) {
+      (:unchanged, :unchanged) => @rows.has(head.row)
+      (:new, :new) => is_prose(head, tail, before, after)
+      else => (@rows.has(head.row) or was_printed_across) and is_prose(head, tail, before, after)
+    }
+
+    if is_joined { rows.add(head.row) }
+  }
+
+  Wraps { rows }
+}
+
+// On a new page, a heading may only happen to touch the row below, which later has a message. So
+// it stays joined only if it's one of the messages, or the break is inside a number.
+pub fn Wraps.on_new_page(self, form: Grid, messages: [Phrase]) -> Wraps {
+  var rows = copy @rows
+  rows.retain(
+    row => breaks_number(form, row) or messages.any(phrase => phrase.row <= row < phrase.last_row())
+  )
+  Wraps { rows }
+}
+
+// Returns how many cells come between a row's last phrase and the next row's first.
+fn gap_between(head: Phrase, tail: Phrase, form: Grid) -> Size {
+  form.width - head.last_span().end + tail.span.start
+}
+
+fn is_in_active_field(part: Phrase, typing: Focus) -> Bool {
+  part.row == typing.field.row and part.span.overlaps(typing.field.columns)
+}
+
+// Whether neither side of a break is a border, a field or a prompt.
+fn is_prose(head: Phrase, tail: Phrase, before: Grid, after: Grid) -> Bool {
+  upper = after.rows[head.row]
+  lower = after.rows[tail.row]
+  has_border = (upper[head.span.end..] + lower[..tail.span.start]).any(cell => cell.char != ' ')
+    or is_rule(head.span.of(upper).last_items(3))
+    or is_rule(tail.span.of(lower).first_items(3))
+
+  last = head.span.end - 1
+  ends_in_field = brackets_in(upper).any(span => span.has(last))
+    or (shaded_field(upper, last) is not none
+      and not has_same_shading(upper[last], lower[tail.span.start]))
+
+  // "WARN" may go on with "ING: wet", and "Are you su" with "re?".
+  may_be_prompt = begins_sentence(tail, head, after)
+    or (not after.wrapped_rows.has(head.row) and lower[tail.span.end - 1].char is ':' | '?' | '>')
+
+  not has_border
+    and (head.is_warning or not ends_in_field)
+    and not is_field(tail, head, before, after)
+    and not (may_be_prompt and is_prompt(tail, after.is_new_page_after(before)))
+}
+
+fn is_rule(cells: [Cell]) -> Bool {
+  cells.size == 3 and cells.all(cell => cell.char is '-' | '=' | '+' | '*' | '#' | '~' | '▀'..='▟')
+}
+
+// Whether the text after a break begins with a capital, other than in the middle of a word.
+fn begins_sentence(tail: Phrase, head: Phrase, form: Grid) -> Bool {
+  start = tail.text.char_list().first_items(2)
+  is_in_capitals = gap_between(head, tail, form) == 0
+    and unicode.is_upper(form.rows[head.row][form.width - 1].char)
+    and not start.any(unicode.is_lower)
+  unicode.is_upper(start[0]) and not is_in_capitals
+}
+
+// Whether a row and the next meet between two digits, with at most a separator there.
+fn breaks_number(form: Grid, row: Int) -> Bool {
+  upper = form.rows.get(row) else return false
+  lower = form.rows.get(row + 1) else return false
+  left = upper.last_items(2).reversed().find_where(cell => cell.is_digit()) else return false
+  right = lower.first_items(2).find_where(cell => cell.is_digit()) else return false
+  between = upper.last_items(left) + lower.first_items(right)
+  between.size <= 1 and between.all(cell => cell.char is ' ' | '.' | ',' | '\'')
+}
