@@ -1403,3 +1403,11 @@ test "a dismissed warning comes back on a form that's never quiet" {
   _ = bench.play(List.filled(250, (copy "", at(2, 9), 5)))
   expect bench.bottom_line() == " ERROR bad seal"
 }
+
+test "a new warning has all of its line, even if the rest is left over from a dismissed one" {
+  var bench = seal_form()
+  bench.exchange("\r", warn("\u{1b}[31mNote:\u{1b}[m  do not open"))
+  bench.exchange(dismiss_keys, warn("{each("Note:", "     ")}  do not open"))
+  bench.exchange("\r", warn("Wet !  do not open"))
+  expect bench.bottom_line() == " Wet !  do not open"
+}
