@@ -248,12 +248,22 @@ fn Board.replace_postings(edit self, postings: [Posting], on_screen: [Phrase], i
       @postings.push(Posting { ..earlier, presence: :missing })
     } else if is_lost or is_renumbered {
       @erased.push(Posting { ..earlier, presence: :erased })
+      if earlier.dismissed_remains(on_screen) is some(remains) { @postings.push(remains) }
     } else if earlier.is_dismissed
         and (earlier.story.is_warning()
           or earlier.story.phrases.any(phrase => on_screen.has(phrase))) {
       @postings.push(earlier)
     }
   }
+}
+
+// What's left of a dismissed warning is followed as an ordinary message, since a new warning may
+// come to share it.
+fn Posting.dismissed_remains(self, on_screen: [Phrase]) -> Posting? {
+  if not @is_dismissed { return none }
+  phrases = @story.phrases.filter(phrase => not phrase.is_warning and on_screen.has(phrase))
+  if phrases.is_empty() { return none }
+  Posting { ..self, story: Story { ..@story, phrases, warning: [] } }
 }
 
 // `text` is what the key types, if anything.
