@@ -187,3 +187,11 @@ test "a wrapped warning is shown once, however it's painted, and leaves its row'
   bench.say(40, 118, "\u{1b}[J")
   expect bench.bottom_lines(2) == [" Cover is now 1250000!", ""]
 }
+
+test "half of a wrapped number is marked if the form erases the other half" {
+  var bench = seal_form()
+  bench.say(40, 111, "WARNING: cover is 1250000 EUR")
+  bench.wait(5s)
+  bench.say(41, 0, "\u{1b}[K")
+  expect bench.bottom_line() == " WARNING: cover is 125…"
+}
