@@ -195,3 +195,31 @@ test "half of a wrapped number is marked if the form erases the other half" {
   bench.say(41, 0, "\u{1b}[K")
   expect bench.bottom_line() == " WARNING: cover is 125…"
 }
+
+type Mishap = ends_in_prompt | rest_comes_late | upper_erased | lower_erased | upper_scrolled_off
+
+test "however a wrapped number comes apart, no part of it looks whole" {
+  number = each("1250000", "1,250.75", "1 250 000")
+  (split, mishap, color) = (each(1..number.size), each(Mishap.all), each("", "\u{1b}[31m"))
+  ending = if mishap is :ends_in_prompt { "EUR, right?" } else { "EUR" }
+  head = "{color}{at(9, 54 - split)}Cover {number[..split]}"
+  tail = "{color}{at(10, 0)}{number[split..]} {ending}"
+  outputs: List<Text> = match mishap {
+    :ends_in_prompt => [head + tail]
+    :rest_comes_late => [head, tail]
+    :upper_erased => [head + tail, "{at(9, 0)}\u{1b}[K"]
+    :lower_erased => [head + tail, "{at(10, 0)}\u{1b}[K"]
+    :upper_scrolled_off => [head + tail, "\u{1b}[10;14r\u{1b}[S"]
+  }
+
+  var bench = form_of_width(60)
+  for output in outputs { bench.say(0, 0, output) }
+  for _ in 0..2 {
+    for line in bench.bottom_lines(3) {
+      has_digit = line.bytes.any(byte => byte.is_digit())
+      expect line.contains("…") == (has_digit and not line.contains(number))
+    }
+
+    bench.exchange("4", "4")
+  }
+}
