@@ -18,6 +18,9 @@ pub fn Phrase.last_row(self) -> Size { @row + @rest.size }
 
 pub fn Phrase.last_span(self) -> Span { @rest.last() else @span }
 
+// Whether no more than a space comes after it on its row.
+pub fn Phrase.reaches_edge(self, form: Grid) -> Bool { @last_span().end >= form.width - 1 }
+
 pub fn Phrase.rows(self) -> List<Size> { List.filled_by(@rest.size + 1, at => @row + at) }
 
 pub fn Phrase.span_on(self, row: Size) -> Span? {
@@ -97,7 +100,7 @@ pub fn compare(
   // One that no longer wraps has changed too, by getting shorter.
   added = on_screen.filter(
     phrase => phrase.differs(before, after, typing)
-      or (old_wraps.rows.has(phrase.last_row()) and phrase.last_span().end >= after.width - 1)
+      or (old_wraps.rows.has(phrase.last_row()) and phrase.reaches_edge(after))
   )
 
   changed = added + removed

@@ -132,7 +132,7 @@ fn Reader.take_story(edit self, lines: [List<Phrase>]) -> Story? {
   }
 
   row = (try phrases.first()).row
-  Story { row, phrases, warning, text: wording(phrases, @rows[row]) }
+  Story { row, phrases, warning, text: @wording(phrases) }
 }
 
 // Returns the phrases that continue a warning, on the rows below its first line.
@@ -226,20 +226,25 @@ fn span_of(line: [Phrase], row: Size) -> Span {
   Span { start: spans[0].start, end: spans[spans.size - 1].end }
 }
 
-fn wording(phrases: [Phrase], in_row: [Phrase]) -> Text {
+fn Reader.wording(self, phrases: [Phrase]) -> Text {
   // A bare number means little, so it gets the words before it.
   first = phrases[0]
-  label = in_row.last_where(
+  label = @rows[first.row].last_where(
     phrase => phrase.span.start <= first.span.start and letters_in(phrase.text) != ""
   )
 
-  var text = if label is some(phrase) and phrase != first { "{phrase.text}  " } else { "" }
+  var text = if label is some(phrase) and phrase != first {
+    "{@found.wraps.marked_text(phrase, @after)}  "
+  } else {
+    ""
+  }
+
   for at, phrase in phrases {
     if at > 0 {
       text.add(if phrases[at - 1].last_row() == phrase.row { "  " } else { " " })
     }
 
-    text.add(phrase.text)
+    text.add(@found.wraps.marked_text(phrase, @after))
   }
 
   text

@@ -1,13 +1,17 @@
 // Reading text that wraps at the form's right edge as if it were on one long row.
 import unicode
 import ./field { brackets_in, has_same_shading, shaded_field }
-import ./grid { Cell, Grid }
+import ./grid { Cell, Grid, text_of }
 import ./news { Phrase, sounds_alarming }
 import ./prompts { is_field, is_prompt }
 import ./view { Focus }
 
-// The rows whose text goes on in the next.
-pub data Wraps { rows: Set<Size> = Set() }
+pub data Wraps {
+  rows: Set<Size> = Set(),  // Those whose text goes on in the next.
+  // The text that has come before a break in a number, and after one, while it's on the screen.
+  cut_at_end: Set<Text> = Set(),
+  cut_at_start: Set<Text> = Set(),
+}
 
 // Puts the parts of each wrapped phrase together.
 pub fn Wraps.join(self, take parts: List<Phrase>, form: Grid) -> List<Phrase> {
@@ -52,7 +56,10 @@ pub fn Wraps.after(
   parts: [Phrase],
   age_of: fn(Phrase) -> Age,
 ) -> Wraps {
-  var rows = Set<Size>()
+  var next = Wraps { ..self, rows: Set() }
+  next.cut_at_end.retain(text => parts.any(part => part.text == text))
+  next.cut_at_start.retain(text => parts.any(part => part.text == text))
+
   for at in 1..parts.size {
     head = parts[at - 1]
     tail = parts[at]
@@ -69,10 +76,23 @@ pub fn Wraps.after(
       else => (@rows.has(head.row) or was_printed_across) and is_prose(head, tail, before, after)
     }
 
-    if is_joined { rows.add(head.row) }
+    if is_joined { next.rows.add(head.row) }
+    if breaks_number(after, head.row) {
+      next.cut_at_end.add(head.text)
+      next.cut_at_start.add(tail.text)
+    }
   }
 
-  Wraps { rows }
+  next
+}
+
+// Returns a phrase's text, with a mark at each end where the form's edge may have cut a number.
+pub fn Wraps.marked_text(self, phrase: Phrase, form: Grid) -> Text {
+  first = text_of(phrase.span.of(form.rows[phrase.row]))
+  last = text_of(phrase.last_span().of(form.rows[phrase.last_row()]))
+  left = if phrase.span.start <= 1 and @cut_at_start.has(first) { "…" } else { "" }
+  right = if phrase.reaches_edge(form) and @cut_at_end.has(last) { "…" } else { "" }
+  "{left}{phrase.text}{right}"
 }
 
 // On a new page, a heading may only happen to touch the row below, which later has a message. So
@@ -82,7 +102,7 @@ pub fn Wraps.on_new_page(self, form: Grid, messages: [Phrase]) -> Wraps {
   rows.retain(
     row => breaks_number(form, row) or messages.any(phrase => phrase.row <= row < phrase.last_row())
   )
-  Wraps { rows }
+  Wraps { ..self, rows }
 }
 
 // Returns how many cells come between a row's last phrase and the next row's first.
@@ -131,9 +151,9 @@ fn begins_sentence(tail: Phrase, head: Phrase, form: Grid) -> Bool {
 }
 
 // Whether a row and the next meet between two digits, with at most a separator there.
-fn breaks_number(form: Grid, row: Int) -> Bool {
-  upper = form.rows.get(row) else return false
-  lower = form.rows.get(row + 1) else return false
+fn breaks_number(form: Grid, row: Size) -> Bool {
+  upper = form.rows[row]
+  lower = form.rows[row + 1]
   left = upper.last_items(2).reversed().find_where(cell => cell.is_digit()) else return false
   right = lower.first_items(2).find_where(cell => cell.is_digit()) else return false
   between = upper.last_items(left) + lower.first_items(right)
