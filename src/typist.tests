@@ -60,3 +60,77 @@ test "the view goes to my typing, and not to a clock that shows the same key" {
   bench.wait(5s)
   expect bench.view() == before
 }
+
+table Drawn  | opening: Str | style: Str  | blank: Str | closing: Str {
+  brackets   | "["          | ""          | " "        | "]"
+  underlined | " "          | "\u{1b}[4m" | " "        | ""
+  reversed   | " "          | "\u{1b}[7m" | " "        | ""
+  blanks     | " "          | ""          | "_"        | ""
+  plain      | " "          | ""          | " "        | ""
+}
+
+// Writes in the field on a row, from this far into it.
+fn Drawn.put(self, row: Size, offset: Size, text: Str) -> Text {
+  "{at(row, 30 + offset)}{@style}{text}\u{1b}[m"
+}
+
+fn Drawn.row(self, row: Size, label: Str, value: Str) -> Text {
+  padded = value + @blank.repeat(90 - value.size)
+  "{at(row, 21)}\u{1b}[K{label}: {@opening}{@put(row, 0, padded)}{@closing}"
+}
+
+table Entry | keys: Str {
+  letter    | "l"
+  digit     | "7"
+  space     | " "
+  words     | "lid 12 "
+  alarming  | "too wet"
+  prompt    | "top: 1"
+  time      | "9:41"
+  corrected | "ab\u{7f}c"
+  erase     | "\u{7f}"
+  erase_two | "\u{7f}\u{7f}"
+  tab       | "\t5"
+}
+
+const labels: List<Text> = List.filled_by(13, index => "Side {Char(u8(65 + index))}")
+
+type Entries = List<(Entry, Bool)> where it.size <= 12
+
+test "whatever I type under a hidden cursor, the view is there and it's no message" (
+  drawn: Drawn,
+  entries: Entries,
+  repaints_row: Bool,
+) {
+  set_time_limit(120s)
+  page = List.filled_by(labels.size, index => drawn.row(10 + 2 * index, labels[index], ""))
+  var bench = hidden_form(page.join("")), value = "", active = 0
+  for second, (entry, ticks) in [(Entry.letter, false)] + entries {
+    if entry is :tab {
+      active += 1
+      value.clear()
+    }
+
+    row = 10 + 2 * active
+    was = copy value
+    var output = ""
+    for key in entry.keys.trim_prefix("\t").chars {
+      if key != '\u{7f}' {
+        output.add(drawn.put(row, value.size, "{key}"))
+        value.push_char(key)
+      } else if value.pop() is not none {
+        output.add(drawn.put(row, value.size, drawn.blank))
+      }
+    }
+
+    // An echo that leaves nothing to see can't be told from a refusal if more is printed with it.
+    if value.trim_end() != was.trim_end() {
+      if repaints_row { output = drawn.row(row, labels[active], value) }
+      if ticks { output.add("{at(0, 120)}09:41:{(10 + second).zero_pad(2)}") }
+    }
+
+    bench.exchange(entry.keys, output + at(42, 0))
+    bench.expect_typing_at(row, 30 + value.size, labels[active])
+    expect bench.bottom_line() == ""
+  }
+}
