@@ -79,7 +79,7 @@ fn keys_typed(keys: [Key], cells: [Cell]) -> Size? {
   none
 }
 
-fn keys_erased(keys: [Key], columns: Size) -> Size? {
+pub fn keys_erased(keys: [Key], columns: Size) -> Size? {
   claim if result is some(count) {
     count <= keys.size and columns <= keys.count(key => key is :erase)
   }

@@ -183,7 +183,7 @@ pub fn sounds_alarming(text: Str) -> Bool {
   text.contains("!") or text.contains("⚠") or words.any(word => alarm_words.has(word))
 }
 
-fn is_red(cell: Cell) -> Bool {
+pub fn is_red(cell: Cell) -> Bool {
   is_red_color(cell.style.color) or is_red_color(cell.style.background)
 }
 

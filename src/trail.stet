@@ -1,0 +1,220 @@
+// Finding the echo of keys with no cursor to go by, from the text that has changed.
+import ./echo { Key, keys_erased, shows }
+import ./edits { Edit, edits_between }
+import ./field { has_same_shading }
+import ./grid { Grid, Span }
+import ./news { Phrase }
+import ./view { Focus }
+
+// What some keys have done in one place.
+pub data Echo {
+  row: Size,
+  cells: Span,  // Those that they've changed.
+  start: Size,
+  end: Size,   // The insertion point's column.
+  used: Size,  // How many keys have been dealt with by then.
+}
+
+pub data Search {
+  before: read Grid,
+  after: read Grid,
+  focus: read Focus,
+  keys: [Key],          // Characters and Backspaces.
+  last_command: Size?,  // How many of them came before another key, which may have left the field.
+  printed: Size,        // How many characters the form has printed between the screens.
+  warnings: [Phrase],   // Those on the screen before.
+}
+
+// Returns the echoes in the order that they were typed.
+pub fn Search.trail(self) -> List<Echo> {
+  var trail = List<Echo>()
+  edits = edits_between(@before, @after).filter(change => not change.is_tick())
+  if @echo_in_field(edits.filter(change => @is_in_field(change))) is some(own) { trail.push(own) }
+
+  // A scan may fill several fields at once.
+  var others = edits.filter(change => not @is_in_field(change))
+  while @next_echo(others, trail, edits) is some(next) {
+    others.retain(change => change.row != next.row or not change.span.overlaps(next.cells))
+    trail.push(next)
+  }
+
+  trail
+}
+
+// A field with no visible end may have grown by a space.
+fn Search.is_in_field(self, change: Edit) -> Bool {
+  Focus { point, field } = @focus
+  reach = Span { ..field.columns, end: max(field.columns.end, point.column + 2) }
+  change.row == point.row and change.span.overlaps(reach)
+}
+
+fn Search.echo_in_field(self, edits: [Edit]) -> Echo? {
+  if not @focus.field.sources.all(source => source.is_on(@after)) { return none }
+  found = edits.filter_map(change => @read(change, 0))
+
+  // The insertion point is the surest guide, unless a key was ignored or may have moved it.
+  own = try match (@echo_at_insertion_point(), found.first()) {
+    (some(direct), some(first)) if first.used > direct.used or @last_command is not none => first
+    (direct, first) => direct else first else @echo_in_rewritten_field(edits)
+  }
+
+  // Typing in the middle of a value moves the rest of it.
+  end = max(own.cells.end, found.last()?.cells.end else 0)
+  Echo { ..own, cells: Span { ..own.cells, end } }
+}
+
+fn Search.echo_at_insertion_point(self) -> Echo? {
+  (row, column) = (@focus.point.row, @focus.point.column)
+  from = Echo {
+    row,
+    cells: Span { start: column, end: column },
+    start: column,
+    end: column,
+    used: 0,
+  }
+
+  seen = @replay(from, @keys.size)
+  if any at in seen.cells.start..seen.cells.end {
+    @before.rows[row][at].char != @after.rows[row][at].char
+  } {
+    return seen
+  }
+
+  // A space may leave nothing to see, but a repaint or a clock would have printed more than that.
+  if @last_command is not none or @printed > @keys.size or @before.rows != @after.rows {
+    return none
+  }
+
+  unseen = @replay(from, @printed)
+  if unseen.used > 0 { unseen } else { none }
+}
+
+// Goes on from an echo, up to the last key whose work the row shows. A Backspace may have undone
+// some on the way.
+fn Search.replay(self, from: Echo, key_count: Size) -> Echo {
+  row = @after.rows[from.row]
+  was = @before.rows[from.row]
+  var best = from, reached = from, wrong = Set<Size>()
+  for key in @keys[from.used..key_count] {
+    column = Size.of(min(reached.end, reached.end + key.columns())) else break
+    cell = row.get(column) else break
+    is_outside =
+      not has_same_shading(cell, row[from.start]) or (key is :erase and was[column].char == '[')
+    if is_outside { break }
+
+    reached.used += 1
+    reached.end += key.columns()
+    reached.start = min(reached.start, column)
+    reached.cells = Span {
+      start: min(reached.cells.start, column),
+      end: max(reached.cells.end, column + 1),
+    }
+
+    if shows(cell, key) or (key is :erase and not cell.is_text()) {
+      _ = wrong.swap_remove(column)
+    } else {
+      wrong.add(column)
+    }
+
+    if wrong.is_empty() { best = reached }
+  }
+
+  best
+}
+
+// A field may scroll, or format or complete its value. Then the last character is taken to be the
+// one nearest to where the keys lead.
+fn Search.echo_in_rewritten_field(self, edits: [Edit]) -> Echo? {
+  key = try @keys.last()
+  if edits.is_empty() or @last_command == @keys.size { return none }
+  Focus { point, field } = @focus
+  row = @after.rows[point.row]
+  cells = Span { start: edits[0].span.start, end: edits[edits.size - 1].span.end }
+  expected = point.column + @keys.sum(each => each.columns())
+  columns = List.filled_by(min(cells.end + 1, row.size) - cells.start, at => cells.start + at)
+  start = try columns.filter(at => shows(row[at], key)).min_by(at => (at + 1 - expected).abs())
+  if start < field.columns.start { return none }
+  Echo {
+    row: point.row,
+    cells: Span { start, end: start + 1 },
+    start,
+    end: start + 1,
+    used: @keys.size,
+  }
+}
+
+// Returns the echo that an edit is, if the keys from this one on account for all of it.
+fn Search.read(self, change: Edit, from: Size) -> Echo? {
+  keys = @keys[from..]
+  start = change.span.start
+  (end, count) = if change.erased_size() is some(size) and keys_erased(keys, size) is some(erases) {
+    (start, erases)
+  } else {
+    try change.typed_end(keys)
+  }
+
+  @replay(Echo { row: change.row, cells: change.span, start, end, used: from + count }, @keys.size)
+}
+
+// Returns the echo that comes next outside the active field, unless it could be in several places.
+fn Search.next_echo(self, others: [Edit], trail: [Echo], edits: [Edit]) -> Echo? {
+  from = trail.last()?.used else 0
+  if from == @keys.size { return none }
+
+  // The best one leaves the fewest keys to have been ignored, and then gets the furthest.
+  best = try others
+    .filter_map(change => @echo_elsewhere(change, from, edits))
+    .min_by(each => (each.used - (each.end - each.start), -each.used))
+  typed = Span { start: best.start, end: best.end }.of(@after.rows[best.row])
+
+  // With no command, it may also be a copy of what has been typed in another place.
+  rivals = if @last_command is none { edits } else { others }
+  is_in_doubt = rivals.any(change => {
+    if change.row == best.row and change.span.overlaps(best.cells) { return false }
+    if typed.is_empty() { return @echo_elsewhere(change, from, edits) is not none }
+    change.has_text(typed) and @echo_elsewhere(change, best.used, edits) is none
+  })
+
+  if is_in_doubt { none } else { best }
+}
+
+// `edits` are all those between the screens.
+fn Search.echo_elsewhere(self, change: Edit, from: Size, edits: [Edit]) -> Echo? {
+  // What replaces other text may be a counter, so only the latest keys can have typed it.
+  latest = @last_command else 0
+  if change.writes_over_text() and from > latest { return none }
+  first = if change.writes_over_text() { latest } else { from }
+  found = try (@read(change, first) else @echo_after_new_prompt(change, first))
+
+  // A message that goes while Backspace is held hasn't been erased by it.
+  erases = @keys[first..].count(key => key is :erase)
+  if found.end <= change.span.start
+      and not change.is_in_drawn_field()
+      and change.erased_size() != erases {
+    return none
+  }
+
+  is_alone_in_blanks =
+    not change.writes_over_text() and edits.count(other => other.row == change.row) == 1
+  if not is_alone_in_blanks and @has_new_highlight_off(change.row) { return none }
+  if change.is_in_warning(found.start, @warnings) { none } else { found }
+}
+
+// The courier may type before the screen with the field on it has settled.
+fn Search.echo_after_new_prompt(self, change: Edit, from: Size) -> Echo? {
+  value = try change.after_prompt()
+  found = try @read(value, from)
+
+  // A message may quote a key, or a value that has been entered.
+  may_be_quote = found.end - found.start <= 1 or found.used <= (@last_command else 0)
+  if may_be_quote and not value.is_in_drawn_field() { return none }
+  Echo { ..found, cells: Span { ..found.cells, start: change.span.start } }
+}
+
+fn Search.has_new_highlight_off(self, row: Size) -> Bool {
+  any other, cells in @after.rows {
+    other != row and any at, cell in cells {
+      cell.style.reverse and not @before.rows[other][at].style.reverse
+    }
+  }
+}
