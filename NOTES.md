@@ -6,8 +6,6 @@
    join a popup's title, or a page's heading, to the warning.
 3. Do warnings quote times that couriers enter? "25:00 is late" and then "14:30 is late" share one turn,
    as a clock. If a key in between made them two, a warning with a real clock would start again as you type.
-5. Does the form hide its cursor while couriers type? Then only reverse video is followed, and typing in
-   a long reversed field runs out of view. The alternative is to follow the text that changes.
 8. Is any handheld three columns wide? It shows no wide character, since the marks take two columns. It
    could show one only by dropping a mark.
 9. Should an ordinary message keep its turn if it scrolls first? Today only a warning does. Keeping them
@@ -36,12 +34,15 @@
   | with no key or only Ctrl-L, with the cursor newly hidden, or with most text gone | 1 s | 5 s |
   | in a synchronized update | 5 s | 5 s |
 
+- A hidden cursor counts as being in one place. It isn't newly hidden once typing has appeared, unless
+  that's on its own row and other text has gone. While the field that was typed in is missing, it counts
+  as being at the top left corner.
 - A field is what's around the cursor: [brackets], a shaded or underlined run, underscores, or the text
   after a prompt. Its label is the nearest text to its left, or else above. In a table it's both.
 - On entering a field, the view also pans to show its label and value if they fit. Within a field it
   pans only to keep the cursor in view. A label that's too long for the top line is cut, with a mark.
 - While the form hides its cursor, the view follows newly reversed text, as in a menu. It passes over
-  a new warning, unless that's the only highlight.
+  a new warning, unless that's the only highlight and the field that was typed in has gone, or there's none.
 - When panning ends, the view moves only if the cursor is out of it.
 - Rows with only borders are left out. Gaps and leaders shrink to two columns, but only where all the
   rows in view are empty, so columns stay lined up. An open gap closes only when the view moves anyway.

@@ -280,6 +280,11 @@ pub fn Board.note_command(edit self, is_ahead: Bool) {
   @is_command_ahead = is_ahead
 }
 
+// Returns the phrases of the warnings on the last screen that settled.
+pub fn Board.warnings(self) -> List<Phrase> {
+  @settled.flat_map(posting => copy posting.story.warning)
+}
+
 pub fn Board.leave_field(edit self) { @typed.clear() }
 
 pub fn Board.dismiss(edit self, id: Size) {

@@ -53,7 +53,10 @@ fn is_in_time(row: [Cell], at: Size) -> Bool {
 pub fn Edit.erased_size(self) -> Size? {
   Span { start, end } = @span
   blank = @now[end - 1]
-  if blank.is_text() and (blank.char is not '.' | '-' | '·' or not @was[start].is_text()) { return none }
+  if blank.is_text() and (blank.char is not '.' | '-' | '·' or not @was[start].is_text()) {
+    return none
+  }
+
   for size in 1..=end - start {
     if @now[end - size].char != blank.char { break }
     if have_same_text(@now[start..end - size], @was[start + size..end]) { return size }
@@ -84,9 +87,13 @@ pub fn Edit.typed_end(self, keys: [Key]) -> (Size, Size)? {
   typed
 }
 
-fn have_same_text(a: [Cell], b: [Cell]) -> Bool { every at, cell in a { cell.char == b[at].char } }
+fn have_same_text(a: [Cell], b: [Cell]) -> Bool {
+  every at, cell in a { cell.char == b[at].char }
+}
 
-pub fn Edit.has_text(self, cells: [Cell]) -> Bool { text_of(@span.of(@now)).contains(text_of(cells)) }
+pub fn Edit.has_text(self, cells: [Cell]) -> Bool {
+  text_of(@span.of(@now)).contains(text_of(cells))
+}
 
 pub fn Edit.writes_over_text(self) -> Bool {
   @was[@span.start].is_alphanumeric() and @erased_size() is none

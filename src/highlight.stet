@@ -6,15 +6,16 @@ import ./phrases { run_around }
 // Text that has come into reverse video, from `start` on.
 data Highlight { start: Point, has_new_text: Bool, is_warning: Bool }
 
-// Returns where the choice has moved to from `focus`, if it has.
-pub fn new_highlight(before: Grid, after: Grid, focus: Point) -> Point? {
+// Returns where the choice has moved to from `focus`, if it has. `is_typing` means that the courier
+// is known to be in a field.
+pub fn new_highlight(before: Grid, after: Grid, focus: Point, is_typing: Bool) -> Point? {
   found = highlights(before, after)
   first = try found.first()
   if not found.any(each => each.has_new_text and each.is_warning) { return first.start }
 
   // A new warning belongs on the bottom line, unless it's all that the choice can be.
   if found.first_where(each => not each.has_new_text) is some(choice) { return choice.start }
-  if after.rows[focus.row][focus.column].style.reverse { none } else { first.start }
+  if is_typing or after.rows[focus.row][focus.column].style.reverse { none } else { first.start }
 }
 
 fn highlights(before: Grid, after: Grid) -> List<Highlight> {

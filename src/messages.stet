@@ -4,6 +4,7 @@ part messages_spec
 import extra/tui
 import ./board { Board, Change, Posting }
 import ./grid { Cell, Grid, cells_of }
+import ./news { Phrase }
 import ./phrases { same_place }
 import ./strip { Strip, page_at }
 import ./view { View }
@@ -121,6 +122,8 @@ pub fn Messages.note_key(edit self, text: Str) { @board.note_key(text) }
 pub fn Messages.note_command(edit self, is_ahead: Bool) { @board.note_command(is_ahead) }
 
 pub fn Messages.untyped(self, was: [Cell], now: [Cell]) -> List<Cell> { @board.untyped(was, now) }
+
+pub fn Messages.warnings(self) -> List<Phrase> { @board.warnings() }
 
 // Brings the queue up to date with what has been noticed.
 pub fn Messages.catch_up(edit self) {

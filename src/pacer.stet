@@ -20,7 +20,7 @@ const stall_time = 1s
 const longest_doubt = 5s
 
 // How long after a key the form may still be answering it.
-const answer_time = 1s
+pub const answer_time = 1s
 
 pub data Look {
   form: read Grid,
@@ -30,7 +30,11 @@ pub data Look {
   insertion_point: Point?,    // Where the handheld has its cursor now.
   is_updating: Bool = false,  // The form is in a synchronized update.
   is_wiped: Bool = false,     // Most of the text has gone.
+  hidden_field: HiddenField = :unknown,
 }
+
+// What a screen with no cursor shows of the field that the courier is typing in.
+pub type HiddenField = unknown | typed_in | missing
 
 // `refresh` shows new text, and leaves the insertion point alone. `step` moves it along its row to
 // a column, and `settle` moves it to the cursor.
@@ -52,7 +56,7 @@ data Typing { at: MonotonicTime, keys: List<Key> = [], is_answered: Bool = false
 pub type Pacer {
   pub readonly settle_time: Duration,
   typing: Typing,
-  pen: Pen = Pen.new(),
+  pub readonly pen: Pen = Pen.new(),
   burst: Burst? = none,
   rest: Rest? = none,
   frozen_since: MonotonicTime? = none,
@@ -325,9 +329,12 @@ fn Pacer.echo(self, from: Point?, look: Look, now: MonotonicTime) -> Size? {
 
 fn Pacer.settles_at(self, rest: Rest, look: Look) -> MonotonicTime {
   is_unprompted = @typing.is_answered and rest.since - @typing.at >= answer_time
-  has_moved = look.cursor != look.insertion_point
-  has_strayed = has_moved and (look.cursor is none or is_unprompted)
-  is_parked = has_moved and look.cursor == Point { row: 0, column: 0 }
+  has_moved = look.cursor != look.insertion_point and look.hidden_field is not :typed_in
+
+  // With no cursor, a field that has gone is the only sign of a repaint.
+  is_missing = look.hidden_field is :missing
+  has_strayed = (has_moved and look.cursor is none) or ((has_moved or is_missing) and is_unprompted)
+  is_parked = is_missing or (has_moved and look.cursor == Point { row: 0, column: 0 })
 
   // It's enough for the form to be quiet for the first, or to keep putting its cursor back for the
   // second.

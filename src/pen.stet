@@ -6,6 +6,7 @@ type State = in_text | after_escape | in_charset | in_sequence
 pub type Pen {
   // How many characters have been printed since anything else was done, apart from setting a style.
   pub readonly run: Size = 0,
+  pub readonly printed: Size = 0,  // How many in all, since it was lifted.
   state: State = :in_text,
 }
 
@@ -13,7 +14,10 @@ const escape = 0x1b
 
 pub fn Pen.new() -> Pen { Pen {} }
 
-pub fn Pen.lift(edit self) { @run = 0 }
+pub fn Pen.lift(edit self) {
+  @run = 0
+  @printed = 0
+}
 
 pub fn Pen.follow(edit self, output: [u8]) {
   for byte in output {
@@ -23,7 +27,10 @@ pub fn Pen.follow(edit self, output: [u8]) {
       (:after_escape, '[') | (:in_sequence, ' '..='?') => @state = :in_sequence
       (:in_charset, _) | (:in_sequence, 'm' | 'h' | 'l') => {}
       (:in_text, 0x80..=0xbf) => {}  // The rest of a character.
-      (:in_text, ' '..=0xff) => @run += 1
+      (:in_text, ' '..=0xff) => {
+        @run += 1
+        @printed += 1
+      }
       else => @run = 0
     }
   }

@@ -6,9 +6,11 @@ import ./echo { Key }
 import ./grid { Grid, Point, Span, cells_of, cursor_of }
 import ./label { Field }
 import ./messages { Messages }
-import ./pacer { Look, Pacer }
+import ./pacer { Look, Pacer, answer_time }
 import ./phrases { letters_of }
 import ./picture { Handheld, Picture }
+import ./trail { Echo }
+import ./typist { Typist, with_trail }
 import ./view { Focus }
 import ./viewer { Viewer }
 
@@ -32,6 +34,7 @@ pub type Relay {
   keys_deadline: MonotonicTime? = none,  // When to stop waiting for the rest of a key.
   is_after_escape: Bool = false,         // The last byte from the handheld was Esc.
   recall_time: MonotonicTime? = none,    // When a cursor that Enter didn't move will have rested.
+  typist: Typist = Typist.new(),
   messages: Messages = Messages.new(),
   pub readonly viewer: Viewer,
 }
@@ -98,9 +101,10 @@ pub fn Relay.picture(self) -> Picture {
 // start.
 pub fn Relay.last_words(edit self) -> Text {
   form = Grid.of(@pane)
-  typing = @typing(form, cursor_of(@pane))
+  cursor = cursor_of(@pane)
+  typing = @typing(form, cursor)
   @messages.notice(Change {
-    before: @viewer.settled_form,
+    before: with_trail(@viewer.settled_form, form, @trail(form, cursor)),
     after: form,
     typing,
     is_settled: true,
@@ -164,8 +168,10 @@ fn is_due(deadline: MonotonicTime?, now: MonotonicTime) -> Bool {
 
 fn Relay.look(edit self, now: MonotonicTime) {
   claim @viewer.is_panning == old @viewer.is_panning
-  claim before Viewer.settle(_, _, _, _) { Pacer.judge returned :settle }
-  claim before Viewer.step(_, _, _) { Pacer.judge returned :step(_) }
+  claim before Viewer.settle(_, _, _, _, _) { Pacer.judge returned :settle }
+  claim before Viewer.step(_, _, _) {
+    Pacer.judge returned :step(_) or Viewer.settle(cursor: none) called
+  }
 
   // Warnings are looked for at every pause, and queued whenever the picture is brought up to date.
   claim if (old @pacer).is_output_paused(now) {
@@ -176,29 +182,38 @@ fn Relay.look(edit self, now: MonotonicTime) {
   claim before Messages.catch_up(_) { Messages.notice called }
 
   form = Grid.of(@pane)
+  cursor = cursor_of(@pane)
+  trail = @trail(form, cursor)
+  typed_on = if trail.is_empty() {
+    none
+  } else {
+    some(with_trail(@viewer.settled_form, form, trail))
+  }
+
+  before: read Grid = typed_on else @viewer.settled_form
   look = Look {
     form,
     shown: @viewer.form,
     field: @viewer.focus.field.columns,
-    cursor: cursor_of(@pane),
+    cursor,
     insertion_point: if @viewer.has_cursor { @viewer.focus.point } else { none },
     is_updating: @pane.is_updating(),
-    is_wiped: 2 * form.text_count() < @viewer.settled_form.text_count(),
+    is_wiped: 2 * form.text_count() < before.text_count(),
+    hidden_field: if cursor is none {
+      @typist.field_on(@viewer, before, form, trail)
+    } else {
+      :unknown
+    },
   }
 
-  typing = @typing(form, look.cursor)
-  has_new_prompt = look.cursor is some(cursor) and @has_new_prompt(form, cursor)
+  typing = @typing(form, cursor)
+  typed_at = cursor else trail.last().map(last => Point { row: last.row, column: last.start })
+  has_new_prompt = typed_at is some(point) and @has_new_prompt(form, point)
   is_pause = @pacer.is_output_paused(now)
   verdict = @pacer.judge(look, now)
   if is_pause or verdict is not :wait {
     is_settled = verdict is :settle
-    @messages.notice(Change {
-      before: @viewer.settled_form,
-      after: form,
-      typing,
-      is_settled,
-      is_pause,
-    })
+    @messages.notice(Change { before, after: form, typing, is_settled, is_pause })
   }
 
   if verdict is not :wait { @messages.catch_up() }
@@ -207,10 +222,26 @@ fn Relay.look(edit self, now: MonotonicTime) {
     :refresh => @viewer.refresh(form)
     :step(column) => @viewer.step(form, column)
     :settle => {
-      @viewer.settle(form, look.cursor, has_new_prompt)
+      if cursor is none {
+        (start, column) = @typist.settle(@viewer, form, trail, now)
+        @viewer.settle(form, none, has_new_prompt, start)
+
+        // The field is found where the typing began, so that nothing typed becomes its label.
+        if column > start.column { @viewer.step(form, column) }
+      } else {
+        @typist = Typist.new()
+        @viewer.settle(form, cursor, has_new_prompt)
+      }
+
       if not @viewer.focus.field.is_same(typing.field) { @messages.leave_field() }
     }
   }
+}
+
+// Returns the echoes of the courier's typing, if there's no cursor to show where that is.
+fn Relay.trail(self, form: Grid, cursor: Point?) -> List<Echo> {
+  if cursor is not none { return [] }
+  @typist.trail(@viewer, form, @pacer.pen.printed, @messages.warnings())
 }
 
 fn Relay.recall_warnings(edit self) {
@@ -266,7 +297,11 @@ fn Relay.route_keys(edit self, now: MonotonicTime) -> List<u8> {
       :send => {
         event = if @viewer.is_panning { without_escape(pressed) } else { pressed }
         @viewer.stop_panning()  // Nobody should type where they can't see.
-        if keys_to_echo(event) is some(keys) { @pacer.note_keys(keys, now) }
+        if keys_to_echo(event) is some(keys) {
+          @pacer.note_keys(keys, now)
+          @typist.note_keys(keys, is_command(event), now + answer_time + @pacer.settle_time)
+        }
+
         @messages.note_key(text_typed(event))
         bytes = encode(event, @pane)
         if is_command(event) and not bytes.is_empty() {

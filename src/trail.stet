@@ -1,7 +1,7 @@
 // Finding the echo of keys with no cursor to go by, from the text that has changed.
 import ./echo { Key, keys_erased, shows }
 import ./edits { Edit, edits_between }
-import ./field { has_same_shading }
+import ./field { field_at, has_same_shading }
 import ./grid { Grid, Span }
 import ./news { Phrase }
 import ./view { Focus }
@@ -94,9 +94,14 @@ fn Search.echo_at_insertion_point(self) -> Echo? {
 fn Search.replay(self, from: Echo, key_count: Size) -> Echo {
   row = @after.rows[from.row]
   was = @before.rows[from.row]
+  field = @focus.field
+  is_own = from.row == field.row and field.columns.has(from.start)
+  first = if is_own { field.columns.start } else { field_at(row, from.start).start }
+
   var best = from, reached = from, wrong = Set<Size>()
   for key in @keys[from.used..key_count] {
-    column = Size.of(min(reached.end, reached.end + key.columns())) else break
+    column = min(reached.end, reached.end + key.columns())
+    if column < first { break }
     cell = row.get(column) else break
     is_outside =
       not has_same_shading(cell, row[from.start]) or (key is :erase and was[column].char == '[')
@@ -126,7 +131,7 @@ fn Search.replay(self, from: Echo, key_count: Size) -> Echo {
 // one nearest to where the keys lead.
 fn Search.echo_in_rewritten_field(self, edits: [Edit]) -> Echo? {
   key = try @keys.last()
-  if edits.is_empty() or @last_command == @keys.size { return none }
+  if edits.is_empty() or key is :text(' ') or @last_command == @keys.size { return none }
   Focus { point, field } = @focus
   row = @after.rows[point.row]
   cells = Span { start: edits[0].span.start, end: edits[edits.size - 1].span.end }

@@ -46,6 +46,7 @@ test "an echo is found in my field, however the form shows it" {
 
 test "a Backspace leaves the insertion point on the cell that it erased" {
   expect_echo("Seal: 123@..", "<<", "Seal: 1@....")
+  expect_echo("Seal: 1@", "<<", "Seal: @")
   expect_echo("Seal: 123@_", "<", "Seal: 12@_")
   expect_echo("Note: [all well@]", "\t<", "Note: [all @ell ]")
   expect_echo("Seal: @\n\nNote: wet", "\t<", "Seal:\n\nNote: we@")

@@ -134,3 +134,85 @@ test "whatever I type under a hidden cursor, the view is there and it's no messa
     expect bench.bottom_line() == ""
   }
 }
+
+table Refused | key: Str {
+  nothing     | ""
+  repaint     | "\u{c}"
+  enter       | "\r"
+  letter      | "e"
+  space       | " "
+}
+
+type Times = Int where 1 <= it <= 40
+type Stride = Int where 5 <= it <= 60
+type ShortPause = Int where 8 <= it < 150
+
+test "under a hidden cursor, no repaint moves the insertion point or pans the view" (
+  drawn: Drawn,
+  refused: Refused,
+  times: Times,
+  stride: Stride,
+  pause: ShortPause,
+) {
+  set_time_limit(120s)
+  footer = "{at(6, 0)}{reversed(" F1 Help ")}    e"
+  var bench = Bench.showing(hidden_page(drawn.row(3, "Damage", "") + footer), columns: 132, rows: 7)
+  bench.exchange(damage, drawn.put(3, 0, damage))
+  before = bench.view()
+  bench.press(refused.key.repeat(times))
+  page = "\u{1b}[2J" + hidden_page(drawn.row(3, "Damage", damage) + footer)
+  for chunk in page.char_list().chunks(stride).map(chars => Text.from_chars(chars)) + [""] {
+    bench.print(chunk)
+    bench.wait(if chunk.is_empty() { 5s } else { Duration.from_ms(pause) })
+    bench.expect_typing_at(3, 67, "Damage")
+    expect bench.view() == before
+  }
+}
+
+test "a menu's highlight is still followed after typing, but not a reversed warning" {
+  var bench = hidden_form("{far_field()}{at(35, 0)}Save{at(36, 0)}Quit")
+  bench.exchange("lid", "{at(29, 70)}lid")
+  bench.exchange("\r", "{at(41, 0)}{reversed("Too short")}")
+  bench.expect_typing_at(29, 73, "Damage")
+  expect bench.bottom_line() == " Too short"
+
+  bench.exchange("s\t", "{at(29, 73)}s{at(35, 0)}{reversed("Save")}")
+  expect bench.relay.viewer.focus.point == Point { row: 35, column: 0 }
+  bench.exchange("q", "{at(35, 0)}Save{at(36, 0)}{reversed("Quit")}")
+  expect bench.relay.viewer.focus.point == Point { row: 36, column: 0 }
+}
+
+test "the highlight is followed when it leaves a field that I've filled" {
+  var bench = hidden_form("{at(9, 0)}Day: {reversed("  ")}{at(20, 0)}Month:")
+  bench.exchange("12", "{at(9, 5)}12{at(20, 7)}{reversed("  ")}")
+  bench.expect_typing_at(20, 7, "Month")
+}
+
+test "an echo is followed even if the clock ticks first, but an ignored key is forgotten" {
+  (delay, column) = each((500ms, 71), (2s, 0))
+  var bench = hidden_form(far_field())
+  bench.press("7")
+  bench.wait(delay)
+  bench.exchange("", "{at(0, 127)}7")
+  bench.exchange("", "{at(29, 70)}7")
+  expect bench.relay.viewer.focus.point.column == column
+}
+
+test "a warning that comes with my echo under a hidden cursor is still shown" {
+  var bench = hidden_form("{at(29, 0)}Tag:")
+  bench.exchange("a", "{at(29, 5)}a")
+  bench.exchange("b", "b INVALID")
+  bench.exchange("", "{at(29, 7)}\u{1b}[K")
+  expect bench.bottom_line() == " Tag: ab INVALID"
+}
+
+test "a cursor that's hidden for a repaint after my key is still waited for" {
+  var bench = seal_form()
+  before = bench.lines()[0]
+  bench.press("4")
+  bench.print("{hide_cursor}4{at(3, 0)}\u{1b}[J")
+  bench.wait(900ms)
+  expect bench.relay.picture().cursor is not none
+  bench.exchange("", "{at(4, 2)}Weight: [        ]{at(2, 10)}\u{1b}[?25h")
+  expect bench.lines()[0] == before and bench.bottom_line() == ""
+}

@@ -2,7 +2,6 @@
 // rest, and never sees the cursor's travels in between.
 import extra/tui
 import ./grid { Cell, Grid, Point, cells_of }
-import ./highlight { new_highlight }
 import ./label { Field }
 import ./minimap
 import ./picture { Handheld, Picture }
@@ -36,8 +35,14 @@ pub fn Viewer.new(handheld: Handheld, form: Grid) -> Viewer {
 }
 
 // Shows a screen that the form has finished painting. `has_new_prompt` means that it has put one
-// where the courier was typing.
-pub fn Viewer.settle(edit self, form: Grid, cursor: Point?, has_new_prompt: Bool = false) {
+// where the courier was typing, and `hidden_point` is where to go if there's no cursor.
+pub fn Viewer.settle(
+  edit self,
+  form: Grid,
+  cursor: Point?,
+  has_new_prompt: Bool = false,
+  hidden_point: Point? = none,
+) {
   claim identical(@form, form)
   claim if cursor is some(point) { @focus.point == point and @has_cursor }
 
@@ -50,7 +55,7 @@ pub fn Viewer.settle(edit self, form: Grid, cursor: Point?, has_new_prompt: Bool
   // Within a field, the view is held still unless that would lose the insertion point.
   claim if @focus.field.is_same(old @focus.field) { @has_held(old @view) }
 
-  point = cursor else new_highlight(@settled_form, form, @focus.point) else @focus.point
+  point = cursor else hidden_point else @focus.point
   field = if has_new_prompt {
     Field.at(form, point)
   } else {
@@ -104,7 +109,7 @@ fn Viewer.steadied(self, form: Grid, is_echo: Bool) -> Grid {
   Grid { width: form.width, rows }
 }
 
-fn has_only_lost_text(was: [Cell], now: [Cell]) -> Bool {
+pub fn has_only_lost_text(was: [Cell], now: [Cell]) -> Bool {
   every at, cell in now { cell == was[at] or cell.char == ' ' }
 }
 

@@ -1,4 +1,5 @@
 import ./helpers { at, crate_form, reversed, screen_of }
+import ./typist { Typist }
 
 fn viewer_at(output: Str, row: Size, column: Size) -> Viewer {
   var viewer = Viewer.new(Handheld { columns: 24, rows: 5 }, screen_of(""))
@@ -38,9 +39,16 @@ test "typing a colon doesn't change the label" {
   expect not viewer.lines()[0].contains("corner")
 }
 
+fn Viewer.settle_hidden(edit self, output: Str) {
+  var typist = Typist.new()
+  form = screen_of(output)
+  (point, _) = typist.settle(self, form, [], Clock.monotonic())
+  @settle(form, none, hidden_point: point)
+}
+
 test "with the cursor hidden, the view follows a menu's highlight" {
   var viewer = viewer_at("{reversed("a")}\nb\nc\nd\ne", 0, 0)
-  viewer.settle(screen_of("a\nb\nc\nd\n{reversed("e")}"), none)
+  viewer.settle_hidden("a\nb\nc\nd\n{reversed("e")}")
   expect viewer.lines()[1..4] == [" c", " d", " e"]
   expect viewer.picture().cursor is none
 }
@@ -64,7 +72,7 @@ test "a reversed warning never takes the focus from a menu's choice" (
 
   var viewer = viewer_at(page, 0, 0)
   for (row, message) in [(from, ""), (to, warning), (to, "")] {
-    viewer.settle(screen_of("{page}{at(row, 30)}{reversed(item)}{message}"), none)
+    viewer.settle_hidden("{page}{at(row, 30)}{reversed(item)}{message}")
     expect viewer.focus.point == Point { row, column: 30 }
   }
 }

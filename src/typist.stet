@@ -1,0 +1,142 @@
+// Where the courier is typing while the form hides its cursor.
+import ./echo { Key }
+import ./grid { Cell, Grid, Point }
+import ./highlight { new_highlight }
+import ./news { Phrase }
+import ./pacer { HiddenField }
+import ./trail { Echo, Search }
+import ./view { Focus }
+import ./viewer { Viewer, has_only_lost_text }
+
+pub type Typist {
+  keys: List<Key> = [],  // The characters and Backspaces that haven't been seen to do anything.
+  // When a screen that doesn't show them means that they were ignored.
+  expires: MonotonicTime? = none,
+  // How many of them came before the last other key. It's none once a later one has been echoed.
+  last_command: Size? = 0,
+  // While the insertion point is where typing was seen, a highlight is new only if it isn't on
+  // this.
+  known_form: Grid? = none,
+}
+
+pub fn Typist.new() -> Typist { Typist {} }
+
+pub fn Typist.note_keys(edit self, keys: [Key], is_command: Bool, expires: MonotonicTime) {
+  @keys.append(keys.filter(key => key is :text(_) | :erase))
+  if is_command { @last_command = @keys.size }
+  @expires = expires
+}
+
+// Returns the echoes that a screen has gained since the last one settled.
+pub fn Typist.trail(
+  self,
+  viewer: Viewer,
+  form: Grid,
+  printed: Size,
+  warnings: [Phrase],
+) -> List<Echo> {
+  if @keys.is_empty() { return [] }
+  Search {
+    before: viewer.settled_form,
+    after: form,
+    focus: viewer.focus,
+    keys: @keys,
+    last_command: @last_command,
+    printed,
+    warnings,
+  }.trail()
+}
+
+// Returns an earlier screen with the typing added, so that only the form's own changes are left.
+pub fn with_trail(before: Grid, after: Grid, trail: [Echo]) -> Grid {
+  var rows = copy before.rows
+  for Echo { row, cells, .. } in trail {
+    for at in cells.start..cells.end { rows[row][at] = after.rows[row][at] }
+  }
+
+  Grid { ..before, rows }
+}
+
+// `before` is the last screen that settled, with the trail added.
+pub fn Typist.field_on(
+  self,
+  viewer: Viewer,
+  before: Grid,
+  form: Grid,
+  trail: [Echo],
+) -> HiddenField {
+  Focus { point, field } = viewer.focus
+  is_half_painted = @known_form is not none
+    and trail.all(each => each.row == point.row)
+    and any at in 0..field.columns.end {
+      before.rows[point.row][at].char != ' ' and form.rows[point.row][at].char == ' '
+    }
+
+  if is_half_painted or (trail.is_empty() and @is_field_missing(viewer, form)) { return :missing }
+  last = trail.last() else return :unknown
+
+  // A form that shows its cursor may hide it for a repaint, which stalls after the echo.
+  may_be_stalled =
+    viewer.has_cursor and last.row == point.row and form.text_count() < before.text_count()
+  if may_be_stalled { :unknown } else { :typed_in }
+}
+
+fn Typist.is_field_missing(self, viewer: Viewer, form: Grid) -> Bool {
+  field = viewer.focus.field
+  @known_form is not none
+    and not field.after_move(viewer.settled_form, form, viewer.focus.point).is_same(field)
+}
+
+// Takes in a screen that has settled with no cursor. Returns where the focus goes, and the column
+// that typing has then taken it to.
+pub fn Typist.settle(
+  edit self,
+  viewer: Viewer,
+  form: Grid,
+  trail: [Echo],
+  now: MonotonicTime,
+) -> (Point, Size) {
+  point = viewer.focus.point
+  is_typing =
+    not trail.is_empty() or (@known_form is not none and not @is_field_missing(viewer, form))
+  was_typing = @known_form is not none
+  known = @known_form.take() else copy viewer.settled_form
+  highlight = new_highlight(known, form, point, is_typing)
+
+  used = trail.last()?.used else 0
+  @keys.remove_range(0, used)
+  @last_command = if @last_command is some(count) { Size.of(count - used) } else { none }
+  if @expires is some(time) and time <= now {
+    @keys.clear()
+    @last_command = @last_command.map(_ => 0)
+  }
+
+  if trail.last() is some(last) and (highlight is none or not @has_moved_on(last, known, form)) {
+    @known_form = if highlight is none { remembered(known, form) } else { copy form }
+    return (Point { row: last.row, column: last.start }, min(last.end, form.width - 1))
+  }
+
+  if was_typing and highlight is none { @known_form = remembered(known, form) }
+  place = highlight else point
+  (place, place.column)
+}
+
+// Whether a command has come since an echo, or the highlight has left it.
+fn Typist.has_moved_on(self, last: Echo, before: Grid, after: Grid) -> Bool {
+  @last_command is not none
+    or (before.rows[last.row][last.start].style.reverse
+      and not after.rows[last.row][last.start].style.reverse)
+}
+
+// With no cursor to watch, a screen may settle while it's half painted. What's then put back in its
+// empty cells mustn't be taken for a new highlight.
+fn remembered(known: Grid, form: Grid) -> Grid {
+  var rows = copy form.rows
+  for row, cells in form.rows {
+    for at, cell in cells {
+      if cell == Cell {} { rows[row][at] = known.rows[row][at] }
+    }
+  }
+
+  Grid { width: form.width, rows }
+}
