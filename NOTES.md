@@ -36,7 +36,7 @@
 
 - A hidden cursor counts as being in one place. It isn't newly hidden once typing has appeared, unless
   that's on its own row and other text has gone. While the field that was typed in is missing, it counts
-  as being at the top left corner.
+  as being at the top left corner, and as moving for as long as the screen gains text.
 - A field is what's around the cursor: [brackets], a shaded or underlined run, underscores, or the text
   after a prompt. Its label is the nearest text to its left, or else above. In a table it's both.
 - On entering a field, the view also pans to show its label and value if they fit. Within a field it

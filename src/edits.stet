@@ -57,6 +57,8 @@ pub fn Edit.erased_size(self) -> Size? {
     return none
   }
 
+  // A field's own outline only goes in a repaint.
+  if @was[start].char is '[' | ']' | '_' or @was[start].is_border() { return none }
   for size in 1..=end - start {
     if @now[end - size].char != blank.char { break }
     if have_same_text(@now[start..end - size], @was[start + size..end]) { return size }

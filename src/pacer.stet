@@ -30,11 +30,11 @@ pub data Look {
   insertion_point: Point?,    // Where the handheld has its cursor now.
   is_updating: Bool = false,  // The form is in a synchronized update.
   is_wiped: Bool = false,     // Most of the text has gone.
-  hidden_field: HiddenField = :unknown,
+  hidden_activity: Activity = :unknown,
 }
 
-// What a screen with no cursor shows of the field that the courier is typing in.
-pub type HiddenField = unknown | typed_in | missing
+// What a screen with no cursor has signs of. `text_count` is how much a repaint has drawn.
+pub type Activity = unknown | typing | repainting(text_count: Int)
 
 // `refresh` shows new text, and leaves the insertion point alone. `step` moves it along its row to
 // a column, and `settle` moves it to the cursor.
@@ -44,7 +44,22 @@ pub type Verdict = wait | refresh | step(Size) | settle
 data Burst { first: MonotonicTime?, last: MonotonicTime }
 
 // Where the cursor has been at every look since `since`. The echo of typing carries a rest along.
-data Rest { cursor: Point?, since: MonotonicTime, quiet_since: MonotonicTime, cause: Cause }
+data Rest {
+  cursor: Point?,
+  since: MonotonicTime,
+  quiet_since: MonotonicTime,
+  cause: Cause,
+  text_count: Int = 0,  // The most that the screen has had during a repaint with no cursor.
+}
+
+// A hidden cursor must be on the move while a repaint is still adding text. Returns how much there
+// is.
+fn Look.text_painted_since(self, rest: Rest) -> Int? {
+  claim if @cursor is not none { result is none }
+
+  :repainting(count) = @hidden_activity else return none
+  if @cursor is none and count > rest.text_count { count } else { none }
+}
 
 // Why the cursor is there. `keys` means that it's just where that many would take it, though
 // there's no echo to see, as with an arrow.
@@ -169,7 +184,9 @@ pub fn Pacer.judge(edit self, look: Look, now: MonotonicTime) -> Verdict {
     result is :settle or (now < last + wait and @next_look is some(time) and time <= last + wait)
   }
 
-  claim if old @rest is some(rest) and rest.cursor == look.cursor {
+  claim if old @rest is some(rest)
+      and rest.cursor == look.cursor
+      and look.text_painted_since(rest) is none {
     result is :settle or (now < rest.since + (old self).patience() and @rest?.since == rest.since)
   }
 
@@ -252,6 +269,10 @@ fn Pacer.rest_after(self, look: Look, now: MonotonicTime) -> Rest {
 
   fresh = Rest { cursor: look.cursor, since: last_output, quiet_since: last_output, cause }
   rest = @rest else return fresh
+  if @burst is not none and look.text_painted_since(rest) is some(text_count) {
+    return Rest { ..fresh, text_count }
+  }
+
   if look.cursor != rest.cursor {
     is_carried = is_echo or (rest.cause, cause) is (:keys(_), :keys(_))
     return if is_carried { Rest { ..rest, cursor: look.cursor, cause } } else { fresh }
@@ -329,12 +350,11 @@ fn Pacer.echo(self, from: Point?, look: Look, now: MonotonicTime) -> Size? {
 
 fn Pacer.settles_at(self, rest: Rest, look: Look) -> MonotonicTime {
   is_unprompted = @typing.is_answered and rest.since - @typing.at >= answer_time
-  has_moved = look.cursor != look.insertion_point and look.hidden_field is not :typed_in
-
-  // With no cursor, a field that has gone is the only sign of a repaint.
-  is_missing = look.hidden_field is :missing
-  has_strayed = (has_moved and look.cursor is none) or ((has_moved or is_missing) and is_unprompted)
-  is_parked = is_missing or (has_moved and look.cursor == Point { row: 0, column: 0 })
+  has_moved = look.cursor != look.insertion_point and look.hidden_activity is not :typing
+  is_repainting = look.hidden_activity is :repainting(_)
+  has_strayed =
+    (has_moved and look.cursor is none) or ((has_moved or is_repainting) and is_unprompted)
+  is_parked = is_repainting or (has_moved and look.cursor == Point { row: 0, column: 0 })
 
   // It's enough for the form to be quiet for the first, or to keep putting its cursor back for the
   // second.

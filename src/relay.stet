@@ -199,8 +199,8 @@ fn Relay.look(edit self, now: MonotonicTime) {
     insertion_point: if @viewer.has_cursor { @viewer.focus.point } else { none },
     is_updating: @pane.is_updating(),
     is_wiped: 2 * form.text_count() < before.text_count(),
-    hidden_field: if cursor is none {
-      @typist.field_on(@viewer, before, form, trail)
+    hidden_activity: if cursor is none {
+      @typist.activity(@viewer, before, form, trail)
     } else {
       :unknown
     },
@@ -299,7 +299,7 @@ fn Relay.route_keys(edit self, now: MonotonicTime) -> List<u8> {
         @viewer.stop_panning()  // Nobody should type where they can't see.
         if keys_to_echo(event) is some(keys) {
           @pacer.note_keys(keys, now)
-          @typist.note_keys(keys, is_command(event), now + answer_time + @pacer.settle_time)
+          @typist.note_keys(keys, is_command(event), now + max(answer_time, @pacer.settle_time))
         }
 
         @messages.note_key(text_typed(event))

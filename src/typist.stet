@@ -3,9 +3,8 @@ import ./echo { Key }
 import ./grid { Cell, Grid, Point }
 import ./highlight { new_highlight }
 import ./news { Phrase }
-import ./pacer { HiddenField }
+import ./pacer { Activity }
 import ./trail { Echo, Search }
-import ./view { Focus }
 import ./viewer { Viewer, has_only_lost_text }
 
 pub type Typist {
@@ -58,27 +57,35 @@ pub fn with_trail(before: Grid, after: Grid, trail: [Echo]) -> Grid {
 }
 
 // `before` is the last screen that settled, with the trail added.
-pub fn Typist.field_on(
+pub fn Typist.activity(self, viewer: Viewer, before: Grid, form: Grid, trail: [Echo]) -> Activity {
+  if @may_be_half_painted(viewer, before, form, trail) { return :repainting(form.text_count()) }
+  last = trail.last() else return :unknown
+
+  // A form that shows its cursor may hide it for a repaint, which stalls after the echo.
+  may_be_stalled = viewer.has_cursor
+    and last.row == viewer.focus.point.row
+    and form.text_count() < before.text_count()
+  if may_be_stalled { :unknown } else { :typing }
+}
+
+fn Typist.may_be_half_painted(
   self,
   viewer: Viewer,
   before: Grid,
   form: Grid,
   trail: [Echo],
-) -> HiddenField {
-  Focus { point, field } = viewer.focus
-  is_half_painted = @known_form is not none
-    and trail.all(each => each.row == point.row)
-    and any at in 0..field.columns.end {
-      before.rows[point.row][at].char != ' ' and form.rows[point.row][at].char == ' '
-    }
+) -> Bool {
+  field = viewer.focus.field
 
-  if is_half_painted or (trail.is_empty() and @is_field_missing(viewer, form)) { return :missing }
-  last = trail.last() else return :unknown
+  // What seems to have been erased on another row may only be still to come.
+  if trail.last() is some(last) and last.row != field.row { return last.end == last.start }
 
-  // A form that shows its cursor may hide it for a repaint, which stalls after the echo.
-  may_be_stalled =
-    viewer.has_cursor and last.row == point.row and form.text_count() < before.text_count()
-  if may_be_stalled { :unknown } else { :typed_in }
+  has_lost_text = any at in 0..field.columns.end {
+    before.rows[field.row][at].char != ' ' and form.rows[field.row][at].char == ' '
+  }
+
+  (@known_form is not none and has_lost_text)
+    or (trail.is_empty() and @is_field_missing(viewer, form))
 }
 
 fn Typist.is_field_missing(self, viewer: Viewer, form: Grid) -> Bool {

@@ -135,12 +135,13 @@ test "whatever I type under a hidden cursor, the view is there and it's no messa
   }
 }
 
-table Refused | key: Str {
-  nothing     | ""
-  repaint     | "\u{c}"
-  enter       | "\r"
-  letter      | "e"
-  space       | " "
+table Refused | key: Str  | value: Str {
+  nothing     | ""        | damage
+  repaint     | "\u{c}"   | damage
+  enter       | "\r"      | damage
+  letter      | "e"       | damage
+  space       | " "       | damage
+  erase       | backspace | ""
 }
 
 type Times = Int where 1 <= it <= 40
@@ -158,13 +159,17 @@ test "under a hidden cursor, no repaint moves the insertion point or pans the vi
   footer = "{at(6, 0)}{reversed(" F1 Help ")}    e"
   var bench = Bench.showing(hidden_page(drawn.row(3, "Damage", "") + footer), columns: 132, rows: 7)
   bench.exchange(damage, drawn.put(3, 0, damage))
+  if refused.value.is_empty() {
+    bench.exchange(backspace.repeat(damage.size), drawn.row(3, "Damage", ""))
+  }
+
   before = bench.view()
   bench.press(refused.key.repeat(times))
-  page = "\u{1b}[2J" + hidden_page(drawn.row(3, "Damage", damage) + footer)
+  page = "\u{1b}[2J" + hidden_page(drawn.row(3, "Damage", refused.value) + footer)
   for chunk in page.char_list().chunks(stride).map(chars => Text.from_chars(chars)) + [""] {
     bench.print(chunk)
     bench.wait(if chunk.is_empty() { 5s } else { Duration.from_ms(pause) })
-    bench.expect_typing_at(3, 67, "Damage")
+    bench.expect_typing_at(3, 30 + refused.value.size, "Damage")
     expect bench.view() == before
   }
 }
@@ -215,4 +220,29 @@ test "a cursor that's hidden for a repaint after my key is still waited for" {
   expect bench.relay.picture().cursor is not none
   bench.exchange("", "{at(4, 2)}Weight: [        ]{at(2, 10)}\u{1b}[?25h")
   expect bench.lines()[0] == before and bench.bottom_line() == ""
+}
+
+test "a hidden repaint may take longer than 5 s to get back to my field" {
+  var bench = hidden_form(far_field())
+  bench.exchange("1", "{at(29, 70)}1")
+  bench.exchange(backspace, "{at(29, 70)}_")
+  before = bench.view()
+  bench.press(backspace.repeat(each(0, 1, 30)))
+  for chars in "\u{1b}[2J{hidden_page(far_field())}".char_list().chunks(3) {
+    bench.print(Text.from_chars(chars))
+    bench.wait(100ms)
+    bench.expect_typing_at(29, 70, "Damage")
+    expect bench.view() == before
+  }
+}
+
+test "text that a slow repaint hasn't reached wasn't erased by a refused Backspace" {
+  var bench = hidden_form("{at(42, 0)}[F1 Help]")
+  bench.press(backspace.repeat(7))
+  bench.print("{at(42, 1)}       {at(42, 1)}")
+  for char in "F1 Help]".chars {
+    bench.wait(149ms)
+    expect bench.relay.viewer.focus.point.row == 0
+    bench.print("{char}")
+  }
 }
