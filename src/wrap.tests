@@ -62,7 +62,7 @@ test "any message reads the same as on a form that's wide enough for it" (
 ) {
   set_time_limit(120s)
   start = 60 - cells_left
-  var narrow = form_of_width(60), wide = form_of_width(180)
+  var narrow = form_of_width(60), wide = form_of_width(180), ended_at_edge = false
   for Saying { opening, amount, ending, is_dismissed } in sayings {
     text = opening.text + amount.text + ending.text
     rows = (" ".repeat(start) + text).char_list().chunks(60).map(row => Text.from_chars(row))
@@ -70,13 +70,14 @@ test "any message reads the same as on a form that's wide enough for it" (
     // With two spaces at the break, the text doesn't run to the edge.
     if text.find_bytes("  ") is some(gap) and gap <= cells_left <= gap + 2 { continue }
 
+    // Text that was already at the edge is new only if the form prints straight on from it.
+    is_by_rows = is_sent_by_rows and not ended_at_edge
+    ended_at_edge = rows[rows.size - 1].size >= 59
+
     clear = "{at(9, 0)}\u{1b}[J{opening.color}"
     by_rows = at(9, start) + rows.join("\r\n").trim_start()
     back = "\u{1b}[m{at(6, 7)}"
-    narrow.exchange(
-      "\r",
-      clear + (if is_sent_by_rows { by_rows } else { at(9, start) + text }) + back,
-    )
+    narrow.exchange("\r", clear + (if is_by_rows { by_rows } else { at(9, start) + text }) + back)
     wide.exchange("\r", clear + at(9, start) + text + back)
     for _ in 0..7 {
       expect narrow.bottom_line() == wide.bottom_line()
