@@ -94,7 +94,9 @@ fn have_same_text(a: [Cell], b: [Cell]) -> Bool {
 }
 
 pub fn Edit.has_text(self, cells: [Cell]) -> Bool {
-  text_of(@span.of(@now)).contains(text_of(cells))
+  any at in @span.start..=@span.end - cells.size {
+    have_same_text(cells, @now[at..at + cells.size])
+  }
 }
 
 pub fn Edit.writes_over_text(self) -> Bool {

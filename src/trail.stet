@@ -31,11 +31,18 @@ pub fn Search.trail(self) -> List<Echo> {
   edits = edits_between(@before, @after).filter(change => not change.is_tick())
   if @echo_in_field(edits.filter(change => @is_in_field(change))) is some(own) { trail.push(own) }
 
+  if trail.last()?.used == @keys.size { return trail }
+
   // A scan may fill several fields at once.
-  var others = edits.filter(change => not @is_in_field(change))
-  while @next_echo(others, trail, edits) is some(next) {
-    others.retain(change => change.row != next.row or not change.span.overlaps(next.cells))
+  var rivals = edits.filter(change => @last_command is none or not @is_in_field(change))
+  for change in @candidates(edits, trail.last()?.used else 0) {
+    from = trail.last()?.used else 0
+    next = @echo_elsewhere(change, from) else continue
+    if rivals.any(other => other != change and @could_be_instead(other, next, from)) { break }
     trail.push(next)
+
+    // Only after a command is the same text in two places likelier to be typed than a copy.
+    if @last_command is not none { rivals.retain(other => other != change) }
   }
 
   trail
@@ -161,30 +168,35 @@ fn Search.read(self, change: Edit, from: Size) -> Echo? {
   @replay(Echo { row: change.row, cells: change.span, start, end, used: from + count }, @keys.size)
 }
 
-// Returns the echo that comes next outside the active field, unless it could be in several places.
-fn Search.next_echo(self, others: [Edit], trail: [Echo], edits: [Edit]) -> Echo? {
-  from = trail.last()?.used else 0
-  if from == @keys.size { return none }
+// Returns the edits outside the active field that may be echoes of the keys from this one on.
+// First come those that leave the fewest keys to have been ignored, and then get the furthest.
+fn Search.candidates(self, edits: [Edit], from: Size) -> List<Edit> {
+  highlighted = List.filled_by(@after.rows.size, row => row).filter(row => @has_new_highlight(row))
+  var ranked = List<((Int, Int), Edit)>()
+  for in_row in edits.chunks_by(change => change.row) {
+    for change in in_row.filter(each => not @is_in_field(each)) {
+      // A menu may show the key that moved its highlight, as in "Item 2".
+      fills_blanks = in_row.size == 1 and not change.writes_over_text()
+      if not fills_blanks and highlighted.any(row => row != change.row) { continue }
 
-  // The best one leaves the fewest keys to have been ignored, and then gets the furthest.
-  best = try others
-    .filter_map(change => @echo_elsewhere(change, from, edits))
-    .min_by(each => (each.used - (each.end - each.start), -each.used))
-  typed = Span { start: best.start, end: best.end }.of(@after.rows[best.row])
+      Echo { start, end, used, .. } = @echo_elsewhere(change, from) else continue
+      if not change.is_in_warning(start, @warnings) {
+        ranked.push(((used - (end - start), -used), change))
+      }
+    }
+  }
 
-  // With no command, it may also be a copy of what has been typed in another place.
-  rivals = if @last_command is none { edits } else { others }
-  is_in_doubt = rivals.any(change => {
-    if change.row == best.row and change.span.overlaps(best.cells) { return false }
-    if typed.is_empty() { return @echo_elsewhere(change, from, edits) is not none }
-    change.has_text(typed) and @echo_elsewhere(change, best.used, edits) is none
-  })
-
-  if is_in_doubt { none } else { best }
+  ranked.sorted_by(((rank, _)) => rank).map(((_, change)) => change)
 }
 
-// `edits` are all those between the screens.
-fn Search.echo_elsewhere(self, change: Edit, from: Size, edits: [Edit]) -> Echo? {
+// Whether another edit would do as well as an echo of the keys from this one on.
+fn Search.could_be_instead(self, other: Edit, found: Echo, from: Size) -> Bool {
+  typed = @after.rows[found.row][found.start..found.end]
+  if typed.is_empty() { return @echo_elsewhere(other, from) is not none }
+  other.has_text(typed) and @echo_elsewhere(other, found.used) is none
+}
+
+fn Search.echo_elsewhere(self, change: Edit, from: Size) -> Echo? {
   // What replaces other text may be a counter, so only the latest keys can have typed it.
   latest = @last_command else 0
   if change.writes_over_text() and from > latest { return none }
@@ -192,17 +204,10 @@ fn Search.echo_elsewhere(self, change: Edit, from: Size, edits: [Edit]) -> Echo?
   found = try (@read(change, first) else @echo_after_new_prompt(change, first))
 
   // A message that goes while Backspace is held hasn't been erased by it.
-  erases = @keys[first..].count(key => key is :erase)
-  if found.end <= change.span.start
-      and not change.is_in_drawn_field()
-      and change.erased_size() != erases {
-    return none
-  }
-
-  is_alone_in_blanks =
-    not change.writes_over_text() and edits.count(other => other.row == change.row) == 1
-  if not is_alone_in_blanks and @has_new_highlight_off(change.row) { return none }
-  if change.is_in_warning(found.start, @warnings) { none } else { found }
+  is_message_gone = found.end <= change.span.start
+    and not change.is_in_drawn_field()
+    and change.erased_size() != @keys[first..].count(key => key is :erase)
+  if is_message_gone { none } else { found }
 }
 
 // The courier may type before the screen with the field on it has settled.
@@ -216,10 +221,8 @@ fn Search.echo_after_new_prompt(self, change: Edit, from: Size) -> Echo? {
   Echo { ..found, cells: Span { ..found.cells, start: change.span.start } }
 }
 
-fn Search.has_new_highlight_off(self, row: Size) -> Bool {
-  any other, cells in @after.rows {
-    other != row and any at, cell in cells {
-      cell.style.reverse and not @before.rows[other][at].style.reverse
-    }
+fn Search.has_new_highlight(self, row: Size) -> Bool {
+  any at, cell in @after.rows[row] {
+    cell.style.reverse and not @before.rows[row][at].style.reverse
   }
 }
