@@ -1,4 +1,4 @@
-import ./bench { Bench, pan_key }
+import ./bench { Bench, dismiss_keys, pan_key }
 import ./grid { Cell, cells_of }
 import ./helpers { at }
 import ./strip { Strip }
@@ -141,4 +141,57 @@ test "whatever happens, cut numbers are marked and the cursor ends up in view" (
   bench.check_edges()
   (column, row) = bench.relay.picture().frame().cursor else panic("no cursor")
   expect cells_of(bench.lines()[row])[column].char == '@'
+}
+
+const scraps: List<Text> = [
+  "1",
+  "1",
+  "a",
+  " ",
+  "_",
+  ":",
+  "!",
+  "[",
+  "]",
+  "箱",
+  "1:11",
+  "\u{8}",
+  "\r\n",
+  "\u{1b}[K",
+  "\u{1b}[7m",
+  "\u{1b}[m",
+]
+
+const taps: List<Text> = [
+  "",
+  "1",
+  "a",
+  " ",
+  "箱",
+  "1 1",
+  "\u{7f}",
+  "\u{7f}\u{7f}",
+  "\t",
+  "\r",
+  dismiss_keys,
+]
+
+type Width = Int where 1 <= it <= 12
+data Exchange { tap: u8, place: u8?, scraps: List<u8>, time: u8 }
+
+test "on a tiny form with no cursor, where all text wraps, the insertion point stays in view" (
+  columns: Width,
+  exchanges: List<Exchange>,
+) {
+  var bench = Bench.showing("\u{1b}[?25l", Handheld { columns: 6, rows: 3 }, columns, 4)
+  for exchange in exchanges {
+    bench.press(taps[exchange.tap % taps.size])
+    if exchange.place is some(place) { bench.print(at(place / 64, place % columns)) }
+    for index in exchange.scraps { bench.print(scraps[index % scraps.size]) }
+    bench.wait(Duration.from_ms(5 * Int(exchange.time)))
+    bench.check_edges()
+    expect bench.view().shows(bench.relay.viewer.focus.point)
+  }
+
+  _ = bench.relay.last_words()
 }

@@ -133,6 +133,16 @@ def test_no_key_is_lost_while_the_form_is_busy():
     assert Path("keys").read_bytes() == keys
 
 
+def test_a_long_pasted_scan_keeps_its_separators_under_a_hidden_cursor():
+    code = b"".join(b"%d\x1d" % n for n in range(40_000))
+    script = rf"stty raw -echo; printf '\33[?25lready'; head -c {len(code)} | tee code | tr '\35' ' '; sleep 1"
+    relay = Relay("sh", "-c", script)
+    relay.see("ready")
+    relay.unsent = b"\x07\x1b" + b"\x1b[200~" + code + b"\x1b[201~"
+    assert relay.exit_code() == 0
+    assert Path("code").read_bytes() == code
+
+
 def test_a_flood_on_a_large_screen():
     relay = Relay("--columns", "500", "--rows", "200", "sh", "-c", "seq 200000; printf END; read x")
     relay.see("END")
