@@ -10,7 +10,7 @@ import ./pacer { Look, Pacer, answer_time }
 import ./phrases { letters_of }
 import ./picture { Handheld, Picture }
 import ./trail { Echo }
-import ./typist { Typist, with_trail }
+import ./typist { Place, Typist, with_trail }
 import ./view { Focus }
 import ./viewer { Viewer }
 
@@ -223,11 +223,9 @@ fn Relay.look(edit self, now: MonotonicTime) {
     :step(column) => @viewer.step(form, column)
     :settle => {
       if cursor is none {
-        (start, column) = @typist.settle(@viewer, form, trail, now)
+        Place { start, end } = @typist.settle(@viewer, form, trail, now)
         @viewer.settle(form, none, has_new_prompt, start)
-
-        // The field is found where the typing began, so that nothing typed becomes its label.
-        if column > start.column { @viewer.step(form, column) }
+        if end > start.column { @viewer.step(form, end) }
       } else {
         @typist = Typist.new()
         @viewer.settle(form, cursor, has_new_prompt)

@@ -5,7 +5,12 @@ import ./highlight { new_highlight }
 import ./news { Phrase }
 import ./pacer { Activity }
 import ./trail { Echo, Search }
-import ./viewer { Viewer, has_only_lost_text }
+import ./view { Focus }
+import ./viewer { Viewer }
+
+// The field is the one at `start`, so that nothing typed after that becomes its label. The
+// insertion point is on the same row, at the column `end`.
+pub data Place { start: Point, end: Size }
 
 pub type Typist {
   keys: List<Key> = [],  // The characters and Backspaces that haven't been seen to do anything.
@@ -84,48 +89,62 @@ fn Typist.may_be_half_painted(
     before.rows[field.row][at].char != ' ' and form.rows[field.row][at].char == ' '
   }
 
-  (@known_form is not none and has_lost_text)
-    or (trail.is_empty() and @is_field_missing(viewer, form))
-}
-
-fn Typist.is_field_missing(self, viewer: Viewer, form: Grid) -> Bool {
-  field = viewer.focus.field
   @known_form is not none
-    and not field.after_move(viewer.settled_form, form, viewer.focus.point).is_same(field)
+    and (has_lost_text or (trail.is_empty() and place_to_stay(viewer, form) is none))
 }
 
-// Takes in a screen that has settled with no cursor. Returns where the focus goes, and the column
-// that typing has then taken it to.
+// Returns the place in the active field to stay at, or none if that field has gone.
+fn place_to_stay(viewer: Viewer, form: Grid) -> Place? {
+  Focus { point, field } = viewer.focus
+
+  // The insertion point may be just past a full field, or the form may have cleared a plain one.
+  start = field.columns.start
+  [
+    Place { start: point, end: point.column },
+    Place { start: Point { ..point, column: max(point.column - 1, start) }, end: point.column },
+    Place { start: Point { ..point, column: start }, end: start },
+  ].first_where(place => field.after_move(viewer.settled_form, form, place.start).is_same(field))
+}
+
+// Takes in a screen that has settled with no cursor.
 pub fn Typist.settle(
   edit self,
   viewer: Viewer,
   form: Grid,
   trail: [Echo],
   now: MonotonicTime,
-) -> (Point, Size) {
-  point = viewer.focus.point
-  is_typing =
-    not trail.is_empty() or (@known_form is not none and not @is_field_missing(viewer, form))
-  was_typing = @known_form is not none
-  known = @known_form.take() else copy viewer.settled_form
-  highlight = new_highlight(known, form, point, is_typing)
+) -> Place {
+  @forget_keys(trail.last()?.used else 0, now)
 
-  used = trail.last()?.used else 0
-  @keys.remove_range(0, used)
-  @last_command = if @last_command is some(count) { Size.of(count - used) } else { none }
+  staying = if @known_form is none { none } else { place_to_stay(viewer, form) }
+  is_typing = not trail.is_empty() or staying is not none
+  known = @known_form.take() else copy viewer.settled_form
+  highlight = new_highlight(known, form, viewer.focus.point, is_typing)
+
+  if trail.last() is some(last) and (highlight is none or not @has_moved_on(last, known, form)) {
+    @known_form = if highlight is none { remembered(known, form) } else { copy form }
+    return Place {
+      start: Point { row: last.row, column: last.start },
+      end: min(last.end, form.width - 1),
+    }
+  }
+
+  if highlight is none and staying is some(place) {
+    @known_form = remembered(known, form)
+    return place
+  }
+
+  start = highlight else viewer.focus.point
+  Place { start, end: start.column }
+}
+
+fn Typist.forget_keys(edit self, echoed: Size, now: MonotonicTime) {
+  @keys.remove_range(0, echoed)
+  @last_command = if @last_command is some(count) { Size.of(count - echoed) } else { none }
   if @expires is some(time) and time <= now {
     @keys.clear()
     @last_command = @last_command.map(_ => 0)
   }
-
-  if trail.last() is some(last) and (highlight is none or not @has_moved_on(last, known, form)) {
-    @known_form = if highlight is none { remembered(known, form) } else { copy form }
-    return (Point { row: last.row, column: last.start }, min(last.end, form.width - 1))
-  }
-
-  if was_typing and highlight is none { @known_form = remembered(known, form) }
-  place = highlight else point
-  (place, place.column)
 }
 
 // Whether a command has come since an echo, or the highlight has left it.

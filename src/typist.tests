@@ -1,4 +1,4 @@
-import ./bench { Bench, seal_form, title }
+import ./bench { Bench, dismiss_keys, seal_form, title }
 import ./grid { Point }
 import ./helpers { at, reversed }
 
@@ -244,5 +244,25 @@ test "text that a slow repaint hasn't reached wasn't erased by a refused Backspa
     bench.wait(149ms)
     expect bench.relay.viewer.focus.point.row == 0
     bench.print("{char}")
+  }
+}
+
+test "a field that I've filled keeps its label when the clock ticks" {
+  var bench = hidden_form("{at(29, 0)}Lid \u{1b}[4m    \u{1b}[m")
+  bench.exchange("4471", "{at(29, 4)}\u{1b}[4m4471\u{1b}[m")
+  bench.exchange("", "{at(0, 127)}7")
+  bench.wait(5s)
+  bench.expect_typing_at(29, 8, "Lid")
+}
+
+test "a dismissed error comes back under a hidden cursor, even if the form clears my entry" {
+  var bench = hidden_form("{at(29, 0)}Lid:")
+  for _ in 0..2 {
+    bench.exchange("4471", "{at(29, 5)}4471")
+    expect bench.bottom_line() == ""
+    bench.exchange("\r", "{at(29, 5)}\u{1b}[K{at(41, 60)}ERROR bad seal on the lid")
+    bench.expect_typing_at(29, 5, "Lid")
+    expect bench.bottom_line() == " ERROR bad seal on the→"
+    bench.press(dismiss_keys)
   }
 }

@@ -109,7 +109,7 @@ fn Viewer.steadied(self, form: Grid, is_echo: Bool) -> Grid {
   Grid { width: form.width, rows }
 }
 
-pub fn has_only_lost_text(was: [Cell], now: [Cell]) -> Bool {
+fn has_only_lost_text(was: [Cell], now: [Cell]) -> Bool {
   every at, cell in now { cell == was[at] or cell.char == ' ' }
 }
 

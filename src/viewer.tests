@@ -42,7 +42,7 @@ test "typing a colon doesn't change the label" {
 fn Viewer.settle_hidden(edit self, output: Str) {
   var typist = Typist.new()
   form = screen_of(output)
-  (point, _) = typist.settle(self, form, [], Clock.monotonic())
+  point = typist.settle(self, form, [], Clock.monotonic()).start
   @settle(form, none, hidden_point: point)
 }
 
