@@ -18,17 +18,20 @@ pub type Typist {
   expires: MonotonicTime? = none,
   // How many of them came before the last other key. It's none once a later one has been echoed.
   last_command: Size? = 0,
-  // While the insertion point is where typing was seen, a highlight is new only if it isn't on
-  // this.
+  // The highlights that aren't new, while the insertion point is where typing was seen.
   known_form: Grid? = none,
+  has_new_command: Bool = false,  // One has come since the screen last settled.
 }
 
 pub fn Typist.new() -> Typist { Typist {} }
 
 pub fn Typist.note_keys(edit self, keys: [Key], is_command: Bool, expires: MonotonicTime) {
   @keys.append(keys.filter(key => key is :text(_) | :erase))
-  if is_command { @last_command = @keys.size }
   @expires = expires
+  if is_command {
+    @last_command = @keys.size
+    @has_new_command = true
+  }
 }
 
 // Returns the echoes that a screen has gained since the last one settled.
@@ -118,6 +121,9 @@ pub fn Typist.settle(
 
   staying = if @known_form is none { none } else { place_to_stay(viewer, form) }
   is_typing = not trail.is_empty() or staying is not none
+
+  // A command may bring back a highlight on purpose.
+  if replace(edit @has_new_command, false) { @known_form = none }
   known = @known_form.take() else copy viewer.settled_form
   highlight = new_highlight(known, form, viewer.focus.point, is_typing)
 

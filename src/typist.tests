@@ -266,3 +266,13 @@ test "a dismissed error comes back under a hidden cursor, even if the form clear
     bench.press(dismiss_keys)
   }
 }
+
+test "a menu is followed again after my typing has closed it" {
+  var bench = hidden_form(far_field())
+  for index in 0..2 {
+    bench.exchange("\u{1b}OQ", "{at(35, 0)}{reversed("Good")}")
+    expect bench.relay.viewer.focus.point == Point { row: 35, column: 0 }
+    bench.exchange(each("g", "g\r"), "{at(35, 0)}\u{1b}[K{at(29, 70 + index)}G")
+    bench.expect_typing_at(29, 71 + index, "Damage")
+  }
+}
