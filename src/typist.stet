@@ -100,13 +100,11 @@ fn Typist.may_be_half_painted(
 fn place_to_stay(viewer: Viewer, form: Grid) -> Place? {
   Focus { point, field } = viewer.focus
 
-  // The insertion point may be just past a full field, or the form may have cleared a plain one.
-  start = field.columns.start
-  [
-    Place { start: point, end: point.column },
-    Place { start: Point { ..point, column: max(point.column - 1, start) }, end: point.column },
-    Place { start: Point { ..point, column: start }, end: start },
-  ].first_where(place => field.after_move(viewer.settled_form, form, place.start).is_same(field))
+  // The insertion point may be just past a full field.
+  start = try [point, Point { ..point, column: max(point.column - 1, 0) }].first_where(
+    each => field.after_move(viewer.settled_form, form, each).is_same(field)
+  )
+  Place { start, end: point.column }
 }
 
 // Takes in a screen that has settled with no cursor.

@@ -261,7 +261,7 @@ test "a dismissed error comes back under a hidden cursor, even if the form clear
     bench.exchange("4471", "{at(29, 5)}4471")
     expect bench.bottom_line() == ""
     bench.exchange("\r", "{at(29, 5)}\u{1b}[K{at(41, 60)}ERROR bad seal on the lid")
-    bench.expect_typing_at(29, 5, "Lid")
+    bench.expect_typing_at(29, 9, "Lid")
     expect bench.bottom_line() == " ERROR bad seal on the→"
     bench.press(dismiss_keys)
   }
