@@ -1,25 +1,15 @@
 # Notes
 
-## Open questions
-1. Should a warning take in the new rows above its alarming one? Today it takes only those below, so
-   "Do not sign for / this crate!" is two messages, with "this crate!" first. Taking them in would also
-   join a popup's title, or a page's heading, to the warning.
-3. Do warnings quote times that couriers enter? "25:00 is late" and then "14:30 is late" share one turn,
-   as a clock. If a key in between made them two, a warning with a real clock would start again as you type.
-8. Is any handheld three columns wide? It shows no wide character, since the marks take two columns. It
-   could show one only by dropping a mark.
-9. Should an ordinary message keep its turn if it scrolls first? Today only a warning does. Keeping them
-   would play a whole log through the bottom line.
-
 ## Rules that must always hold
-1. I can see where I'm typing, unless I've panned away on purpose.
+1. I can see where I'm typing, even if the form hides its cursor, unless I've panned away on purpose.
 2. The view doesn't jerk about while the form repaints, whatever keys I've just pressed.
-3. A number that's cut by the edge always has a mark.
+3. A number that's cut by the edge always has a mark. The bottom line never shows part of a number as if
+   it were the whole.
 4. The view stays where it is until it has to move.
 5. Squeezing only takes out empty space. It never hides a digit or runs two values together.
 6. I can see my field's label, and I get every new warning, whole and in reading order, unless my own
    typing has replaced its numbers. A number that changes with no key in between is one counter.
-7. What I type reaches the form, once and in order, and the keys that I pan with don't.
+7. What I type or scan reaches the form, once and in order, and the keys that I pan with don't.
 8. A tick box with words of its own is never named after its neighbor.
 9. A new warning that's on the form never waits for one that has gone.
 
@@ -59,7 +49,7 @@
   been shown and the courier changes field. A clock that ticks doesn't write over it.
 - Messages that come together on one row are one. What comes beside a warning later is another, unless
   they read as one line. A new warning includes dismissed words that are still part of it.
-- A dismissed warning comes back if its alarming words change at all, even by a clock or a counter.
+- A dismissed warning also comes back if its alarming words change at all, even by a clock or a counter.
 - A handheld of two rows loses the top line, and one of one row the bottom line too. Under 14 columns
   there's no map, and under 3 nothing is shown. Resizing it never resizes the form.
 - Messages wait while there's no bottom line. A piece's 2.5 s start again if the handheld's width changes,
