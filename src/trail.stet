@@ -108,13 +108,17 @@ fn Search.replay(self, from: Echo, key_count: Size) -> Echo {
   var best = from, reached = from, wrong = Set<Size>()
   for key in @keys[from.used..key_count] {
     column = min(reached.end, reached.end + key.columns())
-    if column < first { break }
-    cell = row.get(column) else break
-    is_outside =
-      not has_same_shading(cell, row[from.start]) or (key is :erase and was[column].char == '[')
-    if is_outside { break }
-
     reached.used += 1
+
+    // At the start of a field, there's nothing to erase.
+    if column < first or (key is :erase and was[column].char == '[') {
+      if wrong.is_empty() { best = reached }
+      continue
+    }
+
+    cell = row.get(column) else break
+    if not has_same_shading(cell, row[from.start]) { break }
+
     reached.end += key.columns()
     reached.start = min(reached.start, column)
     reached.cells = Span {

@@ -276,3 +276,11 @@ test "a menu is followed again after my typing has closed it" {
     bench.expect_typing_at(29, 71 + index, "Damage")
   }
 }
+
+test "a space is followed after a Backspace that had nothing to erase" {
+  var bench = hidden_form("")
+  bench.exchange("1", "{at(4, 11)}1")
+  bench.exchange(backspace.repeat(2), "\u{8} \u{8}")
+  bench.exchange(" ", " ")
+  bench.expect_typing_at(4, 12, "Weight")
+}
