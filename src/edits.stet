@@ -74,10 +74,16 @@ pub fn Edit.typed_end(self, keys: [Key]) -> (Size, Size)? {
   var size = 1
   while not have_same_text(@now[start + size..end], @was[start..end - size]) { size += 1 }
 
+  // Underscores that have gone from the end of a field may only be still to come in a repaint.
+  shows_spaces = @now.get(end)?.char == '_'
+
   var typed: (Size, Size)? = none, used = 0
   for at in start..start + size {
     cell = @now[at]
-    if not (cell.is_text() or (cell.char == ' ' and @was[at].char == '_')) { continue }
+    if not (cell.is_text() or (shows_spaces and cell.char == ' ' and @was[at].char == '_')) {
+      continue
+    }
+
     if keys[used..].find_where(key => shows(cell, key)) is some(skipped) {
       used += skipped + 1
       typed = (at + 1, used)

@@ -74,6 +74,7 @@ test "a character that's new in several places is the one in my field, or none" 
 test "what the form writes by itself isn't my typing" {
   expect_echo("A: [@ ]\n09:41:06", each("7", "\t7"), "A: [ ]\n09:41:07")
   expect_echo(reversed("@Report  9:41 "), "2", reversed("Report  9:42 "))
+  expect_echo("A: 1@______", "  ", "A: 1_____")
   expect_echo("A: [@ ]\n9:41", "<", "A: [ ]\n9 41")
   expect_echo("A: [@  ]\nSize 0", "a1", "A: [a@ ]\nSize 1")
   expect_echo("A: [@  ]\nScans 3", "47\t", "A: [  ]\nScans 4")
