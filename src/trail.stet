@@ -92,8 +92,11 @@ fn Search.echo_at_insertion_point(self) -> Echo? {
     return none
   }
 
-  unseen = @replay(from, @printed)
-  if unseen.used > 0 { unseen } else { none }
+  // The form may be behind with the later keys, or have ignored the earlier ones.
+  [
+    @replay(from, @printed),
+    @replay(Echo { ..from, used: @keys.size - @printed }, @keys.size),
+  ].first_where(unseen => unseen.cells.start < unseen.cells.end)
 }
 
 // Goes on from an echo, up to the last key whose work the row shows. A Backspace may have undone

@@ -277,10 +277,11 @@ test "a menu is followed again after my typing has closed it" {
   }
 }
 
-test "a space is followed after a Backspace that had nothing to erase" {
+test "a space is followed after keys that the form has ignored" {
   var bench = hidden_form("")
   bench.exchange("1", "{at(4, 11)}1")
   bench.exchange(backspace.repeat(2), "\u{8} \u{8}")
+  bench.press(each("", backspace, "xy"))
   bench.exchange(" ", " ")
   bench.expect_typing_at(4, 12, "Weight")
 }
