@@ -12,6 +12,9 @@
 7. What I type or scan reaches the form, once and in order, and the keys that I pan with don't.
 8. A tick box with words of its own is never named after its neighbor.
 9. A new warning that's on the form never waits for one that has gone.
+10. The read-back leaves out no letter or digit that the form shows, and part of a number never looks whole.
+11. Reading back sends nothing to the form, and costs me no warning.
+12. When I close the read-back, I can see where I'm typing.
 
 ## Other rules
 - The form gets an xterm, and the handheld is taken to know UTF-8.
@@ -33,7 +36,10 @@
   pans only to keep the cursor in view. A label that's too long for the top line is cut, with a mark.
 - While the form hides its cursor, the view follows newly reversed text, as in a menu. It passes over
   a new warning, unless that's the only highlight and the field that was typed in has gone, or there's none.
-- When panning ends, the view moves only if the cursor is out of it.
+- While I pan, the pan key opens the read-back. When panning ends, from there or not, the view moves only
+  if the cursor is out of it.
+- The read-back lists the form as it was at the last rest, then the latest 50 warnings that have gone. Its
+  first entry stays put as the form changes. What I typed is never a warning there.
 - Rows with only borders are left out. Gaps and leaders shrink to two columns, but only where all the
   rows in view are empty, so columns stay lined up. An open gap closes only when the view moves anyway.
 - During a repaint the last picture stays. After 400 ms its text is brought up to date, but for a row
@@ -42,7 +48,8 @@
   of day. On a new page, only warnings and the last two rows count.
 - A warning is a message that's red, has a ! or a ⚠, or has one of the English words in src/news.stet.
 - Messages take turns, at 2.5 s for each piece. A new warning goes first, and warnings get at least
-  every other turn. A message that's wholly in view isn't repeated on the bottom line.
+  every other turn. A message that's wholly in view isn't repeated on the bottom line. Nothing is in view
+  during the read-back.
 - A new warning on a row whose last one hadn't been shown whole goes behind the other new messages on
   the form, but at most four, so that a row that keeps changing can't crowd them out.
 - A message stays until it's erased, written over or dismissed. An ordinary one also goes once it has
