@@ -9,6 +9,7 @@ import ./relay { Config, Relay }
 import ./view { View }
 
 pub const pan_key = "\u{7}"
+pub const list_keys = "{pan_key}{pan_key}"
 pub const dismiss_keys = "{pan_key}\u{7f}\r"
 
 pub data Bench {
@@ -42,9 +43,12 @@ pub const title =
   "CRATE CONDITION REPORT, to be filled in by the courier at every handover of a loan"
 
 // The cursor is in Seal.
-pub fn seal_form(heading: Str = title) -> Bench {
+pub fn seal_form(
+  heading: Str = title,
+  handheld: Handheld = Handheld { columns: 26, rows: 4 },
+) -> Bench {
   fields = "{at(2, 2)}Seal: [        ]{at(4, 2)}Weight: [        ]"
-  Bench.showing("{at(0, 2)}{heading}{fields}{at(2, 9)}", columns: 132, rows: 43)
+  Bench.showing("{at(0, 2)}{heading}{fields}{at(2, 9)}", handheld, columns: 132, rows: 43)
 }
 
 pub fn Bench.print(edit self, output: Str) { _ = @relay.read_output(output, @now) }
@@ -115,4 +119,10 @@ pub fn Bench.bottom_lines(edit self, count: Size) -> List<Text> {
 pub fn Bench.expect_message(edit self, text: Str) {
   pieces = @relay.viewer.handheld.wrap(text).lines().map(line => copy line)
   expect @bottom_lines(pieces.size) == pieces
+}
+
+// Returns the read-back's lines that show, without their left margin.
+pub fn Bench.listed(self) -> List<Text> {
+  lines = @lines()[@relay.viewer.handheld.top_lines()..].first_items(@relay.picture().body.size)
+  lines.map(line => copy line.trim_start())
 }

@@ -5,22 +5,21 @@ import ./view { Room }
 // No GS1 barcode has this in it.
 pub const default_pan_key = tui.Keystroke { key: :char('g'), mods: :ctrl }
 
+// What the relay's keys are doing to the handheld.
+pub type Mode = following | panning | reading_back
+
 pub type Action =
   | send
   | ignore
   | start_panning
   | stop_panning
+  | read_back
   | pan(down: Int, right: Int)
   | dismiss
 
-pub fn action_for(
-  event: tui.Event,
-  pan_key: tui.Keystroke,
-  is_panning: Bool,
-  room: Room,
-) -> Action {
+pub fn action_for(event: tui.Event, pan_key: tui.Keystroke, mode: Mode, room: Room) -> Action {
   // Only the pan key takes the view from the cursor, and until then every other key is the form's.
-  claim if not is_panning {
+  claim if mode is :following {
     if tui.Keystroke.from_event(event) == pan_key {
       result is :start_panning
     } else {
@@ -28,8 +27,8 @@ pub fn action_for(
     }
   }
 
-  // While panning, the form gets every key and paste but those that the relay uses.
-  claim if is_panning and event is :key(_, _) | :paste(_) {
+  // While panning or reading back, the form gets every key and paste but those that the relay uses.
+  claim if mode is not :following and event is :key(_, _) | :paste(_) {
     (result is not :send)
       == (tui.Keystroke.from_event(event) == pan_key
         or event
@@ -38,10 +37,14 @@ pub fn action_for(
   }
 
   if tui.Keystroke.from_event(event) == pan_key {
-    return if is_panning { :stop_panning } else { :start_panning }
+    return match mode {
+      :following => :start_panning
+      :panning => :read_back
+      :reading_back => :stop_panning
+    }
   }
 
-  if not is_panning { return :send }
+  if mode is :following { return :send }
   match event {
     :key(key, :plain) => panning_action(key, room)
     :key(:char('h'), :ctrl) => panning_action(:backspace, room)

@@ -12,7 +12,7 @@ test "panning shows the rest of the form, and sends it nothing" {
   expect bench.shows("[1,250,000]") and bench.has_label("PAN")
   expect bench.relay.picture().cursor is none
 
-  bench.press(each(pan_key, "\r", "\u{1b}"))
+  bench.press(each(pan_key + pan_key, "\r", "\u{1b}"))
   bench.wait(100ms)
   expect bench.shows("Crate   [4471  ]") and bench.relay.picture().cursor is not none
   expect bench.sent == []
@@ -42,10 +42,10 @@ test "a message can be dismissed" {
   expect bench.bottom_line() == "" and bench.sent == "1".bytes
 }
 
-type WhilePanning = is_kept | ends_panning | is_sent
+type WhilePanning = is_kept | ends_panning | changes_mode | is_sent
 
 table Press  | keys: Str                   | while_panning: WhilePanning {
-  pan        | "\u{7}"                     | :ends_panning
+  pan        | "\u{7}"                     | :changes_mode
   enter      | "\r"                        | :ends_panning
   up         | "\u{1b}[A"                  | :is_kept
   down       | "\u{1b}[B"                  | :is_kept
@@ -71,14 +71,19 @@ test "the form gets just the keys that aren't for panning, in order" (
   presses: List<Press>,
   size: ReadSize,
 ) {
-  var is_panning = each(false, true), keys = "", expected = "", bench = Bench.new()
+  // The pan key goes from following to panning, to reading back, and round again.
+  var pan_keys = each(0..3), keys = "", expected = "", bench = Bench.new()
   bench.print("\u{1b}[?2004h")
-  if is_panning { bench.press(pan_key) }
+  bench.press(pan_key.repeat(pan_keys))
   for press in presses {
     keys.add(press.keys)
-    is_sent = if is_panning { press.while_panning is :is_sent } else { press is not :pan }
+    is_sent = if pan_keys > 0 { press.while_panning is :is_sent } else { press is not :pan }
     if is_sent { expected.add(press.keys) }
-    is_panning = if is_panning { press.while_panning is :is_kept } else { press is :pan }
+    match press.while_panning {
+      :is_kept => {}
+      :changes_mode => pan_keys = (pan_keys + 1) % 3
+      :ends_panning | :is_sent => pan_keys = 0
+    }
   }
 
   for chunk in keys.bytes.chunks(size) {
@@ -86,7 +91,7 @@ test "the form gets just the keys that aren't for panning, in order" (
   }
 
   expect bench.sent == expected.bytes
-  expect bench.relay.viewer.is_panning == is_panning
+  expect bench.relay.viewer.mode() == Mode.all[pan_keys]
 }
 
 test "dismissing a message doesn't move the view" {
@@ -120,12 +125,12 @@ test "any barcode reaches the form as it was scanned" (
   values: List<List<Printable>>,
   size: ReadSize,
 ) {
-  (is_paste, wants_pastes, is_panning) = (each(false, true), each(false, true), each(false, true))
+  (is_paste, wants_pastes, pan_keys) = (each(false, true), each(false, true), each(0..3))
   code = values.map(value => Text.from_chars(value.map(byte => Char(byte)))).join("\u{1d}")
   scan = if is_paste { pasted(code) } else { copy code }
 
   var bench = Bench.showing(if wants_pastes { "\u{1b}[?2004h" } else { "" }, rows: 1)
-  if is_panning { bench.press(pan_key) }
+  bench.press(pan_key.repeat(pan_keys))
   for chunk in scan.bytes.chunks(size) {
     bench.sent.append(bench.relay.read_keys(chunk, bench.now))
   }
@@ -142,18 +147,19 @@ test "the Esc that ends panning isn't sent with the next key" {
   expect bench.sent == "4\u{1b}4".bytes
 }
 
-// Expects the keys to do the same after the Esc that ends panning as they do by themselves.
+// Expects the keys to do the same after the Esc that ends panning, or closes the read-back, as they
+// do by themselves.
 fn expect_ordinary_after_escape(keys: Str, size: ReadSize) {
   var plain = Bench.showing("", rows: 1), panned = Bench.showing("", rows: 1)
   plain.press(keys)
-  for chunk in "{pan_key}\u{1b}{keys}".bytes.chunks(size) {
+  for chunk in "{pan_key.repeat(each(1, 2))}\u{1b}{keys}".bytes.chunks(size) {
     panned.sent.append(panned.relay.read_keys(chunk, panned.now))
   }
 
   plain.wait(50ms)
   panned.wait(50ms)
   expect panned.sent == plain.sent
-  expect panned.relay.viewer.is_panning == plain.relay.viewer.is_panning
+  expect panned.relay.viewer.mode() == plain.relay.viewer.mode()
 }
 
 test "any character is an ordinary key after the Esc that ends panning" {
@@ -169,16 +175,16 @@ test "any keys are ordinary after the Esc that ends panning" (
   expect_ordinary_after_escape(presses.map(press => press.keys).join(""), size)
 }
 
-test "an Alt key that's the pan key still ends panning, and isn't sent" {
+test "an Alt key that's the pan key still reads back and ends panning, and isn't sent" {
   (name, keys) =
     each(("alt+p", "\u{1b}p"), ("alt+shift+p", "\u{1b}P"), ("ctrl+alt+g", "\u{1b}\u{7}"))
   key = tui.Keystroke.read(name) else panic("it's a key")
   config = Config { columns: 80, rows: 1, settle_time: 150ms, pan_key: key }
   now = Clock.monotonic()
   var bench = Bench { relay: Relay.new(config, Handheld { columns: 26, rows: 4 }, now), now }
-  for is_panning in [true, false] {
+  for mode in [Mode.panning, :reading_back, :following] {
     bench.press(keys)
     bench.wait(50ms)
-    expect bench.relay.viewer.is_panning == is_panning and bench.sent == []
+    expect bench.relay.viewer.mode() == mode and bench.sent == []
   }
 }

@@ -11,11 +11,12 @@ type SettleTime = Duration where 10ms <= it <= 1m, "must be from 10ms to 1m"
 // Runs a full-size terminal form, and shows the part that matters on a small screen.
 data Options {
   columns: tui.Dimension = 132,  // the width of the form's window
-  rows: tui.Dimension = 43,  // the height of the form's window
-  settle: SettleTime = 150ms,  // how long the cursor has to rest before the view follows it
-  pan_key: tui.Keystroke = default_pan_key,  // the key that starts and stops panning
+  rows: tui.Dimension = 43,      // the height of the form's window
+  settle: SettleTime = 150ms,    // how long the cursor has to rest before the view follows it
+  // the key that starts panning, and then reads the form back
+  pan_key: tui.Keystroke = default_pan_key,
   program: cli.Setting,  // the form
-  arguments: cli.Rest,  // its own arguments
+  arguments: cli.Rest,   // its own arguments
 }
 
 Options is cli.Cli { program as "PROGRAM", arguments as "ARGUMENT" }

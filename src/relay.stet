@@ -3,6 +3,7 @@ import extra/tui
 import ./board { Change }
 import ./controls { action_for, without_escape }
 import ./echo { Key }
+import ./entries { entries_on }
 import ./grid { Grid, Point, Span, cells_of, cursor_of }
 import ./label { Field }
 import ./messages { Messages }
@@ -91,9 +92,13 @@ pub fn Relay.resize(edit self, handheld: Handheld) { @viewer.resize(handheld) }
 
 pub fn Relay.picture(self) -> Picture {
   // The bottom line is cut to the width that its turns are counted by.
-  claim identical(result, @viewer.picture(@messages.line(@viewer.handheld.columns - 2)))
+  claim match @viewer.read_back {
+    some(list) => identical(result, list.picture(@messages.line(@viewer.handheld.columns - 2)))
+    none => identical(result, @viewer.picture(@messages.line(@viewer.handheld.columns - 2)))
+  }
 
-  @viewer.picture(@messages.line(@viewer.handheld.room().columns))
+  bottom = @messages.line(@viewer.handheld.room().columns)
+  if @viewer.read_back is some(list) { list.picture(bottom) } else { @viewer.picture(bottom) }
 }
 
 // Call this once the form has ended. Returns the warnings that it's now too late to give a turn,
@@ -291,7 +296,7 @@ fn Relay.route_keys(edit self, now: MonotonicTime) -> List<u8> {
 
   var for_form = List<u8>()
   while @keys.next() is some(pressed) {
-    match action_for(pressed, @pan_key, @viewer.is_panning, @viewer.handheld.room()) {
+    match action_for(pressed, @pan_key, @viewer.mode(), @viewer.handheld.room()) {
       :send => {
         event = if @viewer.is_panning { without_escape(pressed) } else { pressed }
         @viewer.stop_panning()  // Nobody should type where they can't see.
@@ -312,6 +317,7 @@ fn Relay.route_keys(edit self, now: MonotonicTime) -> List<u8> {
       :ignore => {}
       :start_panning => @viewer.start_panning()
       :stop_panning => @viewer.stop_panning()
+      :read_back => @viewer.start_reading(entries_on(@viewer.settled_form))
       :pan(down, right) => @viewer.pan(down, right)
       :dismiss => @messages.dismiss()
     }

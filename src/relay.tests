@@ -1,4 +1,4 @@
-import ./bench { Bench, dismiss_keys, pan_key }
+import ./bench { Bench, dismiss_keys, list_keys, pan_key }
 import ./grid { Cell, cells_of }
 import ./helpers { at }
 import ./strip { Strip }
@@ -69,6 +69,7 @@ const samples: List<Text> = [
 
 const presses: List<Text> = [
   pan_key,
+  list_keys,
   "a",
   "\t",
   "\u{7f}",
@@ -89,9 +90,13 @@ fn Bench.check_edges(self) {
     expect_drawn(strip, lines[lines.size - 1])
   }
 
+  for index, strip in picture.body {
+    expect_drawn(strip, lines[viewer.handheld.top_lines() + index])
+  }
+
+  if viewer.read_back is not none { return }
   for index, row in viewer.view.rows {
     drawn = lines[viewer.handheld.top_lines() + index]
-    expect_drawn(picture.body[index], drawn)
     for (edge, gutter) in [(columns[0], 0), (columns[columns.size - 1] + 1, columns.size + 1)] {
       cells = viewer.form.rows[row]
       if 0 < edge < cells.size and cells[edge - 1].is_digit() and cells[edge].is_digit() {

@@ -1,10 +1,13 @@
 // The courier's window on the form. It's told what the screen has and where the cursor has come to
 // rest, and never sees the cursor's travels in between.
 import extra/tui
+import ./controls { Mode }
+import ./entries { Entry }
 import ./grid { Cell, Grid, Point, cells_of }
 import ./label { Field }
 import ./minimap
 import ./picture { Handheld, Picture }
+import ./read_back { ReadBack }
 import ./strip { Strip }
 import ./view { Focus, View }
 
@@ -14,9 +17,11 @@ pub type Viewer {
   pub readonly focus: Focus,
   pub readonly view: View,
   pub readonly has_cursor: Bool = true,
-  pub readonly is_panning: Bool = false,  // The courier has taken the view over.
-  pub readonly settled_form: Grid,        // The screen as it was when the last repaint ended.
+  pub readonly is_panning: Bool = false,     // The courier has taken the view over.
+  pub readonly settled_form: Grid,           // The screen as it was when the last repaint ended.
+  pub readonly read_back: ReadBack? = none,  // It's shown in place of the view.
 }
+  claim @is_panning or @read_back is none
   claim @form.has(@focus.point) and (@is_panning or @view.shows(@focus.point))
   claim @focus.field.has(@focus.point)
   claim @view.fits(@form, @handheld.room()) and @view.hides_only_space(@form)
@@ -123,6 +128,11 @@ pub fn Viewer.resize(edit self, handheld: Handheld) {
   }
 
   @handheld = handheld
+  if edit @read_back is some(list) { list.resize(handheld) }
+}
+
+pub fn Viewer.mode(self) -> Mode {
+  if @read_back is not none { :reading_back } else if @is_panning { :panning } else { :following }
 }
 
 pub fn Viewer.start_panning(edit self) { @is_panning = true }
@@ -131,6 +141,12 @@ pub fn Viewer.pan(edit self, down: Int, right: Int) {
   require @is_panning
 
   @view = @view.pan(@form, @handheld.room(), @focus, down, right)
+}
+
+pub fn Viewer.start_reading(edit self, entries: [Entry]) {
+  require @is_panning
+
+  @read_back = ReadBack.new(entries, @handheld)
 }
 
 pub fn Viewer.stop_panning(edit self) {
@@ -142,6 +158,7 @@ pub fn Viewer.stop_panning(edit self) {
   }
 
   @is_panning = false
+  @read_back = none
 }
 
 fn Viewer.show(edit self, form: Grid, focus: Focus, from: View, is_entering: Bool) {

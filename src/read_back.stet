@@ -1,0 +1,57 @@
+// The list that the courier reads before signing, cut into lines that fit the handheld.
+import ./entries { Entry }
+import ./grid { Cell, Span, cells_of }
+import ./picture { Handheld, Picture }
+import ./strip { Strip, page_at }
+
+// Some of an entry's cells.
+data Line { entry: Size, cells: Span }
+
+pub type ReadBack {
+  entries: List<Entry>,
+  handheld: Handheld,
+  lines: List<Line>,
+  top: Size = 0,  // The first line that shows.
+}
+
+pub fn ReadBack.new(listed: [Entry], handheld: Handheld) -> ReadBack {
+  entries = listed + [Entry { text: "(end)" }]
+  ReadBack { entries, handheld, lines: lines_of(entries, handheld.room().columns) }
+}
+
+fn lines_of(entries: [Entry], width: Size) -> List<Line> {
+  var lines = List<Line>()
+  for at, entry in entries {
+    for cells in pieces_of(cells_of(entry.text), width) { lines.push(Line { entry: at, cells }) }
+  }
+
+  lines
+}
+
+fn pieces_of(cells: [Cell], width: Size) -> List<Span> {
+  var pieces = List<Span>(), start = 0
+  while start < cells.size {
+    piece = page_at(cells, start, width)
+    pieces.push(piece)
+    start = piece.end
+  }
+
+  pieces
+}
+
+// The first line still has the same words.
+pub fn ReadBack.resize(edit self, handheld: Handheld) {
+  first = @lines[@top]
+  lines = lines_of(@entries, handheld.room().columns)
+  top = lines.find_last_where(
+    line => line.entry == first.entry and line.cells.start <= first.cells.start
+  ) else panic("every entry has a line")
+  self = ReadBack { entries: @entries, handheld, lines, top }
+}
+
+pub fn ReadBack.picture(self, bottom: Strip?) -> Picture {
+  body = @lines[@top..].first_items(@handheld.room().rows)
+    .map(line => Strip.of(cells_of(@entries[line.entry].text), line.cells.start, line.cells.end))
+
+  Picture { handheld: @handheld, top: Strip.of([], 0, 0), map: [], body, bottom, cursor: none }
+}

@@ -1,0 +1,52 @@
+import ./bench { Bench, list_keys, pan_key, seal_form }
+import ./helpers { at }
+
+const down = "\u{1b}[B"
+
+const handheld = Handheld { columns: 26, rows: 8 }
+
+fn reading(page: Str, size: Handheld = handheld) -> Bench {
+  var bench = Bench.showing(page, size, 132, 43)
+  bench.press(list_keys)
+  bench
+}
+
+test "the list takes the view's place, and cuts long entries as a message is cut" {
+  bench = reading("{at(1, 90)}Lid│Base{at(9, 0)}Waybill 123456789012345678901234567890")
+  expect bench.lines()[1..7]
+    == [" Lid", " Base", " Waybill→", "←123456789012345678901234…", "…567890", " (end)"]
+  expect bench.relay.picture().cursor is none and bench.relay.picture().map.is_empty()
+}
+
+test "closing the list sends nothing, and brings the picture back" {
+  var bench = seal_form(handheld: handheld)
+  before = bench.relay.picture()
+  bench.press("{list_keys}{down}{each("\r", "\u{1b}", pan_key)}")
+  bench.wait(100ms)
+  expect bench.sent == [] and bench.relay.picture() == before
+}
+
+test "any other key closes the list and goes to the form" {
+  scan = "10LOT7\u{1d}21445\r"
+  (keys, sent) = each((scan, scan), ("\u{1b}4", "4"))
+  var bench = seal_form(handheld: handheld)
+  bench.press(list_keys)
+  bench.press(keys)
+  expect bench.sent == sent.bytes and bench.relay.picture().cursor is not none
+}
+
+test "nothing that the form prints closes the list, and closing it finds the cursor" {
+  var bench = seal_form(handheld: handheld)
+  bench.press(list_keys)
+  bench.print("\u{1b}[2J{at(0, 0)}{"Report of a crate ".repeat(90)}{at(40, 100)}Courier: ")
+  bench.wait(5s)
+  expect bench.relay.viewer.mode() is :reading_back
+  bench.press("\r")
+  expect bench.has_label("Courier") and bench.relay.picture().cursor is not none
+}
+
+test "a small handheld loses its top line, and then its bottom line" {
+  (rows, expected) = each((1, " Lid"), (2, " Lid\n"), (3, "\n Lid\n"))
+  bench = reading("Lid  Base", Handheld { columns: 26, rows })
+  expect bench.lines().first_items(rows).join("\n") == expected
+}
