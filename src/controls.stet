@@ -1,5 +1,6 @@
 // Which keys are the relay's, and which are the form's.
 import extra/tui
+import ./read_back { Motion }
 import ./view { Room }
 
 // No GS1 barcode has this in it.
@@ -15,6 +16,7 @@ pub type Action =
   | stop_panning
   | read_back
   | pan(down: Int, right: Int)
+  | move(Motion)
   | dismiss
 
 pub fn action_for(event: tui.Event, pan_key: tui.Keystroke, mode: Mode, room: Room) -> Action {
@@ -46,6 +48,7 @@ pub fn action_for(event: tui.Event, pan_key: tui.Keystroke, mode: Mode, room: Ro
 
   if mode is :following { return :send }
   match event {
+    :key(key, :plain) if mode is :reading_back and motion_for(key) is some(motion) => :move(motion)
     :key(key, :plain) => panning_action(key, room)
     :key(:char('h'), :ctrl) => panning_action(:backspace, room)
     :key(_, _) | :paste(_) => :send
@@ -75,5 +78,17 @@ fn panning_action(key: tui.Key, room: Room) -> Action {
     :backspace | :delete => :dismiss
     :escape | :enter => :stop_panning
     else => :send
+  }
+}
+
+fn motion_for(key: tui.Key) -> Motion? {
+  match key {
+    :up => :line_up
+    :down => :line_down
+    :page_up => :page_up
+    :page_down => :page_down
+    :home => :first_page
+    :end => :last_page
+    else => none
   }
 }

@@ -7,6 +7,8 @@ import ./strip { Strip, page_at }
 // Some of an entry's cells.
 data Line { entry: Size, cells: Span }
 
+pub type Motion = line_up | line_down | page_up | page_down | first_page | last_page
+
 pub type ReadBack {
   entries: List<Entry>,
   handheld: Handheld,
@@ -37,6 +39,22 @@ fn pieces_of(cells: [Cell], width: Size) -> List<Span> {
   }
 
   pieces
+}
+
+pub fn ReadBack.move(edit self, motion: Motion) {
+  rows = @handheld.room().rows
+  last_page = max(@lines.size - rows, 0)
+
+  // A resize may have left the list past its last screenful, and going down mustn't take it back.
+  lowest = max(last_page, @top)
+  @top = match motion {
+    :line_up => max(@top - 1, 0)
+    :line_down => min(@top + 1, lowest)
+    :page_up => max(@top - rows, 0)
+    :page_down => min(@top + rows, lowest)
+    :first_page => 0
+    :last_page => last_page
+  }
 }
 
 // The first line still has the same words.

@@ -1,7 +1,12 @@
 import ./bench { Bench, list_keys, pan_key, seal_form }
 import ./helpers { at }
 
+const up = "\u{1b}[A"
 const down = "\u{1b}[B"
+const page_up = "\u{1b}[5~"
+const page_down = "\u{1b}[6~"
+const home = "\u{1b}[H"
+const end = "\u{1b}[F"
 
 const handheld = Handheld { columns: 26, rows: 8 }
 
@@ -49,4 +54,34 @@ test "a small handheld loses its top line, and then its bottom line" {
   (rows, expected) = each((1, " Lid"), (2, " Lid\n"), (3, "\n Lid\n"))
   bench = reading("Lid  Base", Handheld { columns: 26, rows })
   expect bench.lines().first_items(rows).join("\n") == expected
+}
+
+// Presses each key in turn, and returns the first line after it.
+fn Bench.first_lines(edit self, keys: List<Text>) -> List<Text> {
+  keys.map(key => {
+    @press(key)
+    copy @listed()[0]
+  })
+}
+
+test "the list moves by lines and screenfuls, and stops once its end shows" {
+  var bench = reading("a  b  c  d  e  f  g  h  i  j  k  l  m  n")
+  expect bench.first_lines([up, down, page_down, page_down, down, up, page_up, page_up, end, home])
+    == ["a", "b", "h", "j", "j", "i", "c", "a", "j", "a"]
+  expect bench.first_lines([end, "\r{list_keys}"]) == ["j", "a"] and bench.sent == []
+}
+
+test "a list that fits doesn't move" {
+  var bench = reading("a  b")
+  expect bench.first_lines([down, page_down, end]) == ["a", "a", "a"]
+}
+
+test "the first line keeps its words when the handheld is resized" {
+  var bench =
+    reading("Lid  lower left corner crushed, 12 cm gouge", Handheld { columns: 14, rows: 4 })
+  expect bench.first_lines([page_down]) == ["←corner→"]
+  bench.relay.resize(Handheld { columns: 9, rows: 3 })
+  expect bench.listed() == ["←corner→"]
+  bench.relay.resize(Handheld { columns: 60, rows: 8 })
+  expect bench.first_lines(["", down, page_down]).all(line => line.starts_with("lower left corner"))
 }

@@ -319,6 +319,7 @@ fn Relay.route_keys(edit self, now: MonotonicTime) -> List<u8> {
       :stop_panning => @viewer.stop_panning()
       :read_back => @viewer.start_reading(entries_on(@viewer.settled_form))
       :pan(down, right) => @viewer.pan(down, right)
+      :move(motion) => @viewer.move_list(motion)
       :dismiss => @messages.dismiss()
     }
   }

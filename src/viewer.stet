@@ -7,7 +7,7 @@ import ./grid { Cell, Grid, Point, cells_of }
 import ./label { Field }
 import ./minimap
 import ./picture { Handheld, Picture }
-import ./read_back { ReadBack }
+import ./read_back { Motion, ReadBack }
 import ./strip { Strip }
 import ./view { Focus, View }
 
@@ -147,6 +147,10 @@ pub fn Viewer.start_reading(edit self, entries: [Entry]) {
   require @is_panning
 
   @read_back = ReadBack.new(entries, @handheld)
+}
+
+pub fn Viewer.move_list(edit self, motion: Motion) {
+  if edit @read_back is some(list) { list.move(motion) }
 }
 
 pub fn Viewer.stop_panning(edit self) {
