@@ -53,10 +53,10 @@ fn Message.is_outdated(self, postings: [Posting]) -> Bool {
 // A warning has to be in view for as long as a turn would take, since it may be erased sooner.
 fn Message.watch(edit self, viewer: Viewer, now: MonotonicTime) {
   proved require not @is_read
-  claim @is_watched(old self, viewer.view, now)
+  claim @is_watched(old self, viewer.in_sight(), now)
 
   if not @is_warning() {
-    @is_read = @is_in(viewer.view)
+    @is_read = @is_in(viewer.in_sight())
     return
   }
 
@@ -65,7 +65,7 @@ fn Message.watch(edit self, viewer: Viewer, now: MonotonicTime) {
     @is_read = now - since >= page_time * Set.of(phrases.flat_map(phrase => phrase.rows())).size
   }
 
-  is_visible = @is_in(viewer.view) and phrases.all(phrase => phrase.is_on(viewer.form))
+  is_visible = @is_in(viewer.in_sight()) and phrases.all(phrase => phrase.is_on(viewer.form))
   @in_view_since = if is_visible { @in_view_since else now } else { none }
 }
 
@@ -401,7 +401,7 @@ pub fn Messages.advance(edit self, viewer: Viewer, now: MonotonicTime) {
   // Time in view is counted only from when a warning came into it, and only while it stays.
   claim every message in @queue {
     if message.is_owed() and message.in_view_since is some(since) {
-      message.is_in(viewer.view)
+      message.is_in(viewer.in_sight())
         and (since == now
           or (old @queue).any(was => was.posting == message.posting and was.in_view_since == since))
     }
@@ -422,7 +422,7 @@ pub fn Messages.advance(edit self, viewer: Viewer, now: MonotonicTime) {
 
 fn Messages.watch_view(edit self, viewer: Viewer, now: MonotonicTime) {
   claim @queue.size == old @queue.size
-  claim every at, message in @queue { message.is_watched((old @queue)[at], viewer.view, now) }
+  claim every at, message in @queue { message.is_watched((old @queue)[at], viewer.in_sight(), now) }
 
   for edit message in @queue {
     if not message.is_read { message.watch(viewer, now) }
@@ -455,7 +455,7 @@ fn Messages.give_turn(edit self, viewer: Viewer, now: MonotonicTime) {
   claim @turn == old @turn or @turn?.id != (old @turn)?.id
   claim if @turn is some(turn) { @has_id(turn.id) }
 
-  next = if viewer.handheld.bottom_lines() > 0 { @choose(viewer.view) } else { none }
+  next = if viewer.handheld.bottom_lines() > 0 { @choose(viewer.in_sight()) } else { none }
   if next?.posting.id == @turn?.id { return }
   turn = next.map(message => message.turn_from(0, viewer.handheld.room().columns, now))
   @is_warning_next = next is some(message) and not message.is_warning()

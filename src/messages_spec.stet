@@ -65,12 +65,14 @@ spec fn Messages.accounts_for(self, message: Message, postings: [Posting]) -> Bo
 // is on the form, it belongs to such a one.
 pub spec fn Messages.gives_warnings_the_line(self, viewer: Viewer) -> Bool {
   if viewer.handheld.rows < 2 { return @turn is none }
-  (if @queue.any(message => message.is_owed() and not message.is_in(viewer.view)) {
+  (if @queue.any(message => message.is_owed() and not message.is_in(viewer.in_sight())) {
     @queue.any(
       message => message.posting.story.warning.size > 0 and message.posting.id == @turn?.id
     )
   })
-    and if @queue.any(message => message.is_pressing(viewer.view)) {
-      @queue.any(message => message.is_pressing(viewer.view) and message.posting.id == @turn?.id)
+    and if @queue.any(message => message.is_pressing(viewer.in_sight())) {
+      @queue.any(
+        message => message.is_pressing(viewer.in_sight()) and message.posting.id == @turn?.id
+      )
     }
 }

@@ -52,7 +52,7 @@ test "nothing that the form prints closes the list, and closing it finds the cur
 
 test "a small handheld loses its top line, and then its bottom line" {
   (rows, expected) = each((1, " Lid"), (2, " Lid\n"), (3, "\n Lid\n"))
-  bench = reading("Lid  Base", Handheld { columns: 26, rows })
+  bench = reading("Lid\r\nBase\r\nSide\r\nSeal", Handheld { columns: 26, rows })
   expect bench.lines().first_items(rows).join("\n") == expected
 }
 
@@ -84,4 +84,25 @@ test "the first line keeps its words when the handheld is resized" {
   expect bench.listed() == ["←corner→"]
   bench.relay.resize(Handheld { columns: 60, rows: 8 })
   expect bench.first_lines(["", down, page_down]).all(line => line.starts_with("lower left corner"))
+}
+
+test "a warning that was in view gets its turn while the list is open, even if it's listed" {
+  var bench = seal_form(handheld: handheld)
+  bench.say(3, 2, "ERROR bad seal")
+  expect bench.bottom_line() == ""
+  bench.press("{list_keys}{end}")
+  expect bench.listed().has("ERROR bad seal") and bench.bottom_line() == " ERROR bad seal"
+  bench.press("\u{1b}[3~")
+  expect bench.bottom_line() == "" and bench.relay.viewer.mode() is :reading_back
+}
+
+test "time in the list doesn't use up a warning's turn" {
+  var bench = Bench.showing("Seal: ", Handheld { columns: 26, rows: 1 })
+  bench.say(0, 10, "Wet!")
+  bench.press(list_keys)
+  bench.wait(10s)
+  bench.say(0, 10, "    ")
+  bench.relay.resize(handheld)
+  bench.press("\r")
+  expect bench.bottom_lines(2) == [" Wet!", ""]
 }

@@ -135,6 +135,13 @@ pub fn Viewer.mode(self) -> Mode {
   if @read_back is not none { :reading_back } else if @is_panning { :panning } else { :following }
 }
 
+// Returns the part of the form that the courier can see.
+pub fn Viewer.in_sight(self) -> View {
+  claim if @read_back is none { result == @view } else { result.rows.is_empty() }
+
+  if @read_back is none { @view } else { View {} }
+}
+
 pub fn Viewer.start_panning(edit self) { @is_panning = true }
 
 pub fn Viewer.pan(edit self, down: Int, right: Int) {
