@@ -1,10 +1,71 @@
 // Reading the whole form as a list of entries.
-import ./grid { Grid, text_of }
+import ./drawn { Drawn, drawn_fields, places_of }
+import ./grid { Cell, Grid, Span, text_of }
 import ./phrases { phrases_in }
+import ./sheet { Sheet }
 
-pub data Entry { text: Text }
+pub data Entry {
+  text: Text,
+  place: Size = 0,
+  is_empty: Bool = false,  // It's a field with no value.
+}
 
 // Returns the form's entries in reading order.
 pub fn entries_on(form: Grid) -> List<Entry> {
-  form.rows.flat_map(row => phrases_in(row).map(span => Entry { text: text_of(span.of(row)) }))
+  sheet = Sheet.of(form)
+  var lister = Lister { sheet, rest: sheet.cells, is_label: List.filled(sheet.cells.size, false) }
+  for field in drawn_fields(sheet) { lister.add_drawn(field) }
+  for phrase in sheet.search(lister.rest, phrases_in) { lister.add_text(phrase) }
+  lister.entries.sorted_by(entry => entry.place)
+}
+
+// This takes the place of what has been listed. Like any border, it ends a phrase.
+const listed = Cell { char: '╳' }
+
+data Lister {
+  sheet: read Sheet,
+  rest: List<Cell>,  // What's still to be listed.
+  is_label: List<Bool>,
+  entries: List<Entry> = [],
+}
+
+fn Lister.add_drawn(edit self, field: Drawn) {
+  for at in field.own_places(@sheet) { @rest[at] = listed }
+  for label in field.labels {
+    for at in places_of(label, @sheet) { @is_label[at] = true }
+  }
+
+  label = field.labels.map(each => text_of(each.text)).join(" / ")
+  place = field.span.start
+  @entries.push(
+    if field.kind is :box {
+      Entry { text: "{@sheet.text(field.span)} {label}".trim_end(), place }
+    } else if label.is_empty() and field.value is not none {
+      Entry { text: @sheet.text(field.span), place }
+    } else {
+      field_entry(label, field.value.map(value => @sheet.text(value)), place)
+    }
+  )
+}
+
+fn field_entry(label: Str, value: Text?, place: Size) -> Entry {
+  shown = value else "(empty)"
+  text = if label.is_empty() { copy shown } else { "{label}: {shown}" }
+  Entry { text, place, is_empty: value is none }
+}
+
+fn Lister.add_text(edit self, span: Span) {
+  if @is_only_label(span) or is_rule(span.of(@rest)) { return }
+  @entries.push(Entry { text: @sheet.text(span), place: span.start })
+}
+
+fn Lister.is_only_label(self, span: Span) -> Bool {
+  every at in span.start..span.end { @is_label[at] or not @rest[at].is_text() }
+}
+
+// The range is the blocks.
+fn is_rule(cells: [Cell]) -> Bool {
+  cells.all(cell => cell.char is '▀'..='▟')
+    or (cells.size >= 3
+      and cells.all(cell => cell.char is '-' | '=' | '+' | '*' | '#' | '~' | '.' | '_' | ' '))
 }

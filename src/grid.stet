@@ -11,6 +11,10 @@ pub fn Span.has(self, at: Int) -> Bool { @start <= at < @end }
 
 pub fn Span.overlaps(self, other: Span) -> Bool { @start < other.end and other.start < @end }
 
+pub fn Span.shifted(self, cells: Size) -> Span { Span { start: @start + cells, end: @end + cells } }
+
+pub fn Span.places(self) -> List<Size> { List.filled_by(@end - @start, at => Size(@start + at)) }
+
 pub fn Span.of(self, row: [Cell]) -> [Cell] { row[@start..@end] }
 
 // A wide character fills two cells, and both of them hold it.

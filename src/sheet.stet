@@ -1,0 +1,36 @@
+// The form's cells in reading order. A place is a cell's position in that order.
+import ./grid { Cell, Grid, Point, Span, text_of }
+
+pub data Sheet { form: Grid, cells: List<Cell>, lines: List<Span> }
+
+pub fn Sheet.of(form: Grid) -> Sheet {
+  lines = List.filled_by(form.rows.size, row => Span {
+    start: row * form.width,
+    end: (row + 1) * form.width,
+  })
+
+  Sheet { form, cells: form.rows.join([]), lines }
+}
+
+pub fn Sheet.point(self, place: Size) -> Point {
+  Point { row: place / @form.width, column: place % @form.width }
+}
+
+pub fn Sheet.place(self, point: Point) -> Size { point.row * @form.width + point.column }
+
+pub fn Sheet.places(self, row: Size, columns: Span) -> Span { columns.shifted(row * @form.width) }
+
+// Searches each line of `cells`, which are the sheet's own or what's left of them.
+pub fn Sheet.search(self, cells: [Cell], spans_in: fn([Cell]) -> List<Span>) -> List<Span> {
+  @lines.flat_map(line => spans_in(line.of(cells)).map(span => span.shifted(line.start)))
+}
+
+// Returns a span without the spaces and underscores at its ends, or none if that's all it has.
+pub fn Sheet.unpadded(self, span: Span) -> Span? {
+  cells = span.of(@cells)
+  first = try cells.find_where(cell => cell.char is not ' ' | '_')
+  last = try cells.find_last_where(cell => cell.char is not ' ' | '_')
+  Span { start: first, end: last + 1 }.shifted(span.start)
+}
+
+pub fn Sheet.text(self, span: Span) -> Text { text_of(span.of(@cells)) }
