@@ -37,7 +37,7 @@ fn candidates(sheet: Sheet, kind: Kind) -> List<Span> {
         row => boxes_in(sheet.form.rows[row]).map(box => sheet.places(row, box)),
       )
       .join([])
-    :bracketed => sheet.search(sheet.cells, brackets_in)
+    :bracketed => sheet.search(brackets_in)
   }
 }
 

@@ -1,8 +1,9 @@
 // Reading the whole form as a list of entries.
 import ./drawn { Drawn, drawn_fields, places_of }
 import ./grid { Cell, Grid, Span, text_of }
-import ./phrases { phrases_in }
+import ./label { trimmed }
 import ./sheet { Sheet }
+import ./undrawn { Item, items_in, listed }
 
 pub data Entry {
   text: Text,
@@ -15,12 +16,12 @@ pub fn entries_on(form: Grid) -> List<Entry> {
   sheet = Sheet.of(form)
   var lister = Lister { sheet, rest: sheet.cells, is_label: List.filled(sheet.cells.size, false) }
   for field in drawn_fields(sheet) { lister.add_drawn(field) }
-  for phrase in sheet.search(lister.rest, phrases_in) { lister.add_text(phrase) }
+  for line in sheet.lines {
+    for item in items_in(sheet, lister.rest, line) { lister.add_item(item) }
+  }
+
   lister.entries.sorted_by(entry => entry.place)
 }
-
-// This takes the place of what has been listed. Like any border, it ends a phrase.
-const listed = Cell { char: '╳' }
 
 data Lister {
   sheet: read Sheet,
@@ -54,18 +55,18 @@ fn field_entry(label: Str, value: Text?, place: Size) -> Entry {
   Entry { text, place, is_empty: value is none }
 }
 
-fn Lister.add_text(edit self, span: Span) {
-  if @is_only_label(span) or is_rule(span.of(@rest)) { return }
-  @entries.push(Entry { text: @sheet.text(span), place: span.start })
+fn Lister.add_item(edit self, item: Item) {
+  match item {
+    :text(span) | :unclear(span) => if not @is_only_label(span) {
+      @entries.push(Entry { text: @sheet.text(span), place: span.start })
+    }
+    :prompt(span, value) => if value is not none or not @is_only_label(span) {
+      label = text_of(trimmed(span.of(@sheet.cells)))
+      @entries.push(field_entry(label, value.map(each => @sheet.text(each)), span.start))
+    }
+  }
 }
 
 fn Lister.is_only_label(self, span: Span) -> Bool {
-  every at in span.start..span.end { @is_label[at] or not @rest[at].is_text() }
-}
-
-// The range is the blocks.
-fn is_rule(cells: [Cell]) -> Bool {
-  cells.all(cell => cell.char is '▀'..='▟')
-    or (cells.size >= 3
-      and cells.all(cell => cell.char is '-' | '=' | '+' | '*' | '#' | '~' | '.' | '_' | ' '))
+  span.places().all(at => @is_label[at] or not @rest[at].is_text())
 }

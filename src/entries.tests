@@ -51,3 +51,36 @@ test "what may not be a field is listed as it stands" {
 test "an empty field with no label is still listed" {
   expect entries_in("Report{at(2, 0)}[    ]") == ["Report", "(empty)"]
 }
+
+test "a prompt's value is the text after it, unless that's another prompt" {
+  expect entries_in("Crate:        Lender:  Tate  Paris\nWidth: 1 250 Height: 30 cm\nLid: Base:")
+    == [
+      "Crate: (empty)", "Lender: Tate", "Paris", "Width: 1 250", "Height: 30 cm", "Lid: (empty)",
+      "Base: (empty)",
+    ]
+  expect entries_in("Crate:      Weight [12  ]  kg\nSeal 2:  ------\n│ Time:   │ 09:41 │")
+    == ["Crate: (empty)", "Weight: 12", "kg", "Seal 2: (empty)", "Time: 09:41"]
+}
+
+test "a prompt may end in several ways" {
+  (page, entry) = each(
+    ("Weight ........ 12", "Weight: 12"),
+    ("Weight . . . . :   12", "Weight: 12"),
+    ("Depth .... .5", "Depth: .5"),
+    ("Depth:-.5", "Depth: -.5"),
+    ("Sealed? yes", "Sealed?: yes"),
+    ("Note: is it dry?", "Note: is it dry?"),
+    ("Code>", "Code: (empty)"),
+  )
+  expect entries_in(page) == [entry]
+}
+
+test "what only looks like a prompt is listed as it stands" {
+  text = each("Saving...", "RH > 55", "Press <F10>", "at 09:41", "http://tate", "Name: Jan Phone:")
+  expect entries_in(text) == [text]
+}
+
+test "a prompt that labels something else isn't an empty field, and one with a value keeps it" {
+  expect entries_in("Notes:\n[dent ]\n\nDamage:\n[ ] Wet\n\nLender: Tate\n[x] Signed")
+    == ["Notes: dent", "[ ] Wet / Damage", "Lender: Tate", "[x] Signed / Lender: Tate"]
+}

@@ -222,7 +222,7 @@ fn label_beside(before: [Cell], row: Size) -> Label? {
 }
 
 // Returns the "Height:" of "Width: 12 Height:".
-fn after_other_fields(row: [Cell], phrase: Span) -> Span {
+pub fn after_other_fields(row: [Cell], phrase: Span) -> Span {
   claim result.end == phrase.end
   claim result.start == phrase.start
     or (phrase.start + 2 <= result.start <= phrase.end
@@ -326,7 +326,8 @@ fn read_label(cells: [Cell], row: Size, phrase: Span) -> Label {
   }
 }
 
-fn trimmed(cells: [Cell]) -> [Cell] {
+// Leaves off a label's colon or leader.
+pub fn trimmed(cells: [Cell]) -> [Cell] {
   start = cells.find_where(cell => not is_leader(cell)) else return cells[..0]
   last = cells.find_last_where(cell => not is_leader(cell)) else start
   has_point = start > 0 and cells[start - 1].char == '.' and cells[start].is_digit()

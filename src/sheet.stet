@@ -20,9 +20,8 @@ pub fn Sheet.place(self, point: Point) -> Size { point.row * @form.width + point
 
 pub fn Sheet.places(self, row: Size, columns: Span) -> Span { columns.shifted(row * @form.width) }
 
-// Searches each line of `cells`, which are the sheet's own or what's left of them.
-pub fn Sheet.search(self, cells: [Cell], spans_in: fn([Cell]) -> List<Span>) -> List<Span> {
-  @lines.flat_map(line => spans_in(line.of(cells)).map(span => span.shifted(line.start)))
+pub fn Sheet.search(self, spans_in: fn([Cell]) -> List<Span>) -> List<Span> {
+  @lines.flat_map(line => spans_in(line.of(@cells)).map(span => span.shifted(line.start)))
 }
 
 // Returns a span without the spaces and underscores at its ends, or none if that's all it has.
