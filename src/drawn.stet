@@ -1,11 +1,13 @@
 // Finding every field that the form has drawn, with no cursor to say where they are.
-import ./field { brackets_in }
-import ./grid { Point, Span }
+import ./field { brackets_in, has_same_shading, plain_field }
+import ./grid { Cell, Point, Span }
 import ./label { Field, Label }
+import ./phrases { run_around }
 import ./sheet { Sheet }
 import ./tick_box { boxes_in }
+import ./undrawn { colon_prompt_in }
 
-pub type Kind = box | bracketed
+pub type Kind = box | bracketed | shaded | underscored
 
 pub data Drawn {
   kind: Kind,
@@ -18,8 +20,14 @@ pub fn drawn_fields(sheet: Sheet) -> List<Drawn> {
   var fields = List<Drawn>(), is_taken = List.filled(sheet.cells.size, false)
   for kind in Kind.all {
     for span in candidates(sheet, kind) {
-      // A box's words may have brackets in them.
-      if is_taken[span.start] and is_taken[span.end - 1] { continue }
+      // A box's words may stop short of the end of some brackets.
+      is_free = if kind is :bracketed {
+        not is_taken[span.end - 1]
+      } else {
+        not is_taken[span.start..span.end].has(true)
+      }
+
+      if not is_free { continue }
       field = Drawn.at(sheet, kind, span) else continue
       for at in field.own_places(sheet) { is_taken[at] = true }
       fields.push(field)
@@ -38,23 +46,104 @@ fn candidates(sheet: Sheet, kind: Kind) -> List<Span> {
       )
       .join([])
     :bracketed => sheet.search(brackets_in)
+    :shaded => shaded_runs(sheet)
+    :underscored => sheet.search(underscored_in)
   }
+}
+
+// Leaves out the page's own shading, and that of a panel or a highlighted line.
+fn shaded_runs(sheet: Sheet) -> List<Span> {
+  page = page_shading(sheet)
+  sheet.lines.flat_map(line => {
+    own = runs_in(line.of(sheet.cells)).map(run => run.shifted(line.start))
+    panels = own.filter(run => run == line or is_panel(sheet, run))
+    own.filter(run => {
+      cell = sheet.cells[run.start]
+      not has_same_shading(cell, Cell {})
+        and not has_same_shading(cell, page)
+        and not panels.any(panel => has_same_shading(cell, sheet.cells[panel.start]))
+    })
+  })
+}
+
+// Returns a cell with the shading that most of the form has.
+fn page_shading(sheet: Sheet) -> Cell {
+  shadings =
+    sheet.cells.group_by(cell => (cell.style.background, cell.style.underline, cell.style.reverse))
+  most = shadings.values().first_where(cells => 2 * cells.size > sheet.cells.size)
+    else return Cell {}
+  most[0]
+}
+
+fn runs_in(row: [Cell]) -> List<Span> {
+  var runs = List<Span>(), start = 0
+  while start < row.size {
+    run = run_around(row, start, cell => has_same_shading(cell, row[start]))
+    runs.push(run)
+    start = run.end
+  }
+
+  runs
+}
+
+fn is_panel(sheet: Sheet, run: Span) -> Bool {
+  text = sheet.unpadded(run) else return false
+  text.of(sheet.cells).any(cell => cell.is_border())
+    or (colon_prompt_in(sheet.cells, text) is some(prompt)
+      and (prompt.end == text.end or not sheet.cells[run.start].style.underline))
+}
+
+// Returns each word that ends in an underscore or has two together, with the rest of its value.
+fn underscored_in(row: [Cell]) -> List<Span> {
+  var spans = List<Span>()
+  for at, cell in row {
+    done = spans.last()?.end else 0
+    if at < done or cell.char != '_' { continue }
+    if row.get(at + 1) is some(next) and next.is_text() { continue }
+    spans.push(plain_field(row[done..], at - done).shifted(done))
+  }
+
+  spans
 }
 
 // Returns none if it may not be a field.
 fn Drawn.at(sheet: Sheet, kind: Kind, span: Span) -> Drawn? {
-  inside = Span { start: span.start + 1, end: span.end - 1 }
+  has_brackets = kind is :box | :bracketed
+  inside = if has_brackets { Span { start: span.start + 1, end: span.end - 1 } } else { span }
   if inside.start == inside.end { return none }
   found = Field.at(sheet.form, sheet.point(inside.start))
   field = Drawn { kind, span, value: value_in(sheet, inside), labels: found.sources }
+  is_padded = field.value != inside
   is_field = match kind {
     // The top line takes "Dented ( )" for one piece of text.
     :box => sheet.places(found.row, found.columns).start == span.start
-    :bracketed =>
-      field.value != inside or field.is_prompted(sheet) or not is_before_word(sheet, span)
+    :bracketed => is_padded or field.is_prompted(sheet) or not is_before_word(sheet, span)
+    :shaded => field.is_shaded_field(sheet, is_padded)
+    // Underscores with no label, or right across the form, are a rule.
+    :underscored => field.is_prompted(sheet)
+      or (not field.labels.is_empty() and span.end - span.start < sheet.form.width - 2)
   }
 
   if is_field { field } else { none }
+}
+
+// Shading also picks out titles, a menu's choice, and words or letters in a sentence.
+fn Drawn.is_shaded_field(self, sheet: Sheet, is_padded: Bool) -> Bool {
+  label = @labels.first() else return false
+  value = @value else return true
+  splits_word = (value.start == @span.start and is_alphanumeric_at(sheet, value.start - 1))
+    or (value.end == @span.end and is_alphanumeric_at(sheet, value.end))
+  if splits_word { return false }
+  if @is_prompted(sheet) { return true }
+  if label.start.row != sheet.point(@span.start).row {
+    return is_padded and sheet.cells[@span.start].style.underline
+  }
+
+  is_padded or (span_of(label, sheet).end + 1 < @span.start and not is_before_word(sheet, @span))
+}
+
+fn is_alphanumeric_at(sheet: Sheet, place: Int) -> Bool {
+  sheet.cells.get(place) is some(cell) and cell.is_alphanumeric()
 }
 
 // An empty field may show a pattern, such as __/__/____ or a row of dots.

@@ -1,5 +1,5 @@
 import ./bench { Bench, list_keys }
-import ./helpers { at }
+import ./helpers { at, reversed }
 import ./picture { Handheld }
 
 // No entry is cut on this one.
@@ -83,4 +83,32 @@ test "what only looks like a prompt is listed as it stands" {
 test "a prompt that labels something else isn't an empty field, and one with a value keeps it" {
   expect entries_in("Notes:\n[dent ]\n\nDamage:\n[ ] Wet\n\nLender: Tate\n[x] Signed")
     == ["Notes: dent", "[ ] Wet / Damage", "Lender: Tate", "[x] Signed / Lender: Tate"]
+}
+
+fn underlined(text: Str) -> Text { "\u{1b}[4m{text}\u{1b}[24m" }
+
+test "a field may be shaded, underlined or made of underscores" {
+  page = "Crate {reversed("oak  ")} Seal {reversed("     ")}\n\nNotes\n{underlined("lid: wet  ")}"
+  expect entries_in(page) == ["Crate: oak", "Seal: (empty)", "Notes: lid: wet"]
+  expect entries_in("Weight: 18.5____ kg  Height ____  File: a_b\nLid: old oak__ Date: __/__")
+    == ["Weight: 18.5", "kg", "Height: (empty)", "File: a_b", "Lid: old oak", "Date: (empty)"]
+}
+
+test "a title, a menu's choice, a highlighted line and a stressed word aren't fields" {
+  page = "{reversed(" REPORT ")}\n\nOpen\n{reversed("Save  ")}\n{reversed("Seal: 12   ")}\n"
+    + "Do {underlined("not")} sign  {underlined("Q")}uit\n{"_".repeat(79)}"
+  expect entries_in(page) == ["REPORT", "Open", "Save", "Seal: 12", "Do not sign", "Quit"]
+}
+
+test "the background of a page or a panel isn't a field" {
+  (blue, grey) = ("\u{1b}[44m", "\u{1b}[47m")
+  page = "{blue}{" ".repeat(80 * 13)}{at(1, 0)}Crate {grey}oak  {blue}  Seal {grey}    {blue}  kg"
+  expect entries_in(page) == ["Crate: oak", "Seal: (empty)", "kg"]
+  expect entries_in("Lid  {grey}│ Seal: {blue}12  {grey}   \u{1b}[m") == ["Lid", "Seal: 12"]
+}
+
+test "a cursor that the form draws isn't a field, and doesn't split one" {
+  expect entries_in(
+    "Seal: 447{reversed(" ")}\nLid {underlined("12")}{reversed("5")}{underlined("0  ")}"
+  ) == ["Seal: 447", "Lid: 1250"]
 }

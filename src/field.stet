@@ -66,7 +66,7 @@ pub fn shaded_field(row: [Cell], cursor: Size) -> Span? {
 }
 
 // A plain field has no visible end, so it stops with the word at the cursor.
-fn plain_field(row: [Cell], cursor: Size) -> Span {
+pub fn plain_field(row: [Cell], cursor: Size) -> Span {
   word = run_around(row, cursor, cell => cell.char != ' ' and not cell.is_border())
   end = if row[cursor].char == ' ' { cursor + 1 } else { word.end }
   start = value_start(row, cursor)

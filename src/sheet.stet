@@ -1,4 +1,5 @@
 // The form's cells in reading order. A place is a cell's position in that order.
+import extra/tui
 import ./grid { Cell, Grid, Point, Span, text_of }
 
 pub data Sheet { form: Grid, cells: List<Cell>, lines: List<Span> }
@@ -9,7 +10,20 @@ pub fn Sheet.of(form: Grid) -> Sheet {
     end: (row + 1) * form.width,
   })
 
-  Sheet { form, cells: form.rows.join([]), lines }
+  rows = form.rows.map(without_drawn_cursor)
+  Sheet { cells: rows.join([]), form: Grid { ..form, rows }, lines }
+}
+
+// One reversed cell is likelier to be a cursor than a field, and would split the field it's in.
+fn without_drawn_cursor(row: [Cell]) -> List<Cell> {
+  List.filled_by(row.size, at => {
+    cell = row[at]
+    if not cell.style.reverse { return copy cell }
+    around = row[max(at - 1, 0)..min(at + 2, row.size)]
+    if around.count(each => each.style.reverse) > 1 { return copy cell }
+    underline = around.any(each => each.style.underline)
+    Cell { ..cell, style: tui.Style { ..cell.style, reverse: false, underline } }
+  })
 }
 
 pub fn Sheet.point(self, place: Size) -> Point {
