@@ -126,3 +126,15 @@ pub fn Bench.listed(self) -> List<Text> {
   lines = @lines()[@relay.viewer.handheld.top_lines()..].first_items(@relay.picture().body.size)
   lines.map(line => copy line.trim_start())
 }
+
+// Reads the open list from its first line to its last.
+pub fn Bench.whole_list(edit self) -> List<Text> {
+  @press("\u{1b}[H")
+  var lines = @listed()
+  loop {
+    before = @relay.viewer.read_back
+    @press("\u{1b}[B")
+    if @relay.viewer.read_back == before { return lines }
+    lines.extend(@listed().last_items(1))
+  }
+}

@@ -89,6 +89,8 @@ fn motion_for(key: tui.Key) -> Motion? {
     :page_down => :page_down
     :home => :first_page
     :end => :last_page
+    :left => :previous_problem
+    :right => :next_problem
     else => none
   }
 }

@@ -9,6 +9,7 @@ pub data Entry {
   text: Text,
   place: Size = 0,
   is_empty: Bool = false,  // It's a field with no value.
+  is_warning: Bool = false,
 }
 
 // Returns the form's entries in reading order.

@@ -1,4 +1,5 @@
 // The list that the courier reads before signing, cut into lines that fit the handheld.
+import extra/tui
 import ./entries { Entry }
 import ./grid { Cell, Span, cells_of }
 import ./picture { Handheld, Picture }
@@ -7,7 +8,16 @@ import ./strip { Strip, page_at }
 // Some of an entry's cells.
 data Line { entry: Size, cells: Span }
 
-pub type Motion = line_up | line_down | page_up | page_down | first_page | last_page
+// A problem is an empty field, or a warning that's on the form.
+pub type Motion =
+  | line_up
+  | line_down
+  | page_up
+  | page_down
+  | first_page
+  | last_page
+  | previous_problem
+  | next_problem
 
 pub type ReadBack {
   entries: List<Entry>,
@@ -45,7 +55,7 @@ pub fn ReadBack.move(edit self, motion: Motion) {
   rows = @handheld.room().rows
   last_page = max(@lines.size - rows, 0)
 
-  // A resize may have left the list past its last screenful, and going down mustn't take it back.
+  // The list may already be past its last screenful, and going down mustn't take it back.
   lowest = max(last_page, @top)
   @top = match motion {
     :line_up => max(@top - 1, 0)
@@ -54,7 +64,17 @@ pub fn ReadBack.move(edit self, motion: Motion) {
     :page_down => min(@top + rows, lowest)
     :first_page => 0
     :last_page => last_page
+    :previous_problem => @problems().last_where(line => line < @top) else @top
+    :next_problem => @problems().first_where(line => line > @top) else @top
   }
+}
+
+// Returns the first line of each.
+fn ReadBack.problems(self) -> List<Size> {
+  Span { start: 0, end: @lines.size }.places().filter(at => {
+    Line { entry, cells } = @lines[at]
+    cells.start == 0 and (@entries[entry].is_empty or @entries[entry].is_warning)
+  })
 }
 
 // The first line still has the same words.
@@ -71,5 +91,12 @@ pub fn ReadBack.picture(self, bottom: Strip?) -> Picture {
   body = @lines[@top..].first_items(@handheld.room().rows)
     .map(line => Strip.of(cells_of(@entries[line.entry].text), line.cells.start, line.cells.end))
 
-  Picture { handheld: @handheld, top: Strip.of([], 0, 0), map: [], body, bottom, cursor: none }
+  Picture { handheld: @handheld, top: @top_line(), map: [], body, bottom, cursor: none }
+}
+
+fn ReadBack.top_line(self) -> Strip {
+  empty = @entries.count(entry => entry.is_empty)
+  warnings = @entries.count(entry => entry.is_warning)
+  title = cells_of("Empty {empty}, warnings {warnings}")
+  Strip.styled(title, 0, min(title.size, @handheld.room().columns), tui.Style { bold: true })
 }

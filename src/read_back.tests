@@ -3,6 +3,8 @@ import ./helpers { at }
 
 const up = "\u{1b}[A"
 const down = "\u{1b}[B"
+const right = "\u{1b}[C"
+const left = "\u{1b}[D"
 const page_up = "\u{1b}[5~"
 const page_down = "\u{1b}[6~"
 const home = "\u{1b}[H"
@@ -51,7 +53,7 @@ test "nothing that the form prints closes the list, and closing it finds the cur
 }
 
 test "a small handheld loses its top line, and then its bottom line" {
-  (rows, expected) = each((1, " Lid"), (2, " Lid\n"), (3, "\n Lid\n"))
+  (rows, expected) = each((1, " Lid"), (2, " Lid\n"), (3, " Empty 0, warnings 0\n Lid\n"))
   bench = reading("Lid\r\nBase\r\nSide\r\nSeal", Handheld { columns: 26, rows })
   expect bench.lines().first_items(rows).join("\n") == expected
 }
@@ -105,4 +107,43 @@ test "time in the list doesn't use up a warning's turn" {
   bench.relay.resize(handheld)
   bench.press("\r")
   expect bench.bottom_lines(2) == [" Wet!", ""]
+}
+
+test "prompts, boxes and fields read as in the ticket's third case" {
+  var bench = reading(
+    [
+      "{at(2, 0)}Crate:        Lender:  Tate",
+      "{at(4, 0)}Damage:  [x] Wet  [ ] Dented",
+      "{at(6, 0)}Seal: [A  12   ]",
+      "{at(8, 0)}Weight: 18.5____",
+      "{at(10, 0)}Waybill: [123456789012345678901234567890]",
+    ].join("")
+  )
+  expect bench.lines()[0] == " Empty 1, warnings 0"
+  expect bench.whole_list() == [
+    "Crate: (empty)",
+    "Lender: Tate",
+    "[x] Wet / Damage",
+    "[ ] Dented / Damage",
+    "Seal: A  12",
+    "Weight: 18.5",
+    "Waybill:→",
+    "←123456789012345678901234…",
+    "…567890",
+    "(end)",
+  ]
+}
+
+test "Right and Left bring the next or previous empty field to the first line" {
+  var bench = seal_form(handheld: handheld)
+  bench.press(list_keys)
+  (seal, weight) = ("Seal: (empty)", "Weight: (empty)")
+  expect bench.first_lines([right, right, right, down, page_down, left, left])
+    == [seal, weight, weight, weight, weight, seal, seal]
+  expect bench.listed() == [seal, weight, "(end)"]
+}
+
+test "a count that the top line cuts has its mark" {
+  bench = reading("Lid: [  ]\r\n".repeat(12), Handheld { columns: 9, rows: 3 })
+  expect bench.lines()[0] == " Empty 1…"
 }
