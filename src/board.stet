@@ -27,10 +27,11 @@ pub fn Posting.is_erased(self) -> Bool { @presence is :erased }
 pub type Numbers = steady | after_key | counting
 
 pub type Board {
-  postings: List<Posting> = [],
-  settled: List<Posting> = [],  // Those on the last screen that settled.
-  erased: List<Posting> = [],   // The warnings that have gone since the last report.
-  wraps: Wraps = Wraps {},      // Those on the last screen that settled.
+  pub readonly postings: List<Posting> = [],
+  pub readonly on_screen: List<Phrase> = [],  // All the text on the last screen that was read.
+  settled: List<Posting> = [],                // Those on the last screen that settled.
+  erased: List<Posting> = [],                 // The warnings that have gone since the last report.
+  wraps: Wraps = Wraps {},                    // Those on the last screen that settled.
   // What the last popup covered, and the messages that there were then.
   covered: Set<Phrase> = Set(),
   covered_stories: List<Story> = [],
@@ -113,6 +114,7 @@ pub fn Board.read(edit self, change: Change) {
   if @is_command_ahead { @note_command(is_ahead: false) }
 
   @replace_postings(postings.values(), found.on_screen, change.is_settled)
+  @on_screen = take found.on_screen
   if not change.is_settled { return }
   @settled = @postings
   @wraps = found.wraps

@@ -2,6 +2,7 @@
 import ./field { brackets_in, has_same_shading, plain_field }
 import ./grid { Cell, Point, Span }
 import ./label { Field, Label }
+import ./news { sounds_alarming }
 import ./phrases { run_around }
 import ./sheet { Sheet }
 import ./tick_box { boxes_in }
@@ -16,7 +17,8 @@ pub data Drawn {
   labels: List<Label>,  // Those that the top line would show.
 }
 
-pub fn drawn_fields(sheet: Sheet) -> List<Drawn> {
+// `warnings` has the places of each phrase that's part of one.
+pub fn drawn_fields(sheet: Sheet, warnings: [Span]) -> List<Drawn> {
   var fields = List<Drawn>(), is_taken = List.filled(sheet.cells.size, false)
   for kind in Kind.all {
     for span in candidates(sheet, kind) {
@@ -29,6 +31,7 @@ pub fn drawn_fields(sheet: Sheet) -> List<Drawn> {
 
       if not is_free { continue }
       field = Drawn.at(sheet, kind, span) else continue
+      if warnings.any(warning => field.is_part_of(warning, sheet)) { continue }
       for at in field.own_places(sheet) { is_taken[at] = true }
       fields.push(field)
     }
@@ -127,6 +130,21 @@ fn Drawn.at(sheet: Sheet, kind: Kind, span: Span) -> Drawn? {
   if is_field { field } else { none }
 }
 
+// A warning may be shaded, or have brackets in it. But one may also be a field's value.
+fn Drawn.is_part_of(self, warning: Span, sheet: Sheet) -> Bool {
+  value = @value else return false
+  if @kind is :box or not warning.overlaps(value) { return false }
+  label = @labels.first() else return true
+  is_quoted = warning.start < @span.start
+    and @span.end <= warning.end
+    and sounds_alarming(sheet.text(Span { ..warning, end: @span.start }))
+  is_banner = @kind is :shaded
+    and not sheet.cells[@span.start].style.underline
+    and value.start - @span.start == @span.end - value.end
+  is_beside = label.start.row == sheet.point(@span.start).row
+  is_quoted or is_banner or not (@is_next_to(label, sheet) and (is_beside or label.is_prompt))
+}
+
 // Shading also picks out titles, a menu's choice, and words or letters in a sentence.
 fn Drawn.is_shaded_field(self, sheet: Sheet, is_padded: Bool) -> Bool {
   label = @labels.first() else return false
@@ -172,7 +190,7 @@ fn Drawn.is_next_to(self, label: Label, sheet: Sheet) -> Bool {
   not sheet.cells[span_of(label, sheet).end..@span.start].any(cell => cell.is_text())
 }
 
-fn span_of(label: Label, sheet: Sheet) -> Span {
+pub fn span_of(label: Label, sheet: Sheet) -> Span {
   Span { start: 0, end: label.cells.size }.shifted(sheet.place(label.start))
 }
 

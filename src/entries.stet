@@ -1,9 +1,11 @@
 // Reading the whole form as a list of entries.
-import ./drawn { Drawn, drawn_fields, places_of }
+import ./drawn { Drawn, drawn_fields, places_of, span_of }
 import ./grid { Cell, Grid, Span, text_of }
 import ./label { trimmed }
+import ./news { Phrase, is_red, sounds_alarming }
+import ./phrases { letters_of, phrases_in }
 import ./sheet { Sheet }
-import ./undrawn { Item, items_in, listed }
+import ./undrawn { Item, colon_prompt_in, items_in, listed }
 
 pub data Entry {
   text: Text,
@@ -12,23 +14,38 @@ pub data Entry {
   is_warning: Bool = false,
 }
 
-// Returns the form's entries in reading order.
-pub fn entries_on(form: Grid) -> List<Entry> {
+// Returns the form's entries in reading order. `warnings` has the phrases of each one on it.
+pub fn entries_on(form: Grid, warnings: [List<Phrase>]) -> List<Entry> {
   sheet = Sheet.of(form)
   var lister = Lister { sheet, rest: sheet.cells, is_label: List.filled(sheet.cells.size, false) }
-  for field in drawn_fields(sheet) { lister.add_drawn(field) }
+  warning_spans = warnings.flat_map(phrases => phrases.map(phrase => sheet.span_of(phrase)))
+  for field in drawn_fields(sheet, warning_spans) { lister.add_drawn(field) }
+
+  var in_fields = List<List<Phrase>>()
+  for warning in warnings {
+    if not lister.add_warning(warning) { in_fields.push(warning) }
+  }
+
   for line in sheet.lines {
     for item in items_in(sheet, lister.rest, line) { lister.add_item(item) }
   }
 
-  lister.entries.sorted_by(entry => entry.place)
+  for warning in in_fields { lister.flag(warning) }
+  lister.found.map(each => copy each.entry).sorted_by(entry => entry.place)
+}
+
+// An entry, and where its text comes from.
+data Found { entry: Entry, sources: List<Span> }
+
+fn Found.overlaps(self, spans: [Span]) -> Bool {
+  @sources.any(source => spans.any(span => span.overlaps(source)))
 }
 
 data Lister {
   sheet: read Sheet,
   rest: List<Cell>,  // What's still to be listed.
   is_label: List<Bool>,
-  entries: List<Entry> = [],
+  found: List<Found> = [],
 }
 
 fn Lister.add_drawn(edit self, field: Drawn) {
@@ -39,15 +56,18 @@ fn Lister.add_drawn(edit self, field: Drawn) {
 
   label = field.labels.map(each => text_of(each.text)).join(" / ")
   place = field.span.start
-  @entries.push(
-    if field.kind is :box {
-      Entry { text: "{@sheet.text(field.span)} {label}".trim_end(), place }
-    } else if label.is_empty() and field.value is not none {
-      Entry { text: @sheet.text(field.span), place }
-    } else {
-      field_entry(label, field.value.map(value => @sheet.text(value)), place)
-    }
-  )
+  entry = if field.kind is :box {
+    Entry { text: "{@sheet.text(field.span)} {label}".trim_end(), place }
+  } else if label.is_empty() and field.value is not none {
+    Entry { text: @sheet.text(field.span), place }
+  } else {
+    field_entry(label, field.value.map(value => @sheet.text(value)), place)
+  }
+
+  @found.push(Found {
+    entry,
+    sources: field.labels.map(each => span_of(each, @sheet)) + [field.span],
+  })
 }
 
 fn field_entry(label: Str, value: Text?, place: Size) -> Entry {
@@ -56,14 +76,66 @@ fn field_entry(label: Str, value: Text?, place: Size) -> Entry {
   Entry { text, place, is_empty: value is none }
 }
 
+// Returns false if it doesn't get an entry of its own, since it may be a label or a value.
+fn Lister.add_warning(edit self, phrases: [Phrase]) -> Bool {
+  parts = phrases.flat_map(phrase => {
+    span = @sheet.span_of(phrase)
+    phrases_in(span.of(@rest)).map(part => part.shifted(span.start))
+  })
+
+  var text = ""
+  for at, part in parts {
+    if parts.get(at - 1) is some(last) {
+      text.add(if @is_on_one_row(last, part) { "  " } else { " " })
+    }
+
+    text.add(@sheet.text(part))
+  }
+
+  is_alarming = sounds_alarming(text) or parts.any(part => part.of(@rest).any(is_red))
+  if not is_alarming or @may_be_in_field(parts) { return false }
+  for at in parts.flat_map(part => part.places()) { @rest[at] = listed }
+  entry = Entry { text, place: parts[0].start, is_warning: true }
+  @found.push(Found { entry, sources: parts })
+  true
+}
+
+fn Lister.is_on_one_row(self, left: Span, right: Span) -> Bool {
+  @sheet.point(left.end - 1).row == @sheet.point(right.start).row
+}
+
+// Whether a warning is just a word, a number, or a prompt such as "Shock alarm:" with no value.
+fn Lister.may_be_in_field(self, parts: [Span]) -> Bool {
+  is_prompt = colon_prompt_in(@rest, parts[0]) == parts[0]
+  if parts.get(1) is some(next) {
+    return is_prompt and @is_on_one_row(parts[0], next) and colon_prompt_in(@rest, next) is not none
+  }
+
+  cells = parts[0].of(@rest)
+  is_prompt or letters_of(cells).is_empty() or not cells.any(cell => cell.char == ' ')
+}
+
+// Has the entry that a warning is part of count as one.
+fn Lister.flag(edit self, phrases: [Phrase]) {
+  spans = phrases.filter(phrase => phrase.is_warning).map(phrase => @sheet.span_of(phrase))
+  at = @found.find_where(each => each.overlaps(spans) and sounds_alarming(each.entry.text))
+    else @found.find_where(each => each.overlaps(spans))
+    else return
+  @found[at].entry.is_warning = true
+}
+
 fn Lister.add_item(edit self, item: Item) {
   match item {
     :text(span) | :unclear(span) => if not @is_only_label(span) {
-      @entries.push(Entry { text: @sheet.text(span), place: span.start })
+      @found.push(Found {
+        entry: Entry { text: @sheet.text(span), place: span.start },
+        sources: [span],
+      })
     }
     :prompt(span, value) => if value is not none or not @is_only_label(span) {
       label = text_of(trimmed(span.of(@sheet.cells)))
-      @entries.push(field_entry(label, value.map(each => @sheet.text(each)), span.start))
+      entry = field_entry(label, value.map(each => @sheet.text(each)), span.start)
+      @found.push(Found { entry, sources: [Span { ..span, end: value?.end else span.end }] })
     }
   }
 }

@@ -1,4 +1,4 @@
-import ./bench { Bench, list_keys }
+import ./bench { Bench, dismiss_keys, list_keys }
 import ./helpers { at, reversed }
 import ./picture { Handheld }
 
@@ -111,4 +111,62 @@ test "a cursor that the form draws isn't a field, and doesn't split one" {
   expect entries_in(
     "Seal: 447{reversed(" ")}\nLid {underlined("12")}{reversed("5")}{underlined("0  ")}"
   ) == ["Seal: 447", "Lid: 1250"]
+}
+
+// Returns the top line, and then the entries.
+fn Bench.report(edit self) -> List<Text> {
+  @press(list_keys)
+  top = copy @lines()[0].trim()
+  @press("\r")
+  [top] + @entries()
+}
+
+const report_page = "Report of a crate, to be filled in at every handover of a loan\n\nSeal: [    ]\n\nCrate:\n\nF10  Finish"
+
+// Returns the top line, and the entries that the page didn't have.
+fn report_after(row: Int, column: Int, output: Str) -> List<Text> {
+  var bench = form_with(report_page + at(2, 7))
+  before = bench.entries()
+  bench.say(row, column, output)
+  bench.report().filter(line => not before.has(line))
+}
+
+test "a warning is one entry, and counts once" {
+  (output, entry) = each(
+    ("ERROR: bad seal", "ERROR: bad seal"),
+    ("ERROR:      bad seal", "ERROR:  bad seal"),
+    ("WARNING: wet{at(10, 40)}do not sign", "WARNING: wet do not sign"),
+    ("ERROR: no crate [4471]", "ERROR: no crate [4471]"),
+    ("WARNING: sign anyway?", "WARNING: sign anyway?"),
+    ("\u{1b}[31mSeal: cut\u{1b}[m", "Seal: cut"),
+  )
+  expect report_after(9, 40, output) == ["Empty 2, warnings 1", entry]
+}
+
+test "a warning beside an empty field isn't its value" {
+  (row, column) = each((2, 13), (2, 30), (4, 30))
+  expect report_after(row, column, each("ERROR bad seal", reversed(" ERROR bad seal ")))
+    == ["Empty 2, warnings 1", "ERROR bad seal"]
+}
+
+test "a field whose value or label is a warning reads as a field, and counts" {
+  expect report_after(2, 7, "Wet!") == ["Empty 1, warnings 1", "Seal: Wet!"]
+  expect report_after(4, 20, "\u{1b}[31m88\u{1b}[m") == ["Empty 1, warnings 1", "Crate: 88"]
+  expect report_after(9, 0, "Shock alarm: {each("", "[   ]")}")
+    == ["Empty 3, warnings 1", "Shock alarm: (empty)"]
+}
+
+test "a dismissed warning counts once, even if it grows or is partly erased" {
+  var bench = form_with(report_page + at(2, 7))
+  bench.say(9, 40, "WARNING: wet{at(10, 40)}do not sign")
+  bench.press(list_keys + dismiss_keys[1..])
+  (change, entry) = each(
+    ("", "WARNING: wet do not sign"),
+    (" yet", "WARNING: wet do not sign yet"),
+    ("\u{1b}[2K", "WARNING: wet"),
+  )
+  bench.say(10, 51, change)
+  bench.say(0, 70, "Saved")
+  report = bench.report()
+  expect report[0] == "Empty 2, warnings 1" and report.has(entry)
 }

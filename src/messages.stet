@@ -89,7 +89,7 @@ fn Message.turn_from(self, start: Size, width: Size, now: MonotonicTime) -> Turn
 }
 
 pub type Messages {
-  board: Board = Board.new(),
+  pub readonly board: Board = Board.new(),
   queue: List<Message> = [],
   turn: Turn? = none,
   is_warning_next: Bool = false,  // Warnings get at least every other turn.

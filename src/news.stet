@@ -40,13 +40,15 @@ pub fn Phrase.is_on(self, form: Grid) -> Bool {
 
 // Whether it's one of the phrases, or what's left of one that's half painted or half erased.
 pub fn Phrase.is_within(self, phrases: [Phrase]) -> Bool {
-  phrases.any(
-    whole => whole.span_on(@row) is some(span)
-      and span.start <= @span.start
-      and @span.end <= span.end
-      and whole.text.contains(@text)
-      and (whole.span != @span or whole.is_warning or not @is_warning)
-  )
+  phrases.any(whole => @is_part_of(whole))
+}
+
+pub fn Phrase.is_part_of(self, whole: Phrase) -> Bool {
+  whole.span_on(@row) is some(span)
+    and span.start <= @span.start
+    and @span.end <= span.end
+    and whole.text.contains(@text)
+    and (whole.span != @span or whole.is_warning or not @is_warning)
 }
 
 pub fn Phrase.overlaps(self, other: Phrase) -> Bool {

@@ -3,8 +3,9 @@ import extra/tui
 import ./board { Change }
 import ./controls { action_for, without_escape }
 import ./echo { Key }
-import ./entries { entries_on }
+import ./entries { Entry, entries_on }
 import ./grid { Grid, Point, Span, cells_of, cursor_of }
+import ./history { History }
 import ./label { Field }
 import ./messages { Messages }
 import ./pacer { Look, Pacer, answer_time }
@@ -37,6 +38,7 @@ pub type Relay {
   recall_time: MonotonicTime? = none,    // When a cursor that Enter didn't move will have rested.
   typist: Typist = Typist.new(),
   messages: Messages = Messages.new(),
+  history: History = History.new(),
   pub readonly viewer: Viewer,
 }
   // Wherever the form has put its cursor, it has been accepted or is on its way to that.
@@ -219,6 +221,7 @@ fn Relay.look(edit self, now: MonotonicTime) {
   if is_pause or verdict is not :wait {
     is_settled = verdict is :settle
     @messages.notice(Change { before, after: form, typing, is_settled, is_pause })
+    @history.note(@messages.board, is_settled)
   }
 
   if verdict is not :wait { @messages.catch_up() }
@@ -259,8 +262,12 @@ fn Relay.recall_warnings(edit self) {
     is_pause: true,
   })
 
+  @history.note(@messages.board, is_settled: true)
   @messages.catch_up()
 }
+
+// Returns what there was to read back at the last rest.
+fn Relay.entries(self) -> List<Entry> { entries_on(@viewer.settled_form, @history.on_form) }
 
 // Returns how far the courier may have typed in the active field since it was last shown.
 fn Relay.typing(self, form: Grid, cursor: Point?) -> Focus {
@@ -317,7 +324,7 @@ fn Relay.route_keys(edit self, now: MonotonicTime) -> List<u8> {
       :ignore => {}
       :start_panning => @viewer.start_panning()
       :stop_panning => @viewer.stop_panning()
-      :read_back => @viewer.start_reading(entries_on(@viewer.settled_form))
+      :read_back => @viewer.start_reading(@entries())
       :pan(down, right) => @viewer.pan(down, right)
       :move(motion) => @viewer.move_list(motion)
       :dismiss => @messages.dismiss()

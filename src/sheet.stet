@@ -1,6 +1,7 @@
 // The form's cells in reading order. A place is a cell's position in that order.
 import extra/tui
 import ./grid { Cell, Grid, Point, Span, text_of }
+import ./news { Phrase }
 
 pub data Sheet { form: Grid, cells: List<Cell>, lines: List<Span> }
 
@@ -33,6 +34,13 @@ pub fn Sheet.point(self, place: Size) -> Point {
 pub fn Sheet.place(self, point: Point) -> Size { point.row * @form.width + point.column }
 
 pub fn Sheet.places(self, row: Size, columns: Span) -> Span { columns.shifted(row * @form.width) }
+
+pub fn Sheet.span_of(self, phrase: Phrase) -> Span {
+  Span {
+    start: @places(phrase.row, phrase.span).start,
+    end: @places(phrase.last_row(), phrase.last_span()).end,
+  }
+}
 
 pub fn Sheet.search(self, spans_in: fn([Cell]) -> List<Span>) -> List<Span> {
   @lines.flat_map(line => spans_in(line.of(@cells)).map(span => span.shifted(line.start)))
