@@ -39,7 +39,7 @@ pub type Board {
   last_id: Size = 0,
   appearances: Size = 0,
   // How many there had been at the last command, which is any key but a character or Backspace.
-  last_command: Size = 0,
+  pub readonly last_command: Size = 0,
   is_command_ahead: Bool = false,  // It came after output that hasn't been read yet.
 }
 
@@ -205,7 +205,7 @@ fn Posting.has_letters_of(self, story: Story) -> Bool {
 }
 
 // Returns what a warning says, without its spacing, any spinner or the time of day.
-fn substance_of(story: Story) -> Text {
+pub fn substance_of(story: Story) -> Text {
   var substance = ""
   for phrase in story.warning {
     chars = without_times(phrase.text).char_list()
@@ -286,6 +286,9 @@ pub fn Board.note_command(edit self, is_ahead: Bool) {
 pub fn Board.warnings(self) -> List<Phrase> {
   @settled.flat_map(posting => copy posting.story.warning)
 }
+
+// Whether a warning has gone since the last report.
+pub fn Board.has_erased(self, id: Size) -> Bool { @erased.any(posting => posting.id == id) }
 
 pub fn Board.leave_field(edit self) { @typed.clear() }
 

@@ -1,8 +1,13 @@
 // The warnings for the read-back, whether or not they've been shown or dismissed.
 import ./board { Board, Posting }
+import ./gone { Gone }
 import ./news { Phrase }
 
-data Warning { posting: Posting, has_settled: Bool }
+data Warning {
+  posting: Posting,
+  has_settled: Bool = false,
+  left: Size? = none,  // The look that first missed it. Only a rest can tell that it has gone.
+}
 
 // Returns the screen's phrases that still have its words, if that leaves anything alarming.
 fn Warning.remains(self, board: Board) -> List<Phrase>? {
@@ -20,6 +25,8 @@ pub type History {
   // Those that it has let go, though they're on the form. One may have been typed after, or been
   // dismissed and then partly erased.
   strays: List<Warning> = [],
+  looks: Size = 0,
+  pub readonly gone: Gone = Gone.new(),
   pub readonly on_form: List<List<Phrase>> = [],  // At the last rest.
 }
 
@@ -27,24 +34,52 @@ pub fn History.new() -> History { History {} }
 
 // Call this whenever the board has read a screen.
 pub fn History.note(edit self, board: Board, is_settled: Bool) {
-  var earlier = Map.of(replace(edit @followed, []), each => (each.posting.id, copy each))
-  for posting in board.postings {
-    if not posting.story.is_warning() { continue }
-    known = earlier.swap_remove(posting.id)
-    @followed.push(Warning { posting, has_settled: is_settled or (known?.has_settled else false) })
-  }
-
-  for _, warning in earlier {
-    if warning.has_settled and warning.remains(board) is not none { @strays.push(warning) }
+  @looks += 1
+  for warning in @follow(board, is_settled) {
+    if board.has_erased(warning.posting.id) { @bury(warning, board) }
+    if warning.has_settled and warning.remains(board) is not none {
+      @strays.push(Warning { ..warning, left: none })
+    }
   }
 
   for stray in replace(edit @strays, []) {
     is_covered = @followed.any(each => each.overlaps(stray))
-    has_left = is_settled and stray.remains(board) is none
-    if not (is_covered or has_left) { @strays.push(stray) }
+    if not (is_settled or is_covered) {
+      @strays.push(stray)
+    } else if stray.remains(board) is none {
+      @bury(stray, board)
+    } else if not is_covered {
+      @strays.push(stray)
+    }
   }
 
+  @gone.forget_replaced(board)
   if is_settled { @on_form = @warnings_on(board) }
+  @gone.tidy(board, is_settled)
+}
+
+// Takes the warnings that the board has now, and returns those that it no longer has.
+fn History.follow(edit self, board: Board, is_settled: Bool) -> List<Warning> {
+  var earlier = Map.of(replace(edit @followed, []), each => (each.posting.id, copy each))
+  for posting in board.postings {
+    if not posting.story.is_warning() { continue }
+    known = earlier.swap_remove(posting.id) else Warning { posting }
+    is_there = posting.story.warning.any(phrase => phrase.is_within(board.on_screen))
+    @followed.push(Warning {
+      posting,
+      has_settled: is_settled or known.has_settled,
+      left: if is_there { none } else { known.left else @looks },
+    })
+  }
+
+  earlier.values().sorted_by(warning => warning.posting.story.row)
+}
+
+// What never lasted for a pause may have been caught while it was half written.
+fn History.bury(edit self, warning: Warning, board: Board) {
+  if warning.has_settled or warning.posting.has_paused {
+    @gone.add(warning.posting, warning.left else @looks, board)
+  }
 }
 
 // A dismissed warning that has grown is followed twice, and only the later one counts.

@@ -267,7 +267,9 @@ fn Relay.recall_warnings(edit self) {
 }
 
 // Returns what there was to read back at the last rest.
-fn Relay.entries(self) -> List<Entry> { entries_on(@viewer.settled_form, @history.on_form) }
+fn Relay.entries(self) -> List<Entry> {
+  entries_on(@viewer.settled_form, @history.on_form) + @history.gone.entries()
+}
 
 // Returns how far the courier may have typed in the active field since it was last shown.
 fn Relay.typing(self, form: Grid, cursor: Point?) -> Focus {

@@ -11,6 +11,7 @@ pub data Story {
   phrases: List<Phrase>,
   warning: List<Phrase>,  // The phrases of its warning, without others that share the row.
   text: Text,
+  warning_text: Text,
 } where not phrases.is_empty()
 
 pub fn Story.is_warning(self) -> Bool { not @warning.is_empty() }
@@ -132,7 +133,8 @@ fn Reader.take_story(edit self, lines: [List<Phrase>]) -> Story? {
   }
 
   row = (try phrases.first()).row
-  Story { row, phrases, warning, text: @wording(phrases) }
+  warning_text = if warning.is_empty() { "" } else { @wording(warning) }
+  Story { row, phrases, warning, text: @wording(phrases), warning_text }
 }
 
 // Returns the phrases that continue a warning, on the rows below its first line.

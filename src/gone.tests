@@ -1,0 +1,117 @@
+import ./bench { Bench, dismiss_keys, list_keys, seal_form }
+import ./helpers { at }
+import ./picture { Handheld }
+
+fn wide_form() -> Bench { seal_form(handheld: Handheld { columns: 90, rows: 60 }) }
+
+// Has the form clear a row, print a warning on it and put its cursor back.
+fn warn(text: Str, row: Int = 41) -> Text { "\u{1b}7{at(row, 100)}\u{1b}[2K{text}\u{1b}8" }
+
+fn Bench.answer(edit self, keys: Str, output: Str) {
+  @exchange(keys, output)
+  @wait(850ms)
+}
+
+// Returns the entries from the first warning that has gone, without the last.
+fn Bench.gone(edit self) -> List<Text> {
+  @press(list_keys)
+  lines = @listed()
+  @press("\r")
+  first = lines.find_where(line => line.starts_with("Gone: ")) else return []
+  lines[first..lines.size - 1].map(line => copy line.trim_prefix("Gone: "))
+}
+
+test "each wording comes once, the last to leave first, and typing leaves only its last value" {
+  var bench = wide_form()
+  for text in ["ERROR crate 4471", "ERROR crate 4472", "ERROR crate 4471", ""] {
+    bench.answer("\r", warn(text))
+  }
+
+  for index, key in ["4", "4", "7"] {
+    bench.answer(key, key + warn("Seal too short: {index + 1} of 8"))
+  }
+
+  bench.answer("\r", warn(""))
+  bench.press(list_keys)
+  expect bench.lines()[0] == " Empty 1, warnings 0"
+  expect bench.listed()[1..] == [
+    "Seal: 447",
+    "Weight: (empty)",
+    "Gone: Seal too short: 3 of 8",
+    "Gone: ERROR crate 4471",
+    "Gone: ERROR crate 4472",
+    "(end)",
+  ]
+}
+
+test "the latest 50 are kept" {
+  var bench = wide_form()
+  count = each(50, 51, 52)
+  for crate in 1..=count { bench.answer("\r", warn("ERROR crate {crate}")) }
+  bench.answer("\r", warn(""))
+  latest = List.filled_by(50, index => "ERROR crate {count - index}")
+  expect bench.gone() == if count > 50 { latest + ["(older ones dropped)"] } else { latest }
+}
+
+test "a value that's typed over doesn't push out an older warning" {
+  var bench = wide_form()
+  for crate in 1..=50 { bench.answer("\r", warn("ERROR crate {crate}")) }
+  bench.answer("\r", "")
+  for text in ["88 is too wet", "", "71 is too wet"] { bench.answer("1", warn(text)) }
+  expect bench.gone() == List.filled_by(50, index => "ERROR crate {50 - index}")
+}
+
+test "a wording isn't listed while it's on the form, and typing over it later doesn't lose it" {
+  var bench = wide_form()
+  for text in ["ERROR crate 1", "", "ERROR crate 1"] { bench.answer("\r", warn(text)) }
+  expect bench.gone() == []
+  bench.answer("2", warn("ERROR crate 2"))
+  expect bench.gone() == ["ERROR crate 1"]
+}
+
+test "a counter or a clock gives only its last value, even if it's dismissed on the way" {
+  var bench = wide_form()
+  pattern = each("Logout in # s!", "Too late at 9:#")
+  for value in 10..15 {
+    bench.answer("", warn(pattern.replace("#", "{value}")))
+    if value == 12 {
+      bench.press(each("", "\t", dismiss_keys, "\t{dismiss_keys}"))
+    }
+  }
+
+  expect bench.gone() == []
+  bench.answer("", warn(""))
+  expect bench.gone() == [pattern.replace("#", "14")]
+}
+
+test "a brief warning comes before a dismissed one that was erased just ahead of it" {
+  var bench = wide_form()
+  bench.answer("\r", warn("Too wet"))
+  bench.press("{dismiss_keys}\t")
+  for output in [warn(""), warn("Bad key!", 30), warn("", 30)] {
+    bench.print(output)
+    bench.wait(30ms)
+  }
+
+  bench.wait(1s)
+  expect bench.gone() == ["Bad key!", "Too wet"]
+}
+
+test "a warning that's repainted, painted in pieces or made longer hasn't gone" {
+  var bench = wide_form()
+  for output in [warn("Too w"), warn("Too wet"), warn(""), warn("Too wet")] {
+    bench.print(output)
+    bench.wait(30ms)
+  }
+
+  bench.answer("\r", "")
+  bench.answer("\r", warn("Too wet to sign"))
+  expect bench.gone() == []
+}
+
+test "a warning that has gone leaves behind what's still on its row" {
+  var bench = wide_form()
+  bench.say(30, 0, "Lid: [    ] ERROR bad lid")
+  bench.say(30, 11, "\u{1b}[K")
+  expect bench.gone() == ["ERROR bad lid"]
+}
