@@ -1,6 +1,6 @@
 // Reading the whole form as a list of entries.
 import ./drawn { Drawn, drawn_fields, places_of, span_of }
-import ./grid { Cell, Grid, Span, text_of }
+import ./grid { Cell, Grid, Point, Span, text_of }
 import ./label { trimmed }
 import ./news { Phrase, is_red, sounds_alarming }
 import ./phrases { letters_of, phrases_in }
@@ -9,7 +9,8 @@ import ./undrawn { Item, colon_prompt_in, items_in, listed }
 
 pub data Entry {
   text: Text,
-  place: Size = 0,
+  place: Point? = none,  // Where it is on the form.
+  label: Text? = none,
   is_empty: Bool = false,  // It's a field with no value.
   is_warning: Bool = false,
 }
@@ -31,10 +32,10 @@ pub fn entries_on(form: Grid, warnings: [List<Phrase>]) -> List<Entry> {
   }
 
   for warning in in_fields { lister.flag(warning) }
-  lister.found.map(each => copy each.entry).sorted_by(entry => entry.place)
+  lister.found.sorted_by(each => each.sources[0].start).map(each => copy each.entry)
 }
 
-// An entry, and where its text comes from.
+// An entry, and where its text comes from. It's listed by the first of those places.
 data Found { entry: Entry, sources: List<Span> }
 
 fn Found.overlaps(self, spans: [Span]) -> Bool {
@@ -55,9 +56,9 @@ fn Lister.add_drawn(edit self, field: Drawn) {
   }
 
   label = field.labels.map(each => text_of(each.text)).join(" / ")
-  place = field.span.start
+  place = @sheet.point(field.span.start)
   entry = if field.kind is :box {
-    Entry { text: "{@sheet.text(field.span)} {label}".trim_end(), place }
+    Entry { text: "{@sheet.text(field.span)} {label}".trim_end(), place, label }
   } else if label.is_empty() and field.value is not none {
     Entry { text: @sheet.text(field.span), place }
   } else {
@@ -66,14 +67,14 @@ fn Lister.add_drawn(edit self, field: Drawn) {
 
   @found.push(Found {
     entry,
-    sources: field.labels.map(each => span_of(each, @sheet)) + [field.span],
+    sources: [field.span] + field.labels.map(each => span_of(each, @sheet)),
   })
 }
 
-fn field_entry(label: Str, value: Text?, place: Size) -> Entry {
+fn field_entry(label: Str, value: Text?, place: Point) -> Entry {
   shown = value else "(empty)"
   text = if label.is_empty() { copy shown } else { "{label}: {shown}" }
-  Entry { text, place, is_empty: value is none }
+  Entry { text, place, label, is_empty: value is none }
 }
 
 // Returns false if it doesn't get an entry of its own, since it may be a label or a value.
@@ -95,7 +96,7 @@ fn Lister.add_warning(edit self, phrases: [Phrase]) -> Bool {
   is_alarming = sounds_alarming(text) or parts.any(part => part.of(@rest).any(is_red))
   if not is_alarming or @may_be_in_field(parts) { return false }
   for at in parts.flat_map(part => part.places()) { @rest[at] = listed }
-  entry = Entry { text, place: parts[0].start, is_warning: true }
+  entry = Entry { text, place: @sheet.point(parts[0].start), is_warning: true }
   @found.push(Found { entry, sources: parts })
   true
 }
@@ -128,13 +129,13 @@ fn Lister.add_item(edit self, item: Item) {
   match item {
     :text(span) | :unclear(span) => if not @is_only_label(span) {
       @found.push(Found {
-        entry: Entry { text: @sheet.text(span), place: span.start },
+        entry: Entry { text: @sheet.text(span), place: @sheet.point(span.start) },
         sources: [span],
       })
     }
     :prompt(span, value) => if value is not none or not @is_only_label(span) {
       label = text_of(trimmed(span.of(@sheet.cells)))
-      entry = field_entry(label, value.map(each => @sheet.text(each)), span.start)
+      entry = field_entry(label, value.map(each => @sheet.text(each)), @sheet.point(span.start))
       @found.push(Found { entry, sources: [Span { ..span, end: value?.end else span.end }] })
     }
   }

@@ -1,5 +1,6 @@
 // The list that the courier reads before signing, cut into lines that fit the handheld.
 import extra/tui
+import ./anchor
 import ./entries { Entry }
 import ./grid { Cell, Span, cells_of }
 import ./picture { Handheld, Picture }
@@ -75,6 +76,23 @@ fn ReadBack.problems(self) -> List<Size> {
     Line { entry, cells } = @lines[at]
     cells.start == 0 and (@entries[entry].is_empty or @entries[entry].is_warning)
   })
+}
+
+// Takes the entries that there are now. The one on the first line stays there.
+pub fn ReadBack.update(edit self, listed: [Entry]) {
+  var next = ReadBack.new(listed, @handheld)
+  entry = @lines[@top].entry
+  next.top = match anchor.follow(@entries, entry, next.entries) {
+    :same(at) => min(next.start_of(at) + (@top - @start_of(entry)), next.start_of(at + 1) - 1)
+    :next(at) => next.start_of(at)
+  }
+
+  self = next
+}
+
+// Returns how many lines come before an entry.
+fn ReadBack.start_of(self, entry: Size) -> Size {
+  @lines.partition_point(line => line.entry < entry)
 }
 
 // The first line still has the same words.

@@ -1,4 +1,4 @@
-import ./bench { Bench, list_keys, pan_key, seal_form }
+import ./bench { Bench, list_keys, pan_key, seal_form, title }
 import ./helpers { at }
 
 const up = "\u{1b}[A"
@@ -146,4 +146,54 @@ test "Right and Left bring the next or previous empty field to the first line" {
 test "a count that the top line cuts has its mark" {
   bench = reading("Lid: [  ]\r\n".repeat(12), Handheld { columns: 9, rows: 3 })
   expect bench.lines()[0] == " Empty 1…"
+}
+
+test "a repaint doesn't disturb the list, and its first entry stays as the form changes" {
+  var bench = seal_form()
+  bench.press("{list_keys}{right}{right}")
+  before = bench.relay.picture()
+  expect bench.listed()[0] == "Weight: (empty)"
+  rows: List<Text> = [title, "", "Seal: [        ]", "", "Weight: [        ]"]
+  bench.print("\u{1b}[2J")
+  for row in 0..43 {
+    bench.print(at(row, 2) + (rows.get(row) else ""))
+    bench.wait(50ms)
+    expect bench.relay.picture() == before
+  }
+
+  bench.print("{at(1, 2)}Saved{at(4, 11)}312{at(2, 9)}")
+  bench.wait(1s)
+  expect bench.lines()[..2] == [" Empty 1, warnings 0", " Weight: 312"]
+  bench.relay.resize(Handheld { columns: 16, rows: 4 })
+  expect bench.listed()[0] == "Weight: 312"
+}
+
+test "the first entry stays when the form scrolls, and the next takes its place if it goes" {
+  var bench = reading(
+    "Report\r\n\nLid: 1\r\nBase: 2\r\n 99\r\nSide: 4\r\nTop: 5{at(20, 0)}",
+    Handheld { columns: 26, rows: 3 },
+  )
+  bench.press(down + down)
+  steps: List<(Text, Text)> = [
+    ("{at(1, 0)}\u{1b}[M{at(2, 6)}7", "Base: 7"),
+    ("{at(1, 10)}New{at(2, 0)}\u{1b}[K", "99"),
+    ("{at(3, 0)}100", "100"),
+    ("{at(3, 0)}\u{1b}[M", "Side: 4"),
+    ("{at(3, 0)}\u{1b}[J", "(end)"),
+    ("{at(9, 0)}More", "(end)"),
+  ]
+  for (output, first) in steps {
+    bench.say(0, 0, output)
+    expect bench.listed() == [first]
+  }
+}
+
+test "a warning stays at the same line as it counts, and is next once it has gone" {
+  var bench = seal_form()
+  bench.say(41, 0, "WARNING: you will be logged out in 10 s")
+  bench.press("{list_keys}{right}{right}{right}{down}")
+  bench.say(41, 35, "9 s ")
+  expect bench.listed()[0] == "←logged out in 9 s"
+  bench.say(41, 0, "\u{1b}[K")
+  expect bench.listed()[0] == "Gone: WARNING: you will→"
 }

@@ -240,6 +240,7 @@ fn Relay.look(edit self, now: MonotonicTime) {
       }
 
       if not @viewer.focus.field.is_same(typing.field) { @messages.leave_field() }
+      if @viewer.read_back is not none { @viewer.update_list(@entries()) }
     }
   }
 }

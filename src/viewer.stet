@@ -156,6 +156,10 @@ pub fn Viewer.start_reading(edit self, entries: [Entry]) {
   @read_back = ReadBack.new(entries, @handheld)
 }
 
+pub fn Viewer.update_list(edit self, entries: [Entry]) {
+  if edit @read_back is some(list) { list.update(entries) }
+}
+
 pub fn Viewer.move_list(edit self, motion: Motion) {
   if edit @read_back is some(list) { list.move(motion) }
 }
