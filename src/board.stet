@@ -31,7 +31,7 @@ pub type Board {
   pub readonly on_screen: List<Phrase> = [],  // All the text on the last screen that was read.
   settled: List<Posting> = [],                // Those on the last screen that settled.
   erased: List<Posting> = [],                 // The warnings that have gone since the last report.
-  wraps: Wraps = Wraps {},                    // Those on the last screen that settled.
+  pub readonly wraps: Wraps = Wraps {},       // Those on the last screen that settled.
   // What the last popup covered, and the messages that there were then.
   covered: Set<Phrase> = Set(),
   covered_stories: List<Story> = [],

@@ -6,6 +6,7 @@ import ./news { Phrase, is_red, sounds_alarming }
 import ./phrases { letters_of, phrases_in }
 import ./sheet { Sheet }
 import ./undrawn { Item, colon_prompt_in, items_in, listed }
+import ./wrap { Wraps }
 
 pub data Entry {
   text: Text,
@@ -16,8 +17,8 @@ pub data Entry {
 }
 
 // Returns the form's entries in reading order. `warnings` has the phrases of each one on it.
-pub fn entries_on(form: Grid, warnings: [List<Phrase>]) -> List<Entry> {
-  sheet = Sheet.of(form)
+pub fn entries_on(form: Grid, wraps: Wraps, warnings: [List<Phrase>]) -> List<Entry> {
+  sheet = Sheet.of(form, wraps)
   var lister = Lister { sheet, rest: sheet.cells, is_label: List.filled(sheet.cells.size, false) }
   warning_spans = warnings.flat_map(phrases => phrases.map(phrase => sheet.span_of(phrase)))
   for field in drawn_fields(sheet, warning_spans) { lister.add_drawn(field) }

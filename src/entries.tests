@@ -170,3 +170,25 @@ test "a dismissed warning counts once, even if it grows or is partly erased" {
   report = bench.report()
   expect report[0] == "Empty 2, warnings 1" and report.has(entry)
 }
+
+test "text that wraps is one entry, whether or not it's a message" {
+  (head, tail) =
+    each(("Insured for 125", "0000 EUR"), ("Handle with ca", "re"), ("Seal: [A12", "34]"))
+  output = "{at(9, 80 - head.size)}{head}{each("", "\r\n")}{tail}"
+  entry = (head + tail).replace("[", "").replace("]", "")
+  var bench = form_with(report_page + output + at(2, 7))
+  bench.say(12, 0, "Saved")
+  expect bench.entries().has(entry) and report_after(0, 0, output)[1..] == [entry]
+}
+
+test "a value that I type past the edge is one entry" {
+  var bench = form_with("{report_page}{at(9, 66)}Notes: ")
+  for char in "lid is dented".chars { bench.exchange("{char}", "{char}") }
+  expect bench.entries().last() == "Notes: lid is dented"
+}
+
+test "texts that only meet at the edge stay apart" {
+  var bench = form_with("{report_page}{at(9, 74)}Page A{at(2, 7)}")
+  bench.say(10, 0, "Ready")
+  expect bench.entries().last_items(2) == ["Page A", "Ready"]
+}

@@ -197,3 +197,21 @@ test "a warning stays at the same line as it counts, and is next once it has gon
   bench.say(41, 0, "\u{1b}[K")
   expect bench.listed()[0] == "Gone: WARNING: you will→"
 }
+
+test "warnings that come while the list is open get their turns, and are listed at a rest" {
+  var bench = seal_form(handheld: handheld)
+  bench.press(list_keys)
+  bench.print("\u{1b}7{at(3, 2)}ERROR bad seal\u{1b}8")
+  bench.wait(100ms)
+  bench.say(3, 0, "\u{1b}[K")
+  bench.wait(2499ms)
+  expect bench.bottom_line() == " ERROR bad seal"
+  bench.wait(1ms)
+  expect bench.bottom_line() == ""
+  expect bench.whole_list().last_items(2) == ["Gone: ERROR bad seal", "(end)"]
+
+  bench.say(40, 111, "WARNING: cover is 1250000 EUR")
+  expect bench.lines()[0] == " Empty 2, warnings 1"
+  expect bench.whole_list().last_items(4)
+    == ["WARNING: cover is→", "←1250000 EUR", "Gone: ERROR bad seal", "(end)"]
+}

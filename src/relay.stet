@@ -269,7 +269,8 @@ fn Relay.recall_warnings(edit self) {
 
 // Returns what there was to read back at the last rest.
 fn Relay.entries(self) -> List<Entry> {
-  entries_on(@viewer.settled_form, @history.on_form) + @history.gone.entries()
+  entries_on(@viewer.settled_form, @messages.board.wraps, @history.on_form)
+    + @history.gone.entries()
 }
 
 // Returns how far the courier may have typed in the active field since it was last shown.

@@ -2,14 +2,25 @@
 import extra/tui
 import ./grid { Cell, Grid, Point, Span, text_of }
 import ./news { Phrase }
+import ./wrap { Wraps }
 
-pub data Sheet { form: Grid, cells: List<Cell>, lines: List<Span> }
+pub data Sheet {
+  form: Grid,
+  cells: List<Cell>,
+  lines: List<Span>,  // Each is a row, with those that its text wraps on to.
+}
 
-pub fn Sheet.of(form: Grid) -> Sheet {
-  lines = List.filled_by(form.rows.size, row => Span {
-    start: row * form.width,
-    end: (row + 1) * form.width,
-  })
+pub fn Sheet.of(form: Grid, wraps: Wraps) -> Sheet {
+  wrapped = wraps.all_rows(form)
+  var lines = List<Span>()
+  for row in 0..form.rows.size {
+    end = (row + 1) * form.width
+    if row > 0 and wrapped.has(row - 1) {
+      lines[lines.size - 1].end = end
+    } else {
+      lines.push(Span { start: row * form.width, end })
+    }
+  }
 
   rows = form.rows.map(without_drawn_cursor)
   Sheet { cells: rows.join([]), form: Grid { ..form, rows }, lines }

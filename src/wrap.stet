@@ -2,12 +2,13 @@
 import unicode
 import ./field { brackets_in, has_same_shading, shaded_field }
 import ./grid { Cell, Grid, text_of }
-import ./news { Phrase, sounds_alarming }
+import ./news { Phrase, phrases_on, sounds_alarming }
 import ./prompts { is_field, is_prompt }
 import ./view { Focus }
 
 pub data Wraps {
-  rows: Set<Size> = Set(),  // Those whose text goes on in the next.
+  rows: Set<Size> = Set(),       // Those whose text goes on in the next.
+  page_rows: Set<Size> = Set(),  // Those that did so on a new page, and aren't messages.
   // The text that has come before a break in a number, and after one, while it's on the screen.
   cut_at_end: Set<Text> = Set(),
   cut_at_start: Set<Text> = Set(),
@@ -56,7 +57,7 @@ pub fn Wraps.after(
   parts: [Phrase],
   age_of: fn(Phrase) -> Age,
 ) -> Wraps {
-  var next = Wraps { ..self, rows: Set() }
+  var next = Wraps { ..self, rows: Set(), page_rows: Set() }
   next.cut_at_end.retain(text => parts.any(part => part.text == text))
   next.cut_at_start.retain(text => parts.any(part => part.text == text))
 
@@ -70,7 +71,12 @@ pub fn Wraps.after(
       and not before.wrapped_rows.has(head.row)
       and not (is_in_active_field(head, typing) or is_in_active_field(tail, typing))
 
-    is_joined = match (age_of(head), age_of(tail)) {
+    ages = (age_of(head), age_of(tail))
+    if ages is (:unchanged, :unchanged) and @page_rows.has(head.row) {
+      next.page_rows.add(head.row)
+    }
+
+    is_joined = match ages {
       (:unchanged, :unchanged) => @rows.has(head.row)
       (:new, :new) => is_prose(head, tail, before, after)
       else => (@rows.has(head.row) or was_printed_across) and is_prose(head, tail, before, after)
@@ -102,7 +108,24 @@ pub fn Wraps.on_new_page(self, form: Grid, messages: [Phrase]) -> Wraps {
   rows.retain(
     row => breaks_number(form, row) or messages.any(phrase => phrase.row <= row < phrase.last_row())
   )
-  Wraps { ..self, rows }
+  Wraps { ..self, rows, page_rows: @page_rows.union(@rows.difference(rows)) }
+}
+
+// Returns every row whose text goes on in the next, whether or not it's a message. What the courier
+// types may wrap too.
+pub fn Wraps.all_rows(self, form: Grid) -> Set<Size> {
+  var rows = @rows.union(@page_rows)
+  blank = Grid { ..form, rows: List.filled(form.rows.size, List.filled(form.width, Cell {})) }
+  parts = phrases_on(form)
+  for at in 1..parts.size {
+    (head, tail) = (parts[at - 1], parts[at])
+    is_printed_across = form.wrapped_rows.has(head.row)
+      and tail.row == head.row + 1
+      and gap_between(head, tail, form) <= 1
+    if is_printed_across and is_prose(head, tail, blank, form) { rows.add(head.row) }
+  }
+
+  rows
 }
 
 // Returns how many cells come between a row's last phrase and the next row's first.
