@@ -210,3 +210,8 @@ pub fn Drawn.own_places(self, sheet: Sheet) -> List<Size> {
 
   places
 }
+
+// Returns the places of its brackets and padding.
+pub fn Drawn.frame(self) -> List<Size> {
+  @span.places().filter(place => not (@value is some(value) and value.has(place)))
+}

@@ -1,6 +1,6 @@
 // Reading the whole form as a list of entries.
 import ./drawn { Drawn, drawn_fields, places_of, span_of }
-import ./grid { Cell, Grid, Point, Span, text_of }
+import ./grid { Cell, Grid, Point, Span }
 import ./label { trimmed }
 import ./news { Phrase, is_red, sounds_alarming }
 import ./phrases { letters_of, phrases_in }
@@ -18,10 +18,13 @@ pub data Entry {
 
 // Returns the form's entries in reading order. `warnings` has the phrases of each one on it.
 pub fn entries_on(form: Grid, wraps: Wraps, warnings: [List<Phrase>]) -> List<Entry> {
-  sheet = Sheet.of(form, wraps)
-  var lister = Lister { sheet, rest: sheet.cells, is_label: List.filled(sheet.cells.size, false) }
+  var sheet = Sheet.of(form, wraps)
   warning_spans = warnings.flat_map(phrases => phrases.map(phrase => sheet.span_of(phrase)))
-  for field in drawn_fields(sheet, warning_spans) { lister.add_drawn(field) }
+  fields = drawn_fields(sheet, warning_spans)
+  sheet.cut_at_frames(Set.of(fields.flat_map(field => field.frame())))
+
+  var lister = Lister { sheet, rest: sheet.cells, is_label: List.filled(sheet.cells.size, false) }
+  for field in fields { lister.add_drawn(field) }
 
   var in_fields = List<List<Phrase>>()
   for warning in warnings {
@@ -56,7 +59,7 @@ fn Lister.add_drawn(edit self, field: Drawn) {
     for at in places_of(label, @sheet) { @is_label[at] = true }
   }
 
-  label = field.labels.map(each => text_of(each.text)).join(" / ")
+  label = field.labels.map(each => @sheet.text_as(span_of(each, @sheet), each.text)).join(" / ")
   place = @sheet.point(field.span.start)
   entry = if field.kind is :box {
     Entry { text: "{@sheet.text(field.span)} {label}".trim_end(), place, label }
@@ -135,7 +138,7 @@ fn Lister.add_item(edit self, item: Item) {
       })
     }
     :prompt(span, value) => if value is not none or not @is_only_label(span) {
-      label = text_of(trimmed(span.of(@sheet.cells)))
+      label = @sheet.text_as(span, trimmed(span.of(@sheet.cells)))
       entry = field_entry(label, value.map(each => @sheet.text(each)), @sheet.point(span.start))
       @found.push(Found { entry, sources: [Span { ..span, end: value?.end else span.end }] })
     }

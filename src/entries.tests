@@ -192,3 +192,30 @@ test "texts that only meet at the edge stay apart" {
   bench.say(10, 0, "Ready")
   expect bench.entries().last_items(2) == ["Page A", "Ready"]
 }
+
+test "a number that's spread over several entries is marked in each" {
+  expect entries_in("Weight: [12 ].[5 ]  Size [12] [30]  Seal 2 [44]")
+    == ["Weight: 12…", ".", "Weight: …5", "Size: 12", "Size: 30", "Seal 2: 44"]
+  expect entries_in("Total: {underlined("12")}.50\n\nSeal: 12 34 Lid:")
+    == ["Total: 12…", "….50", "Seal: 12…", "…34 Lid: (empty)"]
+}
+
+test "however a wrapped number comes apart, no part of it looks whole" {
+  number = each("1250000", "1,250.75", "1 250 000")
+  (split, opening) = (each(1..number.size), each("Cover ", "Cover: ", "Error: "))
+  head = "{at(9, 80 - opening.size - split)}{opening}{number[..split]}"
+  tail = "{at(10, 0)}{number[split..]} EUR"
+  var bench = form_with(report_page + at(2, 7))
+  for output in each(
+    [head, tail, ""],
+    [head + tail, "{at(9, 0)}\u{1b}[K", ""],
+    [head, tail, "{at(10, 0)}\u{1b}[K"],
+  ) {
+    bench.say(0, 0, output)
+  }
+
+  for entry in bench.entries()
+      .filter(entry => entry.contains("EUR") or entry.contains(opening.trim())) {
+    expect entry.contains(number) or entry.contains("…")
+  }
+}

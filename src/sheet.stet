@@ -1,13 +1,15 @@
 // The form's cells in reading order. A place is a cell's position in that order.
 import extra/tui
 import ./grid { Cell, Grid, Point, Span, text_of }
-import ./news { Phrase }
-import ./wrap { Wraps }
+import ./news { Phrase, phrases_on }
+import ./wrap { Wraps, marked, meet_in_number }
 
 pub data Sheet {
   form: Grid,
   cells: List<Cell>,
   lines: List<Span>,  // Each is a row, with those that its text wraps on to.
+  // The edges that are inside a number, though its digits aren't side by side.
+  cuts: Set<Size> = Set(),
 }
 
 pub fn Sheet.of(form: Grid, wraps: Wraps) -> Sheet {
@@ -23,7 +25,14 @@ pub fn Sheet.of(form: Grid, wraps: Wraps) -> Sheet {
   }
 
   rows = form.rows.map(without_drawn_cursor)
-  Sheet { cells: rows.join([]), form: Grid { ..form, rows }, lines }
+  var sheet = Sheet { cells: rows.join([]), form: Grid { ..form, rows }, lines }
+  for phrase in phrases_on(form) {
+    span = sheet.span_of(phrase)
+    if wraps.cuts_start(phrase, form) { sheet.cuts.add(span.start) }
+    if wraps.cuts_end(phrase, form) { sheet.cuts.add(span.end) }
+  }
+
+  sheet
 }
 
 // One reversed cell is likelier to be a cursor than a field, and would split the field it's in.
@@ -65,4 +74,32 @@ pub fn Sheet.unpadded(self, span: Span) -> Span? {
   Span { start: first, end: last + 1 }.shifted(span.start)
 }
 
-pub fn Sheet.text(self, span: Span) -> Text { text_of(span.of(@cells)) }
+// Finds the numbers that are spread over several fields, such as [12 ].[5 ]. `frames` are the
+// places of the fields' brackets and padding.
+pub fn Sheet.cut_at_frames(edit self, frames: Set<Size>) {
+  for line in copy @lines {
+    places = line.places().filter(place => not frames.has(place))
+    for at in 1..places.size {
+      if places[at] == places[at - 1] + 1 { continue }
+      before = places[..at].last_items(2).map(place => copy @cells[place])
+      after = places[at..].first_items(2).map(place => copy @cells[place])
+      is_spaced = @cells[places[at - 1]].char == ' ' or @cells[places[at]].char == ' '
+      if meet_in_number(before, after) and not is_spaced {
+        @cuts.extend([Size(places[at - 1] + 1), places[at]])
+      }
+    }
+  }
+}
+
+// All of the form's text that's listed comes through here, so that part of a number never looks
+// whole. `shown` is as much of the span as is to be listed.
+pub fn Sheet.text_as(self, span: Span, shown: [Cell]) -> Text {
+  has_digit = shown.any(cell => cell.is_digit())
+  marked(text_of(shown), has_digit and @is_cut(span.start), has_digit and @is_cut(span.end))
+}
+
+pub fn Sheet.text(self, span: Span) -> Text { @text_as(span, span.of(@cells)) }
+
+fn Sheet.is_cut(self, edge: Size) -> Bool {
+  @cuts.has(edge) or meet_in_number(@cells[..edge], @cells[edge..])
+}

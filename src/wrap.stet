@@ -94,11 +94,22 @@ pub fn Wraps.after(
 
 // Returns a phrase's text, with a mark at each end where the form's edge may have cut a number.
 pub fn Wraps.marked_text(self, phrase: Phrase, form: Grid) -> Text {
-  first = text_of(phrase.span.of(form.rows[phrase.row]))
-  last = text_of(phrase.last_span().of(form.rows[phrase.last_row()]))
-  left = if phrase.span.start <= 1 and @cut_at_start.has(first) { "…" } else { "" }
-  right = if phrase.reaches_edge(form) and @cut_at_end.has(last) { "…" } else { "" }
-  "{left}{phrase.text}{right}"
+  marked(phrase.text, @cuts_start(phrase, form), @cuts_end(phrase, form))
+}
+
+pub fn marked(text: Str, is_start_cut: Bool, is_end_cut: Bool) -> Text {
+  left = if is_start_cut { "…" } else { "" }
+  right = if is_end_cut { "…" } else { "" }
+  "{left}{text}{right}"
+}
+
+pub fn Wraps.cuts_start(self, phrase: Phrase, form: Grid) -> Bool {
+  phrase.span.start <= 1 and @cut_at_start.has(text_of(phrase.span.of(form.rows[phrase.row])))
+}
+
+pub fn Wraps.cuts_end(self, phrase: Phrase, form: Grid) -> Bool {
+  phrase.reaches_edge(form)
+    and @cut_at_end.has(text_of(phrase.last_span().of(form.rows[phrase.last_row()])))
 }
 
 // On a new page, a heading may only happen to touch the row below, which later has a message. So
@@ -173,10 +184,12 @@ fn begins_sentence(tail: Phrase, head: Phrase, form: Grid) -> Bool {
   unicode.is_upper(start[0]) and not is_in_capitals
 }
 
-// Whether a row and the next meet between two digits, with at most a separator there.
 fn breaks_number(form: Grid, row: Size) -> Bool {
-  upper = form.rows[row]
-  lower = form.rows[row + 1]
+  meet_in_number(form.rows[row], form.rows[row + 1])
+}
+
+// Whether some cells and the next meet between two digits, with at most a separator there.
+pub fn meet_in_number(upper: [Cell], lower: [Cell]) -> Bool {
   left = upper.last_items(2).reversed().find_where(cell => cell.is_digit()) else return false
   right = lower.first_items(2).find_where(cell => cell.is_digit()) else return false
   between = upper.last_items(left) + lower.first_items(right)
