@@ -1,12 +1,15 @@
 // The warnings for the read-back, whether or not they've been shown or dismissed.
-import ./board { Board, Posting }
+import ./board { Board, Change, Posting }
 import ./gone { Gone }
+import ./label { Field }
 import ./news { Phrase }
+import ./typed { Typed }
 
 data Warning {
   posting: Posting,
   has_settled: Bool = false,
-  left: Size? = none,  // The look that first missed it. Only a rest can tell that it has gone.
+  is_typed: Bool = false,  // The board has mistaken the courier's own words for it.
+  left: Size? = none,      // The look that first missed it. Only a rest can tell that it has gone.
 }
 
 // Returns the screen's phrases that still have its words, if that leaves anything alarming.
@@ -33,9 +36,11 @@ pub type History {
 pub fn History.new() -> History { History {} }
 
 // Call this whenever the board has read a screen.
-pub fn History.note(edit self, board: Board, is_settled: Bool) {
+pub fn History.note(edit self, board: Board, change: Change, typed: Typed) {
+  is_settled = change.is_settled
   @looks += 1
-  for warning in @follow(board, is_settled) {
+  for warning in @follow(board, change, typed) {
+    if warning.is_typed { continue }
     if board.has_erased(warning.posting.id) { @bury(warning, board) }
     if warning.has_settled and warning.remains(board) is not none {
       @strays.push(Warning { ..warning, left: none })
@@ -59,16 +64,25 @@ pub fn History.note(edit self, board: Board, is_settled: Bool) {
 }
 
 // Takes the warnings that the board has now, and returns those that it no longer has.
-fn History.follow(edit self, board: Board, is_settled: Bool) -> List<Warning> {
+fn History.follow(edit self, board: Board, change: Change, typed: Typed) -> List<Warning> {
   var earlier = Map.of(replace(edit @followed, []), each => (each.posting.id, copy each))
   for posting in board.postings {
     if not posting.story.is_warning() { continue }
-    known = earlier.swap_remove(posting.id) else Warning { posting }
+    known = earlier.swap_remove(posting.id)
+    is_typed = if known is some(same) and same.posting.story == posting.story {
+      same.is_typed
+    } else {
+      posting.story.warning.all(
+        phrase => not phrase.is_warning or typed.explains(phrase, change.after)
+      )
+    }
+
     is_there = posting.story.warning.any(phrase => phrase.is_within(board.on_screen))
     @followed.push(Warning {
       posting,
-      has_settled: is_settled or known.has_settled,
-      left: if is_there { none } else { known.left else @looks },
+      has_settled: change.is_settled or (known?.has_settled else false),
+      is_typed,
+      left: if is_there { none } else { known?.left else @looks },
     })
   }
 
@@ -82,11 +96,20 @@ fn History.bury(edit self, warning: Warning, board: Board) {
   }
 }
 
+// Whether there's a warning in a field that the courier didn't type.
+pub fn History.has_warning_in(self, field: Field) -> Bool {
+  @on_form.any(
+    phrases => phrases.any(
+      phrase => phrase.span_on(field.row) is some(span) and span.overlaps(field.columns)
+    )
+  )
+}
+
 // A dismissed warning that has grown is followed twice, and only the later one counts.
 fn History.warnings_on(self, board: Board) -> List<List<Phrase>> {
   (@followed + @strays).filter_map(warning => {
     is_outgrown = warning.posting.is_dismissed
       and @followed.any(later => later.posting.id > warning.posting.id and later.overlaps(warning))
-    if is_outgrown { none } else { warning.remains(board) }
+    if is_outgrown or warning.is_typed { none } else { warning.remains(board) }
   })
 }

@@ -12,6 +12,7 @@ import ./pacer { Look, Pacer, answer_time }
 import ./phrases { letters_of }
 import ./picture { Handheld, Picture }
 import ./trail { Echo }
+import ./typed { Typed }
 import ./typist { Place, Typist, with_trail }
 import ./view { Focus }
 import ./viewer { Viewer }
@@ -38,6 +39,7 @@ pub type Relay {
   recall_time: MonotonicTime? = none,    // When a cursor that Enter didn't move will have rested.
   typist: Typist = Typist.new(),
   messages: Messages = Messages.new(),
+  typed: Typed = Typed.new(),
   history: History = History.new(),
   pub readonly viewer: Viewer,
 }
@@ -220,8 +222,9 @@ fn Relay.look(edit self, now: MonotonicTime) {
   verdict = @pacer.judge(look, now)
   if is_pause or verdict is not :wait {
     is_settled = verdict is :settle
-    @messages.notice(Change { before, after: form, typing, is_settled, is_pause })
-    @history.note(@messages.board, is_settled)
+    change = Change { before, after: form, typing, is_settled, is_pause }
+    @messages.notice(change)
+    @history.note(@messages.board, change, @typed)
   }
 
   if verdict is not :wait { @messages.catch_up() }
@@ -239,7 +242,13 @@ fn Relay.look(edit self, now: MonotonicTime) {
         @viewer.settle(form, cursor, has_new_prompt)
       }
 
-      if not @viewer.focus.field.is_same(typing.field) { @messages.leave_field() }
+      field = @viewer.focus.field
+      if not field.is_same(typing.field) {
+        @messages.leave_field()
+      } else if not @history.has_warning_in(field) {
+        @typed.note_field(field.columns.of(form.rows[field.row]))
+      }
+
       if @viewer.read_back is not none { @viewer.update_list(@entries()) }
     }
   }
@@ -255,15 +264,16 @@ fn Relay.recall_warnings(edit self) {
   form = @viewer.settled_form
   @recall_time = none
   @messages.recall(form)
-  @messages.notice(Change {
+  change = Change {
     before: form,
     after: form,
     typing: @viewer.focus,
     is_settled: true,
     is_pause: true,
-  })
+  }
 
-  @history.note(@messages.board, is_settled: true)
+  @messages.notice(change)
+  @history.note(@messages.board, change, @typed)
   @messages.catch_up()
 }
 
@@ -317,9 +327,11 @@ fn Relay.route_keys(edit self, now: MonotonicTime) -> List<u8> {
         }
 
         @messages.note_key(text_typed(event))
+        if is_backspace(event) { @typed.erase() } else { @typed.add(text_typed(event)) }
         bytes = encode(event, @pane)
         if is_command(event) and not bytes.is_empty() {
           @messages.note_command(@pacer.is_in_burst())
+          if event is not :paste(_) { @typed.end_value() }
         }
 
         if has_enter(event) and @messages.note_enter() { @recall_time = now + @pacer.settle_time }
@@ -369,6 +381,10 @@ fn text_typed(event: tui.Event) -> Text {
 fn has_enter(event: tui.Event) -> Bool {
   event is :key(:enter, :plain) | :key(:char('j'), :ctrl)
     or text_typed(event).chars.any(char => char is '\r' | '\n')
+}
+
+fn is_backspace(event: tui.Event) -> Bool {
+  event is :key(:backspace, :plain) | :key(:char('h'), :ctrl)
 }
 
 // Whether an event is anything but characters or Backspace.
