@@ -6,6 +6,7 @@ import ./news { sounds_alarming }
 import ./phrases { run_around }
 import ./sheet { Sheet }
 import ./tick_box { boxes_in }
+import ./typed { is_masked }
 import ./undrawn { colon_prompt_in }
 
 pub type Kind = box | bracketed | shaded | underscored
@@ -91,8 +92,8 @@ fn runs_in(row: [Cell]) -> List<Span> {
 
 fn is_panel(sheet: Sheet, run: Span) -> Bool {
   text = sheet.unpadded(run) else return false
-  text.of(sheet.cells).any(cell => cell.is_border())
-    or (colon_prompt_in(sheet.cells, text) is some(prompt)
+  text.of(sheet.masked).any(cell => cell.is_border())
+    or (colon_prompt_in(sheet.masked, text) is some(prompt)
       and (prompt.end == text.end or not sheet.cells[run.start].style.underline))
 }
 
@@ -113,11 +114,12 @@ fn underscored_in(row: [Cell]) -> List<Span> {
 fn Drawn.at(sheet: Sheet, kind: Kind, span: Span) -> Drawn? {
   has_brackets = kind is :box | :bracketed
   inside = if has_brackets { Span { start: span.start + 1, end: span.end - 1 } } else { span }
-  if inside.start == inside.end { return none }
+  if inside.start == inside.end or (has_brackets and is_in_value(sheet, span)) { return none }
   found = Field.at(sheet.form, sheet.point(inside.start))
   field = Drawn { kind, span, value: value_in(sheet, inside), labels: found.sources }
   is_padded = field.value != inside
   is_field = match kind {
+    :shaded | :underscored if field.is_typed(sheet) and not field.labels.is_empty() => true
     // The top line takes "Dented ( )" for one piece of text.
     :box => sheet.places(found.row, found.columns).start == span.start
     :bracketed => is_padded or field.is_prompted(sheet) or not is_before_word(sheet, span)
@@ -130,10 +132,21 @@ fn Drawn.at(sheet: Sheet, kind: Kind, span: Span) -> Drawn? {
   if is_field { field } else { none }
 }
 
+fn Drawn.is_typed(self, sheet: Sheet) -> Bool {
+  @value is some(value) and value.of(sheet.masked).all(is_masked)
+}
+
+// Whether some brackets are only part of what's in another field.
+fn is_in_value(sheet: Sheet, span: Span) -> Bool {
+  is_masked(sheet.masked[span.start])
+    or (span.start > 0
+      and sheet.cells[span.start - 1..=span.start].all(cell => cell.style.underline))
+}
+
 // A warning may be shaded, or have brackets in it. But one may also be a field's value.
 fn Drawn.is_part_of(self, warning: Span, sheet: Sheet) -> Bool {
   value = @value else return false
-  if @kind is :box or not warning.overlaps(value) { return false }
+  if @kind is :box or @is_typed(sheet) or not warning.overlaps(value) { return false }
   label = @labels.first() else return true
   is_quoted = warning.start < @span.start
     and @span.end <= warning.end
@@ -166,7 +179,7 @@ fn is_alphanumeric_at(sheet: Sheet, place: Int) -> Bool {
 
 // An empty field may show a pattern, such as __/__/____ or a row of dots.
 fn value_in(sheet: Sheet, inside: Span) -> Span? {
-  cells = inside.of(sheet.cells)
+  cells = inside.of(sheet.masked)
   is_pattern = (cells.any(cell => cell.char == '_')
       and cells.all(cell => cell.char is '_' | ' ' | '/' | '-' | ':' | '.'))
     or (cells.size > 1 and cells.all(cell => cell.char == '.'))

@@ -2,9 +2,10 @@
 import ./drawn { Drawn, drawn_fields, places_of, span_of }
 import ./grid { Cell, Grid, Point, Span }
 import ./label { trimmed }
-import ./news { Phrase, is_red, sounds_alarming }
+import ./news { Phrase, sounds_alarming }
 import ./phrases { letters_of, phrases_in }
 import ./sheet { Sheet }
+import ./typed { Typed, is_alarming }
 import ./undrawn { Item, colon_prompt_in, items_in, listed }
 import ./wrap { Wraps }
 
@@ -17,13 +18,13 @@ pub data Entry {
 }
 
 // Returns the form's entries in reading order. `warnings` has the phrases of each one on it.
-pub fn entries_on(form: Grid, wraps: Wraps, warnings: [List<Phrase>]) -> List<Entry> {
-  var sheet = Sheet.of(form, wraps)
+pub fn entries_on(form: Grid, wraps: Wraps, typed: Typed, warnings: [List<Phrase>]) -> List<Entry> {
+  var sheet = Sheet.of(form, wraps, typed)
   warning_spans = warnings.flat_map(phrases => phrases.map(phrase => sheet.span_of(phrase)))
   fields = drawn_fields(sheet, warning_spans)
   sheet.cut_at_frames(Set.of(fields.flat_map(field => field.frame())))
 
-  var lister = Lister { sheet, rest: sheet.cells, is_label: List.filled(sheet.cells.size, false) }
+  var lister = Lister { sheet, rest: sheet.masked, is_label: List.filled(sheet.cells.size, false) }
   for field in fields { lister.add_drawn(field) }
 
   var in_fields = List<List<Phrase>>()
@@ -31,10 +32,7 @@ pub fn entries_on(form: Grid, wraps: Wraps, warnings: [List<Phrase>]) -> List<En
     if not lister.add_warning(warning) { in_fields.push(warning) }
   }
 
-  for line in sheet.lines {
-    for item in items_in(sheet, lister.rest, line) { lister.add_item(item) }
-  }
-
+  for item in items_in(sheet, lister.rest) { lister.add_item(item) }
   for warning in in_fields { lister.flag(warning) }
   lister.found.sorted_by(each => each.sources[0].start).map(each => copy each.entry)
 }
@@ -97,8 +95,7 @@ fn Lister.add_warning(edit self, phrases: [Phrase]) -> Bool {
     text.add(@sheet.text(part))
   }
 
-  is_alarming = sounds_alarming(text) or parts.any(part => part.of(@rest).any(is_red))
-  if not is_alarming or @may_be_in_field(parts) { return false }
+  if not parts.any(part => is_alarming(part.of(@rest))) or @may_be_in_field(parts) { return false }
   for at in parts.flat_map(part => part.places()) { @rest[at] = listed }
   entry = Entry { text, place: @sheet.point(parts[0].start), is_warning: true }
   @found.push(Found { entry, sources: parts })
@@ -140,7 +137,7 @@ fn Lister.add_item(edit self, item: Item) {
     :prompt(span, value) => if value is not none or not @is_only_label(span) {
       label = @sheet.text_as(span, trimmed(span.of(@sheet.cells)))
       entry = field_entry(label, value.map(each => @sheet.text(each)), @sheet.point(span.start))
-      @found.push(Found { entry, sources: [Span { ..span, end: value?.end else span.end }] })
+      @found.push(Found { entry, sources: [span, value else span] })
     }
   }
 }

@@ -279,7 +279,7 @@ fn Relay.recall_warnings(edit self) {
 
 // Returns what there was to read back at the last rest.
 fn Relay.entries(self) -> List<Entry> {
-  entries_on(@viewer.settled_form, @messages.board.wraps, @history.on_form)
+  entries_on(@viewer.settled_form, @messages.board.wraps, @typed, @history.on_form)
     + @history.gone.entries()
 }
 

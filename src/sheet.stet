@@ -2,17 +2,19 @@
 import extra/tui
 import ./grid { Cell, Grid, Point, Span, text_of }
 import ./news { Phrase, phrases_on }
+import ./typed { Typed }
 import ./wrap { Wraps, marked, meet_in_number }
 
 pub data Sheet {
   form: Grid,
   cells: List<Cell>,
-  lines: List<Span>,  // Each is a row, with those that its text wraps on to.
+  masked: List<Cell>,  // The same with what was typed masked, to tell how the form is laid out.
+  lines: List<Span>,   // Each is a row, with those that its text wraps on to.
   // The edges that are inside a number, though its digits aren't side by side.
   cuts: Set<Size> = Set(),
 }
 
-pub fn Sheet.of(form: Grid, wraps: Wraps) -> Sheet {
+pub fn Sheet.of(form: Grid, wraps: Wraps, typed: Typed) -> Sheet {
   wrapped = wraps.all_rows(form)
   var lines = List<Span>()
   for row in 0..form.rows.size {
@@ -25,7 +27,10 @@ pub fn Sheet.of(form: Grid, wraps: Wraps) -> Sheet {
   }
 
   rows = form.rows.map(without_drawn_cursor)
-  var sheet = Sheet { cells: rows.join([]), form: Grid { ..form, rows }, lines }
+  cells = rows.join([])
+  masked =
+    lines.flat_map(line => typed.mask(line.of(cells), cells[..line.start].last_items(form.width)))
+  var sheet = Sheet { cells, masked, form: Grid { ..form, rows }, lines }
   for phrase in phrases_on(form) {
     span = sheet.span_of(phrase)
     if wraps.cuts_start(phrase, form) { sheet.cuts.add(span.start) }
@@ -63,12 +68,12 @@ pub fn Sheet.span_of(self, phrase: Phrase) -> Span {
 }
 
 pub fn Sheet.search(self, spans_in: fn([Cell]) -> List<Span>) -> List<Span> {
-  @lines.flat_map(line => spans_in(line.of(@cells)).map(span => span.shifted(line.start)))
+  @lines.flat_map(line => spans_in(line.of(@masked)).map(span => span.shifted(line.start)))
 }
 
 // Returns a span without the spaces and underscores at its ends, or none if that's all it has.
 pub fn Sheet.unpadded(self, span: Span) -> Span? {
-  cells = span.of(@cells)
+  cells = span.of(@masked)
   first = try cells.find_where(cell => cell.char is not ' ' | '_')
   last = try cells.find_last_where(cell => cell.char is not ' ' | '_')
   Span { start: first, end: last + 1 }.shifted(span.start)

@@ -8,6 +8,7 @@ import ./news { Phrase, is_red, sounds_alarming }
 pub type Typed {
   values: Set<Text> = Set(),  // In lower case.
   current: Text = "",         // What has been typed since the last command.
+  shown: Text = "",           // What the field had at the last rest since then.
   is_typing: Bool = false,    // The last key was a character or Backspace.
 }
 
@@ -31,12 +32,13 @@ pub fn Typed.erase(edit self) {
 
 pub fn Typed.end_value(edit self) {
   @values.add(replace(edit @current, ""))
+  @values.add(replace(edit @shown, ""))
   @is_typing = false
 }
 
 // Takes the active field's cells at a rest. The keys alone don't tell what an edit has left there.
 pub fn Typed.note_field(edit self, cells: [Cell]) {
-  if @is_typing { @values.add(unicode.lower(text_of(cells).trim_chars(frame))) }
+  if @is_typing { @shown = unicode.lower(text_of(cells).trim_chars(frame)) }
 }
 
 const frame = ascii_set("[]_ ")
@@ -82,13 +84,17 @@ fn Typed.end_from(self, line: [Cell], start: Size) -> Size {
   for at in start..line.size {
     if not ends_value(line, at) { continue }
     text = unicode.lower(text_of(line[start..=at]))
-    if not (@current.starts_with(text) or @values.any(value => value.starts_with(text))) { break }
+    if not @has_value(value => value.starts_with(text)) { break }
 
     // A field may show only the start of what was typed. But "Seal:" isn't the start of a note.
-    if line[at].char != ':' or @current == text or @values.has(text) { end = at + 1 }
+    if line[at].char != ':' or @has_value(value => value == text) { end = at + 1 }
   }
 
   end
+}
+
+fn Typed.has_value(self, passes: fn(Str) -> Bool) -> Bool {
+  passes(@current) or passes(@shown) or @values.any(value => passes(value))
 }
 
 fn ends_value(line: [Cell], at: Size) -> Bool {

@@ -78,3 +78,20 @@ test "a warning that the form prints after my typing counts" {
   bench.exchange("\t", to_seal)
   expect bench.report()[0].ends_with("warnings 1")
 }
+
+test "whatever I type is its field's value" {
+  set_time_limit(120s)
+  value =
+    each("too wet!", "lid: wet", "A  12", "dented?", "see [3] (x) a|b", "---", "old oak", "破損 2")
+  var bench = form_with(page_with(each(Drawn.all), each(false, true)))
+  bench.exchange("{value}\t", value + to_seal)
+  expect bench.report()
+    == ["Empty 1, warnings 0", "Damage: {value}", "Seal: (empty)", "F10", "(end)"]
+}
+
+test "a note of mine doesn't hide a prompt with the same words" {
+  var bench =
+    form_with("{at(10, 0)}Lid:     Base:{page_with(:brackets, false).replace("\u{1b}[2J", "")}")
+  bench.type_in("base: wet")
+  expect bench.report()[0] == "Empty 3, warnings 0"
+}

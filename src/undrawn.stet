@@ -4,6 +4,7 @@ import ./grid { Cell, Span, text_of }
 import ./label { after_other_fields }
 import ./phrases { letters_of, phrases_in }
 import ./sheet { Sheet }
+import ./typed { is_masked }
 
 // What's `unclear` has a prompt in it, but there's no telling where that begins.
 pub type Item = text(Span) | unclear(Span) | prompt(label: Span, value: Span?)
@@ -11,8 +12,29 @@ pub type Item = text(Span) | unclear(Span) | prompt(label: Span, value: Span?)
 // This takes the place of a cell that has been listed. Like any border, it ends a phrase.
 pub const listed = Cell { char: '╳' }
 
-// `rest` has those of the sheet's cells that are still to be listed.
-pub fn items_in(sheet: Sheet, rest: [Cell], line: Span) -> List<Item> {
+// `rest` has those of the sheet's masked cells that are still to be listed.
+pub fn items_in(sheet: Sheet, rest: [Cell]) -> List<Item> {
+  var items = List<Item>()
+  for item in sheet.lines.flat_map(line => items_on(sheet, rest, line)) {
+    // Other text under a prompt may have nothing to do with it.
+    if item is :text(value)
+        and value.of(rest).all(is_masked)
+        and items.find_last_where(each => is_prompt_over(each, value, sheet)) is some(at)
+        and items[at] is :prompt(label, _) {
+      items[at] = :prompt(label, value)
+    } else {
+      items.push(item)
+    }
+  }
+
+  items
+}
+
+fn is_prompt_over(item: Item, value: Span, sheet: Sheet) -> Bool {
+  item is :prompt(label, none) and label.shifted(sheet.form.width).overlaps(value)
+}
+
+fn items_on(sheet: Sheet, rest: [Cell], line: Span) -> List<Item> {
   var items = List<Item>()
   for found in phrases_in(line.of(rest)) {
     phrase = found.shifted(line.start)
@@ -35,15 +57,15 @@ pub fn items_in(sheet: Sheet, rest: [Cell], line: Span) -> List<Item> {
 fn split(sheet: Sheet, phrase: Span) -> List<Item> {
   var items = List<Item>(), left = phrase
   loop {
-    label = prompt_in(sheet.cells, left) else return items + [Item.text(left)]
+    label = prompt_in(sheet.masked, left) else return items + [Item.text(left)]
     value = sheet.unpadded(Span { ..left, start: label.end })
       else return items + [Item.prompt(label, none)]
-    second = colon_prompt_in(sheet.cells, value) else return items + [Item.prompt(label, value)]
-    start = after_other_fields(sheet.cells, Span { ..left, end: second.end }).start
+    second = colon_prompt_in(sheet.masked, value) else return items + [Item.prompt(label, value)]
+    start = after_other_fields(sheet.masked, Span { ..left, end: second.end }).start
     if start > value.start {
       items.push(:prompt(label, Span { ..value, end: start - 1 }))
       left.start = start
-    } else if not second.of(sheet.cells).any(cell => cell.char == ' ') {
+    } else if not second.of(sheet.masked).any(cell => cell.char == ' ') {
       items.push(:prompt(label, none))
       left = value
     } else {
