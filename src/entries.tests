@@ -1,4 +1,5 @@
 import ./bench { Bench, dismiss_keys, list_keys }
+import ./grid { Cell, cells_of, text_of }
 import ./helpers { at, reversed }
 import ./picture { Handheld }
 
@@ -218,4 +219,137 @@ test "however a wrapped number comes apart, no part of it looks whole" {
       .filter(entry => entry.contains("EUR") or entry.contains(opening.trim())) {
     expect entry.contains(number) or entry.contains("…")
   }
+}
+
+// Each @ becomes a letter that's nowhere else, and each # some digits.
+const scraps: List<Text> = [
+  "@",
+  "@@",
+  "@ ",
+  "@:",
+  "@: ",
+  "#",
+  "#",
+  "#.#",
+  "# #",
+  " ",
+  "  ",
+  "[",
+  "]",
+  "[x] ",
+  "( )",
+  "[#]",
+  "[@  ]",
+  "_",
+  "__",
+  "....",
+  ":",
+  "?",
+  "!",
+  "|",
+  "---",
+  "箱",
+  "\r\n",
+  "\u{1b}[4m",
+  "\u{1b}[7m",
+  "\u{1b}[31m",
+  "\u{1b}[m",
+  "\u{1b}[K",
+]
+
+data Stroke { place: u8?, scraps: List<u8>, is_typed: Bool, rests: Bool }
+type Width = Int where 4 <= it <= 24
+
+// Returns each run of digits, with any single separators in it, and whether it has a mark.
+fn numbers_in(cells: [Cell]) -> List<(Text, Bool)> {
+  var numbers = List<(Text, Bool)>(), start = 0
+  while cells[start..].find_where(cell => cell.is_digit()) is some(gap) {
+    start += gap
+    var end = start + 1
+    while cells[end..].first_items(2).find_where(cell => cell.is_digit()) is some(step)
+        and (step == 0 or cells[end].char is '.' | ' ') {
+      end += step + 1
+    }
+
+    is_marked =
+      (cells[..start].last_items(2) + cells[end..].first_items(2)).any(cell => cell.char == '…')
+    numbers.push((text_of(cells[start..end]), is_marked))
+    start = end
+  }
+
+  numbers
+}
+
+test "on any screen, no letter or digit is left out, and no part of a number looks whole" (
+  columns: Width,
+  strokes: List<Stroke>,
+) {
+  var bench = Bench.showing("", Handheld { columns: 400, rows: 200 }, columns, 5), count = 0
+  for stroke in strokes {
+    var text = ""
+    for char in stroke.scraps.map(index => copy scraps[index % scraps.size]).join("").chars {
+      count += 1
+      match char {
+        '@' => text.push_char(Char.of(u32(0x100 + count % 256)) else panic("it's a letter"))
+        '#' => text.add_int(count)
+        else => text.push_char(char)
+      }
+    }
+
+    if stroke.place is some(place) { bench.exchange("\t", at(place / 52, place % columns)) }
+    if stroke.is_typed { bench.press(text.replace("\u{1b}", "")) }
+    bench.print(text)
+    bench.wait(if stroke.rests { 1s } else { 30ms })
+  }
+
+  bench.wait(5s)
+  entries =
+    bench.entries().filter(entry => not entry.starts_with("Gone: ")).map(entry => cells_of(entry))
+  (cells, in_list) = (bench.relay.viewer.form.rows.join([]), entries.join([]))
+  for cell in cells.filter(each => each.is_alphanumeric()) {
+    expect in_list.count(each => each.char == cell.char)
+      >= cells.count(each => each.char == cell.char)
+  }
+
+  // The rows of a warning are joined by a space, which may put two whole numbers side by side.
+  whole = numbers_in(cells).map(((number, _)) => copy number)
+  for (number, is_marked) in entries.flat_map(entry => numbers_in(entry)) {
+    expect is_marked or is_made_of(number, whole)
+  }
+}
+
+fn is_made_of(text: Str, numbers: [Text]) -> Bool {
+  numbers.any(
+    number => text == number
+      or (text.strip_prefix("{number} ") is some(rest) and is_made_of(rest, numbers))
+  )
+}
+
+table Part    | drawn: Str                        | entry: Str    | is_empty: Bool {
+  bracketed   | "@: [12 500  ]"                   | "@: 12 500"   | false
+  full        | "@   [4471]"                      | "@: 4471"     | false
+  blank       | "@ ....... [    ]"                | "@: (empty)"  | true
+  underlined  | "@:   \u{1b}[4mold oak  \u{1b}[m" | "@: old oak"  | false
+  shaded      | "@ \u{1b}[7m      \u{1b}[m"       | "@: (empty)"  | true
+  underscores | "@: -1.5___"                      | "@: -1.5"     | false
+  unfilled    | "@ ______"                        | "@: (empty)"  | true
+  answered    | "@:    Jan Smit"                  | "@: Jan Smit" | false
+  asked       | "@:"                              | "@: (empty)"  | true
+  box         | "@: [x] Wet"                      | "[x] Wet / @" | false
+}
+
+type Rows = List<(Part, Part)> where it.size <= 6
+
+test "any two fields in a row are listed from the left, and counted" (rows: Rows) {
+  var page = "", expected = List<Text>(), empty = 0
+  for row, (first, second) in rows {
+    for (part, label, column) in [(first, "Lid {row}", 2), (second, "Base of crate", 44)] {
+      page.add(at(2 * row, column) + part.drawn.replace("@", label))
+      expected.push(part.entry.replace("@", label))
+      if part.is_empty { empty += 1 }
+    }
+  }
+
+  var bench = form_with(page)
+  expect bench.report() == ["Empty {empty}, warnings 0"] + expected
 }

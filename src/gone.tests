@@ -115,3 +115,39 @@ test "a warning that has gone leaves behind what's still on its row" {
   bench.say(30, 11, "\u{1b}[K")
   expect bench.gone() == ["ERROR bad lid"]
 }
+
+table Wording | text: Str {
+  nothing     | ""
+  first       | "ERROR crate 1"
+  second      | "ERROR crate 2"
+  other       | "Too wet"
+}
+
+data Turn { is_typing: Bool, wording: Wording, is_upper: Bool, is_brief: Bool, dismisses: Bool }
+type Turns = List<Turn> where it.size <= 8
+
+data Said { text: Text, commands: Int }
+
+test "the list has what a simple model says has gone" (turns: Turns) {
+  var bench = wide_form(), rows = Map<Int, Said>(), gone = List<(Int, Said)>(), commands = 0
+  for turn in turns {
+    (row, text) = (if turn.is_upper { 30 } else { 41 }, turn.wording.text)
+    if not turn.is_typing { commands += 1 }
+    bench.press(if turn.is_typing { "4" } else { "\r" })
+    bench.print(warn(text, row))
+    bench.wait(if turn.is_brief { 30ms } else { 1s })
+    if turn.dismisses { bench.press(dismiss_keys) }
+
+    if rows.get(row)?.text == text { continue }
+    if rows.swap_remove(row) is some(said) { gone.insert(0, (row, said)) }
+    if text == "" { continue }
+    rows[row] = Said { text, commands }
+    gone.retain(
+      ((was, said)) => was != row or said.commands != commands or said.text[..5] != text[..5]
+    )
+  }
+
+  bench.wait(5s)
+  wordings = Set.of(gone.map(((_, said)) => copy said.text)).keys()
+  expect bench.gone() == wordings.filter(text => not rows.any((_, said) => said.text == text))
+}
