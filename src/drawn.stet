@@ -1,7 +1,8 @@
 // Finding every field that the form has drawn, with no cursor to say where they are.
+import unicode
 import ./field { brackets_in, has_same_shading, plain_field }
 import ./grid { Cell, Point, Span }
-import ./label { Field, Label }
+import ./label { Field, Label, label_beside }
 import ./news { sounds_alarming }
 import ./phrases { run_around }
 import ./sheet { Sheet }
@@ -104,7 +105,12 @@ fn underscored_in(row: [Cell]) -> List<Span> {
     done = spans.last()?.end else 0
     if at < done or cell.char != '_' { continue }
     if row.get(at + 1) is some(next) and next.is_text() { continue }
-    spans.push(plain_field(row[done..], at - done).shifted(done))
+    span = plain_field(row[done..], at - done).shifted(done)
+    follows_label = row[..at].last_items(2) is [letter, space]
+      and unicode.is_letter(letter.char)
+      and not is_masked(letter)
+      and space.char == ' '
+    spans.push(if follows_label { Span { ..span, start: at } } else { span })
   }
 
   spans
@@ -115,8 +121,20 @@ fn Drawn.at(sheet: Sheet, kind: Kind, span: Span) -> Drawn? {
   has_brackets = kind is :box | :bracketed
   inside = if has_brackets { Span { start: span.start + 1, end: span.end - 1 } } else { span }
   if inside.start == inside.end or (has_brackets and is_in_value(sheet, span)) { return none }
-  found = Field.at(sheet.form, sheet.point(inside.start))
-  field = Drawn { kind, span, value: value_in(sheet, inside), labels: found.sources }
+  point = sheet.point(inside.start)
+  found = Field.at(sheet.form, point)
+
+  // In "Lid:   Base ____", the top line takes Base for Lid's value, which would hide two empty
+  // fields.
+  labels = if kind is :underscored
+      and found.columns.start < point.column
+      and label_beside(sheet.form.rows[point.row][..point.column], point.row) is some(label) {
+    [label]
+  } else {
+    copy found.sources
+  }
+
+  field = Drawn { kind, span, value: value_in(sheet, inside), labels }
   is_padded = field.value != inside
   is_field = match kind {
     :shaded | :underscored if field.is_typed(sheet) and not field.labels.is_empty() => true

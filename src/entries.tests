@@ -353,3 +353,7 @@ test "any two fields in a row are listed from the left, and counted" (rows: Rows
   var bench = form_with(page)
   expect bench.report() == ["Empty {empty}, warnings 0"] + expected
 }
+
+test "the label of some underscores isn't the value of an empty prompt before it" {
+  expect entries_in("Lid:     Base ____") == ["Lid: (empty)", "Base: (empty)"]
+}

@@ -151,3 +151,11 @@ test "the list has what a simple model says has gone" (turns: Turns) {
   wordings = Set.of(gone.map(((_, said)) => copy said.text)).keys()
   expect bench.gone() == wordings.filter(text => not rows.any((_, said) => said.text == text))
 }
+
+test "a dismissed warning that Enter brought back isn't lost to the typing after it" {
+  var bench = wide_form()
+  bench.answer("\r", warn("ERROR crate 2"))
+  bench.answer("{dismiss_keys}\r", "")
+  bench.answer("4", warn("ERROR crate 1"))
+  expect bench.gone() == ["ERROR crate 2"]
+}

@@ -78,8 +78,10 @@ fn History.follow(edit self, board: Board, change: Change, typed: Typed) -> List
     }
 
     is_there = posting.story.warning.any(phrase => phrase.is_within(board.on_screen))
+
+    // One that Enter has brought back was there before that command.
     @followed.push(Warning {
-      posting,
+      posting: Posting { ..posting, appeared: known?.posting.appeared else posting.appeared },
       has_settled: change.is_settled or (known?.has_settled else false),
       is_typed,
       left: if is_there { none } else { known?.left else @looks },

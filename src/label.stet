@@ -198,7 +198,7 @@ fn without_answers(row: [Cell]) -> List<Cell> {
 // The x in "Size [  ] x [  ]" isn't a label.
 fn may_be_label(phrase: [Cell]) -> Bool { letters_of(phrase) is not "" | "x" }
 
-fn label_beside(before: [Cell], row: Size) -> Label? {
+pub fn label_beside(before: [Cell], row: Size) -> Label? {
   claim if result is some(label) {
     label.start.row == row
       and label.has_all_its_text()
