@@ -1,7 +1,7 @@
 // The warnings that have left the form, for the courier to read again.
 import ./board { Board, Posting, substance_of }
 import ./entries { Entry }
-import ./story { letters_in }
+import ./story { Story, letters_in }
 
 const most_kept = 50
 
@@ -57,16 +57,21 @@ fn is_next_value(next: Posting, last: Posting) -> Bool {
 
 // Forgets those that the form has put back, and those whose numbers have been typed over.
 pub fn Gone.forget_replaced(edit self, board: Board) {
-  @departures.retain(departure => {
-    earlier = departure.posting
-    not board.postings.any(
-      later => later.story.is_warning()
-        and (later.id == earlier.id
-          or (later.appeared > earlier.appeared
-            and later.last_command < earlier.appeared
-            and (later.story.text == earlier.story.text or later.story.renumbers(earlier.story))))
-    )
-  })
+  @departures.retain(earlier => not board.postings.any(later => {
+    is_since =
+      later.appeared > earlier.posting.appeared and later.last_command < earlier.posting.appeared
+    later.story.is_warning()
+      and (later.id == earlier.posting.id or (is_since and earlier.gives_way_to(later.story)))
+  }))
+}
+
+// The same, for a warning that has come back with no posting.
+pub fn Gone.note_return(edit self, story: Story, board: Board) {
+  @departures.retain(earlier => not (earlier.is_open(board) and earlier.gives_way_to(story)))
+}
+
+fn Departure.gives_way_to(self, later: Story) -> Bool {
+  later.text == @posting.story.text or later.renumbers(@posting.story)
 }
 
 pub fn Gone.tidy(edit self, board: Board, is_settled: Bool) {

@@ -150,6 +150,8 @@ test "the list has what a simple model says has gone" (turns: Turns) {
   bench.wait(5s)
   wordings = Set.of(gone.map(((_, said)) => copy said.text)).keys()
   expect bench.gone() == wordings.filter(text => not rows.any((_, said) => said.text == text))
+  bench.press(list_keys)
+  expect bench.lines()[0] == " Empty 2, warnings {rows.size}"
 }
 
 test "a dismissed warning that Enter brought back isn't lost to the typing after it" {
@@ -158,4 +160,16 @@ test "a dismissed warning that Enter brought back isn't lost to the typing after
   bench.answer("{dismiss_keys}\r", "")
   bench.answer("4", warn("ERROR crate 1"))
   expect bench.gone() == ["ERROR crate 2"]
+}
+
+test "a dismissed warning still counts after a brief one has covered it" {
+  var bench = wide_form()
+  bench.answer("\r", warn("Too humid"))
+  bench.press(dismiss_keys)
+  bench.print(warn("Bad key!"))
+  bench.wait(30ms)
+  bench.answer("", warn("Too humid"))
+  expect bench.gone() == ["Bad key!"]
+  bench.press(list_keys)
+  expect bench.lines()[0] == " Empty 2, warnings 1"
 }

@@ -23,11 +23,13 @@ fn Warning.overlaps(self, other: Warning) -> Bool {
   @posting.story.warning.any(own => other.posting.story.warning.any(phrase => phrase.overlaps(own)))
 }
 
+// One that the board has let go, though it may be on the form. It may have been typed after, or
+// been dismissed and then partly erased, or covered for a moment.
+data Stray { warning: Warning, is_buried: Bool }
+
 pub type History {
   followed: List<Warning> = [],  // Those that the board has.
-  // Those that it has let go, though they're on the form. One may have been typed after, or been
-  // dismissed and then partly erased.
-  strays: List<Warning> = [],
+  strays: List<Stray> = [],
   looks: Size = 0,
   pub readonly gone: Gone = Gone.new(),
   pub readonly on_form: List<List<Phrase>> = [],  // At the last rest.
@@ -41,23 +43,14 @@ pub fn History.note(edit self, board: Board, change: Change, typed: Typed) {
   @looks += 1
   for warning in @follow(board, change, typed) {
     if warning.is_typed { continue }
-    if board.has_erased(warning.posting.id) { @bury(warning, board) }
-    if warning.has_settled and warning.remains(board) is not none {
-      @strays.push(Warning { ..warning, left: none })
+    is_buried = board.has_erased(warning.posting.id)
+    if is_buried { @bury(warning, board) }
+    if warning.has_settled and (is_buried or warning.remains(board) is not none) {
+      @strays.push(Stray { warning, is_buried })
     }
   }
 
-  for stray in replace(edit @strays, []) {
-    is_covered = @followed.any(each => each.overlaps(stray))
-    if not (is_settled or is_covered) {
-      @strays.push(stray)
-    } else if stray.remains(board) is none {
-      @bury(stray, board)
-    } else if not is_covered {
-      @strays.push(stray)
-    }
-  }
-
+  for stray in replace(edit @strays, []) { @watch(stray, board, is_settled) }
   @gone.forget_replaced(board)
   if is_settled { @on_form = @warnings_on(board) }
   @gone.tidy(board, is_settled)
@@ -91,6 +84,27 @@ fn History.follow(edit self, board: Board, change: Change, typed: Typed) -> List
   earlier.values().sorted_by(warning => warning.posting.story.row)
 }
 
+// Keeps a stray for as long as it's on the form or may come back, and isn't part of another.
+fn History.watch(edit self, stray: Stray, board: Board, is_settled: Bool) {
+  Stray { warning, is_buried } = stray
+  is_covered = @followed.any(each => each.overlaps(warning))
+  if warning.remains(board) is none {
+    missed = Warning { ..warning, left: warning.left else @looks }
+    has_left = is_settled or is_covered
+    if has_left and not is_buried { @bury(missed, board) }
+    if not is_settled {
+      @strays.push(Stray { warning: missed, is_buried: is_buried or has_left })
+    }
+  } else if not is_covered {
+    story = warning.posting.story
+    if is_buried and story.warning.all(phrase => board.on_screen.has(phrase)) {
+      @gone.note_return(story, board)
+    }
+
+    @strays.push(Stray { warning: Warning { ..warning, left: none }, is_buried: false })
+  }
+}
+
 // What never lasted for a pause may have been caught while it was half written.
 fn History.bury(edit self, warning: Warning, board: Board) {
   if warning.has_settled or warning.posting.has_paused {
@@ -109,7 +123,7 @@ pub fn History.has_warning_in(self, field: Field) -> Bool {
 
 // A dismissed warning that has grown is followed twice, and only the later one counts.
 fn History.warnings_on(self, board: Board) -> List<List<Phrase>> {
-  (@followed + @strays).filter_map(warning => {
+  (@followed + @strays.map(stray => copy stray.warning)).filter_map(warning => {
     is_outgrown = warning.posting.is_dismissed
       and @followed.any(later => later.posting.id > warning.posting.id and later.overlaps(warning))
     if is_outgrown or warning.is_typed { none } else { warning.remains(board) }
