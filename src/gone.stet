@@ -71,7 +71,8 @@ pub fn Gone.note_return(edit self, story: Story, board: Board) {
 }
 
 fn Departure.gives_way_to(self, later: Story) -> Bool {
-  later.text == @posting.story.text or later.renumbers(@posting.story)
+  own = @posting.story
+  later.row == own.row and (later.text == own.text or later.renumbers(own))
 }
 
 pub fn Gone.tidy(edit self, board: Board, is_settled: Bool) {
@@ -89,16 +90,18 @@ pub fn Gone.tidy(edit self, board: Board, is_settled: Bool) {
 // One that may yet be replaced, or that's back on the form, mustn't push out one that will be
 // listed.
 fn Gone.drop_oldest(edit self, board: Board) {
-  var seen = Set<(Text, Bool)>(), counts = Map<(Bool, Bool), Int>(), kept = Set<Text>()
+  var seen = Set<(Text, Size?)>(), groups = Map<(Bool, Bool), Set<Text>>(), kept = Set<Text>()
   for departure in replace(edit @departures, []) {
+    // Typing replaces a wording on one row, and mustn't lose it for another.
     is_open = departure.is_open(board)
-    if seen.has((departure.text, is_open)) { continue }
-    seen.add((departure.text, is_open))
+    row = if is_open { departure.posting.story.row } else { none }
+    if seen.has((departure.text, row)) { continue }
+    seen.add((departure.text, row))
 
     is_on = departure.is_on(board)
-    edit count = counts.get_or_insert((is_open, is_on), 0)
-    count += 1
-    if count <= most_kept {
+    edit group = groups.get_or_insert((is_open, is_on), Set())
+    if group.size < most_kept or group.has(departure.text) {
+      group.add(departure.text)
       kept.add(departure.text)
       @departures.push(departure)
     } else if not (is_on or kept.has(departure.text)) {

@@ -173,3 +173,17 @@ test "a dismissed warning still counts after a brief one has covered it" {
   bench.press(list_keys)
   expect bench.lines()[0] == " Empty 2, warnings 1"
 }
+
+test "typing over a wording on one row doesn't lose it for another" {
+  var bench = wide_form()
+  for output in [
+    warn("ERROR crate 2"),
+    warn(""),
+    warn("ERROR crate 2", 30),
+    warn("ERROR crate 1", 30),
+  ] {
+    bench.answer("4", output)
+  }
+
+  expect bench.gone() == ["ERROR crate 2"]
+}
