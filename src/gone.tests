@@ -130,6 +130,7 @@ data Said { text: Text, commands: Int }
 
 test "the list has what a simple model says has gone" (turns: Turns) {
   var bench = wide_form(), rows = Map<Int, Said>(), gone = List<(Int, Said)>(), commands = 0
+  var rested = Map<Int, Said>()
   for turn in turns {
     (row, text) = (if turn.is_upper { 30 } else { 41 }, turn.wording.text)
     if not turn.is_typing { commands += 1 }
@@ -138,13 +139,19 @@ test "the list has what a simple model says has gone" (turns: Turns) {
     bench.wait(if turn.is_brief { 30ms } else { 1s })
     if turn.dismisses { bench.press(dismiss_keys) }
 
-    if rows.get(row)?.text == text { continue }
-    if rows.swap_remove(row) is some(said) { gone.insert(0, (row, said)) }
-    if text == "" { continue }
-    rows[row] = Said { text, commands }
-    gone.retain(
-      ((was, said)) => was != row or said.commands != commands or said.text[..5] != text[..5]
-    )
+    if rows.get(row)?.text != text {
+      if rows.swap_remove(row) is some(said) { gone.insert(0, (row, said)) }
+      if text != "" {
+        // One that's put back before the cursor rests is the same warning.
+        is_back = rested.get(row)?.text == text
+        rows[row] = Said { text, commands: if is_back { rested[row].commands } else { commands } }
+        gone.retain(
+          ((was, said)) => was != row or said.commands != commands or said.text[..5] != text[..5]
+        )
+      }
+    }
+
+    if not turn.is_brief { rested = rows }
   }
 
   bench.wait(5s)
@@ -186,4 +193,15 @@ test "typing over a wording on one row doesn't lose it for another" {
   }
 
   expect bench.gone() == ["ERROR crate 2"]
+}
+
+test "a warning that was covered for a moment isn't lost to the typing after it" {
+  var bench = wide_form()
+  bench.answer("\r", warn("ERROR crate 2"))
+  bench.press("\r")
+  bench.print(warn("Too wet"))
+  bench.wait(30ms)
+  bench.answer("", warn("ERROR crate 2"))
+  bench.answer("4", warn("ERROR crate 1"))
+  expect bench.gone() == ["ERROR crate 2", "Too wet"]
 }

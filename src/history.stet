@@ -62,6 +62,9 @@ fn History.follow(edit self, board: Board, change: Change, typed: Typed) -> List
   for posting in board.postings {
     if not posting.story.is_warning() { continue }
     known = earlier.swap_remove(posting.id)
+      else @strays
+        .first_where(stray => stray.warning.posting.id == posting.id)
+        .map(stray => copy stray.warning)
     is_typed = if known is some(same) and same.posting.story == posting.story {
       same.is_typed
     } else {
@@ -72,7 +75,7 @@ fn History.follow(edit self, board: Board, change: Change, typed: Typed) -> List
 
     is_there = posting.story.warning.any(phrase => phrase.is_within(board.on_screen))
 
-    // One that Enter has brought back was there before that command.
+    // One that Enter or a repaint has brought back was there before any command in between.
     @followed.push(Warning {
       posting: Posting { ..posting, appeared: known?.posting.appeared else posting.appeared },
       has_settled: change.is_settled or (known?.has_settled else false),
