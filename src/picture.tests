@@ -1,6 +1,6 @@
 // These read a terminal that has been sent what's drawn, and know where the numbers are only from
 // how the text was put together.
-import ./bench { Bench, pan_key }
+import ./bench { Bench, list_keys, pan_key }
 import ./grid { Cell }
 import ./helpers { at }
 
@@ -83,5 +83,16 @@ test "a number that's cut on the bottom line has its mark" (words: Words, column
     if warning.cells[start].char == ' ' { start += 1 }
     start = warning.read(bench.screen().rows[rows - 1], start)
     bench.wait(2500ms)
+  }
+}
+
+test "a number that's cut in the read-back has its mark" (words: Words, columns: Columns) {
+  row = Sentence("Crate", words)
+  var bench = Bench.showing("{row.text}\r", Handheld { columns, rows: 1 }, rows: 1), start = 0
+  bench.press(list_keys)
+  while start < row.cells.size {
+    if row.cells[start].char == ' ' { start += 1 }
+    start = row.read(bench.screen().rows[0], start)
+    bench.press("\u{1b}[B")
   }
 }

@@ -41,6 +41,14 @@ see '^ WARNING: humidity 71% is over→' 88%
 
 handheld send-keys C-g End
 see '^ PAN'
+handheld send-keys C-g
+see '^ Empty 6, warnings 1$'
+see '^ Crate number: 4471$'
+see '^ Insured value: EUR→$'
+handheld send-keys Right Right
+see '^ Damage seen: (empty)$'
+handheld send-keys End
+see '^ (end)$' 88%
 handheld send-keys Enter BTab
 see '^ Insured value .*\]$'
 handheld resize-window -x 14 -y 6

@@ -150,6 +150,20 @@ def test_a_flood_on_a_large_screen():
     assert relay.exit_code() == 0
 
 
+def test_a_large_screen_full_of_fields_is_read_back():
+    row = "Lid: 12  " * 50 + "Seal: [    ]"
+    Path("page").write_text("\n".join([row] * 200) + "  END")
+    relay = Relay("--columns", "500", "--rows", "200", "sh", "-c", "cat page; read x; echo $x >keys")
+    relay.see("END")
+    relay.unsent = b"\x07\x07"
+    relay.see("Empty")
+    relay.unsent = b"\x1b[C" * 200 + b"\x1b[F"
+    relay.see("(end)")
+    relay.unsent = b"4\r"
+    assert relay.exit_code() == 0
+    assert Path("keys").read_text() == "4\n"
+
+
 for name, test in list(globals().items()):
     if name.startswith("test_"):
         print(name, flush=True)
