@@ -29,6 +29,13 @@ pub fn action_for(event: tui.Event, pan_key: tui.Keystroke, mode: Mode, room: Ro
     }
   }
 
+  // The pan key opens the read-back, and it, Esc and Enter close it.
+  claim (result is :read_back) == (mode is :panning and tui.Keystroke.from_event(event) == pan_key)
+  claim if mode is :reading_back
+      and (tui.Keystroke.from_event(event) == pan_key or event is :key(:escape | :enter, :plain)) {
+    result is :stop_panning
+  }
+
   // While panning or reading back, the form gets every key and paste but those that the relay uses.
   claim if mode is not :following and event is :key(_, _) | :paste(_) {
     (result is not :send)

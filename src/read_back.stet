@@ -26,22 +26,43 @@ pub type ReadBack {
   lines: List<Line>,
   top: Size = 0,  // The first line that shows.
 }
+  claim every at, entry in @entries { has_all_of(@lines, at, cells_of(entry.text)) }
+  claim every line in @lines { line.cells.end - line.cells.start <= @handheld.columns - 2 }
+
+// Whether all of an entry's cells but its spaces are on some line.
+spec fn has_all_of(lines: [Line], entry: Int, cells: [Cell]) -> Bool {
+  every at, cell in cells {
+    cell.char == ' ' or lines.any(line => line.entry == entry and line.cells.has(at))
+  }
+}
 
 pub fn ReadBack.new(listed: [Entry], handheld: Handheld) -> ReadBack {
+  claim listed.is_prefix_of(result.entries) and result.top == 0
+
   entries = listed + [Entry { text: "(end)" }]
   ReadBack { entries, handheld, lines: lines_of(entries, handheld.room().columns) }
 }
 
 fn lines_of(entries: [Entry], width: Size) -> List<Line> {
+  claim every at, entry in entries { has_all_of(result, at, cells_of(entry.text)) }
+  claim every line in result { line.cells.end - line.cells.start <= width }
+
   var lines = List<Line>()
   for at, entry in entries {
-    for cells in pieces_of(cells_of(entry.text), width) { lines.push(Line { entry: at, cells }) }
+    invariant every done in 0..at { has_all_of(lines, done, cells_of(entries[done].text)) }
+
+    own = pieces_of(cells_of(entry.text), width).map(cells => Line { entry: at, cells })
+    prove has_all_of(own, at, cells_of(entry.text))
+    lines.append(own)
   }
 
   lines
 }
 
 fn pieces_of(cells: [Cell], width: Size) -> List<Span> {
+  claim every at, cell in cells { cell.char == ' ' or result.any(piece => piece.has(at)) }
+  claim every piece in result { piece.end - piece.start <= width }
+
   var pieces = List<Span>(), start = 0
   while start < cells.size {
     piece = page_at(cells, start, width)
@@ -53,6 +74,18 @@ fn pieces_of(cells: [Cell], width: Size) -> List<Span> {
 }
 
 pub fn ReadBack.move(edit self, motion: Motion) {
+  claim @entries == old @entries and @lines == old @lines
+
+  // Going down passes over no line, and stops only once the last one shows.
+  spec shown = (old @handheld).room().rows
+  claim if motion is :line_down | :page_down {
+    if old @top + shown < @lines.size {
+      old @top < @top <= old @top + shown
+    } else {
+      @top == old @top
+    }
+  }
+
   rows = @handheld.room().rows
   last_page = max(@lines.size - rows, 0)
 
@@ -106,6 +139,17 @@ pub fn ReadBack.resize(edit self, handheld: Handheld) {
 }
 
 pub fn ReadBack.picture(self, bottom: Strip?) -> Picture {
+  claim result.cursor is none and result.map.is_empty() and identical(result.bottom, bottom)
+
+  // It has as many lines as fit, each with its entry's cells and the marks that they call for.
+  claim result.body.size == min(@lines.size - @top, @handheld.room().rows)
+  claim every at, strip in result.body {
+    line = @lines[@top + at]
+    cells = cells_of(@entries[line.entry].text)
+    strip.cells == line.cells.of(cells)
+      and strip.has_marks_for(cells, line.cells.start, line.cells.end)
+  }
+
   body = @lines[@top..].first_items(@handheld.room().rows)
     .map(line => Strip.of(cells_of(@entries[line.entry].text), line.cells.start, line.cells.end))
 

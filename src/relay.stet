@@ -177,6 +177,7 @@ fn is_due(deadline: MonotonicTime?, now: MonotonicTime) -> Bool {
 
 fn Relay.look(edit self, now: MonotonicTime) {
   claim @viewer.is_panning == old @viewer.is_panning
+  claim (@viewer.read_back is none) == (old @viewer.read_back is none)
   claim before Viewer.settle(_, _, _, _, _) { Pacer.judge returned :settle }
   claim before Viewer.step(_, _, _) {
     Pacer.judge returned :step(_) or Viewer.settle(cursor: none) called

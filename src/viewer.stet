@@ -165,7 +165,7 @@ pub fn Viewer.move_list(edit self, motion: Motion) {
 }
 
 pub fn Viewer.stop_panning(edit self) {
-  claim not @is_panning
+  claim not @is_panning and @read_back is none
   claim if (old @view).shows(@focus.point) { @view == old @view }
 
   if not @view.shows(@focus.point) {
