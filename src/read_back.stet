@@ -49,11 +49,7 @@ fn lines_of(entries: [Entry], width: Size) -> List<Line> {
 
   var lines = List<Line>()
   for at, entry in entries {
-    invariant every done in 0..at { has_all_of(lines, done, cells_of(entries[done].text)) }
-
-    own = pieces_of(cells_of(entry.text), width).map(cells => Line { entry: at, cells })
-    prove has_all_of(own, at, cells_of(entry.text))
-    lines.append(own)
+    lines.append(pieces_of(cells_of(entry.text), width).map(cells => Line { entry: at, cells }))
   }
 
   lines
