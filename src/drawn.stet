@@ -140,14 +140,39 @@ fn Drawn.at(sheet: Sheet, kind: Kind, span: Span) -> Drawn? {
     :shaded | :underscored if field.is_typed(sheet) and not field.labels.is_empty() => true
     // The top line takes "Dented ( )" for one piece of text.
     :box => sheet.places(found.row, found.columns).start == span.start
-    :bracketed => is_padded or field.is_prompted(sheet) or not is_before_word(sheet, span)
+    :bracketed => is_padded or not field.is_in_sentence(sheet)
     :shaded => field.is_shaded_field(sheet, is_padded)
-    // Underscores with no label, or right across the form, are a rule.
-    :underscored => field.is_prompted(sheet)
-      or (not field.labels.is_empty() and span.end - span.start < sheet.form.width - 2)
+    :underscored => not field.labels.is_empty() and not field.is_rule(sheet)
   }
 
   if is_field { field } else { none }
+}
+
+// Whether full brackets are like those in "Press [F10] to finish", and not "Weight [312] kg".
+fn Drawn.is_in_sentence(self, sheet: Sheet) -> Bool {
+  if @is_prompted(sheet) or not is_before_word(sheet, @span) { return false }
+  row = sheet.point(@span.start).row
+  is_number = @span.end - @span.start > 3 and sheet.cells[@span.start + 1].is_digit()
+  is_menu = sheet.form.rows[row].first_where(cell => cell.is_text())?.char == '['
+  is_menu or not is_number or @labels.first()?.start.row != row
+}
+
+// Underscores by themselves on a row are a field only under a label that has no other use.
+fn Drawn.is_rule(self, sheet: Sheet) -> Bool {
+  label = @labels.first() else return true
+  point = sheet.point(@span.start)
+  if @value is not none or label.start.row == point.row { return false }
+
+  width = @span.end - @span.start
+  after_label =
+    sheet.cells[span_of(label, sheet).end..].first_items(max(width - label.cells.size - 2, 0))
+  label.start.row != point.row - 1
+    or (label.start.column - point.column).abs() > 2
+    or after_label.any(cell => cell.char != ' ' or cell.style.underline)
+    or (not label.is_prompt
+      and (label.cells.size == width
+        or width >= sheet.form.width - 2
+        or label.cells.any(cell => cell.char == ':')))
 }
 
 fn Drawn.is_typed(self, sheet: Sheet) -> Bool {
@@ -163,7 +188,7 @@ fn is_in_value(sheet: Sheet, span: Span) -> Bool {
 
 // A warning may be shaded, or have brackets in it. But one may also be a field's value.
 fn Drawn.is_part_of(self, warning: Span, sheet: Sheet) -> Bool {
-  value = @value else return false
+  value = @value else return @is_margin_of(warning, sheet)
   if @kind is :box or @is_typed(sheet) or not warning.overlaps(value) { return false }
   label = @labels.first() else return true
   is_quoted = warning.start < @span.start
@@ -174,6 +199,16 @@ fn Drawn.is_part_of(self, warning: Span, sheet: Sheet) -> Bool {
     and value.start - @span.start == @span.end - value.end
   is_beside = label.start.row == sheet.point(@span.start).row
   is_quoted or is_banner or not (@is_next_to(label, sheet) and (is_beside or label.is_prompt))
+}
+
+// Whether it's the blank row above or below a warning, in a shaded box.
+fn Drawn.is_margin_of(self, warning: Span, sheet: Sheet) -> Bool {
+  width = sheet.form.width
+  @kind is :shaded
+    and has_same_shading(sheet.cells[@span.start], sheet.cells[warning.start])
+    and [width, -width].any(
+      step => @span.start + step <= warning.start and warning.end <= @span.end + step
+    )
 }
 
 // Shading also picks out titles, a menu's choice, and words or letters in a sentence.

@@ -357,3 +357,21 @@ test "any two fields in a row are listed from the left, and counted" (rows: Rows
 test "the label of some underscores isn't the value of an empty prompt before it" {
   expect entries_in("Lid:     Base ____") == ["Lid: (empty)", "Base: (empty)"]
 }
+
+test "underscores under a title or another field are a rule" {
+  expect entries_in("REPORT\n______\n\n      TITLE\n{"_".repeat(30)}") == ["REPORT", "TITLE"]
+  expect entries_in("Lid: {each("12", "[12]", "   12")}\n{"_".repeat(30)}") == ["Lid: 12"]
+  expect entries_in("From        To:\n________    ________") == ["From: (empty)", "To: (empty)"]
+}
+
+test "a number that fills its brackets is a field, unless it's in a menu" {
+  expect entries_in("Size [120] x [   ]  Weight [312] kg")
+    == ["Size: 120", "x", "Size: (empty)", "Weight: 312", "kg"]
+  expect entries_in("[10] Open [20] Save") == ["[10] Open [20] Save"]
+}
+
+test "the margins of a warning's box aren't empty fields" {
+  margin = " ".repeat(14)
+  box = "\u{1b}[41m{margin}{at(3, 30)} Seal is cut  {at(4, 30)}{margin}\u{1b}[m"
+  expect report_after(2, 30, box) == ["Empty 2, warnings 1", "Seal is cut"]
+}
