@@ -1,5 +1,11 @@
 # Notes
 
+## Open questions
+- Should a label that sounds alarming, such as "Shock alarm:", count as a warning in the read-back? It does,
+  since the bottom line shows it as one.
+- Is plain text under a prompt its value? It is only if I typed it. Otherwise the prompt counts as empty,
+  since a false "(empty)" is safer than a missed one.
+
 ## Rules that must always hold
 1. I can see where I'm typing, even if the form hides its cursor, unless I've panned away on purpose.
 2. The view doesn't jerk about while the form repaints, whatever keys I've just pressed.
