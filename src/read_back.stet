@@ -22,7 +22,7 @@ pub type Motion =
 
 pub type ReadBack {
   entries: List<Entry>,
-  handheld: Handheld,
+  pub readonly handheld: Handheld,
   lines: List<Line>,
   top: Size = 0,  // The first line that shows.
 }
@@ -135,6 +135,7 @@ pub fn ReadBack.resize(edit self, handheld: Handheld) {
 }
 
 pub fn ReadBack.picture(self, bottom: Strip?) -> Picture {
+  claim result.handheld == @handheld
   claim result.cursor is none and result.map.is_empty() and identical(result.bottom, bottom)
 
   // It has as many lines as fit, each with its entry's cells and the marks that they call for.

@@ -21,7 +21,7 @@ pub type Viewer {
   pub readonly settled_form: Grid,           // The screen as it was when the last repaint ended.
   pub readonly read_back: ReadBack? = none,  // It's shown in place of the view.
 }
-  claim @is_panning or @read_back is none
+  claim if @read_back is some(list) { @is_panning and list.handheld == @handheld }
   claim @form.has(@focus.point) and (@is_panning or @view.shows(@focus.point))
   claim @focus.field.has(@focus.point)
   claim @view.fits(@form, @handheld.room()) and @view.hides_only_space(@form)
