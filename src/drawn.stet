@@ -121,8 +121,12 @@ fn Drawn.at(sheet: Sheet, kind: Kind, span: Span) -> Drawn? {
   has_brackets = kind is :box | :bracketed
   inside = if has_brackets { Span { start: span.start + 1, end: span.end - 1 } } else { span }
   if inside.start == inside.end or (has_brackets and is_in_value(sheet, span)) { return none }
-  point = sheet.point(inside.start)
+
+  // Brackets that wrap may be read as something else, since a field is found from its row alone.
+  is_closed_on_row = sheet.point(span.start).row == sheet.point(span.end - 1).row
+  point = sheet.point(if is_closed_on_row { inside.start } else { span.start })
   found = Field.at(sheet.form, point)
+  if found.words is not none and kind is not :box { return none }
 
   // In "Lid:   Base ____", the top line takes Base for Lid's value, which would hide two empty
   // fields.
@@ -253,7 +257,10 @@ fn Drawn.is_prompted(self, sheet: Sheet) -> Bool {
 fn Drawn.is_next_to(self, label: Label, sheet: Sheet) -> Bool {
   row = sheet.point(@span.start).row
   if label.start.row != row { return label.start.row == row - 1 }
-  not sheet.cells[span_of(label, sheet).end..@span.start].any(cell => cell.is_text())
+
+  // The label may end with the field's own bracket, if that isn't closed on its row.
+  end = span_of(label, sheet).end
+  end >= @span.start or not sheet.cells[end..@span.start].any(cell => cell.is_text())
 }
 
 pub fn span_of(label: Label, sheet: Sheet) -> Span {

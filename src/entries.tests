@@ -375,3 +375,11 @@ test "the margins of a warning's box aren't empty fields" {
   box = "\u{1b}[41m{margin}{at(3, 30)} Seal is cut  {at(4, 30)}{margin}\u{1b}[m"
   expect report_after(2, 30, box) == ["Empty 2, warnings 1", "Seal is cut"]
 }
+
+test "brackets may wrap straight after they open" {
+  expect report_after(9, 73, "Base: [12  ]").has("Base: 12")
+  expect report_after(9, 72, "Base: [{underlined("12")}]").has("Base: 12")
+
+  // A box's words aren't joined across rows.
+  expect report_after(9, 73, "[( ) Wet!]").has("( ) We")
+}
