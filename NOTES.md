@@ -1,10 +1,10 @@
 # Notes
 
 ## Open questions
-- Should a label that sounds alarming, such as "Shock alarm:", count as a warning in the read-back? It does,
-  since the bottom line shows it as one.
-- Is plain text under a prompt its value? It is only if I typed it. Otherwise the prompt counts as empty,
-  since a false "(empty)" is safer than a missed one.
+- Should the word that I'm typing be left out when the view's left edge cuts it? It stays, except while I
+  pan, since rule 1 outranks leaving out scraps. Otherwise a long seal number would vanish as I typed it.
+- Should a scrap be left out when its number goes on in view, as in `12 500` or `09:41`? It stays, since
+  rule 3 outranks that too. Otherwise `500` would stand apart from its mark, and look whole.
 
 ## Rules that must always hold
 1. I can see where I'm typing, even if the form hides its cursor, unless I've panned away on purpose.
@@ -21,6 +21,8 @@
 10. The read-back leaves out no letter or digit that the form shows, and part of a number never looks whole.
 11. Reading back sends nothing to the form, and costs me no warning.
 12. When I close the read-back, I can see where I'm typing.
+13. A word that's wholly in view is never left out.
+14. Leaving out a scrap moves nothing else on its line, so values stay lined up.
 
 ## Other rules
 - The form gets an xterm, and the handheld is taken to know UTF-8.
@@ -48,6 +50,9 @@
   first entry stays put as the form changes. What I typed is never a warning there.
 - Rows with only borders are left out. Gaps and leaders shrink to two columns, but only where all the
   rows in view are empty, so columns stay lined up. An open gap closes only when the view moves anyway.
+- Where the view's left edge falls inside a word, the rest of it is a scrap, and shows as spaces that keep
+  their shading. Spaces, borders, square brackets, underscores and leaders part words, and a colon ends one.
+  A number is a word too, and keeps its mark. The open questions give the two scraps that stay.
 - During a repaint the last picture stays. After 400 ms its text is brought up to date, but for a row
   whose leader or rule would open a gap, and the cursor's row if it has only lost text.
 - New text is a message, unless it was typed, has scrolled, was under a popup or differs only in a time
