@@ -1,0 +1,42 @@
+// Finding what's left of a word that the view's left edge cuts.
+import ./grid { Cell, Span }
+
+// Returns the rest of the word that the edge before `row[edge]` falls inside. That's empty if it
+// falls between words.
+pub fn scrap_at(row: [Cell], edge: Size) -> Span {
+  var end = edge
+  while 0 < end < row.size and continues_word(row, end) { end += 1 }
+  Span { start: edge, end }
+}
+
+fn continues_word(row: [Cell], at: Size) -> Bool {
+  is_after_colon = is_colon(row[at - 1]) and row[at - 1].part is not :left_half
+  is_in_word(row, at - 1) and is_in_word(row, at) and not is_after_colon
+}
+
+fn is_colon(cell: Cell) -> Bool { cell.char is ':' | '：' }
+
+fn is_in_word(row: [Cell], at: Size) -> Bool {
+  cell = row[at]
+  cell.is_text() and not (is_space(cell) or cell.char is '[' | ']' or is_in_leader(row, at))
+}
+
+// The others are the spaces that don't break, the thin one and the wide one.
+fn is_space(cell: Cell) -> Bool {
+  cell.char is ' ' | '\u{a0}' | '\u{202f}' | '\u{2009}' | '\u{3000}'
+}
+
+// A leader repeats its character, as in "....." or ". . .". One alone belongs to its word, as in
+// "-12.5". The range is the blocks.
+fn is_in_leader(row: [Cell], at: Size) -> Bool {
+  char = row[at].char
+  if char == '…' { return true }
+  char is '.' | '·' | '-' | '=' | '+' | '*' | '#' | '~' | '▀'..='▟'
+    and (neighbor(row, at, -1) == char or neighbor(row, at, 1) == char)
+}
+
+// Returns the next character in a direction, looking past one space.
+fn neighbor(row: [Cell], at: Size, step: Int) -> Char? {
+  next = row.get(at + step)?.char
+  if next == ' ' { row.get(at + 2 * step)?.char } else { next }
+}
