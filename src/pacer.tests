@@ -156,8 +156,8 @@ fn Bench.hold(edit self, key: Str, times: Int) {
 test "after refused keys, a repaint moves neither the view nor the cursor" {
   row = "Damage: [lower left corner crushed]  Seal: [        ]"
   (key, column, split, shown) = each(
-    (backspace, 46, 15, "←ushed]  Seal: [        ]"),
-    ("s", 36, 50, "←wer left corner crushed]→"),
+    (backspace, 46, 15, "←     ]  Seal: [        ]"),
+    ("s", 36, 50, "←    left corner crushed]→"),
   )
 
   var bench = Bench.showing("{at(4, 2)}{row}{at(4, column)}", columns: 132, rows: 43)

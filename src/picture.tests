@@ -58,6 +58,13 @@ fn Sentence.read(self, line: [Cell], start: Size) -> Size {
   end
 }
 
+// Returns what the view should show of it.
+fn Sentence.without_scrap(self, edge: Size) -> Sentence {
+  if edge == 0 or @cells[edge - 1].char == ' ' { return self }
+  end = edge + (@cells[edge..].find_where(cell => cell.char == ' ') else @cells.size - edge)
+  Sentence { ..self, cells: @cells[..edge] + List.filled(end - edge, Cell {}) + @cells[end..] }
+}
+
 test "a number that's cut on the top line has its mark" (words: Words, columns: Columns) {
   label = Sentence("Crate", words)
   bench = Bench.showing("{label.text}: ", Handheld { columns, rows: 3 }, rows: 2)
@@ -69,7 +76,9 @@ test "a number that's cut in the view has its mark" (words: Words, columns: Colu
   row = Sentence("Crate", words)
   var bench = Bench.showing("{row.text}\r", Handheld { columns, rows: 3 }, rows: 1)
   bench.press(pan_key)
-  while row.read(bench.screen().rows[1], bench.view().columns[0]) < row.cells.size {
+  loop {
+    edge = bench.view().columns[0]
+    if row.without_scrap(edge).read(bench.screen().rows[1], edge) >= row.cells.size { break }
     bench.press("\u{1b}[C")
   }
 }

@@ -14,7 +14,7 @@ fn continues_word(row: [Cell], at: Size) -> Bool {
   is_in_word(row, at - 1) and is_in_word(row, at) and not is_after_colon
 }
 
-fn is_colon(cell: Cell) -> Bool { cell.char is ':' | '：' }
+pub fn is_colon(cell: Cell) -> Bool { cell.char is ':' | '：' }
 
 fn is_in_word(row: [Cell], at: Size) -> Bool {
   cell = row[at]

@@ -1,4 +1,7 @@
+import ./bench { Bench, pan_key }
 import ./grid { cells_of, text_of }
+import ./helpers { at }
+import ./picture { Handheld }
 
 // The edge is between `hidden` and `shown`.
 fn scrap_of(hidden: Str, shown: Str) -> Text {
@@ -54,4 +57,53 @@ test "other punctuation is part of its word" {
 
 test "a word whose first character is half in view is a scrap" {
   expect scrap_at(cells_of("木箱 ok"), 1) == Span { start: 1, end: 4 }
+}
+
+const hide_cursor = "\u{1b}[?25l"
+const long_word = "Transportversicherungsnachweis"
+
+fn Bench.fill_in(edit self, text: Str) {
+  for char in text.chars { @exchange("{char}", "{char}") }
+}
+
+test "the word that I'm typing stays, while the scrap under it goes" {
+  var bench = Bench.showing("{at(1, 7)}{long_word} ok{at(0, 0)}Notes: {each("", hide_cursor)}")
+  bench.fill_in(long_word)
+  expect bench.lines()[1..3] == ["←rtversicherungsnachweis", "←                        →"]
+  bench.fill_in(":")
+  expect bench.lines()[1] == "←tversicherungsnachweis:"
+}
+
+test "a word that I've typed goes once I'm past it, and comes back with the cursor" {
+  var bench = Bench.showing("Notes: ")
+  bench.fill_in("{long_word} ")
+  expect bench.lines()[1] == "←"
+  for _ in 0..2 {
+    bench.exchange("\u{1b}[D", "\u{8}")
+    expect bench.lines()[1] == "←tversicherungsnachweis"
+  }
+}
+
+test "with no cursor, the word that I've typed stays until the next one begins" {
+  var bench = Bench.showing("Notes: {hide_cursor}")
+  bench.fill_in("{long_word} ")
+  expect bench.lines()[1] == "←tversicherungsnachweis"
+  bench.fill_in("x")
+  expect bench.lines()[1] == "←                      x"
+}
+
+test "the word that I'm typing goes while I pan, and is back when I stop" {
+  var bench = Bench.showing("Notes: ")
+  bench.fill_in(long_word)
+  bench.press(pan_key)
+  expect bench.lines()[1] == "←"
+  bench.press(each("\r", "{pan_key}\r"))
+  expect bench.lines()[1] == "←rtversicherungsnachweis"
+}
+
+test "a label's scrap goes even if the cursor is straight after its colon" {
+  var bench =
+    Bench.showing("Registrar:{at(1, 0)}{long_word}{at(0, 10)}", Handheld { columns: 14, rows: 4 })
+  bench.press("{pan_key}\u{1b}[C\r")
+  expect bench.lines()[1] == "←" and bench.view().columns[0] == 4
 }

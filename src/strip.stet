@@ -19,13 +19,17 @@ pub fn Strip.of(row: [Cell], start: Size, end: Size) -> Strip {
   }
 }
 
-// Like `Strip.of`, but shows only some of the cells between its edges.
-pub fn Strip.squeezed(row: [Cell], columns: [Size]) -> Strip {
+// Like `Strip.of`, but shows only some of the cells between its edges, and spaces for a scrap.
+pub fn Strip.squeezed(row: [Cell], columns: [Size], scrap: Span) -> Strip {
   require columns.size > 0, columns.all(column => column < row.size)
-  claim result.shows(row, columns)
+  claim result.shows(row, columns, scrap)
 
   whole = Strip.of(row, columns[0], columns[columns.size - 1] + 1)
-  Strip { ..whole, cells: columns.map(column => copy row[column]) }
+  cells = columns.map(column => {
+    if scrap.has(column) { Cell { style: row[column].style } } else { copy row[column] }
+  })
+
+  Strip { ..whole, cells }
 }
 
 // Like `Strip.of`, but all in one style.
@@ -43,10 +47,14 @@ pub spec fn Strip.reads(self, row: [Cell], start: Int) -> Bool {
     and every at, cell in @cells { cell.reads_as(row[start + at]) }
 }
 
-pub spec fn Strip.shows(self, row: [Cell], columns: [Size]) -> Bool {
+pub spec fn Strip.shows(self, row: [Cell], columns: [Size], scrap: Span) -> Bool {
   columns.size > 0
     and @cells.size == columns.size
-    and (every at, column in columns { column < row.size and @cells[at] == row[column] })
+    and (every at, column in columns {
+      column < row.size
+        and @cells[at]
+          == if scrap.has(column) { Cell { style: row[column].style } } else { row[column] }
+    })
     and @has_marks_for(row, columns[0], columns[columns.size - 1] + 1)
 }
 

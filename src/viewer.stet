@@ -3,11 +3,12 @@
 import extra/tui
 import ./controls { Mode }
 import ./entries { Entry }
-import ./grid { Cell, Grid, Point, cells_of }
+import ./grid { Cell, Grid, Point, Span, cells_of }
 import ./label { Field }
 import ./minimap
 import ./picture { Handheld, Picture }
 import ./read_back { Motion, ReadBack }
+import ./scrap { is_colon, scrap_at }
 import ./strip { Strip }
 import ./view { Focus, View }
 
@@ -193,12 +194,12 @@ fn Viewer.show(edit self, form: Grid, focus: Focus, from: View, is_entering: Boo
 }
 
 pub fn Viewer.picture(self, bottom: Strip? = none) -> Picture {
-  // Each line fits the handheld, and has the form's own cells and the marks that they call for.
+  // Each line fits the handheld, and has the form's own cells, but for a scrap, and their marks.
   claim result.handheld == @handheld and result.body.size == @view.rows.size
   claim result.body.size <= @handheld.room().rows
   claim every at, line in result.body {
     line.cells.size <= @handheld.columns - 2
-      and line.shows(@form.rows[@view.rows[at]], @view.columns)
+      and line.shows(@form.rows[@view.rows[at]], @view.columns, @left_out(@view.rows[at]))
   }
 
   // The top line has the field's label. If that's cut, it still gets about half of the line.
@@ -223,10 +224,32 @@ pub fn Viewer.picture(self, bottom: Strip? = none) -> Picture {
     handheld: @handheld,
     top: @top_line(@handheld.room().columns - map.size),
     map,
-    body: @view.rows.map(row => Strip.squeezed(@form.rows[row], @view.columns)),
+    body: @view.rows.map(row => Strip.squeezed(@form.rows[row], @view.columns, @left_out(row))),
     bottom,
     cursor: if @has_cursor { @view.position_of(@focus.point) } else { none },
   }
+}
+
+// Returns the columns of a row that show as spaces. The word that's being typed stays, however much
+// of it is cut.
+fn Viewer.left_out(self, row: Size) -> Span {
+  scrap = scrap_at(@form.rows[row], @view.columns[0])
+  is_typed_in = not @is_panning and row == @focus.point.row and scrap.overlaps(@typing_place())
+  if is_typed_in { Span { ..scrap, end: scrap.start } } else { scrap }
+}
+
+// Returns the columns that show the courier where they're typing, which run from the last character
+// to the insertion point.
+fn Viewer.typing_place(self) -> Span {
+  Focus { point, field } = @focus
+  row = @form.rows[point.row]
+  var last = max(point.column - 1, 0)
+
+  // With no cursor, a space shows nothing.
+  while not @has_cursor and last > field.columns.start and row[last].char == ' ' { last -= 1 }
+
+  ends_label = last < field.columns.start and is_colon(row[last])
+  Span { start: if ends_label { point.column } else { last }, end: point.column + 1 }
 }
 
 fn Viewer.top_line(self, width: Size) -> Strip {
