@@ -59,9 +59,18 @@ fn Sentence.read(self, line: [Cell], start: Size) -> Size {
 }
 
 // Returns what the view should show of it.
-fn Sentence.without_scrap(self, edge: Size) -> Sentence {
+fn Sentence.without_scrap(self, columns: [Size]) -> Sentence {
+  edge = columns[0]
   if edge == 0 or @cells[edge - 1].char == ' ' { return self }
   end = edge + (@cells[edge..].find_where(cell => cell.char == ' ') else @cells.size - edge)
+
+  // Two numbers with one space between them can't be told from one.
+  if columns.has(end + 1)
+      and @cells[end - 1].is_digit()
+      and @cells.get(end + 1)?.is_digit() == true {
+    return self
+  }
+
   Sentence { ..self, cells: @cells[..edge] + List.filled(end - edge, Cell {}) + @cells[end..] }
 }
 
@@ -77,8 +86,8 @@ test "a number that's cut in the view has its mark" (words: Words, columns: Colu
   var bench = Bench.showing("{row.text}\r", Handheld { columns, rows: 3 }, rows: 1)
   bench.press(pan_key)
   loop {
-    edge = bench.view().columns[0]
-    if row.without_scrap(edge).read(bench.screen().rows[1], edge) >= row.cells.size { break }
+    shown = bench.view().columns
+    if row.without_scrap(shown).read(bench.screen().rows[1], shown[0]) >= row.cells.size { break }
     bench.press("\u{1b}[C")
   }
 }

@@ -9,6 +9,21 @@ pub fn scrap_at(row: [Cell], edge: Size) -> Span {
   Span { start: edge, end }
 }
 
+// Whether a word that ends before `row[end]` is only the first part of a number, as in 12 500 or
+// 09:41.
+pub fn number_goes_on(row: [Cell], end: Size) -> Bool {
+  if not (0 < end < row.size) { return false }
+  if is_colon(row[end - 1]) {
+    before = row[..end].last_where(cell => not is_colon(cell))
+    return before is some(cell) and cell.is_digit() and row[end].is_digit()
+  }
+
+  row[end - 1].is_digit()
+    and (is_space(row[end]) or row[end].char == '_')
+    and row.get(end + 1) is some(next)
+    and next.is_digit()
+}
+
 fn continues_word(row: [Cell], at: Size) -> Bool {
   is_after_colon = is_colon(row[at - 1]) and row[at - 1].part is not :left_half
   is_in_word(row, at - 1) and is_in_word(row, at) and not is_after_colon

@@ -107,3 +107,26 @@ test "a label's scrap goes even if the cursor is straight after its colon" {
   bench.press("{pan_key}\u{1b}[C\r")
   expect bench.lines()[1] == "←" and bench.view().columns[0] == 4
 }
+
+// Returns a row's line on the handheld, once its first eight columns have been panned past.
+fn panned(row: Str) -> Text {
+  var bench = Bench.showing("{row}{at(1, 0)}{long_word} {long_word}\r")
+  bench.press("{pan_key}\u{1b}[C")
+  bench.lines()[1]
+}
+
+test "a number's scrap goes, and its mark stays" {
+  expect panned("EUR 12,500.00 net") == "…      net"
+  expect panned("Crate 4471  500") == "…    500"
+  expect panned("Net weight:250") == "…   250"
+  expect panned("Lid sensor1: 25") == "…     25"
+}
+
+test "a scrap stays if the rest of its number would look whole without it" {
+  shown = each("2 500", "2\u{202f}500 000", "2_500", "9:41:07", ":41", "９：４１")
+  expect panned("It was 1{shown}") == "…{shown}"
+}
+
+test "a number's scrap goes if the rest of it is past the right edge" {
+  expect panned("{"1".repeat(31)} 500") == "…{" ".repeat(24)}…"
+}

@@ -8,7 +8,7 @@ import ./label { Field }
 import ./minimap
 import ./picture { Handheld, Picture }
 import ./read_back { Motion, ReadBack }
-import ./scrap { is_colon, scrap_at }
+import ./scrap { is_colon, number_goes_on, scrap_at }
 import ./strip { Strip }
 import ./view { Focus, View }
 
@@ -231,11 +231,16 @@ pub fn Viewer.picture(self, bottom: Strip? = none) -> Picture {
 }
 
 // Returns the columns of a row that show as spaces. The word that's being typed stays, however much
-// of it is cut.
+// of it is cut. So does a scrap that joins the rest of a number to its mark.
 fn Viewer.left_out(self, row: Size) -> Span {
   scrap = scrap_at(@form.rows[row], @view.columns[0])
   is_typed_in = not @is_panning and row == @focus.point.row and scrap.overlaps(@typing_place())
-  if is_typed_in { Span { ..scrap, end: scrap.start } } else { scrap }
+  up_to_edge = @form.rows[row][..=@view.columns[@view.columns.size - 1]]
+  if is_typed_in or number_goes_on(up_to_edge, scrap.end) {
+    Span { ..scrap, end: scrap.start }
+  } else {
+    scrap
+  }
 }
 
 // Returns the columns that show the courier where they're typing, which run from the last character
