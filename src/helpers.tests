@@ -30,3 +30,40 @@ pub fn crate_form() -> Text {
     "{at(8, 2)}[{at(8, 75)}]",
   ].join("")
 }
+
+// Paints the screen of examples/crate_form.py, filled in as far as Courier or as it starts.
+pub fn sample_form(is_filled: Bool = true) -> Text {
+  fields: List<(Text, Int, Int, Text, Int)> = [
+    ("Crate number", 4, 4, "4471", 8),
+    ("Lender", 4, 68, "Rijksmuseum", 28),
+    ("Weight (kg)", 8, 4, "312.5", 8),
+    ("Insured value", 8, 68, "EUR 12,500,000.00", 28),
+    ("Humidity %", 12, 4, "71", 3),
+    ("Seal number", 12, 68, "", 12),
+    ("Shock sensor", 18, 4, "ok", 8),
+    ("Tilt sensor", 18, 68, "TRIPPED", 8),
+    ("Damage seen", 26, 4, "lower left corner crushed, 12 cm gouge in lid", 120),
+    ("Courier", 35, 68, "", 20),
+  ]
+
+  rule = "─".repeat(130)
+  var page = "┌{rule}┐{"│{" ".repeat(130)}│".repeat(41)}└{rule}┘"
+  page.add("{at(1, 54)}CRATE CONDITION REPORT{at(1, 120)}09:41:06")
+  page.add("{at(39, 4)}Tab: next field    Shift-Tab: previous field    F10: finish")
+  if is_filled {
+    page.add("{at(41, 60)}WARNING: humidity 71% is over the lender's limit of 55%")
+  }
+
+  for (label, row, column, value, width) in fields {
+    start = if width == 120 {
+      at(row + 1, 4)
+    } else {
+      at(row, if column == 4 { 34 } else { 96 })
+    }
+
+    shown = if is_filled or label is "Lender" | "Insured value" { value } else { "" }
+    page.add("{at(row, column)}{label}:{start}\u{1b}[4m{shown.pad_end(width + 1)}\u{1b}[m")
+  }
+
+  page + if is_filled { at(35, 96) } else { at(4, 34) }
+}

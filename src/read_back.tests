@@ -1,5 +1,5 @@
 import ./bench { Bench, list_keys, pan_key, seal_form, title }
-import ./helpers { at }
+import ./helpers { at, sample_form }
 
 const up = "\u{1b}[A"
 const down = "\u{1b}[B"
@@ -214,39 +214,6 @@ test "warnings that come while the list is open get their turns, and are listed 
   expect bench.lines()[0] == " Empty 2, warnings 1"
   expect bench.whole_list().last_items(4)
     == ["WARNING: cover is→", "←1250000 EUR", "Gone: ERROR bad seal", "(end)"]
-}
-
-// Paints the screen of examples/crate_form.py, with the ticket's values.
-fn sample_form() -> Text {
-  fields: List<(Text, Int, Int, Text, Int)> = [
-    ("Crate number", 4, 4, "4471", 8),
-    ("Lender", 4, 68, "Rijksmuseum", 28),
-    ("Weight (kg)", 8, 4, "312.5", 8),
-    ("Insured value", 8, 68, "EUR 12,500,000.00", 28),
-    ("Humidity %", 12, 4, "71", 3),
-    ("Seal number", 12, 68, "", 12),
-    ("Shock sensor", 18, 4, "ok", 8),
-    ("Tilt sensor", 18, 68, "TRIPPED", 8),
-    ("Damage seen", 26, 4, "lower left corner crushed, 12 cm gouge in lid", 120),
-    ("Courier", 35, 68, "", 20),
-  ]
-
-  rule = "─".repeat(130)
-  var page = "┌{rule}┐{"│{" ".repeat(130)}│".repeat(41)}└{rule}┘"
-  page.add("{at(1, 54)}CRATE CONDITION REPORT{at(1, 120)}09:41:06")
-  page.add("{at(39, 4)}Tab: next field    Shift-Tab: previous field    F10: finish")
-  page.add("{at(41, 60)}WARNING: humidity 71% is over the lender's limit of 55%")
-  for (label, row, column, value, width) in fields {
-    start = if width == 120 {
-      at(row + 1, 4)
-    } else {
-      at(row, if column == 4 { 34 } else { 96 })
-    }
-
-    page.add("{at(row, column)}{label}:{start}\u{1b}[4m{value.pad_end(width + 1)}\u{1b}[m")
-  }
-
-  page + at(35, 96)
 }
 
 test "the sample form is read back as in the ticket's first case" {

@@ -1,6 +1,6 @@
-import ./bench { Bench, pan_key }
-import ./grid { cells_of, text_of }
-import ./helpers { at }
+import ./bench { Bench, list_keys, pan_key }
+import ./grid { cells_of, cursor_of, text_of }
+import ./helpers { at, reversed, sample_form }
 import ./picture { Handheld }
 
 // The edge is between `hidden` and `shown`.
@@ -59,6 +59,8 @@ test "a word whose first character is half in view is a scrap" {
   expect scrap_at(cells_of("木箱 ok"), 1) == Span { start: 1, end: 4 }
 }
 
+const right = "\u{1b}[C"
+const left = "\u{1b}[D"
 const hide_cursor = "\u{1b}[?25l"
 const long_word = "Transportversicherungsnachweis"
 
@@ -79,7 +81,7 @@ test "a word that I've typed goes once I'm past it, and comes back with the curs
   bench.fill_in("{long_word} ")
   expect bench.lines()[1] == "←"
   for _ in 0..2 {
-    bench.exchange("\u{1b}[D", "\u{8}")
+    bench.exchange(left, "\u{8}")
     expect bench.lines()[1] == "←tversicherungsnachweis"
   }
 }
@@ -104,14 +106,14 @@ test "the word that I'm typing goes while I pan, and is back when I stop" {
 test "a label's scrap goes even if the cursor is straight after its colon" {
   var bench =
     Bench.showing("Registrar:{at(1, 0)}{long_word}{at(0, 10)}", Handheld { columns: 14, rows: 4 })
-  bench.press("{pan_key}\u{1b}[C\r")
+  bench.press("{pan_key}{right}\r")
   expect bench.lines()[1] == "←" and bench.view().columns[0] == 4
 }
 
 // Returns a row's line on the handheld, once its first eight columns have been panned past.
 fn panned(row: Str) -> Text {
   var bench = Bench.showing("{row}{at(1, 0)}{long_word} {long_word}\r")
-  bench.press("{pan_key}\u{1b}[C")
+  bench.press("{pan_key}{right}")
   bench.lines()[1]
 }
 
@@ -129,4 +131,114 @@ test "a scrap stays if the rest of its number would look whole without it" {
 
 test "a number's scrap goes if the rest of it is past the right edge" {
   expect panned("{"1".repeat(31)} 500") == "…{" ".repeat(24)}…"
+}
+
+const handheld = Handheld { columns: 26, rows: 8 }
+
+// Returns the view as a terminal shows it, with a block for the cursor.
+fn Bench.drawn_view(self) -> Text {
+  var rows = @screen().rows
+  if cursor_of(@terminal()) is some(cursor) { rows[cursor.row][cursor.column].char = '█' }
+  rows[1..7].map(row => copy text_of(row).trim_end()).join("\n")
+}
+
+test "the sample form has no scraps at Lender, Seal number or the damage" {
+  var bench = Bench.showing("{sample_form(is_filled: false)}\u{1b}[4m", handheld, 132, 43)
+  bench.fill_in("4471")
+  bench.exchange("\t", at(4, 107))
+  expect bench.label() == "Lender"
+  expect bench.drawn_view() == """
+    ←                        →
+    ←          Rijksmuseum█
+    ←  value:  EUR 12,500,000…
+    ←
+    ←
+    ←
+    """
+
+  bench.fill_fields([("", 8, 34), ("312.5", 8, 113), ("", 12, 34), ("71", 12, 96)])
+  bench.say(41, 60, "\u{1b}[mWARNING: humidity 71% is over the lender's limit of 55%")
+  expect bench.drawn_view() == """
+    ←       REPORT           →
+    ←     Lender:         Rij→
+    ←     Insured value:  EUR→
+    ←     Seal number:    █
+    ←     Tilt sensor:
+    ←
+    """
+
+  bench.fill_fields([("", 18, 34), ("ok", 18, 96), ("TRIPPED", 27, 4)])
+  bench.fill_in("lower left corner crushed, 12 cm gouge in lid")
+  expect bench.drawn_view() == """
+    ←        4471            →
+    ←        312.5           →
+    ←        71              →
+    ←        ok              →
+    ←
+    ←     12 cm gouge in lid█
+    """
+}
+
+// Each value comes with the row and column that Tab then goes to.
+fn Bench.fill_fields(edit self, values: List<(Text, Int, Int)>) {
+  for (value, row, column) in values {
+    @fill_in(value)
+    @exchange("\t", at(row, column))
+  }
+}
+
+// The view begins at the ninth column.
+fn panned_frame_form() -> Bench {
+  page = """
+    CRATE CONDITION REPORT, to be filled in at every handover
+    Registrar:Jan
+    Frame: [gilt    ]
+    Materials.....pine
+    Conservator│Ana
+    Lid: {reversed("cracked     ")}{at(2, 12)}
+    """
+
+  var bench = Bench.showing(page.replace("\n", "\r\n"), handheld, 132, 43)
+  bench.press(pan_key + right)
+  bench
+}
+
+const frame_view = """
+  ←        REPORT, to be fi→
+  ←  Jan
+  ←gilt█   ]
+  ← .....pine
+  ←   │Ana
+  ←
+  """
+
+test "scraps go while I pan, and keep their shading" {
+  bench = panned_frame_form()
+  expect bench.drawn_view() == frame_view
+  for column, cell in bench.screen().rows[6] { expect cell.style.reverse == (1 <= column <= 9) }
+}
+
+test "panning back brings the words back whole" {
+  var bench = panned_frame_form()
+  bench.press(left)
+  for word in ["CONDITION", "Registrar", "Materials", "Conservator", "cracked"] {
+    expect bench.shows(word)
+  }
+
+  bench.press("{right}\r")
+  expect bench.drawn_view() == frame_view and bench.label() == "Frame"
+}
+
+test "the bottom line and the read-back keep the rest of a word that they cut" {
+  var bench = panned_frame_form()
+  bench.press("\r")
+  bench.exchange("\r", "{at(41, 0)}ERROR {long_word}{at(2, 12)}")
+  pieces = "ERROR→\n←Transportversicherungsna→\n←chweis"
+  expect bench.bottom_lines(3).join("\n") == " {pieces}"
+
+  bench.press(list_keys)
+  list = bench.whole_list()
+  expect list.join("\n").contains(pieces)
+    and list.has("Registrar: Jan")
+    and list.has("Lid: cracked")
 }
