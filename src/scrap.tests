@@ -103,6 +103,20 @@ test "the word that I'm typing goes while I pan, and is back when I stop" {
   expect bench.lines()[1] == "←rtversicherungsnachweis"
 }
 
+const samples: List<Text> = ["provenance", "20270001", "木箱", ":", "?", ".", "-", " "]
+
+type Columns = Int where 8 <= it <= 26
+type Choices = List<u8> where it.size <= 8
+
+test "whatever I type, I can see its last character" (choices: Choices, columns: Columns) {
+  page = "Notes:{each("", " ", " \u{1b}[4m")}{each("", hide_cursor)}"
+  var bench = Bench.showing(page, Handheld { columns, rows: 3 }, 100, 2)
+  for char in choices.map(index => copy samples[index % samples.size]).join("").char_list() {
+    bench.fill_in("{char}")
+    expect char == ' ' or bench.lines()[1].ends_with("{char}")
+  }
+}
+
 test "a label's scrap goes even if the cursor is straight after its colon" {
   var bench =
     Bench.showing("Registrar:{at(1, 0)}{long_word}{at(0, 10)}", Handheld { columns: 14, rows: 4 })

@@ -8,7 +8,7 @@ import ./label { Field }
 import ./minimap
 import ./picture { Handheld, Picture }
 import ./read_back { Motion, ReadBack }
-import ./scrap { is_colon, number_goes_on, scrap_at }
+import ./scrap { is_colon, is_scrap, number_goes_on, scrap_at }
 import ./strip { Strip }
 import ./view { Focus, View }
 
@@ -233,6 +233,37 @@ pub fn Viewer.picture(self, bottom: Strip? = none) -> Picture {
 // Returns the columns of a row that show as spaces. The word that's being typed stays, however much
 // of it is cut. So does a scrap that joins the rest of a number to its mark.
 fn Viewer.left_out(self, row: Size) -> Span {
+  // A word that's wholly in view is never left out.
+  spec cells = @form.rows[row]
+  claim every column in 0..cells.size {
+    if result.has(column) { is_scrap(cells, @view.columns[0], column) }
+  }
+
+  // All of a scrap is, unless it's on the row that's being typed in or a digit comes just after it.
+  spec whole = scrap_at(cells, @view.columns[0])
+  claim result == whole
+    or (not @is_panning and row == @focus.point.row)
+    or any at in whole.end..min(whole.end + 2, cells.size) { cells[at].is_digit() }
+
+  // The courier sees the cell at the insertion point, and the one before, unless that ends a label.
+  spec cursor = @focus.point.column
+  claim if not @is_panning and row == @focus.point.row {
+    not result.has(cursor)
+      and if result.has(cursor - 1) {
+        cells[cursor - 1].char is ':' | '：' and cursor == @focus.field.columns.start
+      }
+  }
+
+  // No number loses a digit while its next one shows.
+  claim every next in @view.columns {
+    if cells[next].is_digit() and not result.has(next) {
+      not (result.has(next - 1) and cells[next - 1].is_digit())
+        and not (result.has(next - 2)
+          and cells[next - 2].is_digit()
+          and cells[next - 1].char is ' ' | ',' | '.' | '\'' | ':' | '-' | '/' | '_')
+    }
+  }
+
   scrap = scrap_at(@form.rows[row], @view.columns[0])
   is_typed_in = not @is_panning and row == @focus.point.row and scrap.overlaps(@typing_place())
   up_to_edge = @form.rows[row][..=@view.columns[@view.columns.size - 1]]
