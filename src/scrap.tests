@@ -94,6 +94,14 @@ test "with no cursor, the word that I've typed stays until the next one begins" 
   expect bench.lines()[1] == "←                      x"
 }
 
+test "with no cursor and no label, the word that I've typed stays after its colon" {
+  var bench = Bench.showing("> {hide_cursor}")
+  bench.fill_in("{long_word}:")
+  bench.say(5, 60, "09:41")
+  bench.wait(2s)
+  expect bench.lines()[1] == "←tversicherungsnachweis:"
+}
+
 test "the word that I'm typing goes while I pan, and is back when I stop" {
   var bench = Bench.showing("Notes: ")
   bench.fill_in(long_word)
@@ -122,6 +130,16 @@ test "a label's scrap goes even if the cursor is straight after its colon" {
     Bench.showing("Registrar:{at(1, 0)}{long_word}{at(0, 10)}", Handheld { columns: 14, rows: 4 })
   bench.press("{pan_key}{right}\r")
   expect bench.lines()[1] == "←" and bench.view().columns[0] == 4
+}
+
+test "with no cursor, a label's scrap shows where I've erased back to" {
+  page = "Registrar:{at(1, 0)}{long_word}{at(0, 10)}{hide_cursor}"
+  var bench = Bench.showing(page, Handheld { columns: 14, rows: 4 })
+  bench.fill_in("J")
+  bench.press("{pan_key}{right}\r")
+  expect bench.lines()[1] == "←      J"
+  bench.exchange("\u{7f}", "\u{8} \u{8}")
+  expect bench.lines()[1] == "←strar:"
 }
 
 // Returns a row's line on the handheld, once its first eight columns have been panned past.

@@ -250,7 +250,9 @@ fn Viewer.left_out(self, row: Size) -> Span {
   claim if not @is_panning and row == @focus.point.row {
     not result.has(cursor)
       and if result.has(cursor - 1) {
-        cells[cursor - 1].char is ':' | '：' and cursor == @focus.field.columns.start
+        @has_cursor
+          and cells[cursor - 1].char is ':' | '：'
+          and cursor == @focus.field.columns.start
       }
   }
 
@@ -281,10 +283,9 @@ fn Viewer.typing_place(self) -> Span {
   row = @form.rows[point.row]
   var last = max(point.column - 1, 0)
 
-  // With no cursor, a space shows nothing.
+  // With no cursor, only text shows the place, even if it's the end of a label.
   while not @has_cursor and last > field.columns.start and row[last].char == ' ' { last -= 1 }
-
-  ends_label = last < field.columns.start and is_colon(row[last])
+  ends_label = @has_cursor and last < field.columns.start and is_colon(row[last])
   Span { start: if ends_label { point.column } else { last }, end: point.column + 1 }
 }
 
