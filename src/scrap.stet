@@ -37,9 +37,28 @@ spec fn is_repeated(row: [Cell], at: Int, step: Int) -> Bool {
     or (row.get(at + step)?.char == ' ' and row.get(at + 2 * step)?.char == row[at].char)
 }
 
+// Returns the scrap of a row that shows from `first` to `last`, unless it's what joins the rest of
+// a number to its mark.
+pub fn spare_scrap(row: [Cell], first: Size, last: Size) -> Span {
+  claim every column in 0..=last { not strands_digit(row, result, column) }
+
+  scrap = scrap_at(row, first)
+  if number_goes_on(row[..=last], scrap.end) { Span { ..scrap, end: first } } else { scrap }
+}
+
+// Whether a digit shows while the one before it in its number is left out.
+pub spec fn strands_digit(row: [Cell], left_out: Span, column: Int) -> Bool {
+  row[column].is_digit()
+    and not left_out.has(column)
+    and ((left_out.has(column - 1) and row[column - 1].is_digit())
+      or (left_out.has(column - 2)
+        and row[column - 2].is_digit()
+        and row[column - 1].char is ' ' | ',' | '.' | '\'' | ':' | '-' | '/' | '_'))
+}
+
 // Whether a word that ends before `row[end]` is only the first part of a number, as in 12 500 or
 // 09:41.
-pub fn number_goes_on(row: [Cell], end: Size) -> Bool {
+fn number_goes_on(row: [Cell], end: Size) -> Bool {
   claim if result {
     any at in end..min(end + 2, row.size) { row[at].is_digit() }
   }

@@ -8,7 +8,7 @@ import ./label { Field }
 import ./minimap
 import ./picture { Handheld, Picture }
 import ./read_back { Motion, ReadBack }
-import ./scrap { is_colon, is_scrap, number_goes_on, scrap_at }
+import ./scrap { is_colon, is_scrap, scrap_at, spare_scrap, strands_digit }
 import ./strip { Strip }
 import ./view { Focus, View }
 
@@ -231,7 +231,7 @@ pub fn Viewer.picture(self, bottom: Strip? = none) -> Picture {
 }
 
 // Returns the columns of a row that show as spaces. The word that's being typed stays, however much
-// of it is cut. So does a scrap that joins the rest of a number to its mark.
+// of it is cut.
 fn Viewer.left_out(self, row: Size) -> Span {
   // A word that's wholly in view is never left out.
   spec cells = @form.rows[row]
@@ -239,14 +239,16 @@ fn Viewer.left_out(self, row: Size) -> Span {
     if result.has(column) { is_scrap(cells, @view.columns[0], column) }
   }
 
-  // All of a scrap is, unless it's on the row that's being typed in or a digit comes just after it.
+  // All of a scrap is, unless the courier may be typing there or a digit comes just after it.
+  spec cursor = @focus.point.column
   spec whole = scrap_at(cells, @view.columns[0])
   claim result == whole
-    or (not @is_panning and row == @focus.point.row)
+    or (not @is_panning
+      and row == @focus.point.row
+      and every at in whole.end..cursor { not @has_cursor and cells[at].char == ' ' })
     or any at in whole.end..min(whole.end + 2, cells.size) { cells[at].is_digit() }
 
   // The courier sees the cell at the insertion point, and the one before, unless that ends a label.
-  spec cursor = @focus.point.column
   claim if not @is_panning and row == @focus.point.row {
     not result.has(cursor)
       and if result.has(cursor - 1) {
@@ -256,24 +258,11 @@ fn Viewer.left_out(self, row: Size) -> Span {
       }
   }
 
-  // No number loses a digit while its next one shows.
-  claim every next in @view.columns {
-    if cells[next].is_digit() and not result.has(next) {
-      not (result.has(next - 1) and cells[next - 1].is_digit())
-        and not (result.has(next - 2)
-          and cells[next - 2].is_digit()
-          and cells[next - 1].char is ' ' | ',' | '.' | '\'' | ':' | '-' | '/' | '_')
-    }
-  }
+  claim every column in @view.columns { not strands_digit(cells, result, column) }
 
-  scrap = scrap_at(@form.rows[row], @view.columns[0])
+  scrap = spare_scrap(@form.rows[row], @view.columns[0], @view.columns[@view.columns.size - 1])
   is_typed_in = not @is_panning and row == @focus.point.row and scrap.overlaps(@typing_place())
-  up_to_edge = @form.rows[row][..=@view.columns[@view.columns.size - 1]]
-  if is_typed_in or number_goes_on(up_to_edge, scrap.end) {
-    Span { ..scrap, end: scrap.start }
-  } else {
-    scrap
-  }
+  if is_typed_in { Span { ..scrap, end: scrap.start } } else { scrap }
 }
 
 // Returns the columns that show the courier where they're typing, which run from the last character
