@@ -53,6 +53,10 @@ handheld send-keys Enter BTab
 see '^ Insured value .*\]$'
 handheld resize-window -x 14 -y 6
 see '^…[0-9,]*\.00'
+handheld send-keys C-g
+see '^… *$'
+handheld send-keys Enter
+see '^…[0-9,]*\.00'
 
 handheld send-keys F10
 see 'exit 0'
