@@ -1,10 +1,7 @@
 # Notes
 
 ## Open questions
-- Should the word that I'm typing be left out when the view's left edge cuts it? It stays, except while I
-  pan, since rule 1 outranks leaving out scraps. Otherwise a long seal number would vanish as I typed it.
-- Should a scrap be left out when its number goes on in view, as in `12 500` or `09:41`? It stays, since
-  rule 3 outranks that too. Otherwise `500` would stand apart from its mark, and look whole.
+None.
 
 ## Rules that must always hold
 1. I can see where I'm typing, even if the form hides its cursor, unless I've panned away on purpose.
@@ -52,7 +49,8 @@
   rows in view are empty, so columns stay lined up. An open gap closes only when the view moves anyway.
 - Where the view's left edge falls inside a word, the rest of it is a scrap, and shows as spaces that keep
   their shading. Spaces, borders, square brackets, underscores and leaders part words, and a colon ends one.
-  A number is a word too, and keeps its mark. The open questions give the two scraps that stay.
+  A number is a word too, and keeps its mark. Two scraps stay: the word that I'm typing, except while I pan
+  (rule 1), and one whose number goes on in view, as in `12 500` or `09:41` (rule 3).
 - During a repaint the last picture stays. After 400 ms its text is brought up to date, but for a row
   whose leader or rule would open a gap, and the cursor's row if it has only lost text.
 - New text is a message, unless it was typed, has scrolled, was under a popup or differs only in a time
