@@ -51,6 +51,21 @@ pub fn seal_form(
   Bench.showing("{at(0, 2)}{heading}{fields}{at(2, 9)}", handheld, columns: 132, rows: 43)
 }
 
+// The seal form with a row of answers, which begins at (11, 2).
+pub fn form_asking(row: Str) -> Bench {
+  var bench = seal_form(handheld: Handheld { columns: 90, rows: 20 })
+  bench.say(11, 2, row)
+  bench
+}
+
+// Returns the entries that `form_asking` has after those of the seal form.
+pub fn Bench.answers(edit self) -> List<Text> {
+  @press(list_keys)
+  lines = @listed()
+  @press("\r")
+  copy lines[3..lines.size - 1]
+}
+
 pub fn Bench.print(edit self, output: Str) { _ = @relay.read_output(output, @now) }
 
 pub fn Bench.press(edit self, keys: Str) {
