@@ -1,4 +1,5 @@
 import ./bench { form_asking }
+import ./grid { cells_of }
 import ./helpers { at }
 
 // Tabs to the row's x. Returns the top line, and then the row's entries.
@@ -30,4 +31,73 @@ test "the last box's words may end in a colon" {
 test "a prompt after boxes that have their names on the left isn't the last one's words" {
   row = each("Wet [ ] Dented [x] Other: ______", "Wet: [ ] Dented: [x] Other: ______")
   expect reading_of(row) == ["Dented", "[ ] Wet", "[x] Dented", "Other: (empty)"]
+}
+
+table Answer | words: Str {
+  word       | "Wet"
+  sentence   | "Seal broken"
+  number     | "10"
+  minus      | "-20 C"
+  plus       | "+5 C"
+  over       | ">55%"
+  fraction   | ".5 mm"
+  price      | "€40"
+  wide_price | "￥500"
+  wide       | "破損"
+}
+
+table Opening | text: Str   | question: Str {
+  nothing     | ""          | ""
+  border      | "│ "        | ""
+  colon       | "State: "   | " / State"
+  asking      | "Dry?     " | " / Dry?"
+}
+
+table Gap | text: Str {
+  one     | " "
+  two     | "  "
+  border  | " │ "
+}
+
+// What follows the colon of a last box, and the value that's read back from it.
+table Blank   | drawn: Str                 | value: Str {
+  plain       | ""                         | "(empty)"
+  underscores | " ______"                  | "(empty)"
+  brackets    | " [      ]"                | "(empty)"
+  filled      | " [torn  ]"                | "torn"
+  underlined  | " \u{1b}[4m      \u{1b}[m" | "(empty)"
+  apart       | "   torn"                  | "torn"
+}
+
+data Drawing { answer: Answer, touches: Bool, is_ticked: Bool, gap: Gap }
+type Drawings = List<Drawing> where 1 <= it.size <= 3
+
+test "every box of a row is named by its own words, on the top line and in the read-back" (
+  opening: Opening,
+  drawings: Drawings,
+  is_round: Bool,
+  other: Blank?,
+) {
+  var row = copy opening.text, boxes = List<(Int, Text, Text)>()
+  (left, right) = if is_round { ("(", ")") } else { ("[", "]") }
+  for Drawing { answer, touches, is_ticked, gap } in drawings {
+    box = "{left}{if is_ticked { "x" } else { " " }}{right}"
+    boxes.push((cells_of(row).size, box, answer.words + opening.question))
+    row.add("{box}{if touches { "" } else { " " }}{answer.words}{gap.text}")
+  }
+
+  var rest = List<Text>()
+  if other is some(blank) {
+    boxes.push((cells_of(row).size, "{left} {right}", "Other{opening.question}"))
+    row.add("{left} {right} Other:{blank.drawn}")
+    rest.push("Other: {blank.value}")
+  }
+
+  var bench = form_asking(row)
+  for (column, _, name) in boxes {
+    bench.exchange("\t", at(11, 3 + column))
+    expect bench.label() == name
+  }
+
+  expect bench.answers() == boxes.map(((_, box, name)) => "{box} {name}") + rest
 }
