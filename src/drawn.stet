@@ -273,11 +273,21 @@ pub fn places_of(label: Label, sheet: Sheet) -> List<Size> {
   span.places().filter(at => label.cells[at - span.start].char != ' ')
 }
 
+// Returns the labels that needn't be listed again. A box's words that end in a colon are still a
+// prompt, with a value of their own.
+pub fn Drawn.used_labels(self, sheet: Sheet) -> [Label] {
+  has_prompt_after =
+    @labels.first() is some(words) and words.is_prompt and sheet.place(words.start) >= @span.end
+  if has_prompt_after { @labels[1..] } else { @labels }
+}
+
 // Returns the field and the label that's its alone. A question, or a label above, may also be
 // something else, such as another field's value.
 pub fn Drawn.own_places(self, sheet: Sheet) -> List<Size> {
   var places = @span.places()
-  if @labels.first() is some(label) and label.start.row == sheet.point(@span.start).row {
+  if @used_labels(sheet).size == @labels.size
+      and @labels.first() is some(label)
+      and label.start.row == sheet.point(@span.start).row {
     places.append(places_of(label, sheet))
   }
 

@@ -53,7 +53,7 @@ data Lister {
 
 fn Lister.add_drawn(edit self, field: Drawn) {
   for at in field.own_places(@sheet) { @rest[at] = listed }
-  for label in field.labels {
+  for label in field.used_labels(@sheet) {
     for at in places_of(label, @sheet) { @is_label[at] = true }
   }
 

@@ -7,7 +7,10 @@ import ./field {
 }
 import ./grid { Cell, Grid, Point, Span }
 import ./phrases { blank_out, letters_of, phrases_in }
-import ./tick_box { TickBox, are_words_of, is_box_at, tick_box_at, without_tick_boxes }
+import ./scrap { is_colon }
+import ./tick_box {
+  TickBox, are_words_of, is_box_at, last_box_prompt, tick_box_at, without_tick_boxes,
+}
 
 pub data Field {
   row: Size,
@@ -69,6 +72,7 @@ pub fn Field.at(form: Grid, cursor: Point) -> Field {
   columns = field_at(row, cursor.column)
   shading = shaded_field(row, cursor.column).map(_ => copy row[cursor.column])
   beside = label_beside(without_values(row, shading)[..columns.start], cursor.row)
+    .map(label => without_box(label, row))
   above = label_above(form, cursor.row, columns, shading)
 
   labels = choose(beside, above)
@@ -81,12 +85,21 @@ pub fn Field.at(form: Grid, cursor: Point) -> Field {
   }
 }
 
+// Returns the "Other:" of "( ) Other:".
+fn without_box(label: Label, row: [Cell]) -> Label {
+  words = last_box_prompt(row) else return label
+  has_box = label.start.column < words.start and label.start.column + label.cells.size == words.end
+  if has_box { read_label(row, label.start.row, words) } else { label }
+}
+
 fn Field.of_box(form: Grid, row: Size, box: TickBox) -> Field {
   claim every source in result.sources { source.is_copied_from(form) }
 
   cells = unstyled(box.words.of(form.rows[row]))
   start = Point { row, column: box.words.start }
-  var labels: List<Label> = [Label { start, cells, text: cells, is_prompt: false }]
+  last = cells.find_last_where(cell => cell.char is not ' ' | ':') else panic("a box has words")
+  is_prompt = is_colon(cells[cells.size - 1])
+  var labels: List<Label> = [Label { start, cells, text: cells[..=last], is_prompt }]
   question = label_beside(without_answers(form.rows[row])[..box.columns.start], row)
     else question_above(form, row, box)
   if question is some(asked) { labels.push(asked) }

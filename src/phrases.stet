@@ -55,6 +55,15 @@ pub spec fn is_joined(row: [Cell], at: Int) -> Bool {
         and row[at + 1].is_text()))
 }
 
+// Whether some cells begin with a digit, or a symbol that touches one, as in -20 or €40. A square
+// bracket is a field's.
+pub fn starts_number(cells: [Cell]) -> Bool {
+  first = cells.first() else return false
+  is_symbol = first.is_text() and not first.is_alphanumeric() and first.char is not '[' | ']'
+  width = if first.part is :left_half { 2 } else { 1 }
+  first.is_digit() or (is_symbol and cells.get(width) is some(next) and next.is_digit())
+}
+
 pub fn letters_of(cells: [Cell]) -> Text {
   claim result.is_empty() == not cells.any(cell => unicode.is_letter(cell.char))
   claim every cell in cells {

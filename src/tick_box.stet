@@ -1,8 +1,8 @@
 // Finding tick boxes, such as "[x] Wet" and "( ) Fair", and the words that belong to them.
-import unicode
 import ./field { brackets_in }
-import ./grid { Cell, Span, text_of }
-import ./phrases { blank_out }
+import ./grid { Cell, Span }
+import ./phrases { blank_out, starts_number }
+import ./scrap { is_colon }
 
 pub data TickBox { columns: Span, words: Span }
 
@@ -18,13 +18,27 @@ pub fn tick_box_at(row: [Cell], cursor: Size) -> TickBox? {
 
   boxes = boxes_in(row)
   columns = try boxes.first_where(box => box.has(cursor))
-  if words_after(row, boxes[boxes.size - 1]) is none { return none }
-  TickBox { columns, words: try words_after(row, columns) }
+  if words_of(row, boxes, boxes[boxes.size - 1]) is none { return none }
+  TickBox { columns, words: try words_of(row, boxes, columns) }
 }
 
-// The words begin one space after the box, and don't go on past a gap, a border or another box.
+// Returns the words of a row's last box if they end in a colon, and so label a field too.
+pub fn last_box_prompt(row: [Cell]) -> Span? {
+  claim if result is some(words) {
+    any box: Span {
+      is_box_at(row, box.end - 3) and are_words_of(row, box, words)
+    }
+  }
+
+  boxes = boxes_in(row)
+  words = try words_of(row, boxes, try boxes.last())
+  if is_colon(row[words.end - 1]) { words } else { none }
+}
+
+// The words begin at most one space after the box, and don't go on past a gap, a border or another
+// box.
 pub spec fn are_words_of(row: [Cell], box: Span, words: Span) -> Bool {
-  box.end + 1 == words.start
+  (words.start == box.end or (words.start == box.end + 1 and row.get(box.end)?.char == ' '))
     and words.start < words.end <= row.size
     and every at in words.start + 1..words.end {
       not is_box_at(row, at)
@@ -43,8 +57,9 @@ pub spec fn is_box_at(row: [Cell], at: Int) -> Bool {
 // Blanks out each box, and its words.
 pub fn without_tick_boxes(row: [Cell]) -> List<Cell> {
   var rest = copy row
-  for box in boxes_in(row) {
-    blank_out(edit rest, Span { ..box, end: words_after(row, box)?.end else box.end })
+  boxes = boxes_in(row)
+  for box in boxes {
+    blank_out(edit rest, Span { ..box, end: words_of(row, boxes, box)?.end else box.end })
   }
 
   rest
@@ -70,24 +85,60 @@ fn starts_box(cells: [Cell]) -> Bool {
   (left.char, right.char) is ('[', ']') | ('(', ')') and tick.char is ' ' | 'x' | 'X' | '*'
 }
 
-fn words_after(row: [Cell], box: Span) -> Span? {
+// Returns the words that belong to one of a row's boxes. A prompt is another field's, unless it's
+// the last answer, as in "[ ] Wet  [ ] Other: ____".
+fn words_of(row: [Cell], boxes: [Span], box: Span) -> Span? {
   claim if result is some(words) { are_words_of(row, box, words) }
 
-  [space, first, ..] = row[box.end..] else return none
-  if space.char != ' ' or not (unicode.is_letter(first.char) or first.is_digit()) { return none }
+  text = try text_after(row, box)
+  prompt = prompt_of(row, text) else return text
+  is_last_answer =
+    box == boxes.last() and is_colon(row[prompt.end - 1]) and has_names_on_right(row, boxes)
+  if is_last_answer { prompt } else { none }
+}
 
-  var words = Span { start: box.end + 1, end: box.end + 2 }
-  for at in words.end..row.size {
+// Whether the first box has words, and nothing before it that could be its name instead.
+fn has_names_on_right(row: [Cell], boxes: [Span]) -> Bool {
+  text = text_after(row, boxes[0]) else return false
+  has_words = prompt_of(row, text) is none
+  before = row[..boxes[0].start].last_where(cell => cell.is_text())
+    else return has_words or boxes.size == 1
+  has_words and asks(before)
+}
+
+fn text_after(row: [Cell], box: Span) -> Span? {
+  claim if result is some(text) { are_words_of(row, box, text) }
+
+  start = if row.get(box.end)?.char == ' ' { box.end + 1 } else { box.end }
+  if not starts_words(row[start..]) { return none }
+
+  var text = Span { start, end: start + 1 }
+  for at in text.end..row.size {
     is_gap = row[at].char == ' ' and row[at - 1].char == ' '
     if is_gap or row[at].is_border() or starts_box(row[at..]) { break }
 
     // An empty field at the end, as in "Other [   ]" or "Other ___", is left off.
-    if row[at].is_text() and row[at].char != '[' { words.end = at + 1 }
+    if row[at].is_text() and row[at].char != '[' { text.end = at + 1 }
   }
 
-  // The colon of "Weight: [12  ]" ends its text, whatever has been typed after it.
-  text = text_of(words.of(row))
-  if asks(text) or asks(text.cut('[').0.trim_end()) { none } else { words }
+  text
 }
 
-fn asks(text: Str) -> Bool { text.char_list().last() is some(':' | '?' | '：' | '？') }
+fn starts_words(cells: [Cell]) -> Bool {
+  cells.first() is some(first) and (first.is_alphanumeric() or starts_number(cells))
+}
+
+// The colon of "Weight: [12  ]" ends its text, whatever has been typed after it.
+fn prompt_of(row: [Cell], text: Span) -> Span? {
+  claim if result is some(prompt) { text.start == prompt.start < prompt.end <= text.end }
+
+  cells = text.of(row)
+  before_value = cells[..cells.find_where(cell => cell.char == '[') else cells.size]
+  if before_value.find_last_where(cell => cell.char != ' ') is some(last) and asks(cells[last]) {
+    return Span { ..text, end: text.start + last + 1 }
+  }
+
+  if cells.last() is some(last) and asks(last) { text } else { none }
+}
+
+fn asks(cell: Cell) -> Bool { is_colon(cell) or cell.char is '?' | '？' }

@@ -101,3 +101,13 @@ test "every box of a row is named by its own words, on the top line and in the r
 
   expect bench.answers() == boxes.map(((_, box, name)) => "{box} {name}") + rest
 }
+
+test "a lone box takes words that end in a colon only if it begins its row" {
+  expect reading_of("[x] Other: ______") == ["Other", "[x] Other", "Other: (empty)"]
+  expect reading_of("Sealed: [x] Weight: ______") == ["Sealed", "[x] Sealed", "Weight: (empty)"]
+}
+
+test "neither a question, a field nor a symbol by itself is a box's words" {
+  expect reading_of("Lid? [ ] Wet [x] Why? ______")[0] == "Wet"
+  expect reading_of("Lid [x]{each("[12  ]", " [12  ]", " - 20", "-")}")[0] == "Lid"
+}
