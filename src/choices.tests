@@ -35,3 +35,57 @@ test "a reversed field after another's value isn't a choice" {
   expect (bench.label(), bench.answers()) == ("Crate", ["Owner: Tate", "Crate: 4471"])
   expect bench.counts() == "Empty 2, warnings 0"
 }
+
+table Prompt | drawn: Str       | label: Str {
+  colon      | "Condition: "    | "Condition"
+  question   | "Lid intact?   " | "Lid intact?"
+  leader     | "Grade ......  " | "Grade"
+  aligned    | "Seal 2     :  " | "Seal 2"
+  wide       | "状態：  "       | "状態："
+}
+
+table Choice | text: Str {
+  word       | "Good"
+  words      | "Very poor"
+  letter     | "B"
+  number     | "-20 C"
+  time       | "09:30"
+  symbol     | "✓"
+  wide       | "破損"
+}
+
+table Page | opening: Str | closing: Str {
+  plain    | ""           | ""
+  framed   | "│ "         | "   │"
+  blue     | "\u{1b}[44m" | "      "
+}
+
+type Gap = Int where 2 <= it <= 5
+type Menu = List<(Choice, Gap)> where 2 <= it.size <= 4
+
+test "whichever choice is highlighted, it's the one that's read back, under its prompt" (
+  prompt: Prompt,
+  menu: Menu,
+  page: Page,
+  padding: (Bool, Bool),
+  hides_cursor: Bool,
+) {
+  (left, right) = (if padding.0 { " " } else { "" }, if padding.1 { " " } else { "" })
+  var bench = form_asking("")
+  for chosen in 0..menu.size {
+    var row = "{at(11, 2)}{page.opening}{prompt.drawn}", texts = List<Text>()
+    for index, (choice, gap) in menu {
+      cell = left + choice.text + right
+      row.add(if index == chosen { "\u{1b}7\u{1b}[7m{cell}\u{1b}[27m" } else { cell })
+      row.add(" ".repeat(gap - left.size - right.size))
+      texts.push(if index == chosen { "[{choice.text}]" } else { copy choice.text })
+    }
+
+    hiding = if hides_cursor { "\u{1b}[?25l" } else { "" }
+    bench.exchange("\t", "{hiding}{row}{page.closing}\u{1b}8\u{1b}[m")
+    bench.wait(1s)
+    expect bench.label() == prompt.label
+    expect bench.answers() == ["{prompt.label}: {texts.join("  ")}"]
+    expect bench.counts() == "Empty 2, warnings 0"
+  }
+}
