@@ -5,6 +5,8 @@
   `[ ] Other: ____` does at the foot of a list. After a prompt, as in `Sealed: [x] Weight: ____`, it doesn't.
 - Should `Wet [ ] Dented [x] Other: torn__` be read as it is while its blank is empty? It isn't, since the ticket
   leaves other rows as they were, so its tick goes to `Other: torn`.
+- May a row of choices share its row with another field, before or after it? It may not, so
+  `Seal: [    ]  Lid:  Good  Poor` is read as any other row is.
 
 ## Rules that must always hold
 1. I can see where I'm typing, even if the form hides its cursor, unless I've panned away on purpose.
@@ -16,7 +18,7 @@
 6. I can see my field's label, and I get every new warning, whole and in reading order, unless my own
    typing has replaced its numbers. A number that changes with no key in between is one counter.
 7. What I type or scan reaches the form, once and in order, and the keys that I pan with don't.
-8. A tick box with words of its own is never named after its neighbor.
+8. A tick box with words of its own, or the highlighted one of a row of choices, is never named after its neighbor.
 9. A new warning that's on the form never waits for one that has gone.
 10. The read-back leaves out no letter or digit that the form shows, and part of a number never looks whole.
 11. Reading back sends nothing to the form, and costs me no warning.

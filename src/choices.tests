@@ -89,3 +89,52 @@ test "whichever choice is highlighted, it's the one that's read back, under its 
     expect bench.counts() == "Empty 2, warnings 0"
   }
 }
+
+test "a choice is still named by its prompt with the cursor just after it, or with hot keys" {
+  var bench = form_asking("Condition:  {each("G", "\u{1b}[4mG\u{1b}[m")}ood   Fair   Poor")
+  bench.exchange("\t", at(11, 28) + reversed("Poor"))
+  expect (bench.label(), bench.answers()) == ("Condition", ["Condition: Good  Fair  [Poor]"])
+}
+
+test "a row with anything else on it, or another kind of highlight, isn't one of choices" {
+  (row, text, label) = each(
+    ("Lid:  Good   Base:  Poor", "Poor", "Base"),
+    ("Owner:  [Tate ]   Crate   4471", "4471", "Crate"),
+    ("Owner:  ( ) Tate   Crate   4471", "4471", "Crate"),
+    ("Owner:  Tate___   Crate   4471", "4471", "Crate"),
+    ("Owner   Tate   Crate   4471", "4471", "Crate"),
+    ("Owner:  Tate   Crate   4471  ", "4471  ", "Crate"),
+    ("Owner:  Tate   Crate     4471", "  4471", "Crate"),
+    ("Owner:  Tate   Crate   4471 A", "4471", "Crate"),
+    ("Owner:  Tate|Crate|4471", "4471", "Crate"),
+  )
+
+  var bench = form_asking(row)
+  bench.choose(row, text, false)
+  expect bench.label() == label and bench.answers().size > 1
+}
+
+test "a shaded field or a second highlight makes a row not one of choices" {
+  (style, value) = (each("4", "7", "47"), each("Tate", "    "))
+  var bench = form_asking("Owner:  \u{1b}[{style}m{value}\u{1b}[m   Crate   4471")
+  bench.choose("Owner:  Tate   Crate   4471", "4471", false)
+  owner = if value.is_blank() { "(empty)" } else { value }
+  expect (bench.label(), bench.answers()) == ("Crate", ["Owner: {owner}", "Crate: 4471"])
+}
+
+test "a reversed field keeps its label while my typing fills it" {
+  row = "Owner: Tate   Crate   1   "
+  var bench = form_asking(row)
+  bench.choose(row, "1   ", false)
+  for digit in ["4", "4", "7", "2"] {
+    bench.exchange(digit, reversed(digit))
+    expect bench.label() == "Crate"
+  }
+}
+
+test "a choice that sounds alarming stays in its row's entry, which counts as a warning" {
+  row = "Result:  Passed   Failed"
+  var bench = form_asking(row)
+  bench.choose(row, "Failed", false)
+  expect bench.answers() == ["Result: Passed  [Failed]"] and bench.counts() == "Empty 2, warnings 1"
+}

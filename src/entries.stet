@@ -1,4 +1,5 @@
 // Reading the whole form as a list of entries.
+import ./choices { Choices, choices_in }
 import ./drawn { Drawn, drawn_fields, places_of, span_of }
 import ./grid { Cell, Grid, Point, Span }
 import ./label { trimmed }
@@ -21,11 +22,14 @@ pub data Entry {
 pub fn entries_on(form: Grid, wraps: Wraps, typed: Typed, warnings: [List<Phrase>]) -> List<Entry> {
   var sheet = Sheet.of(form, wraps, typed)
   warning_spans = warnings.flat_map(phrases => phrases.map(phrase => sheet.span_of(phrase)))
+  choice_rows = choice_rows_on(form)
   fields = drawn_fields(sheet, warning_spans)
+    .filter(field => not choice_rows.any(row => row.span(sheet).overlaps(field.span)))
   sheet.cut_at_frames(Set.of(fields.flat_map(field => field.frame())))
 
   var lister = Lister { sheet, rest: sheet.masked, is_label: List.filled(sheet.cells.size, false) }
   for field in fields { lister.add_drawn(field) }
+  for row in choice_rows { lister.add_choices(row) }
 
   var in_fields = List<List<Phrase>>()
   for warning in warnings {
@@ -71,6 +75,41 @@ fn Lister.add_drawn(edit self, field: Drawn) {
     entry,
     sources: [field.span] + field.labels.map(each => span_of(each, @sheet)),
   })
+}
+
+data ChoiceRow { row: Size, choices: Choices }
+
+// These come from the form itself, since a sheet takes a choice of one letter for a cursor.
+fn choice_rows_on(form: Grid) -> List<ChoiceRow> {
+  var found = List<ChoiceRow>()
+  for row, cells in form.rows {
+    if choices_in(cells) is some(choices) { found.push(ChoiceRow { row, choices }) }
+  }
+
+  found
+}
+
+fn ChoiceRow.span(self, sheet: Sheet) -> Span {
+  sheet.places(@row, Span { ..@choices.prompt, end: sheet.form.width })
+}
+
+fn Lister.add_choices(edit self, found: ChoiceRow) {
+  ChoiceRow { row, choices } = found
+  span = found.span(@sheet)
+  for at in span.places() { @rest[at] = listed }
+
+  texts = choices.texts.map(columns => {
+    text = @sheet.text(@sheet.places(row, columns))
+    if columns == choices.chosen { "[{text}]" } else { text }
+  })
+
+  label = @label_of(@sheet.places(row, choices.prompt))
+  entry = field_entry(label, texts.join("  "), @sheet.point(span.start))
+  @found.push(Found { entry, sources: [span] })
+}
+
+fn Lister.label_of(self, prompt: Span) -> Text {
+  @sheet.text_as(prompt, trimmed(prompt.of(@sheet.cells)))
 }
 
 fn field_entry(label: Str, value: Text?, place: Point) -> Entry {
@@ -135,8 +174,8 @@ fn Lister.add_item(edit self, item: Item) {
       })
     }
     :prompt(span, value) => if value is not none or not @is_only_label(span) {
-      label = @sheet.text_as(span, trimmed(span.of(@sheet.cells)))
-      entry = field_entry(label, value.map(each => @sheet.text(each)), @sheet.point(span.start))
+      entry =
+        field_entry(@label_of(span), value.map(each => @sheet.text(each)), @sheet.point(span.start))
       @found.push(Found { entry, sources: [span, value else span] })
     }
   }

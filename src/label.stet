@@ -2,6 +2,7 @@
 part label_spec
 
 import extra/tui
+import ./choices { Choices, choices_in, is_first_text }
 import ./field {
   brackets_in, ends_prompt, field_at, has_same_shading, is_in_brackets, shaded_field,
 }
@@ -18,7 +19,8 @@ pub data Field {
   label: List<Cell>,     // This is empty if no label was found.
   sources: List<Label>,  // The text on the form that the label was put together from.
   label_start: Point,
-  words: Span? = none,  // The words to the right of a tick box.
+  words: Span? = none,      // The words to the right of a tick box.
+  is_choice: Bool = false,  // It's the one that's highlighted, in a row of choices.
 }
 
 pub fn Field.at(form: Grid, cursor: Point) -> Field {
@@ -37,8 +39,17 @@ pub fn Field.at(form: Grid, cursor: Point) -> Field {
       and first.end() == words.end
   }
 
+  // A highlighted choice is labelled by the text that begins its row, and never by another choice.
+  claim if result.is_choice {
+    form.rows[cursor.row][result.columns.start].style.reverse
+      and result.sources is [prompt]
+      and prompt.start.row == cursor.row
+      and is_first_text(form.rows[cursor.row], prompt.start.column)
+      and prompt.end() <= result.columns.start
+  }
+
   // Any other label is over its field, or to the left of it with none of its first words missing.
-  claim if result.words is none {
+  claim if result.words is none and not result.is_choice {
     every source in result.sources {
       if source.start.row == cursor.row {
         source.end() <= result.columns.start and not source.follows_word(form.rows[cursor.row])
@@ -50,7 +61,7 @@ pub fn Field.at(form: Grid, cursor: Point) -> Field {
 
   // No word lies between a label and its field. A word on the left is passed over only for a prompt
   // directly above, and never if its own colon leads to the field.
-  claim if result.words is none {
+  claim if result.words is none and not result.is_choice {
     every at in 0..result.columns.start {
       if is_plain_letter(form.rows[cursor.row], at) {
         result.sources.first() is some(first)
@@ -68,6 +79,12 @@ pub fn Field.at(form: Grid, cursor: Point) -> Field {
 
   row = form.rows[cursor.row]
   if tick_box_at(row, cursor.column) is some(box) { return Field.of_box(form, cursor.row, box) }
+
+  // Printing a choice leaves the cursor just after it.
+  if choices_in(row) is some(choices)
+      and choices.highlight.start <= cursor.column <= choices.highlight.end {
+    return Field.of_choice(row, cursor, choices)
+  }
 
   columns = field_at(row, cursor.column)
   shading = shaded_field(row, cursor.column).map(_ => copy row[cursor.column])
@@ -114,6 +131,18 @@ fn Field.of_box(form: Grid, row: Size, box: TickBox) -> Field {
   }
 }
 
+fn Field.of_choice(row: [Cell], cursor: Point, choices: Choices) -> Field {
+  prompt = read_label(row, cursor.row, choices.prompt)
+  Field {
+    row: cursor.row,
+    columns: choices.highlight,
+    label: prompt.text,
+    sources: [prompt],
+    label_start: prompt.start,
+    is_choice: true,
+  }.stretched_to(cursor.column + 1)
+}
+
 fn joined(labels: [Label]) -> List<Cell> {
   var cells = List<Cell>()
   for at, label in labels {
@@ -138,12 +167,26 @@ pub fn Field.after_move(self, before: Grid, form: Grid, cursor: Point) -> Field 
   found = Field.at(form, cursor)
   is_still_inside = cursor.row == @row
     and found.words is none
-    and @columns.start < found.columns.start <= cursor.column <= @columns.end
+    and (if found.is_choice {
+      @has_filled_up(before, form, found)
+    } else {
+      @columns.start < found.columns.start
+    })
+    and cursor.column <= @columns.end
     and not @label.is_empty()
     and @sources.all(source => source.is_on(form))
     and before.rows[@row][..@columns.start] == form.rows[@row][..@columns.start]
 
   if is_still_inside { @stretched_to(found.columns.end) } else { found }
+}
+
+// Whether it's a reversed field that has only come to look like a choice by losing its padding.
+fn Field.has_filled_up(self, before: Grid, form: Grid, found: Field) -> Bool {
+  was = before.rows[@row]
+  not @is_choice
+    and @columns.start == found.columns.start
+    and was[@columns.start].style.reverse
+    and was[@columns.end..] == form.rows[@row][@columns.end..]
 }
 
 pub fn Field.stretched_to(self, end: Size) -> Field {

@@ -75,7 +75,7 @@ fn split(sheet: Sheet, phrase: Span) -> List<Item> {
 }
 
 // Returns the prompt that some text begins with, including all of its leader.
-fn prompt_in(cells: [Cell], span: Span) -> Span? {
+pub fn prompt_in(cells: [Cell], span: Span) -> Span? {
   text = span.of(cells)
   for at in 0..text.size {
     if ends_label(text, at) and not letters_of(text[..at]).is_empty() {
