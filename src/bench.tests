@@ -46,16 +46,15 @@ pub const title =
 pub fn seal_form(
   heading: Str = title,
   handheld: Handheld = Handheld { columns: 26, rows: 4 },
+  more: Str = "",
 ) -> Bench {
-  fields = "{at(2, 2)}Seal: [        ]{at(4, 2)}Weight: [        ]"
+  fields = "{at(2, 2)}Seal: [        ]{at(4, 2)}Weight: [        ]{more}"
   Bench.showing("{at(0, 2)}{heading}{fields}{at(2, 9)}", handheld, columns: 132, rows: 43)
 }
 
 // The seal form with a row of answers, which begins at (11, 2).
 pub fn form_asking(row: Str) -> Bench {
-  var bench = seal_form(handheld: Handheld { columns: 90, rows: 20 })
-  bench.say(11, 2, row)
-  bench
+  seal_form(handheld: Handheld { columns: 90, rows: 20 }, more: at(11, 2) + row)
 }
 
 // Returns the entries that `form_asking` has after those of the seal form.
