@@ -1,5 +1,6 @@
 import ./bench { Bench, list_keys, seal_form }
 import ./helpers { at }
+import ./picture { Handheld }
 
 // Has the form answer Enter by printing from the start of a row.
 fn Bench.answer(edit self, output: Str, row: Int = 40) {
@@ -37,4 +38,114 @@ test "a number keeps a sign that was there already, and still has it once it has
   expect bench.bottom_line() == " Temp:  -  18.5"
   bench.answer("\u{1b}[2K", 29)
   expect bench.gone() == ["Gone: Temp:  -  18.5"]
+}
+
+// Every message fits on its bottom line, and the form's foot is out of its view.
+const wide = Handheld { columns: 120, rows: 4 }
+
+type Kind = words | symbol | decoration
+
+table Token | text: Str | kind: Kind {
+  words     | "lid low" | :words
+  number    | "18.5 C"  | :words
+  minus     | "-"       | :symbol
+  plus      | "+"       | :symbol
+  tick      | "✓"       | :symbol
+  over      | ">"       | :symbol
+  marks     | "± %"     | :symbol
+  border    | "│"       | :decoration
+  leader    | ". . . ." | :decoration
+  rule      | "+-----+" | :decoration
+}
+
+type Gap = Int where 2 <= it <= 9
+type Tokens = List<(Gap, Token)> where it.size <= 4
+
+fn drawn(tokens: Tokens) -> Text {
+  tokens.map(((gap, token)) => " ".repeat(gap) + token.text).join("")
+}
+
+fn wording(tokens: Tokens) -> List<Text> {
+  tokens.filter(((_, token)) => token.kind is not :decoration).map(((_, token)) => copy token.text)
+}
+
+test "a message has all that's printed on its row but borders and leaders, if it has words" (
+  tokens: Tokens,
+) {
+  var bench = seal_form(handheld: wide)
+  bench.answer(drawn(tokens))
+  has_words = tokens.any(((_, token)) => token.kind is :words)
+  expected = if has_words { " {wording(tokens).join("  ")}" } else { "" }
+  expect bench.bottom_line() == expected
+  bench.exchange("4", "4")
+  expect bench.bottom_lines(2) == [expected, expected]
+}
+
+test "a warning has the symbols on each of its rows, and keeps them once it has gone" (
+  before: Tokens,
+  after: Tokens,
+) {
+  var (left, right) = (copy before, copy after)
+  left.retain(((_, token)) => token.kind is not :words)
+  right.retain(((_, token)) => token.kind is not :words)
+  var bench = seal_form(handheld: wide)
+  bench.answer(
+    "{at(39, 66)}Too cold{at(40, 64 - drawn(left).char_count())}{drawn(left)}  do not sign{drawn(right)}"
+  )
+  expected = "Too cold {(wording(left) + ["do not sign"] + wording(right)).join("  ")}"
+  expect bench.bottom_line() == " {expected}"
+  bench.exchange("4", "4")
+  expect bench.bottom_lines(2) == [" {expected}", " {expected}"]
+  bench.answer("\u{1b}[J", 39)
+  expect bench.gone() == ["Gone: {expected}"]
+}
+
+table Reading | output: Str              | text: Str         | is_warning: Bool {
+  bare        | "18.5"                   | "18.5"            | false
+  fraction    | ".5"                     | ".5"              | false
+  with_unit   | "18.5 C"                 | "18.5 C"          | false
+  red         | "\u{1b}[31m18.5\u{1b}[m" | "18.5"            | true
+  alarming    | "18.5 is too low"        | "18.5 is too low" | true
+}
+
+table Lead | text: Str {
+  nothing  | ""
+  near     | "Temp: "
+  far      | "Temp:     "
+  leader   | "Temp ..... "
+  second   | "Max: 7   Min: "
+}
+
+test "a number has its sign wherever it's shown, whenever that was printed" (
+  lead: Lead,
+  is_minus: Bool,
+  is_sign_new: Bool,
+  gap: Gap,
+  reading: Reading,
+) {
+  sign = if is_minus { "-" } else { "+" }
+  (sign_place, place) = (at(40, 2 + lead.text.size), at(40, 3 + lead.text.size + gap))
+  old_sign = if is_sign_new { "" } else { sign }
+  var bench = seal_form(handheld: wide, more: "{at(40, 2)}{lead.text}{old_sign}{place}2")
+  bench.answer("{sign_place}{sign}{place}{reading.output}")
+  shown = bench.bottom_line()
+  expect shown.ends_with(" {sign}  {reading.text}") and shown.count(sign) == 1
+  bench.answer("\u{1b}[2K")
+  expect bench.gone() == if reading.is_warning { ["Gone:{shown}"] } else { List<Text>() }
+}
+
+type Width = Int where 3 <= it <= 30
+type Spaces = Int where 0 <= it <= 2
+type Length = Int where 1 <= it <= 30
+
+test "no piece ends between a sign and its number, if they fit in one" (
+  columns: Width,
+  words: List<Length>,
+  before: Spaces,
+  between: Spaces,
+) {
+  number = "{each("-", "+")}{" ".repeat(between)}{each("5", "18.5", "12 500")}"
+  text = "{words.map(size => "a".repeat(size)).join(" ")}:{" ".repeat(before)}{number} C"
+  pieces = Handheld { columns, rows: 4 }.wrap(text)
+  expect pieces.contains(number) == (number.size <= columns - 2)
 }
