@@ -25,6 +25,7 @@
 12. When I close the read-back, I can see where I'm typing.
 13. A word that's wholly in view is never left out.
 14. Leaving out a scrap moves nothing else on its line, so values stay lined up.
+15. A message never loses a number's sign.
 
 ## Other rules
 - The form gets an xterm, and the handheld is taken to know UTF-8.

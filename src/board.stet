@@ -1,8 +1,9 @@
 // Following each of the form's messages from one screen to the next, until it's erased.
 import unicode
-import ./grid { Cell, Grid, Span }
+import ./grid { Cell, Grid, Span, cells_of }
 import ./news { News, Phrase, without_times }
 import ./story { Story, gather, letters_in, new_warning_lines }
+import ./symbols { number_after_sign }
 import ./view { Focus }
 import ./wrap { Wraps }
 
@@ -149,13 +150,20 @@ pub fn Board.untyped(self, was: [Cell], now: [Cell]) -> List<Cell> {
 // Returns the phrases that go on being a message for as long as they're on the screen. Without its
 // first row, the rest of a warning could say the opposite.
 fn Posting.leads(self, found: News, warning_lines: [Phrase]) -> List<Phrase> {
-  if @is_dismissed and not @is_reworded(found, warning_lines) { return [] }
+  if @is_dismissed and not @is_reworded(found, warning_lines) {
+    // A new message in its place may have printed the same symbols again.
+    is_written_over = @story.phrases.any(own => found.new_text.any(phrase => phrase.overlaps(own)))
+    return @story.phrases.filter(phrase => is_written_over and phrase.is_symbol())
+  }
+
   last_row = @story.end_of_first_row()
   leads = @story.phrases.filter(phrase => phrase.row <= last_row or phrase.is_warning)
 
   // A clock by itself isn't a message.
   timed = leads.filter(lead => @story.warning.has(lead) or without_times(lead.text) != "")
-  leads + found.on_screen.filter(phrase => timed.any(lead => phrase.is_tick_of(lead)))
+  leads + found.on_screen.filter(
+    phrase => timed.any(lead => phrase.is_tick_of(lead) or phrase.swaps_symbol(lead))
+  )
 }
 
 // Whether a new warning has taken over part of it, and so shares the rest.
@@ -194,6 +202,7 @@ fn Board.identify(edit self, story: Story, is_settled: Bool) -> Posting {
 fn Posting.accounts_for(self, story: Story, is_settled: Bool) -> Bool {
   if is_settled { return @story == story }
   story.phrases.all(phrase => phrase.is_within(@story.phrases))
+    and story.signs.all(sign => sign.is_within(@story.signs))
 }
 
 fn Posting.has_letters_of(self, story: Story) -> Bool {
@@ -214,6 +223,12 @@ pub fn substance_of(story: Story) -> Text {
         char is ' ' | '.' | '-' and chars.get(at + 1) is some(next) and unicode.is_digit(next)
       if is_in_number or not (char == ' ' or may_be_spinner(char)) { substance.push_char(char) }
     }
+  }
+
+  // A minus that stands apart is no spinner either.
+  cells = cells_of(story.warning_text)
+  for at, cell in cells {
+    if number_after_sign(cells, at) is not none { substance.push_char(cell.char) }
   }
 
   substance

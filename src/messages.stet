@@ -32,6 +32,7 @@ fn Message.is_in(self, view: View) -> Bool {
     and not @posting.story.phrases.any(
       phrase => phrase.any_part((row, span) => not view.covers(row, span))
     )
+    and @posting.story.signs.all(sign => view.covers(sign.row, sign.span))
 }
 
 fn Message.is_urgent(self) -> Bool { @is_warning() and not @is_read }

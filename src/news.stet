@@ -3,6 +3,7 @@ import unicode
 import extra/tui
 import ./grid { Cell, Grid, Span, text_of }
 import ./phrases { phrases_in }
+import ./symbols { without_leaders }
 import ./view { Focus }
 import ./wrap { Wraps }
 
@@ -13,6 +14,13 @@ pub data Phrase {
   is_warning: Bool,
   rest: List<Span> = [],  // Its columns on the rows below, if it wraps at the form's edge.
 }
+
+pub fn Phrase.has_words(self) -> Bool {
+  @text.chars.any(char => unicode.is_letter(char) or unicode.is_digit(char))
+}
+
+// Whether it has no letter or digit, but is more than a leader or a rule.
+pub fn Phrase.is_symbol(self) -> Bool { not @has_words() and without_leaders(@text) != "" }
 
 pub fn Phrase.last_row(self) -> Size { @row + @rest.size }
 
@@ -58,6 +66,11 @@ pub fn Phrase.overlaps(self, other: Phrase) -> Bool {
 // Whether it's the other phrase, but for the time of day.
 pub fn Phrase.is_tick_of(self, other: Phrase) -> Bool {
   @overlaps(other) and @text != other.text and without_times(@text) == without_times(other.text)
+}
+
+// Whether it's a symbol in the place of another, as when a cross becomes a tick.
+pub fn Phrase.swaps_symbol(self, other: Phrase) -> Bool {
+  @overlaps(other) and @is_symbol() and other.is_symbol()
 }
 
 pub data News {
@@ -112,13 +125,15 @@ pub fn compare(
   warning_rows =
     Set.of(added.filter(phrase => phrase.is_warning).map(phrase => wraps.first_row(phrase.row)))
 
-  new_text = Set.of(added.filter(phrase => {
-    if is_bulk and covered.has(phrase) { return false }
-
-    // Text that has only scrolled isn't news, and nor is the tick of a clock.
-    has_content = phrase.text.chars.any(char => unicode.is_letter(char) or unicode.is_digit(char))
-    has_content and not removed_texts.has(without_times(phrase.text))
-  }))
+  // Text that has only scrolled isn't news, and nor is the tick of a clock, or a symbol by itself.
+  printed = added.filter(phrase => not (is_bulk and covered.has(phrase)))
+  words = printed.filter(
+    phrase => phrase.has_words() and not removed_texts.has(without_times(phrase.text))
+  )
+  worded_rows = Set.of(words.map(phrase => wraps.first_row(phrase.row)))
+  symbols =
+    printed.filter(phrase => worded_rows.has(wraps.first_row(phrase.row)) and phrase.is_symbol())
+  new_text = Set.of(words + symbols)
 
   fresh = added.filter(
     phrase => warning_rows.has(wraps.first_row(phrase.row))

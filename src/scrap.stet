@@ -102,7 +102,7 @@ fn is_space(cell: Cell) -> Bool {
 
 // A leader repeats its character, as in "....." or ". . .". One alone belongs to its word, as in
 // "-12.5". The range is the blocks.
-fn is_in_leader(row: [Cell], at: Size) -> Bool {
+pub fn is_in_leader(row: [Cell], at: Size) -> Bool {
   char = row[at].char
   if char == '…' { return true }
   char is '.' | '·' | '-' | '=' | '+' | '*' | '#' | '~' | '▀'..='▟'

@@ -1,15 +1,17 @@
 // Putting phrases together as messages, and a warning together with the rows that continue it.
 import unicode
-import ./grid { Grid, Span, cells_of }
+import ./grid { Grid, Span, cells_of, text_of }
 import ./news { News, Phrase }
 import ./phrases { letters_of }
 import ./prompts { is_field, is_prompt }
+import ./symbols { sign_before, without_leaders }
 
 // What one message says. Its phrases are in reading order, and `row` is where it begins.
 pub data Story {
   row: Size,
   phrases: List<Phrase>,
   warning: List<Phrase>,  // The phrases of its warning, without others that share the row.
+  signs: List<Phrase>,    // Those that stand apart from its numbers, and may be older than it.
   text: Text,
   warning_text: Text,
 } where not phrases.is_empty()
@@ -80,15 +82,30 @@ pub fn gather(
     standing = known.filter(
       story => story.is_warning() and in_row.any(phrase => phrase.is_warning and story.has(phrase))
     )
-    for _, together in lines.group_by(
-      line => standing.find_where(story => line.any(phrase => story.has(phrase)))
-    ) {
+    for _, together in lines.group_by(line => owner_of(line, lines, standing, found)) {
       if reader.take_story(together) is some(story) { stories.push(story) }
     }
   }
 
   stories
 }
+
+// Returns which of the standing warnings one of a row's lines is part of. A new symbol with no
+// other message to go with came with the warning that has just changed.
+fn owner_of(line: [Phrase], lines: [List<Phrase>], standing: [Story], found: News) -> Size? {
+  if standing.find_where(story => story.shares(line)) is some(owner) { return owner }
+  if says_something(line) or not found.added.has(line[0]) { return none }
+  new_lines =
+    lines.filter(each => says_something(each) and each.any(phrase => found.added.has(phrase)))
+  if new_lines.any(each => not standing.any(story => story.shares(each))) { return none }
+  standing.find_where(story => new_lines.any(each => story.shares(each)))
+}
+
+fn says_something(phrases: [Phrase]) -> Bool {
+  phrases.any(phrase => phrase.is_warning or phrase.has_words())
+}
+
+fn Story.shares(self, line: [Phrase]) -> Bool { line.any(phrase => @has(phrase)) }
 
 // Splits phrases by their rows, other than where one wraps on to the next.
 fn long_rows(phrases: [Phrase]) -> List<[Phrase]> {
@@ -132,9 +149,10 @@ fn Reader.take_story(edit self, lines: [List<Phrase>]) -> Story? {
     }
   }
 
-  row = (try phrases.first()).row
+  if not says_something(phrases) { return none }
+  signs = phrases.filter_map(phrase => @sign_of(phrase))
   warning_text = if warning.is_empty() { "" } else { @wording(warning) }
-  Story { row, phrases, warning, text: @wording(phrases), warning_text }
+  Story { row: phrases[0].row, phrases, warning, signs, text: @wording(phrases), warning_text }
 }
 
 // Returns the phrases that continue a warning, on the rows below its first line.
@@ -149,22 +167,45 @@ fn Reader.take_rest(edit self, first: [Phrase]) -> List<Phrase> {
         and (came_with_it or @known.any(story => story.goes_on_with(phrase, above[0], @found)))
     })
 
-    var line = lines_in(wrapped + candidates, @after)
-      .filter(each => wrapped.has(each[0]) or span_of(each, row).overlaps(span_of(above, row - 1)))
-      .join([])
+    lines = lines_in(wrapped + candidates, @after)
+    worded = lines.filter(each => wrapped.has(each[0]) or each.any(phrase => phrase.has_words()))
+    own = worded.filter(
+      each => wrapped.has(each[0]) or span_of(each, row).overlaps(span_of(above, row - 1))
+    )
+    var line = own.join([])
     is_form = line[wrapped.size..].any(
-      phrase => is_prompt(phrase, @found.is_new_page) or is_field(phrase, above[0], @before, @after)
+      phrase => phrase.has_words()
+        and (is_prompt(phrase, @found.is_new_page) or is_field(phrase, above[0], @before, @after))
     )
 
     if is_form { line.truncate(wrapped.size) }
     if line.is_empty() { break }
-    warning.extend(line[wrapped.size..])
+    if not is_form {
+      warning.extend(with_symbols(own, worded, lines, row)[wrapped.size..])
+    }
+
     above = line
   }
 
   rest = warning.split_off(first.size)
   @taken.extend(rest)
   rest
+}
+
+// Returns the phrases of some of a row's worded lines, with the symbols that stand apart from them.
+// Each of those goes with the words before it, or else the first.
+fn with_symbols(
+  own: [List<Phrase>],
+  worded: [List<Phrase>],
+  lines: [List<Phrase>],
+  row: Size,
+) -> List<Phrase> {
+  lines
+    .filter(line => {
+      start = span_of(line, row).start
+      own.has(worded.last_where(each => span_of(each, row).start <= start) else worded[0])
+    })
+    .join([])
 }
 
 // Whether a phrase has moved up together with the words above it, as in a log.
@@ -180,10 +221,16 @@ fn Reader.has_scrolled(self, phrase: Phrase) -> Bool {
 fn Story.goes_on_with(self, phrase: Phrase, above: Phrase, found: News) -> Bool {
   @phrases.any(own => {
     if own.row == @row { return false }
-    if own.text == phrase.text { return own == phrase or found.added.has(phrase) }
-    if phrase.is_tick_of(own) { return true }
+    if own.text == phrase.text { return own == phrase or may_have_moved(phrase, found) }
+    if phrase.is_tick_of(own) or phrase.swaps_symbol(own) { return true }
     own.row == phrase.row and found.new_text.has(phrase) and @phrases.has(above)
   })
+}
+
+// A symbol doesn't move without its words.
+fn may_have_moved(phrase: Phrase, found: News) -> Bool {
+  found.added.has(phrase)
+    and (phrase.has_words() or found.added.any(each => each.row == phrase.row and each.has_words()))
 }
 
 // Returns all the phrases of each line that has a warning, and says something new.
@@ -229,25 +276,56 @@ fn span_of(line: [Phrase], row: Size) -> Span {
 }
 
 fn Reader.wording(self, phrases: [Phrase]) -> Text {
-  // A bare number means little, so it gets the words before it.
-  first = phrases[0]
-  label = @rows[first.row].last_where(
-    phrase => phrase.span.start <= first.span.start and letters_in(phrase.text) != ""
-  )
-
-  var text = if label is some(phrase) and phrase != first {
-    "{@found.wraps.marked_text(phrase, @after)}  "
-  } else {
-    ""
-  }
-
-  for at, phrase in phrases {
-    if at > 0 {
-      text.add(if phrases[at - 1].last_row() == phrase.row { "  " } else { " " })
+  var shown = List<Phrase>()
+  for phrase in @with_labels(phrases) {
+    if @sign_of(phrase) is some(sign) and not shown.last_items(1).any(left => left.overlaps(sign)) {
+      shown.push(sign)
     }
 
-    text.add(@found.wraps.marked_text(phrase, @after))
+    shown.push(phrase)
+  }
+
+  var text = ""
+  for at, phrase in shown {
+    if at > 0 {
+      text.add(if shown[at - 1].last_row() == phrase.row { "  " } else { " " })
+    }
+
+    text.add(
+      if phrase.is_symbol() {
+        without_leaders(phrase.text)
+      } else {
+        @found.wraps.marked_text(phrase, @after)
+      }
+    )
   }
 
   text
+}
+
+// A bare number or symbol means little at the start of a message, so it gets the words before it.
+fn Reader.with_labels(self, phrases: [Phrase]) -> List<Phrase> {
+  var labelled = copy phrases
+  for bare in phrases {
+    label = @rows[bare.row].last_where(
+      phrase => phrase.span.start <= bare.span.start and letters_in(phrase.text) != ""
+    )
+
+    if label is some(words) and not labelled.has(words) {
+      at = labelled.find_where(
+        phrase => phrase.row == words.row and phrase.span.start > words.span.start
+      )
+      labelled.insert(at else panic("the bare one comes after it"), words)
+    }
+
+    if says_something([bare]) { break }
+  }
+
+  labelled
+}
+
+fn Reader.sign_of(self, number: Phrase) -> Phrase? {
+  cells = @after.rows[number.row]
+  span = try sign_before(cells, number.span.start)
+  Phrase { row: number.row, span, text: text_of(span.of(cells)), is_warning: false }
 }

@@ -1,7 +1,9 @@
 // Cutting a row to fit the handheld. Only this module makes a Strip, and all the form's text is
 // shown in Strips, so nothing can be cut without its marks.
+import unicode
 import extra/tui
 import ./grid { Cell, Span }
+import ./symbols { number_after_sign }
 
 // What's past an edge: no text, some more text, or the rest of a number.
 pub type Mark = nothing | more | cut_number
@@ -111,7 +113,8 @@ fn is_between_digits(row: [Cell], at: Size) -> Bool {
   0 < at < row.size - 1 and row[at - 1].is_digit() and row[at + 1].is_digit()
 }
 
-// Returns as much as fits, from `from` on, ending between words and between numbers if it can.
+// Returns as much as fits, from `from` on, ending between words and between numbers if it can. A
+// sign stays with its number, if they fit on one page.
 pub fn page_at(cells: [Cell], from: Size, width: Size) -> Span {
   claim result.start <= result.end <= cells.size and result.end - result.start <= width
 
@@ -128,10 +131,32 @@ pub fn page_at(cells: [Cell], from: Size, width: Size) -> Span {
   if cells.size - start <= width { return Span { start, end: cells.size } }
 
   limit = start + width
+  signed = Span { start, end: limit }.places()
+    .filter_map(at => signed_number_at(cells, at))
+    .filter(span => span.end - span.start <= width)
   for end in reverse start + 1..limit + 1 {
-    if cells[end].char == ' ' and not cuts_number(cells, end) { return Span { start, end } }
+    parts_sign = signed.any(span => span.start < end < span.end)
+    if cells[end].char == ' ' and not (parts_sign or cuts_number(cells, end)) {
+      return Span { start, end }
+    }
+  }
+
+  if signed.first_where(span => start < span.start < limit < span.end) is some(span) {
+    return Span { start, end: span.start }
   }
 
   splits_character = cells[limit].part is :right_half and width > 1
   Span { start, end: if splits_character { limit - 1 } else { limit } }
+}
+
+// Returns a sign with its number and any unit that touches it. Wide text has no spaces to end at.
+fn signed_number_at(cells: [Cell], sign: Size) -> Span? {
+  var end = try number_after_sign(cells, sign)
+  while cells.get(end) is some(cell)
+      and (cell.char != ' ' or is_between_digits(cells, end))
+      and (cell.part is :whole or not unicode.is_letter(cell.char)) {
+    end += 1
+  }
+
+  Span { start: sign, end }
 }

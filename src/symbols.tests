@@ -1,4 +1,4 @@
-import ./bench { Bench, list_keys, seal_form }
+import ./bench { Bench, dismiss_keys, list_keys, seal_form }
 import ./helpers { at }
 import ./picture { Handheld }
 
@@ -148,4 +148,66 @@ test "no piece ends between a sign and its number, if they fit in one" (
   text = "{words.map(size => "a".repeat(size)).join(" ")}:{" ".repeat(before)}{number} C"
   pieces = Handheld { columns, rows: 4 }.wrap(text)
   expect pieces.contains(number) == (number.size <= columns - 2)
+}
+
+test "a symbol that changes or stays keeps its place in a message, and alone is none" {
+  var bench = seal_form(handheld: wide)
+  (opening, joint) = each(("", ""), ("{at(39, 2)}Too wet{at(40, 2)}", "Too wet "))
+  bench.answer("{opening}Tilt  ✗  Shock      ✓")
+  bench.answer("{at(40, 8)}✓{at(40, 22)}✗")
+  expect bench.bottom_line() == " {joint}Tilt  ✓  Shock  ✗"
+  bench.answer("{at(39, 0)}\u{1b}[K{at(40, 2)}      ✓        ")
+  bench.wait(5s)
+  expect bench.bottom_line() == ""
+}
+
+test "a symbol stays with its own words, beside the second row of a warning" {
+  var bench = seal_form()
+  bench.answer("{at(39, 2)}Too wet{at(40, 2)}Tilt   ✗   Shock   ✓")
+  expect bench.bottom_lines(2) == [" Too wet Tilt  ✗", " Shock  ✓"]
+  bench.answer("{at(40, 9)}✓{at(40, 21)}✗")
+  expect Set.of(bench.bottom_lines(4))
+    == Set.of([" Too wet Tilt  ✓", " Shock  ✗"].map(line => copy line))
+}
+
+test "a message has the symbols that it prints over the same ones" {
+  var bench = seal_form()
+  bench.answer("Tilt  ✗   Shock  ✓")
+  bench.press(each("", dismiss_keys))
+  bench.answer("Lid   ✗   Seals  ✓")
+  expect bench.bottom_line() == " Lid  ✗  Seals  ✓"
+}
+
+test "a message doesn't take a symbol that was there before it, or comes after it" {
+  var bench = seal_form(more: "{at(40, 30)}●")
+  bench.answer("Saved")
+  bench.answer("{at(40, 50)}✓")
+  expect bench.bottom_lines(2) == [" Saved", " Saved"]
+}
+
+test "a warning takes a symbol that comes with its next number" {
+  var bench = seal_form()
+  for output in ["Error 5", "Error 7      ✗"] { bench.answer(output) }
+  expect bench.bottom_lines(3) == [" Error 7  ✗", " Error 5", " Error 7  ✗"]
+}
+
+test "neither a leader nor what's past a border is a sign" {
+  var bench = seal_form(more: "{at(40, 2)}Temp  {each("----", "- - -", "+--+", "-  │", "-  __")}")
+  bench.answer("{at(40, 20)}18.5")
+  expect bench.bottom_line() == " Temp  18.5"
+}
+
+test "a message whose number is in view is on the bottom line while its sign isn't" {
+  (column, expected) = each((0, " -  7"), (60, ""))
+  var bench = Bench.showing("{"a".repeat(54)}  Seal: [  ]{at(1, column)}-{at(1, 64)}2{at(0, 63)}")
+  bench.say(1, 64, "7")
+  expect bench.shows("7") and bench.bottom_line() == expected
+}
+
+test "a warning that only gains or loses a sign is another warning" {
+  (first, second) = each(("- 4", "4  "), ("   4", "-  4"), ("-  4", "+  4"))
+  var bench = seal_form(handheld: wide)
+  for number in [first, second] { bench.answer("Too low:  {number}") }
+  bench.answer("\u{1b}[2K")
+  expect bench.gone() == [second, first].map(number => "Gone: Too low:  {number.trim()}")
 }
