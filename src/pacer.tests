@@ -1,4 +1,4 @@
-import ./bench { Bench }
+import ./bench { Bench, list_keys, seal_form }
 import ./grid { text_of }
 import ./helpers { at, crate_form, reversed, screen_of }
 import ./picture { Handheld }
@@ -363,4 +363,62 @@ test "a slow repaint that puts back a refused letter isn't its echo" {
     bench.wait(100ms)
     expect bench.column() == 10
   }
+}
+
+// A form that takes its cursor to a spinner, and puts it back.
+data Spinner {
+  period: Int = 100,  // These are all in milliseconds.
+  away: Int,
+  phase: Int = 0,
+  leave: Text = "\u{1b}7{at(42, 2)}Syncing #",  // The # is the spinner.
+  come_back: Text = "\u{1b}8",
+  turns: Int = 0,
+  held: Text = "",  // What the form is to print once its cursor is back.
+}
+
+fn Bench.spin(edit self, edit spinner: Spinner, time: Int) {
+  for _ in 0..time {
+    if spinner.phase == spinner.period - spinner.away {
+      spinner.turns += 1
+      @print(spinner.leave.replace("#", "|/-\\"[spinner.turns % 4..][..1]))
+    } else if spinner.phase < spinner.period - spinner.away and not spinner.held.is_empty() {
+      @print(replace(edit spinner.held, ""))
+    }
+
+    @wait(1ms)
+    spinner.phase = (spinner.phase + 1) % spinner.period
+    if spinner.phase == 0 { @print(spinner.come_back) }
+  }
+}
+
+fn Bench.answer(edit self, edit spinner: Spinner, keys: Str, output: Str, time: Int) {
+  @press(keys)
+  spinner.held.add(output)
+  @spin(edit spinner, time)
+}
+
+fn height_form() -> Bench { seal_form(more: "{at(29, 2)}Height: [     ]") }
+
+// Expects Height to be in view, with the cursor after its value.
+fn Bench.expect_height(self, value: Str) {
+  (column, row) = @relay.picture().frame().cursor else panic("no cursor")
+  expect @label() == "Height"
+  expect text_of(@screen().rows[row][..column]).ends_with("Height: [{value}")
+}
+
+test "a spinner doesn't stop the view from following me" {
+  var bench = height_form(), spinner = Spinner { away: each(15, 30) }
+  bench.spin(edit spinner, 500)
+  bench.answer(edit spinner, "\t", at(29, 11), 1500)
+  bench.expect_height("")
+  for count in 1..=3 {
+    digit = "312"[count - 1..count]
+    bench.answer(edit spinner, digit, digit, 1500)
+    bench.expect_height("312"[..count])
+  }
+
+  bench.spin(edit spinner, 500)
+  bench.press(list_keys)
+  expect bench.whole_list().has("Height: 312")
+  expect bench.views.all(view => not view.rows.has(42))
 }
