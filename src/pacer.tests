@@ -422,3 +422,57 @@ test "a spinner doesn't stop the view from following me" {
   expect bench.whole_list().has("Height: 312")
   expect bench.views.all(view => not view.rows.has(42))
 }
+
+table Trip | leave: Str                          | come_back: Str {
+  plain    | "\u{1b}7\u{1b}[43;3HSyncing #"      | "\u{1b}8"
+  stepping | "\u{1b}7\u{1b}[43;3H#\u{8}"         | "\u{1b}8"
+  hidden   | "\u{1b}7\u{1b}[?25l\u{1b}[43;3H#"   | "\u{1b}8\u{1b}[?25h"
+  updating | "\u{1b}7\u{1b}[?2026h\u{1b}[43;3H#" | "\u{1b}8\u{1b}[?2026l"
+  own_row  | "\u{1b}7\u{1b}[30;120H#"            | "\u{1b}8"
+}
+
+type Period = Int where 60 <= it <= 300
+type Minority = Int where 5 <= it <= 40
+type KeyGap = Int where 30 <= it <= 500
+
+test "a cursor that's in my field most of the time is followed, however I type" (
+  trip: Trip,
+  period: Period,
+  percent: Minority,
+  start: KeyGap,
+  gap: KeyGap,
+) {
+  set_time_limit(120s)
+  var bench = height_form()
+  var spinner = Spinner {
+    period,
+    away: period * percent / 100,
+    leave: trip.leave,
+    come_back: trip.come_back,
+  }
+
+  bench.spin(edit spinner, start)
+  bench.answer(edit spinner, "\t", at(29, 11), gap)
+  for digit in ["3", "1", "2"] { bench.answer(edit spinner, digit, digit, gap) }
+  bench.spin(edit spinner, max(1500 - 4 * gap, 0) + period)
+  bench.expect_height("312")
+  bench.spin(edit spinner, 1500)
+  bench.press(list_keys)
+  expect bench.whole_list().has("Height: 312")
+  expect bench.views.all(view => not view.rows.has(42) and not view.columns.has(119))
+}
+
+type Share = Int where 10 <= it <= 90
+
+test "the view never goes to a spinner, however much of its time the cursor spends there" (
+  percent: Share,
+  start: KeyGap,
+) {
+  set_time_limit(120s)
+  trip = each(Trip.plain, Trip.stepping)
+  var bench = Bench.showing("Seal: [    ]{at(11, 70)}Syncing{at(0, 7)}")
+  var spinner = Spinner { away: percent, leave: trip.leave.replace("43;3", "12;60") }
+  bench.spin(edit spinner, start)
+  bench.answer(edit spinner, "\r", "", 6000)
+  expect bench.label() == "Seal" and bench.views.all(view => view.columns.has(7))
+}
