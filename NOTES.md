@@ -30,7 +30,8 @@
 ## Other rules
 - The form gets an xterm, and the handheld is taken to know UTF-8.
 - The cursor is believed once the form has been quiet for the first time below, or has kept the cursor
-  in one place for the second. A repaint that stalls for longer does move the view.
+  in one place for the second, even with short trips elsewhere. A repaint that stalls for longer does
+  move the view.
 
   | When | Quiet | In one place |
   |-|-|-|

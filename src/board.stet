@@ -3,7 +3,7 @@ import unicode
 import ./grid { Cell, Grid, Span, cells_of }
 import ./news { News, Phrase, without_times }
 import ./story { Story, gather, letters_in, new_warning_lines }
-import ./symbols { number_after_sign }
+import ./symbols { may_be_spinner, number_after_sign }
 import ./view { Focus }
 import ./wrap { Wraps }
 
@@ -232,11 +232,6 @@ pub fn substance_of(story: Story) -> Text {
   }
 
   substance
-}
-
-// The ranges are blocks and braille.
-fn may_be_spinner(char: Char) -> Bool {
-  char is '|' | '/' | '-' | '\\' | '.' | '*' | '…' | '▀'..='▟' | '\u{2800}'..='\u{28ff}'
 }
 
 fn Board.replace_postings(edit self, postings: [Posting], on_screen: [Phrase], is_settled: Bool) {

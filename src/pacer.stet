@@ -2,8 +2,9 @@
 // all over the screen, so it's only believed once it has come to rest.
 import ./echo { Key, Move, shows }
 import ./field { field_at }
-import ./grid { Grid, Point, Span }
+import ./grid { Grid, Point, Span, text_of }
 import ./pen { Pen }
+import ./symbols { may_be_spinner }
 
 // The screen is looked at when output pauses, and now and then if it never does.
 const output_pause = 8ms
@@ -18,6 +19,10 @@ const stall_time = 1s
 // A cursor that has stayed put for this long is believed whatever the signs, or a form that's never
 // quiet, or never ends its update, would hide the insertion point for good.
 const longest_doubt = 5s
+
+// A cursor is in a place most of the time if it's away for less than this. Any nearer to half, and
+// the view could swing between two places.
+const most_percent_away = 45
 
 // How long after a key the form may still be answering it.
 pub const answer_time = 1s
@@ -43,13 +48,38 @@ pub type Verdict = wait | refresh | step(Size) | settle
 // Output that hasn't been looked at in a pause. `first` is when it first came after the last look.
 data Burst { first: MonotonicTime?, last: MonotonicTime }
 
-// Where the cursor has been at every look since `since`. The echo of typing carries a rest along.
+// Where the cursor has been kept since `since`. The echo of typing carries a rest along.
 data Rest {
   cursor: Point?,
   since: MonotonicTime,
   quiet_since: MonotonicTime,
   cause: Cause,
   text_count: Int = 0,  // The most that the screen has had during a repaint with no cursor.
+  away: Duration = 0s,  // How much of that time the cursor has spent elsewhere.
+  spinner: Text = "",   // What was beside it at the last look, if that may be a spinner.
+}
+
+// A rest that the cursor left at `since`, and may come back to.
+data Absence { rest: Rest, since: MonotonicTime }
+
+// Whether the cursor has still been there most of the time.
+fn Absence.is_brief(self, now: MonotonicTime) -> Bool {
+  @rest.since < @since <= now < @since + stall_time
+    and (@rest.away + (now - @since)) * 100 < (now - @rest.since) * most_percent_away
+}
+
+fn Look.spinner(self) -> Text {
+  cursor = @cursor else return ""
+  beside = @form.rows[cursor.row][..=cursor.column].last_items(2)
+  text_of(beside.filter(cell => may_be_spinner(cell.char)))
+}
+
+// Whether the cursor has come back to a rest only to turn a spinner.
+fn Look.has_spun_since(self, rest: Rest) -> Bool {
+  @cursor == rest.cursor
+    and rest.spinner != ""
+    and @spinner() is not ""
+    and @spinner() != rest.spinner
 }
 
 // A hidden cursor must be on the move while a repaint is still adding text. Returns how much there
@@ -74,6 +104,7 @@ pub type Pacer {
   pub readonly pen: Pen = Pen.new(),
   burst: Burst? = none,
   rest: Rest? = none,
+  absences: List<Absence> = [],
   frozen_since: MonotonicTime? = none,
   next_look: MonotonicTime? = none,
 }
@@ -94,6 +125,20 @@ pub spec fn Pacer.last_output(self) -> MonotonicTime? {
 // Whether the cursor is still to be looked at, or its rest is being timed.
 pub spec fn Pacer.is_watching(self, cursor: Point?) -> Bool {
   @burst is not none or (@rest is some(rest) and rest.cursor == cursor)
+}
+
+// Whether the cursor is where it was, or has moved only as an echo or in step with the keys.
+spec fn Pacer.is_kept_at(self, rest: Rest, look: Look, now: MonotonicTime) -> Bool {
+  look.cursor == rest.cursor
+    or @echo(rest.cursor, look, now) is not none
+    or (rest.cause is :keys(_) and @is_where_keys_lead(look, now))
+}
+
+// Whether a cursor that comes back now has been away for less than half of its rest, and for less
+// than a second this time.
+spec fn Absence.is_under_half(self, now: MonotonicTime) -> Bool {
+  gone = now - @since
+  gone < 1s and (@rest.away + gone) * 2 < now - @rest.since
 }
 
 // Whether a key has been pressed, and there's no sign of a repaint that has stalled.
@@ -128,6 +173,9 @@ pub fn Pacer.note_keys(edit self, keys: [Key], now: MonotonicTime) {
   if keys.is_empty() or is_new_arrow or now - @typing.at >= answer_time {
     @typing.keys.clear()
     if edit @rest is some(rest) and rest.cause is :keys(_) { rest.cause = :unknown }
+    for edit absence in @absences {
+      if absence.rest.cause is :keys(_) { absence.rest.cause = :unknown }
+    }
   }
 
   @typing.keys.extend(keys)
@@ -168,13 +216,16 @@ pub fn Pacer.judge(edit self, look: Look, now: MonotonicTime) -> Verdict {
     look.insertion_point is some(from) and min(from.column, look.field.start) <= column
   }
 
-  // A cursor that has just jumped to another row is never followed.
+  // A cursor that has just jumped to another row is never followed, unless it has come back to
+  // where it's been most of the time.
   claim if old @burst is some(burst)
       and now < burst.last + old @settle_time
       and look.cursor is some(cursor)
       and cursor.row != look.insertion_point?.row
       and cursor.row != (old @rest)?.cursor?.row {
-    result is :wait | :refresh
+    result is :wait | :refresh or any absence in old @absences {
+      absence.rest.cursor?.row == cursor.row and absence.is_under_half(burst.last)
+    }
   }
 
   // After a key, it's believed once the form has been quiet for the settle time. Whatever the
@@ -202,9 +253,11 @@ pub fn Pacer.judge(edit self, look: Look, now: MonotonicTime) -> Verdict {
     result is :step(_) | :settle
   }
 
-  rest = @rest_after(look, now)
+  rest = Rest { ..@rest_after(look, now), spinner: look.spinner() }
   step = @echo(look.insertion_point, look, now)
-  if (step else @echo(@rest?.cursor, look, now)) is some(count) {
+  echoed = step else @echo(@rest_before(look, now)?.cursor, look, now)
+  @absences = @absences_after(look, now)
+  if echoed is some(count) {
     @typing.keys.remove_range(0, count)
     @pen.lift()
   }
@@ -235,6 +288,7 @@ pub fn Pacer.judge(edit self, look: Look, now: MonotonicTime) -> Verdict {
     @pen.lift()
     @typing.is_answered = true
     @rest = none
+    @absences.clear()
     @next_look = none
   } else {
     @rest = rest
@@ -249,16 +303,21 @@ pub fn Pacer.judge(edit self, look: Look, now: MonotonicTime) -> Verdict {
 }
 
 fn Pacer.rest_after(self, look: Look, now: MonotonicTime) -> Rest {
-  // A move starts the wait again, unless it's an echo or has kept in step with the keys.
+  // A move starts the wait again, unless it's an echo, has kept in step with the keys, or comes
+  // back to where the cursor has been most of the time.
   claim result.since == (@burst?.last else now)
     or (@rest is some(earlier)
       and result.since == earlier.since
-      and (look.cursor == earlier.cursor
-        or @echo(earlier.cursor, look, now) is not none
-        or (earlier.cause is :keys(_) and @is_where_keys_lead(look, now))))
+      and @is_kept_at(earlier, look, now))
+    or any absence in @absences {
+      result.since == absence.rest.since
+        and @is_kept_at(absence.rest, look, now)
+        and absence.is_under_half(@burst?.last else now)
+    }
 
   last_output = @burst?.last else now
-  is_echo = @echo(@rest?.cursor, look, now) is not none
+  earlier = @rest_before(look, now)
+  is_echo = @echo(earlier?.cursor, look, now) is not none
   cause: Cause = if is_echo or @echo(look.insertion_point, look, now) is not none {
     :echo
   } else if @is_where_keys_lead(look, now) {
@@ -268,7 +327,7 @@ fn Pacer.rest_after(self, look: Look, now: MonotonicTime) -> Rest {
   }
 
   fresh = Rest { cursor: look.cursor, since: last_output, quiet_since: last_output, cause }
-  rest = @rest else return fresh
+  rest = earlier else return fresh
   if @burst is not none and look.text_painted_since(rest) is some(text_count) {
     return Rest { ..fresh, text_count }
   }
@@ -283,6 +342,37 @@ fn Pacer.rest_after(self, look: Look, now: MonotonicTime) -> Rest {
     quiet_since: if @burst is none { rest.quiet_since } else { max(rest.quiet_since, last_output) },
     cause: if cause is :unknown { rest.cause } else { cause },
   }
+}
+
+// Returns the rest that the cursor has come back to, or else the one at the last look.
+fn Pacer.rest_before(self, look: Look, now: MonotonicTime) -> Rest? {
+  latest = try @rest
+  if @continues(latest, look, now) { return latest }
+
+  last_output = @burst?.last else now
+  absence = @absences.first_where(
+    each => each.is_brief(last_output)
+      and @continues(each.rest, look, now)
+      and not look.has_spun_since(each.rest)
+  ) else return latest
+
+  away = absence.rest.away + (last_output - absence.since)
+  Rest { ..absence.rest, quiet_since: last_output, away }
+}
+
+fn Pacer.absences_after(self, look: Look, now: MonotonicTime) -> List<Absence> {
+  last_output = @burst?.last else now
+  var absences = copy @absences
+  if @rest is some(rest) { absences.push(Absence { rest, since: last_output }) }
+  absences.retain(each => each.is_brief(last_output) and not @continues(each.rest, look, now))
+  absences
+}
+
+// Whether the cursor is at a rest, or typing has carried it on from there.
+fn Pacer.continues(self, rest: Rest, look: Look, now: MonotonicTime) -> Bool {
+  look.cursor == rest.cursor
+    or @echo(rest.cursor, look, now) is not none
+    or (rest.cause is :keys(_) and @is_where_keys_lead(look, now))
 }
 
 fn Pacer.may_answer(self, look: Look, now: MonotonicTime) -> Bool {
@@ -342,10 +432,15 @@ fn Pacer.echo(self, from: Point?, look: Look, now: MonotonicTime) -> Size? {
     now: look.form.rows[start.row],
     field: if is_accepted { look.field } else { field_at(was, start.column) },
     run: @pen.run,
-    is_from_typing: is_accepted or @rest?.cause is some(:echo),
+    is_from_typing: is_accepted or @has_typed_to(start),
   }
 
   move.keys_echoed(@typing.keys)
+}
+
+fn Pacer.has_typed_to(self, point: Point) -> Bool {
+  (@rest is some(rest) and rest.cursor == point and rest.cause is :echo)
+    or @absences.any(each => each.rest.cursor == point and each.rest.cause is :echo)
 }
 
 fn Pacer.settles_at(self, rest: Rest, look: Look) -> MonotonicTime {

@@ -13,21 +13,30 @@ test "the view follows the cursor once it has rested" {
   expect bench.has_label("Insured value") and bench.relay.deadline() is none
 }
 
+// Whether the cursor first came to its last stop this many milliseconds ago, and has been there for
+// most of them.
+fn is_kept_in_place(visits: [(Text, Int)], time: Int) -> Bool {
+  place = visits[visits.size - 1].0
+  any first, (stop, _) in visits {
+    total = visits[first..].sum(visit => visit.1)
+    there = visits[first..].sum(visit => if visit.0 == place { visit.1 } else { 0 })
+    stop == place and total >= time and 2 * there > total
+  }
+}
+
 test "a repaint never moves the view" (stops: List<(u8, u8, u8)>, follows_a_key: Bool) {
   var bench = Bench.new()
   before = bench.view()
   if follows_a_key { bench.press("\r") }
-  var place = "", arrived = bench.now
+  var visits = List<(Text, Int)>()
   for (row, column, ms) in stops {
     stop = at(row % 12, column % 80)
-    pause = Duration.from_ms(ms % 150)
-    if stop != place { arrived = bench.now }
+    visits.push((stop, ms % 150))
 
     // Past this, it's byte for byte a form that redraws all the time, and has its field there.
-    if bench.now + pause - arrived >= (if follows_a_key { 1s } else { 5s }) { break }
-    place = stop
+    if is_kept_in_place(visits, if follows_a_key { 1000 } else { 5000 }) { break }
     bench.print("{crate_form()}{stop}")
-    bench.wait(pause)
+    bench.wait(Duration.from_ms(ms % 150))
   }
 
   bench.print(at(2, 35))
@@ -475,4 +484,36 @@ test "the view never goes to a spinner, however much of its time the cursor spen
   bench.spin(edit spinner, start)
   bench.answer(edit spinner, "\r", "", 6000)
   expect bench.label() == "Seal" and bench.views.all(view => view.columns.has(7))
+}
+
+test "a repaint that goes back and forth, or passes one place again and again, isn't followed" {
+  (there, elsewhere) = each((50, 50), (52, 48), (20, 30))
+  var bench = Bench.new()
+  bench.press("\r")
+  for tick in 0..120 {
+    bench.print(at(8, 3))
+    bench.wait(Duration.from_ms(there))
+    bench.print(at(11, if there == elsewhere { 0 } else { tick % 80 }))
+    bench.wait(Duration.from_ms(elsewhere))
+  }
+
+  expect bench.has_label("Crate") and bench.views.all(view => view == bench.view())
+}
+
+test "with no key, a cursor that visits two spinners is followed after the longer wait" {
+  var bench = Bench.new()
+  for tick in 0..52 {
+    expect bench.has_label(if tick <= 50 { "Crate" } else { "Notes" })
+    for (place, time) in [(at(8, 3), 70ms), (at(11, 0), 15ms), (at(0, 60), 15ms)] {
+      bench.print(place)
+      bench.wait(time)
+    }
+  }
+}
+
+test "the view keeps up with an arrow that's held while a spinner turns" {
+  var bench = Bench.new(), spinner = Spinner { away: 30 }
+  bench.exchange("\t", at(8, 3))
+  for _ in 0..60 { bench.answer(edit spinner, "\u{1b}[C", "\u{1b}[C", 33) }
+  expect bench.column() >= 30
 }

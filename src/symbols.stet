@@ -39,3 +39,8 @@ pub fn sign_before(row: [Cell], number: Size) -> Span? {
   while start > 0 and row[start - 1].is_text() and not is_decoration(row, start - 1) { start -= 1 }
   Span { start, end: sign + 1 }
 }
+
+// The ranges are blocks and braille.
+pub fn may_be_spinner(char: Char) -> Bool {
+  char is '|' | '/' | '-' | '\\' | '.' | '*' | '…' | '▀'..='▟' | '\u{2800}'..='\u{28ff}'
+}
