@@ -1,3 +1,4 @@
+import ./bench { seal_form }
 import ./helpers { at, crate_form, focus_at, reversed, screen_of }
 
 // Returns the news when the crate form prints something, with a ! before each warning.
@@ -44,4 +45,53 @@ test "what a popup uncovers isn't news" {
   notes = focus_at(form, 8, 3)
   covered = compare(form, popup, notes, Set()).covered else panic("it's a popup")
   expect compare(popup, form, notes, covered).fresh == []
+}
+
+const refusal: List<Text> = ["Crate not on manifest", "Do not load it", "Call the registrar"]
+
+const advice: List<Text> = [
+  "Keep the crate upright",
+  "Use two people to lift it",
+  "Wear clean gloves",
+]
+
+fn block(row: Int, column: Int, lines: [Text]) -> Text {
+  "\u{1b}7{List.filled_by(lines.size, index => "{at(row + index, column)}{lines[index]}").join("")}\u{1b}8"
+}
+
+const erasure = "\u{1b}7\u{1b}[39;1H\u{1b}[J\u{1b}8"
+
+test "a message of three rows is shown each time that it's printed" {
+  var bench = seal_form()
+  for _ in 0..3 {
+    bench.exchange("\r", block(38, 2, refusal))
+    expect bench.bottom_lines(3) == refusal.map(line => " {line}")
+    bench.exchange("\r", erasure)
+    bench.exchange("5", "5")
+    expect bench.bottom_line() == ""
+  }
+}
+
+test "a warning has the rows that an erased message had too" {
+  var bench = seal_form()
+  bench.exchange("\r", block(38, 2, ["Crate 4471"] + refusal[1..]))
+  bench.exchange("\r", erasure)
+  bench.exchange("5", "5")
+  bench.exchange("\r", block(38, 2, ["ERROR crate 4472"] + refusal[1..]))
+  expect bench.bottom_lines(3) == [" ERROR crate 4472 Do not→", "←load it Call the→", "←registrar"]
+}
+
+test "text that a bordered popup blanks out is no message when that closes" {
+  var bench = seal_form(more: block(38, 2, advice))
+  (rule, blank) = ("─".repeat(40), "│{" ".repeat(40)}│")
+  bench.exchange("\u{1b}OP", block(37, 0, [
+    "┌{rule}┐",
+    blank,
+    "│{" Press any key".pad_end(40)}│",
+    blank,
+    "└{rule}┘",
+  ]))
+  bench.wait(4s)
+  bench.exchange("\r", "\u{1b}7{at(37, 0)}\u{1b}[J\u{1b}8{block(38, 2, advice)}")
+  expect bench.bottom_lines(2) == ["", ""]
 }
