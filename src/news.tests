@@ -1,4 +1,4 @@
-import ./bench { seal_form }
+import ./bench { Bench, dismiss_keys, seal_form, title }
 import ./helpers { at, crate_form, focus_at, reversed, screen_of }
 
 // Returns the news when the crate form prints something, with a ! before each warning.
@@ -94,4 +94,78 @@ test "text that a bordered popup blanks out is no message when that closes" {
   bench.wait(4s)
   bench.exchange("\r", "\u{1b}7{at(37, 0)}\u{1b}[J\u{1b}8{block(38, 2, advice)}")
   expect bench.bottom_lines(2) == ["", ""]
+}
+
+table Page | style: Str   | edge: Str {
+  plain    | ""           | " "
+  blue     | "\u{1b}[44m" | " "
+  framed   | ""           | "│"
+}
+
+table Dress | style: Str  | edge: Str {
+  plain     | ""          | ""
+  reversed  | "\u{1b}[7m" | " "
+  boxed     | ""          | "|"
+}
+
+// Each row has its left end, the character that fills it and its right end.
+table Popup | style: Str   | rows: Str {
+  lines     | ""           | "┌─┐/│ │/│ │/│ │/└─┘"
+  ascii     | ""           | "+-+/| |/| |/| |/+-+"
+  stars     | ""           | "***/* */* */* */***"
+  ruled     | ""           | "===/   /   /   /==="
+  shaded    | "\u{1b}[47m" | "   /   /   /   /   "
+  reversed  | "\u{1b}[7m"  | "   /   /   /   /   "
+  menu      | ""           | "   / a / b / c /   "
+}
+
+type Left = Int where 1 <= it <= 20
+
+// What the form does in between. A note may come in the message's place, or beside it.
+type Interlude =
+  | erased
+  | replaced_by_note(Left)
+  | note_beside
+  | erased_then_note
+  | popup(Popup, Left)
+
+type Interludes = List<Interlude> where 1 <= it.size <= 3
+
+fn Page.blank(self) -> Text {
+  block(4, 0, List.filled(5, "{@style}{@edge}{" ".repeat(78)}{@edge}"))
+}
+
+fn Popup.output(self, left: Int) -> Text {
+  rows = @rows.split('/').map(row => {
+    chars = row.char_list()
+    "{@style}{chars[0]}{"{chars[1]}".repeat(60 - left)}{chars[2]}"
+  })
+
+  block(4, left, rows) + block(6, 45, ["{@style}Press any key"])
+}
+
+test "text that comes back is a message again, and whole, unless a popup had covered it" (
+  page: Page,
+  dress: Dress,
+  interludes: Interludes,
+) {
+  rows = refusal.map(line => "{page.style}{dress.style}{dress.edge}{line}{dress.edge}")
+  message = page.blank() + block(5, 10, rows)
+  var bench =
+    Bench.showing("{page.style}{" ".repeat(80 * 12)}{at(0, 0)}{title}{at(2, 0)}Seal: {message}")
+  for interlude in interludes {
+    bench.exchange("\r", match interlude {
+      :erased | :erased_then_note => page.blank()
+      :replaced_by_note(left) => page.blank() + block(5, left + 5, ["Ready"])
+      :note_beside => page.blank() + block(5, 60, ["Ready"]) + block(10, 10, ["Sent"])
+      :popup(popup, left) => popup.output(left)
+    })
+
+    bench.wait(1s)
+    if interlude is :erased_then_note { bench.exchange("\r", block(6, 10, ["Ready"])) }
+    bench.exchange("\r", block(10, 10, ["    "]) + message)
+    expected = if interlude is :popup(_, _) { ["", "", ""] } else { refusal.map(line => " {line}") }
+    expect bench.bottom_lines(3) == expected
+    for _ in 0..3 { bench.press(dismiss_keys) }
+  }
 }
