@@ -60,7 +60,7 @@
   (rule 1), and one whose number goes on in view, as in `12 500` or `09:41` (rule 3).
 - During a repaint the last picture stays. After 400 ms its text is brought up to date, but for a row
   whose leader or rule would open a gap, and the cursor's row if it has only lost text.
-- New text is a message, unless it was typed, has scrolled, was under a popup or differs only in a time
+- New text is a message, unless it was typed, has scrolled, is uncovered by a popup or differs only in a time
   of day. On a new page, only warnings and the last two rows count.
 - A warning is a message that's red, has a ! or a ⚠, or has one of the English words in src/news.stet.
 - Messages take turns, at 2.5 s for each piece. A new warning goes first, and warnings get at least

@@ -1,6 +1,6 @@
 // Finding every field that the form has drawn, with no cursor to say where they are.
 import unicode
-import ./field { brackets_in, has_same_shading, plain_field }
+import ./field { brackets_in, has_same_shading, page_shading, plain_field }
 import ./grid { Cell, Point, Span }
 import ./label { Field, Label, label_beside }
 import ./news { sounds_alarming }
@@ -58,7 +58,7 @@ fn candidates(sheet: Sheet, kind: Kind) -> List<Span> {
 
 // Leaves out the page's own shading, and that of a panel or a highlighted line.
 fn shaded_runs(sheet: Sheet) -> List<Span> {
-  page = page_shading(sheet)
+  page = page_shading(sheet.cells)
   sheet.lines.flat_map(line => {
     own = runs_in(line.of(sheet.cells)).map(run => run.shifted(line.start))
     panels = own.filter(run => run == line or is_panel(sheet, run))
@@ -69,15 +69,6 @@ fn shaded_runs(sheet: Sheet) -> List<Span> {
         and not panels.any(panel => has_same_shading(cell, sheet.cells[panel.start]))
     })
   })
-}
-
-// Returns a cell with the shading that most of the form has.
-fn page_shading(sheet: Sheet) -> Cell {
-  shadings =
-    sheet.cells.group_by(cell => (cell.style.background, cell.style.underline, cell.style.reverse))
-  most = shadings.values().first_where(cells => 2 * cells.size > sheet.cells.size)
-    else return Cell {}
-  most[0]
 }
 
 fn runs_in(row: [Cell]) -> List<Span> {

@@ -53,6 +53,14 @@ pub fn has_same_shading(a: Cell, b: Cell) -> Bool {
     and a.style.background == b.style.background
 }
 
+// Returns a cell with the shading that most of them have.
+pub fn page_shading(cells: [Cell]) -> Cell {
+  shadings =
+    cells.group_by(cell => (cell.style.background, cell.style.underline, cell.style.reverse))
+  most = shadings.values().first_where(each => 2 * each.size > cells.size) else return Cell {}
+  most[0]
+}
+
 // Finds a field that's underlined, or has a background of its own.
 pub fn shaded_field(row: [Cell], cursor: Size) -> Span? {
   if has_same_shading(row[cursor], Cell {}) { return none }

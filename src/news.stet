@@ -1,6 +1,7 @@
 // Comparing two screens, to find what the form has just said to the courier.
 import unicode
 import extra/tui
+import ./cover { Cover }
 import ./grid { Cell, Grid, Span, text_of }
 import ./phrases { phrases_in }
 import ./symbols { without_leaders }
@@ -104,10 +105,14 @@ pub fn compare(
     .filter(phrase => phrase.differs(before, after, typing))
   removed_texts = Set.of(removed.map(phrase => without_times(phrase.text)))
 
+  // Once its popup has gone, a phrase is no longer under anything.
+  closing = Cover { clear: after, covering: before, is_tall: true }
+
   parts = phrases_on(after)
   wraps = old_wraps.after(before, after, typing, parts, part => {
     if not part.differs(before, after, typing) { return :unchanged }
-    if covered.has(part) or removed_texts.has(without_times(part.text)) { :moved } else { :new }
+    is_uncovered = covered.has(part) and closing.hides(part)
+    if is_uncovered or removed_texts.has(without_times(part.text)) { :moved } else { :new }
   })
 
   on_screen = wraps.join(parts, after)
@@ -122,11 +127,13 @@ pub fn compare(
   is_new_page = Set.of(changed.flat_map(phrase => phrase.rows())).size >= bulk_rows
     and after.is_new_page_after(before)
   is_bulk = is_new_page or Set.of(changed.map(phrase => phrase.row)).size >= bulk_rows
+  is_tall = Set.of(added.map(phrase => phrase.row)).size >= bulk_rows
+  opening = Cover { clear: before, covering: after, is_tall }
   warning_rows =
     Set.of(added.filter(phrase => phrase.is_warning).map(phrase => wraps.first_row(phrase.row)))
 
   // Text that has only scrolled isn't news, and nor is the tick of a clock, or a symbol by itself.
-  printed = added.filter(phrase => not (is_bulk and covered.has(phrase)))
+  printed = added.filter(phrase => not (is_bulk and covered.has(phrase) and closing.hides(phrase)))
   words = printed.filter(
     phrase => phrase.has_words() and not removed_texts.has(without_times(phrase.text))
   )
@@ -149,7 +156,7 @@ pub fn compare(
     fresh,
     is_new_page,
     wraps: if is_new_page { wraps.on_new_page(after, fresh) } else { wraps },
-    covered: if is_bulk { Set.of(removed) } else { none },
+    covered: if is_bulk { Set.of(removed.filter(phrase => opening.hides(phrase))) } else { none },
   }
 }
 

@@ -169,3 +169,20 @@ test "text that comes back is a message again, and whole, unless a popup had cov
     for _ in 0..3 { bench.press(dismiss_keys) }
   }
 }
+
+test "text that's erased and put back before the cursor rests is no message" {
+  var bench = seal_form(more: block(38, 2, advice))
+  bench.press("\r")
+  bench.print(erasure)
+  bench.wait(100ms)
+  bench.exchange("", block(38, 2, advice))
+  expect bench.bottom_line() == ""
+}
+
+test "a message is new once the text that replaced it has been erased, a row at a time" {
+  var bench = seal_form(more: block(38, 2, refusal))
+  bench.exchange("\r", erasure + block(38, 2, advice))
+  for row in 38..=40 { bench.say(row, 0, "\u{1b}[K") }
+  bench.exchange("\r", block(38, 2, refusal))
+  expect bench.bottom_lines(3) == refusal.map(line => " {line}")
+}
