@@ -237,8 +237,22 @@ fn Messages.update_queue(edit self, postings: [Posting]) {
 
   latest = Map.of(postings, posting => (posting.id, copy posting))
   @queue.retain(message => message.posting.is_erased() or latest.has(message.posting.id))
+  spec kept = @queue
   for edit message in @queue {
     if latest.get(message.posting.id) is some(posting) { message.posting = posting }
+  }
+
+  prove @queue.size == kept.size and every at, message in kept {
+    @queue[at]
+      == Message { ..message, posting: latest.get(message.posting.id) else message.posting }
+  }
+
+  prove every message in old @queue {
+    if postings.first_where(posting => posting.id == message.posting.id) is some(posting) {
+      @queue.has(Message { ..message, posting })
+    } else if message.posting.presence is :erased {
+      @queue.has(message)
+    }
   }
 
   @queue.retain(message => not message.is_outdated(postings))
