@@ -311,7 +311,7 @@ fn Reader.with_labels(self, phrases: [Phrase]) -> List<Phrase> {
       phrase => phrase.span.start <= bare.span.start and letters_in(phrase.text) != ""
     )
 
-    if label is some(words) and not labelled.has(words) {
+    if label is some(words) and not (labelled.has(words) or is_bullet(bare, words, phrases)) {
       at = labelled.find_where(
         phrase => phrase.row == words.row and phrase.span.start > words.span.start
       )
@@ -322,6 +322,14 @@ fn Reader.with_labels(self, phrases: [Phrase]) -> List<Phrase> {
   }
 
   labelled
+}
+
+// Whether a symbol only leads into an ordinary message's words, since the label is no nearer.
+fn is_bullet(symbol: Phrase, label: Phrase, phrases: [Phrase]) -> Bool {
+  words = phrases.first_where(phrase => phrase.has_words()) else return false
+  not symbol.has_words()
+    and not phrases.any(phrase => phrase.is_warning)
+    and words.span.start - symbol.span.end <= symbol.span.start - label.span.end
 }
 
 fn Reader.sign_of(self, number: Phrase) -> Phrase? {

@@ -185,6 +185,18 @@ test "a message doesn't take a symbol that was there before it, or comes after i
   expect bench.bottom_lines(2) == [" Saved", " Saved"]
 }
 
+test "a symbol that begins a message brings the words before it only if they're the nearer" {
+  (output, expected) = each(
+    ("{at(40, 8)}✗    Shock  ✓", " Tilt  ✗  Shock  ✓"),
+    ("{at(40, 40)}►  Saved", " ►  Saved"),
+    ("{at(40, 40)}~  18.5", " Tilt  ~  18.5"),
+  )
+
+  var bench = seal_form(more: "{at(40, 2)}Tilt")
+  bench.answer(output)
+  expect bench.bottom_line() == expected
+}
+
 test "a warning takes a symbol that comes with its next number" {
   var bench = seal_form()
   for output in ["Error 5", "Error 7      ✗"] { bench.answer(output) }
