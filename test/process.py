@@ -104,6 +104,28 @@ def test_a_brief_warning_is_shown():
     assert relay.exit_code() == 0
 
 
+def test_the_view_follows_a_cursor_that_keeps_visiting_a_spinner():
+    Path("form.py").write_text(r"""
+import itertools, os, select, time, tty
+tty.setraw(0)
+os.write(1, b"Seal: [    ]\33[5HWeight: [    ]" + b"\r\nNotes" * 20 + b"\33[30HHeight: [    ]\33[1;8H")
+for spinner in itertools.islice(itertools.cycle(b"|/-\\"), 1000):
+    if select.select([0], [], [], 0.085)[0]:
+        if os.read(0, 1) != b"\t":
+            break
+        os.write(1, b"\33[30;10H")
+    os.write(1, b"\0337\33[43HSyncing %c" % spinner)
+    time.sleep(0.015)
+    os.write(1, b"\0338")
+""")
+    relay = Relay("python3", "form.py")
+    relay.see("Weight")
+    relay.unsent = b"\t"
+    relay.see("Height")
+    relay.unsent = b"\r"
+    assert relay.exit_code() == 0
+
+
 def saving_form(file):
     relay = Relay("sh", "-c", f"trap 'sleep 0.3; : >{file}; exit' HUP; printf ready; read x")
     relay.see("ready")
