@@ -161,8 +161,10 @@ fn Posting.leads(self, found: News, warning_lines: [Phrase]) -> List<Phrase> {
 
   // A clock by itself isn't a message.
   timed = leads.filter(lead => @story.warning.has(lead) or without_times(lead.text) != "")
+  symbols = leads.filter(lead => not lead.has_words())
   leads + found.on_screen.filter(
-    phrase => timed.any(lead => phrase.is_tick_of(lead) or phrase.swaps_symbol(lead))
+    phrase => timed.any(lead => phrase.is_tick_of(lead))
+      or symbols.any(lead => phrase.swaps_symbol(lead))
   )
 }
 
