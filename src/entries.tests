@@ -248,6 +248,9 @@ const scraps: List<Text> = [
   "!",
   "|",
   "---",
+  "-",
+  "  ✓  ",
+  "@:  @  \u{1b}[7m#\u{1b}[m",
   "箱",
   "\r\n",
   "\u{1b}[4m",
@@ -382,4 +385,9 @@ test "brackets may wrap straight after they open" {
 
   // A box's words aren't joined across rows.
   expect report_after(9, 73, "[( ) Wet!]").has("( ) We")
+}
+
+test "a label marks a number that has lost a digit for being shaded like its field" {
+  page = "Box 1{underlined("6")}a:\n{underlined("oak     ")}"
+  expect entries_in(page).last() == "Box 1…a: oak"
 }

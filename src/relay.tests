@@ -53,6 +53,8 @@ const samples: List<Text> = [
   "]",
   "____",
   "....",
+  "  -  ",
+  "[x]",
   "│",
   "Too wet!",
   "Error 123456789012345678901234567890",
@@ -156,6 +158,7 @@ const scraps: List<Text> = [
   "_",
   ":",
   "!",
+  "-",
   "[",
   "]",
   "箱",
