@@ -2,7 +2,7 @@
 import unicode
 import ./field { brackets_in, has_same_shading, page_shading, plain_field }
 import ./grid { Cell, Point, Span }
-import ./label { Field, Label, label_beside }
+import ./label { Field, Label, label_beside, trimmed }
 import ./news { sounds_alarming }
 import ./phrases { run_around }
 import ./sheet { Sheet }
@@ -262,6 +262,22 @@ pub fn span_of(label: Label, sheet: Sheet) -> Span {
 pub fn places_of(label: Label, sheet: Sheet) -> List<Size> {
   span = span_of(label, sheet)
   span.places().filter(at => label.cells[at - span.start].char != ' ')
+}
+
+// A cell that has been left out of a label gets a mark, if it was part of a number.
+pub fn text_of_label(label: Label, sheet: Sheet) -> Text {
+  span = span_of(label, sheet)
+  cells = span.places().map(at => {
+    cell = label.cells[at - span.start]
+    is_left_out = cell.char == ' ' and sheet.cells[at].char != ' '
+    if is_left_out and (sheet.is_cut(at) or sheet.is_cut(at + 1)) {
+      Cell { char: '…' }
+    } else {
+      copy cell
+    }
+  })
+
+  sheet.text_as(span, if cells == label.cells { label.text } else { trimmed(cells) })
 }
 
 // Returns the labels that needn't be listed again. A box's words that end in a colon are still a

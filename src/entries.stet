@@ -1,6 +1,6 @@
 // Reading the whole form as a list of entries.
 import ./choices { Choices, choices_in }
-import ./drawn { Drawn, drawn_fields, places_of, span_of }
+import ./drawn { Drawn, drawn_fields, places_of, span_of, text_of_label }
 import ./grid { Cell, Grid, Point, Span }
 import ./label { trimmed }
 import ./news { Phrase, sounds_alarming }
@@ -61,7 +61,7 @@ fn Lister.add_drawn(edit self, field: Drawn) {
     for at in places_of(label, @sheet) { @is_label[at] = true }
   }
 
-  label = field.labels.map(each => @sheet.text_as(span_of(each, @sheet), each.text)).join(" / ")
+  label = field.labels.map(each => text_of_label(each, @sheet)).join(" / ")
   place = @sheet.point(field.span.start)
   entry = if field.kind is :box {
     Entry { text: "{@sheet.text(field.span)} {label}".trim_end(), place, label }

@@ -105,6 +105,6 @@ pub fn Sheet.text_as(self, span: Span, shown: [Cell]) -> Text {
 
 pub fn Sheet.text(self, span: Span) -> Text { @text_as(span, span.of(@cells)) }
 
-fn Sheet.is_cut(self, edge: Size) -> Bool {
+pub fn Sheet.is_cut(self, edge: Size) -> Bool {
   @cuts.has(edge) or meet_in_number(@cells[..edge], @cells[edge..])
 }
