@@ -1,4 +1,5 @@
 # Reviews
+These have since been fixed: bug 1 of the review at a6de512, and bugs 1 to 4 of the one at ec21c8e.
 
 ## 2027-01-08, at a6de512
 I ran the built program in tmux with the sample form, vim, itself, and some 40 scripted forms: tick boxes,

@@ -39,7 +39,7 @@ pub fn Field.at(form: Grid, cursor: Point) -> Field {
       and first.end() == words.end
   }
 
-  // A highlighted choice is labelled by the text that begins its row, and never by another choice.
+  // A highlighted choice is labelled by the text that begins its row.
   claim if result.is_choice {
     form.rows[cursor.row][result.columns.start].style.reverse
       and result.sources is [prompt]
