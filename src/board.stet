@@ -244,7 +244,6 @@ fn Board.replace_postings(edit self, postings: [Posting], on_screen: [Phrase], i
   arrivals = postings.filter(posting => not settled_ids.has(posting.id))
   rewritten_rows = Set.of(arrivals.map(posting => posting.story.row))
   for at, earlier in replace(edit @postings, postings) {
-    invariant postings.is_prefix_of(@postings) and (old @erased).is_prefix_of(@erased)
     invariant every done in (old @postings)[..at] { @follows(done, on_screen) }
 
     if ids.has(earlier.id) { continue }

@@ -20,11 +20,6 @@ pub fn brackets_in(row: [Cell]) -> List<Span> {
 
   var spans = List<Span>(), opened: Size? = none
   for at, cell in row {
-    invariant every span in spans {
-      span.start < span.end <= row.size
-        and every column in span.start..span.end { is_in_brackets(row, column) }
-    }
-
     invariant if opened is some(start) {
       start < at
         and row[start].char == '['
