@@ -1,13 +1,5 @@
 # Notes
 
-## Open questions
-- Does a box that's alone on its row "have words" if they end in a colon? It does if it begins the row, as
-  `[ ] Other: ____` does at the foot of a list. After a prompt, as in `Sealed: [x] Weight: ____`, it doesn't.
-- Should `Wet [ ] Dented [x] Other: torn__` be read as it is while its blank is empty? It isn't, since the ticket
-  leaves other rows as they were, so its tick goes to `Other: torn`.
-- May a row of choices share its row with another field, before or after it? It may not, so
-  `Seal: [    ]  Lid:  Good  Poor` is read as any other row is.
-
 ## Rules that must always hold
 1. I can see where I'm typing, even if the form hides its cursor, unless I've panned away on purpose.
 2. The view doesn't jerk about while the form repaints, whatever keys I've just pressed.
