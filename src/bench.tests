@@ -29,9 +29,10 @@ pub fn Bench.showing(
   handheld: Handheld = Handheld { columns: 26, rows: 4 },
   columns: tui.Dimension = 80,
   rows: tui.Dimension = 12,
+  settle_time: Duration = 150ms,
 ) -> Bench {
   now = Clock.monotonic()
-  config = Config { columns, rows, settle_time: 150ms, pan_key: default_pan_key }
+  config = Config { columns, rows, settle_time, pan_key: default_pan_key }
   var bench = Bench { relay: Relay.new(config, handheld, now), now }
   bench.print(page)
   bench.wait(2s)
@@ -47,22 +48,32 @@ pub fn seal_form(
   heading: Str = title,
   handheld: Handheld = Handheld { columns: 26, rows: 4 },
   more: Str = "",
+  settle_time: Duration = 150ms,
 ) -> Bench {
   fields = "{at(2, 2)}Seal: [        ]{at(4, 2)}Weight: [        ]{more}"
-  Bench.showing("{at(0, 2)}{heading}{fields}{at(2, 9)}", handheld, columns: 132, rows: 43)
+  Bench.showing("{at(0, 2)}{heading}{fields}{at(2, 9)}", handheld, 132, 43, settle_time)
 }
 
 // The seal form with a row of answers, which begins at (11, 2).
-pub fn form_asking(row: Str) -> Bench {
-  seal_form(handheld: Handheld { columns: 90, rows: 20 }, more: at(11, 2) + row)
+pub fn form_asking(row: Str, handheld: Handheld = Handheld { columns: 90, rows: 20 }) -> Bench {
+  seal_form(handheld: handheld, more: at(11, 2) + row)
 }
 
 // Returns the entries that `form_asking` has after those of the seal form.
 pub fn Bench.answers(edit self) -> List<Text> {
   @press(list_keys)
-  lines = @listed()
+  lines = @whole_list()
   @press("\r")
-  copy lines[3..lines.size - 1]
+  seal_form_end = lines.find("Weight: (empty)") else panic("it's the seal form")
+  copy lines[seal_form_end + 1..lines.size - 1]
+}
+
+// Returns the read-back's top line.
+pub fn Bench.counts(edit self) -> Text {
+  @press(list_keys)
+  top = @label()
+  @press("\r")
+  top
 }
 
 pub fn Bench.print(edit self, output: Str) { _ = @relay.read_output(output, @now) }

@@ -1,4 +1,4 @@
-import ./bench { Bench, form_asking, list_keys }
+import ./bench { Bench, form_asking }
 import ./helpers { at, reversed }
 
 // Has Tab highlight a text of the row, and take the cursor to it.
@@ -6,13 +6,6 @@ fn Bench.choose(edit self, row: Str, text: Str, hides_cursor: Bool) {
   place = at(11, 2 + row.cut_text(text).0.char_count())
   @exchange("\t", "{if hides_cursor { "\u{1b}[?25l" } else { "" }}{place}{reversed(text)}{place}")
   @wait(1s)
-}
-
-fn Bench.counts(edit self) -> Text {
-  @press(list_keys)
-  top = @label()
-  @press("\r")
-  top
 }
 
 test "a row of choices is named by its prompt, and read back with the one that I made" {

@@ -1,4 +1,4 @@
-import ./bench { Bench, pan_key }
+import ./bench { Bench, list_keys, pan_key, seal_form }
 import ./helpers { at }
 import ./picture { Handheld }
 import ./relay { Config, Relay }
@@ -40,6 +40,22 @@ test "a message can be dismissed" {
   bench.press("{pan_key}{each("\u{7f}", "\u{8}")}\r")
   bench.exchange("1", "1")
   expect bench.bottom_line() == "" and bench.sent == "1".bytes
+}
+
+test "Ctrl-H erases as Backspace does, and dismisses a message in the read-back" {
+  var bench = seal_form()
+  for digit in ["4", "4", "7"] { bench.exchange(digit, digit) }
+  bench.press("\u{8}")
+  bench.print("\u{8} \u{8}")
+  bench.wait(100ms)
+  (column, row) = bench.relay.picture().frame().cursor else panic("no cursor")
+  expect bench.shows("Seal: [44      ]") and bench.lines()[row][..column].ends_with("[44")
+
+  bench.exchange("\r", "{at(40, 2)}ERROR bad seal{at(2, 11)}")
+  expect bench.bottom_line() == " ERROR bad seal"
+  bench.press("{list_keys}\u{8}")
+  expect bench.bottom_line() == "" and bench.label() == "Empty 1, warnings 1"
+  expect bench.sent == "447\u{8}\r".bytes
 }
 
 type WhilePanning = is_kept | ends_panning | changes_mode | is_sent

@@ -111,3 +111,17 @@ test "refuses to start without a terminal, a program or a sensible size" with sc
     expect run_command("--settle 0s form").exit_code == 2
   })
 }
+
+test "the settle time may be from 10ms to 1m" with scenarios {
+  scenarios.run(main, autostart: false, () => {
+    Exec.register("form", Script { code: 7 })
+    for time in ["10ms", "1m"] {
+      expect start_command("--settle {time} form", has_terminal: true).wait_for_exit(1s) == 7
+    }
+
+    for time in ["9ms", "61s"] {
+      refusal = run_command("--settle {time} form")
+      expect refusal.exit_code == 2 and refusal.stderr.contains("must be from 10ms to 1m")
+    }
+  })
+}

@@ -1,5 +1,6 @@
-import ./bench { Bench }
+import ./bench { Bench, seal_form }
 import ./helpers { at, screen_of }
+import ./picture { Handheld }
 
 fn map_of(rows: List<Size>, columns: List<Size>) -> Text {
   point = Point { row: rows[0], column: columns[0] }
@@ -21,4 +22,9 @@ test "a long label stops short of the map, with its mark" {
   var bench = Bench.new()
   bench.exchange("\t", "{at(10, 0)}Weight of crate 447112: ")
   expect bench.lines()[0].starts_with(" Weight of crate 447…[")
+}
+
+test "the map needs a handheld of 14 columns" {
+  (columns, top) = each((13, " Seal"), (14, " Seal     [⠁\u{2800}]"))
+  expect seal_form(handheld: Handheld { columns, rows: 4 }).lines()[0] == top
 }

@@ -13,6 +13,16 @@ test "the view follows the cursor once it has rested" {
   expect bench.has_label("Insured value") and bench.relay.deadline() is none
 }
 
+test "a longer settle time makes the view wait for longer" {
+  var bench = seal_form(settle_time: 600ms)
+  bench.press("\t")
+  bench.print(at(4, 11))
+  bench.wait(500ms)
+  expect bench.label() == "Seal"
+  bench.wait(200ms)
+  expect bench.label() == "Weight"
+}
+
 // Whether the cursor first came to its last stop this many milliseconds ago, and has been there for
 // most of them.
 fn is_kept_in_place(visits: [(Text, Int)], time: Int) -> Bool {

@@ -1,4 +1,4 @@
-import ./bench { Bench, dismiss_keys, list_keys, seal_form }
+import ./bench { Bench, dismiss_keys, form_asking, list_keys, seal_form }
 import ./helpers { at }
 import ./picture { Handheld }
 
@@ -222,4 +222,13 @@ test "a warning that only gains or loses a sign is another warning" {
   for number in [first, second] { bench.answer("Too low:  {number}") }
   bench.answer("\u{1b}[2K")
   expect bench.gone() == [second, first].map(number => "Gone: Too low:  {number.trim()}")
+}
+
+test "a message leaves out any leader, and the read-back only one that's a rule" {
+  (leader, is_rule) =
+    each(("~~~~~", true), ("#####", true), ("▀▀▀▀▀", true), ("·····", false), ("--", false))
+  var bench = form_asking(leader, Handheld { columns: 26, rows: 4 })
+  expect bench.answers() == if is_rule { List<Text>() } else { [leader] }
+  bench.answer("Saved  {leader}  12")
+  expect bench.bottom_line() == " Saved  12"
 }

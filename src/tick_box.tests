@@ -1,6 +1,7 @@
 import ./bench { form_asking }
 import ./grid { cells_of }
 import ./helpers { at }
+import ./picture { Handheld }
 
 // Tabs to the row's x. Returns the top line, and then the row's entries.
 fn reading_of(row: Str) -> List<Text> {
@@ -110,4 +111,19 @@ test "a lone box takes words that end in a colon only if it begins its row" {
 test "neither a question, a field nor a symbol by itself is a box's words" {
   expect reading_of("Lid? [ ] Wet [x] Why? ______")[0] == "Wet"
   expect reading_of("Lid [x]{each("[12  ]", " [12  ]", " - 20", "-")}")[0] == "Lid"
+}
+
+test "what fills the blank after a last box is more of its words" {
+  row = "Damage: [ ] Wet  [ ] Dented  [x] Other: torn__"
+  var bench = form_asking(row, Handheld { columns: 40, rows: 8 })
+  bench.exchange("\t", at(11, 32))
+  expect bench.label() == "Other: torn / Damage" and bench.counts() == "Empty 2, warnings 0"
+  expect bench.answers() == ["[ ] Wet / Damage", "[ ] Dented / Damage", "[x] Other: torn / Damage"]
+}
+
+test "a full-width question mark asks a row's question too" {
+  var bench = form_asking("Dry？ [ ] Yes  [x] Other: ____", Handheld { columns: 40, rows: 8 })
+  bench.exchange("\t", at(11, 18))
+  expect bench.label() == "Other / Dry？" and bench.counts() == "Empty 3, warnings 0"
+  expect bench.answers() == ["[ ] Yes / Dry？", "[x] Other / Dry？", "Other: (empty)"]
 }

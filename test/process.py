@@ -93,6 +93,12 @@ def test_a_missing_form_is_reported():
     assert relay.exit_code() == 127 and b"not found" in relay.output
 
 
+def test_a_form_that_is_not_executable_is_reported():
+    Path("notes.txt").write_text("Not a form")
+    relay = Relay("./notes.txt")
+    assert relay.exit_code() == 126 and b"notes.txt" in relay.output
+
+
 def test_a_brief_warning_is_shown():
     script = r"stty -echo; printf ready; read x; printf '\33[?25l\33[41;61HERROR'; sleep 0.5; "
     script += r"printf '\33[2K\33[1;6H\33[?25h'; read x"
