@@ -2,8 +2,8 @@
 import ./field { brackets_in, has_same_shading }
 import ./grid { Cell, Span }
 import ./phrases { phrases_in, run_around }
+import ./prompts { prompt_in }
 import ./tick_box { boxes_in }
-import ./undrawn { prompt_in }
 
 pub data Choices {
   prompt: Span,

@@ -5,10 +5,10 @@ import ./grid { Cell, Point, Span }
 import ./label { Field, Label, label_beside, trimmed }
 import ./news { sounds_alarming }
 import ./phrases { run_around }
+import ./prompts { colon_prompt_in }
 import ./sheet { Sheet }
 import ./tick_box { boxes_in }
 import ./typed { is_masked }
-import ./undrawn { colon_prompt_in }
 
 pub type Kind = box | bracketed | shaded | underscored
 

@@ -1,9 +1,10 @@
 // The places where a screen's text has changed, and whether keys could have done that.
 import ./echo { Key, shows }
-import ./field { brackets_in, ends_prompt, shaded_field }
+import ./field { brackets_in, shaded_field }
 import ./grid { Cell, Grid, Span, text_of }
 import ./news { Phrase, is_red, sounds_alarming, without_times }
 import ./phrases { run_around }
+import ./prompts { ends_prompt }
 
 // `was` and `now` are the whole row.
 pub data Edit { row: Size, span: Span, was: [Cell], now: [Cell] }

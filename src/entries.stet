@@ -5,9 +5,10 @@ import ./grid { Cell, Grid, Point, Span }
 import ./label { trimmed }
 import ./news { Phrase, sounds_alarming }
 import ./phrases { letters_of, phrases_in }
+import ./prompts { colon_prompt_in }
 import ./sheet { Sheet }
 import ./typed { Typed, is_alarming }
-import ./undrawn { Item, colon_prompt_in, items_in, listed }
+import ./undrawn { Item, items_in, listed }
 import ./wrap { Wraps }
 
 pub data Entry {

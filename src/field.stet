@@ -1,6 +1,7 @@
 // Finding the field that the cursor is in, from the ways that forms usually draw one.
 import ./grid { Cell, Span }
 import ./phrases { phrases_in, run_around }
+import ./prompts { ends_prompt }
 
 // Returns the columns of the field around the cursor.
 pub fn field_at(row: [Cell], cursor: Size) -> Span {
@@ -90,18 +91,4 @@ fn value_start(row: [Cell], cursor: Size) -> Size {
   }
 
   start
-}
-
-// Whether a label ends at this cell, as in "Name:", "Sealed?", "Code>" or "Name . . .".
-pub fn ends_prompt(row: [Cell], at: Size) -> Bool {
-  before = row[..at].last_items(2)
-  next = row.get(at + 1)?.char
-  match row[at].char {
-    // The colon in a time, such as 12:30, is part of the value.
-    ':' => next is some(' ' | '_') or not (before.last() is some(cell) and cell.is_digit())
-    '?' | '>' => next is none | some(' ' | '_')
-    '：' => true
-    '.' => before.any(cell => cell.char == '.') and before.all(cell => cell.char is '.' | ' ')
-    else => false
-  }
 }

@@ -31,6 +31,8 @@ pub fn Cell.is_digit(self) -> Bool { @char is '0'..='9' or unicode.is_digit(@cha
 
 pub fn Cell.is_alphanumeric(self) -> Bool { unicode.is_letter(@char) or @is_digit() }
 
+pub fn Cell.is_colon(self) -> Bool { @char is ':' | '：' }
+
 pub fn Cell.is_border(self) -> Bool { @char is '|' | '─'..='╿' }
 
 // Underscores don't count, since forms use them for the unfilled part of a field.

@@ -3,12 +3,10 @@ part label_spec
 
 import extra/tui
 import ./choices { Choices, choices_in, is_first_text }
-import ./field {
-  brackets_in, ends_prompt, field_at, has_same_shading, is_in_brackets, shaded_field,
-}
+import ./field { brackets_in, field_at, has_same_shading, is_in_brackets, shaded_field }
 import ./grid { Cell, Grid, Point, Span }
 import ./phrases { blank_out, letters_of, phrases_in }
-import ./scrap { is_colon }
+import ./prompts { ends_prompt, is_label_prompt }
 import ./tick_box {
   TickBox, are_words_of, is_box_at, last_box_prompt, tick_box_at, without_tick_boxes,
 }
@@ -115,7 +113,7 @@ fn Field.of_box(form: Grid, row: Size, box: TickBox) -> Field {
   cells = unstyled(box.words.of(form.rows[row]))
   start = Point { row, column: box.words.start }
   last = cells.find_last_where(cell => cell.char is not ' ' | ':') else panic("a box has words")
-  is_prompt = is_colon(cells[cells.size - 1])
+  is_prompt = cells[cells.size - 1].is_colon()
   var labels: List<Label> = [Label { start, cells, text: cells[..=last], is_prompt }]
   question = label_beside(without_answers(form.rows[row])[..box.columns.start], row)
     else question_above(form, row, box)
@@ -377,8 +375,7 @@ fn read_label(cells: [Cell], row: Size, phrase: Span) -> Label {
     start: Point { row, column: phrase.start },
     cells: whole,
     text: trimmed(whole),
-    is_prompt: cells[phrase.end - 1].char == ':'
-      or ends_prompt(cells[..phrase.end], phrase.end - 1),
+    is_prompt: is_label_prompt(cells[..phrase.end]),
   }
 }
 

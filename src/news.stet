@@ -2,9 +2,11 @@
 import unicode
 import extra/tui
 import ./cover { Cover }
+import ./field { brackets_in, has_same_shading, shaded_field }
 import ./grid { Cell, Grid, Span, text_of }
 import ./phrases { phrases_in }
 import ./symbols { without_leaders }
+import ./tick_box { boxes_in }
 import ./view { Focus }
 import ./wrap { Wraps }
 
@@ -72,6 +74,32 @@ pub fn Phrase.is_tick_of(self, other: Phrase) -> Bool {
 // Whether it's a symbol in the place of another, as when a cross becomes a tick.
 pub fn Phrase.swaps_symbol(self, other: Phrase) -> Bool {
   @overlaps(other) and @is_symbol() and other.is_symbol()
+}
+
+// Whether it's in a field, or is the label of one that appeared with it. `above` is the phrase that
+// it would otherwise continue.
+pub fn Phrase.is_field(self, above: Phrase, before: Grid, after: Grid) -> Bool {
+  row = after.rows[@row]
+  Span { start, end } = @span
+  gap = row[end..].find_where(cell => cell.char != ' ' or not has_same_shading(cell, row[start]))
+  last = if gap is some(size) and row[end + size] != before.rows[@row][end + size] {
+    end + size
+  } else {
+    end - 1
+  }
+
+  reach = Span { start, end: last + 1 }
+
+  // Brackets in the middle of a sentence aren't a field, and nor is the warning's own shading, or
+  // the page's.
+  values = brackets_in(row).filter(span => span.start <= start or end <= span.end)
+  is_shaded = [start, last].any(
+    at => shaded_field(row, at) is some(span)
+      and span.end < row.size
+      and not above.span.of(after.rows[above.row]).any(cell => has_same_shading(cell, row[at]))
+  )
+
+  is_shaded or row[last].char == '_' or (values + boxes_in(row)).any(span => span.overlaps(reach))
 }
 
 pub data News {

@@ -70,8 +70,8 @@ fn number_goes_on(row: [Cell], end: Size) -> Bool {
   }
 
   if not (0 < end < row.size) { return false }
-  if is_colon(row[end - 1]) {
-    before = row[..end].last_where(cell => not is_colon(cell))
+  if row[end - 1].is_colon() {
+    before = row[..end].last_where(cell => not cell.is_colon())
     return before is some(cell) and cell.is_digit() and row[end].is_digit()
   }
 
@@ -84,11 +84,9 @@ fn number_goes_on(row: [Cell], end: Size) -> Bool {
 fn continues_word(row: [Cell], at: Size) -> Bool {
   claim result == splits_word(row, at)
 
-  is_after_colon = is_colon(row[at - 1]) and row[at - 1].part is not :left_half
+  is_after_colon = row[at - 1].is_colon() and row[at - 1].part is not :left_half
   is_in_word(row, at - 1) and is_in_word(row, at) and not is_after_colon
 }
-
-pub fn is_colon(cell: Cell) -> Bool { cell.char is ':' | '：' }
 
 fn is_in_word(row: [Cell], at: Size) -> Bool {
   cell = row[at]

@@ -3,7 +3,7 @@ import unicode
 import ./grid { Grid, Span, cells_of, text_of }
 import ./news { News, Phrase }
 import ./phrases { letters_of }
-import ./prompts { is_field, is_prompt }
+import ./prompts { reads_as_prompt }
 import ./symbols { sign_before, without_leaders }
 
 // What one message says. Its phrases are in reading order, and `row` is where it begins.
@@ -175,7 +175,8 @@ fn Reader.take_rest(edit self, first: [Phrase]) -> List<Phrase> {
     var line = own.join([])
     is_form = line[wrapped.size..].any(
       phrase => phrase.has_words()
-        and (is_prompt(phrase, @found.is_new_page) or is_field(phrase, above[0], @before, @after))
+        and (reads_as_prompt(phrase.text, phrase.is_warning, @found.is_new_page)
+          or phrase.is_field(above[0], @before, @after))
     )
 
     if is_form { line.truncate(wrapped.size) }

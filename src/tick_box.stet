@@ -2,7 +2,7 @@
 import ./field { brackets_in }
 import ./grid { Cell, Span }
 import ./phrases { blank_out, starts_number }
-import ./scrap { is_colon }
+import ./prompts { box_prompt_in, ends_box_prompt }
 
 pub data TickBox { columns: Span, words: Span }
 
@@ -32,7 +32,7 @@ pub fn last_box_prompt(row: [Cell]) -> Span? {
 
   boxes = boxes_in(row)
   words = try words_of(row, boxes, try boxes.last())
-  if is_colon(row[words.end - 1]) { words } else { none }
+  if row[words.end - 1].is_colon() { words } else { none }
 }
 
 // The words begin at most one space after the box, and don't go on past a gap, a border or another
@@ -91,19 +91,19 @@ fn words_of(row: [Cell], boxes: [Span], box: Span) -> Span? {
   claim if result is some(words) { are_words_of(row, box, words) }
 
   text = try text_after(row, box)
-  prompt = prompt_of(row, text) else return text
+  prompt = box_prompt_in(row, text) else return text
   is_last_answer =
-    box == boxes.last() and is_colon(row[prompt.end - 1]) and has_names_on_right(row, boxes)
+    box == boxes.last() and row[prompt.end - 1].is_colon() and has_names_on_right(row, boxes)
   if is_last_answer { prompt } else { none }
 }
 
 // Whether the first box has words, and nothing before it that could be its name instead.
 fn has_names_on_right(row: [Cell], boxes: [Span]) -> Bool {
   text = text_after(row, boxes[0]) else return false
-  has_words = prompt_of(row, text) is none
+  has_words = box_prompt_in(row, text) is none
   before = row[..boxes[0].start].last_where(cell => cell.is_text())
     else return has_words or boxes.size == 1
-  has_words and asks(before)
+  has_words and ends_box_prompt(before)
 }
 
 fn text_after(row: [Cell], box: Span) -> Span? {
@@ -127,18 +127,3 @@ fn text_after(row: [Cell], box: Span) -> Span? {
 fn starts_words(cells: [Cell]) -> Bool {
   cells.first() is some(first) and (first.is_alphanumeric() or starts_number(cells))
 }
-
-// The colon of "Weight: [12  ]" ends its text, whatever has been typed after it.
-fn prompt_of(row: [Cell], text: Span) -> Span? {
-  claim if result is some(prompt) { text.start == prompt.start < prompt.end <= text.end }
-
-  cells = text.of(row)
-  before_value = cells[..cells.find_where(cell => cell.char == '[') else cells.size]
-  if before_value.find_last_where(cell => cell.char != ' ') is some(last) and asks(cells[last]) {
-    return Span { ..text, end: text.start + last + 1 }
-  }
-
-  if cells.last() is some(last) and asks(last) { text } else { none }
-}
-
-fn asks(cell: Cell) -> Bool { is_colon(cell) or cell.char is '?' | '？' }

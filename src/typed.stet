@@ -1,9 +1,10 @@
 // What the courier has typed, so that the read-back doesn't take it for a warning or a prompt. It's
 // known by its words and not its place, since the form may scroll it, or paint its page again.
 import unicode
-import ./field { ends_prompt, has_same_shading }
+import ./field { has_same_shading }
 import ./grid { Cell, Grid, Span, text_of }
 import ./news { Phrase, is_red, sounds_alarming }
+import ./prompts { ends_prompt }
 
 pub type Typed {
   values: Set<Text> = Set(),  // In lower case.

@@ -1,8 +1,8 @@
 // Telling prompts and their values from other text, where no field has been drawn.
-import ./field { ends_prompt }
-import ./grid { Cell, Span, text_of }
+import ./grid { Cell, Span }
 import ./label { after_other_fields }
-import ./phrases { letters_of, phrases_in }
+import ./phrases { phrases_in }
+import ./prompts { colon_prompt_in, prompt_in }
 import ./sheet { Sheet }
 import ./typed { is_masked }
 
@@ -72,46 +72,6 @@ fn split(sheet: Sheet, phrase: Span) -> List<Item> {
       return items + [if second == value { Item.unclear(left) } else { Item.prompt(label, value) }]
     }
   }
-}
-
-// Returns the prompt that some text begins with, including all of its leader.
-pub fn prompt_in(cells: [Cell], span: Span) -> Span? {
-  text = span.of(cells)
-  for at in 0..text.size {
-    if ends_label(text, at) and not letters_of(text[..at]).is_empty() {
-      return Span { ..span, end: span.start + at + 1 }
-    }
-  }
-
-  none
-}
-
-pub fn colon_prompt_in(cells: [Cell], span: Span) -> Span? {
-  prompt = try prompt_in(cells, span)
-  if cells[prompt.end - 1].char is ':' | '：' { prompt } else { none }
-}
-
-fn ends_label(text: [Cell], at: Size) -> Bool {
-  (before, after) = (text[..at], text[at + 1..])
-  match text[at].char {
-    ':' => (after.is_empty() or ends_prompt(text, at))
-      and after.first()?.char is not some('/' | '\\')
-    '.' => ends_prompt(text, at) and ends_leader(text_of(text[..=at].last_items(4)), after)
-    // Neither "humidity > 55" nor "Press <F10>" asks for anything.
-    '>' => ends_prompt(text, at)
-      and before.last()?.char is not some('-')
-      and (before.last()?.char is not some(' ') or after.is_empty())
-      and not before.any(cell => cell.char == '<')
-    else => ends_prompt(text, at) and text[at].part is not :left_half
-  }
-}
-
-// Three dots are only an ellipsis, and the last one in ".... .5" is a decimal point.
-fn ends_leader(last: Str, after: [Cell]) -> Bool {
-  next = text_of(after.first_items(3))
-  is_point = next.starts_with(" .") and after.get(2) is some(cell) and cell.is_digit()
-  goes_on = next.trim_start().char_list().first() is some('.' | ':') and not is_point
-  (last == "...." or last.ends_with(". .")) and not goes_on
 }
 
 // The range is the blocks.

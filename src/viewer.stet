@@ -8,7 +8,7 @@ import ./label { Field }
 import ./minimap
 import ./picture { Handheld, Picture }
 import ./read_back { Motion, ReadBack }
-import ./scrap { is_colon, is_scrap, scrap_at, spare_scrap, strands_digit }
+import ./scrap { is_scrap, scrap_at, spare_scrap, strands_digit }
 import ./strip { Strip }
 import ./view { Focus, View }
 
@@ -274,7 +274,7 @@ fn Viewer.typing_place(self) -> Span {
 
   // With no cursor, only text shows the place, even if it's the end of a label.
   while not @has_cursor and last > field.columns.start and row[last].char == ' ' { last -= 1 }
-  ends_label = @has_cursor and last < field.columns.start and is_colon(row[last])
+  ends_label = @has_cursor and last < field.columns.start and row[last].is_colon()
   Span { start: if ends_label { point.column } else { last }, end: point.column + 1 }
 }
 

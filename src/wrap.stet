@@ -3,7 +3,7 @@ import unicode
 import ./field { brackets_in, has_same_shading, shaded_field }
 import ./grid { Cell, Grid, text_of }
 import ./news { Phrase, phrases_on, sounds_alarming }
-import ./prompts { is_field, is_prompt }
+import ./prompts { may_be_prompt_after_break, reads_as_prompt }
 import ./view { Focus }
 
 pub data Wraps {
@@ -161,14 +161,17 @@ fn is_prose(head: Phrase, tail: Phrase, before: Grid, after: Grid) -> Bool {
     or (shaded_field(upper, last) is not none
       and not has_same_shading(upper[last], lower[tail.span.start]))
 
-  // "WARN" may go on with "ING: wet", and "Are you su" with "re?".
-  may_be_prompt = begins_sentence(tail, head, after)
-    or (not after.wrapped_rows.has(head.row) and lower[tail.span.end - 1].char is ':' | '?' | '>')
+  may_be_prompt = may_be_prompt_after_break(
+    lower[tail.span.end - 1],
+    begins_sentence(tail, head, after),
+    has_wrapped: after.wrapped_rows.has(head.row),
+  )
 
   not has_border
     and (head.is_warning or not ends_in_field)
-    and not is_field(tail, head, before, after)
-    and not (may_be_prompt and is_prompt(tail, after.is_new_page_after(before)))
+    and not tail.is_field(head, before, after)
+    and not (may_be_prompt
+      and reads_as_prompt(tail.text, tail.is_warning, after.is_new_page_after(before)))
 }
 
 fn is_rule(cells: [Cell]) -> Bool {
