@@ -1,5 +1,6 @@
 // Telling text that a popup covers from text that the form has only erased. Most of a popup is
 // blank, so its frame or its shading may be all that shows it.
+import ./decoration { may_be_in_frame }
 import ./field { has_same_shading, page_shading }
 import ./grid { Cell, Grid, Span }
 import ./news { Phrase }
@@ -38,11 +39,8 @@ fn Cover.is_drawn(self, row: Size, column: Size) -> Bool {
   char != ' ' and char != @clear.rows[row][column].char
 }
 
-// The range is the blocks.
 fn Cover.has_frame(self, row: Size, column: Size) -> Bool {
-  cell = @covering.rows[row][column]
-  @is_drawn(row, column)
-    and (cell.is_border() or cell.char is '-' | '=' | '+' | '*' | '#' | '▀'..='▟')
+  @is_drawn(row, column) and may_be_in_frame(@covering.rows[row][column])
 }
 
 // Whether the test passes somewhere on each side of a span, in a row or a column of this size.

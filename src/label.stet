@@ -331,7 +331,7 @@ fn label_above(form: Grid, field_row: Size, columns: Span, shading: Cell?) -> La
       }
     }
 
-    if is_empty(form.rows[row]) { break }
+    if is_blank(form.rows[row]) { break }
   }
 
   none
@@ -346,7 +346,7 @@ fn question_above(form: Grid, box_row: Size, box: TickBox) -> Label? {
   for row in reverse 0..box_row {
     invariant every found in ranked { found.1.is_copied_from(form) }
 
-    if is_empty(form.rows[row]) { break }
+    if is_blank(form.rows[row]) { break }
     cells = without_answers(form.rows[row])
     for phrase in phrases_in(cells) {
       if phrase.start >= box.words.end or not may_be_label(phrase.of(cells)) { continue }
@@ -360,7 +360,8 @@ fn question_above(form: Grid, box_row: Size, box: TickBox) -> Label? {
   ranked.min_by(((rank, _)) => rank).map(((_, label)) => copy label)
 }
 
-fn is_empty(row: [Cell]) -> Bool { row.all(cell => cell == row[0]) and row[0].char == ' ' }
+// Whether a row has nothing on it at all. Even a border or a shaded field counts.
+fn is_blank(row: [Cell]) -> Bool { row.all(cell => cell == row[0]) and row[0].char == ' ' }
 
 fn read_label(cells: [Cell], row: Size, phrase: Span) -> Label {
   claim result.start.row == row
@@ -381,13 +382,13 @@ fn read_label(cells: [Cell], row: Size, phrase: Span) -> Label {
 
 // Leaves off a label's colon or leader.
 pub fn trimmed(cells: [Cell]) -> [Cell] {
-  start = cells.find_where(cell => not is_leader(cell)) else return cells[..0]
-  last = cells.find_last_where(cell => not is_leader(cell)) else start
+  start = cells.find_where(cell => not is_trimmed_off(cell)) else return cells[..0]
+  last = cells.find_last_where(cell => not is_trimmed_off(cell)) else start
   has_point = start > 0 and cells[start - 1].char == '.' and cells[start].is_digit()
   cells[(if has_point { start - 1 } else { start })..last + 1]
 }
 
-fn is_leader(cell: Cell) -> Bool { cell.char is ' ' | '.' | ':' | '>' }
+fn is_trimmed_off(cell: Cell) -> Bool { cell.char is ' ' | '.' | ':' | '>' }
 
 // A label that's highlighted is still the same label.
 fn unstyled(cells: [Cell]) -> List<Cell> { cells.map(cell => Cell { ..cell, style: tui.Style {} }) }

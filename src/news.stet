@@ -2,10 +2,10 @@
 import unicode
 import extra/tui
 import ./cover { Cover }
+import ./decoration { without_leaders }
 import ./field { brackets_in, has_same_shading, shaded_field }
 import ./grid { Cell, Grid, Span, text_of }
 import ./phrases { phrases_in }
-import ./symbols { without_leaders }
 import ./tick_box { boxes_in }
 import ./view { Focus }
 import ./wrap { Wraps }

@@ -1,4 +1,5 @@
 // Finding what's left of a word that the view's left edge cuts.
+import ./decoration { is_in_leader }
 import ./grid { Cell, Span }
 
 // Returns the rest of the word that the edge before `row[edge]` falls inside. That's empty if it
@@ -96,19 +97,4 @@ fn is_in_word(row: [Cell], at: Size) -> Bool {
 // The others are the spaces that don't break, the thin one and the wide one.
 fn is_space(cell: Cell) -> Bool {
   cell.char is ' ' | '\u{a0}' | '\u{202f}' | '\u{2009}' | '\u{3000}'
-}
-
-// A leader repeats its character, as in "....." or ". . .". One alone belongs to its word, as in
-// "-12.5". The range is the blocks.
-pub fn is_in_leader(row: [Cell], at: Size) -> Bool {
-  char = row[at].char
-  if char == '…' { return true }
-  char is '.' | '·' | '-' | '=' | '+' | '*' | '#' | '~' | '▀'..='▟'
-    and (neighbor(row, at, -1) == char or neighbor(row, at, 1) == char)
-}
-
-// Returns the next character in a direction, looking past one space.
-fn neighbor(row: [Cell], at: Size, step: Int) -> Char? {
-  next = row.get(at + step)?.char
-  if next == ' ' { row.get(at + 2 * step)?.char } else { next }
 }

@@ -1,10 +1,11 @@
 // Putting phrases together as messages, and a warning together with the rows that continue it.
 import unicode
+import ./decoration { without_leaders }
 import ./grid { Grid, Span, cells_of, text_of }
 import ./news { News, Phrase }
 import ./phrases { letters_of }
 import ./prompts { reads_as_prompt }
-import ./symbols { sign_before, without_leaders }
+import ./symbols { sign_before }
 
 // What one message says. Its phrases are in reading order, and `row` is where it begins.
 pub data Story {

@@ -1,4 +1,5 @@
 // Telling prompts and their values from other text, where no field has been drawn.
+import ./decoration { is_rule }
 import ./grid { Cell, Span }
 import ./label { after_other_fields }
 import ./phrases { phrases_in }
@@ -72,11 +73,4 @@ fn split(sheet: Sheet, phrase: Span) -> List<Item> {
       return items + [if second == value { Item.unclear(left) } else { Item.prompt(label, value) }]
     }
   }
-}
-
-// The range is the blocks.
-fn is_rule(cells: [Cell]) -> Bool {
-  cells.all(cell => cell.char is '▀'..='▟')
-    or (cells.size >= 3
-      and cells.all(cell => cell.char is '-' | '=' | '+' | '*' | '#' | '~' | '.' | '_' | ' '))
 }

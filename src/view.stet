@@ -1,5 +1,6 @@
 // Which of the form's rows and columns are on the handheld.
 import ./axis
+import ./decoration { is_padding }
 import ./grid { Cell, Grid, Point, Span }
 import ./label { Field }
 
@@ -124,7 +125,7 @@ pub fn View.pan(self, form: Grid, room: Room, focus: Focus, down: Int, right: In
 // while it's half painted.
 pub fn View.is_jolted_by(self, row: Size, cells: [Cell]) -> Bool {
   if is_squeezed_out(row, @rows) {
-    return not is_empty(cells) and not cells.any(cell => cell.is_alphanumeric())
+    return not has_nothing_to_show(cells) and not cells.any(cell => cell.is_alphanumeric())
   }
 
   if not @rows.has(row) { return false }
@@ -179,11 +180,14 @@ fn needed_rows(form: Grid, focus: Focus) -> List<Bool> {
     result[row] or (row != focus.point.row and has_no_text(form.rows[row]))
   }
 
-  List.filled_by(form.rows.size, row => row == focus.point.row or not is_empty(form.rows[row]))
+  List.filled_by(
+    form.rows.size,
+    row => row == focus.point.row or not has_nothing_to_show(form.rows[row]),
+  )
 }
 
 // Borders don't count, but an empty field that's underlined or reversed does.
-fn is_empty(row: [Cell]) -> Bool {
+fn has_nothing_to_show(row: [Cell]) -> Bool {
   shaded = row.count(cell => cell.style.underline or cell.style.reverse)
   row.all(cell => cell.char == ' ' or cell.is_border()) and (shaded == 0 or shaded == row.size)
 }
@@ -204,11 +208,4 @@ fn needed_columns(form: Grid, rows: [Size], focus: Focus) -> List<Bool> {
       or (has_field and focus.field.columns.has(column))
       or not rows.all(row => is_padding(form.rows[row], column))
   })
-}
-
-fn is_padding(row: [Cell], column: Size) -> Bool {
-  char = row[column].char
-  char is ' ' | '_' | '.' | '-' | '=' | '─' | '━' | '═'
-    and char == (row.get(column - 1)?.char else ' ')
-    and char == (row.get(column - 2)?.char else ' ')
 }

@@ -1,5 +1,6 @@
 // Reading text that wraps at the form's right edge as if it were on one long row.
 import unicode
+import ./decoration { is_end_of_rule }
 import ./field { brackets_in, has_same_shading, shaded_field }
 import ./grid { Cell, Grid, text_of }
 import ./news { Phrase, phrases_on, sounds_alarming }
@@ -153,8 +154,8 @@ fn is_prose(head: Phrase, tail: Phrase, before: Grid, after: Grid) -> Bool {
   upper = after.rows[head.row]
   lower = after.rows[tail.row]
   has_border = (upper[head.span.end..] + lower[..tail.span.start]).any(cell => cell.char != ' ')
-    or is_rule(head.span.of(upper).last_items(3))
-    or is_rule(tail.span.of(lower).first_items(3))
+    or is_end_of_rule(head.span.of(upper).last_items(3))
+    or is_end_of_rule(tail.span.of(lower).first_items(3))
 
   last = head.span.end - 1
   ends_in_field = brackets_in(upper).any(span => span.has(last))
@@ -172,10 +173,6 @@ fn is_prose(head: Phrase, tail: Phrase, before: Grid, after: Grid) -> Bool {
     and not tail.is_field(head, before, after)
     and not (may_be_prompt
       and reads_as_prompt(tail.text, tail.is_warning, after.is_new_page_after(before)))
-}
-
-fn is_rule(cells: [Cell]) -> Bool {
-  cells.size == 3 and cells.all(cell => cell.char is '-' | '=' | '+' | '*' | '#' | '~' | '▀'..='▟')
 }
 
 // Whether the text after a break begins with a capital, other than in the middle of a word.
