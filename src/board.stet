@@ -1,31 +1,11 @@
 // Following each of the form's messages from one screen to the next, until it's erased.
 import unicode
-import ./grid { Cell, Grid, Span, cells_of }
-import ./news { News, Phrase, without_times }
-import ./story { Story, gather, letters_in, new_warning_lines }
-import ./symbols { may_be_spinner, number_after_sign }
+import ./grid { Cell, Grid, Span }
+import ./news { Phrase }
+import ./posting { Numbers, Posting }
+import ./story { Story, gather, new_warning_lines }
 import ./view { Focus }
 import ./wrap { Wraps }
-
-pub data Posting {
-  id: Size,
-  story: Story,
-  appeared: Size = 0,      // Its place in the order in which messages have come or come back.
-  last_command: Size = 0,  // The board's, when it appeared.
-  numbers: Numbers = :steady,
-  has_paused: Bool = false,   // The form's output has paused while it was there.
-  is_in_field: Bool = false,  // It's where the courier types, so it may only be a value.
-  is_dismissed: Bool = false,
-  presence: Presence = :on_form,
-}
-
-// One that's missing has gone from a screen that hasn't settled, so a repaint may put it back.
-pub type Presence = on_form | missing | erased
-
-pub fn Posting.is_erased(self) -> Bool { @presence is :erased }
-
-// A warning whose numbers or symbols change with no key in between is a counter from then on.
-pub type Numbers = steady | after_key | counting
 
 pub type Board {
   pub readonly postings: List<Posting> = [],
@@ -147,33 +127,6 @@ pub fn Board.untyped(self, was: [Cell], now: [Cell]) -> List<Cell> {
   )
 }
 
-// Returns the phrases that go on being a message for as long as they're on the screen. Without its
-// first row, the rest of a warning could say the opposite.
-fn Posting.leads(self, found: News, warning_lines: [Phrase]) -> List<Phrase> {
-  if @is_dismissed and not @is_reworded(found, warning_lines) {
-    // A new message in its place may have printed the same symbols again.
-    is_written_over = @story.phrases.any(own => found.new_text.any(phrase => phrase.overlaps(own)))
-    return @story.phrases.filter(phrase => is_written_over and phrase.is_symbol())
-  }
-
-  last_row = @story.end_of_first_row()
-  leads = @story.phrases.filter(phrase => phrase.row <= last_row or phrase.is_warning)
-
-  // A clock by itself isn't a message.
-  timed = leads.filter(lead => @story.warning.has(lead) or without_times(lead.text) != "")
-  symbols = leads.filter(lead => not lead.has_words())
-  leads + found.on_screen.filter(
-    phrase => timed.any(lead => phrase.is_tick_of(lead))
-      or symbols.any(lead => phrase.swaps_symbol(lead))
-  )
-}
-
-// Whether a new warning has taken over part of it, and so shares the rest.
-fn Posting.is_reworded(self, found: News, warning_lines: [Phrase]) -> Bool {
-  @story.warning.any(own => found.new_text.any(phrase => phrase.overlaps(own)))
-    or @story.phrases.any(own => warning_lines.any(phrase => phrase.overlaps(own)))
-}
-
 // Returns the posting that a story already has, or else a new one.
 fn Board.identify(edit self, story: Story, is_settled: Bool) -> Posting {
   if @postings.first_where(posting => posting.accounts_for(story, is_settled)) is some(same) {
@@ -185,55 +138,15 @@ fn Board.identify(edit self, story: Story, is_settled: Bool) -> Posting {
   }
 
   var numbers = Numbers.steady
-  if @postings.first_where(posting => posting.has_letters_of(story)) is some(earlier) {
+  if @postings.first_where(posting => not posting.is_dismissed and posting.has_letters_of(story))
+      is some(earlier) {
     // A counter or a spinner stays the same message, or nothing else would get a turn.
-    if earlier.numbers is :counting or substance_of(earlier.story) == substance_of(story) {
-      return Posting { ..earlier, story }
-    }
-
-    has_grown = earlier.story.warning.all(phrase => phrase.is_within(story.phrases))
-    is_unprompted = earlier.numbers is :steady and @last_command < earlier.appeared
-    if is_unprompted and not has_grown { numbers = :counting }
+    if earlier.has_next_value(story) { return Posting { ..earlier, story } }
+    numbers = earlier.numbers_of_next(story, @last_command)
   }
 
   @last_id += 1
   Posting { id: @last_id, story, numbers }
-}
-
-// Whether a story is this one, or as much of it as has been painted.
-fn Posting.accounts_for(self, story: Story, is_settled: Bool) -> Bool {
-  if is_settled { return @story == story }
-  story.phrases.all(phrase => phrase.is_within(@story.phrases))
-    and story.signs.all(sign => sign.is_within(@story.signs))
-}
-
-fn Posting.has_letters_of(self, story: Story) -> Bool {
-  not @is_dismissed
-    and @story.row == story.row
-    and @story.is_warning() == story.is_warning()
-    and @story.overlaps(story)
-    and letters_in(@story.text) == letters_in(story.text)
-}
-
-// Returns what a warning says, without its spacing, any spinner or the time of day.
-pub fn substance_of(story: Story) -> Text {
-  var substance = ""
-  for phrase in story.warning {
-    chars = without_times(phrase.text).char_list()
-    for at, char in chars {
-      is_in_number =
-        char is ' ' | '.' | '-' and chars.get(at + 1) is some(next) and unicode.is_digit(next)
-      if is_in_number or not (char == ' ' or may_be_spinner(char)) { substance.push_char(char) }
-    }
-  }
-
-  // A minus that stands apart is no spinner either.
-  cells = cells_of(story.warning_text)
-  for at, cell in cells {
-    if number_after_sign(cells, at) is not none { substance.push_char(cell.char) }
-  }
-
-  substance
 }
 
 fn Board.replace_postings(edit self, postings: [Posting], on_screen: [Phrase], is_settled: Bool) {
@@ -268,15 +181,6 @@ fn Board.replace_postings(edit self, postings: [Posting], on_screen: [Phrase], i
       @postings.push(earlier)
     }
   }
-}
-
-// What's left of a dismissed warning is followed as an ordinary message, since a new warning may
-// come to share it.
-fn Posting.dismissed_remains(self, on_screen: [Phrase]) -> Posting? {
-  if not @is_dismissed { return none }
-  phrases = @story.phrases.filter(phrase => not phrase.is_warning and on_screen.has(phrase))
-  if phrases.is_empty() { return none }
-  Posting { ..self, story: Story { ..@story, phrases, warning: [] } }
 }
 
 // `text` is what the key types, if anything.

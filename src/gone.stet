@@ -1,16 +1,18 @@
 // The warnings that have left the form, for the courier to read again.
-import ./board { Board, Posting, substance_of }
+import ./board { Board }
 import ./entries { Entry }
-import ./story { Story, letters_in }
+import ./posting { Posting, has_only_typed_since }
+import ./story { Story }
 
 const most_kept = 50
 
 // `left` is the look that first missed it.
 data Departure { posting: Posting, text: Text, left: Size }
 
-// Whether typing may still replace its numbers. After a command, the next may be about another
-// crate.
-fn Departure.is_open(self, board: Board) -> Bool { board.last_command < @posting.appeared }
+// Whether typing may still replace its numbers.
+fn Departure.is_open(self, board: Board) -> Bool {
+  has_only_typed_since(@posting.appeared, board.last_command)
+}
 
 fn Departure.is_on(self, board: Board) -> Bool {
   @posting.story.warning.all(own => board.on_screen.any(phrase => phrase.text == own.text))
@@ -29,7 +31,7 @@ pub type Gone {
 pub fn Gone.new() -> Gone { Gone {} }
 
 pub fn Gone.add(edit self, posting: Posting, left: Size, board: Board) {
-  if board.postings.any(next => is_next_value(next, posting)) { return }
+  if board.postings.any(next => posting.goes_on_as(next)) { return }
 
   // What came on the same row is part of its message, unless that has stayed behind.
   story = posting.story
@@ -43,36 +45,21 @@ pub fn Gone.add(edit self, posting: Posting, left: Size, board: Board) {
   @is_tidy = false
 }
 
-// Whether a warning is only the next value of a counter, a spinner or a clock.
-fn is_next_value(next: Posting, last: Posting) -> Bool {
-  next.appeared > last.appeared
-    and next.story.row == last.story.row
-    and next.story.is_warning()
-    and next.story.overlaps(last.story)
-    and letters_in(next.story.text) == letters_in(last.story.text)
-    and (next.numbers is :counting
-      or last.numbers is :counting
-      or substance_of(next.story) == substance_of(last.story))
-}
-
 // Forgets those that the form has put back, and those whose numbers have been typed over.
 pub fn Gone.forget_replaced(edit self, board: Board) {
-  @departures.retain(earlier => not board.postings.any(later => {
-    is_since =
-      later.appeared > earlier.posting.appeared and later.last_command < earlier.posting.appeared
-    later.story.is_warning()
-      and (later.id == earlier.posting.id or (is_since and earlier.gives_way_to(later.story)))
-  }))
+  @departures.retain(earlier => not board.postings.any(later => earlier.gives_way_to(later)))
 }
 
-// The same, for a warning that has come back with no posting.
+fn Departure.gives_way_to(self, later: Posting) -> Bool {
+  (later.id == @posting.id and later.story.is_warning())
+    or @posting.replacement_by(later, @posting.appeared) is not none
+}
+
+// Like `forget_replaced`, for a warning that has come back with no posting.
 pub fn Gone.note_return(edit self, story: Story, board: Board) {
-  @departures.retain(earlier => not (earlier.is_open(board) and earlier.gives_way_to(story)))
-}
-
-fn Departure.gives_way_to(self, later: Story) -> Bool {
-  own = @posting.story
-  later.row == own.row and (later.text == own.text or later.renumbers(own))
+  @departures.retain(
+    earlier => not (earlier.is_open(board) and earlier.posting.replacement_in(story) is not none)
+  )
 }
 
 pub fn Gone.tidy(edit self, board: Board, is_settled: Bool) {

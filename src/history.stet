@@ -1,8 +1,9 @@
 // The warnings for the read-back, whether or not they've been shown or dismissed.
-import ./board { Board, Change, Posting }
+import ./board { Board, Change }
 import ./gone { Gone }
 import ./label { Field }
 import ./news { Phrase }
+import ./posting { Posting }
 import ./typed { Typed }
 
 data Warning {

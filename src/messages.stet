@@ -2,10 +2,11 @@
 part messages_spec
 
 import extra/tui
-import ./board { Board, Change, Posting }
+import ./board { Board, Change }
 import ./grid { Cell, Grid, cells_of }
 import ./news { Phrase }
 import ./phrases { same_place }
+import ./posting { Posting }
 import ./strip { Strip, page_at }
 import ./view { View }
 import ./viewer { Viewer }
@@ -41,14 +42,10 @@ fn Message.has_gone(self) -> Bool { @posting.presence is not :on_form }
 
 fn Message.is_in_backlog(self) -> Bool { @is_urgent() and @has_gone() }
 
-// Whether a later warning has replaced its numbers. After a command, it may be about another crate.
+// Whether a later warning has replaced its numbers. One that's only repeated still needs a turn.
 fn Message.is_outdated(self, postings: [Posting]) -> Bool {
   @posting.is_erased()
-    and postings.any(
-      later => later.appeared > @posting.appeared
-        and later.last_command < @appeared
-        and later.story.renumbers(@posting.story)
-    )
+    and postings.any(later => @posting.replacement_by(later, @appeared) is some(:typed_over))
 }
 
 // A warning has to be in view for as long as a turn would take, since it may be erased sooner.
