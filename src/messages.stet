@@ -2,9 +2,8 @@
 part messages_spec
 
 import extra/tui
-import ./board { Board, Change }
+import ./board { Board }
 import ./grid { Cell, Grid, cells_of }
-import ./news { Phrase }
 import ./phrases { same_place }
 import ./posting { Posting }
 import ./strip { Strip, page_at }
@@ -87,7 +86,6 @@ fn Message.turn_from(self, start: Size, width: Size, now: MonotonicTime) -> Turn
 }
 
 pub type Messages {
-  pub readonly board: Board = Board.new(),
   queue: List<Message> = [],
   turn: Turn? = none,
   is_warning_next: Bool = false,  // Warnings get at least every other turn.
@@ -112,19 +110,9 @@ pub type Messages {
 
 pub fn Messages.new() -> Messages { Messages {} }
 
-// The bottom line doesn't change until `catch_up`, so that it can stay still during a repaint.
-pub fn Messages.notice(edit self, change: Change) { @board.read(change) }
-
-pub fn Messages.note_key(edit self, text: Str) { @board.note_key(text) }
-
-pub fn Messages.note_command(edit self, is_ahead: Bool) { @board.note_command(is_ahead) }
-
-pub fn Messages.untyped(self, was: [Cell], now: [Cell]) -> List<Cell> { @board.untyped(was, now) }
-
-pub fn Messages.warnings(self) -> List<Phrase> { @board.warnings() }
-
-// Brings the queue up to date with what has been noticed.
-pub fn Messages.catch_up(edit self) {
+// Brings the queue up to date with what the board has read. Until then the bottom line doesn't
+// change, so that it can stay still during a repaint.
+pub fn Messages.catch_up(edit self, edit board: Board) {
   claim Board.report called
     and after Board.report returned postings { Messages.take_in(postings: postings) called }
 
@@ -133,7 +121,7 @@ pub fn Messages.catch_up(edit self) {
   claim @turn?.start == (old @turn)?.start or @cells_showing() != (old self).cells_showing()
 
   was = @cells_showing()
-  postings = @board.report()
+  postings = board.report()
   @take_in(postings)
 
   // A counter that changes its length moves the words after it.
@@ -301,19 +289,18 @@ fn Messages.merge_repeat(edit self, posting: Posting) -> Bool {
 }
 
 // An ordinary message that has been shown goes when the courier moves on. A warning stays.
-pub fn Messages.leave_field(edit self) {
+pub fn Messages.leave_field(edit self, edit board: Board) {
   claim @keeps_warnings_of(old self)
 
-  @board.leave_field()
   @dismissed.clear()
   @to_recall.clear()
   for message in @queue.filter(each => each.is_read and not each.is_warning()) {
-    @drop(message.posting.id)
+    @drop(edit board, message.posting.id)
   }
 }
 
 // Drops the message that's showing.
-pub fn Messages.dismiss(edit self) {
+pub fn Messages.dismiss(edit self, edit board: Board) {
   claim every message in old @queue { @queue.has(message) or message.posting.id == (old @turn)?.id }
 
   turn = @turn.take() else return
@@ -322,7 +309,7 @@ pub fn Messages.dismiss(edit self) {
     @note_turn_over(message)
   }
 
-  @drop(turn.id)
+  @drop(edit board, turn.id)
 }
 
 // Returns whether there are warnings to recall, should the cursor now rest in the same field.
@@ -331,18 +318,18 @@ pub fn Messages.note_enter(edit self) -> Bool {
   not @to_recall.is_empty()
 }
 
-// Puts back the warnings that were dismissed before Enter. Then notice the screen and catch up,
-// which keeps only those that are still on it.
-pub fn Messages.recall(edit self, form: Grid) {
+// Puts back the warnings that were dismissed before Enter. Then have the board read the screen, and
+// catch up, which keeps only those that are still on it.
+pub fn Messages.recall(edit self, edit board: Board, form: Grid) {
   for message in replace(edit @to_recall, []) {
     if @queue.any(each => each.posting.id == message.posting.id) { continue }
-    @board.recall(message.posting, form)
+    board.recall(message.posting, form)
     @queue.push(message)
   }
 }
 
-fn Messages.drop(edit self, id: Size) {
-  @board.dismiss(id)
+fn Messages.drop(edit self, edit board: Board, id: Size) {
+  board.dismiss(id)
   @queue.retain(message => message.posting.id != id)
 }
 
@@ -363,7 +350,7 @@ pub fn Messages.backlog(self) -> List<Text> {
 pub fn Messages.deadline(self) -> MonotonicTime? { @turn?.ends }
 
 // Chooses what to show. Call it after any change, and at the deadline.
-pub fn Messages.advance(edit self, viewer: Viewer, now: MonotonicTime) {
+pub fn Messages.advance(edit self, edit board: Board, viewer: Viewer, now: MonotonicTime) {
   claim @gives_warnings_the_line(viewer)
 
   // A warning is owed until its last piece has had its time, or it has been in view for as long.
@@ -428,7 +415,7 @@ pub fn Messages.advance(edit self, viewer: Viewer, now: MonotonicTime) {
   }
 
   @watch_view(viewer, now)
-  @drop_finished()
+  @drop_finished(edit board)
   @give_turn(viewer, now)
 }
 
@@ -443,7 +430,7 @@ fn Messages.watch_view(edit self, viewer: Viewer, now: MonotonicTime) {
 
 // A warning that's erased, or in the courier's own field, gets just the one turn. But one that's
 // having a turn between two that have gone finishes it.
-fn Messages.drop_finished(edit self) {
+fn Messages.drop_finished(edit self, edit board: Board) {
   claim @keeps_warnings_of(old self)
   claim every message in @queue { (old @queue).has(message) }
 
@@ -457,7 +444,7 @@ fn Messages.drop_finished(edit self) {
     invariant @keeps_warnings_of(old self)
     invariant every kept in @queue { (old @queue).has(kept) }
 
-    @drop(message.posting.id)
+    @drop(edit board, message.posting.id)
   }
 
   sort_queue(edit @queue)

@@ -1,6 +1,6 @@
 // Everything between the form and the handheld, with no input or output of its own.
 import extra/tui
-import ./board { Change }
+import ./board { Board, Change }
 import ./controls { action_for, without_escape }
 import ./echo { Key }
 import ./entries { Entry, entries_on }
@@ -38,6 +38,7 @@ pub type Relay {
   is_after_escape: Bool = false,         // The last byte from the handheld was Esc.
   recall_time: MonotonicTime? = none,    // When a cursor that Enter didn't move will have rested.
   typist: Typist = Typist.new(),
+  board: Board = Board.new(),
   messages: Messages = Messages.new(),
   typed: Typed = Typed.new(),
   history: History = History.new(),
@@ -63,7 +64,9 @@ pub fn Relay.new(config: Config, handheld: Handheld, now: MonotonicTime) -> Rela
 
 // Takes what the form has printed, and returns the answers to any queries in it.
 pub fn Relay.read_output(edit self, bytes: [u8], now: MonotonicTime) -> Text {
-  claim identical(@viewer, old @viewer) and identical(@messages, old @messages)
+  claim identical(@viewer, old @viewer)
+    and identical(@board, old @board)
+    and identical(@messages, old @messages)
 
   @pacer.note_output(bytes, now)
   @pane.push(bytes)
@@ -112,7 +115,7 @@ pub fn Relay.last_words(edit self) -> Text {
   form = Grid.of(@pane)
   cursor = cursor_of(@pane)
   typing = @typing(form, cursor)
-  @messages.notice(Change {
+  @board.read(Change {
     before: with_trail(@viewer.settled_form, form, @trail(form, cursor)),
     after: form,
     typing,
@@ -120,7 +123,7 @@ pub fn Relay.last_words(edit self) -> Text {
     is_pause: true,
   })
 
-  @messages.catch_up()
+  @messages.catch_up(edit @board)
 
   var text = @messages.backlog().map(warning => "{warning}\n").join("")
   for row in 0..@pane.rows {
@@ -157,7 +160,7 @@ pub fn Relay.advance(edit self, now: MonotonicTime) -> List<u8> {
 
   // The bottom line is chosen for the view as it ends up, and only a key dismisses a message.
   claim @messages.gives_warnings_the_line(@viewer)
-  claim before Messages.dismiss(_) { last action_for returned :dismiss }
+  claim before Messages.dismiss(_, _) { last action_for returned :dismiss }
 
   var for_form = List<u8>()
   if is_due(@keys_deadline, now) {
@@ -167,7 +170,7 @@ pub fn Relay.advance(edit self, now: MonotonicTime) -> List<u8> {
 
   if is_due(@pacer.deadline(), now) { @look(now) }
   if is_due(@recall_deadline(), now) { @recall_warnings() }
-  @messages.advance(@viewer, now)
+  @messages.advance(edit @board, @viewer, now)
   for_form
 }
 
@@ -185,11 +188,11 @@ fn Relay.look(edit self, now: MonotonicTime) {
 
   // Warnings are looked for at every pause, and queued whenever the picture is brought up to date.
   claim if (old @pacer).is_output_paused(now) {
-    any Messages.notice(_, change) returned _ { change.is_pause }
+    any Board.read(_, change) returned _ { change.is_pause }
   }
 
   claim Pacer.judge returned :wait or Messages.catch_up called
-  claim before Messages.catch_up(_) { Messages.notice called }
+  claim before Messages.catch_up(_, _) { Board.read called }
 
   form = Grid.of(@pane)
   cursor = cursor_of(@pane)
@@ -224,11 +227,11 @@ fn Relay.look(edit self, now: MonotonicTime) {
   if is_pause or verdict is not :wait {
     is_settled = verdict is :settle
     change = Change { before, after: form, typing, is_settled, is_pause }
-    @messages.notice(change)
-    @history.note(@messages.board, change, @typed)
+    @board.read(change)
+    @history.note(@board, change, @typed)
   }
 
-  if verdict is not :wait { @messages.catch_up() }
+  if verdict is not :wait { @messages.catch_up(edit @board) }
   match verdict {
     :wait => {}
     :refresh => @viewer.refresh(form)
@@ -245,7 +248,8 @@ fn Relay.look(edit self, now: MonotonicTime) {
 
       field = @viewer.focus.field
       if not field.is_same(typing.field) {
-        @messages.leave_field()
+        @board.leave_field()
+        @messages.leave_field(edit @board)
       } else if not @history.has_warning_in(field) {
         @typed.note_field(field.columns.of(form.rows[field.row]))
       }
@@ -258,13 +262,13 @@ fn Relay.look(edit self, now: MonotonicTime) {
 // Returns the echoes of the courier's typing, if there's no cursor to show where that is.
 fn Relay.trail(self, form: Grid, cursor: Point?) -> List<Echo> {
   if cursor is not none { return [] }
-  @typist.trail(@viewer, form, @pacer.pen.printed, @messages.warnings())
+  @typist.trail(@viewer, form, @pacer.pen.printed, @board.warnings())
 }
 
 fn Relay.recall_warnings(edit self) {
   form = @viewer.settled_form
   @recall_time = none
-  @messages.recall(form)
+  @messages.recall(edit @board, form)
   change = Change {
     before: form,
     after: form,
@@ -273,15 +277,14 @@ fn Relay.recall_warnings(edit self) {
     is_pause: true,
   }
 
-  @messages.notice(change)
-  @history.note(@messages.board, change, @typed)
-  @messages.catch_up()
+  @board.read(change)
+  @history.note(@board, change, @typed)
+  @messages.catch_up(edit @board)
 }
 
 // Returns what there was to read back at the last rest.
 fn Relay.entries(self) -> List<Entry> {
-  entries_on(@viewer.settled_form, @messages.board.wraps, @typed, @history.on_form)
-    + @history.gone.entries()
+  entries_on(@viewer.settled_form, @board.wraps, @typed, @history.on_form) + @history.gone.entries()
 }
 
 // Returns how far the courier may have typed in the active field since it was last shown.
@@ -309,7 +312,7 @@ fn Relay.has_new_prompt(self, form: Grid, cursor: Point) -> Bool {
   was = field.columns.of(@viewer.settled_form.rows[field.row])
   not was_echoed
     and letters_of(prompt.of(row)) != ""
-    and not @messages.untyped(was, prompt.of(row)).is_empty()
+    and not @board.untyped(was, prompt.of(row)).is_empty()
 }
 
 fn Relay.route_keys(edit self, now: MonotonicTime) -> List<u8> {
@@ -327,11 +330,11 @@ fn Relay.route_keys(edit self, now: MonotonicTime) -> List<u8> {
           @typist.note_keys(keys, is_command(event), now + max(answer_time, @pacer.settle_time))
         }
 
-        @messages.note_key(text_typed(event))
+        @board.note_key(text_typed(event))
         if is_backspace(event) { @typed.erase() } else { @typed.add(text_typed(event)) }
         bytes = encode(event, @pane)
         if is_command(event) and not bytes.is_empty() {
-          @messages.note_command(@pacer.is_in_burst())
+          @board.note_command(@pacer.is_in_burst())
           if event is not :paste(_) { @typed.end_value() }
         }
 
@@ -344,7 +347,7 @@ fn Relay.route_keys(edit self, now: MonotonicTime) -> List<u8> {
       :read_back => @viewer.start_reading(@entries())
       :pan(down, right) => @viewer.pan(down, right)
       :move(motion) => @viewer.move_list(motion)
-      :dismiss => @messages.dismiss()
+      :dismiss => @messages.dismiss(edit @board)
     }
   }
 
