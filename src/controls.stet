@@ -1,5 +1,6 @@
 // Which keys are the relay's, and which are the form's.
 import extra/tui
+import ./keys { is_backspace }
 import ./read_back { Motion }
 import ./view { Room }
 
@@ -54,18 +55,13 @@ pub fn action_for(event: tui.Event, pan_key: tui.Keystroke, mode: Mode, room: Ro
   }
 
   if mode is :following { return :send }
+  if is_backspace(event) { return :dismiss }
   match event {
     :key(key, :plain) if mode is :reading_back and motion_for(key) is some(motion) => :move(motion)
     :key(key, :plain) => panning_action(key, room)
-    :key(:char('h'), :ctrl) => panning_action(:backspace, room)
     :key(_, _) | :paste(_) => :send
     else => :ignore
   }
-}
-
-// Esc and then [ or O is read as an Alt key if no sequence comes of it.
-pub fn without_escape(event: tui.Event) -> tui.Event {
-  if event is :key(:char(char), :alt) { :key(:char(char), :plain) } else { event }
 }
 
 // No form is wider than this.
@@ -82,7 +78,7 @@ fn panning_action(key: tui.Key, room: Room) -> Action {
     :page_down => :pan(room.rows, 0)
     :home => :pan(0, -all_the_way)
     :end => :pan(0, all_the_way)
-    :backspace | :delete => :dismiss
+    :delete => :dismiss
     :escape | :enter => :stop_panning
     else => :send
   }

@@ -1,11 +1,13 @@
 // Everything between the form and the handheld, with no input or output of its own.
 import extra/tui
 import ./board { Board, Change }
-import ./controls { action_for, without_escape }
-import ./echo { Key }
+import ./controls { action_for }
 import ./entries { Entry, entries_on }
-import ./grid { Grid, Point, Span, cells_of, cursor_of }
+import ./grid { Grid, Point, Span, cursor_of }
 import ./history { History }
+import ./keys {
+  encode, has_enter, is_backspace, is_command, keys_to_echo, text_typed, without_escape,
+}
 import ./label { Field }
 import ./messages { Messages }
 import ./pacer { Look, Pacer, answer_time }
@@ -322,25 +324,7 @@ fn Relay.route_keys(edit self, now: MonotonicTime) -> List<u8> {
   var for_form = List<u8>()
   while @keys.next() is some(pressed) {
     match action_for(pressed, @pan_key, @viewer.mode(), @viewer.handheld.room()) {
-      :send => {
-        event = if @viewer.is_panning { without_escape(pressed) } else { pressed }
-        @viewer.stop_panning()  // Nobody should type where they can't see.
-        if keys_to_echo(event) is some(keys) {
-          @pacer.note_keys(keys, now)
-          @typist.note_keys(keys, is_command(event), now + max(answer_time, @pacer.settle_time))
-        }
-
-        @board.note_key(text_typed(event))
-        if is_backspace(event) { @typed.erase() } else { @typed.add(text_typed(event)) }
-        bytes = encode(event, @pane)
-        if is_command(event) and not bytes.is_empty() {
-          @board.note_command(@pacer.is_in_burst())
-          if event is not :paste(_) { @typed.end_value() }
-        }
-
-        if has_enter(event) and @messages.note_enter() { @recall_time = now + @pacer.settle_time }
-        for_form.append(bytes)
-      }
+      :send => for_form.append(@send(pressed, now))
       :ignore => {}
       :start_panning => @viewer.start_panning()
       :stop_panning => @viewer.stop_panning()
@@ -355,59 +339,26 @@ fn Relay.route_keys(edit self, now: MonotonicTime) -> List<u8> {
   for_form
 }
 
-// This comes between the values in a GS1 barcode.
-const separator = '\u{1d}'
+// Notes a key that's the form's, and returns what to send for it.
+fn Relay.send(edit self, pressed: tui.Event, now: MonotonicTime) -> List<u8> {
+  claim @pacer.last_output() == (old @pacer).last_output()
+  claim @pacer.patience() == (old @pacer).patience()
 
-// Returns what the form is sent for an event. A Pane would take the separators out of a paste.
-fn encode(event: tui.Event, pane: tui.Pane) -> List<u8> {
-  :paste(text) = event else return pane.encode_event(event, 0, 0)
-
-  // If the form has asked for them, two markers of the same size go around a paste.
-  markers = pane.encode_event(:paste(""), 0, 0)
-  size = markers.size / 2
-  values = text.split(separator).map(value => {
-    bytes = pane.encode_event(:paste(value), 0, 0)
-    copy bytes[size..bytes.size - size]
-  })
-
-  concat([markers[..size], values.join([separator]), markers[size..]])
-}
-
-fn text_typed(event: tui.Event) -> Text {
-  match event {
-    :key(:char(char), :plain) => "{char}"
-    :paste(text) => text
-    else => ""
+  event = if @viewer.is_panning { without_escape(pressed) } else { pressed }
+  @viewer.stop_panning()  // Nobody should type where they can't see.
+  if keys_to_echo(event) is some(keys) {
+    @pacer.note_keys(keys, now)
+    @typist.note_keys(keys, is_command(event), now + max(answer_time, @pacer.settle_time))
   }
-}
 
-// A scanner may end its value with a line feed, or paste the line's end.
-fn has_enter(event: tui.Event) -> Bool {
-  event is :key(:enter, :plain) | :key(:char('j'), :ctrl)
-    or text_typed(event).chars.any(char => char is '\r' | '\n')
-}
-
-fn is_backspace(event: tui.Event) -> Bool {
-  event is :key(:backspace, :plain) | :key(:char('h'), :ctrl)
-}
-
-// Whether an event is anything but characters or Backspace.
-fn is_command(event: tui.Event) -> Bool {
-  match event {
-    :key(:char(_) | :backspace, :plain) | :key(:char('h'), :ctrl) => false
-    :paste(text) => text.chars.any(char => char is '\t' | '\r' | '\n')
-    else => true
+  @board.note_key(text_typed(event))
+  if is_backspace(event) { @typed.erase() } else { @typed.add(text_typed(event)) }
+  bytes = encode(event, @pane)
+  if is_command(event) and not bytes.is_empty() {
+    @board.note_command(@pacer.is_in_burst())
+    if event is not :paste(_) { @typed.end_value() }
   }
-}
 
-// Returns what an event's echo should do, or none if it shouldn't move the cursor at all.
-fn keys_to_echo(event: tui.Event) -> List<Key>? {
-  match event {
-    :key(:char('l'), :ctrl) => none  // By custom, this only asks for a repaint.
-    :key(:right, :plain) => [Key.right]
-    :key(:left, :plain) => [Key.left]
-    :key(:backspace, :plain) | :key(:char('h'), :ctrl) => [Key.erase]
-    :key(_, _) | :paste(_) => cells_of(text_typed(event)).map(cell => Key.text(cell.char))
-    else => none
-  }
+  if has_enter(event) and @messages.note_enter() { @recall_time = now + @pacer.settle_time }
+  bytes
 }
