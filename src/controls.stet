@@ -14,7 +14,7 @@ pub type Action =
   | send
   | ignore
   | start_panning
-  | stop_panning
+  | return_to_cursor
   | read_back
   | pan(down: Int, right: Int)
   | move(Motion)
@@ -34,7 +34,7 @@ pub fn action_for(event: tui.Event, pan_key: tui.Keystroke, mode: Mode, room: Ro
   claim (result is :read_back) == (mode is :panning and tui.Keystroke.from_event(event) == pan_key)
   claim if mode is :reading_back
       and (tui.Keystroke.from_event(event) == pan_key or event is :key(:escape | :enter, :plain)) {
-    result is :stop_panning
+    result is :return_to_cursor
   }
 
   // While panning or reading back, the form gets every key and paste but those that the relay uses.
@@ -50,7 +50,7 @@ pub fn action_for(event: tui.Event, pan_key: tui.Keystroke, mode: Mode, room: Ro
     return match mode {
       :following => :start_panning
       :panning => :read_back
-      :reading_back => :stop_panning
+      :reading_back => :return_to_cursor
     }
   }
 
@@ -79,7 +79,7 @@ fn panning_action(key: tui.Key, room: Room) -> Action {
     :home => :pan(0, -all_the_way)
     :end => :pan(0, all_the_way)
     :delete => :dismiss
-    :escape | :enter => :stop_panning
+    :escape | :enter => :return_to_cursor
     else => :send
   }
 }

@@ -107,7 +107,7 @@ test "the form gets just the keys that aren't for panning, in order" (
   }
 
   expect bench.sent == expected.bytes
-  expect bench.relay.viewer.mode() == Mode.all[pan_keys]
+  expect bench.relay.viewer.mode == Mode.all[pan_keys]
 }
 
 test "dismissing a message doesn't move the view" {
@@ -124,7 +124,7 @@ const gs1_label = "10LOT7\u{1d}21445"
 test "a scanned GS1 label reaches the form with its separator" {
   var bench = Bench.new()
   bench.press("{gs1_label}\r")
-  expect bench.sent == "{gs1_label}\r".bytes and not bench.relay.viewer.is_panning
+  expect bench.sent == "{gs1_label}\r".bytes and bench.relay.viewer.mode is :following
 }
 
 test "a pasted GS1 label keeps its separator" {
@@ -158,7 +158,7 @@ test "the Esc that ends panning isn't sent with the next key" {
   var bench = Bench.new()
   bench.press("{pan_key}\u{1b}[C")
   bench.press("\u{1b}4")
-  expect bench.sent == "4".bytes and not bench.relay.viewer.is_panning
+  expect bench.sent == "4".bytes and bench.relay.viewer.mode is :following
   bench.press("\u{1b}4")
   expect bench.sent == "4\u{1b}4".bytes
 }
@@ -175,7 +175,7 @@ fn expect_ordinary_after_escape(keys: Str, size: ReadSize) {
   plain.wait(50ms)
   panned.wait(50ms)
   expect panned.sent == plain.sent
-  expect panned.relay.viewer.mode() == plain.relay.viewer.mode()
+  expect panned.relay.viewer.mode == plain.relay.viewer.mode
 }
 
 test "any character is an ordinary key after the Esc that ends panning" {
@@ -201,6 +201,6 @@ test "an Alt key that's the pan key still reads back and ends panning, and isn't
   for mode in [Mode.panning, :reading_back, :following] {
     bench.press(keys)
     bench.wait(50ms)
-    expect bench.relay.viewer.mode() == mode and bench.sent == []
+    expect bench.relay.viewer.mode == mode and bench.sent == []
   }
 }

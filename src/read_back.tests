@@ -47,7 +47,7 @@ test "nothing that the form prints closes the list, and closing it finds the cur
   bench.press(list_keys)
   bench.print("\u{1b}[2J{at(0, 0)}{"Report of a crate ".repeat(90)}{at(40, 100)}Courier: ")
   bench.wait(5s)
-  expect bench.relay.viewer.mode() is :reading_back
+  expect bench.relay.viewer.mode is :reading_back
   bench.press("\r")
   expect bench.has_label("Courier") and bench.relay.picture().cursor is not none
 }
@@ -95,7 +95,7 @@ test "a warning that was in view gets its turn while the list is open, even if i
   bench.press("{list_keys}{end}")
   expect bench.listed().has("ERROR bad seal") and bench.bottom_line() == " ERROR bad seal"
   bench.press("\u{1b}[3~")
-  expect bench.bottom_line() == "" and bench.relay.viewer.mode() is :reading_back
+  expect bench.bottom_line() == "" and bench.relay.viewer.mode is :reading_back
 }
 
 test "time in the list doesn't use up a warning's turn" {

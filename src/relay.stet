@@ -78,8 +78,8 @@ pub fn Relay.read_output(edit self, bytes: [u8], now: MonotonicTime) -> Text {
 pub fn Relay.read_keys(edit self, bytes: [u8], now: MonotonicTime) -> List<u8> {
   var for_form = List<u8>()
   for byte in bytes {
-    // The Esc that ends panning is a key of its own, however soon the next one follows it.
-    if @is_after_escape and @viewer.is_panning and not @may_continue_key(byte) {
+    // The Esc that returns to the cursor is a key of its own, however soon the next one follows it.
+    if @is_after_escape and @viewer.mode is not :following and not @may_continue_key(byte) {
       @keys.flush()
       for_form.append(@route_keys(now))
     }
@@ -181,7 +181,7 @@ fn is_due(deadline: MonotonicTime?, now: MonotonicTime) -> Bool {
 }
 
 fn Relay.look(edit self, now: MonotonicTime) {
-  claim @viewer.is_panning == old @viewer.is_panning
+  claim @viewer.mode == old @viewer.mode
   claim (@viewer.read_back is none) == (old @viewer.read_back is none)
   claim before Viewer.settle(_, _, _, _, _) { Pacer.judge returned :settle }
   claim before Viewer.step(_, _, _) {
@@ -256,7 +256,7 @@ fn Relay.look(edit self, now: MonotonicTime) {
         @typed.note_field(field.columns.of(form.rows[field.row]))
       }
 
-      if @viewer.read_back is not none { @viewer.update_list(@entries()) }
+      if @viewer.mode is :reading_back { @viewer.update_list(@entries()) }
     }
   }
 }
@@ -323,11 +323,11 @@ fn Relay.route_keys(edit self, now: MonotonicTime) -> List<u8> {
 
   var for_form = List<u8>()
   while @keys.next() is some(pressed) {
-    match action_for(pressed, @pan_key, @viewer.mode(), @viewer.handheld.room()) {
+    match action_for(pressed, @pan_key, @viewer.mode, @viewer.handheld.room()) {
       :send => for_form.append(@send(pressed, now))
       :ignore => {}
       :start_panning => @viewer.start_panning()
-      :stop_panning => @viewer.stop_panning()
+      :return_to_cursor => @viewer.return_to_cursor()
       :read_back => @viewer.start_reading(@entries())
       :pan(down, right) => @viewer.pan(down, right)
       :move(motion) => @viewer.move_list(motion)
@@ -344,8 +344,8 @@ fn Relay.send(edit self, pressed: tui.Event, now: MonotonicTime) -> List<u8> {
   claim @pacer.last_output() == (old @pacer).last_output()
   claim @pacer.patience() == (old @pacer).patience()
 
-  event = if @viewer.is_panning { without_escape(pressed) } else { pressed }
-  @viewer.stop_panning()  // Nobody should type where they can't see.
+  event = if @viewer.mode is :following { pressed } else { without_escape(pressed) }
+  @viewer.return_to_cursor()  // Nobody should type where they can't see.
   if keys_to_echo(event) is some(keys) {
     @pacer.note_keys(keys, now)
     @typist.note_keys(keys, is_command(event), now + max(answer_time, @pacer.settle_time))

@@ -18,12 +18,13 @@ pub type Viewer {
   pub readonly focus: Focus,
   pub readonly view: View,
   pub readonly has_cursor: Bool = true,
-  pub readonly is_panning: Bool = false,     // The courier has taken the view over.
+  pub readonly mode: Mode = :following,
   pub readonly settled_form: Grid,           // The screen as it was when the last repaint ended.
   pub readonly read_back: ReadBack? = none,  // It's shown in place of the view.
 }
-  claim if @read_back is some(list) { @is_panning and list.handheld == @handheld }
-  claim @form.has(@focus.point) and (@is_panning or @view.shows(@focus.point))
+  claim (@read_back is not none) == (@mode is :reading_back)
+  claim if @read_back is some(list) { list.handheld == @handheld }
+  claim @form.has(@focus.point) and (@mode is not :following or @view.shows(@focus.point))
   claim @focus.field.has(@focus.point)
   claim @view.fits(@form, @handheld.room()) and @view.hides_only_space(@form)
 
@@ -122,18 +123,14 @@ fn has_only_lost_text(was: [Cell], now: [Cell]) -> Bool {
 pub fn Viewer.resize(edit self, handheld: Handheld) {
   // Panning by nothing takes up any room that has been gained.
   from = @view.pan(@form, handheld.room(), @focus, 0, 0)
-  @view = if @is_panning {
-    from
-  } else {
+  @view = if @mode is :following {
     from.follow(@form, handheld.room(), @focus, is_entering: true)
+  } else {
+    from
   }
 
   @handheld = handheld
   if edit @read_back is some(list) { list.resize(handheld) }
-}
-
-pub fn Viewer.mode(self) -> Mode {
-  if @read_back is not none { :reading_back } else if @is_panning { :panning } else { :following }
 }
 
 // Returns the part of the form that the courier can see.
@@ -143,17 +140,22 @@ pub fn Viewer.in_sight(self) -> View {
   if @read_back is none { @view } else { View {} }
 }
 
-pub fn Viewer.start_panning(edit self) { @is_panning = true }
+pub fn Viewer.start_panning(edit self) {
+  require @mode is :following
+
+  @mode = :panning
+}
 
 pub fn Viewer.pan(edit self, down: Int, right: Int) {
-  require @is_panning
+  require @mode is :panning
 
   @view = @view.pan(@form, @handheld.room(), @focus, down, right)
 }
 
 pub fn Viewer.start_reading(edit self, entries: [Entry]) {
-  require @is_panning
+  require @mode is :panning
 
+  @mode = :reading_back
   @read_back = ReadBack.new(entries, @handheld)
 }
 
@@ -165,15 +167,16 @@ pub fn Viewer.move_list(edit self, motion: Motion) {
   if edit @read_back is some(list) { list.move(motion) }
 }
 
-pub fn Viewer.stop_panning(edit self) {
-  claim not @is_panning and @read_back is none
+// Ends panning, or closes the read-back.
+pub fn Viewer.return_to_cursor(edit self) {
+  claim @mode is :following and @read_back is none
   claim if (old @view).shows(@focus.point) { @view == old @view }
 
   if not @view.shows(@focus.point) {
     @view = @view.follow(@form, @handheld.room(), @focus, is_entering: true)
   }
 
-  @is_panning = false
+  @mode = :following
   @read_back = none
 }
 
@@ -183,10 +186,10 @@ fn Viewer.show(edit self, form: Grid, focus: Focus, from: View, is_entering: Boo
   claim @focus == focus and identical(@form, form)
 
   room = @handheld.room()
-  @view = if @is_panning {
-    @view.hold(form, room, focus)
-  } else {
+  @view = if @mode is :following {
     from.follow(form, room, focus, is_entering)
+  } else {
+    @view.hold(form, room, focus)
   }
 
   @form = form
@@ -203,7 +206,7 @@ pub fn Viewer.picture(self, bottom: Strip? = none) -> Picture {
   }
 
   // The top line has the field's label. If that's cut, it still gets about half of the line.
-  claim if not @is_panning {
+  claim if @mode is :following {
     result.top.reads(@focus.field.label, 0)
       and result.top.cells.size >= min(@focus.field.label.size, @handheld.columns / 2)
   }
@@ -213,7 +216,7 @@ pub fn Viewer.picture(self, bottom: Strip? = none) -> Picture {
   claim identical(result.bottom, bottom)
 
   // The cursor is on the cell that has the insertion point.
-  claim if @has_cursor and not @is_panning {
+  claim if @has_cursor and @mode is :following {
     result.cursor is some(cursor)
       and @view.rows.get(cursor.row) == @focus.point.row
       and @view.columns.get(cursor.column) == @focus.point.column
@@ -243,13 +246,13 @@ fn Viewer.left_out(self, row: Size) -> Span {
   spec cursor = @focus.point.column
   spec whole = scrap_at(cells, @view.columns[0])
   claim result == whole
-    or (not @is_panning
+    or (@mode is :following
       and row == @focus.point.row
       and every at in whole.end..cursor { not @has_cursor and cells[at].char == ' ' })
     or any at in whole.end..min(whole.end + 2, cells.size) { cells[at].is_digit() }
 
   // The courier sees the cell at the insertion point, and the one before, unless that ends a label.
-  claim if not @is_panning and row == @focus.point.row {
+  claim if @mode is :following and row == @focus.point.row {
     not result.has(cursor)
       and if result.has(cursor - 1) {
         @has_cursor
@@ -261,7 +264,7 @@ fn Viewer.left_out(self, row: Size) -> Span {
   claim every column in @view.columns { not strands_digit(cells, result, column) }
 
   scrap = spare_scrap(@form.rows[row], @view.columns[0], @view.columns[@view.columns.size - 1])
-  is_typed_in = not @is_panning and row == @focus.point.row and scrap.overlaps(@typing_place())
+  is_typed_in = @mode is :following and row == @focus.point.row and scrap.overlaps(@typing_place())
   if is_typed_in { Span { ..scrap, end: scrap.start } } else { scrap }
 }
 
@@ -279,6 +282,6 @@ fn Viewer.typing_place(self) -> Span {
 }
 
 fn Viewer.top_line(self, width: Size) -> Strip {
-  title = if @is_panning { cells_of("PAN arrows, Esc") } else { @focus.field.label }
+  title = if @mode is :following { @focus.field.label } else { cells_of("PAN arrows, Esc") }
   Strip.styled(title, 0, min(title.size, width), tui.Style { bold: true })
 }
