@@ -30,7 +30,7 @@ pub fn Board.new() -> Board { Board {} }
 pub data Change {
   before: read Grid,
   after: read Grid,
-  typing: read Focus,
+  typing: Focus,
   is_settled: Bool,
   is_pause: Bool,
 }

@@ -3,20 +3,18 @@ import extra/tui
 import ./board { Board, Change }
 import ./controls { action_for }
 import ./entries { Entry, entries_on }
-import ./grid { Grid, Point, Span, cursor_of }
+import ./glance { Glance }
+import ./grid { Grid, Point, cursor_of }
 import ./history { History }
 import ./keys {
   encode, has_enter, is_backspace, is_command, keys_to_echo, text_typed, without_escape,
 }
 import ./label { Field }
 import ./messages { Messages }
-import ./pacer { Look, Pacer, answer_time }
-import ./phrases { letters_of }
+import ./pacer { Pacer, answer_time }
 import ./picture { Handheld, Picture }
-import ./trail { Echo }
 import ./typed { Typed }
-import ./typist { Place, Typist, with_trail }
-import ./view { Focus }
+import ./typist { Typist }
 import ./viewer { Viewer }
 
 pub data Config {
@@ -114,17 +112,8 @@ pub fn Relay.picture(self) -> Picture {
 // and then what the form would leave behind on a terminal of its own, such as why it couldn't
 // start.
 pub fn Relay.last_words(edit self) -> Text {
-  form = Grid.of(@pane)
-  cursor = cursor_of(@pane)
-  typing = @typing(form, cursor)
-  @board.read(Change {
-    before: with_trail(@viewer.settled_form, form, @trail(form, cursor)),
-    after: form,
-    typing,
-    is_settled: true,
-    is_pause: true,
-  })
-
+  glance = @glance()
+  @board.read(glance.for_board(@viewer, is_settled: true, is_pause: true))
   @messages.catch_up(edit @board)
 
   var text = @messages.backlog().map(warning => "{warning}\n").join("")
@@ -196,39 +185,11 @@ fn Relay.look(edit self, now: MonotonicTime) {
   claim Pacer.judge returned :wait or Messages.catch_up called
   claim before Messages.catch_up(_, _) { Board.read called }
 
-  form = Grid.of(@pane)
-  cursor = cursor_of(@pane)
-  trail = @trail(form, cursor)
-  typed_on = if trail.is_empty() {
-    none
-  } else {
-    some(with_trail(@viewer.settled_form, form, trail))
-  }
-
-  before: read Grid = typed_on else @viewer.settled_form
-  look = Look {
-    form,
-    shown: @viewer.form,
-    field: @viewer.focus.field.columns,
-    cursor,
-    insertion_point: if @viewer.has_cursor { @viewer.focus.point } else { none },
-    is_updating: @pane.is_updating(),
-    is_wiped: 2 * form.text_count() < before.text_count(),
-    hidden_activity: if cursor is none {
-      @typist.activity(@viewer, before, form, trail)
-    } else {
-      :unknown
-    },
-  }
-
-  typing = @typing(form, cursor)
-  typed_at = cursor else trail.last().map(last => Point { row: last.row, column: last.start })
-  has_new_prompt = typed_at is some(point) and @has_new_prompt(form, point)
+  glance = @glance()
   is_pause = @pacer.is_output_paused(now)
-  verdict = @pacer.judge(look, now)
+  verdict = @pacer.judge(glance.for_pacer(@viewer, @typist), now)
   if is_pause or verdict is not :wait {
-    is_settled = verdict is :settle
-    change = Change { before, after: form, typing, is_settled, is_pause }
+    change = glance.for_board(@viewer, is_settled: verdict is :settle, is_pause: is_pause)
     @board.read(change)
     @history.note(@board, change, @typed)
   }
@@ -236,35 +197,32 @@ fn Relay.look(edit self, now: MonotonicTime) {
   if verdict is not :wait { @messages.catch_up(edit @board) }
   match verdict {
     :wait => {}
-    :refresh => @viewer.refresh(form)
-    :step(column) => @viewer.step(form, column)
+    :refresh => @viewer.refresh(glance.form)
+    :step(column) => @viewer.step(glance.form, column)
     :settle => {
-      if cursor is none {
-        Place { start, end } = @typist.settle(@viewer, form, trail, now)
-        @viewer.settle(form, none, has_new_prompt, start)
-        if end > start.column { @viewer.step(form, end) }
-      } else {
-        @typist = Typist.new()
-        @viewer.settle(form, cursor, has_new_prompt)
-      }
-
-      field = @viewer.focus.field
-      if not field.is_same(typing.field) {
-        @board.leave_field()
-        @messages.leave_field(edit @board)
-      } else if not @history.has_warning_in(field) {
-        @typed.note_field(field.columns.of(form.rows[field.row]))
-      }
-
-      if @viewer.mode is :reading_back { @viewer.update_list(@entries()) }
+      last_field = @viewer.focus.field
+      glance.settle(edit @viewer, edit @typist, @board, now)
+      @note_field(last_field)
+      @update_read_back()
     }
   }
 }
 
-// Returns the echoes of the courier's typing, if there's no cursor to show where that is.
-fn Relay.trail(self, form: Grid, cursor: Point?) -> List<Echo> {
-  if cursor is not none { return [] }
-  @typist.trail(@viewer, form, @pacer.pen.printed, @board.warnings())
+fn Relay.glance(self) -> Glance { Glance.at(@pane, @viewer, @typist, @pacer.pen, @board) }
+
+// At a rest, the courier has either left the last field, or may have typed in it.
+fn Relay.note_field(edit self, last_field: Field) {
+  field = @viewer.focus.field
+  if not field.is_same(last_field) {
+    @board.leave_field()
+    @messages.leave_field(edit @board)
+  } else if not @history.has_warning_in(field) {
+    @typed.note_field(field.columns.of(@viewer.form.rows[field.row]))
+  }
+}
+
+fn Relay.update_read_back(edit self) {
+  if @viewer.mode is :reading_back { @viewer.update_list(@entries()) }
 }
 
 fn Relay.recall_warnings(edit self) {
@@ -287,34 +245,6 @@ fn Relay.recall_warnings(edit self) {
 // Returns what there was to read back at the last rest.
 fn Relay.entries(self) -> List<Entry> {
   entries_on(@viewer.settled_form, @board.wraps, @typed, @history.on_form) + @history.gone.entries()
-}
-
-// Returns how far the courier may have typed in the active field since it was last shown.
-fn Relay.typing(self, form: Grid, cursor: Point?) -> Focus {
-  Focus { point, field } = @viewer.focus
-  furthest = if cursor is some(moved)
-      and moved.column > point.column
-      and Field.at(form, moved).is_same(field) {
-    moved
-  } else {
-    point
-  }
-
-  Focus { point: furthest, field: field.stretched_to(Field.at(form, furthest).columns.end) }
-}
-
-// Whether the active field has a prompt in it that the courier didn't type.
-fn Relay.has_new_prompt(self, form: Grid, cursor: Point) -> Bool {
-  Focus { point, field } = @viewer.focus
-  prompt = Span { start: field.columns.start, end: Field.at(form, cursor).columns.start }
-  if cursor.row != field.row or prompt.end <= prompt.start { return false }
-
-  row = form.rows[field.row]
-  was_echoed = cursor == point and row == @viewer.form.rows[field.row]
-  was = field.columns.of(@viewer.settled_form.rows[field.row])
-  not was_echoed
-    and letters_of(prompt.of(row)) != ""
-    and not @board.untyped(was, prompt.of(row)).is_empty()
 }
 
 fn Relay.route_keys(edit self, now: MonotonicTime) -> List<u8> {
