@@ -2,15 +2,12 @@
 import extra/tui
 import ./controls { default_pan_key }
 import ./grid { Grid, text_of }
-import ./helpers { at, crate_form }
+import ./helpers { aside, at, crate_form }
+import ./keyboard { down, home, list_keys, pan_key }
 import ./messages { page_time }
 import ./picture { Handheld }
 import ./relay { Config, Relay }
 import ./view { View }
-
-pub const pan_key = "\u{7}"
-pub const list_keys = "{pan_key}{pan_key}"
-pub const dismiss_keys = "{pan_key}\u{7f}\r"
 
 pub data Bench {
   relay: Relay,
@@ -90,6 +87,11 @@ pub fn Bench.exchange(edit self, keys: Str, output: Str) {
   @wait(150ms)
 }
 
+// Types each character, and has the form echo it.
+pub fn Bench.type_in(edit self, text: Str) {
+  for char in text.chars { @exchange("{char}", "{char}") }
+}
+
 pub fn Bench.wait(edit self, time: Duration) {
   end = @now + time
   while @relay.deadline() is some(deadline) and deadline <= end {
@@ -127,7 +129,7 @@ pub fn Bench.bottom_line(self) -> Text { @lines()[@relay.viewer.handheld.rows - 
 
 // Has the form print a message, and put its cursor back.
 pub fn Bench.say(edit self, row: Int, column: Int, text: Str) {
-  @exchange("", "\u{1b}7{at(row, column)}{text}\u{1b}8")
+  @exchange("", aside(at(row, column) + text))
 }
 
 pub fn Bench.bottom_lines(edit self, count: Size) -> List<Text> {
@@ -154,11 +156,11 @@ pub fn Bench.listed(self) -> List<Text> {
 
 // Reads the open list from its first line to its last.
 pub fn Bench.whole_list(edit self) -> List<Text> {
-  @press("\u{1b}[H")
+  @press(home)
   var lines = @listed()
   loop {
     before = @relay.viewer.read_back
-    @press("\u{1b}[B")
+    @press(down)
     if @relay.viewer.read_back == before { return lines }
     lines.extend(@listed().last_items(1))
   }

@@ -1,10 +1,10 @@
 import ./bench { Bench, form_asking }
-import ./helpers { at, reversed }
+import ./helpers { at, hide_cursor, reversed }
 
 // Has Tab highlight a text of the row, and take the cursor to it.
 fn Bench.choose(edit self, row: Str, text: Str, hides_cursor: Bool) {
   place = at(11, 2 + row.cut_text(text).0.char_count())
-  @exchange("\t", "{if hides_cursor { "\u{1b}[?25l" } else { "" }}{place}{reversed(text)}{place}")
+  @exchange("\t", "{if hides_cursor { hide_cursor } else { "" }}{place}{reversed(text)}{place}")
   @wait(1s)
 }
 
@@ -74,7 +74,7 @@ test "whichever choice is highlighted, it's the one that's read back, under its 
       texts.push(if index == chosen { "[{choice.text}]" } else { copy choice.text })
     }
 
-    hiding = if hides_cursor { "\u{1b}[?25l" } else { "" }
+    hiding = if hides_cursor { hide_cursor } else { "" }
     bench.exchange("\t", "{hiding}{row}{page.closing}\u{1b}8\u{1b}[m")
     bench.wait(1s)
     expect bench.label() == prompt.label

@@ -1,10 +1,11 @@
-import ./bench { Bench, list_keys, pan_key, seal_form }
+import ./bench { Bench, seal_form }
 import ./helpers { at }
+import ./keyboard {
+  backspace, ctrl_h, delete, dismiss_keys, down, end, home, left, list_keys, page_down, page_up,
+  pan_key, right, up,
+}
 import ./picture { Handheld }
 import ./relay { Config, Relay }
-
-const down = "\u{1b}[B"
-const end = "\u{1b}[F"
 
 test "panning shows the rest of the form, and sends it nothing" {
   var bench = Bench.new()
@@ -37,15 +38,15 @@ test "typing returns to the insertion point, and isn't lost" {
 test "a message can be dismissed" {
   var bench = Bench.new()
   bench.say(11, 0, "Too humid")
-  bench.press("{pan_key}{each("\u{7f}", "\u{8}")}\r")
+  bench.press("{pan_key}{each(backspace, ctrl_h)}\r")
   bench.exchange("1", "1")
   expect bench.bottom_line() == "" and bench.sent == "1".bytes
 }
 
 test "Ctrl-H erases as Backspace does, and dismisses a message in the read-back" {
   var bench = seal_form()
-  for digit in ["4", "4", "7"] { bench.exchange(digit, digit) }
-  bench.press("\u{8}")
+  bench.type_in("447")
+  bench.press(ctrl_h)
   bench.print("\u{8} \u{8}")
   bench.wait(100ms)
   (column, row) = bench.relay.picture().frame().cursor else panic("no cursor")
@@ -53,26 +54,26 @@ test "Ctrl-H erases as Backspace does, and dismisses a message in the read-back"
 
   bench.exchange("\r", "{at(40, 2)}ERROR bad seal{at(2, 11)}")
   expect bench.bottom_line() == " ERROR bad seal"
-  bench.press("{list_keys}\u{8}")
+  bench.press("{list_keys}{ctrl_h}")
   expect bench.bottom_line() == "" and bench.label() == "Empty 1, warnings 1"
-  expect bench.sent == "447\u{8}\r".bytes
+  expect bench.sent == "447{ctrl_h}\r".bytes
 }
 
 type WhilePanning = is_kept | ends_panning | changes_mode | is_sent
 
 table Press  | keys: Str                   | while_panning: WhilePanning {
-  pan        | "\u{7}"                     | :changes_mode
+  pan        | pan_key                     | :changes_mode
   enter      | "\r"                        | :ends_panning
-  up         | "\u{1b}[A"                  | :is_kept
-  down       | "\u{1b}[B"                  | :is_kept
-  right      | "\u{1b}[C"                  | :is_kept
-  left       | "\u{1b}[D"                  | :is_kept
-  page_up    | "\u{1b}[5~"                 | :is_kept
-  page_down  | "\u{1b}[6~"                 | :is_kept
-  home       | "\u{1b}[H"                  | :is_kept
-  end        | "\u{1b}[F"                  | :is_kept
-  backspace  | "\u{7f}"                    | :is_kept
-  delete     | "\u{1b}[3~"                 | :is_kept
+  up         | up                          | :is_kept
+  down       | down                        | :is_kept
+  right      | right                       | :is_kept
+  left       | left                        | :is_kept
+  page_up    | page_up                     | :is_kept
+  page_down  | page_down                   | :is_kept
+  home       | home                        | :is_kept
+  end        | end                         | :is_kept
+  backspace  | backspace                   | :is_kept
+  delete     | delete                      | :is_kept
   letter     | "é"                         | :is_sent
   tab        | "\t"                        | :is_sent
   separator  | "\u{1d}"                    | :is_sent
@@ -112,10 +113,10 @@ test "the form gets just the keys that aren't for panning, in order" (
 
 test "dismissing a message doesn't move the view" {
   var bench = Bench.showing("Notes: [{"a".repeat(60)}    ]{at(0, 68)}")
-  for _ in 0..18 { bench.exchange("\u{7f}", "\u{8} \u{8}") }
+  for _ in 0..18 { bench.exchange(backspace, "\u{8} \u{8}") }
   bench.say(11, 0, "Too humid")
   before = bench.view()
-  bench.press("{pan_key}\u{7f}\r")
+  bench.press(dismiss_keys)
   expect bench.view() == before
 }
 

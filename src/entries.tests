@@ -1,6 +1,7 @@
-import ./bench { Bench, dismiss_keys, list_keys }
+import ./bench { Bench }
 import ./grid { Cell, cells_of, text_of }
-import ./helpers { at, reversed }
+import ./helpers { at, reversed, underlined }
+import ./keyboard { dismiss_keys, list_keys }
 import ./picture { Handheld }
 
 // No entry is cut on this one.
@@ -85,8 +86,6 @@ test "a prompt that labels something else isn't an empty field, and one with a v
   expect entries_in("Notes:\n[dent ]\n\nDamage:\n[ ] Wet\n\nLender: Tate\n[x] Signed")
     == ["Notes: dent", "[ ] Wet / Damage", "Lender: Tate", "[x] Signed / Lender: Tate"]
 }
-
-fn underlined(text: Str) -> Text { "\u{1b}[4m{text}\u{1b}[24m" }
 
 test "a field may be shaded, underlined or made of underscores" {
   page = "Crate {reversed("oak  ")} Seal {reversed("     ")}\n\nNotes\n{underlined("lid: wet  ")}"
@@ -184,7 +183,7 @@ test "text that wraps is one entry, whether or not it's a message" {
 
 test "a value that I type past the edge is one entry" {
   var bench = form_with("{report_page}{at(9, 66)}Notes: ")
-  for char in "lid is dented".chars { bench.exchange("{char}", "{char}") }
+  bench.type_in("lid is dented")
   expect bench.entries().last() == "Notes: lid is dented"
 }
 

@@ -1,11 +1,12 @@
-import ./bench { Bench, dismiss_keys, list_keys, seal_form }
-import ./helpers { at }
+import ./bench { Bench, seal_form }
+import ./helpers { warn }
+import ./keyboard { dismiss_keys, list_keys }
 import ./picture { Handheld }
 
 fn wide_form() -> Bench { seal_form(handheld: Handheld { columns: 90, rows: 60 }) }
 
-// Has the form clear a row, print a warning on it and put its cursor back.
-fn warn(text: Str, row: Int = 41) -> Text { "\u{1b}7{at(row, 100)}\u{1b}[2K{text}\u{1b}8" }
+// This column is past the end of the title.
+fn warn_far(text: Str, row: Int = 41) -> Text { warn(text, row, column: 100) }
 
 fn Bench.answer(edit self, keys: Str, output: Str) {
   @exchange(keys, output)
@@ -24,14 +25,14 @@ fn Bench.gone(edit self) -> List<Text> {
 test "each wording comes once, the last to leave first, and typing leaves only its last value" {
   var bench = wide_form()
   for text in ["ERROR crate 4471", "ERROR crate 4472", "ERROR crate 4471", ""] {
-    bench.answer("\r", warn(text))
+    bench.answer("\r", warn_far(text))
   }
 
   for index, key in ["4", "4", "7"] {
-    bench.answer(key, key + warn("Seal too short: {index + 1} of 8"))
+    bench.answer(key, key + warn_far("Seal too short: {index + 1} of 8"))
   }
 
-  bench.answer("\r", warn(""))
+  bench.answer("\r", warn_far(""))
   bench.press(list_keys)
   expect bench.lines()[0] == " Empty 1, warnings 0"
   expect bench.listed()[1..] == [
@@ -47,25 +48,25 @@ test "each wording comes once, the last to leave first, and typing leaves only i
 test "the latest 50 are kept" {
   var bench = wide_form()
   count = each(50, 51, 52)
-  for crate in 1..=count { bench.answer("\r", warn("ERROR crate {crate}")) }
-  bench.answer("\r", warn(""))
+  for crate in 1..=count { bench.answer("\r", warn_far("ERROR crate {crate}")) }
+  bench.answer("\r", warn_far(""))
   latest = List.filled_by(50, index => "ERROR crate {count - index}")
   expect bench.gone() == if count > 50 { latest + ["(older ones dropped)"] } else { latest }
 }
 
 test "a value that's typed over doesn't push out an older warning" {
   var bench = wide_form()
-  for crate in 1..=50 { bench.answer("\r", warn("ERROR crate {crate}")) }
+  for crate in 1..=50 { bench.answer("\r", warn_far("ERROR crate {crate}")) }
   bench.answer("\r", "")
-  for text in ["88 is too wet", "", "71 is too wet"] { bench.answer("1", warn(text)) }
+  for text in ["88 is too wet", "", "71 is too wet"] { bench.answer("1", warn_far(text)) }
   expect bench.gone() == List.filled_by(50, index => "ERROR crate {50 - index}")
 }
 
 test "a wording isn't listed while it's on the form, and typing over it later doesn't lose it" {
   var bench = wide_form()
-  for text in ["ERROR crate 1", "", "ERROR crate 1"] { bench.answer("\r", warn(text)) }
+  for text in ["ERROR crate 1", "", "ERROR crate 1"] { bench.answer("\r", warn_far(text)) }
   expect bench.gone() == []
-  bench.answer("2", warn("ERROR crate 2"))
+  bench.answer("2", warn_far("ERROR crate 2"))
   expect bench.gone() == ["ERROR crate 1"]
 }
 
@@ -73,22 +74,22 @@ test "a counter or a clock gives only its last value, even if it's dismissed on 
   var bench = wide_form()
   pattern = each("Logout in # s!", "Too late at 9:#")
   for value in 10..15 {
-    bench.answer("", warn(pattern.replace("#", "{value}")))
+    bench.answer("", warn_far(pattern.replace("#", "{value}")))
     if value == 12 {
       bench.press(each("", "\t", dismiss_keys, "\t{dismiss_keys}"))
     }
   }
 
   expect bench.gone() == []
-  bench.answer("", warn(""))
+  bench.answer("", warn_far(""))
   expect bench.gone() == [pattern.replace("#", "14")]
 }
 
 test "a brief warning comes before a dismissed one that was erased just ahead of it" {
   var bench = wide_form()
-  bench.answer("\r", warn("Too wet"))
+  bench.answer("\r", warn_far("Too wet"))
   bench.press("{dismiss_keys}\t")
-  for output in [warn(""), warn("Bad key!", 30), warn("", 30)] {
+  for output in [warn_far(""), warn_far("Bad key!", 30), warn_far("", 30)] {
     bench.print(output)
     bench.wait(30ms)
   }
@@ -99,13 +100,13 @@ test "a brief warning comes before a dismissed one that was erased just ahead of
 
 test "a warning that's repainted, painted in pieces or made longer hasn't gone" {
   var bench = wide_form()
-  for output in [warn("Too w"), warn("Too wet"), warn(""), warn("Too wet")] {
+  for output in [warn_far("Too w"), warn_far("Too wet"), warn_far(""), warn_far("Too wet")] {
     bench.print(output)
     bench.wait(30ms)
   }
 
   bench.answer("\r", "")
-  bench.answer("\r", warn("Too wet to sign"))
+  bench.answer("\r", warn_far("Too wet to sign"))
   expect bench.gone() == []
 }
 
@@ -135,7 +136,7 @@ test "the list has what a simple model says has gone" (turns: Turns) {
     (row, text) = (if turn.is_upper { 30 } else { 41 }, turn.wording.text)
     if not turn.is_typing { commands += 1 }
     bench.press(if turn.is_typing { "4" } else { "\r" })
-    bench.print(warn(text, row))
+    bench.print(warn_far(text, row))
     bench.wait(if turn.is_brief { 30ms } else { 1s })
     if turn.dismisses { bench.press(dismiss_keys) }
 
@@ -163,19 +164,19 @@ test "the list has what a simple model says has gone" (turns: Turns) {
 
 test "a dismissed warning that Enter brought back isn't lost to the typing after it" {
   var bench = wide_form()
-  bench.answer("\r", warn("ERROR crate 2"))
+  bench.answer("\r", warn_far("ERROR crate 2"))
   bench.answer("{dismiss_keys}\r", "")
-  bench.answer("4", warn("ERROR crate 1"))
+  bench.answer("4", warn_far("ERROR crate 1"))
   expect bench.gone() == ["ERROR crate 2"]
 }
 
 test "a dismissed warning still counts after a brief one has covered it" {
   var bench = wide_form()
-  bench.answer("\r", warn("Too humid"))
+  bench.answer("\r", warn_far("Too humid"))
   bench.press(dismiss_keys)
-  bench.print(warn("Bad key!"))
+  bench.print(warn_far("Bad key!"))
   bench.wait(30ms)
-  bench.answer("", warn("Too humid"))
+  bench.answer("", warn_far("Too humid"))
   expect bench.gone() == ["Bad key!"]
   bench.press(list_keys)
   expect bench.lines()[0] == " Empty 2, warnings 1"
@@ -184,10 +185,10 @@ test "a dismissed warning still counts after a brief one has covered it" {
 test "typing over a wording on one row doesn't lose it for another" {
   var bench = wide_form()
   for output in [
-    warn("ERROR crate 2"),
-    warn(""),
-    warn("ERROR crate 2", 30),
-    warn("ERROR crate 1", 30),
+    warn_far("ERROR crate 2"),
+    warn_far(""),
+    warn_far("ERROR crate 2", 30),
+    warn_far("ERROR crate 1", 30),
   ] {
     bench.answer("4", output)
   }
@@ -197,11 +198,11 @@ test "typing over a wording on one row doesn't lose it for another" {
 
 test "a warning that was covered for a moment isn't lost to the typing after it" {
   var bench = wide_form()
-  bench.answer("\r", warn("ERROR crate 2"))
+  bench.answer("\r", warn_far("ERROR crate 2"))
   bench.press("\r")
-  bench.print(warn("Too wet"))
+  bench.print(warn_far("Too wet"))
   bench.wait(30ms)
-  bench.answer("", warn("ERROR crate 2"))
-  bench.answer("4", warn("ERROR crate 1"))
+  bench.answer("", warn_far("ERROR crate 2"))
+  bench.answer("4", warn_far("ERROR crate 1"))
   expect bench.gone() == ["ERROR crate 2", "Too wet"]
 }

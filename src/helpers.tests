@@ -20,6 +20,29 @@ pub fn at(row: Int, column: Int) -> Text { "\u{1b}[{row + 1};{column + 1}H" }
 
 pub fn reversed(text: Str) -> Text { "\u{1b}[7m{text}\u{1b}[m" }
 
+pub fn underlined(text: Str) -> Text { "\u{1b}[4m{text}\u{1b}[24m" }
+
+pub fn red(text: Str) -> Text { "\u{1b}[31m{text}\u{1b}[m" }
+
+pub const hide_cursor = "\u{1b}[?25l"
+
+// Prints something, and puts the cursor back.
+pub fn aside(output: Str) -> Text { "\u{1b}7{output}\u{1b}8" }
+
+// Prints each line under the last.
+pub fn block(row: Int, column: Int, lines: [Text]) -> Text {
+  List.filled_by(lines.size, index => "{at(row + index, column)}{lines[index]}").join("")
+}
+
+pub fn block_aside(row: Int, column: Int, lines: [Text]) -> Text {
+  aside(block(row, column, lines))
+}
+
+// Clears a row, prints a warning on it and puts the cursor back.
+pub fn warn(text: Str, row: Int = 41, column: Int = 40) -> Text {
+  aside("{at(row, column)}\u{1b}[2K{text}")
+}
+
 // A form for a screen of 80 by 12. Its fields start at (2, 31), (4, 31), (4, 66) and (8, 3).
 pub fn crate_form() -> Text {
   [

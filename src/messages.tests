@@ -1,5 +1,6 @@
-import ./bench { Bench, dismiss_keys, pan_key, seal_form, title }
-import ./helpers { at, crate_form, reversed }
+import ./bench { Bench, seal_form, title }
+import ./helpers { at, block, block_aside, crate_form, hide_cursor, reversed, warn }
+import ./keyboard { backspace, ctrl_h, delete, dismiss_keys, left }
 import ./picture { Handheld }
 
 test "a warning outside the view is on the bottom line until the form erases it" {
@@ -117,10 +118,6 @@ const seal_pieces: List<Text> = [
   "←sign for this crate",
 ]
 
-fn block(row: Int, column: Int, lines: [Text]) -> Text {
-  List.filled_by(lines.size, index => "{at(row + index, column)}{lines[index]}").join("")
-}
-
 test "a warning of several rows is shown whole and in order" {
   var bench = seal_form(each(title, ""))
   bench.exchange("\r", "{block(36, 50, seal_rows)}{at(2, 9)}")
@@ -130,7 +127,7 @@ test "a warning of several rows is shown whole and in order" {
 test "a warning of several rows is dismissed as one" {
   var bench = seal_form()
   bench.exchange("\r", "{block(36, 50, seal_rows)}{at(2, 9)}")
-  bench.press("{pan_key}\u{7f}\r")
+  bench.press(dismiss_keys)
   expect bench.bottom_lines(2) == ["", ""]
   bench.exchange("1", "1")
   expect bench.bottom_lines(2) == ["", ""]
@@ -211,7 +208,7 @@ test "warnings are in reading order, and stay dismissed, even if the cursor neve
     }
 
     expect bench.bottom_line() == expected
-    bench.press("{pan_key}\u{7f}\r")
+    bench.press(dismiss_keys)
   }
 }
 
@@ -385,7 +382,7 @@ test "half-painted text isn't a warning, and nor is typing" {
   }
 
   bench.exchange("", at(1, 19))
-  bench.exchange("\u{7f}", "\u{8} \u{8}")
+  bench.exchange(backspace, "\u{8} \u{8}")
   expect bench.bottom_line() == ""
 }
 
@@ -505,7 +502,7 @@ test "every warning that's there for a pause gets a whole turn" (flashes: Flashe
     bench.print(match flash.cursor {
       :put_back => at(2, 7)
       :left_there => ""
-      :hidden => "\u{1b}[?25l"
+      :hidden => hide_cursor
       :in_next_field => at(5, 9)
       :in_update => "\u{1b}[?2026h"
     })
@@ -526,9 +523,6 @@ test "every warning that's there for a pause gets a whole turn" (flashes: Flashe
 
   expect bench.bottom_lines(4).all(line => line is "" | " Ready")
 }
-
-// Has the form clear a row, print a warning on it and put its cursor back.
-fn warn(text: Str, row: Int = 41) -> Text { "\u{1b}7{at(row, 40)}\u{1b}[2K{text}\u{1b}8" }
 
 // Each step has the courier's keys, the form's answer, and the milliseconds until the next step.
 // Returns what the bottom line shows, and for how many milliseconds.
@@ -570,7 +564,7 @@ test "an interrupted error follows as soon as the new warning is dismissed" {
     ("\r", warn(unlisted), 1000),
     ("4", "4{warn("")}", 500),
     ("\r", warn("WARNING: crate is wet"), 1000),
-    ("{pan_key}\u{7f}\r", "", 17_500),
+    (dismiss_keys, "", 17_500),
   ])
 
   expect seen == [
@@ -741,7 +735,7 @@ test "dismissing a warning ends its turn, whether or not it has gone" {
   _ = bench.play(three_crates() + [("\r", warn(""), 500)])
   for expected in ["ERROR no crate 4473", "Too wet", "ERROR no crate 4471", "Too hot"] {
     expect bench.bottom_line() == " {expected}"
-    bench.press("{pan_key}\u{7f}\r")
+    bench.press(dismiss_keys)
   }
 
   expect bench.bottom_lines(2) == [" ERROR no crate 4472", ""]
@@ -800,8 +794,8 @@ test "a warning that was erased loses its turn to one with the corrected value" 
   _ = bench.play([
     ("8", "8", 300),
     ("8", "8{humidity(88)}", 300),
-    ("\u{7f}", rub_out + warn(""), 300),
-    ("\u{7f}", rub_out, 300),
+    (backspace, rub_out + warn(""), 300),
+    (backspace, rub_out, 300),
     ("7", "7", 300),
     ("1", "1{humidity(71)}", 8),
   ])
@@ -815,14 +809,14 @@ table Press     | keys: Str                    | is_typing: Bool {
   digit         | "4"                          | true
   capital       | "É"                          | true
   space         | " "                          | true
-  backspace     | "\u{7f}"                     | true
-  ctrl_h        | "\u{8}"                      | true
+  backspace     | backspace                    | true
+  ctrl_h        | ctrl_h                       | true
   paste         | "\u{1b}[200~4 b\u{1b}[201~"  | true
   after_panning | "\u{7}\u{1b}[C\r4"           | true
   enter         | "\r"                         | false
   tab           | "\t"                         | false
-  arrow         | "\u{1b}[D"                   | false
-  delete        | "\u{1b}[3~"                  | false
+  arrow         | left                         | false
+  delete        | delete                       | false
   alt_letter    | "\u{1b}x"                    | false
   scan          | "44\r4"                      | false
   pasted_lines  | "\u{1b}[200~4\r4\u{1b}[201~" | false
@@ -908,23 +902,26 @@ test "an Enter that comes just as a warning appears keeps its turn for it" {
 test "a value that comes back replaces the one in between, however quickly" {
   var bench = seal_form()
   bench.exchange("4", warn("Seal too short: 1 of 8"))
-  key = each("\u{7f}", "\r")
+  key = each(backspace, "\r")
   _ = bench.play([
     ("4", warn("Seal too short: 2 of 8"), 30),
     (key, warn("Seal too short: 1 of 8"), 30),
   ])
-  bench.exchange("\u{7f}", warn(""))
+  bench.exchange(backspace, warn(""))
   second = if key == "\r" { " Seal too short: 2 of 8" } else { "" }
   expect bench.bottom_lines(3) == [" Seal too short: 1 of 8", second, ""]
 }
 
 test "a counter never goes back to an old value" {
   var bench = seal_form()
-  for left in reverse 50..60 {
-    bench.exchange(if left == 55 { each("", "4", "\t") } else { "" }, warn("Logout in {left} s!"))
-    expect bench.bottom_line() == " Logout in {left} s!"
+  for seconds in reverse 50..60 {
+    bench.exchange(
+      if seconds == 55 { each("", "4", "\t") } else { "" },
+      warn("Logout in {seconds} s!"),
+    )
+    expect bench.bottom_line() == " Logout in {seconds} s!"
     bench.wait(850ms)
-    expect bench.bottom_line() == " Logout in {left} s!"
+    expect bench.bottom_line() == " Logout in {seconds} s!"
   }
 }
 
@@ -955,7 +952,10 @@ test "a handheld that widens just as a piece ends still shows every word" {
 
 test "a word that a counter makes room for, just as a piece ends, is still shown" {
   var bench = seal_form()
-  for left in [1001, 1000] { bench.exchange("", warn("Warning in {left} s, do not open")) }
+  for seconds in [1001, 1000] {
+    bench.exchange("", warn("Warning in {seconds} s, do not open"))
+  }
+
   bench.wait(2349ms)
   expect bench.bottom_line() == " Warning in 1000 s, do→"
   bench.exchange("", warn("Warning in 999 s, do not open"))
@@ -965,11 +965,7 @@ test "a word that a counter makes room for, just as a piece ends, is still shown
 test "a warning waits while the handheld has no bottom line" {
   var bench = seal_form()
   bench.relay.resize(Handheld { columns: 26, rows: 1 })
-  _ = bench.play([
-    ("\r", warn("Too wet"), 500),
-    ("\r", warn(""), 10_000),
-    ("{pan_key}\u{7f}\r", "", 100),
-  ])
+  _ = bench.play([("\r", warn("Too wet"), 500), ("\r", warn(""), 10_000), (dismiss_keys, "", 100)])
   bench.relay.resize(Handheld { columns: 26, rows: 4 })
   expect bench.play([("", "", 3000)]) == [(" Too wet", 2500), ("", 500)]
 }
@@ -1198,8 +1194,8 @@ test "a clock by itself leaves the bottom line when it ticks" {
 
 test "a counter that gets shorter doesn't take words off a later piece" {
   var bench = seal_form()
-  for left in ["1,001", "1,000"] {
-    bench.exchange("", warn("Warning: for {left} s, do not open"))
+  for seconds in ["1,001", "1,000"] {
+    bench.exchange("", warn("Warning: for {seconds} s, do not open"))
   }
 
   bench.wait(2349ms)
@@ -1288,9 +1284,7 @@ table Notice | row: Int | text: Str          | is_warning: Bool {
   saved      | 41       | "Photo saved"      | false
 }
 
-fn Notice.output(self) -> Text {
-  "\u{1b}7{block(@row, 50, @text.split('/').map(row => copy row))}\u{1b}8"
-}
+fn Notice.output(self) -> Text { block_aside(@row, 50, @text.split('/').map(row => copy row)) }
 
 fn Notice.line(self) -> Text { " {@text.replace("/", " ")}" }
 

@@ -1,5 +1,6 @@
-import ./bench { Bench, dismiss_keys, seal_form, title }
-import ./helpers { at, crate_form, focus_at, reversed, screen_of }
+import ./bench { Bench, seal_form, title }
+import ./helpers { at, block_aside, crate_form, focus_at, reversed, screen_of }
+import ./keyboard { dismiss_keys }
 
 // Returns the news when the crate form prints something, with a ! before each warning.
 fn news_of(output: Str) -> List<Text> {
@@ -55,16 +56,12 @@ const advice: List<Text> = [
   "Wear clean gloves",
 ]
 
-fn block(row: Int, column: Int, lines: [Text]) -> Text {
-  "\u{1b}7{List.filled_by(lines.size, index => "{at(row + index, column)}{lines[index]}").join("")}\u{1b}8"
-}
-
 const erasure = "\u{1b}7\u{1b}[39;1H\u{1b}[J\u{1b}8"
 
 test "a message of three rows is shown each time that it's printed" {
   var bench = seal_form()
   for _ in 0..3 {
-    bench.exchange("\r", block(38, 2, refusal))
+    bench.exchange("\r", block_aside(38, 2, refusal))
     expect bench.bottom_lines(3) == refusal.map(line => " {line}")
     bench.exchange("\r", erasure)
     bench.exchange("5", "5")
@@ -74,17 +71,17 @@ test "a message of three rows is shown each time that it's printed" {
 
 test "a warning has the rows that an erased message had too" {
   var bench = seal_form()
-  bench.exchange("\r", block(38, 2, ["Crate 4471"] + refusal[1..]))
+  bench.exchange("\r", block_aside(38, 2, ["Crate 4471"] + refusal[1..]))
   bench.exchange("\r", erasure)
   bench.exchange("5", "5")
-  bench.exchange("\r", block(38, 2, ["ERROR crate 4472"] + refusal[1..]))
+  bench.exchange("\r", block_aside(38, 2, ["ERROR crate 4472"] + refusal[1..]))
   expect bench.bottom_lines(3) == [" ERROR crate 4472 Do not→", "←load it Call the→", "←registrar"]
 }
 
 test "text that a bordered popup blanks out is no message when that closes" {
-  var bench = seal_form(more: block(38, 2, advice))
+  var bench = seal_form(more: block_aside(38, 2, advice))
   (rule, blank) = ("─".repeat(40), "│{" ".repeat(40)}│")
-  bench.exchange("\u{1b}OP", block(37, 0, [
+  bench.exchange("\u{1b}OP", block_aside(37, 0, [
     "┌{rule}┐",
     blank,
     "│{" Press any key".pad_end(40)}│",
@@ -92,7 +89,7 @@ test "text that a bordered popup blanks out is no message when that closes" {
     "└{rule}┘",
   ]))
   bench.wait(4s)
-  bench.exchange("\r", "\u{1b}7{at(37, 0)}\u{1b}[J\u{1b}8{block(38, 2, advice)}")
+  bench.exchange("\r", "\u{1b}7{at(37, 0)}\u{1b}[J\u{1b}8{block_aside(38, 2, advice)}")
   expect bench.bottom_lines(2) == ["", ""]
 }
 
@@ -132,7 +129,7 @@ type Interlude =
 type Interludes = List<Interlude> where 1 <= it.size <= 3
 
 fn Page.blank(self) -> Text {
-  block(4, 0, List.filled(5, "{@style}{@edge}{" ".repeat(78)}{@edge}"))
+  block_aside(4, 0, List.filled(5, "{@style}{@edge}{" ".repeat(78)}{@edge}"))
 }
 
 fn Popup.output(self, left: Int) -> Text {
@@ -141,7 +138,7 @@ fn Popup.output(self, left: Int) -> Text {
     "{@style}{chars[0]}{"{chars[1]}".repeat(60 - left)}{chars[2]}"
   })
 
-  block(4, left, rows) + block(6, 45, ["{@style}Press any key"])
+  block_aside(4, left, rows) + block_aside(6, 45, ["{@style}Press any key"])
 }
 
 test "text that comes back is a message again, and whole, unless a popup had covered it" (
@@ -150,20 +147,20 @@ test "text that comes back is a message again, and whole, unless a popup had cov
   interludes: Interludes,
 ) {
   rows = refusal.map(line => "{page.style}{dress.style}{dress.edge}{line}{dress.edge}")
-  message = page.blank() + block(5, 10, rows)
+  message = page.blank() + block_aside(5, 10, rows)
   var bench =
     Bench.showing("{page.style}{" ".repeat(80 * 12)}{at(0, 0)}{title}{at(2, 0)}Seal: {message}")
   for interlude in interludes {
     bench.exchange("\r", match interlude {
       :erased | :erased_then_note => page.blank()
-      :replaced_by_note(left) => page.blank() + block(5, left + 5, ["Ready"])
-      :note_beside => page.blank() + block(5, 60, ["Ready"]) + block(10, 10, ["Sent"])
+      :replaced_by_note(left) => page.blank() + block_aside(5, left + 5, ["Ready"])
+      :note_beside => page.blank() + block_aside(5, 60, ["Ready"]) + block_aside(10, 10, ["Sent"])
       :popup(popup, left) => popup.output(left)
     })
 
     bench.wait(1s)
-    if interlude is :erased_then_note { bench.exchange("\r", block(6, 10, ["Ready"])) }
-    bench.exchange("\r", block(10, 10, ["    "]) + message)
+    if interlude is :erased_then_note { bench.exchange("\r", block_aside(6, 10, ["Ready"])) }
+    bench.exchange("\r", block_aside(10, 10, ["    "]) + message)
     expected = if interlude is :popup(_, _) { ["", "", ""] } else { refusal.map(line => " {line}") }
     expect bench.bottom_lines(3) == expected
     for _ in 0..3 { bench.press(dismiss_keys) }
@@ -171,18 +168,18 @@ test "text that comes back is a message again, and whole, unless a popup had cov
 }
 
 test "text that's erased and put back before the cursor rests is no message" {
-  var bench = seal_form(more: block(38, 2, advice))
+  var bench = seal_form(more: block_aside(38, 2, advice))
   bench.press("\r")
   bench.print(erasure)
   bench.wait(100ms)
-  bench.exchange("", block(38, 2, advice))
+  bench.exchange("", block_aside(38, 2, advice))
   expect bench.bottom_line() == ""
 }
 
 test "a message is new once the text that replaced it has been erased, a row at a time" {
-  var bench = seal_form(more: block(38, 2, refusal))
-  bench.exchange("\r", erasure + block(38, 2, advice))
+  var bench = seal_form(more: block_aside(38, 2, refusal))
+  bench.exchange("\r", erasure + block_aside(38, 2, advice))
   for row in 38..=40 { bench.say(row, 0, "\u{1b}[K") }
-  bench.exchange("\r", block(38, 2, refusal))
+  bench.exchange("\r", block_aside(38, 2, refusal))
   expect bench.bottom_lines(3) == refusal.map(line => " {line}")
 }

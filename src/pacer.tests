@@ -1,6 +1,7 @@
-import ./bench { Bench, list_keys, seal_form }
+import ./bench { Bench, seal_form }
 import ./grid { text_of }
-import ./helpers { at, crate_form, reversed, screen_of }
+import ./helpers { at, crate_form, hide_cursor, reversed, screen_of }
+import ./keyboard { backspace, left, list_keys, right }
 import ./picture { Handheld }
 
 test "the view follows the cursor once it has rested" {
@@ -69,7 +70,7 @@ test "a long repaint may send the cursor home between its pieces" {
 
 test "a repaint that stalls is waited for, if there's any sign of it" {
   (key, start, end) = each(
-    ("\r", "\u{1b}[?25l", "\u{1b}[?25h"),
+    ("\r", hide_cursor, "\u{1b}[?25h"),
     ("\r", "\u{1b}[?2026h", "\u{1b}[?2026l"),
     ("\r", "\u{1b}[2J", ""),
     ("\u{c}", "", ""),
@@ -162,8 +163,6 @@ test "new text is shown even if the cursor never rests" {
   expect bench.shows("[9999  ]") and bench.has_label("Crate")
 }
 
-const backspace = "\u{7f}"
-
 // Presses a key that the form ignores.
 fn Bench.hold(edit self, key: Str, times: Int) {
   for _ in 0..times {
@@ -201,12 +200,12 @@ table Layout | empty: Str                   | full: Str {
   plain      | "@"                          | "as is ss@"
 }
 
-table Refused | key: Str   | is_field_full: Bool {
-  erase       | "\u{7f}"   | false
-  left        | "\u{1b}[D" | true
-  right       | "\u{1b}[C" | false
-  letter      | "s"        | true
-  space       | " "        | true
+table Refused | key: Str  | is_field_full: Bool {
+  erase       | backspace | false
+  left        | left      | true
+  right       | right     | false
+  letter      | "s"       | true
+  space       | " "       | true
 }
 
 type Stroke = reprint | clear_first | only_move
@@ -263,7 +262,7 @@ table Press | key: Str {
   letter    | "a"
   digit     | "7"
   space     | " "
-  erase     | "\u{7f}"
+  erase     | backspace
 }
 
 type Presses = List<Press> where it.size <= 30
@@ -315,7 +314,7 @@ test "an echo is followed at once when it's late, masked, in capitals or after r
 test "an arrow waits for a rest, but the view keeps up with one that's held" {
   var bench = Bench.new()
   bench.exchange("\t", at(8, 40))
-  (arrow, direction) = each(("\u{1b}[C", 1), ("\u{1b}[D", -1))
+  (arrow, direction) = each((right, 1), (left, -1))
   for presses in 1..=30 {
     bench.press(arrow)
     bench.print(arrow)
@@ -524,6 +523,6 @@ test "with no key, a cursor that visits two spinners is followed after the longe
 test "the view keeps up with an arrow that's held while a spinner turns" {
   var bench = Bench.new(), spinner = Spinner { away: 30 }
   bench.exchange("\t", at(8, 3))
-  for _ in 0..60 { bench.answer(edit spinner, "\u{1b}[C", "\u{1b}[C", 33) }
+  for _ in 0..60 { bench.answer(edit spinner, right, right, 33) }
   expect bench.column() >= 30
 }

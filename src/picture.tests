@@ -1,8 +1,9 @@
 // These read a terminal that has been sent what's drawn, and know where the numbers are only from
 // how the text was put together.
-import ./bench { Bench, list_keys, pan_key }
+import ./bench { Bench }
 import ./grid { Cell }
 import ./helpers { at }
+import ./keyboard { down, list_keys, pan_key, right }
 
 table Word    | text: Str     | is_number: Bool {
   plain       | "lid"         | false
@@ -88,7 +89,7 @@ test "a number that's cut in the view has its mark" (words: Words, columns: Colu
   loop {
     shown = bench.view().columns
     if row.without_scrap(shown).read(bench.screen().rows[1], shown[0]) >= row.cells.size { break }
-    bench.press("\u{1b}[C")
+    bench.press(right)
   }
 }
 
@@ -111,6 +112,6 @@ test "a number that's cut in the read-back has its mark" (words: Words, columns:
   while start < row.cells.size {
     if row.cells[start].char == ' ' { start += 1 }
     start = row.read(bench.screen().rows[0], start)
-    bench.press("\u{1b}[B")
+    bench.press(down)
   }
 }

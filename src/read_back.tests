@@ -1,14 +1,8 @@
-import ./bench { Bench, list_keys, pan_key, seal_form, title }
+import ./bench { Bench, seal_form, title }
 import ./helpers { at, sample_form }
-
-const up = "\u{1b}[A"
-const down = "\u{1b}[B"
-const right = "\u{1b}[C"
-const left = "\u{1b}[D"
-const page_up = "\u{1b}[5~"
-const page_down = "\u{1b}[6~"
-const home = "\u{1b}[H"
-const end = "\u{1b}[F"
+import ./keyboard {
+  backspace, delete, down, end, home, left, list_keys, page_down, page_up, pan_key, right, up,
+}
 
 const handheld = Handheld { columns: 26, rows: 8 }
 
@@ -94,7 +88,7 @@ test "a warning that was in view gets its turn while the list is open, even if i
   expect bench.bottom_line() == ""
   bench.press("{list_keys}{end}")
   expect bench.listed().has("ERROR bad seal") and bench.bottom_line() == " ERROR bad seal"
-  bench.press("\u{1b}[3~")
+  bench.press(delete)
   expect bench.bottom_line() == "" and bench.relay.viewer.mode is :reading_back
 }
 
@@ -261,7 +255,7 @@ test "the sample form's list moves as in the ticket's second case, and never for
   ]
 
   expect bench.bottom_line() != ""
-  bench.press("\u{7f}")
+  bench.press(backspace)
   expect bench.bottom_line() == "" and bench.listed().has(warning)
   bench.say(1, 127, "7")
   expect bench.lines()[..2] == [" Empty 2, warnings 1", "←field"]

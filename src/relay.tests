@@ -1,6 +1,7 @@
-import ./bench { Bench, dismiss_keys, list_keys, pan_key }
+import ./bench { Bench }
 import ./grid { Cell, cells_of }
-import ./helpers { at }
+import ./helpers { at, hide_cursor }
+import ./keyboard { backspace, dismiss_keys, down, end, list_keys, pan_key, right, up }
 import ./strip { Strip }
 
 test "every ASCII key but the pan key reaches the form as it was typed" {
@@ -66,20 +67,10 @@ const samples: List<Text> = [
   "\u{1b}[7m",
   "\u{1b}[31m",
   "\u{1b}[m",
-  "\u{1b}[?25l",
+  hide_cursor,
 ]
 
-const presses: List<Text> = [
-  pan_key,
-  list_keys,
-  "a",
-  "\t",
-  "\u{7f}",
-  "\u{1b}[A",
-  "\u{1b}[B",
-  "\u{1b}[C",
-  "\u{1b}[F",
-]
+const presses: List<Text> = [pan_key, list_keys, "a", "\t", backspace, up, down, right, end]
 
 // Reads the terminal, so that it also covers the code between the proofs and the courier.
 fn Bench.check_edges(self) {
@@ -177,7 +168,7 @@ const taps: List<Text> = [
   " ",
   "箱",
   "1 1",
-  "\u{7f}",
+  backspace,
   "\u{7f}\u{7f}",
   "\t",
   "\r",
@@ -191,7 +182,7 @@ test "on a tiny form with no cursor, where all text wraps, the insertion point s
   columns: Width,
   exchanges: List<Exchange>,
 ) {
-  var bench = Bench.showing("\u{1b}[?25l", Handheld { columns: 6, rows: 3 }, columns, 4)
+  var bench = Bench.showing(hide_cursor, Handheld { columns: 6, rows: 3 }, columns, 4)
   for exchange in exchanges {
     bench.press(taps[exchange.tap % taps.size])
     if exchange.place is some(place) { bench.print(at(place / 64, place % columns)) }

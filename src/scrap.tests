@@ -1,6 +1,7 @@
-import ./bench { Bench, list_keys, pan_key }
+import ./bench { Bench }
 import ./grid { cells_of, cursor_of, text_of }
-import ./helpers { at, reversed, sample_form }
+import ./helpers { at, hide_cursor, reversed, sample_form }
+import ./keyboard { backspace, left, list_keys, pan_key, right }
 import ./picture { Handheld }
 
 // The edge is between `hidden` and `shown`.
@@ -59,26 +60,19 @@ test "a word whose first character is half in view is a scrap" {
   expect scrap_at(cells_of("木箱 ok"), 1) == Span { start: 1, end: 4 }
 }
 
-const right = "\u{1b}[C"
-const left = "\u{1b}[D"
-const hide_cursor = "\u{1b}[?25l"
 const long_word = "Transportversicherungsnachweis"
-
-fn Bench.fill_in(edit self, text: Str) {
-  for char in text.chars { @exchange("{char}", "{char}") }
-}
 
 test "the word that I'm typing stays, while the scrap under it goes" {
   var bench = Bench.showing("{at(1, 7)}{long_word} ok{at(0, 0)}Notes: {each("", hide_cursor)}")
-  bench.fill_in(long_word)
+  bench.type_in(long_word)
   expect bench.lines()[1..3] == ["←rtversicherungsnachweis", "←                        →"]
-  bench.fill_in(":")
+  bench.type_in(":")
   expect bench.lines()[1] == "←tversicherungsnachweis:"
 }
 
 test "a word that I've typed goes once I'm past it, and comes back with the cursor" {
   var bench = Bench.showing("Notes: ")
-  bench.fill_in("{long_word} ")
+  bench.type_in("{long_word} ")
   expect bench.lines()[1] == "←"
   for _ in 0..2 {
     bench.exchange(left, "\u{8}")
@@ -88,15 +82,15 @@ test "a word that I've typed goes once I'm past it, and comes back with the curs
 
 test "with no cursor, the word that I've typed stays until the next one begins" {
   var bench = Bench.showing("Notes: {hide_cursor}")
-  bench.fill_in("{long_word} ")
+  bench.type_in("{long_word} ")
   expect bench.lines()[1] == "←tversicherungsnachweis"
-  bench.fill_in("x")
+  bench.type_in("x")
   expect bench.lines()[1] == "←                      x"
 }
 
 test "with no cursor and no label, the word that I've typed stays after its colon" {
   var bench = Bench.showing("> {hide_cursor}")
-  bench.fill_in("{long_word}:")
+  bench.type_in("{long_word}:")
   bench.say(5, 60, "09:41")
   bench.wait(2s)
   expect bench.lines()[1] == "←tversicherungsnachweis:"
@@ -104,7 +98,7 @@ test "with no cursor and no label, the word that I've typed stays after its colo
 
 test "the word that I'm typing goes while I pan, and is back when I stop" {
   var bench = Bench.showing("Notes: ")
-  bench.fill_in(long_word)
+  bench.type_in(long_word)
   bench.press(pan_key)
   expect bench.lines()[1] == "←"
   bench.press(each("\r", "{pan_key}\r"))
@@ -120,7 +114,7 @@ test "whatever I type, I can see its last character" (choices: Choices, columns:
   page = "Notes:{each("", " ", " \u{1b}[4m")}{each("", hide_cursor)}"
   var bench = Bench.showing(page, Handheld { columns, rows: 3 }, 100, 2)
   for char in choices.map(index => copy samples[index % samples.size]).join("").char_list() {
-    bench.fill_in("{char}")
+    bench.type_in("{char}")
     expect char == ' ' or bench.lines()[1].ends_with("{char}")
   }
 }
@@ -135,10 +129,10 @@ test "a label's scrap goes even if the cursor is straight after its colon" {
 test "with no cursor, a label's scrap shows where I've erased back to" {
   page = "Registrar:{at(1, 0)}{long_word}{at(0, 10)}{hide_cursor}"
   var bench = Bench.showing(page, Handheld { columns: 14, rows: 4 })
-  bench.fill_in("J")
+  bench.type_in("J")
   bench.press("{pan_key}{right}\r")
   expect bench.lines()[1] == "←      J"
-  bench.exchange("\u{7f}", "\u{8} \u{8}")
+  bench.exchange(backspace, "\u{8} \u{8}")
   expect bench.lines()[1] == "←strar:"
 }
 
@@ -176,7 +170,7 @@ fn Bench.drawn_view(self) -> Text {
 
 test "the sample form has no scraps at Lender, Seal number or the damage" {
   var bench = Bench.showing("{sample_form(is_filled: false)}\u{1b}[4m", handheld, 132, 43)
-  bench.fill_in("4471")
+  bench.type_in("4471")
   bench.exchange("\t", at(4, 107))
   expect bench.label() == "Lender"
   expect bench.drawn_view() == """
@@ -200,7 +194,7 @@ test "the sample form has no scraps at Lender, Seal number or the damage" {
     """
 
   bench.fill_fields([("", 18, 34), ("ok", 18, 96), ("TRIPPED", 27, 4)])
-  bench.fill_in("lower left corner crushed, 12 cm gouge in lid")
+  bench.type_in("lower left corner crushed, 12 cm gouge in lid")
   expect bench.drawn_view() == """
     ←        4471            →
     ←        312.5           →
@@ -214,7 +208,7 @@ test "the sample form has no scraps at Lender, Seal number or the damage" {
 // Each value comes with the row and column that Tab then goes to.
 fn Bench.fill_fields(edit self, values: List<(Text, Int, Int)>) {
   for (value, row, column) in values {
-    @fill_in(value)
+    @type_in(value)
     @exchange("\t", at(row, column))
   }
 }

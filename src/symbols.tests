@@ -1,13 +1,12 @@
-import ./bench { Bench, dismiss_keys, form_asking, list_keys, seal_form }
-import ./helpers { at }
+import ./bench { Bench, form_asking, seal_form }
+import ./helpers { aside, at, red }
+import ./keyboard { dismiss_keys, list_keys }
 import ./picture { Handheld }
 
 // Has the form answer Enter by printing from the start of a row.
 fn Bench.answer(edit self, output: Str, row: Int = 40) {
-  @exchange("\r", "\u{1b}7{at(row, 2)}{output}\u{1b}8")
+  @exchange("\r", aside(at(row, 2) + output))
 }
-
-fn red(text: Str) -> Text { "\u{1b}[31m{text}\u{1b}[m" }
 
 // Returns the read-back's lines that begin with "Gone:".
 fn Bench.gone(edit self) -> List<Text> {

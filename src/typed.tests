@@ -1,5 +1,6 @@
-import ./bench { Bench, list_keys, title }
+import ./bench { Bench, title }
 import ./helpers { at }
+import ./keyboard { list_keys }
 import ./picture { Handheld }
 
 table Drawn   | empty: Str                      | indent: Int {
@@ -21,10 +22,6 @@ const to_seal = "\u{1b}[m\u{1b}[7;8H"
 
 fn form_with(page: Str) -> Bench {
   Bench.showing(page, Handheld { columns: 90, rows: 20 }, 100, 12)
-}
-
-fn Bench.type_in(edit self, text: Str) {
-  for char in text.chars { @exchange("{char}", "{char}") }
 }
 
 fn Bench.report(edit self) -> List<Text> {

@@ -1,9 +1,8 @@
-import ./bench { Bench, dismiss_keys, seal_form, title }
+import ./bench { Bench, seal_form, title }
 import ./grid { Point }
-import ./helpers { at, reversed }
+import ./helpers { at, hide_cursor, reversed }
+import ./keyboard { backspace, dismiss_keys }
 
-const hide_cursor = "\u{1b}[?25l"
-const backspace = "\u{7f}"
 const damage = "lid split along the left hinge, 12 cm"
 
 fn Bench.expect_typing_at(self, row: Size, column: Size, label: Str) {
@@ -88,7 +87,7 @@ table Entry | keys: Str {
   prompt    | "top: 1"
   time      | "9:41"
   corrected | "ab\u{7f}c"
-  erase     | "\u{7f}"
+  erase     | backspace
   erase_two | "\u{7f}\u{7f}"
   tab       | "\t5"
 }

@@ -1,5 +1,6 @@
-import ./bench { Bench, dismiss_keys, seal_form }
+import ./bench { Bench, seal_form }
 import ./helpers { at }
+import ./keyboard { dismiss_keys }
 import ./messages { page_time }
 
 test "a number that wraps at the form's edge is shown whole" {
