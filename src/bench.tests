@@ -56,23 +56,6 @@ pub fn form_asking(row: Str, handheld: Handheld = Handheld { columns: 90, rows: 
   seal_form(handheld: handheld, more: at(11, 2) + row)
 }
 
-// Returns the entries that `form_asking` has after those of the seal form.
-pub fn Bench.answers(edit self) -> List<Text> {
-  @press(list_keys)
-  lines = @whole_list()
-  @press("\r")
-  seal_form_end = lines.find("Weight: (empty)") else panic("it's the seal form")
-  copy lines[seal_form_end + 1..lines.size - 1]
-}
-
-// Returns the read-back's top line.
-pub fn Bench.counts(edit self) -> Text {
-  @press(list_keys)
-  top = @label()
-  @press("\r")
-  top
-}
-
 pub fn Bench.print(edit self, output: Str) { _ = @relay.read_output(output, @now) }
 
 pub fn Bench.press(edit self, keys: Str) {
@@ -164,4 +147,30 @@ pub fn Bench.whole_list(edit self) -> List<Text> {
     if @relay.viewer.read_back == before { return lines }
     lines.extend(@listed().last_items(1))
   }
+}
+
+// The read-back's top line, and all its lines but "(end)".
+pub data Listing { counts: Text, lines: List<Text> }
+
+// Opens the read-back, reads it and closes it.
+pub fn Bench.read_back(edit self) -> Listing {
+  @press(list_keys)
+  counts = copy @lines()[0].trim()
+  var lines = @whole_list()
+  @press("\r")
+  expect lines.pop() == "(end)"
+  Listing { counts, lines }
+}
+
+// Returns the lines of the row that `form_asking` adds to the seal form.
+pub fn Listing.asked_row(self) -> List<Text> {
+  seal_form_end = @lines.find("Weight: (empty)") else panic("it's the seal form")
+  copy @lines[seal_form_end + 1..]
+}
+
+// Returns the warnings that have gone, without "Gone: ", and then any note that there were more.
+pub fn Listing.gone(self) -> List<Text> {
+  first = @lines.find_where(line => line.starts_with("Gone: ")) else return []
+  expect @lines[first..].all(line => line.starts_with("Gone: ") or line == "(older ones dropped)")
+  @lines[first..].map(line => copy line.trim_prefix("Gone: "))
 }

@@ -17,16 +17,16 @@ test "a row of choices is named by its prompt, and read back with the one that I
 
   var bench = form_asking(row)
   bench.choose(row, text, each(false, true))
-  expect (bench.label(), bench.answers()) == (label, [entry])
-  expect bench.counts() == "Empty 2, warnings 0"
+  expect (bench.label(), bench.read_back().asked_row()) == (label, [entry])
+  expect bench.read_back().counts == "Empty 2, warnings 0"
 }
 
 test "a reversed field after another's value isn't a choice" {
   row = "Owner: Tate   Crate   4471    "
   var bench = form_asking(row)
   bench.choose(row, "4471    ", each(false, true))
-  expect (bench.label(), bench.answers()) == ("Crate", ["Owner: Tate", "Crate: 4471"])
-  expect bench.counts() == "Empty 2, warnings 0"
+  expect (bench.label(), bench.read_back().asked_row()) == ("Crate", ["Owner: Tate", "Crate: 4471"])
+  expect bench.read_back().counts == "Empty 2, warnings 0"
 }
 
 table Prompt | drawn: Str       | label: Str {
@@ -78,15 +78,16 @@ test "whichever choice is highlighted, it's the one that's read back, under its 
     bench.exchange("\t", "{hiding}{row}{page.closing}\u{1b}8\u{1b}[m")
     bench.wait(1s)
     expect bench.label() == prompt.label
-    expect bench.answers() == ["{prompt.label}: {texts.join("  ")}"]
-    expect bench.counts() == "Empty 2, warnings 0"
+    expect bench.read_back().asked_row() == ["{prompt.label}: {texts.join("  ")}"]
+    expect bench.read_back().counts == "Empty 2, warnings 0"
   }
 }
 
 test "a choice is still named by its prompt with the cursor just after it, or with hot keys" {
   var bench = form_asking("Condition:  {each("G", "\u{1b}[4mG\u{1b}[m")}ood   Fair   Poor")
   bench.exchange("\t", at(11, 28) + reversed("Poor"))
-  expect (bench.label(), bench.answers()) == ("Condition", ["Condition: Good  Fair  [Poor]"])
+  expect (bench.label(), bench.read_back().asked_row())
+    == ("Condition", ["Condition: Good  Fair  [Poor]"])
 }
 
 test "a row with anything else on it, or another kind of highlight, isn't one of choices" {
@@ -104,7 +105,7 @@ test "a row with anything else on it, or another kind of highlight, isn't one of
 
   var bench = form_asking(row)
   bench.choose(row, text, false)
-  expect bench.label() == label and bench.answers().size > 1
+  expect bench.label() == label and bench.read_back().asked_row().size > 1
 }
 
 test "a shaded field or a second highlight makes a row not one of choices" {
@@ -112,7 +113,8 @@ test "a shaded field or a second highlight makes a row not one of choices" {
   var bench = form_asking("Owner:  \u{1b}[{style}m{value}\u{1b}[m   Crate   4471")
   bench.choose("Owner:  Tate   Crate   4471", "4471", false)
   owner = if value.is_blank() { "(empty)" } else { value }
-  expect (bench.label(), bench.answers()) == ("Crate", ["Owner: {owner}", "Crate: 4471"])
+  expect (bench.label(), bench.read_back().asked_row())
+    == ("Crate", ["Owner: {owner}", "Crate: 4471"])
 }
 
 test "a reversed field keeps its label while my typing fills it" {
@@ -129,5 +131,6 @@ test "a choice that sounds alarming stays in its row's entry, which counts as a 
   row = "Result:  Passed   Failed"
   var bench = form_asking(row)
   bench.choose(row, "Failed", false)
-  expect bench.answers() == ["Result: Passed  [Failed]"] and bench.counts() == "Empty 2, warnings 1"
+  expect bench.read_back().asked_row() == ["Result: Passed  [Failed]"]
+    and bench.read_back().counts == "Empty 2, warnings 1"
 }

@@ -1,4 +1,4 @@
-import ./bench { Bench }
+import ./bench { Bench, Listing }
 import ./grid { Cell, cells_of, text_of }
 import ./helpers { at, reversed, underlined }
 import ./keyboard { dismiss_keys, list_keys }
@@ -9,18 +9,9 @@ const large = Handheld { columns: 140, rows: 60 }
 
 fn form_with(page: Str) -> Bench { Bench.showing(page.replace("\n", "\r\n"), large, 80, 14) }
 
-// Returns the list without its last entry.
-fn Bench.entries(edit self) -> List<Text> {
-  @press(list_keys)
-  var lines = @listed()
-  @press("\r")
-  expect lines.pop() == "(end)"
-  lines
-}
-
 fn entries_in(page: Str) -> List<Text> {
   var bench = form_with(page)
-  bench.entries()
+  bench.read_back().lines
 }
 
 test "other text is split at two spaces or a border, and rules are left out" {
@@ -113,22 +104,15 @@ test "a cursor that the form draws isn't a field, and doesn't split one" {
   ) == ["Seal: 447", "Lid: 1250"]
 }
 
-// Returns the top line, and then the entries.
-fn Bench.report(edit self) -> List<Text> {
-  @press(list_keys)
-  top = copy @lines()[0].trim()
-  @press("\r")
-  [top] + @entries()
-}
-
 const report_page = "Report of a crate, to be filled in at every handover of a loan\n\nSeal: [    ]\n\nCrate:\n\nF10  Finish"
 
 // Returns the top line, and the entries that the page didn't have.
 fn report_after(row: Int, column: Int, output: Str) -> List<Text> {
   var bench = form_with(report_page + at(2, 7))
-  before = bench.entries()
+  before = bench.read_back().lines
   bench.say(row, column, output)
-  bench.report().filter(line => not before.has(line))
+  list = bench.read_back()
+  [list.counts] + list.lines.filter(line => not before.has(line))
 }
 
 test "a warning is one entry, and counts once" {
@@ -167,8 +151,8 @@ test "a dismissed warning counts once, even if it grows or is partly erased" {
   )
   bench.say(10, 51, change)
   bench.say(0, 70, "Saved")
-  report = bench.report()
-  expect report[0] == "Empty 2, warnings 1" and report.has(entry)
+  list = bench.read_back()
+  expect list.counts == "Empty 2, warnings 1" and list.lines.has(entry)
 }
 
 test "text that wraps is one entry, whether or not it's a message" {
@@ -178,19 +162,19 @@ test "text that wraps is one entry, whether or not it's a message" {
   entry = (head + tail).replace("[", "").replace("]", "")
   var bench = form_with(report_page + output + at(2, 7))
   bench.say(12, 0, "Saved")
-  expect bench.entries().has(entry) and report_after(0, 0, output)[1..] == [entry]
+  expect bench.read_back().lines.has(entry) and report_after(0, 0, output)[1..] == [entry]
 }
 
 test "a value that I type past the edge is one entry" {
   var bench = form_with("{report_page}{at(9, 66)}Notes: ")
   bench.type_in("lid is dented")
-  expect bench.entries().last() == "Notes: lid is dented"
+  expect bench.read_back().lines.last() == "Notes: lid is dented"
 }
 
 test "texts that only meet at the edge stay apart" {
   var bench = form_with("{report_page}{at(9, 74)}Page A{at(2, 7)}")
   bench.say(10, 0, "Ready")
-  expect bench.entries().last_items(2) == ["Page A", "Ready"]
+  expect bench.read_back().lines.last_items(2) == ["Page A", "Ready"]
 }
 
 test "a number that's spread over several entries is marked in each" {
@@ -214,7 +198,7 @@ test "however a wrapped number comes apart, no part of it looks whole" {
     bench.say(0, 0, output)
   }
 
-  for entry in bench.entries()
+  for entry in bench.read_back().lines
       .filter(entry => entry.contains("EUR") or entry.contains(opening.trim())) {
     expect entry.contains(number) or entry.contains("…")
   }
@@ -305,8 +289,9 @@ test "on any screen, no letter or digit is left out, and no part of a number loo
   }
 
   bench.wait(5s)
-  entries =
-    bench.entries().filter(entry => not entry.starts_with("Gone: ")).map(entry => cells_of(entry))
+  entries = bench.read_back().lines
+    .filter(entry => not entry.starts_with("Gone: "))
+    .map(entry => cells_of(entry))
   (cells, in_list) = (bench.relay.viewer.form.rows.join([]), entries.join([]))
   for cell in cells.filter(each => each.is_alphanumeric()) {
     expect in_list.count(each => each.char == cell.char)
@@ -353,7 +338,7 @@ test "any two fields in a row are listed from the left, and counted" (rows: Rows
   }
 
   var bench = form_with(page)
-  expect bench.report() == ["Empty {empty}, warnings 0"] + expected
+  expect bench.read_back() == Listing { counts: "Empty {empty}, warnings 0", lines: expected }
 }
 
 test "the label of some underscores isn't the value of an empty prompt before it" {

@@ -1,6 +1,6 @@
 import ./bench { Bench, seal_form }
 import ./helpers { warn }
-import ./keyboard { dismiss_keys, list_keys }
+import ./keyboard { dismiss_keys }
 import ./picture { Handheld }
 
 fn wide_form() -> Bench { seal_form(handheld: Handheld { columns: 90, rows: 60 }) }
@@ -8,86 +8,78 @@ fn wide_form() -> Bench { seal_form(handheld: Handheld { columns: 90, rows: 60 }
 // This column is past the end of the title.
 fn warn_far(text: Str, row: Int = 41) -> Text { warn(text, row, column: 100) }
 
-fn Bench.answer(edit self, keys: Str, output: Str) {
+// The whole exchange takes a second.
+fn Bench.exchange_slowly(edit self, keys: Str, output: Str) {
   @exchange(keys, output)
   @wait(850ms)
-}
-
-// Returns the entries from the first warning that has gone, without the last.
-fn Bench.gone(edit self) -> List<Text> {
-  @press(list_keys)
-  lines = @listed()
-  @press("\r")
-  first = lines.find_where(line => line.starts_with("Gone: ")) else return []
-  lines[first..lines.size - 1].map(line => copy line.trim_prefix("Gone: "))
 }
 
 test "each wording comes once, the last to leave first, and typing leaves only its last value" {
   var bench = wide_form()
   for text in ["ERROR crate 4471", "ERROR crate 4472", "ERROR crate 4471", ""] {
-    bench.answer("\r", warn_far(text))
+    bench.exchange_slowly("\r", warn_far(text))
   }
 
   for index, key in ["4", "4", "7"] {
-    bench.answer(key, key + warn_far("Seal too short: {index + 1} of 8"))
+    bench.exchange_slowly(key, key + warn_far("Seal too short: {index + 1} of 8"))
   }
 
-  bench.answer("\r", warn_far(""))
-  bench.press(list_keys)
-  expect bench.lines()[0] == " Empty 1, warnings 0"
-  expect bench.listed()[1..] == [
+  bench.exchange_slowly("\r", warn_far(""))
+  list = bench.read_back()
+  expect list.counts == "Empty 1, warnings 0"
+  expect list.lines[1..] == [
     "Seal: 447",
     "Weight: (empty)",
     "Gone: Seal too short: 3 of 8",
     "Gone: ERROR crate 4471",
     "Gone: ERROR crate 4472",
-    "(end)",
   ]
 }
 
 test "the latest 50 are kept" {
   var bench = wide_form()
   count = each(50, 51, 52)
-  for crate in 1..=count { bench.answer("\r", warn_far("ERROR crate {crate}")) }
-  bench.answer("\r", warn_far(""))
+  for crate in 1..=count { bench.exchange_slowly("\r", warn_far("ERROR crate {crate}")) }
+  bench.exchange_slowly("\r", warn_far(""))
   latest = List.filled_by(50, index => "ERROR crate {count - index}")
-  expect bench.gone() == if count > 50 { latest + ["(older ones dropped)"] } else { latest }
+  expect bench.read_back().gone()
+    == if count > 50 { latest + ["(older ones dropped)"] } else { latest }
 }
 
 test "a value that's typed over doesn't push out an older warning" {
   var bench = wide_form()
-  for crate in 1..=50 { bench.answer("\r", warn_far("ERROR crate {crate}")) }
-  bench.answer("\r", "")
-  for text in ["88 is too wet", "", "71 is too wet"] { bench.answer("1", warn_far(text)) }
-  expect bench.gone() == List.filled_by(50, index => "ERROR crate {50 - index}")
+  for crate in 1..=50 { bench.exchange_slowly("\r", warn_far("ERROR crate {crate}")) }
+  bench.exchange_slowly("\r", "")
+  for text in ["88 is too wet", "", "71 is too wet"] { bench.exchange_slowly("1", warn_far(text)) }
+  expect bench.read_back().gone() == List.filled_by(50, index => "ERROR crate {50 - index}")
 }
 
 test "a wording isn't listed while it's on the form, and typing over it later doesn't lose it" {
   var bench = wide_form()
-  for text in ["ERROR crate 1", "", "ERROR crate 1"] { bench.answer("\r", warn_far(text)) }
-  expect bench.gone() == []
-  bench.answer("2", warn_far("ERROR crate 2"))
-  expect bench.gone() == ["ERROR crate 1"]
+  for text in ["ERROR crate 1", "", "ERROR crate 1"] { bench.exchange_slowly("\r", warn_far(text)) }
+  expect bench.read_back().gone() == []
+  bench.exchange_slowly("2", warn_far("ERROR crate 2"))
+  expect bench.read_back().gone() == ["ERROR crate 1"]
 }
 
 test "a counter or a clock gives only its last value, even if it's dismissed on the way" {
   var bench = wide_form()
   pattern = each("Logout in # s!", "Too late at 9:#")
   for value in 10..15 {
-    bench.answer("", warn_far(pattern.replace("#", "{value}")))
+    bench.exchange_slowly("", warn_far(pattern.replace("#", "{value}")))
     if value == 12 {
       bench.press(each("", "\t", dismiss_keys, "\t{dismiss_keys}"))
     }
   }
 
-  expect bench.gone() == []
-  bench.answer("", warn_far(""))
-  expect bench.gone() == [pattern.replace("#", "14")]
+  expect bench.read_back().gone() == []
+  bench.exchange_slowly("", warn_far(""))
+  expect bench.read_back().gone() == [pattern.replace("#", "14")]
 }
 
 test "a brief warning comes before a dismissed one that was erased just ahead of it" {
   var bench = wide_form()
-  bench.answer("\r", warn_far("Too wet"))
+  bench.exchange_slowly("\r", warn_far("Too wet"))
   bench.press("{dismiss_keys}\t")
   for output in [warn_far(""), warn_far("Bad key!", 30), warn_far("", 30)] {
     bench.print(output)
@@ -95,7 +87,7 @@ test "a brief warning comes before a dismissed one that was erased just ahead of
   }
 
   bench.wait(1s)
-  expect bench.gone() == ["Bad key!", "Too wet"]
+  expect bench.read_back().gone() == ["Bad key!", "Too wet"]
 }
 
 test "a warning that's repainted, painted in pieces or made longer hasn't gone" {
@@ -105,16 +97,16 @@ test "a warning that's repainted, painted in pieces or made longer hasn't gone" 
     bench.wait(30ms)
   }
 
-  bench.answer("\r", "")
-  bench.answer("\r", warn_far("Too wet to sign"))
-  expect bench.gone() == []
+  bench.exchange_slowly("\r", "")
+  bench.exchange_slowly("\r", warn_far("Too wet to sign"))
+  expect bench.read_back().gone() == []
 }
 
 test "a warning that has gone leaves behind what's still on its row" {
   var bench = wide_form()
   bench.say(30, 0, "Lid: [    ] ERROR bad lid")
   bench.say(30, 11, "\u{1b}[K")
-  expect bench.gone() == ["ERROR bad lid"]
+  expect bench.read_back().gone() == ["ERROR bad lid"]
 }
 
 table Wording | text: Str {
@@ -157,29 +149,28 @@ test "the list has what a simple model says has gone" (turns: Turns) {
 
   bench.wait(5s)
   wordings = Set.of(gone.map(((_, said)) => copy said.text)).keys()
-  expect bench.gone() == wordings.filter(text => not rows.any((_, said) => said.text == text))
-  bench.press(list_keys)
-  expect bench.lines()[0] == " Empty 2, warnings {rows.size}"
+  expect bench.read_back().gone()
+    == wordings.filter(text => not rows.any((_, said) => said.text == text))
+  expect bench.read_back().counts == "Empty 2, warnings {rows.size}"
 }
 
 test "a dismissed warning that Enter brought back isn't lost to the typing after it" {
   var bench = wide_form()
-  bench.answer("\r", warn_far("ERROR crate 2"))
-  bench.answer("{dismiss_keys}\r", "")
-  bench.answer("4", warn_far("ERROR crate 1"))
-  expect bench.gone() == ["ERROR crate 2"]
+  bench.exchange_slowly("\r", warn_far("ERROR crate 2"))
+  bench.exchange_slowly("{dismiss_keys}\r", "")
+  bench.exchange_slowly("4", warn_far("ERROR crate 1"))
+  expect bench.read_back().gone() == ["ERROR crate 2"]
 }
 
 test "a dismissed warning still counts after a brief one has covered it" {
   var bench = wide_form()
-  bench.answer("\r", warn_far("Too humid"))
+  bench.exchange_slowly("\r", warn_far("Too humid"))
   bench.press(dismiss_keys)
   bench.print(warn_far("Bad key!"))
   bench.wait(30ms)
-  bench.answer("", warn_far("Too humid"))
-  expect bench.gone() == ["Bad key!"]
-  bench.press(list_keys)
-  expect bench.lines()[0] == " Empty 2, warnings 1"
+  bench.exchange_slowly("", warn_far("Too humid"))
+  expect bench.read_back().gone() == ["Bad key!"]
+  expect bench.read_back().counts == "Empty 2, warnings 1"
 }
 
 test "typing over a wording on one row doesn't lose it for another" {
@@ -190,19 +181,19 @@ test "typing over a wording on one row doesn't lose it for another" {
     warn_far("ERROR crate 2", 30),
     warn_far("ERROR crate 1", 30),
   ] {
-    bench.answer("4", output)
+    bench.exchange_slowly("4", output)
   }
 
-  expect bench.gone() == ["ERROR crate 2"]
+  expect bench.read_back().gone() == ["ERROR crate 2"]
 }
 
 test "a warning that was covered for a moment isn't lost to the typing after it" {
   var bench = wide_form()
-  bench.answer("\r", warn_far("ERROR crate 2"))
+  bench.exchange_slowly("\r", warn_far("ERROR crate 2"))
   bench.press("\r")
   bench.print(warn_far("Too wet"))
   bench.wait(30ms)
-  bench.answer("", warn_far("ERROR crate 2"))
-  bench.answer("4", warn_far("ERROR crate 1"))
-  expect bench.gone() == ["ERROR crate 2", "Too wet"]
+  bench.exchange_slowly("", warn_far("ERROR crate 2"))
+  bench.exchange_slowly("4", warn_far("ERROR crate 1"))
+  expect bench.read_back().gone() == ["ERROR crate 2", "Too wet"]
 }

@@ -1,7 +1,7 @@
 import ./bench { Bench, seal_form }
 import ./grid { text_of }
 import ./helpers { at, crate_form, hide_cursor, reversed, screen_of }
-import ./keyboard { backspace, left, list_keys, right }
+import ./keyboard { backspace, left, right }
 import ./picture { Handheld }
 
 test "the view follows the cursor once it has rested" {
@@ -409,7 +409,7 @@ fn Bench.spin(edit self, edit spinner: Spinner, time: Int) {
   }
 }
 
-fn Bench.answer(edit self, edit spinner: Spinner, keys: Str, output: Str, time: Int) {
+fn Bench.spin_and_exchange(edit self, edit spinner: Spinner, keys: Str, output: Str, time: Int) {
   @press(keys)
   spinner.held.add(output)
   @spin(edit spinner, time)
@@ -427,17 +427,16 @@ fn Bench.expect_height(self, value: Str) {
 test "a spinner doesn't stop the view from following me" {
   var bench = height_form(), spinner = Spinner { away: each(15, 30) }
   bench.spin(edit spinner, 500)
-  bench.answer(edit spinner, "\t", at(29, 11), 1500)
+  bench.spin_and_exchange(edit spinner, "\t", at(29, 11), 1500)
   bench.expect_height("")
   for count in 1..=3 {
     digit = "312"[count - 1..count]
-    bench.answer(edit spinner, digit, digit, 1500)
+    bench.spin_and_exchange(edit spinner, digit, digit, 1500)
     bench.expect_height("312"[..count])
   }
 
   bench.spin(edit spinner, 500)
-  bench.press(list_keys)
-  expect bench.whole_list().has("Height: 312")
+  expect bench.read_back().lines.has("Height: 312")
   expect bench.views.all(view => not view.rows.has(42))
 }
 
@@ -470,13 +469,12 @@ test "a cursor that's in my field most of the time is followed, however I type" 
   }
 
   bench.spin(edit spinner, start)
-  bench.answer(edit spinner, "\t", at(29, 11), gap)
-  for digit in ["3", "1", "2"] { bench.answer(edit spinner, digit, digit, gap) }
+  bench.spin_and_exchange(edit spinner, "\t", at(29, 11), gap)
+  for digit in ["3", "1", "2"] { bench.spin_and_exchange(edit spinner, digit, digit, gap) }
   bench.spin(edit spinner, max(1500 - 4 * gap, 0) + period)
   bench.expect_height("312")
   bench.spin(edit spinner, 1500)
-  bench.press(list_keys)
-  expect bench.whole_list().has("Height: 312")
+  expect bench.read_back().lines.has("Height: 312")
   expect bench.views.all(view => not view.rows.has(42) and not view.columns.has(119))
 }
 
@@ -491,7 +489,7 @@ test "the view never goes to a spinner, however much of its time the cursor spen
   var bench = Bench.showing("Seal: [    ]{at(11, 70)}Syncing{at(0, 7)}")
   var spinner = Spinner { away: percent, leave: trip.leave.replace("43;3", "12;60") }
   bench.spin(edit spinner, start)
-  bench.answer(edit spinner, "\r", "", 6000)
+  bench.spin_and_exchange(edit spinner, "\r", "", 6000)
   expect bench.label() == "Seal" and bench.views.all(view => view.columns.has(7))
 }
 
@@ -523,6 +521,6 @@ test "with no key, a cursor that visits two spinners is followed after the longe
 test "the view keeps up with an arrow that's held while a spinner turns" {
   var bench = Bench.new(), spinner = Spinner { away: 30 }
   bench.exchange("\t", at(8, 3))
-  for _ in 0..60 { bench.answer(edit spinner, right, right, 33) }
+  for _ in 0..60 { bench.spin_and_exchange(edit spinner, right, right, 33) }
   expect bench.column() >= 30
 }

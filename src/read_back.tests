@@ -103,7 +103,7 @@ test "time in the list doesn't use up a warning's turn" {
   expect bench.bottom_lines(2) == [" Wet!", ""]
 }
 
-test "prompts, boxes and fields read as in the ticket's third case" {
+test "prompts, boxes and fields are each an entry, and a long value is cut with its marks" {
   var bench = reading(
     [
       "{at(2, 0)}Crate:        Lender:  Tate",
@@ -210,7 +210,7 @@ test "warnings that come while the list is open get their turns, and are listed 
     == ["WARNING: cover is→", "←1250000 EUR", "Gone: ERROR bad seal", "(end)"]
 }
 
-test "the sample form is read back as in the ticket's first case" {
+test "the sample form is read back whole, in reading order" {
   var bench = reading(sample_form())
   expect bench.lines()[0] == " Empty 2, warnings 1" and bench.listed().size == 6
   expect bench.whole_list().join("\n") == """
@@ -240,7 +240,7 @@ test "the sample form is read back as in the ticket's first case" {
     """
 }
 
-test "the sample form's list moves as in the ticket's second case, and never for its clock" {
+test "the sample form's list moves by pages and problems, and never for its clock" {
   var bench = reading(sample_form())
   (courier, warning) = ("Courier: (empty)", "WARNING: humidity 71% is→")
   expect bench.first_lines([page_down, right, right, right, right, left, end, down]) == [

@@ -7,7 +7,7 @@ import ./picture { Handheld }
 fn reading_of(row: Str) -> List<Text> {
   var bench = form_asking(row)
   bench.exchange("\t", at(11, 2 + (row.find('x') else panic("no tick"))))
-  [bench.label()] + bench.answers()
+  [bench.label()] + bench.read_back().asked_row()
 }
 
 test "a box's words may touch it" {
@@ -100,7 +100,7 @@ test "every box of a row is named by its own words, on the top line and in the r
     expect bench.label() == name
   }
 
-  expect bench.answers() == boxes.map(((_, box, name)) => "{box} {name}") + rest
+  expect bench.read_back().asked_row() == boxes.map(((_, box, name)) => "{box} {name}") + rest
 }
 
 test "a lone box takes words that end in a colon only if it begins its row" {
@@ -117,13 +117,15 @@ test "what fills the blank after a last box is more of its words" {
   row = "Damage: [ ] Wet  [ ] Dented  [x] Other: torn__"
   var bench = form_asking(row, Handheld { columns: 40, rows: 8 })
   bench.exchange("\t", at(11, 32))
-  expect bench.label() == "Other: torn / Damage" and bench.counts() == "Empty 2, warnings 0"
-  expect bench.answers() == ["[ ] Wet / Damage", "[ ] Dented / Damage", "[x] Other: torn / Damage"]
+  expect bench.label() == "Other: torn / Damage"
+    and bench.read_back().counts == "Empty 2, warnings 0"
+  expect bench.read_back().asked_row()
+    == ["[ ] Wet / Damage", "[ ] Dented / Damage", "[x] Other: torn / Damage"]
 }
 
 test "a full-width question mark asks a row's question too" {
   var bench = form_asking("Dry？ [ ] Yes  [x] Other: ____", Handheld { columns: 40, rows: 8 })
   bench.exchange("\t", at(11, 18))
-  expect bench.label() == "Other / Dry？" and bench.counts() == "Empty 3, warnings 0"
-  expect bench.answers() == ["[ ] Yes / Dry？", "[x] Other / Dry？", "Other: (empty)"]
+  expect bench.label() == "Other / Dry？" and bench.read_back().counts == "Empty 3, warnings 0"
+  expect bench.read_back().asked_row() == ["[ ] Yes / Dry？", "[x] Other / Dry？", "Other: (empty)"]
 }

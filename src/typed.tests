@@ -1,6 +1,5 @@
-import ./bench { Bench, title }
+import ./bench { Bench, Listing, title }
 import ./helpers { at }
-import ./keyboard { list_keys }
 import ./picture { Handheld }
 
 table Drawn   | empty: Str                      | indent: Int {
@@ -24,13 +23,6 @@ fn form_with(page: Str) -> Bench {
   Bench.showing(page, Handheld { columns: 90, rows: 20 }, 100, 12)
 }
 
-fn Bench.report(edit self) -> List<Text> {
-  @press(list_keys)
-  report = [copy @lines()[0].trim()] + @listed()[1..]
-  @press("\r")
-  report
-}
-
 type Pace = key_by_key | with_its_tab | in_two_visits
 
 test "what I typed is never a warning, even when the form paints it again or clears it" {
@@ -51,13 +43,16 @@ test "what I typed is never a warning, even when the form paints it again or cle
   for output in ["", "\u{1b}[m\u{1b}[2J{at(10, 0)}Help", page_with(drawn, false, value)] {
     bench.exchange("\t", output + to_seal)
     bench.wait(1s)
-    report = bench.report()
-    expect report[0].ends_with("warnings 0") and not report.any(line => line.starts_with("Gone"))
+    list = bench.read_back()
+    expect list.counts.ends_with("warnings 0")
+      and not list.lines.any(line => line.starts_with("Gone"))
   }
 
   bench.exchange("\t", page_with(drawn, false))
-  expect bench.report()
-    == ["Empty 2, warnings 0", "Damage: (empty)", "Seal: (empty)", "F10", "(end)"]
+  expect bench.read_back() == Listing {
+    counts: "Empty 2, warnings 0",
+    lines: [title, "Damage: (empty)", "Seal: (empty)", "F10"],
+  }
 }
 
 test "a warning of the form's still counts if I've typed the same words" {
@@ -65,7 +60,7 @@ test "a warning of the form's still counts if I've typed the same words" {
   bench.type_in("too wet")
   bench.exchange("\t", to_seal)
   bench.say(each(6, 11), 40, "too wet")
-  expect bench.report()[0] == "Empty 1, warnings 1"
+  expect bench.read_back().counts == "Empty 1, warnings 1"
 }
 
 test "a warning that the form prints after my typing counts" {
@@ -73,7 +68,7 @@ test "a warning that the form prints after my typing counts" {
   bench.type_in("ab")
   bench.exchange("c", "c INVALID")
   bench.exchange("\t", to_seal)
-  expect bench.report()[0].ends_with("warnings 1")
+  expect bench.read_back().counts.ends_with("warnings 1")
 }
 
 test "whatever I type is its field's value" {
@@ -82,13 +77,15 @@ test "whatever I type is its field's value" {
     each("too wet!", "lid: wet", "A  12", "dented?", "see [3] (x) a|b", "---", "old oak", "破損 2")
   var bench = form_with(page_with(each(Drawn.all), each(false, true)))
   bench.exchange("{value}\t", value + to_seal)
-  expect bench.report()
-    == ["Empty 1, warnings 0", "Damage: {value}", "Seal: (empty)", "F10", "(end)"]
+  expect bench.read_back() == Listing {
+    counts: "Empty 1, warnings 0",
+    lines: [title, "Damage: {value}", "Seal: (empty)", "F10"],
+  }
 }
 
 test "a note of mine doesn't hide a prompt with the same words" {
   var bench =
     form_with("{at(10, 0)}Lid:     Base:{page_with(:brackets, false).replace("\u{1b}[2J", "")}")
   bench.type_in("base: wet")
-  expect bench.report()[0] == "Empty 3, warnings 0"
+  expect bench.read_back().counts == "Empty 3, warnings 0"
 }
