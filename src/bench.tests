@@ -131,6 +131,33 @@ pub fn Bench.expect_message(edit self, text: Str) {
   expect @bottom_lines(pieces.size) == pieces
 }
 
+// What the bottom line has shown, and for how long at a stretch.
+pub data Stretch { line: Text, time: Duration }
+
+pub fn Bench.watch(edit self, time: Duration, edit seen: List<Stretch>) {
+  end = @now + time
+  while @now < end {
+    line = @bottom_line()
+    step = min(@relay.deadline() else end, end) - @now
+    if seen.last()?.line != line { seen.push(Stretch { line, time: 0s }) }
+    seen[seen.size - 1].time += step
+    @wait(step)
+  }
+}
+
+// Each step has the courier's keys, the form's answer, and the milliseconds until the next step.
+// Returns what the bottom line shows, and for how many milliseconds.
+pub fn Bench.play(edit self, steps: List<(Text, Text, Int)>) -> List<(Text, Int)> {
+  var seen = List<Stretch>()
+  for (keys, output, time) in steps {
+    @press(keys)
+    if not output.is_empty() { @print(output) }
+    @watch(Duration.from_ms(time), edit seen)
+  }
+
+  seen.map(stretch => (copy stretch.line, stretch.time.ms()))
+}
+
 // Returns the read-back's lines that show, without their left margin.
 pub fn Bench.listed(self) -> List<Text> {
   lines = @lines()[@relay.viewer.handheld.top_lines()..].first_items(@relay.picture().body.size)

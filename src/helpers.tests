@@ -43,6 +43,24 @@ pub fn warn(text: Str, row: Int = 41, column: Int = 40) -> Text {
   aside("{at(row, column)}\u{1b}[2K{text}")
 }
 
+// A warning of three rows, and its pieces on a handheld of 26 columns.
+pub const seal_rows: List<Text> = [
+  "WARNING: seal differs",
+  "from the list. Do not",
+  "sign for this crate",
+]
+
+pub const seal_pieces: List<Text> = [
+  " WARNING: seal differs→",
+  "←from the list. Do not→",
+  "←sign for this crate",
+]
+
+pub const unlisted = "ERROR: the seal number is not on the lender's list for this crate"
+
+// Numbers of many shapes and lengths.
+pub const values: List<Text> = ["1", "20", "3.5", "-4", "5,000", "6 500", "77", "8.25", "9", "0"]
+
 // A form for a screen of 80 by 12. Its fields start at (2, 31), (4, 31), (4, 66) and (8, 3).
 pub fn crate_form() -> Text {
   [
