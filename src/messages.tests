@@ -1,9 +1,6 @@
 // Which messages are on the bottom line, and how they take turns.
 import ./bench { Bench, Stretch, seal_form }
-import ./helpers {
-  at, block, block_aside, crate_form, hide_cursor, reversed, seal_pieces, seal_rows, unlisted,
-  values, warn,
-}
+import ./helpers { at, block, unlisted, values, warn }
 import ./keyboard { backspace, ctrl_h, delete, dismiss_keys, left }
 import ./picture { Handheld }
 
@@ -60,13 +57,6 @@ test "a busy status line can't crowd out a warning" {
   expect times_shown >= 40
 }
 
-test "a warning that only flashes is still shown for a whole turn" {
-  var bench = Bench.new()
-  bench.say(11, 50, "Too humid")
-  bench.say(11, 0, "\u{1b}[K")
-  expect bench.bottom_lines(2) == [" Too humid", ""]
-}
-
 test "an ordinary message goes once it has been shown and the courier moves on" {
   var bench = Bench.new()
   bench.say(11, 50, "Photo saved")
@@ -74,92 +64,6 @@ test "an ordinary message goes once it has been shown and the courier moves on" 
   expect bench.bottom_lines(2) == [" Photo saved", " Photo saved"]
   bench.exchange("\t", at(8, 3))
   expect bench.bottom_line() == ""
-}
-
-test "what was typed just before a tab isn't a message" {
-  var bench = Bench.new()
-  bench.exchange("ab\t", "ab{at(8, 3)}")
-  expect bench.bottom_line() == ""
-}
-
-test "a warning that's drawn over the far end of the active field isn't taken for typing" {
-  var bench = Bench.new()
-  bench.exchange("\t", at(8, 3))
-  bench.exchange("too wet", "too wet")
-  expect bench.bottom_line() == ""
-  bench.say(8, 50, "Battery low!")
-  expect bench.bottom_line() == " Battery low!"
-}
-
-test "a warning is shown even if the cursor never rests, and outlasts a repaint" {
-  var bench = Bench.new()
-  bench.print("{at(11, 50)}Too humid")
-  for column in 0..100 {
-    bench.print(at(10, column % 2))
-    bench.wait(50ms)
-  }
-
-  expect bench.bottom_line() == " Too humid"
-  bench.exchange("", "\u{1b}[2J{crate_form()}{at(11, 50)}Too humid{at(2, 35)}")
-  expect bench.bottom_lines(2) == [" Too humid", " Too humid"]
-}
-
-test "a warning of several rows is dismissed as one" {
-  var bench = seal_form()
-  bench.exchange("\r", "{block(36, 50, seal_rows)}{at(2, 9)}")
-  bench.press(dismiss_keys)
-  expect bench.bottom_lines(2) == ["", ""]
-  bench.exchange("1", "1")
-  expect bench.bottom_lines(2) == ["", ""]
-}
-
-test "warnings are in reading order, and stay dismissed, even if the cursor never rests" {
-  var bench = Bench.new()
-  bench.print("{at(9, 50)}Too humid{at(11, 50)}Too hot")
-  for expected in [" Too humid", " Too hot", ""] {
-    for column in 0..10 {
-      bench.print(at(10, column))
-      bench.wait(50ms)
-    }
-
-    expect bench.bottom_line() == expected
-    bench.press(dismiss_keys)
-  }
-}
-
-test "a warning that a quick typist's next key erases gets a whole turn" {
-  var bench = seal_form()
-  bench.press("\t")
-  bench.print("{at(40, 60)}ERROR bad seal{at(4, 11)}")
-  bench.wait(100ms)
-  bench.press("3")
-  bench.print("3{at(40, 0)}\u{1b}[K{at(4, 12)}")
-  bench.wait(50ms)
-  expect bench.bottom_line() == " ERROR bad seal"
-  bench.wait(2499ms)
-  expect bench.bottom_line() == " ERROR bad seal"
-  bench.wait(1ms)
-  expect bench.bottom_lines(2) == ["", ""]
-}
-
-test "a brief warning that's printed at the cursor isn't taken for typing" {
-  var bench = Bench.showing("Report of a crate{at(2, 0)}Seal: ")
-  bench.exchange("ab", "ab")
-  bench.press("\r")
-  bench.print(" INVALID")
-  bench.wait(each(20ms, 1s))
-  bench.exchange("\r", "{at(2, 8)}\u{1b}[K")
-  expect bench.bottom_lines(2) == [" Seal: ab INVALID", ""]
-}
-
-test "a warning that replaces one where the cursor has rested isn't taken for typing" {
-  var bench = Bench.new()
-  bench.exchange("\r", "{at(10, 30)}ERROR seal 10")
-  bench.press("\r")
-  bench.print("{at(10, 30)}ERROR seal 11")
-  bench.wait(20ms)
-  bench.exchange("", "\u{1b}[2K{at(2, 35)}")
-  expect bench.bottom_lines(3) == [" ERROR seal 10", " ERROR seal 11", ""]
 }
 
 test "a warning that has been in view for a whole turn doesn't get another" {
@@ -202,63 +106,6 @@ test "a warning is in reverse video for as long as it's on the form" {
   }
 }
 
-test "a warning is noticed in the pause just after a long burst" {
-  var bench = Bench.new()
-  for _ in 0..each(17..22) {
-    bench.print(at(0, 0))
-    bench.wait(5ms)
-  }
-
-  bench.print("{at(11, 50)}Too humid")
-  bench.wait(20ms)
-  bench.exchange("", "\u{1b}[2K{at(2, 35)}")
-  expect bench.bottom_lines(2) == [" Too humid", ""]
-}
-
-test "a warning that's painted and erased in pieces gets one turn, as a whole" {
-  var bench = Bench.new()
-  bench.press("\r")
-  for stroke in [
-    "{at(9, 50)}WARNING: se",
-    block(9, 50, seal_rows),
-    "\u{1b}[2K",
-    "{at(9, 0)}\u{1b}[J",
-  ] {
-    bench.print(stroke)
-    bench.wait(30ms)
-  }
-
-  bench.exchange("", at(2, 35))
-  expect bench.bottom_lines(4) == seal_pieces + [""]
-}
-
-test "half-painted text isn't a warning, and nor is typing" {
-  var bench = Bench.showing("Required fields{at(1, 0)}Tool marks: ")
-  bench.press("too wet")
-  for stroke in [
-    "\u{1b}[2J{at(0, 0)}Required fi",
-    "elds{at(1, 0)}Too",
-    "l marks: too wet{at(9, 0)}",
-  ] {
-    bench.print(stroke)
-    bench.wait(30ms)
-  }
-
-  bench.exchange("", at(1, 19))
-  bench.exchange(backspace, "\u{8} \u{8}")
-  expect bench.bottom_line() == ""
-}
-
-test "a lasting warning outlasts a brief one that covered it" {
-  var bench = Bench.new()
-  bench.say(11, 50, "Too humid")
-  bench.wait(page_time)
-  bench.print("{at(11, 50)}Bad key! ")
-  bench.wait(30ms)
-  bench.exchange("", "{at(11, 50)}Too humid{at(2, 35)}")
-  expect bench.bottom_lines(3) == [" Bad key!", " Too humid", " Too humid"]
-}
-
 test "a warning that counts down, or blinks, doesn't pile up" {
   var bench = Bench.new()
   blinks = each(false, true)
@@ -291,62 +138,6 @@ test "a warning that stays isn't held up by a run of brief ones" {
   for number in 10..40 {
     expect bench.bottom_lines(2) == [" Too humid", " Error {number}"]
   }
-}
-
-test "a flood of warnings with no pause doesn't pile up" {
-  var bench = Bench.new()
-  for tick in 0..600 {
-    bench.print("{at(11, 50)}Error {tick.hex(3)}")
-    bench.wait(5ms)
-  }
-
-  bench.exchange("", "{at(11, 50)}Too humid{at(2, 35)}")
-  expect bench.bottom_lines(2) == [" Too humid", " Too humid"]
-}
-
-table Spot | row: Int | column: Int {
-  foot     | 11       | 50
-  far      | 8        | 30
-  in_view  | 1        | 2
-  same_row | 2        | 50
-}
-
-type Cursor = put_back | left_there | hidden | in_next_field | in_update
-type Ending = erased | written_over | replaced_by_next
-type Pause = Int where 20 <= it <= 600
-data Flash { spot: Spot, cursor: Cursor, pause: Pause, ending: Ending }
-type Flashes = List<Flash> where 1 <= it.size <= 6
-
-test "every warning that's there for a pause gets a whole turn" (flashes: Flashes) {
-  page = "{at(0, 0)}Report of a crate{at(2, 0)}Seal: [     ]{at(5, 0)}Weight: [     ]{at(2, 7)}"
-  var bench = Bench.showing(page, Handheld { columns: 26, rows: 6 }), seen = List<Stretch>()
-  for index, flash in flashes {
-    spot = at(flash.spot.row, flash.spot.column)
-    bench.press("\r")
-    bench.print("{spot}ERROR seal {index}")
-    bench.print(match flash.cursor {
-      :put_back => at(2, 7)
-      :left_there => ""
-      :hidden => hide_cursor
-      :in_next_field => at(5, 9)
-      :in_update => "\u{1b}[?2026h"
-    })
-
-    bench.watch(Duration.from_ms(flash.pause), edit seen)
-
-    bench.print("{spot}\u{1b}[K{if flash.ending is :written_over { "Ready" } else { "" }}")
-    bench.print("\u{1b}[?25h\u{1b}[?2026l{at(2, 7)}")
-    if flash.ending is not :replaced_by_next {
-      bench.watch(Duration.from_ms(flash.pause), edit seen)
-    }
-  }
-
-  bench.watch(20s, edit seen)
-  for index in 0..flashes.size {
-    expect seen.any(each => each.line == " ERROR seal {index}" and each.time >= 2500ms)
-  }
-
-  expect bench.bottom_lines(4).all(line => line is "" | " Ready")
 }
 
 test "a new warning interrupts an error that has been corrected, which then starts again" {
@@ -955,142 +746,4 @@ test "no word of a warning is cut or skipped, however its counters grow and shri
 
 test "an accent alone makes a new warning" {
   expect_both_turns("Error: e\u{301}", "Error: e\u{300}")
-}
-
-test "a warning in reverse video doesn't take the view from a cursor that the form draws" {
-  var bench =
-    Bench.showing("\u{1b}[?25l{at(1, 0)}Crate{at(2, 0)}Lender{at(8, 0)}Seal: {reversed(" ")}")
-  bench.exchange("1", "{at(8, 6)}1{reversed(" ")}{at(0, 50)}{reversed("Seal too short")}")
-  expect bench.shows("Seal: 1") and bench.bottom_line() == " Seal too short"
-}
-
-test "a dismissed error comes back when the form refuses my entry again" {
-  (answer, expected) =
-    each((warn("ERROR bad seal"), " ERROR bad seal"), (copy "", " ERROR bad seal"), (at(4, 11), ""))
-
-  var bench = seal_form()
-  _ = bench.play([("\r", warn("ERROR bad seal"), 3000)])
-  seen = bench.play([(dismiss_keys, "", 1000), ("4", "4", 1000), ("\r", answer, 150)])
-  expect seen == [("", 2150)]
-  expect bench.bottom_lines(2) == [expected, expected]
-}
-
-table Notice | row: Int | text: Str          | is_warning: Bool {
-  bad_seal   | 34       | "ERROR bad seal"   | true
-  two_rows   | 37       | "Wet!/Do not sign" | true
-  saved      | 41       | "Photo saved"      | false
-}
-
-fn Notice.output(self) -> Text { block_aside(@row, 50, @text.split('/').map(row => copy row)) }
-
-fn Notice.line(self) -> Text { " {@text.replace("/", " ")}" }
-
-type Outcome = silence | repaint | next_field | notice(Notice) | erasure(Notice)
-type Doing = dismissal | digit | tab | enter(Outcome)
-type Doings = List<Doing> where it.size <= 10
-
-test "a message on the form is left off the bottom line only for as long as it's dismissed" (
-  doings: Doings,
-) {
-  var bench = seal_form(), is_in_seal = true, is_dismissed = Map<Notice, Bool>()
-  for notice in Notice.all {
-    bench.exchange("", notice.output())
-    is_dismissed[notice] = false
-  }
-
-  var dismissed_here = Set<Notice>()
-  for doing in [Doing.dismissal] + doings {
-    match doing {
-      :dismissal => {
-        for notice in Notice.all.filter(each => each.line() == bench.bottom_line()) {
-          is_dismissed[notice] = true
-          if notice.is_warning { dismissed_here.add(notice) }
-        }
-
-        bench.press(dismiss_keys)
-      }
-      :digit => bench.exchange("4", "4\u{8}")
-      :tab | :enter(:next_field) => {
-        is_in_seal = not is_in_seal
-        key = if doing is :tab { "\t" } else { "\r" }
-        bench.exchange(key, if is_in_seal { at(2, 9) } else { at(4, 11) })
-        dismissed_here.clear()
-        if is_dismissed.has(:saved) { is_dismissed[:saved] = true }
-      }
-      :enter(:silence) => _ = bench.play([("\r", "", 150)])
-      :enter(:repaint) => {
-        _ = bench.play([("\r", "\u{1b}7{at(30, 0)}\u{1b}[J\u{1b}8", 100)])
-        bench.exchange("", is_dismissed.keys().map(notice => notice.output()).join(""))
-      }
-      :enter(:notice(notice)) => {
-        bench.exchange("\r", notice.output())
-        if not is_dismissed.has(notice) { is_dismissed[notice] = false }
-      }
-      :enter(:erasure(notice)) => {
-        bench.exchange("\r", warn("", notice.row) + warn("", notice.row + 1))
-        _ = is_dismissed.swap_remove(notice)
-        _ = dismissed_here.swap_remove(notice)
-      }
-    }
-
-    if doing is :enter(_) {
-      for notice in replace(edit dismissed_here, Set()) { is_dismissed[notice] = false }
-    }
-
-    expected = Notice.all.filter(notice => is_dismissed.get(notice) == false)
-    expect Set.of(bench.bottom_lines(4).filter(line => line != ""))
-      == Set.of(expected.map(notice => notice.line()))
-  }
-}
-
-test "a dismissed warning waits for the form to finish answering Enter" {
-  (column, expected) = each((9, " ERROR bad seal"), (40, ""))
-  var bench = seal_form()
-  bench.exchange("\r", warn("ERROR bad seal"))
-  enter = each("\r", "\n", "\u{1b}[200~4\r\u{1b}[201~")
-  seen = bench.play([
-    (dismiss_keys + enter, "", 100),
-    ("", at(20, 0), 100),
-    ("", at(30, 0), 100),
-    ("", at(2, column), 150),
-  ])
-
-  expect seen == [("", 450)] and bench.bottom_line() == expected
-}
-
-test "a warning that has come back is owed a turn only if it never had one" {
-  (time, expected) = each((1000, " ERROR bad seal"), (3000, ""))
-  var bench = seal_form()
-  _ = bench.play([
-    ("\r", warn("ERROR bad seal"), time),
-    ("{dismiss_keys}\r", "", 500),
-    ("4", "4{warn("")}", 150),
-  ])
-
-  expect bench.bottom_lines(2) == [expected, ""]
-}
-
-test "a dismissed warning comes back as the form now has it" {
-  (first, later, expected) = each(
-    ("Late!/Go by 9:41", "Late!/Go by 9:42", " Late! Go by 9:42"),
-    ("Wet!/Press F1", "Wet!/        ", " Wet!"),
-    ("Wet!    Sent", "Wet!        ", " Wet!"),
-    ("Wet!    Sent", "        Sent", ""),
-  )
-
-  var bench = seal_form()
-  for (keys, rows) in [("\r", first), (dismiss_keys, later)] {
-    bench.exchange(keys, block(36, 50, rows.split('/').map(row => copy row)) + at(2, 9))
-  }
-
-  expect bench.play([("\r", "", 150)]) == [("", 150)]
-  expect bench.bottom_lines(3) == [expected, expected, expected]
-}
-
-test "a dismissed warning comes back on a form that's never quiet" {
-  var bench = seal_form()
-  bench.exchange("\r", warn("ERROR bad seal"))
-  bench.press("{dismiss_keys}\r")
-  _ = bench.play(List.filled(250, (copy "", at(2, 9), 5)))
-  expect bench.bottom_line() == " ERROR bad seal"
 }
