@@ -1,9 +1,12 @@
 // Telling the insertion point from a cursor that's only passing through. A repaint moves the cursor
 // all over the screen, so it's only believed once it has come to rest.
+part pacer_spec
+
 import ./echo { Key, Move, shows }
 import ./field { field_at }
 import ./grid { Grid, Point, Span, text_of }
 import ./pen { Pen }
+import ./rests { Rest, Rests, Sighting }
 import ./symbols { may_be_spinner }
 
 // The screen is looked at when output pauses, and now and then if it never does.
@@ -19,10 +22,6 @@ const stall_time = 1s
 // A cursor that has stayed put for this long is believed whatever the signs, or a form that's never
 // quiet, or never ends its update, would hide the insertion point for good.
 const longest_doubt = 5s
-
-// A cursor is in a place most of the time if it's away for less than this. Any nearer to half, and
-// the view could swing between two places.
-const most_percent_away = 45
 
 // How long after a key the form may still be answering it.
 pub const answer_time = 1s
@@ -48,52 +47,11 @@ pub type Verdict = wait | refresh | step(Size) | settle
 // Output that hasn't been looked at in a pause. `first` is when it first came after the last look.
 data Burst { first: MonotonicTime?, last: MonotonicTime }
 
-// Where the cursor has been kept since `since`. The echo of typing carries a rest along.
-data Rest {
-  cursor: Point?,
-  since: MonotonicTime,
-  quiet_since: MonotonicTime,
-  cause: Cause,
-  text_count: Int = 0,  // The most that the screen has had during a repaint with no cursor.
-  away: Duration = 0s,  // How much of that time the cursor has spent elsewhere.
-  spinner: Text = "",   // What was beside it at the last look, if that may be a spinner.
-}
-
-// A rest that the cursor left at `since`, and may come back to.
-data Absence { rest: Rest, since: MonotonicTime }
-
-// Whether the cursor has still been there most of the time.
-fn Absence.is_brief(self, now: MonotonicTime) -> Bool {
-  @rest.since < @since <= now < @since + stall_time
-    and (@rest.away + (now - @since)) * 100 < (now - @rest.since) * most_percent_away
-}
-
 fn Look.spinner(self) -> Text {
   cursor = @cursor else return ""
   beside = @form.rows[cursor.row][..=cursor.column].last_items(2)
   text_of(beside.filter(cell => may_be_spinner(cell.char)))
 }
-
-// Whether the cursor has come back to a rest only to turn a spinner.
-fn Look.has_spun_since(self, rest: Rest) -> Bool {
-  @cursor == rest.cursor
-    and rest.spinner != ""
-    and @spinner() is not ""
-    and @spinner() != rest.spinner
-}
-
-// A hidden cursor must be on the move while a repaint is still adding text. Returns how much there
-// is.
-fn Look.text_painted_since(self, rest: Rest) -> Int? {
-  claim if @cursor is not none { result is none }
-
-  :repainting(count) = @hidden_activity else return none
-  if @cursor is none and count > rest.text_count { count } else { none }
-}
-
-// Why the cursor is there. `keys` means that it's just where that many would take it, though
-// there's no echo to see, as with an arrow.
-type Cause = unknown | echo | keys(Size)
 
 // The latest keys that the form hasn't been seen to echo.
 data Typing { at: MonotonicTime, keys: List<Key> = [], is_answered: Bool = false }
@@ -103,55 +61,21 @@ pub type Pacer {
   typing: Typing,
   pub readonly pen: Pen = Pen.new(),
   burst: Burst? = none,
-  rest: Rest? = none,
-  absences: List<Absence> = [],
+  rests: Rests = Rests.new(),
   frozen_since: MonotonicTime? = none,
   next_look: MonotonicTime? = none,
 }
   // A cursor that's resting is looked at again by the time that it has to be believed.
-  claim if @rest is some(rest) {
+  claim if @rests.latest is some(rest) {
     rest.since <= rest.quiet_since and @next_look is some(time) and time <= rest.since + @patience()
   }
-
-// How long a cursor may stay in one place before it has to be believed.
-pub spec fn Pacer.patience(self) -> Duration { max(5s, @settle_time) }
-
-// When the form last printed something, or none if the screen has settled since.
-pub spec fn Pacer.last_output(self) -> MonotonicTime? {
-  burst = @burst else return @rest?.quiet_since
-  max(burst.last, @rest?.quiet_since else burst.last)
-}
-
-// Whether the cursor is still to be looked at, or its rest is being timed.
-pub spec fn Pacer.is_watching(self, cursor: Point?) -> Bool {
-  @burst is not none or (@rest is some(rest) and rest.cursor == cursor)
-}
-
-// Whether the cursor is where it was, or has moved only as an echo or in step with the keys.
-spec fn Pacer.is_kept_at(self, rest: Rest, look: Look, now: MonotonicTime) -> Bool {
-  look.cursor == rest.cursor
-    or @echo(rest.cursor, look, now) is not none
-    or (rest.cause is :keys(_) and @is_where_keys_lead(look, now))
-}
-
-// Whether a cursor that comes back now has been away for less than half of its rest, and for less
-// than a second this time.
-spec fn Absence.is_under_half(self, now: MonotonicTime) -> Bool {
-  gone = now - @since
-  gone < 1s and (@rest.away + gone) * 2 < now - @rest.since
-}
-
-// Whether a key has been pressed, and there's no sign of a repaint that has stalled.
-spec fn Pacer.is_plain_answer(self, look: Look) -> Bool {
-  not @typing.is_answered and look.cursor is not none and not look.is_updating and not look.is_wiped
-}
 
 pub fn Pacer.new(settle_time: Duration, now: MonotonicTime) -> Pacer {
   Pacer { settle_time, typing: Typing { at: now } }
 }
 
 pub fn Pacer.note_output(edit self, output: [u8], now: MonotonicTime) {
-  claim @burst?.last == now and @rest == old @rest and @typing == old @typing
+  claim @burst?.last == now and @rests == old @rests and @typing == old @typing
 
   // Output that never pauses can't put the next look off.
   claim @deadline() is some(time) and time <= ((old @burst)?.first else now) + 100ms
@@ -166,16 +90,13 @@ pub fn Pacer.note_output(edit self, output: [u8], now: MonotonicTime) {
 pub fn Pacer.note_keys(edit self, keys: [Key], now: MonotonicTime) {
   claim not @typing.is_answered and @last_output() == (old self).last_output()
   claim @burst == old @burst
-    and @rest?.since == (old @rest)?.since
-    and @rest?.cursor == (old @rest)?.cursor
+    and @rests.latest?.since == (old @rests.latest)?.since
+    and @rests.latest?.cursor == (old @rests.latest)?.cursor
 
   is_new_arrow = keys is [:left | :right] and keys.last() != @typing.keys.last()
   if keys.is_empty() or is_new_arrow or now - @typing.at >= answer_time {
     @typing.keys.clear()
-    if edit @rest is some(rest) and rest.cause is :keys(_) { rest.cause = :unknown }
-    for edit absence in @absences {
-      if absence.rest.cause is :keys(_) { absence.rest.cause = :unknown }
-    }
+    @rests.forget_keys()
   }
 
   @typing.keys.extend(keys)
@@ -195,7 +116,7 @@ pub fn Pacer.deadline(self) -> MonotonicTime? {
 pub fn Pacer.is_in_burst(self) -> Bool { @burst is not none }
 
 // Whether the form has printed nothing since the screen last settled.
-pub fn Pacer.has_settled(self) -> Bool { @rest is none and @burst?.first is none }
+pub fn Pacer.has_settled(self) -> Bool { @rests.latest is none and @burst?.first is none }
 
 pub fn Pacer.is_output_paused(self, now: MonotonicTime) -> Bool {
   burst = @burst else return true
@@ -205,8 +126,12 @@ pub fn Pacer.is_output_paused(self, now: MonotonicTime) -> Bool {
 pub fn Pacer.judge(edit self, look: Look, now: MonotonicTime) -> Verdict {
   // The cursor is followed only after it has rested, or as far as keys have been echoed.
   claim if result is :settle {
-    now >= (old self).rest_after(look, now).since + old @settle_time
+    any since: MonotonicTime {
+      (old self).rests_since(since, look, now) and now >= since + old @settle_time
+    }
   }
+
+  claim if @rests.latest is some(rest) { (old self).rests_since(rest.since, look, now) }
 
   claim if result is :step(column) {
     look.cursor?.column == column and (old self).echo(look.insertion_point, look, now) is not none
@@ -222,8 +147,8 @@ pub fn Pacer.judge(edit self, look: Look, now: MonotonicTime) -> Verdict {
       and now < burst.last + old @settle_time
       and look.cursor is some(cursor)
       and cursor.row != look.insertion_point?.row
-      and cursor.row != (old @rest)?.cursor?.row {
-    result is :wait | :refresh or any absence in old @absences {
+      and cursor.row != (old @rests.latest)?.cursor?.row {
+    result is :wait | :refresh or any absence in old @rests.absences {
       absence.rest.cursor?.row == cursor.row and absence.is_under_half(burst.last)
     }
   }
@@ -235,10 +160,11 @@ pub fn Pacer.judge(edit self, look: Look, now: MonotonicTime) -> Verdict {
     result is :settle or (now < last + wait and @next_look is some(time) and time <= last + wait)
   }
 
-  claim if old @rest is some(rest)
+  claim if old @rests.latest is some(rest)
       and rest.cursor == look.cursor
-      and look.text_painted_since(rest) is none {
-    result is :settle or (now < rest.since + (old self).patience() and @rest?.since == rest.since)
+      and not look.has_painted_since(rest) {
+    result is :settle
+      or (now < rest.since + (old self).patience() and @rests.latest?.since == rest.since)
   }
 
   // Until then it isn't forgotten, and the wait doesn't start again.
@@ -253,10 +179,10 @@ pub fn Pacer.judge(edit self, look: Look, now: MonotonicTime) -> Verdict {
     result is :step(_) | :settle
   }
 
-  rest = Rest { ..@rest_after(look, now), spinner: look.spinner() }
   step = @echo(look.insertion_point, look, now)
-  echoed = step else @echo(@rest_before(look, now)?.cursor, look, now)
-  @absences = @absences_after(look, now)
+  sighting = @sighting(look, step is not none, now)
+  rest = @rests.current(sighting)
+  echoed = step else @echo(@rests.origin(sighting)?.cursor, look, now)
   if echoed is some(count) {
     @typing.keys.remove_range(0, count)
     @pen.lift()
@@ -287,11 +213,10 @@ pub fn Pacer.judge(edit self, look: Look, now: MonotonicTime) -> Verdict {
     if rest.cause is :keys(count) { @typing.keys.remove_range(0, count) }
     @pen.lift()
     @typing.is_answered = true
-    @rest = none
-    @absences.clear()
+    @rests = Rests.new()
     @next_look = none
   } else {
-    @rest = rest
+    @rests.note(sighting)
     @next_look = if @frozen_since is some(since) and not look.is_updating {
       min(settles_at, since + longest_freeze)
     } else {
@@ -302,77 +227,29 @@ pub fn Pacer.judge(edit self, look: Look, now: MonotonicTime) -> Verdict {
   verdict
 }
 
-fn Pacer.rest_after(self, look: Look, now: MonotonicTime) -> Rest {
-  // A move starts the wait again, unless it's an echo, has kept in step with the keys, or comes
-  // back to where the cursor has been most of the time.
-  claim result.since == (@burst?.last else now)
-    or (@rest is some(earlier)
-      and result.since == earlier.since
-      and @is_kept_at(earlier, look, now))
-    or any absence in @absences {
-      result.since == absence.rest.since
-        and @is_kept_at(absence.rest, look, now)
-        and absence.is_under_half(@burst?.last else now)
-    }
-
-  last_output = @burst?.last else now
-  earlier = @rest_before(look, now)
-  is_echo = @echo(earlier?.cursor, look, now) is not none
-  cause: Cause = if is_echo or @echo(look.insertion_point, look, now) is not none {
-    :echo
-  } else if @is_where_keys_lead(look, now) {
-    :keys(@typing.keys.size)
-  } else {
-    :unknown
+// `is_echo` means that the cursor's move from the insertion point is one.
+fn Pacer.sighting(self, look: Look, is_echo: Bool, now: MonotonicTime) -> Sighting {
+  keys_lead_here = @is_where_keys_lead(look, now)
+  Sighting {
+    cursor: look.cursor,
+    time: @burst?.last else now,
+    is_after_output: @burst is not none,
+    cause: if is_echo {
+      :echo
+    } else if keys_lead_here {
+      :keys(@typing.keys.size)
+    } else {
+      :unknown
+    },
+    keys_lead_here,
+    echoed_from: @rests.places().filter(place => @echo(place, look, now) is not none),
+    spinner: look.spinner(),
+    text_count: if look.cursor is none and look.hidden_activity is :repainting(count) {
+      count
+    } else {
+      none
+    },
   }
-
-  fresh = Rest { cursor: look.cursor, since: last_output, quiet_since: last_output, cause }
-  rest = earlier else return fresh
-  if @burst is not none and look.text_painted_since(rest) is some(text_count) {
-    return Rest { ..fresh, text_count }
-  }
-
-  if look.cursor != rest.cursor {
-    is_carried = is_echo or (rest.cause, cause) is (:keys(_), :keys(_))
-    return if is_carried { Rest { ..rest, cursor: look.cursor, cause } } else { fresh }
-  }
-
-  Rest {
-    ..rest,
-    quiet_since: if @burst is none { rest.quiet_since } else { max(rest.quiet_since, last_output) },
-    cause: if cause is :unknown { rest.cause } else { cause },
-  }
-}
-
-// Returns the rest that the cursor has come back to, or else the one at the last look.
-fn Pacer.rest_before(self, look: Look, now: MonotonicTime) -> Rest? {
-  latest = try @rest
-  if @continues(latest, look, now) { return latest }
-
-  last_output = @burst?.last else now
-  absence = @absences.first_where(
-    each => each.is_brief(last_output)
-      and @continues(each.rest, look, now)
-      and not look.has_spun_since(each.rest)
-  ) else return latest
-
-  away = absence.rest.away + (last_output - absence.since)
-  Rest { ..absence.rest, quiet_since: last_output, away }
-}
-
-fn Pacer.absences_after(self, look: Look, now: MonotonicTime) -> List<Absence> {
-  last_output = @burst?.last else now
-  var absences = copy @absences
-  if @rest is some(rest) { absences.push(Absence { rest, since: last_output }) }
-  absences.retain(each => each.is_brief(last_output) and not @continues(each.rest, look, now))
-  absences
-}
-
-// Whether the cursor is at a rest, or typing has carried it on from there.
-fn Pacer.continues(self, rest: Rest, look: Look, now: MonotonicTime) -> Bool {
-  look.cursor == rest.cursor
-    or @echo(rest.cursor, look, now) is not none
-    or (rest.cause is :keys(_) and @is_where_keys_lead(look, now))
 }
 
 fn Pacer.may_answer(self, look: Look, now: MonotonicTime) -> Bool {
@@ -432,15 +309,10 @@ fn Pacer.echo(self, from: Point?, look: Look, now: MonotonicTime) -> Size? {
     now: look.form.rows[start.row],
     field: if is_accepted { look.field } else { field_at(was, start.column) },
     run: @pen.run,
-    is_from_typing: is_accepted or @has_typed_to(start),
+    is_from_typing: is_accepted or @rests.has_typed_to(start),
   }
 
   move.keys_echoed(@typing.keys)
-}
-
-fn Pacer.has_typed_to(self, point: Point) -> Bool {
-  (@rest is some(rest) and rest.cursor == point and rest.cause is :echo)
-    or @absences.any(each => each.rest.cursor == point and each.rest.cause is :echo)
 }
 
 fn Pacer.settles_at(self, rest: Rest, look: Look) -> MonotonicTime {
