@@ -117,7 +117,7 @@ fn Drawn.at(sheet: Sheet, kind: Kind, span: Span) -> Drawn? {
   is_closed_on_row = sheet.point(span.start).row == sheet.point(span.end - 1).row
   point = sheet.point(if is_closed_on_row { inside.start } else { span.start })
   found = Field.at(sheet.form, point)
-  if found.words is not none and kind is not :box { return none }
+  if found.kind is :tick_box(_) and kind is not :box { return none }
 
   // In "Lid:   Base ____", the top line takes Base for Lid's value, which would hide two empty
   // fields.

@@ -11,14 +11,18 @@ import ./tick_box {
   TickBox, are_words_of, is_box_at, last_box_prompt, tick_box_at, without_tick_boxes,
 }
 
+pub type FieldKind =
+  | ordinary               // This includes a tick box with no words of its own.
+  | tick_box(words: Span)  // Its words are to its right.
+  | choice                 // It's the one that's highlighted, in a row of choices.
+
 pub data Field {
   row: Size,
   columns: Span,
   label: List<Cell>,     // This is empty if no label was found.
   sources: List<Label>,  // The text on the form that the label was put together from.
   label_start: Point,
-  words: Span? = none,      // The words to the right of a tick box.
-  is_choice: Bool = false,  // It's the one that's highlighted, in a row of choices.
+  kind: FieldKind = :ordinary,
 }
 
 pub fn Field.at(form: Grid, cursor: Point) -> Field {
@@ -27,7 +31,7 @@ pub fn Field.at(form: Grid, cursor: Point) -> Field {
   claim every source in result.sources { source.is_copied_from(form) }
 
   // A tick box's label begins with its own words.
-  claim if result.words is some(words) {
+  claim if result.kind is :tick_box(words) {
     is_box_at(form.rows[cursor.row], result.columns.start)
       and result.columns.end == result.columns.start + 3
       and are_words_of(form.rows[cursor.row], result.columns, words)
@@ -38,7 +42,7 @@ pub fn Field.at(form: Grid, cursor: Point) -> Field {
   }
 
   // A highlighted choice is labelled by the text that begins its row.
-  claim if result.is_choice {
+  claim if result.kind is :choice {
     form.rows[cursor.row][result.columns.start].style.reverse
       and result.sources is [prompt]
       and prompt.start.row == cursor.row
@@ -47,7 +51,7 @@ pub fn Field.at(form: Grid, cursor: Point) -> Field {
   }
 
   // Any other label is over its field, or to the left of it with none of its first words missing.
-  claim if result.words is none and not result.is_choice {
+  claim if result.kind is :ordinary {
     every source in result.sources {
       if source.start.row == cursor.row {
         source.end() <= result.columns.start and not source.follows_word(form.rows[cursor.row])
@@ -59,7 +63,7 @@ pub fn Field.at(form: Grid, cursor: Point) -> Field {
 
   // No word lies between a label and its field. A word on the left is passed over only for a prompt
   // directly above, and never if its own colon leads to the field.
-  claim if result.words is none and not result.is_choice {
+  claim if result.kind is :ordinary {
     every at in 0..result.columns.start {
       if is_plain_letter(form.rows[cursor.row], at) {
         result.sources.first() is some(first)
@@ -125,7 +129,7 @@ fn Field.of_box(form: Grid, row: Size, box: TickBox) -> Field {
     label: joined(labels),
     sources: labels,
     label_start: question?.start else Point { row, column: box.columns.start },
-    words: box.words,
+    kind: :tick_box(box.words),
   }
 }
 
@@ -137,7 +141,7 @@ fn Field.of_choice(row: [Cell], cursor: Point, choices: Choices) -> Field {
     label: prompt.text,
     sources: [prompt],
     label_start: prompt.start,
-    is_choice: true,
+    kind: :choice,
   }.stretched_to(cursor.column + 1)
 }
 
@@ -164,12 +168,7 @@ pub fn Field.after_move(self, before: Grid, form: Grid, cursor: Point) -> Field 
 
   found = Field.at(form, cursor)
   is_still_inside = cursor.row == @row
-    and found.words is none
-    and (if found.is_choice {
-      @has_filled_up(before, form, found)
-    } else {
-      @columns.start < found.columns.start
-    })
+    and @may_include(before, form, found)
     and cursor.column <= @columns.end
     and not @label.is_empty()
     and @sources.all(source => source.is_on(form))
@@ -178,10 +177,19 @@ pub fn Field.after_move(self, before: Grid, form: Grid, cursor: Point) -> Field 
   if is_still_inside { @stretched_to(found.columns.end) } else { found }
 }
 
+// Whether a field that has been found on its row may only be what has been typed in it.
+fn Field.may_include(self, before: Grid, form: Grid, found: Field) -> Bool {
+  match found.kind {
+    :ordinary => @columns.start < found.columns.start
+    :tick_box(_) => false
+    :choice => @has_filled_up(before, form, found)
+  }
+}
+
 // Whether it's a reversed field that has only come to look like a choice by losing its padding.
 fn Field.has_filled_up(self, before: Grid, form: Grid, found: Field) -> Bool {
   was = before.rows[@row]
-  not @is_choice
+  @kind is not :choice
     and @columns.start == found.columns.start
     and was[@columns.start].style.reverse
     and was[@columns.end..] == form.rows[@row][@columns.end..]

@@ -158,9 +158,9 @@ fn wishes(form: Grid, room: Room, focus: Focus) -> (List<Span>, List<Span>) {
     form.rows[point.row][..end].find_last_where(cell => cell.is_text() and cell.char != ']')
   value_end = if last_text is some(column) { max(column + 1, near_end) } else { near_end }
 
-  with_words: List<Span> = match field.words {
-    some(words) => [Span { ..words, start: label_start }, Span { ..words, start }]
-    none => []
+  with_words: List<Span> = match field.kind {
+    :tick_box(words) => [Span { ..words, start: label_start }, Span { ..words, start }]
+    :ordinary | :choice => []
   }
 
   columns = with_words + [
