@@ -1,9 +1,10 @@
 // Following each of the form's messages from one screen to the next, until it's erased.
 import unicode
+import ./gather { gather, new_warning_lines }
 import ./grid { Cell, Grid, Span }
 import ./news { Phrase }
 import ./posting { Numbers, Posting }
-import ./story { Story, gather, new_warning_lines }
+import ./story { Story }
 import ./view { Focus }
 import ./wrap { Wraps }
 

@@ -1,13 +1,10 @@
-// Putting phrases together as messages, and a warning together with the rows that continue it.
+// What one message says, and how it compares with another.
 import unicode
-import ./decoration { without_leaders }
-import ./grid { Grid, Span, cells_of, text_of }
-import ./news { News, Phrase }
+import ./grid { cells_of }
+import ./news { Phrase }
 import ./phrases { letters_of }
-import ./prompts { reads_as_prompt }
-import ./symbols { sign_before }
 
-// What one message says. Its phrases are in reading order, and `row` is where it begins.
+// Its phrases are in reading order, and `row` is where it begins.
 pub data Story {
   row: Size,
   phrases: List<Phrase>,
@@ -63,279 +60,15 @@ fn with_numbers_zeroed(text: Str) -> Text {
   zeroed
 }
 
-// Returns the messages on the screen, from the top down. `leads` are the phrases that may begin
-// one, and `known` are the stories found before, whose rows stay together.
-pub fn gather(
-  before: Grid,
-  after: Grid,
-  found: News,
-  leads: [Phrase],
-  known: [Story],
-) -> List<Story> {
-  var rows = List.filled(after.rows.size, List<Phrase>())
-  for phrase in found.on_screen { rows[phrase.row].push(phrase) }
-
-  var reader = Reader { before, after, found, known, rows }, stories = List<Story>()
-  for in_row in long_rows(leads) {
-    lines = lines_in(in_row.filter(phrase => not reader.taken.has(phrase)), after)
-
-    // What comes beside a warning later is another message, or it would start the warning again.
-    standing = known.filter(
-      story => story.is_warning() and in_row.any(phrase => phrase.is_warning and story.has(phrase))
-    )
-    for _, together in lines.group_by(line => owner_of(line, lines, standing, found)) {
-      if reader.take_story(together) is some(story) { stories.push(story) }
-    }
-  }
-
-  stories
-}
-
-// Returns which of the standing warnings one of a row's lines is part of. A new symbol with no
-// other message to go with came with the warning that has just changed.
-fn owner_of(line: [Phrase], lines: [List<Phrase>], standing: [Story], found: News) -> Size? {
-  if standing.find_where(story => story.shares(line)) is some(owner) { return owner }
-  if says_something(line) or not found.added.has(line[0]) { return none }
-  new_lines =
-    lines.filter(each => says_something(each) and each.any(phrase => found.added.has(phrase)))
-  if new_lines.any(each => not standing.any(story => story.shares(each))) { return none }
-  standing.find_where(story => new_lines.any(each => story.shares(each)))
-}
-
-fn says_something(phrases: [Phrase]) -> Bool {
+pub fn says_something(phrases: [Phrase]) -> Bool {
   phrases.any(phrase => phrase.is_warning or phrase.has_words())
 }
 
-fn Story.shares(self, line: [Phrase]) -> Bool { line.any(phrase => @has(phrase)) }
-
-// Splits phrases by their rows, other than where one wraps on to the next.
-fn long_rows(phrases: [Phrase]) -> List<[Phrase]> {
-  var rows = List<[Phrase]>(), start = 0
-  for at, phrase in phrases {
-    if phrases.get(at + 1)?.row == phrase.last_row() { continue }
-    rows.push(phrases[start..at + 1])
-    start = at + 1
-  }
-
-  rows
-}
+pub fn Story.shares(self, line: [Phrase]) -> Bool { line.any(phrase => @has(phrase)) }
 
 // Whether a phrase is one of its own, though its numbers may have changed.
-fn Story.has(self, phrase: Phrase) -> Bool {
+pub fn Story.has(self, phrase: Phrase) -> Bool {
   @phrases.any(own => own.overlaps(phrase) and letters_in(own.text) == letters_in(phrase.text))
 }
 
 pub fn letters_in(text: Str) -> Text { letters_of(cells_of(text)) }
-
-data Reader {
-  before: read Grid,
-  after: read Grid,
-  found: read News,
-  known: [Story],
-  rows: [List<Phrase>],
-  taken: Set<Phrase> = Set(),  // Those that continue a warning.
-}
-
-// Puts some of a row's lines together, each with the rows that continue it.
-fn Reader.take_story(edit self, lines: [List<Phrase>]) -> Story? {
-  var phrases = List<Phrase>(), warning = List<Phrase>()
-  for whole in lines {
-    // After a wrap, a line may be under an earlier one, and have been taken to continue it.
-    line = whole.filter(phrase => not @taken.has(phrase))
-    phrases.extend(line)
-    if line.any(phrase => phrase.is_warning) {
-      rest = @take_rest(line)
-      phrases.extend(rest)
-      warning.append(line + rest)
-    }
-  }
-
-  if not says_something(phrases) { return none }
-  signs = phrases.filter_map(phrase => @sign_of(phrase))
-  warning_text = if warning.is_empty() { "" } else { @wording(warning) }
-  Story { row: phrases[0].row, phrases, warning, signs, text: @wording(phrases), warning_text }
-}
-
-// Returns the phrases that continue a warning, on the rows below its first line.
-fn Reader.take_rest(edit self, first: [Phrase]) -> List<Phrase> {
-  is_added = first.any(phrase => @found.added.has(phrase) and not @has_scrolled(phrase))
-  var warning = copy first, above = first.filter(phrase => phrase.row == first[0].row)
-  for row in first[0].row + 1..@rows.size {
-    wrapped = warning.filter(phrase => phrase.span_on(row) is not none)
-    candidates = @rows[row].filter(phrase => {
-      came_with_it = is_added and @found.new_text.has(phrase)
-      not (@taken.has(phrase) or wrapped.has(phrase))
-        and (came_with_it or @known.any(story => story.goes_on_with(phrase, above[0], @found)))
-    })
-
-    lines = lines_in(wrapped + candidates, @after)
-    worded = lines.filter(each => wrapped.has(each[0]) or each.any(phrase => phrase.has_words()))
-    own = worded.filter(
-      each => wrapped.has(each[0]) or span_of(each, row).overlaps(span_of(above, row - 1))
-    )
-    var line = own.join([])
-    is_form = line[wrapped.size..].any(
-      phrase => phrase.has_words()
-        and (reads_as_prompt(phrase.text, phrase.is_warning, @found.is_new_page)
-          or phrase.is_field(above[0], @before, @after))
-    )
-
-    if is_form { line.truncate(wrapped.size) }
-    if line.is_empty() { break }
-    if not is_form {
-      warning.extend(with_symbols(own, worded, lines, row)[wrapped.size..])
-    }
-
-    above = line
-  }
-
-  rest = warning.split_off(first.size)
-  @taken.extend(rest)
-  rest
-}
-
-// Returns the phrases of some of a row's worded lines, with the symbols that stand apart from them.
-// Each of those goes with the words before it, or else the first.
-fn with_symbols(
-  own: [List<Phrase>],
-  worded: [List<Phrase>],
-  lines: [List<Phrase>],
-  row: Size,
-) -> List<Phrase> {
-  lines
-    .filter(line => {
-      start = span_of(line, row).start
-      own.has(worded.last_where(each => span_of(each, row).start <= start) else worded[0])
-    })
-    .join([])
-}
-
-// Whether a phrase has moved up together with the words above it, as in a log.
-fn Reader.has_scrolled(self, phrase: Phrase) -> Bool {
-  above = @after.rows.get(phrase.row - 1) else return false
-  letters_of(above) != ""
-    and @found.removed.any(
-      was => was.row > phrase.row and was.text == phrase.text and @before.rows[was.row - 1] == above
-    )
-}
-
-// Whether a phrase is one of the lower rows of this story, which may have moved or been reworded.
-fn Story.goes_on_with(self, phrase: Phrase, above: Phrase, found: News) -> Bool {
-  @phrases.any(own => {
-    if own.row == @row { return false }
-    if own.text == phrase.text { return own == phrase or may_have_moved(phrase, found) }
-    if phrase.is_tick_of(own) or phrase.swaps_symbol(own) { return true }
-    own.row == phrase.row and found.new_text.has(phrase) and @phrases.has(above)
-  })
-}
-
-// A symbol doesn't move without its words.
-fn may_have_moved(phrase: Phrase, found: News) -> Bool {
-  found.added.has(phrase)
-    and (phrase.has_words() or found.added.any(each => each.row == phrase.row and each.has_words()))
-}
-
-// Returns all the phrases of each line that has a warning, and says something new.
-pub fn new_warning_lines(found: News, form: Grid) -> List<Phrase> {
-  var phrases = List<Phrase>()
-  for in_row in long_rows(found.on_screen) {
-    for line in lines_in(in_row, form) {
-      is_new = line.any(
-        phrase => found.new_text.has(phrase) or (phrase.is_warning and found.added.has(phrase))
-      )
-      if is_new and line.any(phrase => phrase.is_warning) { phrases.extend(line) }
-    }
-  }
-
-  phrases
-}
-
-// Groups a row's phrases into those that read as one line. Two spaces may only end a sentence.
-fn lines_in(phrases: [Phrase], form: Grid) -> List<List<Phrase>> {
-  var lines = List<List<Phrase>>()
-  for at, phrase in phrases {
-    is_joined = phrases.get(at - 1) is some(left)
-      and left.last_row() == phrase.row
-      and form.rows[phrase.row][left.last_span().end..phrase.span.start].all(
-        cell => cell.char == ' '
-      )
-      and (phrase.span.start - left.last_span().end <= 2 or introduces_warning(left))
-    if is_joined { lines[lines.size - 1].push(phrase) } else { lines.push([phrase]) }
-  }
-
-  lines
-}
-
-// "ERROR" or "Input error:" goes with whatever follows it, however far.
-fn introduces_warning(phrase: Phrase) -> Bool {
-  phrase.is_warning and (phrase.text.ends_with(":") or not phrase.text.has(' '))
-}
-
-// Returns a line's columns on a row that all its phrases are on.
-fn span_of(line: [Phrase], row: Size) -> Span {
-  spans = line.filter_map(phrase => phrase.span_on(row))
-  Span { start: spans[0].start, end: spans[spans.size - 1].end }
-}
-
-fn Reader.wording(self, phrases: [Phrase]) -> Text {
-  var shown = List<Phrase>()
-  for phrase in @with_labels(phrases) {
-    if @sign_of(phrase) is some(sign) and not shown.last_items(1).any(left => left.overlaps(sign)) {
-      shown.push(sign)
-    }
-
-    shown.push(phrase)
-  }
-
-  var text = ""
-  for at, phrase in shown {
-    if at > 0 {
-      text.add(if shown[at - 1].last_row() == phrase.row { "  " } else { " " })
-    }
-
-    text.add(
-      if phrase.is_symbol() {
-        without_leaders(phrase.text)
-      } else {
-        @found.wraps.marked_text(phrase, @after)
-      }
-    )
-  }
-
-  text
-}
-
-// A bare number or symbol means little at the start of a message, so it gets the words before it.
-fn Reader.with_labels(self, phrases: [Phrase]) -> List<Phrase> {
-  var labelled = copy phrases
-  for bare in phrases {
-    label = @rows[bare.row].last_where(
-      phrase => phrase.span.start <= bare.span.start and letters_in(phrase.text) != ""
-    )
-
-    if label is some(words) and not (labelled.has(words) or is_bullet(bare, words, phrases)) {
-      at = labelled.find_where(
-        phrase => phrase.row == words.row and phrase.span.start > words.span.start
-      )
-      labelled.insert(at else panic("the bare one comes after it"), words)
-    }
-
-    if says_something([bare]) { break }
-  }
-
-  labelled
-}
-
-// Whether a symbol only leads into an ordinary message's words, since the label is no nearer.
-fn is_bullet(symbol: Phrase, label: Phrase, phrases: [Phrase]) -> Bool {
-  words = phrases.first_where(phrase => phrase.has_words()) else return false
-  not symbol.has_words()
-    and not phrases.any(phrase => phrase.is_warning)
-    and words.span.start - symbol.span.end <= symbol.span.start - label.span.end
-}
-
-fn Reader.sign_of(self, number: Phrase) -> Phrase? {
-  cells = @after.rows[number.row]
-  span = try sign_before(cells, number.span.start)
-  Phrase { row: number.row, span, text: text_of(span.of(cells)), is_warning: false }
-}
