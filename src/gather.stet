@@ -1,6 +1,7 @@
 // Putting phrases together as messages, and a warning together with the rows that continue it.
-import ./grid { Grid, Span }
-import ./news { News, Phrase }
+import ./grid { Grid }
+import ./lone_symbols { may_have_moved, warning_for_symbols, with_symbols }
+import ./news { News, Phrase, span_of }
 import ./phrases { letters_of }
 import ./prompts { reads_as_prompt }
 import ./story { Story, says_something }
@@ -26,23 +27,17 @@ pub fn gather(
     standing = known.filter(
       story => story.is_warning() and in_row.any(phrase => phrase.is_warning and story.has(phrase))
     )
-    for _, together in lines.group_by(line => owner_of(line, lines, standing, found)) {
+    by_warning = lines.group_by(
+      line => standing.find_where(story => story.shares(line))
+        else warning_for_symbols(line, lines, standing, found)
+    )
+
+    for _, together in by_warning {
       if reader.take_story(together) is some(story) { stories.push(story) }
     }
   }
 
   stories
-}
-
-// Returns which of the standing warnings one of a row's lines is part of. A new symbol with no
-// other message to go with came with the warning that has just changed.
-fn owner_of(line: [Phrase], lines: [List<Phrase>], standing: [Story], found: News) -> Size? {
-  if standing.find_where(story => story.shares(line)) is some(owner) { return owner }
-  if says_something(line) or not found.added.has(line[0]) { return none }
-  new_lines =
-    lines.filter(each => says_something(each) and each.any(phrase => found.added.has(phrase)))
-  if new_lines.any(each => not standing.any(story => story.shares(each))) { return none }
-  standing.find_where(story => new_lines.any(each => story.shares(each)))
 }
 
 // Splits phrases by their rows, other than where one wraps on to the next.
@@ -122,22 +117,6 @@ fn Reader.take_rest(edit self, first: [Phrase]) -> List<Phrase> {
   rest
 }
 
-// Returns the phrases of some of a row's worded lines, with the symbols that stand apart from them.
-// Each of those goes with the words before it, or else the first.
-fn with_symbols(
-  own: [List<Phrase>],
-  worded: [List<Phrase>],
-  lines: [List<Phrase>],
-  row: Size,
-) -> List<Phrase> {
-  lines
-    .filter(line => {
-      start = span_of(line, row).start
-      own.has(worded.last_where(each => span_of(each, row).start <= start) else worded[0])
-    })
-    .join([])
-}
-
 // Whether a phrase has moved up together with the words above it, as in a log.
 fn Reader.has_scrolled(self, phrase: Phrase) -> Bool {
   above = @after.rows.get(phrase.row - 1) else return false
@@ -155,12 +134,6 @@ fn goes_on_with(story: Story, phrase: Phrase, above: Phrase, found: News) -> Boo
     if phrase.is_tick_of(own) or phrase.swaps_symbol(own) { return true }
     own.row == phrase.row and found.new_text.has(phrase) and story.phrases.has(above)
   })
-}
-
-// A symbol doesn't move without its words.
-fn may_have_moved(phrase: Phrase, found: News) -> Bool {
-  found.added.has(phrase)
-    and (phrase.has_words() or found.added.any(each => each.row == phrase.row and each.has_words()))
 }
 
 // Returns all the phrases of each line that has a warning, and says something new.
@@ -197,10 +170,4 @@ fn lines_in(phrases: [Phrase], form: Grid) -> List<List<Phrase>> {
 // "ERROR" or "Input error:" goes with whatever follows it, however far.
 fn introduces_warning(phrase: Phrase) -> Bool {
   phrase.is_warning and (phrase.text.ends_with(":") or not phrase.text.has(' '))
-}
-
-// Returns a line's columns on a row that all its phrases are on.
-fn span_of(line: [Phrase], row: Size) -> Span {
-  spans = line.filter_map(phrase => phrase.span_on(row))
-  Span { start: spans[0].start, end: spans[spans.size - 1].end }
 }

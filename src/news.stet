@@ -5,6 +5,7 @@ import ./cover { Cover }
 import ./decoration { without_leaders }
 import ./field { brackets_in, has_same_shading, shaded_field }
 import ./grid { Cell, Grid, Span, text_of }
+import ./lone_symbols { symbols_beside }
 import ./phrases { phrases_in }
 import ./tick_box { boxes_in }
 import ./view { Focus }
@@ -102,6 +103,12 @@ pub fn Phrase.is_field(self, above: Phrase, before: Grid, after: Grid) -> Bool {
   is_shaded or row[last].char == '_' or (values + boxes_in(row)).any(span => span.overlaps(reach))
 }
 
+// Returns a line's columns on a row that all its phrases are on.
+pub fn span_of(line: [Phrase], row: Size) -> Span {
+  spans = line.filter_map(phrase => phrase.span_on(row))
+  Span { start: spans[0].start, end: spans[spans.size - 1].end }
+}
+
 pub data News {
   on_screen: List<Phrase>,
   removed: List<Phrase>,
@@ -165,10 +172,7 @@ pub fn compare(
   words = printed.filter(
     phrase => phrase.has_words() and not removed_texts.has(without_times(phrase.text))
   )
-  worded_rows = Set.of(words.map(phrase => wraps.first_row(phrase.row)))
-  symbols =
-    printed.filter(phrase => worded_rows.has(wraps.first_row(phrase.row)) and phrase.is_symbol())
-  new_text = Set.of(words + symbols)
+  new_text = Set.of(words + symbols_beside(words, printed, wraps))
 
   fresh = added.filter(
     phrase => warning_rows.has(wraps.first_row(phrase.row))

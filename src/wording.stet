@@ -1,6 +1,7 @@
 // Wording a message, from its phrases and the labels and signs that go with them.
 import ./decoration { without_leaders }
 import ./grid { Grid, text_of }
+import ./lone_symbols { is_bullet }
 import ./news { Phrase }
 import ./story { Story, letters_in, says_something }
 import ./symbols { sign_before }
@@ -63,14 +64,6 @@ fn Page.with_labels(self, phrases: [Phrase]) -> List<Phrase> {
   }
 
   labelled
-}
-
-// Whether a symbol only leads into an ordinary message's words, since the label is no nearer.
-fn is_bullet(symbol: Phrase, label: Phrase, phrases: [Phrase]) -> Bool {
-  words = phrases.first_where(phrase => phrase.has_words()) else return false
-  not symbol.has_words()
-    and not phrases.any(phrase => phrase.is_warning)
-    and words.span.start - symbol.span.end <= symbol.span.start - label.span.end
 }
 
 fn Page.sign_of(self, number: Phrase) -> Phrase? {
