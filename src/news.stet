@@ -9,7 +9,7 @@ import ./lone_symbols { symbols_beside }
 import ./phrases { phrases_in }
 import ./tick_box { boxes_in }
 import ./view { Focus }
-import ./wrap { Wraps }
+import ./wrap { Age, Wraps }
 
 pub data Phrase {
   row: Size,
@@ -139,57 +139,93 @@ pub fn compare(
   removed = old_wraps.join(phrases_on(before), before)
     .filter(phrase => phrase.differs(before, after, typing))
   removed_texts = Set.of(removed.map(phrase => without_times(phrase.text)))
-
-  // Once its popup has gone, a phrase is no longer under anything.
-  closing = Cover { clear: after, covering: before, is_tall: true }
+  screens = Screens { before, after, typing, covered, removed_texts }
 
   parts = phrases_on(after)
-  wraps = old_wraps.after(before, after, typing, parts, part => {
-    if not part.differs(before, after, typing) { return :unchanged }
-    is_uncovered = covered.has(part) and closing.hides(part)
-    if is_uncovered or removed_texts.has(without_times(part.text)) { :moved } else { :new }
-  })
-
+  wraps = old_wraps.after(before, after, typing, parts, part => screens.age_of(part))
   on_screen = wraps.join(parts, after)
+  added = on_screen.filter(phrase => screens.has_changed(phrase, old_wraps))
 
-  // One that no longer wraps has changed too, by getting shorter.
-  added = on_screen.filter(
-    phrase => phrase.differs(before, after, typing)
-      or (old_wraps.rows.has(phrase.last_row()) and phrase.reaches_edge(after))
-  )
-
-  changed = added + removed
-  is_new_page = Set.of(changed.flat_map(phrase => phrase.rows())).size >= bulk_rows
-    and after.is_new_page_after(before)
-  is_bulk = is_new_page or Set.of(changed.map(phrase => phrase.row)).size >= bulk_rows
-  is_tall = Set.of(added.map(phrase => phrase.row)).size >= bulk_rows
-  opening = Cover { clear: before, covering: after, is_tall }
-  warning_rows =
-    Set.of(added.filter(phrase => phrase.is_warning).map(phrase => wraps.first_row(phrase.row)))
-
-  // Text that has only scrolled isn't news, and nor is the tick of a clock, or a symbol by itself.
-  printed = added.filter(phrase => not (is_bulk and covered.has(phrase) and closing.hides(phrase)))
-  words = printed.filter(
-    phrase => phrase.has_words() and not removed_texts.has(without_times(phrase.text))
-  )
-  new_text = Set.of(words + symbols_beside(words, printed, wraps))
-
-  fresh = added.filter(
-    phrase => warning_rows.has(wraps.first_row(phrase.row))
-      or (new_text.has(phrase)
-        and (not is_new_page or phrase.last_row() >= after.rows.size - status_rows))
-  )
-
+  extent = screens.extent_of(added + removed)
+  new_text = screens.new_text_in(added, wraps, extent)
+  fresh = screens.worth_telling(added, new_text, wraps, extent)
   News {
     on_screen,
     removed,
     added: Set.of(added),
     new_text,
     fresh,
-    is_new_page,
-    wraps: if is_new_page { wraps.on_new_page(after, fresh) } else { wraps },
-    covered: if is_bulk { Set.of(removed.filter(phrase => opening.hides(phrase))) } else { none },
+    is_new_page: extent is :new_page,
+    wraps: if extent is :new_page { wraps.on_new_page(after, fresh) } else { wraps },
+    covered: if extent is :few_rows { none } else { screens.newly_covered(removed, added) },
   }
+}
+
+data Screens {
+  before: read Grid,
+  after: read Grid,
+  typing: read Focus,
+  covered: read Set<Phrase>,
+  removed_texts: Set<Text>,  // Without their times of day.
+}
+
+// One that no longer wraps has changed too, by getting shorter.
+fn Screens.has_changed(self, phrase: Phrase, old_wraps: Wraps) -> Bool {
+  phrase.differs(@before, @after, @typing)
+    or (old_wraps.rows.has(phrase.last_row()) and phrase.reaches_edge(@after))
+}
+
+fn Screens.age_of(self, part: Phrase) -> Age {
+  if not part.differs(@before, @after, @typing) { return :unchanged }
+  if @is_uncovered(part) or @has_scrolled_or_ticked(part) { :moved } else { :new }
+}
+
+fn Screens.has_scrolled_or_ticked(self, phrase: Phrase) -> Bool {
+  @removed_texts.has(without_times(phrase.text))
+}
+
+// Whether a popup that covered it has just closed.
+fn Screens.is_uncovered(self, phrase: Phrase) -> Bool {
+  @covered.has(phrase) and Cover { clear: @after, covering: @before, is_tall: true }.hides(phrase)
+}
+
+// Returns what a popup that has just opened covers.
+fn Screens.newly_covered(self, removed: [Phrase], added: [Phrase]) -> Set<Phrase> {
+  is_tall = Set.of(added.map(phrase => phrase.row)).size >= bulk_rows
+  popup = Cover { clear: @before, covering: @after, is_tall }
+  Set.of(removed.filter(phrase => popup.hides(phrase)))
+}
+
+// How much has changed. A popup takes more than a few rows.
+type Extent = few_rows | many_rows | new_page
+
+// Text that wraps counts as all of its rows toward a new page, but as one toward a popup.
+fn Screens.extent_of(self, changed: [Phrase]) -> Extent {
+  if Set.of(changed.flat_map(phrase => phrase.rows())).size < bulk_rows { return :few_rows }
+  if @after.is_new_page_after(@before) { return :new_page }
+  if Set.of(changed.map(phrase => phrase.row)).size < bulk_rows { :few_rows } else { :many_rows }
+}
+
+fn Screens.new_text_in(self, added: [Phrase], wraps: Wraps, extent: Extent) -> Set<Phrase> {
+  printed = added.filter(phrase => extent is :few_rows or not @is_uncovered(phrase))
+  words = printed.filter(phrase => phrase.has_words() and not @has_scrolled_or_ticked(phrase))
+  Set.of(words + symbols_beside(words, printed, wraps))
+}
+
+// All that's added on a warning's row is, and so is other new text, unless it's a new page's own.
+fn Screens.worth_telling(
+  self,
+  added: [Phrase],
+  new_text: Set<Phrase>,
+  wraps: Wraps,
+  extent: Extent,
+) -> List<Phrase> {
+  warning_rows =
+    Set.of(added.filter(phrase => phrase.is_warning).map(phrase => wraps.first_row(phrase.row)))
+  added.filter(phrase => {
+    is_page_text = extent is :new_page and phrase.last_row() < @after.rows.size - status_rows
+    warning_rows.has(wraps.first_row(phrase.row)) or (new_text.has(phrase) and not is_page_text)
+  })
 }
 
 // Each row is read by itself.
