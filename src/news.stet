@@ -161,6 +161,7 @@ pub fn compare(
   }
 }
 
+// The two screens that are being compared.
 data Screens {
   before: read Grid,
   after: read Grid,
@@ -212,7 +213,7 @@ fn Screens.new_text_in(self, added: [Phrase], wraps: Wraps, extent: Extent) -> S
   Set.of(words + symbols_beside(words, printed, wraps))
 }
 
-// All that's added on a warning's row is, and so is other new text, unless it's a new page's own.
+// Returns all that's added on a warning's row, and any other new text that isn't a new page's own.
 fn Screens.worth_telling(
   self,
   added: [Phrase],

@@ -124,7 +124,8 @@ fn substance_of(story: Story) -> Text {
 // How a warning that has gone is made needless by a later one on its row.
 pub type Replacement = repeated | typed_over
 
-// `since` is when it's taken to have appeared, which is earlier if it has come back.
+// Returns how a later posting replaces it, if there has only been typing in between. `since` is
+// when it first appeared, which is earlier than `appeared` if it has come back.
 pub fn Posting.replacement_by(self, later: Posting, since: Size) -> Replacement? {
   if later.appeared <= @appeared or not has_only_typed_since(since, later.last_command) {
     return none

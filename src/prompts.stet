@@ -1,10 +1,10 @@
 // What a prompt is. No one rule suits every job, so they're all here:
-// - `ends_prompt` is the loosest, for where the cursor or typing already shows that there's a
-//   field.
+// - `ends_prompt` is the loosest, for where something else already shows that there's a field.
+//   `is_label_prompt` applies it to a label that has been found.
 // - `prompt_in` is stricter, since it finds a field where nothing else shows one.
 // - `box_prompt_in` takes only a colon or a question mark, since other text is a tick box's words.
-// - `reads_as_prompt` and `is_prompt_after_break` say where a message has to stop.
-import ./grid { Cell, Grid, Span, cells_of, text_of }
+// - `reads_as_prompt` and `may_be_prompt_after_break` say where a message has to stop.
+import ./grid { Cell, Span, cells_of, text_of }
 import ./phrases { letters_of }
 
 // Whether a label ends at this cell, as in "Name:", "Sealed?", "Code>" or "Name . . .".
